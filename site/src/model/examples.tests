@@ -1,0 +1,23 @@
+// Short ways to write cases by hand, and to build overlapping ones from generated values.
+import ./cases { Alert, Case, Dollars, Hours, Minutes, Verdict }
+import ./rules { Rule }
+
+// Most tests need only a few rules, and don't care which.
+pub const a = Rule.overseas_spike
+pub const b = Rule.risky_prefix
+pub const c = Rule.night_calls
+pub const d = Rule.first_overseas
+
+fn case_with(verdict: Verdict, alerts: [(Rule, Hours)]) -> Case {
+  Case { id: 0, verdict, alerts: alerts.map(((rule, hour)) => Alert { rule, hour }) }
+}
+
+pub fn fraud(loss: Dollars, alerts: [(Rule, Hours)]) -> Case {
+  case_with(:fraud(:sim_swap, loss), alerts)
+}
+
+pub fn false_alarm(minutes: Minutes, alerts: [(Rule, Hours)]) -> Case {
+  case_with(:false_alarm(minutes), alerts)
+}
+
+pub fn unreviewed(alerts: [(Rule, Hours)]) -> Case { case_with(:unreviewed, alerts) }
