@@ -1,0 +1,88 @@
+// What a set of switched-off rules loses and saves. Every figure counts cases, and never alerts.
+import ./cases { Case, Outcome }
+import ./rules { Rule }
+
+// An amount, split by what happens to the cases behind it.
+pub data Split { unchanged: Int = 0, later: Int = 0, dropped: Int = 0 }
+
+pub fn Split.total(self) -> Int { @unchanged + @later + @dropped }
+
+pub fn Split.add(edit self, outcome: Outcome, amount: Int) {
+  match outcome {
+    :unchanged => @unchanged += amount
+    :later => @later += amount
+    :dropped => @dropped += amount
+  }
+}
+
+pub data Ledger {
+  fraud: Split,
+  loss: Split,
+  unreviewed: Split,
+  false_alarms: Split,
+  wasted_minutes: Split,
+}
+
+// Adds up `amount` over the cases, separately for each outcome.
+pub fn split(cases: [Case], off: [Rule], amount: pure fn(Case) -> Int) -> Split {
+  claim result.total() == cases.sum(amount)
+  claim result.later
+    == cases.sum(case => if case.outcome(off) == :later { amount(case) } else { 0 })
+  claim result.dropped
+    == cases.sum(case => if case.outcome(off) == :dropped { amount(case) } else { 0 })
+
+  var totals = Split {}
+  for case in cases { totals.add(case.outcome(off), amount(case)) }
+  totals
+}
+
+pub fn ledger_of(cases: [Case], off: [Rule]) -> Ledger {
+  // Each case is counted once, under its own verdict.
+  claim result.fraud.total() == cases.count(case => case.is_fraud())
+  claim result.unreviewed.total() == cases.count(case => case.is_unreviewed())
+  claim result.false_alarms.total() == cases.count(case => case.is_false_alarm())
+  claim result.fraud.total() + result.unreviewed.total() + result.false_alarms.total() == cases.size
+  claim result.loss.total() == cases.sum(case => case.loss())
+
+  // What's lost is the suspect cases that no rule catches any more, or that are caught later.
+  claim result.fraud.dropped == cases.count(case => case.is_fraud() and is_silenced(case, off))
+  claim result.unreviewed.dropped
+    == cases.count(case => case.is_unreviewed() and is_silenced(case, off))
+  claim result.loss.dropped
+    == cases.sum(case => if is_silenced(case, off) { case.loss() } else { 0 })
+  claim result.fraud.later == cases.count(case => case.is_fraud() and case.delay(off) > 0)
+  claim result.unreviewed.later == cases.count(case => case.is_unreviewed() and case.delay(off) > 0)
+
+  // Work is only saved on a case that a reviewer cleared, and that no rule raises any more.
+  claim result.false_alarms.dropped
+    == cases.count(case => case.is_false_alarm() and is_silenced(case, off))
+  claim result.wasted_minutes.dropped == cases.sum(case => {
+    if case.verdict is :false_alarm(minutes) and is_silenced(case, off) { minutes } else { 0 }
+  })
+
+  Ledger {
+    fraud: split(cases, off, case => Int(case.is_fraud())),
+    loss: split(cases, off, case => case.loss()),
+    unreviewed: split(cases, off, case => Int(case.is_unreviewed())),
+    false_alarms: split(cases, off, case => Int(case.is_false_alarm())),
+    wasted_minutes: split(cases, off, case => case.wasted_minutes()),
+  }
+}
+
+pub spec fn is_silenced(case: Case, off: [Rule]) -> Bool {
+  every alert in case.alerts { off.has(alert.rule) }
+}
+
+// Returns the longest that any suspect case now waits beyond its first alert.
+pub fn longest_delay(cases: [Case], off: [Rule]) -> Int {
+  cases.filter_map(case => if case.is_suspect() { case.delay(off) } else { none }).max() else 0
+}
+
+// Counts the suspect cases that are dropped, though each would have survived the loss of any one
+// rule. This is what's overlooked by judging the rules one by one.
+pub fn lost_only_together(cases: [Case], off: [Rule]) -> Int {
+  cases.count(case => {
+    has_several_rules = case.alerts.any(alert => alert.rule != case.alerts[0].rule)
+    case.is_suspect() and has_several_rules and case.outcome(off) == :dropped
+  })
+}
