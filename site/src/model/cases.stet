@@ -52,6 +52,16 @@ pub fn Case.wasted_minutes(self) -> Minutes {
 
 pub fn Case.has_fired(self, rule: Rule) -> Bool { @alerts.any(alert => alert.rule == rule) }
 
+// Returns the rules that fired and are still on. One that fired twice is listed once.
+pub fn Case.rules_on(self, off: [Rule]) -> List<Rule> {
+  var found = List<Rule>()
+  for alert in @alerts {
+    if not off.has(alert.rule) { found.push_unique(alert.rule) }
+  }
+
+  found
+}
+
 // Returns the hour of the earliest alert from a rule that's still on, or none if there isn't one.
 pub fn Case.detected_at(self, off: [Rule]) -> Hours? {
   claim (result is none) == every alert in @alerts { off.has(alert.rule) }

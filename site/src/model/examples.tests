@@ -21,3 +21,23 @@ pub fn false_alarm(minutes: Minutes, alerts: [(Rule, Hours)]) -> Case {
 }
 
 pub fn unreviewed(alerts: [(Rule, Hours)]) -> Case { case_with(:unreviewed, alerts) }
+
+// With only four rules and a few hours, generated cases often overlap and tie.
+pub type Few = Int where 0 <= it <= 3
+pub type SmallAmount = Size where it <= 20
+pub type Finding = fraud | false_alarm | unreviewed
+pub data Sketch { finding: Finding, amount: SmallAmount, alert: (Few, Few), more: List<(Few, Few)> }
+
+pub fn rules_from(numbers: [Few]) -> List<Rule> { numbers.map(number => Rule.all[number]) }
+
+pub fn cases_from(sketches: [Sketch]) -> List<Case> {
+  sketches.map(sketch => {
+    numbers = [sketch.alert] + sketch.more.first_items(2)
+    alerts = numbers.map(((rule, hour)) => (Rule.all[rule], Hours(hour)))
+    match sketch.finding {
+      :fraud => fraud(sketch.amount, alerts)
+      :false_alarm => false_alarm(sketch.amount, alerts)
+      :unreviewed => unreviewed(alerts)
+    }
+  })
+}

@@ -1,0 +1,95 @@
+// Chooses which rules to retire, one at a time.
+import ./cases { Case, Hours }
+import ./rules { Rule }
+import ./safety { is_safe }
+
+// What the team has decided so far. A rule in `kept` is never proposed.
+pub data Choices { off: List<Rule> = [], kept: List<Rule> = [], allowance: Hours = 0 }
+
+pub fn Choices.is_undecided(self, rule: Rule) -> Bool { not @off.has(rule) and not @kept.has(rule) }
+
+// Returns the rules to retire, in order. Each is checked together with all those before it, and
+// these are the only rules that the page calls safe.
+pub fn plan_for(cases: [Case], choices: Choices) -> List<Rule> {
+  claim is_safe(cases, choices.off, result, choices.allowance)
+  claim every rule in result { choices.is_undecided(rule) }
+
+  // A suspect case that's caught now is still caught once the whole plan is carried out.
+  claim every case in cases {
+    if case.is_suspect() and case.detected_at(choices.off) is not none {
+      any alert in case.alerts {
+        not choices.off.has(alert.rule) and not result.has(alert.rule)
+      }
+    }
+  }
+
+  // The plan only stops when no other rule could safely join it.
+  claim every rule in Rule.all {
+    if choices.is_undecided(rule) and not result.has(rule) {
+      not is_safe(cases, choices.off, result + [rule], choices.allowance)
+    }
+  }
+
+  (off, allowance) = (choices.off, choices.allowance)
+  var planned = List<Rule>()
+  var candidates = Rule.all.filter(rule => choices.is_undecided(rule))
+  while most_wasteful(cases, off, planned, candidates) is some(position) {
+    invariant planned.size + candidates.size <= Rule.all.size
+    invariant is_safe(cases, off, planned, allowance)
+    invariant every rule in planned + candidates { choices.is_undecided(rule) }
+
+    // A rule that's turned down stays unsafe as the plan grows, so it needn't be tried again.
+    invariant every rule in Rule.all {
+      if choices.is_undecided(rule) and not planned.has(rule) and not candidates.has(rule) {
+        not is_safe(cases, off, planned + [rule], allowance)
+      }
+    }
+
+    planned.push(candidates.remove(position))
+    if not is_safe(cases, off, planned, allowance) { planned.pop() }
+  }
+
+  planned
+}
+
+// If some suspect case is caught by two rules and no others, the plan never has both of them.
+pub proof fn duplicates_never_go_together(
+  cases: [Case],
+  choices: Choices,
+  case: Case,
+  one: Rule,
+  other: Rule,
+) {
+  require cases.has(case), not case.is_false_alarm()
+  require every alert in case.alerts { alert.rule == one or alert.rule == other }
+
+  spec plan = plan_for(cases, choices)
+  claim not (plan.has(one) and plan.has(other))
+  claim if case.has_fired(other) and choices.off.has(one) { not plan.has(other) }
+}
+
+// The minutes spent on false alarms that a rule raises by itself, and on all those it joins in.
+data Waste { alone: Int = 0, in_all: Int = 0 }
+
+// Returns the position of the candidate whose retirement would save the most review time.
+fn most_wasteful(cases: [Case], off: [Rule], planned: [Rule], candidates: [Rule]) -> Int? {
+  claim (result is none) == candidates.is_empty()
+  claim if result is some(position) { 0 <= position < candidates.size }
+
+  waste = waste_by_rule(cases, off + planned)
+  candidates.find_min_by(rule => (-waste[Int(rule)].alone, -waste[Int(rule)].in_all))
+}
+
+fn waste_by_rule(cases: [Case], off: [Rule]) -> List<Waste> {
+  var waste = List.filled(Rule.all.size, Waste {})
+  for case in cases {
+    :false_alarm(minutes) = case.verdict else continue
+    raised_by = case.rules_on(off)
+    for rule in raised_by {
+      waste[Int(rule)].in_all += minutes
+      if raised_by.size == 1 { waste[Int(rule)].alone += minutes }
+    }
+  }
+
+  waste
+}

@@ -1,0 +1,55 @@
+import ./examples { Few, Sketch, a, b, c, d, false_alarm, fraud, unreviewed }
+import ./ledger
+
+// The rules that never fire in these examples are kept, so that they stay out of the way.
+fn choices_with(off: [Rule] = [], kept: [Rule] = [], allowance: Hours = 0) -> Choices {
+  Choices { off, kept: kept + Rule.all[4..], allowance }
+}
+
+test "only one of two duplicates is proposed, and keeping it proposes the other" {
+  cases = [fraud(100, [(a, 1), (b, 1)]), fraud(5, [(c, 0)]), unreviewed([(d, 0)])]
+  expect plan_for(cases, choices_with()) == [a]
+  expect plan_for(cases, choices_with(kept: [a])) == [b]
+  expect plan_for(cases, choices_with(off: [a])).is_empty()
+}
+
+test "of three rules that cover each other in a ring, only one goes" {
+  cases = [fraud(1, [(a, 0), (b, 0)]), fraud(1, [(b, 0), (c, 0)]), fraud(1, [(c, 0), (a, 0)])]
+  expect plan_for(cases, choices_with(kept: [d])) == [a]
+}
+
+test "savings are ranked again after each retirement" {
+  cases = [
+    false_alarm(30, [(d, 0)]),
+    false_alarm(20, [(a, 0)]),
+    false_alarm(50, [(d, 0), (b, 0)]),
+    false_alarm(10, [(c, 0), (c, 5)]),
+  ]
+  expect plan_for(cases, choices_with()) == [d, b, a, c]
+}
+
+test "with no cases, nothing is needed" {
+  expect plan_for([], choices_with(off: [b], kept: [c])) == [a, d]
+}
+
+test "accepting a proposal leaves the rest of the plan" (
+  sketches: List<Sketch>,
+  off: List<Few>,
+  allowance: Few,
+) {
+  cases = examples.cases_from(sketches)
+  choices = choices_with(off: examples.rules_from(off.first_items(1)), allowance: allowance)
+  plan = plan_for(cases, choices)
+  proposed = plan.first() else return
+  expect plan_for(cases, Choices { ..choices, off: choices.off + [proposed] }) == plan[1..]
+}
+
+test "no safe rule saves more than the one proposed" (sketches: List<Sketch>, allowance: Few) {
+  cases = examples.cases_from(sketches)
+  proposed = plan_for(cases, choices_with(allowance: allowance)).first() else return
+  best = ledger.ledger_of(cases, [proposed]).wasted_minutes.dropped
+  for rule in [a, b, c, d] {
+    saved = ledger.ledger_of(cases, [rule]).wasted_minutes.dropped
+    expect saved <= best or not is_safe(cases, [], [rule], allowance)
+  }
+}

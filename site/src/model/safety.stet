@@ -1,0 +1,49 @@
+// What it means for a retirement to be safe.
+import ./cases { Case, Hours }
+import ./ledger
+import ./rules { Rule }
+
+// Whether switching off `extra`, on top of `off`, loses a suspect case or makes it too late.
+//
+// The allowance counts from the case's first alert with every rule on, so that small delays can't
+// add up over several retirements. Harm that `off` has already done isn't blamed on `extra`.
+pub fn is_harmed(case: Case, off: [Rule], extra: [Rule], allowance: Hours) -> Bool {
+  if not case.is_suspect() { return false }
+  detected = case.detected_at(off) else return false
+  deadline = max(detected, case.first_hour() + allowance)
+  not case.alerts.any(alert => {
+    alert.hour <= deadline and not off.has(alert.rule) and not extra.has(alert.rule)
+  })
+}
+
+pub fn is_safe(cases: [Case], off: [Rule], extra: [Rule], allowance: Hours) -> Bool {
+  not cases.any(case => is_harmed(case, off, extra, allowance))
+}
+
+// Any part of a safe retirement is safe too.
+pub proof fn fewer_is_safe(
+  cases: [Case],
+  off: [Rule],
+  more: [Rule],
+  fewer: [Rule],
+  allowance: Hours,
+) {
+  require every rule in fewer { more.has(rule) }
+  require is_safe(cases, off, more, allowance)
+  claim is_safe(cases, off, fewer, allowance)
+}
+
+// Safe retirements that are made one after another are safe as a whole.
+pub proof fn safe_steps_add_up(cases: [Case], off: [Rule], extra: [Rule], allowance: Hours) {
+  require is_safe(cases, [], off, allowance), is_safe(cases, off, extra, allowance)
+  require off.size + extra.size <= Size.max_items()
+  claim is_safe(cases, [], off + extra, allowance)
+}
+
+// When the rules that are off are called safe, no fraud or unreviewed case is dropped, and none is
+// delayed by more than the allowance.
+pub proof fn safe_loses_nothing(cases: [Case], off: [Rule], allowance: Hours) {
+  claim is_safe(cases, [], off, allowance) == every case in cases {
+    case.is_false_alarm() or (not ledger.is_silenced(case, off) and case.delay(off) <= allowance)
+  }
+}
