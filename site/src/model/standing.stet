@@ -1,0 +1,55 @@
+// The word that the page puts beside each rule.
+import ./cases { Case }
+import ./plan { Choices }
+import ./rules { Rule }
+import ./safety
+
+pub table Standing | label: Str {
+  safe             | "Safe to retire"
+  unproven         | "Awaits review"
+  cover            | "Needed as cover"
+  needed           | "Needed"
+  kept             | "Kept by you"
+  off              | "Off"
+}
+
+// A rule that could go by itself, but not along with the plan, is needed as cover. That's how the
+// second of two duplicates is shown, so that the two are never marked safe side by side.
+pub fn standing_of(rule: Rule, cases: [Case], choices: Choices, planned: [Rule]) -> Standing {
+  claim if result == :safe { planned.has(rule) }
+  claim if planned.has(rule) and choices.is_undecided(rule) { result == :safe }
+
+  if choices.off.has(rule) { return :off }
+  if choices.kept.has(rule) { return :kept }
+  if planned.has(rule) { return :safe }
+
+  harmed = harmed_by(cases, choices, [rule])
+  if harmed.is_empty() { return :cover }
+  if harmed.any(case => case.is_fraud()) { :needed } else { :unproven }
+}
+
+// Returns the suspect cases that would be lost, or caught too late, if `extra` were retired too.
+pub fn harmed_by(cases: [Case], choices: Choices, extra: [Rule]) -> List<Case> {
+  cases.filter(case => {
+    extra.any(rule => case.has_fired(rule))
+      and safety.is_harmed(case, choices.off, extra, choices.allowance)
+  })
+}
+
+// Returns the planned rules that can only go because `rule` stays.
+pub fn covered_by(rule: Rule, cases: [Case], choices: Choices, planned: [Rule]) -> List<Rule> {
+  harmed = harmed_by(cases, choices, planned + [rule])
+  planned.filter(other => {
+    without_other = planned.filter(each => each != other) + [rule]
+    harmed.any(case => not safety.is_harmed(case, choices.off, without_other, choices.allowance))
+  })
+}
+
+// Whichever of the rules that are marked safe someone picks, those are safe to retire together.
+pub proof fn marked_safe_is_safe_together(cases: [Case], choices: Choices, picked: [Rule]) {
+  spec planned = plan.plan_for(cases, choices)
+
+  require every rule in picked { standing_of(rule, cases, choices, planned) == :safe }
+
+  claim safety.is_safe(cases, choices.off, picked, choices.allowance)
+}

@@ -1,0 +1,27 @@
+import ./examples { a, b, c, d, false_alarm, fraud, unreviewed }
+
+fn standings(cases: [Case], choices: Choices) -> List<Standing> {
+  planned = plan.plan_for(cases, choices)
+  [a, b, c, d].map(rule => standing_of(rule, cases, choices, planned))
+}
+
+fn example_cases() -> List<Case> {
+  [
+    fraud(100, [(a, 1), (b, 1)]),
+    fraud(20, [(c, 0)]),
+    unreviewed([(c, 0)]),
+    unreviewed([(d, 0)]),
+    false_alarm(500, [(d, 0)]),
+  ]
+}
+
+test "the second of two duplicates is cover, and becomes needed when the first goes" {
+  expect standings(example_cases(), Choices {}) == [:safe, :cover, :needed, :unproven]
+  expect standings(example_cases(), Choices { off: [a] }) == [:off, :needed, :needed, :unproven]
+  expect standings(example_cases(), Choices { kept: [a] }) == [:kept, :safe, :needed, :unproven]
+}
+
+test "a rule that's cover names the planned rules that rely on it" {
+  cases = [fraud(100, [(a, 1), (b, 1)]), fraud(20, [(c, 0), (d, 0)])]
+  expect covered_by(b, cases, Choices {}, [a, c]) == [a]
+}
