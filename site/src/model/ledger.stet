@@ -73,9 +73,9 @@ pub spec fn is_silenced(case: Case, off: [Rule]) -> Bool {
   every alert in case.alerts { off.has(alert.rule) }
 }
 
-// Returns the longest that any suspect case now waits beyond its first alert.
+// Returns the longest that any confirmed fraud now waits beyond its first alert.
 pub fn longest_delay(cases: [Case], off: [Rule]) -> Int {
-  cases.filter_map(case => if case.is_suspect() { case.delay(off) } else { none }).max() else 0
+  cases.filter_map(case => if case.is_fraud() { case.delay(off) } else { none }).max() else 0
 }
 
 // Counts the suspect cases that are dropped, though each would have survived the loss of any one

@@ -30,9 +30,9 @@ test "an unreviewed case that's dropped is a loss, and not a saving" {
   expect ledger.false_alarms.dropped == 1
 }
 
-test "the longest delay includes unreviewed cases, but not false alarms" {
-  expect longest_delay(example_cases(), [a, b]) == 8
-  expect longest_delay(example_cases(), [a]) == 5
+test "the longest delay is that of a confirmed fraud" {
+  expect longest_delay(example_cases(), [a, b]) == 5
+  expect longest_delay(example_cases(), [c]) == 2
   expect longest_delay([], [a]) == 0
 }
 

@@ -8,6 +8,13 @@ pub data Choices { off: List<Rule> = [], kept: List<Rule> = [], allowance: Hours
 
 pub fn Choices.is_undecided(self, rule: Rule) -> Bool { not @off.has(rule) and not @kept.has(rule) }
 
+pub fn Choices.switch_off(edit self, rules: [Rule]) {
+  for rule in rules { @off.push_unique(rule) }
+  @kept.retain(rule => not rules.has(rule))
+}
+
+pub fn Choices.switch_on(edit self, rule: Rule) { @off.retain(other => other != rule) }
+
 // Returns the rules to retire, in order. Each is checked together with all those before it, and
 // these are the only rules that the page calls safe.
 pub fn plan_for(cases: [Case], choices: Choices) -> List<Rule> {

@@ -1,0 +1,60 @@
+// What the team has decided, which is saved in the browser, and the figures that follow from it.
+import json { Json }
+import storage
+import extra/undo
+import ./model/credit
+import ./model/ledger
+import ./model/plan { Choices }
+import ./model/rules { Rule }
+import ./model/safety
+import ./sample/months { Month }
+
+data Saved { month: Month = :december, choices: Choices = Choices {}, reviewed: List<Int> = [] }
+Saved is Json
+
+var history = undo.History<Saved>.new()
+
+// Undo would erase another tab's work, so the history starts again when one saves.
+live store = storage.slot("desk", Saved {}, on.outside_change: @history.clear())
+
+pub live month = @store.value.month
+pub live choices = @store.value.choices
+pub live off = @choices.off
+live reviewed = @store.value.reviewed
+
+live sample = months.sample_for(@month)
+pub live cases = @sample.cases_after(@reviewed)
+pub live totals = ledger.ledger_of(@cases, @off)
+pub live is_safe = safety.is_safe(@cases, [], @off, @choices.allowance)
+
+pub live can_undo = @history.can_undo()
+pub live can_redo = @history.can_redo()
+pub live is_untouched = @store.value == Saved { month: @month }
+
+fn change(make_change: fn(edit Saved)) {
+  var saved = copy @store.value
+  @history.change(edit saved, make_change)
+  @store.set(saved)
+}
+
+pub fn undo_change() {
+  var saved = copy @store.value
+  if @history.undo(edit saved) { @store.set(saved) }
+}
+
+pub fn redo_change() {
+  var saved = copy @store.value
+  if @history.redo(edit saved) { @store.set(saved) }
+}
+
+pub fn start_over() { change(saved => saved = Saved { month: saved.month }) }
+
+pub fn show_month(chosen: Month) { change(saved => saved.month = chosen) }
+
+pub fn switch_off(rules: [Rule]) { change(saved => saved.choices.switch_off(rules)) }
+
+pub fn switch_on(rule: Rule) { change(saved => saved.choices.switch_on(rule)) }
+
+pub fn set_switch(rule: Rule, is_on: Bool) {
+  if is_on { switch_on(rule) } else { switch_off([rule]) }
+}

@@ -1,0 +1,36 @@
+// Slow and plain answers for the page tests, which share no code with the model that they check.
+import ./model/cases { Case }
+import ./model/rules { Rule }
+import ./sample/months
+
+pub fn december() -> List<Case> { months.sample_for(:december).cases_after([]) }
+
+pub fn hour_of(case: Case, off: [Rule]) -> Int? {
+  case.alerts.filter(alert => not off.has(alert.rule)).map(alert => Int(alert.hour)).min()
+}
+
+pub fn is_gone(case: Case, off: [Rule]) -> Bool { hour_of(case, off) is none }
+
+pub fn hours_late(case: Case, off: [Rule]) -> Int {
+  (some(now), some(before)) = (hour_of(case, off), hour_of(case, [])) else return 0
+  now - before
+}
+
+pub fn fired(case: Case, rule: Rule) -> Bool { case.alerts.map(alert => alert.rule).has(rule) }
+
+pub fn frauds(cases: [Case]) -> List<Case> { cases.filter(case => case.verdict is :fraud(_, _)) }
+
+pub fn backlog(cases: [Case]) -> List<Case> { cases.filter(case => case.verdict == :unreviewed) }
+
+pub fn cleared(cases: [Case]) -> List<Case> {
+  cases.filter(case => case.verdict is :false_alarm(_))
+}
+
+// Adds up the dollars of frauds, or the minutes of false alarms.
+pub fn cost(cases: [Case]) -> Int {
+  cases.sum(case => match case.verdict {
+    :fraud(_, loss) => Int(loss)
+    :false_alarm(minutes) => Int(minutes)
+    :unreviewed => 0
+  })
+}

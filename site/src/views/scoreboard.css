@@ -1,0 +1,28 @@
+.scoreboard {
+  position: sticky;
+  top: 0;
+  z-index: 5;
+  display: grid;
+  grid-template-columns: repeat(5, 1fr);
+  gap: 0;
+  margin: 0;
+  border: 1px solid var(--border);
+  border-radius: 12px;
+  background: var(--card);
+  box-shadow: 0 4px 14px -8px rgb(20 25 60 / 0.25);
+}
+
+.scoreboard > div { padding: 9px 16px }
+.scoreboard > div + div { border-left: 1px solid var(--border) }
+
+dt, dd { margin: 0; color: var(--muted-foreground); font-size: 0.8rem }
+dt { color: var(--foreground); font-weight: 600 }
+.detail .status { font-size: inherit }
+
+strong {
+  font-size: 1.65rem;
+  line-height: 1.15;
+  font-variant-numeric: tabular-nums;
+}
+
+strong:not(.danger, .warning, .success) { color: var(--foreground) }

@@ -1,0 +1,89 @@
+// The totals for the whole month, which stay in view while the page scrolls.
+import ../desk
+import ../model/ledger
+import ../model/rules { Rule }
+import ../words
+
+pub view Scoreboard() {
+  live (fraud, unreviewed) = (desk.totals.fraud, desk.totals.unreviewed)
+  live (false_alarms, minutes) = (desk.totals.false_alarms, desk.totals.wasted_minutes)
+  live longest_delay = ledger.longest_delay(desk.cases, desk.off)
+
+  <dl class="scoreboard" aria-label="Totals for the month">
+    <Score
+      id="rules-on"
+      label="Rules on"
+      count={Rule.all.count(rule => not desk.off.has(rule))}
+      out_of={Rule.all.size}
+    >
+      if desk.off.is_empty() {
+        "Nothing retired yet"
+      } else if desk.is_safe {
+        <span class="status success">"Safe to retire together"</span>
+      } else {
+        <span class="status danger">"Not safe to retire"</span>
+      }
+    </Score>
+    <Score
+      id="missed"
+      label="Fraud missed"
+      count={@fraud.dropped}
+      out_of={@fraud.total()}
+      tone="danger"
+    >
+      "{words.dollars(desk.totals.loss.dropped)} in losses"
+    </Score>
+    <Score
+      id="later"
+      label="Fraud caught later"
+      count={@fraud.later}
+      out_of={@fraud.total()}
+      tone="warning"
+    >
+      if @fraud.later == 0 { "No delays" } else { "Up to {@longest_delay} h later" }
+    </Score>
+    <Score
+      id="unreviewed"
+      label="Unreviewed dropped"
+      count={@unreviewed.dropped}
+      out_of={@unreviewed.total()}
+      tone="danger"
+    >
+      if @unreviewed.later == 0 {
+        "Any could be fraud"
+      } else {
+        "{@unreviewed.later} more seen later"
+      }
+    </Score>
+    <Score
+      id="saved"
+      label="False alarms gone"
+      count={@false_alarms.dropped}
+      out_of={@false_alarms.total()}
+      tone="success"
+    >
+      "{words.work(@minutes.dropped)} of review saved"
+    </Score>
+  </dl>
+}
+
+// The count takes its tone only when it isn't zero.
+view Score(
+  id: HtmlName,
+  label: Str,
+  count: Int,
+  out_of: Int,
+  tone: HtmlName? = none,
+  children: view(),
+) {
+  <div id={id}>
+    <dt>{label}</dt>
+    <dd class="figure">
+      <strong class={if count > 0 { tone } else { none }}>
+        {count.with_commas()}
+      </strong>
+      " of {out_of.with_commas()}"
+    </dd>
+    <dd class="detail">children()</dd>
+  </div>
+}

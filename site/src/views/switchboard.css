@@ -1,0 +1,52 @@
+/* Every heading and rule takes one slot of the same height, which is how the cords find them. */
+.board {
+  --slot: 24px;
+  display: grid;
+  grid-template-columns: auto minmax(0, 1fr) auto;
+  grid-template-areas: "left cords right";
+}
+
+.left { grid-area: left }
+.right { grid-area: right }
+.left, .right { display: grid; grid-auto-rows: var(--slot); width: 184px }
+
+h3 {
+  align-self: end;
+  margin: 0 0 2px;
+  color: var(--muted-foreground);
+  font-size: 0.66rem;
+  letter-spacing: 0.07em;
+  text-transform: uppercase;
+}
+
+.jack { display: flex; align-items: center; gap: 6px }
+.jack input { flex: none; margin: 0; zoom: 0.75 }
+
+.name {
+  --bar-height: 4px;
+  display: grid;
+  flex: 1;
+  min-width: 0;
+  font-size: 12.5px;
+  line-height: 16px;
+  white-space: nowrap;
+}
+
+.off .name { opacity: 0.55 }
+.off .name > span:first-child { text-decoration: line-through }
+
+.socket {
+  z-index: 1;
+  flex: none;
+  width: 12px;
+  height: 12px;
+  margin-right: -6px;
+  border: 2px solid var(--foreground);
+  border-radius: 50%;
+  background: var(--card);
+}
+
+.off .socket { border-color: var(--false-alarm) }
+
+.right { direction: rtl }
+.right .socket { margin: 0 0 0 -6px }
