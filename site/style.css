@@ -17,7 +17,7 @@
   --saved: light-dark(#1d9a6c, #41c795);
 }
 
-body { background: var(--sidebar) }
+html, body { background: var(--sidebar) }
 
 main {
   display: grid;
@@ -31,6 +31,7 @@ main {
 h1 { font-size: 1.6rem; letter-spacing: -0.02em }
 h2 { font-size: 1.05rem }
 h3 { font-size: 0.9rem }
+h1, h2, h3, p { margin: 0 }
 
 .panel {
   display: grid;

@@ -6,6 +6,9 @@
   grid-template-areas: "left cords right";
 }
 
+.stacked { --slot: 30px; grid-template-columns: auto minmax(0, 1fr); grid-template-areas: "left cords" "right cords" }
+
+.gap { position: relative; grid-area: cords }
 .left { grid-area: left }
 .right { grid-area: right }
 .left, .right { display: grid; grid-auto-rows: var(--slot); width: 184px }
@@ -48,5 +51,6 @@ h3 {
 
 .off .socket { border-color: var(--false-alarm) }
 
-.right { direction: rtl }
-.right .socket { margin: 0 0 0 -6px }
+.facing .right { text-align: right }
+.facing .right .jack, .facing .right :global(.bar) { flex-direction: row-reverse }
+.facing .right .socket { margin: 0 0 0 -6px }

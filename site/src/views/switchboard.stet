@@ -1,17 +1,36 @@
 // The forty rules as a telephone switchboard, with a switch for each.
+import ../board_layout { Layout }
 import ../desk
 import ../model/credit { Credit }
+import ../model/overlap
 import ../model/rules { Family, Rule }
+import ./cords { Cords }
 import ./marks { Key, Piece, StackedBar }
 
+var layout = Layout.facing
+var hovered: Rule? = none
+
+task follow_window_width {
+  loop {
+    @layout = if Window.size().0 < 620 { :stacked } else { :facing }
+    await Window.wait_for(["resize"])
+  }
+}
+
+live overlaps = overlap.overlaps_in(desk.cases, desk.off)
 live credits = Rule.all.map(rule => credit.credit_for(desk.cases, rule, desk.off))
 live busiest = @credits.map(each => each.total()).max() else 0
 
 pub view Switchboard() {
   <section class="panel" aria-labelledby="board-title">
     <h2 id="board-title">"Which rules fire together"</h2>
-    <div class="board">
+    <p class="hint">
+      "A cord joins two rules that fire on the same cases, and is thicker the more they share. "
+      "Its blue core is confirmed fraud. It turns red if suspect cases on it are lost."
+    </p>
+    <div class="board {@layout.name}">
       <Bank families={Family.all[..4]} class="left"/>
+      <div class="gap"><Cords overlaps={@overlaps} layout={@layout} lit={@hovered}/></div>
       <Bank families={Family.all[4..]} class="right"/>
     </div>
     <Key pieces={marks.credit_pieces(Credit {})}/>
@@ -30,7 +49,13 @@ view Bank(families: [Family], ...div) {
 view Jack(rule: Rule) {
   live is_on = not desk.off.has(rule)
 
-  <div class="jack" class.off={not @is_on} data-rule={rule.name}>
+  <div
+    class="jack"
+    class.off={not @is_on}
+    data-rule={rule.name}
+    on.pointerenter={@hovered = rule}
+    on.pointerleave={@hovered = none}
+  >
     <input
       type="checkbox"
       role="switch"

@@ -1,0 +1,53 @@
+// The cords of the switchboard, one for each pair of rules that fire on the same case.
+import ../board_layout { Layout }
+import ../desk
+import ../model/overlap { Overlap }
+import ../model/rules { Rule }
+
+const thickest_pixels = 13.0
+
+// The cords of the `lit` rule stand out from the rest.
+pub view Cords(overlaps: [Overlap], layout: Layout, lit: Rule?) {
+  live most_shared = overlaps.map(overlap => overlap.shared).max() else 1
+
+  <svg
+    viewBox="0 0 100 {layout.height()}"
+    preserveAspectRatio="none"
+    role="img"
+    aria-label="Cords that join the rules that fire together. Choose a rule to list its partners."
+  >
+    for overlap in overlaps key (overlap.one, overlap.other) {
+      <Cord
+        overlap={overlap}
+        path={layout.cord(overlap.one, overlap.other)}
+        pixels_per_case={thickest_pixels / F64(@most_shared)}
+        is_dim={lit is some(rule) and not overlap.involves(rule)}
+      />
+    }
+  </svg>
+}
+
+view Cord(overlap: Overlap, path: Str, pixels_per_case: F64, is_dim: Bool) {
+  <g
+    class="cord"
+    class.dim={is_dim}
+    class.unplugged={desk.off.has(overlap.one) or desk.off.has(overlap.other)}
+    class.lost={overlap.lost > 0}
+    data-pair="{overlap.one.name} {overlap.other.name}"
+    data-tip={describe(overlap)}
+  >
+    <path class="sheath" d={path} stroke-width={thickness(overlap.shared, pixels_per_case)}/>
+    <path class="core" d={path} stroke-width={thickness(overlap.fraud, pixels_per_case)}/>
+  </g>
+}
+
+// A cord for one or two cases would be too thin to see, if it were drawn to scale.
+fn thickness(cases: Int, pixels_per_case: F64) -> Text {
+  pixels = if cases == 0 { 0.0 } else { max(0.6, F64(cases) * pixels_per_case) }
+  pixels.to_fixed(1)
+}
+
+fn describe(overlap: Overlap) -> Text {
+  shared = overlap.shared.with_noun("case", "cases")
+  "{overlap.one.label} + {overlap.other.label}: {shared}, {overlap.fraud} confirmed fraud"
+}
