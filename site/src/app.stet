@@ -1,5 +1,6 @@
 // A dashboard that shows what each fraud rule catches, and what retiring some of them would lose.
 import widgets/tooltips
+import ./views/adviser { Adviser }
 import ./views/masthead { Masthead }
 import ./views/scoreboard { Scoreboard }
 import ./views/switchboard { Switchboard }
@@ -8,7 +9,10 @@ view Page() {
   <main>
     <Masthead/>
     <Scoreboard/>
-    <Switchboard/>
+    <div class="workbench">
+      <Adviser/>
+      <Switchboard/>
+    </div>
     <tooltips.Tooltips/>
   </main>
 }

@@ -2,11 +2,11 @@
 import json { Json }
 import storage
 import extra/undo
-import ./model/credit
 import ./model/ledger
 import ./model/plan { Choices }
 import ./model/rules { Rule }
 import ./model/safety
+import ./model/standing { Standing }
 import ./sample/months { Month }
 
 data Saved { month: Month = :december, choices: Choices = Choices {}, reviewed: List<Int> = [] }
@@ -26,6 +26,15 @@ live sample = months.sample_for(@month)
 pub live cases = @sample.cases_after(@reviewed)
 pub live totals = ledger.ledger_of(@cases, @off)
 pub live is_safe = safety.is_safe(@cases, [], @off, @choices.allowance)
+
+pub live planned = plan.plan_for(@cases, @choices)
+live standings = Rule.all.map(rule => standing.standing_of(rule, @cases, @choices, @planned))
+
+pub fn standing_of(rule: Rule) -> Standing { @standings[Int(rule)] }
+
+pub fn rules_that_are(wanted: Standing) -> List<Rule> {
+  Rule.all.filter(rule => standing_of(rule) == wanted)
+}
 
 pub live can_undo = @history.can_undo()
 pub live can_redo = @history.can_redo()
@@ -58,3 +67,11 @@ pub fn switch_on(rule: Rule) { change(saved => saved.choices.switch_on(rule)) }
 pub fn set_switch(rule: Rule, is_on: Bool) {
   if is_on { switch_on(rule) } else { switch_off([rule]) }
 }
+
+pub fn keep(rule: Rule) { change(saved => saved.choices.kept.push_unique(rule)) }
+
+pub fn reconsider(rule: Rule) {
+  change(saved => saved.choices.kept.retain(other => other != rule))
+}
+
+pub fn allow_delay(hours: Size) { change(saved => saved.choices.allowance = hours) }

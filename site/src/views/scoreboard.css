@@ -26,3 +26,12 @@ strong {
 }
 
 strong:not(.danger, .warning, .success) { color: var(--foreground) }
+
+/* A phone has room for just the figures, if they're to stay in view. */
+@media (max-width: 700px) {
+  .scoreboard > div { display: grid; grid-row: span 3; grid-template-rows: subgrid; padding: 6px 5px }
+  dt, dd { font-size: 0.66rem; line-height: 1.2 }
+  strong { display: block; font-size: 1.2rem }
+  .figure { margin-bottom: 3px }
+  .detail .status::before { display: none }
+}

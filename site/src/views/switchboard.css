@@ -35,8 +35,8 @@ h3 {
   white-space: nowrap;
 }
 
-.off .name { opacity: 0.55 }
-.off .name > span:first-child { text-decoration: line-through }
+.retired .name { opacity: 0.55 }
+.retired .name > span:first-child { text-decoration: line-through }
 
 .socket {
   z-index: 1;
@@ -46,10 +46,24 @@ h3 {
   margin-right: -6px;
   border: 2px solid var(--foreground);
   border-radius: 50%;
-  background: var(--card);
+  background: var(--foreground);
 }
 
-.off .socket { border-color: var(--false-alarm) }
+.socket.cover { background: var(--card) }
+.socket.off { border: 2px dotted var(--input); background: var(--card) }
+.socket.safe { border-color: var(--saved); background: var(--saved) }
+.socket.proposed { box-shadow: 0 0 0 2px var(--card), 0 0 0 4px var(--saved) }
+
+.socket.unproven {
+  border-color: var(--unreviewed);
+  border-radius: 2px;
+  background: var(--unreviewed);
+  rotate: 45deg;
+  scale: 0.9;
+}
+
+.sockets { display: flex; flex-wrap: wrap; gap: 2px 12px; margin-top: -6px; font-size: 0.75rem }
+.sockets .socket { display: inline-block; width: 9px; height: 9px; margin-right: 5px }
 
 .facing .right { text-align: right }
 .facing .right .jack, .facing .right :global(.bar) { flex-direction: row-reverse }

@@ -4,6 +4,7 @@ import ../desk
 import ../model/credit { Credit }
 import ../model/overlap
 import ../model/rules { Family, Rule }
+import ../model/standing { Standing }
 import ./cords { Cords }
 import ./marks { Key, Piece, StackedBar }
 
@@ -34,6 +35,11 @@ pub view Switchboard() {
       <Bank families={Family.all[4..]} class="right"/>
     </div>
     <Key pieces={marks.credit_pieces(Credit {})}/>
+    <p class="hint sockets">
+      for kind in [Standing.safe, :unproven, :cover, :needed] key kind {
+        <span><span class="socket {kind.name}"></span>{kind.label}</span>
+      }
+    </p>
   </section>
 }
 
@@ -47,11 +53,12 @@ view Bank(families: [Family], ...div) {
 }
 
 view Jack(rule: Rule) {
-  live is_on = not desk.off.has(rule)
+  live status = desk.standing_of(rule)
+  live is_on = @status != :off
 
   <div
     class="jack"
-    class.off={not @is_on}
+    class.retired={not @is_on}
     data-rule={rule.name}
     on.pointerenter={@hovered = rule}
     on.pointerleave={@hovered = none}
@@ -67,6 +74,10 @@ view Jack(rule: Rule) {
       <span>{rule.label}</span>
       <StackedBar pieces={marks.credit_pieces(@credits[Int(rule)])} full={@busiest}/>
     </div>
-    <span class="socket"></span>
+    <span
+      class="socket {@status.name}"
+      class.proposed={desk.planned.first() == rule}
+      data-tip={@status.label}
+    ></span>
   </div>
 }

@@ -1,0 +1,92 @@
+import test_tabs { BrowserTab, css, open_tab, role, wait }
+import ./model/rules { Rule }
+import ./reckoning { cleared, cost, december, fired, hours_late, is_gone }
+import ./words
+
+with test_tabs
+
+fn proposed(tab: BrowserTab) -> Text { tab.texts(css(".proposal h3"))[0] }
+
+fn answer(tab: BrowserTab, button: Str) {
+  tab.click(button)
+  wait(1s)
+}
+
+fn retire_all(tab: BrowserTab) -> List<Rule> {
+  var off = List<Rule>()
+  while tab.is_visible("Retire it") {
+    off.push(Rule.all.first_where(rule => rule.label == proposed(tab)) else panic("no such rule"))
+    answer(tab, "Retire it")
+  }
+
+  off
+}
+
+test "the first proposal gives its evidence, and the next one counts on it being taken" {
+  tab = open_tab("/")
+  cases = december()
+  gone = cleared(cases).filter(case => is_gone(case, [:first_overseas]))
+  suspects =
+    cases.count(case => fired(case, :first_overseas) and case.verdict is not :false_alarm(_))
+  expect proposed(tab) == "First call abroad"
+  expect tab.texts(css(".evidence li")) == [
+    "Ends {gone.size} false alarms, and saves {words.work(cost(gone))} of review.",
+    "Other rules catch all {suspects} of its fraud and unreviewed cases, just as soon.",
+  ]
+
+  both_gone = cleared(cases).filter(case => is_gone(case, [:first_overseas, :night_calls]))
+  expect tab.texts(css(".queue li"))[0]
+    == "Night calls abroad {words.work(cost(both_gone) - cost(gone))}"
+}
+
+test "taking every proposal loses nothing, and delays nothing beyond what was allowed" {
+  set_time_limit(120s)
+  (button, allowed, retirements) = each(("None", 0, 10), ("6 h", 6, 14))
+  tab = open_tab("/")
+  tab.click(button)
+  off = retire_all(tab)
+  expect off.size == retirements and proposed(tab) == "No more can safely go"
+  expect tab.texts(css("#rules-on .detail")) == ["Safe to retire together"]
+  for case in december() {
+    if case.verdict is :false_alarm(_) { continue }
+    expect not is_gone(case, off) and hours_late(case, off) <= allowed
+  }
+}
+
+test "only one of two duplicates is marked safe, and switching the other off withdraws it" {
+  tab = open_tab("/")
+  expect tab.attribute(css("[data-rule=text_burst] .socket"), "data-tip") == "Safe to retire"
+  expect tab.attribute(css("[data-rule=bulk_sender] .socket"), "data-tip") == "Needed as cover"
+  expect tab.has_text(css(".queue"), "Text burst")
+  tab.click(role(:switch, "Bulk sender"))
+  expect tab.attribute(css("[data-rule=text_burst] .socket"), "data-tip") == "Needed"
+  expect not tab.has_text(css(".queue"), "Text burst")
+}
+
+test "keeping a duplicate proposes its twin, until it's reconsidered" {
+  set_time_limit(120s)
+  tab = open_tab("/")
+  for _ in 0..7 { answer(tab, "Retire it") }
+  expect proposed(tab) == "Swap, then code"
+  expect tab.is_visible("“Vendor swap score” then has to stay, as its cover.")
+  answer(tab, "Keep it")
+  expect proposed(tab) == "Vendor swap score"
+  tab.click("Reconsider Swap, then code")
+  expect proposed(tab) == "Swap, then code"
+}
+
+test "a double click retires one rule" {
+  tab = open_tab("/")
+  tab.double_click("Retire it")
+  wait(1s)
+  expect tab.texts(css("#rules-on .figure")) == ["39 of 40"]
+}
+
+test "lowering the allowance makes an earlier retirement unsafe" {
+  tab = open_tab("/")
+  tab.click("2 h")
+  tab.click(role(:switch, "Unfamiliar login"))
+  expect tab.texts(css("#rules-on .detail")) == ["Safe to retire together"]
+  tab.click("None")
+  expect tab.texts(css("#rules-on .detail")) == ["Not safe to retire"]
+}

@@ -1,0 +1,29 @@
+import ./examples { Few, Sketch, a, b, c, false_alarm, fraud, unreviewed }
+import ./ledger
+import ./plan { Choices }
+
+test "a shared false alarm is saved by the last of its rules to go" {
+  cases = [
+    false_alarm(10, [(a, 0)]),
+    false_alarm(25, [(a, 0), (b, 0)]),
+    fraud(100, [(a, 0), (b, 1), (c, 1)]),
+    unreviewed([(b, 3), (c, 3)]),
+  ]
+  expect proposals_for(cases, [], [a, b]) == [
+    Proposal { rule: a, false_alarms_gone: 1, minutes_saved: 10, suspects: 1, delayed: 1 },
+    Proposal { rule: b, false_alarms_gone: 1, minutes_saved: 25, suspects: 2, delayed: 0 },
+  ]
+}
+
+test "the steps' savings add up to the ledger's" (
+  sketches: List<Sketch>,
+  numbers: List<Few>,
+  allowance: Few,
+) {
+  cases = examples.cases_from(sketches)
+  off = examples.rules_from(numbers.first_items(1))
+  planned = plan.plan_for(cases, Choices { off, allowance })
+  saved = proposals_for(cases, off, planned).sum(proposal => proposal.minutes_saved)
+  before = ledger.ledger_of(cases, off).wasted_minutes.dropped
+  expect before + saved == ledger.ledger_of(cases, off + planned).wasted_minutes.dropped
+}

@@ -1,0 +1,134 @@
+// Proposes one retirement at a time, with the evidence for it and the steps that would follow.
+import icons { Icon }
+import ../desk
+import ../model/proposal { Proposal }
+import ../model/rules { Rule }
+import ../model/safety
+import ../words
+
+const allowances: List<Size> = [0, 2, 6, 24]
+
+live proposals = proposal.proposals_for(desk.cases, desk.off, desk.planned)
+
+// The next proposal appears under the same buttons, so the pause stops a double click from
+// deciding on a rule that nobody has seen.
+action decide(rule: Rule, retires: Bool) {
+  skip if running
+
+  if retires { desk.switch_off([rule]) } else { desk.keep(rule) }
+  await sleep(350ms)
+}
+
+pub view Adviser() {
+  <section class="panel" id="adviser" tabindex="-1" aria-labelledby="adviser-title">
+    <h2 id="adviser-title">"What to retire next"</h2>
+    <Allowance/>
+    if @proposals.first() is some(next) {
+      <NextProposal next={next}/>
+    } else {
+      <div class="proposal finished" role="status">
+        <h3>"No more can safely go"</h3>
+        <p>"Each rule that's left is one that you kept, or one that a suspect case needs."</p>
+      </div>
+    }
+    if @proposals.size > 1 { <Queue later={@proposals[1..]}/> }
+    if not desk.choices.kept.is_empty() { <KeptRules/> }
+  </section>
+}
+
+view Allowance() {
+  <div class="allowance">
+    <span id="allowance-label" class="hint">"Delay you'd accept"</span>
+    <div class="segmented" role="group" aria-labelledby="allowance-label">
+      for hours in allowances {
+        <button
+          class="small"
+          aria-pressed={desk.choices.allowance == hours}
+          on.click={desk.allow_delay(hours)}
+        >
+          if hours == 0 { "None" } else { "{hours} h" }
+        </button>
+      }
+    </div>
+  </div>
+}
+
+view NextProposal(next: Proposal) {
+  live must_stay = desk.rules_that_are(:cover).filter(rule => {
+    not safety.is_safe(desk.cases, desk.off, [next.rule, rule], desk.choices.allowance)
+  })
+
+  <div class="proposal">
+    <div role="status">
+      <h3>{next.rule.label}</h3>
+      <p class="hint">"{next.rule.trigger}."</p>
+    </div>
+    <div class="row">
+      <button class="primary" on.click={decide(next.rule, retires: true)}>"Retire it"</button>
+      <button on.click={decide(next.rule, retires: false)}>"Keep it"</button>
+    </div>
+    <ul class="evidence">
+      <li><Icon name={icons.bell_off}/>{saving(next)}</li>
+      <li><Icon name={icons.shield_check}/>{coverage(next)}</li>
+      if not @must_stay.is_empty() {
+        <li>
+          <Icon name={icons.link}/>"{words.names(@must_stay)} then has to stay, as its cover."
+        </li>
+      }
+    </ul>
+  </div>
+}
+
+fn saving(next: Proposal) -> Text {
+  if next.false_alarms_gone == 0 {
+    return "Saves no review work, but is one less rule to maintain."
+  }
+
+  gone = next.false_alarms_gone.with_noun("false alarm", "false alarms")
+  "Ends {gone}, and saves {words.work(next.minutes_saved)} of review."
+}
+
+fn coverage(next: Proposal) -> Text {
+  if next.suspects == 0 { return "It fires on no fraud, and on no unreviewed case." }
+  timing = if next.delayed == 0 {
+    "just as soon"
+  } else {
+    "{next.delayed} of them up to {desk.choices.allowance} h later"
+  }
+
+  "Other rules catch all {next.suspects} of its fraud and unreviewed cases, {timing}."
+}
+
+view Queue(later: [Proposal]) {
+  <div>
+    <h3>"Then, rechecked at each step"</h3>
+    <ol class="queue" start="2">
+      for step in later {
+        <li>
+          <span>{step.rule.label}</span> " "
+          <span class="muted">{words.work(step.minutes_saved)}</span>
+        </li>
+      }
+    </ol>
+  </div>
+}
+
+view KeptRules() {
+  <div>
+    <h3>"Kept by you"</h3>
+    <ul class="kept">
+      for rule in desk.choices.kept {
+        <li>
+          <span>{rule.label}</span>
+          <button
+            class="link"
+            aria-label="Reconsider {rule.label}"
+            on.click={desk.reconsider(rule)}
+          >
+            "Reconsider"
+          </button>
+        </li>
+      }
+    </ul>
+  </div>
+}
