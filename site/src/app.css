@@ -1,9 +1,14 @@
 .workbench {
   display: grid;
-  grid-template-columns: 290px minmax(0, 1fr);
+  grid-template-columns: 280px minmax(0, 1fr) 290px;
   gap: 12px;
 }
 
-@media (max-width: 940px) {
+@media (max-width: 1220px) {
+  .workbench { grid-template-columns: 280px minmax(0, 1fr) }
+  .workbench > :global(#charts) { grid-column: 1 / -1 }
+}
+
+@media (max-width: 900px) {
   .workbench { grid-template-columns: minmax(0, 1fr) }
 }

@@ -1,6 +1,7 @@
 // A dashboard that shows what each fraud rule catches, and what retiring some of them would lose.
 import widgets/tooltips
 import ./views/adviser { Adviser }
+import ./views/charts { Charts }
 import ./views/masthead { Masthead }
 import ./views/scoreboard { Scoreboard }
 import ./views/switchboard { Switchboard }
@@ -12,6 +13,7 @@ view Page() {
     <div class="workbench">
       <Adviser/>
       <Switchboard/>
+      <Charts/>
     </div>
     <tooltips.Tooltips/>
   </main>

@@ -1,3 +1,5 @@
+header { display: flex; flex-wrap: wrap; align-items: center; gap: 4px 12px; min-height: 26px }
+
 /* Every heading and rule takes one slot of the same height, which is how the cords find them. */
 .board {
   --slot: 24px;
@@ -9,6 +11,7 @@
 .stacked { --slot: 30px; grid-template-columns: auto minmax(0, 1fr); grid-template-areas: "left cords" "right cords" }
 
 .gap { position: relative; grid-area: cords }
+.gap p { padding: 120px 16px; text-align: center }
 .left { grid-area: left }
 .right { grid-area: right }
 .left, .right { display: grid; grid-auto-rows: var(--slot); width: 184px }

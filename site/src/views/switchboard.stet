@@ -1,11 +1,13 @@
 // The forty rules as a telephone switchboard, with a switch for each.
 import ../board_layout { Layout }
 import ../desk
+import ../focus
 import ../model/credit { Credit }
 import ../model/overlap
 import ../model/rules { Family, Rule }
 import ../model/standing { Standing }
 import ./cords { Cords }
+import ./filters { Filters }
 import ./marks { Key, Piece, StackedBar }
 
 var layout = Layout.facing
@@ -18,20 +20,26 @@ task follow_window_width {
   }
 }
 
-live overlaps = overlap.overlaps_in(desk.cases, desk.off)
-live credits = Rule.all.map(rule => credit.credit_for(desk.cases, rule, desk.off))
+live overlaps = overlap.overlaps_in(focus.board_cases, desk.off)
+live credits = Rule.all.map(rule => credit.credit_for(focus.board_cases, rule, desk.off))
 live busiest = @credits.map(each => each.total()).max() else 0
 
 pub view Switchboard() {
   <section class="panel" aria-labelledby="board-title">
-    <h2 id="board-title">"Which rules fire together"</h2>
+    <header>
+      <h2 id="board-title">"Which rules fire together"</h2>
+      <Filters/>
+    </header>
     <p class="hint">
       "A cord joins two rules that fire on the same cases, and is thicker the more they share. "
       "Its blue core is confirmed fraud. It turns red if suspect cases on it are lost."
     </p>
     <div class="board {@layout.name}">
       <Bank families={Family.all[..4]} class="left"/>
-      <div class="gap"><Cords overlaps={@overlaps} layout={@layout} lit={@hovered}/></div>
+      <div class="gap">
+        <Cords overlaps={@overlaps} layout={@layout} lit={@hovered}/>
+        if focus.board_cases.is_empty() { <p class="hint">"No fraud matches these filters."</p> }
+      </div>
       <Bank families={Family.all[4..]} class="right"/>
     </div>
     <Key pieces={marks.credit_pieces(Credit {})}/>

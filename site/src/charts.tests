@@ -1,0 +1,70 @@
+import test_tabs { BrowserTab, css, open_tab, role }
+import ./model/cases { Case, FraudType }
+import ./model/rules { Rule }
+import ./reckoning { cost, december, fired, frauds, hour_of, hours_late, is_gone }
+
+with test_tabs
+
+fn of_kind(wanted: FraudType) -> List<Case> {
+  december().filter(case => case.verdict is :fraud(kind, _) and kind == wanted)
+}
+
+fn amounts(tab: BrowserTab, facet: Str) -> List<Text> {
+  tab.texts(css("[data-facet={facet}] .amount"))
+}
+
+fn pick(tab: BrowserTab, label: Str) { tab.click(css(".chart-row .label", text: label)) }
+
+test "fraud is charted by type, in cases or in dollars" {
+  tab = open_tab("/")
+  expect amounts(tab, "kind") == FraudType.all.map(kind => "{of_kind(kind).size}")
+  tab.click(css("#charts button", text: "Dollars"))
+  expect amounts(tab, "kind") == FraudType.all.map(kind => "${cost(of_kind(kind)).with_commas()}")
+}
+
+test "picking a type narrows the other charts and the cords, but not the totals or the plan" {
+  tab = open_tab("/")
+  (totals, queue) = (tab.texts(css(".scoreboard dd")), tab.texts(css(".queue li")))
+  pick(tab, "SIM swap")
+  bands = [(0, 500), (500, 1000), (1000, 2500), (2500, 5000), (5000, 1_000_000)]
+  expect amounts(tab, "loss") == bands.map(((from, to)) => {
+    "{of_kind(:sim_swap).count(case => from <= cost([case]) < to)}"
+  })
+
+  shared = of_kind(:sim_swap).count(case => fired(case, :port_out) and fired(case, :failed_pins))
+  expect tab.attribute(css("[data-pair='port_out failed_pins']"), "data-tip")
+    == "Quick port-out + Failed PINs: {shared} cases, {shared} confirmed fraud"
+  expect tab.count(css("[data-pair='text_burst bulk_sender']")) == 0
+  expect tab.texts(css(".scoreboard dd")) == totals and tab.texts(css(".queue li")) == queue
+
+  tab.click(css(".workbench .filter"))
+  expect tab.count(css("[data-pair='text_burst bulk_sender']")) == 1
+}
+
+test "switching rules off moves fraud to later bars, and splits each bar" {
+  tab = open_tab("/")
+  off = [Rule.many_sims, :many_numbers, :never_moves]
+  for rule in off { tab.click(role(:switch, rule.label)) }
+
+  hours = frauds(december()).map(case => hour_of(case, off) else -1)
+  bands = [(0, 3), (3, 6), (6, 12), (12, 24), (24, 1000), (-1, 0)]
+  expect amounts(tab, "speed")
+    == bands.map(((from, to)) => "{hours.count(hour => from <= hour < to)}")
+
+  boxes = of_kind(:sim_box)
+  (missed, later) =
+    (boxes.count(case => is_gone(case, off)), boxes.count(case => hours_late(case, off) > 0))
+  row = "[data-facet=kind] .chart-row:nth-of-type(4)"
+  expect tab.attribute(css(row), "data-tip")
+    == "On time: {boxes.size - missed - later} · Later: {later} · Missed: {missed}"
+  longest = FraudType.all.map(kind => of_kind(kind).size).max() else 0
+  expect tab.attribute(css("{row} .tone-missed"), "style")
+    == "width: {F64(missed * 1000 / longest) / 10.0}%;"
+}
+
+test "a pick that matches nothing leaves an empty board" {
+  tab = open_tab("/")
+  pick(tab, "Never")
+  expect tab.count(css(".cord")) == 0 and amounts(tab, "kind").all(amount => amount == "0")
+  expect tab.is_visible("No fraud matches these filters.")
+}

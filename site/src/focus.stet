@@ -1,0 +1,14 @@
+// What someone has picked to look at. None of it is saved, or changes what's called safe.
+import ./desk
+import ./model/buckets { Bucket }
+import ./model/lens { Lens }
+
+pub var picked = Lens {}
+
+// The switchboard keeps its other rules in view while one is picked, so it follows only the charts.
+live buckets = @picked.buckets
+
+pub live board_cases =
+  desk.cases.filter(case => @buckets.all(bucket => bucket.holds(case, desk.off)))
+
+pub fn toggle_bucket(bucket: Bucket) { @picked.toggle(bucket) }

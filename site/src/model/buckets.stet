@@ -1,0 +1,86 @@
+// The three ways to sort confirmed fraud: by its type, its loss and the hours until it's detected.
+import ./cases { Case, FraudType }
+import ./rules { Rule }
+
+pub table LossBand | label: Str {
+  small            | "Under $500"
+  medium           | "$500–999"
+  large            | "$1,000–2,499"
+  larger           | "$2,500–4,999"
+  largest          | "$5,000 and up"
+}
+
+table loss_band(loss: Int) -> LossBand {
+  0..=499     => :small
+  500..=999   => :medium
+  1000..=2499 => :large
+  2500..=4999 => :larger
+  else        => :largest
+}
+
+pub table Speed | label: Str {
+  at_once       | "0–2 h"
+  soon          | "3–5 h"
+  half_day      | "6–11 h"
+  day           | "12–23 h"
+  days          | "24 h or more"
+  missed        | "Never"
+}
+
+table speed_at(hour: Int) -> Speed {
+  0..=2   => :at_once
+  3..=5   => :soon
+  6..=11  => :half_day
+  12..=23 => :day
+  else    => :days
+}
+
+pub table Facet | title: Str {
+  kind          | "Fraud type"
+  loss          | "Loss per case"
+  speed         | "Hours until detection"
+}
+
+// A bucket is one bar of one facet's chart.
+pub type Bucket = kind(FraudType) | loss(LossBand) | speed(Speed)
+
+pub fn Facet.buckets(self) -> List<Bucket> {
+  match self {
+    :kind => FraudType.all.map(kind => Bucket.kind(kind))
+    :loss => LossBand.all.map(band => Bucket.loss(band))
+    :speed => Speed.all.map(speed => Bucket.speed(speed))
+  }
+}
+
+// Returns none unless the case is confirmed fraud.
+pub fn Facet.bucket_for(self, case: Case, off: [Rule]) -> Bucket? {
+  :fraud(kind, loss) = case.verdict else return none
+  match self {
+    :kind => Bucket.kind(kind)
+    :loss => Bucket.loss(loss_band(loss))
+    :speed => Bucket.speed(case.detected_at(off).map(hour => speed_at(hour)) else :missed)
+  }
+}
+
+pub fn Bucket.facet(self) -> Facet {
+  match self {
+    :kind(_) => :kind
+    :loss(_) => :loss
+    :speed(_) => :speed
+  }
+}
+
+pub fn Bucket.label(self) -> Text {
+  match self {
+    :kind(kind) => kind.label
+    :loss(band) => band.label
+    :speed(speed) => speed.label
+  }
+}
+
+pub fn Bucket.holds(self, case: Case, off: [Rule]) -> Bool {
+  @facet().bucket_for(case, off) == self
+}
+
+expect loss_band(499) == :small and loss_band(500) == :medium and loss_band(5000) == :largest
+expect speed_at(2) == :at_once and speed_at(3) == :soon and speed_at(24) == :days

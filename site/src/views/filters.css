@@ -1,0 +1,12 @@
+.filter {
+  gap: 4px;
+  height: auto;
+  min-height: 24px;
+  padding: 0 6px 0 10px;
+  border: 0;
+  border-radius: 12px;
+  background: var(--selected);
+  box-shadow: none;
+  color: var(--primary-text);
+  font-size: 0.78rem;
+}
