@@ -55,3 +55,6 @@ h1, h2, h3, p { margin: 0 }
 .tone-later { --tone: var(--later) }
 .tone-missed { --tone: var(--missed) }
 .tone-saved { --tone: var(--saved) }
+.tone-one-rule { --tone: var(--input) }
+.tone-both-rules { --tone: var(--foreground) }
+.tone-other-rule { --tone: var(--border) }

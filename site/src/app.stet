@@ -1,17 +1,23 @@
 // A dashboard that shows what each fraud rule catches, and what retiring some of them would lose.
 import widgets/tooltips
+import ./focus
 import ./views/adviser { Adviser }
 import ./views/charts { Charts }
+import ./views/inspector { Inspector }
 import ./views/masthead { Masthead }
 import ./views/scoreboard { Scoreboard }
 import ./views/switchboard { Switchboard }
 
 view Page() {
-  <main>
+  <main on.keydown.escape={inspector.close()}>
     <Masthead/>
     <Scoreboard/>
     <div class="workbench">
-      <Adviser/>
+      if focus.picked.rules.is_empty() {
+        <Adviser/>
+      } else {
+        <Inspector rules={focus.picked.rules}/>
+      }
       <Switchboard/>
       <Charts/>
     </div>

@@ -2,6 +2,7 @@
 import ./desk
 import ./model/buckets { Bucket }
 import ./model/lens { Lens }
+import ./model/rules { Rule }
 
 pub var picked = Lens {}
 
@@ -12,3 +13,10 @@ pub live board_cases =
   desk.cases.filter(case => @buckets.all(bucket => bucket.holds(case, desk.off)))
 
 pub fn toggle_bucket(bucket: Bucket) { @picked.toggle(bucket) }
+
+// Picks one rule or a pair, or with an empty list, lets go of them.
+pub fn inspect(rules: [Rule]) { @picked.rules = rules }
+
+pub fn toggle_rules(rules: [Rule]) {
+  inspect(if @picked.rules == rules { [] } else { rules })
+}

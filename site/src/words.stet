@@ -1,4 +1,5 @@
 // How figures and lists are written on the page.
+import ./model/impact { Impact }
 import ./model/rules { Rule }
 
 pub fn dollars(amount: Int) -> Text { "${amount.with_commas()}" }
@@ -7,11 +8,6 @@ pub fn dollars(amount: Int) -> Text { "${amount.with_commas()}" }
 pub fn work(minutes: Int) -> Text {
   tenths = (minutes + 3) / 6
   "{tenths / 10}.{tenths % 10} h"
-}
-
-// Rounds down, so that 100% means all.
-pub fn percent(part: Int, whole: Int) -> Text {
-  if whole == 0 { "0%" } else { "{part * 100 / whole}%" }
 }
 
 pub fn cases(count: Int) -> Text {
@@ -24,6 +20,27 @@ pub fn names(rules: [Rule]) -> Text {
   "{quoted[..quoted.size - 1].join(", ")} and {quoted[quoted.size - 1]}"
 }
 
+pub fn saving(impact: Impact) -> Text {
+  if impact.false_alarms_gone == 0 { return "Saves no review work." }
+  gone = impact.false_alarms_gone.with_noun("false alarm", "false alarms")
+  "Ends {gone}, and saves {work(impact.minutes_saved)} of review."
+}
+
+pub fn harm(impact: Impact) -> Text {
+  var sentences = List<Text>()
+  if impact.missed > 0 {
+    sentences.push("Misses {cases(impact.missed)} of fraud, worth {dollars(impact.loss)}.")
+  }
+
+  if impact.unreviewed_dropped > 0 {
+    sentences.push("Drops {impact.unreviewed_dropped} unreviewed.")
+  }
+
+  if impact.delayed > 0 { sentences.push("Catches {impact.delayed} later.") }
+  if sentences.is_empty() { "Nothing is missed or delayed." } else { sentences.join(" ") }
+}
+
+expect harm(Impact { unreviewed_dropped: 2 }) == "Drops 2 unreviewed."
 expect cases(1) == "1 case" and cases(1200) == "1,200 cases"
 expect names([:chargeback]) == "“Chargeback”"
 
@@ -32,4 +49,3 @@ expect names([:chargeback, :no_replies, :text_burst])
 
 expect dollars(1_234_567) == "$1,234,567"
 expect work(0) == "0.0 h" and work(90) == "1.5 h" and work(598) == "10.0 h"
-expect percent(999, 1000) == "99%" and percent(0, 0) == "0%"

@@ -52,6 +52,8 @@ pub fn Case.wasted_minutes(self) -> Minutes {
 
 pub fn Case.has_fired(self, rule: Rule) -> Bool { @alerts.any(alert => alert.rule == rule) }
 
+pub fn Case.has_fired_any(self, rules: [Rule]) -> Bool { rules.any(rule => @has_fired(rule)) }
+
 // Returns the rules that fired and are still on. One that fired twice is listed once.
 pub fn Case.rules_on(self, off: [Rule]) -> List<Rule> {
   var found = List<Rule>()

@@ -31,18 +31,13 @@ pub fn standing_of(rule: Rule, cases: [Case], choices: Choices, planned: [Rule])
 // Returns the suspect cases that would be lost, or caught too late, if `extra` were retired too.
 pub fn harmed_by(cases: [Case], choices: Choices, extra: [Rule]) -> List<Case> {
   cases.filter(case => {
-    extra.any(rule => case.has_fired(rule))
-      and safety.is_harmed(case, choices.off, extra, choices.allowance)
+    case.has_fired_any(extra) and safety.is_harmed(case, choices.off, extra, choices.allowance)
   })
 }
 
-// Returns the planned rules that can only go because `rule` stays.
-pub fn covered_by(rule: Rule, cases: [Case], choices: Choices, planned: [Rule]) -> List<Rule> {
-  harmed = harmed_by(cases, choices, planned + [rule])
-  planned.filter(other => {
-    without_other = planned.filter(each => each != other) + [rule]
-    harmed.any(case => not safety.is_harmed(case, choices.off, without_other, choices.allowance))
-  })
+// Returns those of `others` that can't be retired along with `rule`.
+pub fn conflicts_of(rule: Rule, others: [Rule], cases: [Case], choices: Choices) -> List<Rule> {
+  others.filter(other => not safety.is_safe(cases, choices.off, [rule, other], choices.allowance))
 }
 
 // Whichever of the rules that are marked safe someone picks, those are safe to retire together.

@@ -23,5 +23,5 @@ test "the second of two duplicates is cover, and becomes needed when the first g
 
 test "a rule that's cover names the planned rules that rely on it" {
   cases = [fraud(100, [(a, 1), (b, 1)]), fraud(20, [(c, 0), (d, 0)])]
-  expect covered_by(b, cases, Choices {}, [a, c]) == [a]
+  expect conflicts_of(b, [a, c], cases, Choices {}) == [a]
 }

@@ -1,14 +1,15 @@
 // Proposes one retirement at a time, with the evidence for it and the steps that would follow.
 import icons { Icon }
 import ../desk
-import ../model/proposal { Proposal }
+import ../model/impact { Impact, Proposal }
 import ../model/rules { Rule }
-import ../model/safety
+import ../model/standing
 import ../words
+import ./rule_link { RuleLink }
 
 const allowances: List<Size> = [0, 2, 6, 24]
 
-live proposals = proposal.proposals_for(desk.cases, desk.off, desk.planned)
+live proposals = impact.proposals_for(desk.cases, desk.off, desk.planned)
 
 // The next proposal appears under the same buttons, so the pause stops a double click from
 // deciding on a rule that nobody has seen.
@@ -54,9 +55,8 @@ view Allowance() {
 }
 
 view NextProposal(next: Proposal) {
-  live must_stay = desk.rules_that_are(:cover).filter(rule => {
-    not safety.is_safe(desk.cases, desk.off, [next.rule, rule], desk.choices.allowance)
-  })
+  live must_stay =
+    standing.conflicts_of(next.rule, desk.rules_that_are(:cover), desk.cases, desk.choices)
 
   <div class="proposal">
     <div role="status">
@@ -68,8 +68,8 @@ view NextProposal(next: Proposal) {
       <button on.click={decide(next.rule, retires: false)}>"Keep it"</button>
     </div>
     <ul class="evidence">
-      <li><Icon name={icons.bell_off}/>{saving(next)}</li>
-      <li><Icon name={icons.shield_check}/>{coverage(next)}</li>
+      <li><Icon name={icons.bell_off}/>{words.saving(next.impact)}</li>
+      <li><Icon name={icons.shield_check}/>{coverage(next.impact)}</li>
       if not @must_stay.is_empty() {
         <li>
           <Icon name={icons.link}/>"{words.names(@must_stay)} then has to stay, as its cover."
@@ -79,16 +79,7 @@ view NextProposal(next: Proposal) {
   </div>
 }
 
-fn saving(next: Proposal) -> Text {
-  if next.false_alarms_gone == 0 {
-    return "Saves no review work, but is one less rule to maintain."
-  }
-
-  gone = next.false_alarms_gone.with_noun("false alarm", "false alarms")
-  "Ends {gone}, and saves {words.work(next.minutes_saved)} of review."
-}
-
-fn coverage(next: Proposal) -> Text {
+fn coverage(next: Impact) -> Text {
   if next.suspects == 0 { return "It fires on no fraud, and on no unreviewed case." }
   timing = if next.delayed == 0 {
     "just as soon"
@@ -105,8 +96,8 @@ view Queue(later: [Proposal]) {
     <ol class="queue" start="2">
       for step in later {
         <li>
-          <span>{step.rule.label}</span> " "
-          <span class="muted">{words.work(step.minutes_saved)}</span>
+          <RuleLink rule={step.rule}/> " "
+          <span class="muted">{words.work(step.impact.minutes_saved)}</span>
         </li>
       }
     </ol>
@@ -119,7 +110,7 @@ view KeptRules() {
     <ul class="kept">
       for rule in desk.choices.kept {
         <li>
-          <span>{rule.label}</span>
+          <RuleLink rule={rule}/>
           <button
             class="link"
             aria-label="Reconsider {rule.label}"

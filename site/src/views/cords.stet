@@ -1,13 +1,14 @@
 // The cords of the switchboard, one for each pair of rules that fire on the same case.
 import ../board_layout { Layout }
 import ../desk
+import ../focus
 import ../model/overlap { Overlap }
 import ../model/rules { Rule }
 
 const thickest_pixels = 13.0
 
-// The cords of the `lit` rule stand out from the rest.
-pub view Cords(overlaps: [Overlap], layout: Layout, lit: Rule?) {
+// The cords that touch all of the `lit` rules stand out from the rest.
+pub view Cords(overlaps: [Overlap], layout: Layout, lit: [Rule]) {
   live most_shared = overlaps.map(overlap => overlap.shared).max() else 1
 
   <svg
@@ -21,7 +22,7 @@ pub view Cords(overlaps: [Overlap], layout: Layout, lit: Rule?) {
         overlap={overlap}
         path={layout.cord(overlap.one, overlap.other)}
         pixels_per_case={thickest_pixels / F64(@most_shared)}
-        is_dim={lit is some(rule) and not overlap.involves(rule)}
+        is_dim={not lit.all(rule => overlap.involves(rule))}
       />
     }
   </svg>
@@ -35,6 +36,7 @@ view Cord(overlap: Overlap, path: Str, pixels_per_case: F64, is_dim: Bool) {
     class.lost={overlap.lost > 0}
     data-pair="{overlap.one.name} {overlap.other.name}"
     data-tip={describe(overlap)}
+    on.click={focus.toggle_rules([overlap.one, overlap.other])}
   >
     <path class="sheath" d={path} stroke-width={thickness(overlap.shared, pixels_per_case)}/>
     <path class="core" d={path} stroke-width={thickness(overlap.fraud, pixels_per_case)}/>

@@ -29,3 +29,10 @@
   border-radius: 2px;
   background: var(--tone);
 }
+
+.breakdown { display: grid; grid-template-columns: 1fr auto; gap: 1px 8px; margin: 6px 0 0 }
+.breakdown dt, .breakdown dd { margin: 0; color: inherit; font-size: inherit; font-weight: inherit }
+.breakdown dd { text-align: right; font-variant-numeric: tabular-nums }
+
+.standing-unproven { background: color-mix(in oklab, var(--unreviewed) 25%, transparent); color: inherit }
+.standing-needed { background: var(--selected); color: var(--primary-text) }

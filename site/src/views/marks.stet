@@ -1,5 +1,6 @@
 // The bars and color keys that the charts share.
 import ../model/credit { Credit }
+import ../model/standing { Standing }
 
 pub data Piece { label: Text, tone: Literal, amount: Int = 0 }
 
@@ -38,4 +39,21 @@ pub view Key(pieces: [Piece]) {
 
 pub view Swatch(tone: Literal) {
   <span class="swatch {tone}"></span>
+}
+
+// A whole bar, with the amount of each of its pieces listed below it.
+pub view Breakdown(pieces: [Piece]) {
+  <StackedBar pieces={pieces} full={pieces.sum(piece => piece.amount)}/>
+  <dl class="breakdown">
+    for piece in pieces key piece.label {
+      <dt><Swatch tone={piece.tone}/>{piece.label}</dt>
+      <dd>{piece.amount.with_commas()}</dd>
+    }
+  </dl>
+}
+
+pub view StandingBadge(standing: Standing) {
+  <span class="badge standing-{standing.name}" class.success={standing == :safe}>
+    {standing.label}
+  </span>
 }

@@ -25,7 +25,7 @@ h3 {
   text-transform: uppercase;
 }
 
-.jack { display: flex; align-items: center; gap: 6px }
+.jack { display: flex; align-items: center; gap: 3px }
 .jack input { flex: none; margin: 0; zoom: 0.75 }
 
 .name {
@@ -36,7 +36,16 @@ h3 {
   font-size: 12.5px;
   line-height: 16px;
   white-space: nowrap;
+  grid-template-columns: minmax(0, 1fr);
+  gap: 0;
+  min-height: 0;
+  padding: 1px 4px 2px;
+  border-radius: 4px;
+  text-align: inherit;
 }
+
+.name:hover { background: var(--secondary) }
+.name[aria-pressed="true"] { background: var(--selected); font-weight: 600 }
 
 .retired .name { opacity: 0.55 }
 .retired .name > span:first-child { text-decoration: line-through }

@@ -20,6 +20,12 @@ task follow_window_width {
   }
 }
 
+live lit: List<Rule> = if @hovered is some(rule) and not focus.picked.rules.has(rule) {
+  [rule]
+} else {
+  focus.picked.rules
+}
+
 live overlaps = overlap.overlaps_in(focus.board_cases, desk.off)
 live credits = Rule.all.map(rule => credit.credit_for(focus.board_cases, rule, desk.off))
 live busiest = @credits.map(each => each.total()).max() else 0
@@ -32,12 +38,12 @@ pub view Switchboard() {
     </header>
     <p class="hint">
       "A cord joins two rules that fire on the same cases, and is thicker the more they share. "
-      "Its blue core is confirmed fraud. It turns red if suspect cases on it are lost."
+      "Its blue core is confirmed fraud. Pick a rule or a cord for a closer look."
     </p>
     <div class="board {@layout.name}">
       <Bank families={Family.all[..4]} class="left"/>
       <div class="gap">
-        <Cords overlaps={@overlaps} layout={@layout} lit={@hovered}/>
+        <Cords overlaps={@overlaps} layout={@layout} lit={@lit}/>
         if focus.board_cases.is_empty() { <p class="hint">"No fraud matches these filters."</p> }
       </div>
       <Bank families={Family.all[4..]} class="right"/>
@@ -68,7 +74,7 @@ view Jack(rule: Rule) {
     class="jack"
     class.retired={not @is_on}
     data-rule={rule.name}
-    on.pointerenter={@hovered = rule}
+    on.pointerenter={if not event.touch { @hovered = rule }}
     on.pointerleave={@hovered = none}
   >
     <input
@@ -78,10 +84,16 @@ view Jack(rule: Rule) {
       checked={@is_on}
       on.change={desk.set_switch(rule, checked)}
     />
-    <div class="name">
+    <button
+      class="plain name"
+      id="inspect-{rule.name}"
+      aria-label="Inspect {rule.label}"
+      aria-pressed={focus.picked.rules.has(rule)}
+      on.click={focus.toggle_rules([rule])}
+    >
       <span>{rule.label}</span>
       <StackedBar pieces={marks.credit_pieces(@credits[Int(rule)])} full={@busiest}/>
-    </div>
+    </button>
     <span
       class="socket {@status.name}"
       class.proposed={desk.planned.first() == rule}

@@ -1,0 +1,77 @@
+import test_tabs { css, open_tab, role }
+import ./model/cases { Case }
+import ./model/rules { Rule }
+import ./reckoning { backlog, cleared, cost, december, fired, frauds, hours_late, is_gone }
+import ./words
+
+with test_tabs
+
+fn cases_of(rule: Rule) -> List<Case> { december().filter(case => fired(case, rule)) }
+
+test "a rule shows what it catches alone or first, and narrows the charts" {
+  tab = open_tab("/")
+  tab.click("Inspect ID mismatch")
+  caught = cases_of(:id_mismatch)
+  alone = frauds(caught).count(case => is_gone(case, [:id_mismatch]))
+  first = frauds(caught).count(case => hours_late(case, [:id_mismatch]) > 0)
+  counts = [
+    alone,
+    first,
+    frauds(caught).size - alone - first,
+    backlog(caught).size,
+    cleared(caught).size,
+  ]
+  expect tab.texts(css(".breakdown dd")) == counts.map(count => "{count}")
+  expect tab.texts(css(".reason"))
+    == ["Needed It's needed to catch {alone + first} cases of fraud in time."]
+  expect tab.texts(css("[data-facet=kind] .amount"))
+    == ["0", "0", "{frauds(caught).size}", "0", "0", "0", "0"]
+
+  tab.press("escape")
+  expect tab.is_visible("Retire it") and tab.count(css("#inspector")) == 0
+  expect tab.is_focused("Inspect ID mismatch")
+}
+
+test "a duplicate catches nothing alone until its twin is off" {
+  tab = open_tab("/")
+  tab.click("Inspect Bulk sender")
+  expect tab.texts(css(".breakdown dd"))[0] == "0"
+  expect tab.texts(css(".reason"))
+    == ["Needed as cover It could go by itself, but not along with “Text burst”."]
+  tab.click(role(:switch, "Text burst"))
+  alone = frauds(december()).count(case => is_gone(case, [:text_burst, :bulk_sender]))
+  expect tab.texts(css(".breakdown dd"))[0] == "{alone}"
+}
+
+test "a pair shows what's lost without either rule, and without both" {
+  tab = open_tab("/")
+  tab.click("Inspect Text burst")
+  expect tab.texts(css(".partners button"))[0] == "Bulk sender {cases_of(:text_burst).size} cases"
+  tab.click(css(".partners button:first-of-type"))
+  expect tab.texts(css(".breakdown dd")) == ["0", "{cases_of(:text_burst).size}", "0"]
+
+  pair = [Rule.text_burst, :bulk_sender]
+  gone = december().filter(case => is_gone(case, pair))
+  delayed = (frauds(december()) + backlog(december())).count(case => hours_late(case, pair) > 0)
+  expect tab.texts(css(".what-if p")) == [
+    "Nothing is missed or delayed. Saves no review work.",
+    "Nothing is missed or delayed. Saves no review work.",
+    "Misses {frauds(gone).size} cases of fraud, worth ${cost(frauds(gone)).with_commas()}. "
+      + "Drops {backlog(gone).size} unreviewed. Catches {delayed} later. "
+      + "Ends {cleared(gone).size} false alarms, and saves {words.work(cost(cleared(gone)))} of review.",
+  ]
+
+  tab.click("Switch both off")
+  expect tab.texts(css("#missed strong")) == ["{frauds(gone).size}"]
+  tab.click("Undo")
+  expect tab.texts(css("#rules-on strong")) == ["40"]
+}
+
+test "a cord opens its pair, and dims the others" {
+  tab = open_tab("/")
+  tab.fire_event(css("[data-pair='thin_credit throwaway_email']"), "click")
+  both = cases_of(:thin_credit).count(case => fired(case, :throwaway_email))
+  counts = [cases_of(:thin_credit).size - both, both, cases_of(:throwaway_email).size - both]
+  expect tab.texts(css(".breakdown dd")) == counts.map(count => "{count}")
+  expect tab.count(css(".cord:not(.dim)")) == 1
+}

@@ -1,0 +1,17 @@
+#inspector { gap: 12px; border-color: var(--ring); font-size: 0.85rem }
+
+header { display: flex; align-items: start; justify-content: space-between; gap: 8px }
+h2 { align-self: center; outline: none; scroll-margin-top: 130px }
+
+/* With one column, the panel would be out of sight of the rule that was picked. */
+@media screen and (max-width: 900px) {
+  #inspector {
+    position: fixed;
+    inset: auto 0 0;
+    z-index: 6;
+    max-height: 46dvh;
+    overflow-y: auto;
+    border-radius: 14px 14px 0 0;
+    box-shadow: 0 -6px 24px rgb(0 0 0 / 0.25);
+  }
+}

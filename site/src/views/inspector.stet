@@ -1,0 +1,42 @@
+// A closer look at one rule or a pair, over the whole month. It takes the adviser's place.
+import icons { Icon }
+import ../focus
+import ../model/rules { Rule }
+import ./pair_details { PairDetails }
+import ./rule_details { RuleDetails }
+
+// Hands the keyboard's focus back to the rule's place on the switchboard.
+pub fn close() {
+  rule = copy focus.picked.rules.first() else return
+  focus.inspect([])
+  Window.focus("inspect-{rule.name}")
+}
+
+pub view Inspector(rules: [Rule]) {
+  // Taking the focus scrolls the panel into view when it's opened from far down the page.
+  task take_focus {
+    restart on rules
+
+    Window.focus("inspector-title")
+  }
+
+  <section class="panel" id="inspector" aria-labelledby="inspector-title">
+    <header>
+      <h2 id="inspector-title" tabindex="-1">{rules.map(rule => rule.label).join(" + ")}</h2>
+      <button
+        class="ghost icon small"
+        aria-label="Back to proposals"
+        data-tip="Back to proposals"
+        data-tip-keys="Esc"
+        on.click={close()}
+      >
+        <Icon name={icons.x}/>
+      </button>
+    </header>
+    match rules {
+      [rule] => <RuleDetails rule={rule}/>
+      [one, other] => <PairDetails one={one} other={other}/>
+      else => {}
+    }
+  </section>
+}

@@ -1,0 +1,64 @@
+import ../desk
+import ../focus
+import ../model/credit
+import ../model/impact
+import ../model/overlap
+import ../model/rules { Rule }
+import ../model/standing
+import ../words
+import ./marks { Breakdown, StandingBadge }
+
+const partners_listed = 6
+
+pub view RuleDetails(rule: Rule) {
+  live is_off = desk.off.has(rule)
+  live caught = credit.credit_for(desk.cases, rule, desk.off)
+  live change = impact.impact_of(desk.cases, desk.off.filter(other => other != rule), [rule])
+
+  <p class="hint">"{rule.trigger}."</p>
+  <p class="reason"><StandingBadge standing={desk.standing_of(rule)}/> " {reason_for(rule)}"</p>
+  <div>
+    <h3>"{if @is_off { "Would fire" } else { "Fires" }} on {words.cases(@caught.total())}"</h3>
+    <Breakdown pieces={marks.credit_pieces(@caught)}/>
+  </div>
+  <div class="without">
+    <h3>"Without it"</h3>
+    <p>"{words.harm(@change)} {words.saving(@change)}"</p>
+  </div>
+  <button on.click={desk.set_switch(rule, is_on: @is_off)}>
+    if @is_off { "Switch it back on" } else { "Switch it off" }
+  </button>
+  <Partners rule={rule}/>
+}
+
+fn reason_for(rule: Rule) -> Text {
+  harmed = standing.harmed_by(desk.cases, desk.choices, [rule])
+  match desk.standing_of(rule) {
+    :safe => "It can go along with every other rule that's marked safe."
+    :kept => "It won't be proposed."
+    :off => "These figures show what it would add to the rules that are on."
+    :unproven => "No confirmed fraud needs it, but it's needed by {words.cases(harmed.size)} that nobody has reviewed."
+    :needed =>
+      "It's needed to catch {words.cases(harmed.count(case => case.is_fraud()))} of fraud in time."
+    :cover => {
+      covered = standing.conflicts_of(rule, desk.planned, desk.cases, desk.choices)
+      "It could go by itself, but not along with {if covered.is_empty() { "those marked safe" } else { words.names(covered) }}."
+    }
+  }
+}
+
+view Partners(rule: Rule) {
+  live partners = overlap.overlaps_in(desk.cases.filter(case => case.has_fired(rule)), desk.off)
+    .filter(pair => pair.involves(rule))
+
+  <div class="partners">
+    <h3>"Fires most often with"</h3>
+    for pair in @partners.first_items(partners_listed) key pair.partner_of(rule) {
+      <button class="plain" on.click={focus.inspect([rule, pair.partner_of(rule)])}>
+        <span>{pair.partner_of(rule).label}</span>
+        " "
+        <span class="muted">{words.cases(pair.shared)}</span>
+      </button>
+    }
+  </div>
+}
