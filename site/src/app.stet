@@ -1,4 +1,5 @@
 // A dashboard that shows what each fraud rule catches, and what retiring some of them would lose.
+import widgets/toasts
 import widgets/tooltips
 import ./focus
 import ./views/adviser { Adviser }
@@ -21,6 +22,7 @@ view Page() {
       <Switchboard/>
       <Charts/>
     </div>
+    <toasts.ToastList/>
     <tooltips.Tooltips/>
   </main>
 }

@@ -62,10 +62,10 @@ pub fn show_month(chosen: Month) { change(saved => saved.month = chosen) }
 
 pub fn switch_off(rules: [Rule]) { change(saved => saved.choices.switch_off(rules)) }
 
-pub fn switch_on(rule: Rule) { change(saved => saved.choices.switch_on(rule)) }
+pub fn switch_on(rules: [Rule]) { change(saved => saved.choices.switch_on(rules)) }
 
 pub fn set_switch(rule: Rule, is_on: Bool) {
-  if is_on { switch_on(rule) } else { switch_off([rule]) }
+  if is_on { switch_on([rule]) } else { switch_off([rule]) }
 }
 
 pub fn keep(rule: Rule) { change(saved => saved.choices.kept.push_unique(rule)) }
@@ -75,3 +75,5 @@ pub fn reconsider(rule: Rule) {
 }
 
 pub fn allow_delay(hours: Size) { change(saved => saved.choices.allowance = hours) }
+
+pub fn review(ids: [Int]) { change(saved => saved.reviewed.extend(ids)) }

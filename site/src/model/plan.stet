@@ -13,7 +13,7 @@ pub fn Choices.switch_off(edit self, rules: [Rule]) {
   @kept.retain(rule => not rules.has(rule))
 }
 
-pub fn Choices.switch_on(edit self, rule: Rule) { @off.retain(other => other != rule) }
+pub fn Choices.switch_on(edit self, rules: [Rule]) { @off.retain(rule => not rules.has(rule)) }
 
 // Returns the rules to retire, in order. Each is checked together with all those before it, and
 // these are the only rules that the page calls safe.
@@ -73,6 +73,15 @@ pub proof fn duplicates_never_go_together(
   spec plan = plan_for(cases, choices)
   claim not (plan.has(one) and plan.has(other))
   claim if case.has_fired(other) and choices.off.has(one) { not plan.has(other) }
+}
+
+// Returns some of the rules that are off, which are safe together and which no other could join.
+pub fn safe_part_of(cases: [Case], choices: Choices) -> List<Rule> {
+  claim is_safe(cases, [], result, choices.allowance)
+  claim every rule in result { choices.off.has(rule) }
+
+  kept = Rule.all.filter(rule => not choices.off.has(rule))
+  plan_for(cases, Choices { kept, allowance: choices.allowance })
 }
 
 // The minutes spent on false alarms that a rule raises by itself, and on all those it joins in.

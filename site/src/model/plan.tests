@@ -28,6 +28,11 @@ test "savings are ranked again after each retirement" {
   expect plan_for(cases, choices_with()) == [d, b, a, c]
 }
 
+test "of two duplicates that are both off, the safe part has one" {
+  cases = [fraud(100, [(a, 1), (b, 1)])]
+  expect safe_part_of(cases, Choices { off: [b, c, a] }) == [a, c]
+}
+
 test "with no cases, nothing is needed" {
   expect plan_for([], choices_with(off: [b], kept: [c])) == [a, d]
 }

@@ -5,7 +5,9 @@ import ../model/impact { Impact, Proposal }
 import ../model/rules { Rule }
 import ../model/standing
 import ../words
+import ./reviews { Backlog }
 import ./rule_link { RuleLink }
+import ./warning { Warning }
 
 const allowances: List<Size> = [0, 2, 6, 24]
 
@@ -24,6 +26,7 @@ pub view Adviser() {
   <section class="panel" id="adviser" tabindex="-1" aria-labelledby="adviser-title">
     <h2 id="adviser-title">"What to retire next"</h2>
     <Allowance/>
+    if not desk.is_safe { <Warning/> }
     if @proposals.first() is some(next) {
       <NextProposal next={next}/>
     } else {
@@ -33,6 +36,7 @@ pub view Adviser() {
       </div>
     }
     if @proposals.size > 1 { <Queue later={@proposals[1..]}/> }
+    <Backlog/>
     if not desk.choices.kept.is_empty() { <KeptRules/> }
   </section>
 }

@@ -7,6 +7,7 @@ import ../model/rules { Rule }
 import ../model/standing
 import ../words
 import ./marks { Breakdown, StandingBadge }
+import ./reviews
 
 const partners_listed = 6
 
@@ -17,6 +18,11 @@ pub view RuleDetails(rule: Rule) {
 
   <p class="hint">"{rule.trigger}."</p>
   <p class="reason"><StandingBadge standing={desk.standing_of(rule)}/> " {reason_for(rule)}"</p>
+  if desk.standing_of(rule) == :unproven {
+    <button class="primary" on.click={reviews.review(reviews.holding_up(rule))}>
+      "Review those cases"
+    </button>
+  }
   <div>
     <h3>"{if @is_off { "Would fire" } else { "Fires" }} on {words.cases(@caught.total())}"</h3>
     <Breakdown pieces={marks.credit_pieces(@caught)}/>
@@ -37,7 +43,7 @@ fn reason_for(rule: Rule) -> Text {
     :safe => "It can go along with every other rule that's marked safe."
     :kept => "It won't be proposed."
     :off => "These figures show what it would add to the rules that are on."
-    :unproven => "No confirmed fraud needs it, but it's needed by {words.cases(harmed.size)} that nobody has reviewed."
+    :unproven => "No confirmed fraud needs it, but {words.cases(reviews.holding_up(rule).size)} that nobody has reviewed might."
     :needed =>
       "It's needed to catch {words.cases(harmed.count(case => case.is_fraud()))} of fraud in time."
     :cover => {

@@ -1,0 +1,54 @@
+import test_tabs { css, open_tab, role, wait }
+import ./model/rules { Rule }
+import ./reckoning { backlog, cost, december, frauds, is_gone }
+import ./sample/months
+
+with test_tabs
+
+test "a rule that only unreviewed cases need isn't proposed, and turns out to catch fraud" {
+  tab = open_tab("/")
+  expect not tab.has_text(css(".queue"), "Over credit limit")
+  ids = backlog(december()).filter(case => is_gone(case, [:over_limit])).map(case => case.id)
+  found = frauds(months.sample_for(:december).cases_after(ids)).filter(case => ids.has(case.id))
+
+  tab.click("Review {ids.size} for Over credit limit")
+  worth = "${cost(found).with_commas()}"
+  expect tab.is_visible(
+    "Reviewed {ids.size} cases, and found fraud in {found.size}, worth {worth}."
+  )
+  expect tab.attribute(css("[data-rule=over_limit] .socket"), "data-tip") == "Needed"
+  expect tab.texts(css("#missed .figure, #unreviewed .figure"))
+    == ["0 of {386 + found.size}", "0 of {220 - ids.size}"]
+}
+
+test "a rule is proposed once its cases are cleared, until the review is undone" {
+  tab = open_tab("/")
+  tab.click("Inspect Address change")
+  tab.click("Review those cases")
+  wait(1s)
+  expect tab.texts(css(".reason .badge")) == ["Safe to retire"]
+  tab.click("Undo")
+  expect tab.texts(css(".reason .badge")) == ["Awaits review"]
+}
+
+test "dropping unreviewed cases is unsafe, though no confirmed fraud is missed" {
+  tab = open_tab("/")
+  tab.click(role(:switch, "Over credit limit"))
+  expect tab.texts(css("#missed strong, #later strong")) == ["0", "0"]
+  expect tab.texts(css(".unsafe p")) == ["Bring back “Over credit limit”, and it's safe again."]
+}
+
+test "making it safe brings back one duplicate, and leaves the harmless rule off" {
+  tab = open_tab("/")
+  off = [Rule.text_burst, :bulk_sender, :thin_credit]
+  for rule in off { tab.click(role(:switch, rule.label)) }
+  lost = (frauds(december()) + backlog(december())).count(case => is_gone(case, off))
+  expect tab.texts(css(".unsafe p")) == [
+    "You lose {lost} cases that no single retirement would have lost. "
+      + "Bring back “Bulk sender”, and it's safe again.",
+  ]
+
+  tab.click("Make it safe")
+  expect tab.texts(css("#rules-on dd")) == ["38 of 40", "Safe to retire together"]
+  expect tab.count(css(".unsafe")) == 0
+}

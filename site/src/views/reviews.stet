@@ -1,0 +1,57 @@
+// Reviewing the cases that hold up a retirement, which reveals their made-up verdicts.
+import widgets/toasts
+import ../desk
+import ../model/rules { Rule }
+import ../model/standing
+import ../words
+import ./rule_link { RuleLink }
+
+// Returns the ids of the unreviewed cases that stop a rule from joining the plan.
+pub fn holding_up(rule: Rule) -> List<Int> {
+  harmed = standing.harmed_by(desk.cases, desk.choices, desk.planned + [rule])
+  harmed.filter(case => case.is_unreviewed()).map(case => case.id)
+}
+
+// The pause stops a double click from reaching the button that moves into this one's place.
+pub action review(ids: List<Int>) {
+  skip if running
+
+  desk.review(ids)
+  frauds = desk.cases.filter(case => ids.has(case.id) and case.is_fraud())
+  if frauds.is_empty() {
+    toasts.show("Reviewed {words.cases(ids.size)}, and found no fraud.", kind: :success)
+  } else {
+    loss = words.dollars(frauds.sum(case => case.loss()))
+    toasts.show(
+      "Reviewed {words.cases(ids.size)}, and found fraud in {frauds.size}, worth {loss}.",
+      kind: :warning,
+    )
+  }
+
+  await sleep(350ms)
+}
+
+pub view Backlog() {
+  live waiting = desk.rules_that_are(:unproven)
+
+  if not @waiting.is_empty() {
+    <div>
+      <h3>"Held up by unreviewed cases"</h3>
+      <ul class="backlog">
+        for rule in @waiting {
+          ids = holding_up(rule)
+          <li>
+            <RuleLink rule={rule}/>
+            <button
+              class="link"
+              aria-label="Review {ids.size} for {rule.label}"
+              on.click={review(ids)}
+            >
+              "Review {ids.size}"
+            </button>
+          </li>
+        }
+      </ul>
+    </div>
+  }
+}

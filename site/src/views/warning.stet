@@ -1,0 +1,22 @@
+// Says so when the rules that are off aren't safe to retire, and offers a way back.
+import ../desk
+import ../model/ledger
+import ../model/plan
+import ../words
+
+pub view Warning() {
+  live safe_part = plan.safe_part_of(desk.cases, desk.choices)
+  live needed = desk.off.filter(rule => not @safe_part.has(rule))
+  live lost_together = ledger.lost_only_together(desk.cases, desk.off)
+
+  <div class="unsafe" role="alert">
+    <h3>"Too much is switched off"</h3>
+    <p>
+      if @lost_together > 0 {
+        "You lose {words.cases(@lost_together)} that no single retirement would have lost. "
+      }
+      "Bring back {if @needed.size > 3 { "{@needed.size} rules" } else { words.names(@needed) }}, and it's safe again."
+    </p>
+    <button class="small" on.click={desk.switch_on(@needed)}>"Make it safe"</button>
+  </div>
+}
