@@ -8,11 +8,13 @@ import ./views/inspector { Inspector }
 import ./views/masthead { Masthead }
 import ./views/scoreboard { Scoreboard }
 import ./views/switchboard { Switchboard }
+import ./views/wall { Wall }
 
 view Page() {
   <main on.keydown.escape={inspector.close()}>
     <Masthead/>
     <Scoreboard/>
+    <Wall/>
     <div class="workbench">
       if focus.picked.rules.is_empty() {
         <Adviser/>

@@ -6,19 +6,14 @@ import ../model/credit { Credit }
 import ../model/overlap
 import ../model/rules { Family, Rule }
 import ../model/standing { Standing }
+import ../screen
 import ./cords { Cords }
 import ./filters { Filters }
 import ./marks { Key, Piece, StackedBar }
 
-var layout = Layout.facing
 var hovered: Rule? = none
 
-task follow_window_width {
-  loop {
-    @layout = if Window.size().0 < 620 { :stacked } else { :facing }
-    await Window.wait_for(["resize"])
-  }
-}
+live layout: Layout = if screen.is_narrow { :stacked } else { :facing }
 
 live lit: List<Rule> = if @hovered is some(rule) and not focus.picked.rules.has(rule) {
   [rule]
