@@ -6,6 +6,7 @@ import ./views/adviser { Adviser }
 import ./views/charts { Charts }
 import ./views/inspector { Inspector }
 import ./views/masthead { Masthead }
+import ./views/records { Records }
 import ./views/scoreboard { Scoreboard }
 import ./views/switchboard { Switchboard }
 import ./views/wall { Wall }
@@ -24,6 +25,7 @@ view Page() {
       <Switchboard/>
       <Charts/>
     </div>
+    <Records/>
     <toasts.ToastList/>
     <tooltips.Tooltips/>
   </main>

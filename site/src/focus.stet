@@ -1,6 +1,7 @@
 // What someone has picked to look at. None of it is saved, or changes what's called safe.
 import ./desk
 import ./model/buckets { Bucket }
+import ./model/credit { Credit }
 import ./model/lens { Lens }
 import ./model/rules { Rule }
 
@@ -12,11 +13,13 @@ live buckets = @picked.buckets
 pub live board_cases =
   desk.cases.filter(case => @buckets.all(bucket => bucket.holds(case, desk.off)))
 
+live credits = Rule.all.map(rule => credit.credit_for(@board_cases, rule, desk.off))
+
+pub fn credit_of(rule: Rule) -> Credit { @credits[Int(rule)] }
+
+pub fn clear() { @picked = Lens {} }
+
 pub fn toggle_bucket(bucket: Bucket) { @picked.toggle(bucket) }
 
 // Picks one rule or a pair, or with an empty list, lets go of them.
 pub fn inspect(rules: [Rule]) { @picked.rules = rules }
-
-pub fn toggle_rules(rules: [Rule]) {
-  inspect(if @picked.rules == rules { [] } else { rules })
-}

@@ -27,6 +27,7 @@ test "a rule shows what it catches alone or first, and narrows the charts" {
   expect tab.texts(css("[data-facet=kind] .amount"))
     == ["0", "0", "{frauds(caught).size}", "0", "0", "0", "0"]
 
+  expect tab.is_focused(css("#inspector-title"))
   tab.press("escape")
   expect tab.is_visible("Retire it") and tab.count(css("#inspector")) == 0
   expect tab.is_focused("Inspect ID mismatch")

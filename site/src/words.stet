@@ -1,4 +1,5 @@
 // How figures and lists are written on the page.
+import ./model/cases { Verdict }
 import ./model/impact { Impact }
 import ./model/rules { Rule }
 
@@ -18,6 +19,14 @@ pub fn names(rules: [Rule]) -> Text {
   quoted = rules.map(rule => "“{rule.label}”")
   if quoted.size < 2 { return quoted.join("") }
   "{quoted[..quoted.size - 1].join(", ")} and {quoted[quoted.size - 1]}"
+}
+
+pub fn verdict(found: Verdict) -> Text {
+  match found {
+    :fraud(kind, _) => kind.label
+    :false_alarm(_) => "False alarm"
+    :unreviewed => "Unreviewed"
+  }
 }
 
 pub fn saving(impact: Impact) -> Text {

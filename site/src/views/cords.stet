@@ -1,9 +1,9 @@
 // The cords of the switchboard, one for each pair of rules that fire on the same case.
 import ../board_layout { Layout }
 import ../desk
-import ../focus
 import ../model/overlap { Overlap }
 import ../model/rules { Rule }
+import ./inspector
 
 const thickest_pixels = 13.0
 
@@ -28,15 +28,17 @@ pub view Cords(overlaps: [Overlap], layout: Layout, lit: [Rule]) {
   </svg>
 }
 
+// A keyboard reaches the same pairs from a rule's list of partners.
 view Cord(overlap: Overlap, path: Str, pixels_per_case: F64, is_dim: Bool) {
   <g
     class="cord"
+    role="presentation"
     class.dim={is_dim}
     class.unplugged={desk.off.has(overlap.one) or desk.off.has(overlap.other)}
     class.lost={overlap.lost > 0}
     data-pair="{overlap.one.name} {overlap.other.name}"
     data-tip={describe(overlap)}
-    on.click={focus.toggle_rules([overlap.one, overlap.other])}
+    on.click={inspector.toggle([overlap.one, overlap.other])}
   >
     <path class="sheath" d={path} stroke-width={thickness(overlap.shared, pixels_per_case)}/>
     <path class="core" d={path} stroke-width={thickness(overlap.fraud, pixels_per_case)}/>

@@ -5,6 +5,16 @@ import ../model/rules { Rule }
 import ./pair_details { PairDetails }
 import ./rule_details { RuleDetails }
 
+// Taking the focus scrolls the panel into view when it's opened from far down the page.
+pub fn open(rules: [Rule]) {
+  focus.inspect(rules)
+  Window.focus("inspector-title")
+}
+
+pub fn toggle(rules: [Rule]) {
+  if focus.picked.rules == rules { close() } else { open(rules) }
+}
+
 // Hands the keyboard's focus back to the rule's place on the switchboard.
 pub fn close() {
   rule = copy focus.picked.rules.first() else return
@@ -13,13 +23,6 @@ pub fn close() {
 }
 
 pub view Inspector(rules: [Rule]) {
-  // Taking the focus scrolls the panel into view when it's opened from far down the page.
-  task take_focus {
-    restart on rules
-
-    Window.focus("inspector-title")
-  }
-
   <section class="panel" id="inspector" aria-labelledby="inspector-title">
     <header>
       <h2 id="inspector-title" tabindex="-1">{rules.map(rule => rule.label).join(" + ")}</h2>

@@ -1,11 +1,11 @@
 import ../desk
-import ../focus
 import ../model/credit
 import ../model/impact
 import ../model/overlap
 import ../model/rules { Rule }
 import ../model/standing
 import ../words
+import ./inspector
 import ./marks { Breakdown, StandingBadge }
 import ./reviews
 
@@ -60,7 +60,7 @@ view Partners(rule: Rule) {
   <div class="partners">
     <h3>"Fires most often with"</h3>
     for pair in @partners.first_items(partners_listed) key pair.partner_of(rule) {
-      <button class="plain" on.click={focus.inspect([rule, pair.partner_of(rule)])}>
+      <button class="plain" on.click={inspector.open([rule, pair.partner_of(rule)])}>
         <span>{pair.partner_of(rule).label}</span>
         " "
         <span class="muted">{words.cases(pair.shared)}</span>

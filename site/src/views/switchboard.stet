@@ -9,6 +9,7 @@ import ../model/standing { Standing }
 import ../screen
 import ./cords { Cords }
 import ./filters { Filters }
+import ./inspector
 import ./marks { Key, Piece, StackedBar }
 
 var hovered: Rule? = none
@@ -22,8 +23,7 @@ live lit: List<Rule> = if @hovered is some(rule) and not focus.picked.rules.has(
 }
 
 live overlaps = overlap.overlaps_in(focus.board_cases, desk.off)
-live credits = Rule.all.map(rule => credit.credit_for(focus.board_cases, rule, desk.off))
-live busiest = @credits.map(each => each.total()).max() else 0
+live busiest = Rule.all.map(rule => focus.credit_of(rule).total()).max() else 0
 
 pub view Switchboard() {
   <section class="panel" aria-labelledby="board-title">
@@ -84,10 +84,10 @@ view Jack(rule: Rule) {
       id="inspect-{rule.name}"
       aria-label="Inspect {rule.label}"
       aria-pressed={focus.picked.rules.has(rule)}
-      on.click={focus.toggle_rules([rule])}
+      on.click={inspector.toggle([rule])}
     >
       <span>{rule.label}</span>
-      <StackedBar pieces={marks.credit_pieces(@credits[Int(rule)])} full={@busiest}/>
+      <StackedBar pieces={marks.credit_pieces(focus.credit_of(rule))} full={@busiest}/>
     </button>
     <span
       class="socket {@status.name}"

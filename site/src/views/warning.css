@@ -10,5 +10,6 @@
   line-height: 1.35;
 }
 
+.row { --gap: 6px }
 h3 { color: var(--destructive) }
 button { border: 1px solid var(--input); background: var(--card) }

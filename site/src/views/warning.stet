@@ -3,6 +3,7 @@ import ../desk
 import ../model/ledger
 import ../model/plan
 import ../words
+import ./records
 
 pub view Warning() {
   live safe_part = plan.safe_part_of(desk.cases, desk.choices)
@@ -17,6 +18,9 @@ pub view Warning() {
       }
       "Bring back {if @needed.size > 3 { "{@needed.size} rules" } else { words.names(@needed) }}, and it's safe again."
     </p>
-    <button class="small" on.click={desk.switch_on(@needed)}>"Make it safe"</button>
+    <div class="row">
+      <button class="small" on.click={desk.switch_on(@needed)}>"Make it safe"</button>
+      <button class="small" on.click={records.show_cases()}>"See the cases"</button>
+    </div>
   </div>
 }

@@ -1,0 +1,90 @@
+import test_tabs { BrowserTab, css, open_tab, role, wait }
+import ./model/cases { Case }
+import ./model/rules { Rule }
+import ./reckoning { backlog, cleared, cost, december, fired, frauds, hour_of, hours_late, is_gone }
+
+with test_tabs
+
+fn first_row(tab: BrowserTab) -> List<Text> {
+  tab.texts(css("tbody td")).first_items(tab.count(css("thead th")))
+}
+
+fn search(tab: BrowserTab, text: Str) {
+  tab.type(css("#records-panel input[type=search]"), text)
+  wait(1s)
+}
+
+fn costliest(cases: [Case]) -> Case {
+  cases.max_by(case => cost([case])) else panic("there are none")
+}
+
+test "a rule's row has what it catches alone and first" {
+  tab = open_tab("/")
+  search(tab, "birth date")
+  caught = december().filter(case => fired(case, :id_mismatch))
+  alone = frauds(caught).filter(case => is_gone(case, [:id_mismatch]))
+  first = frauds(caught).count(case => hours_late(case, [:id_mismatch]) > 0)
+  expect first_row(tab)[1..] == [
+    "Needed",
+    "{alone.size}",
+    "${cost(alone).with_commas()}",
+    "{first}",
+    "{frauds(caught).size - alone.size - first}",
+    "{backlog(caught).size}",
+    "{cleared(caught).size}",
+  ]
+}
+
+test "the warning leads to the costliest fraud that's missed, whose dialog can catch it again" {
+  tab = open_tab("/")
+  off = [Rule.risky_prefix, :old_hotlist]
+  for rule in off { tab.click(role(:switch, rule.label)) }
+  tab.click("Case by case")
+  search(tab, "Chargeback")
+  tab.click("See the cases")
+
+  worst = costliest(frauds(december()).filter(case => is_gone(case, off)))
+  (loss, hour) = ("${cost([worst]).with_commas()}", hour_of(worst, []) else -1)
+  expect first_row(tab) == [
+    "Case {worst.id}",
+    "Premium calls",
+    loss,
+    "High-risk prefix · Old number hotlist",
+    "{hour} h",
+    "Never",
+    "Missed",
+  ]
+
+  tab.click("Case {worst.id}")
+  expect tab.texts(css("dialog hgroup p"))
+    == ["It costs {loss} if nobody stops it. No rule that's on raises it."]
+  expect tab.texts(css(".timeline .hour")) == ["{hour} h", "{hour} h"]
+  tab.click(css(".timeline li:first-of-type input"))
+  expect tab.has_text(css("dialog"), "It's raised after {hour} h.")
+  tab.click("Close")
+  expect tab.texts(css("#missed strong")) == ["0"]
+}
+
+test "the cases follow the picked rule and bar" {
+  tab = open_tab("/")
+  tab.click("Case by case")
+  tab.click("Inspect Chargeback")
+  worst = costliest(frauds(december()).filter(case => fired(case, :chargeback)))
+  expect first_row(tab)[0] == "Case {worst.id}"
+  tab.click(css(".chart-row .label", text: "SIM box"))
+  expect tab.is_visible("No case matches what you've picked.")
+  tab.click("Remove filter: Chargeback")
+  expect first_row(tab)[1] == "SIM box"
+}
+
+test "an unreviewed case shows no loss until it's reviewed" {
+  tab = open_tab("/")
+  waiting = backlog(december())[0]
+  tab.click("Case by case")
+  search(tab, "{waiting.id}")
+  expect first_row(tab)[1..3] == ["Unreviewed", "–"]
+  tab.click("Case {waiting.id}")
+  tab.click("Review this case")
+  expect not tab.has_text(css("dialog h2"), "Unreviewed")
+  expect tab.texts(css("#unreviewed .figure")) == ["0 of 219"]
+}
