@@ -5,6 +5,7 @@
 :root {
   --font-size: 14px;
   --radius: 8px;
+  --background: var(--card);
 
   /* Blue, violet and gray say what a case is. Amber, red and green say what happens to it. */
   --fraud: light-dark(#3446b8, #8c9bff);

@@ -46,7 +46,9 @@ test "taking every proposal loses nothing, and delays nothing beyond what was al
   tab.click(button)
   off = retire_all(tab)
   expect off.size == retirements and proposed(tab) == "No more can safely go"
-  expect tab.texts(css("#rules-on .detail")) == ["Safe to retire together"]
+  expect tab.texts(css("#rules-on .detail")) == ["{retirements} off, and safe together"]
+  saved = cost(cleared(december()).filter(case => is_gone(case, off)))
+  expect tab.texts(css(".finished b")) == ["{words.work(saved)} less"]
   for case in december() {
     if case.verdict is :false_alarm(_) { continue }
     expect not is_gone(case, off) and hours_late(case, off) <= allowed
@@ -86,7 +88,7 @@ test "lowering the allowance makes an earlier retirement unsafe" {
   tab = open_tab("/")
   tab.click("2 h")
   tab.click(role(:switch, "Unfamiliar login"))
-  expect tab.texts(css("#rules-on .detail")) == ["Safe to retire together"]
+  expect tab.texts(css("#rules-on .detail")) == ["1 off, and safe together"]
   tab.click("None")
-  expect tab.texts(css("#rules-on .detail")) == ["Not safe to retire"]
+  expect tab.texts(css("#rules-on .detail")) == ["1 off, and not safe"]
 }

@@ -12,7 +12,7 @@ import ./views/switchboard { Switchboard }
 import ./views/wall { Wall }
 
 view Page() {
-  <main on.keydown.escape={inspector.close()}>
+  <main on.keydown.escape={if not event.in_text_field { inspector.close() }}>
     <Masthead/>
     <Scoreboard/>
     <Wall/>

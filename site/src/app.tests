@@ -30,22 +30,22 @@ test "the totals follow the switches" {
     "{silenced.size} of 1,242",
   ]
   expect tab.texts(css(".scoreboard .detail")) == [
-    "Not safe to retire",
+    "4 off, and not safe",
     "${cost(missed).with_commas()} in losses",
     "Up to {delays.max() else 0} h later",
     "{backlog(cases).count(case => hours_late(case, off) > 0)} more seen later",
-    "{words.work(cost(silenced))} of review saved",
+    "{words.work(cost(silenced))} of work saved",
   ]
 }
 
 test "either duplicate is safe to switch off, but not both" {
   tab = open_tab("/")
   tab.click(role(:switch, "Text burst"))
-  expect tab.texts(css("#rules-on .detail")) == ["Safe to retire together"]
+  expect tab.texts(css("#rules-on .detail")) == ["1 off, and safe together"]
   tab.click(role(:switch, "Bulk sender"))
-  expect tab.texts(css("#rules-on .detail")) == ["Not safe to retire"]
+  expect tab.texts(css("#rules-on .detail")) == ["2 off, and not safe"]
   tab.click(role(:switch, "Text burst"))
-  expect tab.texts(css("#rules-on .detail")) == ["Safe to retire together"]
+  expect tab.texts(css("#rules-on .detail")) == ["1 off, and safe together"]
 }
 
 test "changes can be undone and redone, and outlast a reload" {
@@ -82,4 +82,22 @@ test "saved choices that can't be read are set aside" {
   tab.store(:local, "desk", `{"choices":{"off":["no_such_rule"]}}`)
   tab.reload()
   expect tab.texts(css("#rules-on .figure")) == ["40 of 40"]
+}
+
+test "the page fits a phone, with the inspector open too" {
+  tab = open_tab("/")
+  tab.resize(360, 740)
+  tab.hover(role(:switch, "Chargeback"))
+  before = tab.bounding_box(role(:switch, "Chargeback"))
+  tab.click(role(:switch, "Chargeback"))
+  expect tab.bounding_box(role(:switch, "Chargeback")) == before
+  expect not tab.overflows_horizontally(css("html"))
+  tab.click("Inspect Spend tripled")
+  panel = tab.bounding_box(css("#inspector"))
+  expect panel.y >= 0.0 and panel.y + panel.height <= 741.0 and panel.width <= 360.0
+}
+
+test "clicking around at random breaks nothing" {
+  set_time_limit(120s)
+  open_tab("/").run_random_steps(60)
 }

@@ -49,6 +49,6 @@ test "making it safe brings back one duplicate, and leaves the harmless rule off
   ]
 
   tab.click("Make it safe")
-  expect tab.texts(css("#rules-on dd")) == ["38 of 40", "Safe to retire together"]
+  expect tab.texts(css("#rules-on dd")) == ["38 of 40", "2 off, and safe together"]
   expect tab.count(css(".unsafe")) == 0
 }

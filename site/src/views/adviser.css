@@ -1,4 +1,6 @@
-#adviser { gap: 12px; outline: none }
+#adviser { gap: 12px; outline: none; scroll-margin-top: 110px }
+
+h2 + .hint { margin-top: -8px }
 
 .allowance { display: grid; gap: 4px }
 .segmented { display: flex }
@@ -20,7 +22,7 @@
 .proposal .row { --gap: 8px }
 .proposal button { flex: 1 }
 
-.finished { gap: 4px; font-size: 0.85rem }
+.finished { gap: 6px; font-size: 0.85rem }
 
 ul, ol { display: grid; margin: 0; padding: 0; font-size: 0.85rem; list-style: none }
 li { display: flex; margin: 0 }
@@ -29,5 +31,6 @@ li { display: flex; margin: 0 }
 .evidence li { gap: 8px }
 .evidence :global(svg) { flex: none; margin-top: 2px; color: var(--success) }
 
+.queue-title { display: flex; align-items: baseline; justify-content: space-between }
 .queue, .kept { gap: 1px; margin-top: 4px }
 .queue li, .kept li { justify-content: space-between; gap: 8px; font-variant-numeric: tabular-nums }

@@ -25,15 +25,13 @@ action decide(rule: Rule, retires: Bool) {
 pub view Adviser() {
   <section class="panel" id="adviser" tabindex="-1" aria-labelledby="adviser-title">
     <h2 id="adviser-title">"What to retire next"</h2>
+    <p class="hint">"One rule at a time, with the rest rechecked after each."</p>
     <Allowance/>
     if not desk.is_safe { <Warning/> }
     if @proposals.first() is some(next) {
       <NextProposal next={next}/>
     } else {
-      <div class="proposal finished" role="status">
-        <h3>"No more can safely go"</h3>
-        <p>"Each rule that's left is one that you kept, or one that a suspect case needs."</p>
-      </div>
+      <Finished/>
     }
     if @proposals.size > 1 { <Queue later={@proposals[1..]}/> }
     <Backlog/>
@@ -41,9 +39,26 @@ pub view Adviser() {
   </section>
 }
 
+view Finished() {
+  live minutes = desk.totals.wasted_minutes
+
+  <div class="proposal finished" role="status">
+    <h3>"No more can safely go"</h3>
+    <p>
+      "With {desk.off.size.with_noun("rule", "rules")} off, reviewers spend "
+      <b>"{words.work(@minutes.dropped)} less"</b>
+      " on false alarms, out of {words.work(@minutes.total())}."
+    </p>
+    <p>
+      "Each rule that's left is one that you kept, or that a fraud or an unreviewed case needs. "
+      "That holds for {desk.month.label}, so try the same switches on another month."
+    </p>
+  </div>
+}
+
 view Allowance() {
   <div class="allowance">
-    <span id="allowance-label" class="hint">"Delay you'd accept"</span>
+    <h3 id="allowance-label">"Delay you'd accept"</h3>
     <div class="segmented" role="group" aria-labelledby="allowance-label">
       for hours in allowances {
         <button
@@ -96,8 +111,8 @@ fn coverage(next: Impact) -> Text {
 
 view Queue(later: [Proposal]) {
   <div>
-    <h3>"Then, rechecked at each step"</h3>
-    <ol class="queue" start="2">
+    <div class="queue-title"><h3>"Next in line"</h3><span class="hint">"Review saved"</span></div>
+    <ol class="queue">
       for step in later {
         <li>
           <RuleLink rule={step.rule}/> " "

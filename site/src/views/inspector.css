@@ -1,7 +1,14 @@
-#inspector { gap: 12px; border-color: var(--ring); font-size: 0.85rem }
+#inspector {
+  position: sticky;
+  top: 96px;
+  align-self: start;
+  gap: 12px;
+  border-color: var(--ring);
+  font-size: 0.85rem;
+}
 
 header { display: flex; align-items: start; justify-content: space-between; gap: 8px }
-h2 { align-self: center; outline: none; scroll-margin-top: 130px }
+h2 { align-self: center; outline: none; scroll-margin-top: 100px }
 
 /* With one column, the panel would be out of sight of the rule that was picked. */
 @media screen and (max-width: 900px) {

@@ -1,4 +1,4 @@
-#records-panel { --background: var(--card); scroll-margin-top: 100px }
+#records-panel { scroll-margin-top: 100px }
 
 .listing { display: grid; grid-template-columns: minmax(0, 1fr); gap: 10px; padding: 0 }
 .picks { --gap: 6px }

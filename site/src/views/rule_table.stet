@@ -69,7 +69,9 @@ pub view RuleTable() {
   <DataTable table={@table} label="Rules">
     view cell(row, field) {
       match field {
-        "name" => <div><b><RuleLink rule={row.rule}/></b> <p class="hint">{row.trigger}</p></div>
+        "name" => <div class="rule">
+          <b><RuleLink rule={row.rule}/></b> <p class="hint">{row.trigger}</p>
+        </div>
         "standing" => <StandingBadge standing={row.standing}/>
         "loss_alone" => "{words.dollars(row.loss_alone)}"
         else => "{@table.cell_text(row, field)}"

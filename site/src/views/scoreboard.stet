@@ -3,6 +3,7 @@ import ../desk
 import ../model/ledger
 import ../model/rules { Rule }
 import ../words
+import ./marks { Swatch }
 
 pub view Scoreboard() {
   live (fraud, unreviewed) = (desk.totals.fraud, desk.totals.unreviewed)
@@ -19,9 +20,9 @@ pub view Scoreboard() {
       if desk.off.is_empty() {
         "Nothing retired yet"
       } else if desk.is_safe {
-        <span class="status success">"Safe to retire together"</span>
+        <span class="status success">"{desk.off.size} off, and safe together"</span>
       } else {
-        <span class="status danger">"Not safe to retire"</span>
+        <span class="status danger">"{desk.off.size} off, and not safe"</span>
       }
     </Score>
     <Score
@@ -29,7 +30,7 @@ pub view Scoreboard() {
       label="Fraud missed"
       count={@fraud.dropped}
       out_of={@fraud.total()}
-      tone="danger"
+      tone="tone-missed"
     >
       "{words.dollars(desk.totals.loss.dropped)} in losses"
     </Score>
@@ -38,7 +39,7 @@ pub view Scoreboard() {
       label="Fraud caught later"
       count={@fraud.later}
       out_of={@fraud.total()}
-      tone="warning"
+      tone="tone-later"
     >
       if @fraud.later == 0 { "No delays" } else { "Up to {@longest_delay} h later" }
     </Score>
@@ -47,7 +48,7 @@ pub view Scoreboard() {
       label="Unreviewed dropped"
       count={@unreviewed.dropped}
       out_of={@unreviewed.total()}
-      tone="danger"
+      tone="tone-missed"
     >
       if @unreviewed.later == 0 {
         "Any could be fraud"
@@ -60,9 +61,9 @@ pub view Scoreboard() {
       label="False alarms gone"
       count={@false_alarms.dropped}
       out_of={@false_alarms.total()}
-      tone="success"
+      tone="tone-saved"
     >
-      "{words.work(@minutes.dropped)} of review saved"
+      "{words.work(@minutes.dropped)} of work saved"
     </Score>
   </dl>
 }
@@ -73,16 +74,19 @@ view Score(
   label: Str,
   count: Int,
   out_of: Int,
-  tone: HtmlName? = none,
+  tone: Literal? = none,
   children: view(),
 ) {
   <div id={id}>
-    <dt>{label}</dt>
+    <dt>
+      if tone is some(color) { <Swatch tone={color}/> }
+      {label}
+    </dt>
     <dd class="figure">
       <strong class={if count > 0 { tone } else { none }}>
         {count.with_commas()}
       </strong>
-      " of {out_of.with_commas()}"
+      <span class="out-of">" of {out_of.with_commas()}"</span>
     </dd>
     <dd class="detail">children()</dd>
   </div>

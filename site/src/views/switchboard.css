@@ -1,4 +1,9 @@
 header { display: flex; flex-wrap: wrap; align-items: center; gap: 4px 12px; min-height: 26px }
+header .end { margin-left: auto }
+
+@media (max-width: 700px) {
+  header { min-height: 34px }
+}
 
 /* Every heading and rule takes one slot of the same height, which is how the cords find them. */
 .board {

@@ -26,14 +26,17 @@ live overlaps = overlap.overlaps_in(focus.board_cases, desk.off)
 live busiest = Rule.all.map(rule => focus.credit_of(rule).total()).max() else 0
 
 pub view Switchboard() {
-  <section class="panel" aria-labelledby="board-title">
+  <section class="panel" id="switchboard" aria-labelledby="board-title">
     <header>
       <h2 id="board-title">"Which rules fire together"</h2>
+      if screen.is_narrow and focus.picked.rules.is_empty() {
+        <button class="small end" on.click={Window.scroll_to("adviser")}>"Proposals ↓"</button>
+      }
       <Filters/>
     </header>
     <p class="hint">
-      "A cord joins two rules that fire on the same cases, and is thicker the more they share. "
-      "Its blue core is confirmed fraud. Pick a rule or a cord for a closer look."
+      "A thicker cord means more shared cases. Its blue core is confirmed fraud, and it turns red "
+      "when suspect cases on it are lost. Pick a rule or a cord for a closer look."
     </p>
     <div class="board {@layout.name}">
       <Bank families={Family.all[..4]} class="left"/>

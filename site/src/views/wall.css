@@ -9,5 +9,5 @@ figcaption { display: flex; justify-content: space-between; gap: 12px; margin-to
 b { color: var(--foreground) }
 
 @media (max-width: 700px) {
-  figcaption { font-size: 0.66rem; line-height: 1.2 }
+  figcaption.hint { font-size: 0.66rem; line-height: 1.2 }
 }

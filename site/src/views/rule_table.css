@@ -1,0 +1,3 @@
+@media (min-width: 900px) {
+  .rule { min-width: 270px }
+}
