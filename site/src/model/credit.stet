@@ -48,6 +48,8 @@ pub fn credit_for(cases: [Case], rule: Rule, off: [Rule]) -> Credit {
   claim result.total() == cases.count(case => case.has_fired(rule))
   claim result.alone == cases.count(case => case.is_fraud() and role_in(case, rule, off) == :alone)
   claim result.first == cases.count(case => case.is_fraud() and role_in(case, rule, off) == :first)
+  claim result.loss_alone
+    == cases.sum(case => if role_in(case, rule, off) == :alone { case.loss() } else { 0 })
   claim result.unreviewed == cases.count(case => case.is_unreviewed() and case.has_fired(rule))
   claim result.false_alarms == cases.count(case => case.is_false_alarm() and case.has_fired(rule))
 

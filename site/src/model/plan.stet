@@ -21,11 +21,14 @@ pub fn plan_for(cases: [Case], choices: Choices) -> List<Rule> {
   claim is_safe(cases, choices.off, result, choices.allowance)
   claim every rule in result { choices.is_undecided(rule) }
 
-  // A suspect case that's caught now is still caught once the whole plan is carried out.
+  // A suspect case that's caught now is still caught once the whole plan is carried out, either
+  // just as soon or within the allowance.
   claim every case in cases {
-    if case.is_suspect() and case.detected_at(choices.off) is not none {
+    if not case.is_false_alarm() and case.detected_at(choices.off) is some(hour) {
       any alert in case.alerts {
-        not choices.off.has(alert.rule) and not result.has(alert.rule)
+        not choices.off.has(alert.rule)
+          and not result.has(alert.rule)
+          and (alert.hour <= hour or alert.hour - case.first_hour() <= choices.allowance)
       }
     }
   }
