@@ -9,7 +9,7 @@
   .workbench > :global(#charts) { grid-column: 1 / -1 }
 }
 
-/* The adviser changes height, so below the switchboard it can't move a switch from under a finger. */
+/* The adviser changes height, and above the board it would move a switch from under a finger. */
 @media (max-width: 900px) {
   .workbench { grid-template-columns: minmax(0, 1fr) }
   .workbench > :global(#switchboard) { order: -1 }

@@ -127,7 +127,7 @@ view KeptRules() {
   <div>
     <h3>"Kept by you"</h3>
     <ul class="kept">
-      for rule in desk.choices.kept {
+      for rule in desk.rules_that_are(:kept) {
         <li>
           <RuleLink rule={rule}/>
           <button

@@ -1,6 +1,10 @@
 header { display: flex; align-items: center; justify-content: space-between; gap: 8px }
 
-.facets { display: grid; grid-template-columns: repeat(auto-fit, minmax(230px, 1fr)); gap: 14px 32px }
+.facets {
+  display: grid;
+  grid-template-columns: repeat(auto-fit, minmax(230px, 1fr));
+  gap: 14px 32px;
+}
 
 .chart {
   display: grid;

@@ -34,5 +34,8 @@
 .breakdown dt, .breakdown dd { margin: 0; color: inherit; font-size: inherit; font-weight: inherit }
 .breakdown dd { text-align: right; font-variant-numeric: tabular-nums }
 
-.standing-unproven { background: color-mix(in oklab, var(--unreviewed) 25%, transparent); color: inherit }
+.standing-unproven {
+  background: color-mix(in oklab, var(--unreviewed) 25%, transparent);
+  color: inherit;
+}
 .standing-needed { background: var(--selected); color: var(--primary-text) }

@@ -38,17 +38,22 @@ pub view RuleDetails(rule: Rule) {
 }
 
 fn reason_for(rule: Rule) -> Text {
-  harmed = standing.harmed_by(desk.cases, desk.choices, [rule])
   match desk.standing_of(rule) {
     :safe => "It can go along with every other rule that's marked safe."
     :kept => "It won't be proposed."
     :off => "These figures show what it would add to the rules that are on."
-    :unproven => "No confirmed fraud needs it, but {words.cases(reviews.holding_up(rule).size)} that nobody has reviewed might."
-    :needed =>
+    :unproven => {
+      waiting = words.cases(reviews.holding_up(rule).size)
+      "No confirmed fraud needs it, but {waiting} that nobody has reviewed might."
+    }
+    :needed => {
+      harmed = standing.harmed_by(desk.cases, desk.choices, [rule])
       "It's needed to catch {words.cases(harmed.count(case => case.is_fraud()))} of fraud in time."
+    }
     :cover => {
       covered = standing.conflicts_of(rule, desk.planned, desk.cases, desk.choices)
-      "It could go by itself, but not along with {if covered.is_empty() { "those marked safe" } else { words.names(covered) }}."
+      others = if covered.is_empty() { "those marked safe" } else { words.names(covered) }
+      "It could go by itself, but not along with {others}."
     }
   }
 }

@@ -32,7 +32,12 @@ strong.tone-saved { color: var(--success) }
 
 /* A phone has room for just the figures, if they're to stay in view. */
 @media (max-width: 700px) {
-  .scoreboard > div { display: grid; grid-row: span 3; grid-template-rows: subgrid; padding: 6px 2px 6px 4px }
+  .scoreboard > div {
+    display: grid;
+    grid-row: span 3;
+    grid-template-rows: subgrid;
+    padding: 6px 2px 6px 4px;
+  }
   dt, dd { font-size: 0.62rem; line-height: 1.2 }
   strong { display: block; font-size: 1.2rem }
   .out-of { display: none }

@@ -13,7 +13,11 @@ header .end { margin-left: auto }
   grid-template-areas: "left cords right";
 }
 
-.stacked { --slot: 30px; grid-template-columns: auto minmax(0, 1fr); grid-template-areas: "left cords" "right cords" }
+.stacked {
+  --slot: 30px;
+  grid-template-columns: auto minmax(0, 1fr);
+  grid-template-areas: "left cords" "right cords";
+}
 
 .gap { position: relative; grid-area: cords }
 .gap p { padding: 120px 16px; text-align: center }

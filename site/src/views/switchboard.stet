@@ -10,7 +10,7 @@ import ../screen
 import ./cords { Cords }
 import ./filters { Filters }
 import ./inspector
-import ./marks { Key, Piece, StackedBar }
+import ./marks { Key, StackedBar }
 
 var hovered: Rule? = none
 

@@ -8,6 +8,7 @@ import ./records
 pub view Warning() {
   live safe_part = plan.safe_part_of(desk.cases, desk.choices)
   live needed = desk.off.filter(rule => not @safe_part.has(rule))
+  live to_bring_back = if @needed.size > 3 { "{@needed.size} rules" } else { words.names(@needed) }
   live lost_together = ledger.lost_only_together(desk.cases, desk.off)
 
   <div class="unsafe" role="alert">
@@ -16,7 +17,7 @@ pub view Warning() {
       if @lost_together > 0 {
         "You lose {words.cases(@lost_together)} that no single retirement would have lost. "
       }
-      "Bring back {if @needed.size > 3 { "{@needed.size} rules" } else { words.names(@needed) }}, and it's safe again."
+      "Bring back {@to_bring_back}, and it's safe again."
     </p>
     <div class="row">
       <button class="small" on.click={desk.switch_on(@needed)}>"Make it safe"</button>
