@@ -1,6 +1,6 @@
 import test_tabs { BrowserTab, css, open_tab, role, wait }
 import ./model/rules { Rule }
-import ./reckoning { cleared, cost, december, fired, hours_late, is_gone }
+import ./reckoning { backlog, cleared, cost, december, fired, frauds, hours_late, is_gone }
 import ./words
 
 with test_tabs
@@ -91,4 +91,16 @@ test "lowering the allowance makes an earlier retirement unsafe" {
   expect tab.texts(css("#rules-on .detail")) == ["1 off, and safe together"]
   tab.click("None")
   expect tab.texts(css("#rules-on .detail")) == ["1 off, and not safe"]
+}
+
+test "a proposal that delays cases says how many" {
+  set_time_limit(120s)
+  tab = open_tab("/")
+  tab.click("2 h")
+  while proposed(tab) != "Unfamiliar login" { answer(tab, "Keep it") }
+  suspects = (frauds(december()) + backlog(december())).filter(case => fired(case, :strange_login))
+  delayed = suspects.count(case => hours_late(case, [:strange_login]) > 0)
+  expect tab.texts(css(".evidence li"))[1]
+    == "Other rules catch all {suspects.size} of its fraud and "
+      + "unreviewed cases, {delayed} of them up to 2 h later."
 }

@@ -1,6 +1,6 @@
 import test_tabs { css, open_tab, role }
 import ./model/rules { Rule }
-import ./reckoning { december, fired, frauds }
+import ./reckoning { cleared, december, fired, frauds }
 
 with test_tabs
 
@@ -42,4 +42,14 @@ test "a cord's ends are at its rules' sockets" {
   bottom = tab.bounding_box(css("[data-rule=spend_jump] .socket"))
   expect top.y <= cord.y <= top.y + top.height and top.x <= cord.x <= top.x + top.width
   expect bottom.y <= cord.y + cord.height <= bottom.y + bottom.height
+}
+
+test "the rules' bars share one scale" {
+  tab = open_tab("/")
+  cases = december()
+  busiest = Rule.all.map(rule => cases.count(case => fired(case, rule))).max() else 0
+  false_alarms = cleared(cases).count(case => fired(case, :long_calls))
+  width = F64(false_alarms * 1000 / busiest) / 10.0
+  expect tab.attribute(css("[data-rule=long_calls] .tone-false-alarm"), "style")
+    == "width: {width}%;"
 }

@@ -68,3 +68,21 @@ test "a pick that matches nothing leaves an empty board" {
   expect tab.count(css(".cord")) == 0 and amounts(tab, "kind").all(amount => amount == "0")
   expect tab.is_visible("No fraud matches these filters.")
 }
+
+test "a tick marks where a bar ended with every rule on" {
+  tab = open_tab("/")
+  expect tab.count(css(".tick")) == 0
+  tab.click(role(:switch, "Many SIMs, one box"))
+  before = frauds(december()).map(case => hour_of(case, []) else -1)
+  now = frauds(december()).map(case => hour_of(case, [:many_sims]) else -1)
+  longest = before.count(hour => hour < 3)
+  for position, (from, to) in [(0, 3), (3, 6), (6, 12), (12, 24), (24, 1000), (-1, 0)] {
+    tick = css("[data-facet=speed] .chart-row:nth-of-type({position + 1}) .tick")
+    count = before.count(hour => from <= hour < to)
+    if count == now.count(hour => from <= hour < to) {
+      expect tab.count(tick) == 0
+    } else {
+      expect tab.attribute(tick, "style") == "left: {F64(count * 1000 / longest) / 10.0}%;"
+    }
+  }
+}

@@ -76,3 +76,22 @@ test "a cord opens its pair, and dims the others" {
   expect tab.texts(css(".breakdown dd")) == counts.map(count => "{count}")
   expect tab.count(css(".cord:not(.dim)")) == 1
 }
+
+test "what's lost without a rule or a pair reads the same once it's off" {
+  tab = open_tab("/")
+  tab.click("Inspect Chargeback")
+  missed = frauds(december()).filter(case => is_gone(case, [:chargeback]))
+  expect tab.has_text(
+    css(".without"),
+    "Misses {missed.size} cases of fraud, worth ${cost(missed).with_commas()}.",
+  )
+  without = tab.texts(css(".without p"))
+  tab.click("Switch it off")
+  expect tab.texts(css(".without p")) == without
+
+  tab.click("Switch it back on")
+  tab.click(css(".partners button:first-of-type"))
+  what_ifs = tab.texts(css(".what-if p"))
+  tab.click("Switch both off")
+  expect tab.texts(css(".what-if p")) == what_ifs and tab.is_disabled("Switch both off")
+}

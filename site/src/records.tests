@@ -88,3 +88,24 @@ test "an unreviewed case shows no loss until it's reviewed" {
   expect not tab.has_text(css("dialog h2"), "Unreviewed")
   expect tab.texts(css("#unreviewed .figure")) == ["0 of 219"]
 }
+
+test "a late case shows both of its hours, and the delay between them" {
+  tab = open_tab("/")
+  tab.click(role(:switch, "Many SIMs, one box"))
+  tab.click("See the cases")
+  late = costliest(frauds(december()).filter(case => hours_late(case, [:many_sims]) > 0))
+  (before, now) = (hour_of(late, []) else -1, hour_of(late, [:many_sims]) else -1)
+  search(tab, "{late.id}")
+  expect first_row(tab)[4..] == ["{before} h", "{now} h", "Caught later"]
+  tab.click("Case {late.id}")
+  expect tab.has_text(css("dialog"), "It's raised after {now} h, which is {now - before} h late.")
+}
+
+test "an unreviewed case that's dropped isn't listed with the false alarms that are gone" {
+  tab = open_tab("/")
+  tab.click(role(:switch, "Over credit limit"))
+  tab.click("See the cases")
+  expect first_row(tab)[1] == "Unreviewed" and first_row(tab)[6] == "Dropped unreviewed"
+  search(tab, "{cleared(december()).filter(case => is_gone(case, [:over_limit]))[0].id}")
+  expect first_row(tab)[1] == "False alarm" and first_row(tab)[6] == "Gone"
+}
