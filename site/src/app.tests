@@ -84,6 +84,29 @@ test "saved choices that can't be read are set aside" {
   expect tab.texts(css("#rules-on .figure")) == ["40 of 40"]
 }
 
+test "a rule that's saved twice counts once, and one that's saved as off and kept is off" {
+  tab = open_tab("/")
+  saved = `{"month":"october","choices":{"off":["chargeback","chargeback"],`
+    + `"kept":["chargeback","port_out","port_out"]}}`
+  tab.store(:local, "desk", saved)
+  tab.reload()
+  expect tab.value("Month of cases") == "october"
+  expect tab.texts(css("#rules-on dd")) == ["39 of 40", "1 off, and not safe"]
+  expect tab.has_text(css(".unsafe"), "Bring back “Chargeback”, and it's safe again.")
+  tab.click(role(:switch, "Chargeback"))
+  expect tab.texts(css(".kept .rule-link")) == ["Quick port-out"]
+}
+
+test "choices are saved in the form that the first release reads and writes" {
+  tab = open_tab("/")
+  saved = `{"month":"october","choices":{"off":["no_replies"],"kept":["port_out"],"allowance":6},`
+    + `"reviewed":[10001]}`
+  tab.store(:local, "desk", saved)
+  tab.reload()
+  tab.click("2 h")
+  expect tab.stored(:local, "desk") == saved.replace(":6", ":2")
+}
+
 test "the page fits a phone, with the inspector open too" {
   tab = open_tab("/")
   tab.resize(360, 740)

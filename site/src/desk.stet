@@ -2,14 +2,15 @@
 import json { Json }
 import storage
 import extra/undo
+import ./model/choices { Choices }
 import ./model/ledger
-import ./model/plan { Choices }
+import ./model/plan
 import ./model/rules { Rule }
 import ./model/safety
 import ./model/standing { Standing }
 import ./sample/months { Month }
 
-data Saved { month: Month = :december, choices: Choices = Choices {}, reviewed: List<Int> = [] }
+data Saved { month: Month = :december, choices: Choices = Choices(), reviewed: List<Int> = [] }
 Saved is Json
 
 var history = undo.History<Saved>.new()
@@ -68,11 +69,9 @@ pub fn set_switch(rule: Rule, is_on: Bool) {
   if is_on { switch_on([rule]) } else { switch_off([rule]) }
 }
 
-pub fn keep(rule: Rule) { change(saved => saved.choices.kept.push_unique(rule)) }
+pub fn keep(rule: Rule) { change(saved => saved.choices.keep(rule)) }
 
-pub fn reconsider(rule: Rule) {
-  change(saved => saved.choices.kept.retain(other => other != rule))
-}
+pub fn reconsider(rule: Rule) { change(saved => saved.choices.reconsider(rule)) }
 
 pub fn allow_delay(hours: Size) { change(saved => saved.choices.allowance = hours) }
 

@@ -1,19 +1,8 @@
 // Chooses which rules to retire, one at a time.
-import ./cases { Case, Hours }
+import ./cases { Case }
+import ./choices { Choices }
 import ./rules { Rule }
 import ./safety { is_safe }
-
-// What the team has decided so far. A rule in `kept` is never proposed.
-pub data Choices { off: List<Rule> = [], kept: List<Rule> = [], allowance: Hours = 0 }
-
-pub fn Choices.is_undecided(self, rule: Rule) -> Bool { not @off.has(rule) and not @kept.has(rule) }
-
-pub fn Choices.switch_off(edit self, rules: [Rule]) {
-  for rule in rules { @off.push_unique(rule) }
-  @kept.retain(rule => not rules.has(rule))
-}
-
-pub fn Choices.switch_on(edit self, rules: [Rule]) { @off.retain(rule => not rules.has(rule)) }
 
 // Returns the rules to retire, in order. Each is checked together with all those before it, and
 // these are the only rules that the page calls safe.
@@ -84,7 +73,7 @@ pub fn safe_part_of(cases: [Case], choices: Choices) -> List<Rule> {
   claim every rule in result { choices.off.has(rule) }
 
   kept = Rule.all.filter(rule => not choices.off.has(rule))
-  plan_for(cases, Choices { kept, allowance: choices.allowance })
+  plan_for(cases, Choices(kept: kept, allowance: choices.allowance))
 }
 
 // The minutes spent on false alarms that a rule raises by itself, and on all those it joins in.

@@ -1,9 +1,10 @@
+import ./cases { Hours }
 import ./examples { Few, Sketch, a, b, c, d, false_alarm, fraud, unreviewed }
 import ./ledger
 
 // The rules that never fire in these examples are kept, so that they stay out of the way.
 fn choices_with(off: [Rule] = [], kept: [Rule] = [], allowance: Hours = 0) -> Choices {
-  Choices { off, kept: kept + Rule.all[4..], allowance }
+  Choices(off: off, kept: kept + Rule.all[4..], allowance: allowance)
 }
 
 test "only one of two duplicates is proposed, and keeping it proposes the other" {
@@ -30,7 +31,7 @@ test "savings are ranked again after each retirement" {
 
 test "of two duplicates that are both off, the safe part has one" {
   cases = [fraud(100, [(a, 1), (b, 1)])]
-  expect safe_part_of(cases, Choices { off: [b, c, a] }) == [a, c]
+  expect safe_part_of(cases, Choices(off: [b, c, a])) == [a, c]
 }
 
 test "with no cases, nothing is needed" {
@@ -46,7 +47,8 @@ test "accepting a proposal leaves the rest of the plan" (
   choices = choices_with(off: examples.rules_from(off.first_items(1)), allowance: allowance)
   plan = plan_for(cases, choices)
   proposed = plan.first() else return
-  expect plan_for(cases, Choices { ..choices, off: choices.off + [proposed] }) == plan[1..]
+  expect plan_for(cases, choices_with(off: choices.off + [proposed], allowance: allowance))
+    == plan[1..]
 }
 
 test "no safe rule saves more than the one proposed" (sketches: List<Sketch>, allowance: Few) {

@@ -1,6 +1,7 @@
 // The word that the page puts beside each rule.
 import ./cases { Case }
-import ./plan { Choices }
+import ./choices { Choices }
+import ./plan
 import ./rules { Rule }
 import ./safety
 

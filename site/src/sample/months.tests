@@ -1,4 +1,5 @@
-import ../model/plan { Choices }
+import ../model/choices { Choices }
+import ../model/plan
 import ../model/rules { Rule }
 import ../model/safety
 
@@ -10,7 +11,7 @@ test "no case is listed twice, and every rule fires" (month: Month) {
 
 test "each month has duplicates that are safe apart and not together" (month: Month) {
   cases = sample_for(month).cases_after([])
-  planned = plan.plan_for(cases, Choices { allowance: 24 })
+  planned = plan.plan_for(cases, Choices(allowance: 24))
   for rule in Rule.all {
     twin = stories.duplicate_of(rule) else continue
     expect safety.is_safe(cases, [], [rule], 0) and safety.is_safe(cases, [], [twin], 0)

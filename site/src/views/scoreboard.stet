@@ -11,12 +11,7 @@ pub view Scoreboard() {
   live longest_delay = ledger.longest_delay(desk.cases, desk.off)
 
   <dl class="scoreboard" aria-label="Totals for the month">
-    <Score
-      id="rules-on"
-      label="Rules on"
-      count={Rule.all.count(rule => not desk.off.has(rule))}
-      out_of={Rule.all.size}
-    >
+    <Score id="rules-on" label="Rules on" count={desk.choices.count_on()} out_of={Rule.all.size}>
       if desk.off.is_empty() {
         "Nothing retired yet"
       } else if desk.is_safe {
