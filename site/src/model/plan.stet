@@ -9,6 +9,7 @@ import ./safety { is_safe }
 pub fn plan_for(cases: [Case], choices: Choices) -> List<Rule> {
   claim is_safe(cases, choices.off, result, choices.allowance)
   claim every rule in result { choices.is_undecided(rule) }
+  claim result.size <= Rule.all.size
 
   // A suspect case that's caught now is still caught once the whole plan is carried out, either
   // just as soon or within the allowance.
@@ -67,13 +68,52 @@ pub proof fn duplicates_never_go_together(
   claim if case.has_fired(other) and choices.off.has(one) { not plan.has(other) }
 }
 
+// Returns the rules that "Make it safe" switches back on.
+pub fn rules_to_bring_back(cases: [Case], choices: Choices) -> List<Rule> {
+  spec still_off = choices.off.filter(rule => not result.has(rule))
+  claim is_safe(cases, [], still_off, choices.allowance)
+  claim result.is_empty() == is_safe(cases, [], choices.off, choices.allowance)
+
+  // No rule comes back for nothing: with any one of them left off, it still wouldn't be safe.
+  claim every rule in result {
+    choices.off.has(rule) and not is_safe(cases, [], still_off + [rule], choices.allowance)
+  }
+
+  safe_part = safe_part_of(cases, choices)
+  needed = choices.off.filter(rule => not safe_part.has(rule))
+  spec left_off = choices.off.filter(rule => not needed.has(rule))
+  prove every rule: Rule { left_off.has(rule) == safe_part.has(rule) }
+  prove every rule in needed {
+    not is_safe(cases, [], left_off + [rule], choices.allowance)
+      and not is_safe(cases, [], choices.off, choices.allowance)
+  } by {
+    prove not is_safe(cases, [], safe_part + [rule], choices.allowance)
+    if is_safe(cases, [], left_off + [rule], choices.allowance) {
+      safety.fewer_is_safe(cases, [], left_off + [rule], safe_part + [rule], choices.allowance)
+    }
+
+    if is_safe(cases, [], choices.off, choices.allowance) {
+      safety.fewer_is_safe(cases, [], choices.off, safe_part + [rule], choices.allowance)
+    }
+  }
+
+  needed
+}
+
 // Returns some of the rules that are off, which are safe together and which no other could join.
-pub fn safe_part_of(cases: [Case], choices: Choices) -> List<Rule> {
+fn safe_part_of(cases: [Case], choices: Choices) -> List<Rule> {
   claim is_safe(cases, [], result, choices.allowance)
   claim every rule in result { choices.off.has(rule) }
+  claim result.size <= Rule.all.size
+  claim every rule in choices.off {
+    result.has(rule) or not is_safe(cases, [], result + [rule], choices.allowance)
+  }
 
   kept = Rule.all.filter(rule => not choices.off.has(rule))
-  plan_for(cases, Choices(kept: kept, allowance: choices.allowance))
+  afresh = Choices(kept: kept, allowance: choices.allowance)
+  prove afresh.off.is_empty()
+  prove every rule in choices.off { Rule.all.has(rule) and afresh.is_undecided(rule) }
+  plan_for(cases, afresh)
 }
 
 // The minutes spent on false alarms that a rule raises by itself, and on all those it joins in.

@@ -34,6 +34,13 @@ test "of two duplicates that are both off, the safe part has one" {
   expect safe_part_of(cases, Choices(off: [b, c, a])) == [a, c]
 }
 
+test "making it safe brings back only what a suspect case needs, within the allowance" {
+  cases = [fraud(100, [(a, 1), (b, 1)]), unreviewed([(c, 0), (d, 2)]), false_alarm(5, [(a, 0)])]
+  expect rules_to_bring_back(cases, Choices(off: [c, b, a])) == [c, b]
+  expect rules_to_bring_back(cases, Choices(off: [c, b, a], allowance: 2)) == [b]
+  expect rules_to_bring_back(cases, Choices(off: [a, d])).is_empty()
+}
+
 test "with no cases, nothing is needed" {
   expect plan_for([], choices_with(off: [b], kept: [c])) == [a, d]
 }

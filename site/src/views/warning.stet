@@ -6,8 +6,7 @@ import ../words
 import ./records
 
 pub view Warning() {
-  live safe_part = plan.safe_part_of(desk.cases, desk.choices)
-  live needed = desk.off.filter(rule => not @safe_part.has(rule))
+  live needed = plan.rules_to_bring_back(desk.cases, desk.choices)
   live to_bring_back = if @needed.size > 3 { "{@needed.size} rules" } else { words.names(@needed) }
   live lost_together = ledger.lost_only_together(desk.cases, desk.off)
 
