@@ -104,6 +104,7 @@ pub fn Case.outcome(self, off: [Rule]) -> Outcome {
 // Returns how many hours later the case is detected. One that's dropped is missed, and not delayed.
 pub fn Case.delay(self, off: [Rule]) -> Hours {
   claim (result > 0) == (@outcome(off) == :later)
+  claim if @detected_at(off) is some(hour) { result == hour - @first_hour() }
 
   hour = @detected_at(off) else return 0
   hour - @first_hour()

@@ -1,6 +1,8 @@
 // What would change if more rules were switched off.
-import ./cases { Case }
+import ./cases { Case, Verdict }
+import ./ledger { is_silenced }
 import ./rules { Rule }
+import ./safety
 
 // `suspects` counts the fraud and unreviewed cases that the rules fire on, and `delayed` those of
 // them that would still be caught, but later than they are now.
@@ -16,17 +18,111 @@ pub data Impact {
 
 // A case that `off` has already dropped isn't counted again.
 pub fn impact_of(cases: [Case], off: [Rule], extra: [Rule]) -> Impact {
+  // Each figure counts cases, however many of the rules fired on them.
+  claim result.suspects == cases.count(case => case.is_suspect() and is_at_stake(case, off, extra))
+  claim result.missed == cases.count(case => case.is_fraud() and is_ended(case, off, extra))
+  claim result.loss == cases.sum(case => if is_ended(case, off, extra) { case.loss() } else { 0 })
+  claim result.unreviewed_dropped
+    == cases.count(case => case.is_unreviewed() and is_ended(case, off, extra))
+  claim result.delayed == cases.count(case => case.is_suspect() and is_put_off(case, off, extra))
+  claim result.missed + result.unreviewed_dropped + result.delayed <= result.suspects
+
+  // Work is only saved on a case that a reviewer cleared.
+  claim result.false_alarms_gone
+    == cases.count(case => case.is_false_alarm() and is_ended(case, off, extra))
+  claim result.minutes_saved == cases.sum(case => {
+    if case.verdict is :false_alarm(minutes) and is_ended(case, off, extra) { minutes } else { 0 }
+  })
+
   after = off + extra
-  fired = cases.filter(case => case.has_fired_any(extra) and case.outcome(off) != :dropped)
-  dropped = fired.filter(case => case.outcome(after) == :dropped)
-  Impact {
-    suspects: fired.count(case => case.is_suspect()),
-    missed: dropped.count(case => case.is_fraud()),
-    loss: dropped.sum(case => case.loss()),
-    unreviewed_dropped: dropped.count(case => case.is_unreviewed()),
-    delayed: fired.count(case => case.is_suspect() and case.delay(after) > case.delay(off)),
-    false_alarms_gone: dropped.count(case => case.is_false_alarm()),
-    minutes_saved: dropped.sum(case => case.wasted_minutes()),
+  var impact = Impact {}
+  for case in cases {
+    proof outcomes_agree(case, off, extra, after)
+    if not is_at_stake(case, off, extra) { continue }
+    if case.is_suspect() {
+      impact.suspects += 1
+      if case.delay(after) > case.delay(off) { impact.delayed += 1 }
+    }
+
+    if case.outcome(after) == :dropped { impact.add_dropped(case.verdict) }
+  }
+
+  impact
+}
+
+fn Impact.add_dropped(edit self, verdict: Verdict) {
+  match verdict {
+    :unreviewed => @unreviewed_dropped += 1
+    :fraud(_, loss) => {
+      @missed += 1
+      @loss += loss
+    }
+    :false_alarm(minutes) => {
+      @false_alarms_gone += 1
+      @minutes_saved += minutes
+    }
+  }
+}
+
+fn is_at_stake(case: Case, off: [Rule], extra: [Rule]) -> Bool {
+  claim result
+    == (not is_silenced(case, off) and any alert in case.alerts { extra.has(alert.rule) })
+
+  case.has_fired_any(extra) and case.outcome(off) != :dropped
+}
+
+// The case is raised now, and wouldn't be.
+pub spec fn is_ended(case: Case, off: [Rule], extra: [Rule]) -> Bool {
+  opaque
+  not is_silenced(case, off)
+    and every alert in case.alerts { off.has(alert.rule) or extra.has(alert.rule) }
+}
+
+// The case would still be raised, but every alert that's left comes after one that it has now.
+pub spec fn is_put_off(case: Case, off: [Rule], extra: [Rule]) -> Bool {
+  opaque
+  not is_ended(case, off, extra) and any sooner in case.alerts {
+    not off.has(sooner.rule) and every alert in case.alerts {
+      off.has(alert.rule) or extra.has(alert.rule) or sooner.hour < alert.hour
+    }
+  }
+}
+
+proof fn outcomes_agree(case: Case, off: [Rule], extra: [Rule], after: [Rule]) {
+  require every rule: Rule { after.has(rule) == (off.has(rule) or extra.has(rule)) }
+
+  spec at_stake = is_at_stake(case, off, extra)
+  claim is_ended(case, off, extra) == (at_stake and case.outcome(after) == :dropped)
+  claim is_put_off(case, off, extra) == (at_stake and case.delay(after) > case.delay(off))
+}
+
+// Once the rules are switched off, the month's totals move by just what was foretold.
+pub proof fn what_if_comes_true(cases: [Case], off: [Rule], extra: [Rule], off_after: [Rule]) {
+  require every rule: Rule { off_after.has(rule) == (off.has(rule) or extra.has(rule)) }
+
+  spec foretold = impact_of(cases, off, extra)
+  spec before = ledger.ledger_of(cases, off)
+  spec after = ledger.ledger_of(cases, off_after)
+  claim after.fraud.dropped == before.fraud.dropped + foretold.missed
+  claim after.loss.dropped == before.loss.dropped + foretold.loss
+  claim after.unreviewed.dropped == before.unreviewed.dropped + foretold.unreviewed_dropped
+  claim after.false_alarms.dropped == before.false_alarms.dropped + foretold.false_alarms_gone
+  claim after.wasted_minutes.dropped == before.wasted_minutes.dropped + foretold.minutes_saved
+
+  prove every case in cases {
+    is_silenced(case, off_after) == (is_silenced(case, off) or is_ended(case, off, extra))
+  }
+}
+
+// A what-if finds nothing missed or delayed exactly when it's safe with no delay allowed.
+pub proof fn harmless_means_safe(cases: [Case], off: [Rule], extra: [Rule]) {
+  spec foretold = impact_of(cases, off, extra)
+  claim (foretold.missed == 0 and foretold.unreviewed_dropped == 0 and foretold.delayed == 0)
+    == safety.is_safe(cases, off, extra, 0)
+
+  prove every case in cases {
+    safety.is_harmed(case, off, extra, 0)
+      == (case.is_suspect() and (is_ended(case, off, extra) or is_put_off(case, off, extra)))
   }
 }
 
