@@ -1,5 +1,5 @@
 // What would change if more rules were switched off.
-import ./cases { Case, Verdict }
+import ./cases { Case, Hours, Verdict }
 import ./ledger { is_silenced }
 import ./rules { Rule }
 import ./safety
@@ -30,9 +30,7 @@ pub fn impact_of(cases: [Case], off: [Rule], extra: [Rule]) -> Impact {
   // Work is only saved on a case that a reviewer cleared.
   claim result.false_alarms_gone
     == cases.count(case => case.is_false_alarm() and is_ended(case, off, extra))
-  claim result.minutes_saved == cases.sum(case => {
-    if case.verdict is :false_alarm(minutes) and is_ended(case, off, extra) { minutes } else { 0 }
-  })
+  claim result.minutes_saved == cases.sum(case => minutes_ended(case, off, extra))
 
   after = off + extra
   var impact = Impact {}
@@ -76,6 +74,10 @@ pub spec fn is_ended(case: Case, off: [Rule], extra: [Rule]) -> Bool {
   opaque
   not is_silenced(case, off)
     and every alert in case.alerts { off.has(alert.rule) or extra.has(alert.rule) }
+}
+
+pub spec fn minutes_ended(case: Case, off: [Rule], extra: [Rule]) -> Int {
+  if case.verdict is :false_alarm(minutes) and is_ended(case, off, extra) { minutes } else { 0 }
 }
 
 // The case would still be raised, but every alert that's left comes after one that it has now.
@@ -131,9 +133,90 @@ pub data Proposal { key rule: Rule, impact: Impact }
 // Each step is measured with those before it already taken, so no saving is counted twice.
 pub fn proposals_for(cases: [Case], off: [Rule], planned: [Rule]) -> List<Proposal> {
   claim result.map(proposal => proposal.rule) == planned
+  claim every step, proposal in result {
+    if off.size + step <= Size.max_items() {
+      proposal.impact == impact_of(cases, off + planned[..step], [proposal.rule])
+    }
+  }
 
   List.filled_by(planned.size, step => Proposal {
     rule: planned[step],
     impact: impact_of(cases, off + planned[..step], [planned[step]]),
   })
+}
+
+// However many of the proposals are taken, their savings add up to that of taking them all at once.
+pub proof fn savings_add_up(cases: [Case], off: [Rule], planned: [Rule], taken: Int) {
+  require 0 <= taken <= planned.size, off.size + planned.size <= Size.max_items()
+
+  spec proposals = proposals_for(cases, off, planned)
+  claim proposals[..taken].sum(proposal => proposal.impact.minutes_saved)
+    == cases.sum(case => minutes_ended(case, off, planned[..taken]))
+
+  if taken > 0 {
+    step = taken - 1
+    savings_add_up(cases, off, planned, step)
+    prove proposals[step].rule == planned[step]
+    prove proposals[step].impact.minutes_saved
+      == cases.sum(case => minutes_ended(case, off + planned[..step], [planned[step]]))
+    prove planned[..taken] == planned[..step] + [planned[step]]
+    prove every case in cases {
+      minutes_ended(case, off, planned[..taken])
+        == minutes_ended(case, off, planned[..step])
+          + minutes_ended(case, off + planned[..step], [planned[step]])
+    }
+  } else {
+    prove every case in cases { not is_ended(case, off, planned[..taken]) }
+  }
+}
+
+// A proposal says that other rules catch all of its fraud and unreviewed cases, some of them up to
+// the allowance later. That's so at every step of a safe plan.
+pub proof fn proposals_lose_nothing(
+  cases: [Case],
+  off: [Rule],
+  planned: [Rule],
+  allowance: Hours,
+  step: Int,
+) {
+  require safety.is_safe(cases, off, planned, allowance)
+  require 0 <= step < planned.size, off.size + planned.size <= Size.max_items()
+
+  spec foretold = proposals_for(cases, off, planned)[step].impact
+  spec (before, retired) = (off + planned[..step], [planned[step]])
+  claim foretold.missed == 0 and foretold.unreviewed_dropped == 0
+  claim if allowance == 0 { foretold.delayed == 0 }
+  claim every case in cases {
+    if case.is_suspect() and is_put_off(case, before, retired) {
+      case.delay(before + retired) <= allowance
+    }
+  }
+
+  prove proposals_for(cases, off, planned)[step].rule == planned[step]
+  prove foretold == impact_of(cases, before, retired)
+  prove every case in cases {
+    if case.is_suspect() {
+      not is_ended(case, before, retired)
+        and if is_put_off(case, before, retired) { 0 < case.delay(before + retired) <= allowance }
+    }
+  } by {
+    step_is_harmless(case, off, planned, before, retired, before + retired, allowance)
+  }
+}
+
+proof fn step_is_harmless(
+  case: Case,
+  off: [Rule],
+  planned: [Rule],
+  before: [Rule],
+  retired: [Rule],
+  after: [Rule],
+  allowance: Hours,
+) {
+  require case.is_suspect(), not safety.is_harmed(case, off, planned, allowance)
+  require every rule: Rule { after.has(rule) == (before.has(rule) or retired.has(rule)) }
+  require every rule in off { before.has(rule) }
+  require every rule in after { off.has(rule) or planned.has(rule) }
+  claim not is_ended(case, before, retired)
+  claim if is_put_off(case, before, retired) { 0 < case.delay(after) <= allowance }
 }
