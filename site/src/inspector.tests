@@ -74,6 +74,7 @@ test "a cord opens its pair, and dims the others" {
   both = cases_of(:thin_credit).count(case => fired(case, :throwaway_email))
   counts = [cases_of(:thin_credit).size - both, both, cases_of(:throwaway_email).size - both]
   expect tab.texts(css(".breakdown dd")) == counts.map(count => "{count}")
+  expect tab.is_visible("Between them, {counts.sum()} cases")
   expect tab.count(css(".cord:not(.dim)")) == 1
 }
 

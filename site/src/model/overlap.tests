@@ -14,6 +14,7 @@ test "a case counts once for each pair of its rules" {
     Overlap { one: b, other: c, shared: 2, fraud: 1, lost: 0 },
     Overlap { one: a, other: c, shared: 1, fraud: 1, lost: 0 },
   ]
+  expect sharing_between(cases, b, c) == Sharing { only_one: 3, both: 2, only_other: 1 }
 }
 
 expect overlaps_in([], []).is_empty()
