@@ -86,3 +86,13 @@ test "a tick marks where a bar ended with every rule on" {
     }
   }
 }
+
+test "with an hour picked, a tick still marks where a bar ended with every rule on" {
+  tab = open_tab("/")
+  pick(tab, "6–11 h")
+  before =
+    FraudType.all.map(kind => of_kind(kind).count(case => 6 <= (hour_of(case, []) else -1) < 12))
+  tab.click(role(:switch, "Many SIMs, one box"))
+  expect tab.attribute(css("[data-facet=kind] .chart-row:nth-of-type(4) .tick"), "style")
+    == "left: {F64(before[3] * 1000 / (before.max() else 0)) / 10.0}%;"
+}

@@ -36,6 +36,9 @@ pub data Bar { bucket: Bucket, split: Split, with_all_on: Int }
 pub fn Lens.chart(self, facet: Facet, cases: [Case], off: [Rule], measure: Measure) -> List<Bar> {
   wider = Lens { ..self, buckets: @buckets.filter(bucket => bucket.facet() != facet) }
   shown = cases.filter(case => case.is_fraud() and wider.shows(case, off))
+
+  // Switching rules off moves cases into and out of a picked hour, so these may be other cases.
+  shown_with_all_on = cases.filter(case => case.is_fraud() and wider.shows(case, []))
   facet.buckets().map(bucket => Bar {
     bucket,
     split: ledger.split(shown, off, case => if bucket.holds(case, off) {
@@ -43,6 +46,10 @@ pub fn Lens.chart(self, facet: Facet, cases: [Case], off: [Rule], measure: Measu
     } else {
       0
     }),
-    with_all_on: shown.sum(case => if bucket.holds(case, []) { measure.amount(case) } else { 0 }),
+    with_all_on: shown_with_all_on.sum(case => if bucket.holds(case, []) {
+      measure.amount(case)
+    } else {
+      0
+    }),
   })
 }

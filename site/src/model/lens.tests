@@ -17,6 +17,12 @@ test "a chart follows the other charts' picks, and not its own" {
   expect bars.map(bar => bar.split.total()) == [100, 700, 0, 0, 0]
 }
 
+test "with an hour picked, a tick is where the bar would be with every rule on" {
+  bars = Lens { buckets: [:speed(:at_once)] }.chart(:loss, example_cases(), [a], :cases)
+  expect bars.map(bar => bar.split.total()) == [0, 0, 0, 0, 0]
+  expect bars.map(bar => bar.with_all_on) == [1, 1, 0, 0, 0]
+}
+
 test "a facet has one pick at a time" {
   var lens = Lens {}
   for bucket in [Bucket.loss(:small), :speed(:soon), :loss(:large), :speed(:soon)] {
