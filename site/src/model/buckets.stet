@@ -1,5 +1,6 @@
 // The three ways to sort confirmed fraud: by its type, its loss and the hours until it's detected.
 import ./cases { Case, FraudType }
+import ./ledger
 import ./rules { Rule }
 
 pub table LossBand | label: Str {
@@ -45,6 +46,9 @@ pub table Facet | title: Str {
 pub type Bucket = kind(FraudType) | loss(LossBand) | speed(Speed)
 
 pub fn Facet.buckets(self) -> List<Bucket> {
+  claim every bucket: Bucket { result.has(bucket) == (bucket.facet() == self) }
+  claim result.all_distinct(bucket => bucket)
+
   match self {
     :kind => FraudType.all.map(kind => Bucket.kind(kind))
     :loss => LossBand.all.map(band => Bucket.loss(band))
@@ -54,6 +58,11 @@ pub fn Facet.buckets(self) -> List<Bucket> {
 
 // Returns none unless the case is confirmed fraud.
 pub fn Facet.bucket_for(self, case: Case, off: [Rule]) -> Bucket? {
+  claim (result is none) == not case.is_fraud()
+  claim if result is some(bucket) { bucket.facet() == self }
+  claim (result == Bucket.speed(:missed))
+    == (self == :speed and case.is_fraud() and ledger.is_silenced(case, off))
+
   :fraud(kind, loss) = case.verdict else return none
   match self {
     :kind => Bucket.kind(kind)

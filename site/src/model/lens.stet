@@ -2,7 +2,7 @@
 // never given to the ledger or the plan, so no filter can make a rule look safe.
 import ./buckets { Bucket, Facet }
 import ./cases { Case }
-import ./ledger { Split }
+import ./ledger { Split, is_silenced }
 import ./rules { Rule }
 
 // A case is in view if all of the rules fired on it, and it's in all of the buckets.
@@ -24,7 +24,10 @@ pub table Measure | label: Str {
   dollars         | "Dollars"
 }
 
-fn Measure.amount(self, case: Case) -> Int {
+fn Measure.amount_in(self, bucket: Bucket, case: Case, off: [Rule]) -> Int {
+  claim result == part_of(bucket, case, off, self)
+
+  if not bucket.holds(case, off) { return 0 }
   if self == :cases { 1 } else { case.loss() }
 }
 
@@ -34,22 +37,73 @@ pub data Bar { bucket: Bucket, split: Split, with_all_on: Int }
 // A chart follows every part of the lens except its own, so that its other bars can still be
 // picked.
 pub fn Lens.chart(self, facet: Facet, cases: [Case], off: [Rule], measure: Measure) -> List<Bar> {
-  wider = Lens { ..self, buckets: @buckets.filter(bucket => bucket.facet() != facet) }
-  shown = cases.filter(case => case.is_fraud() and wider.shows(case, off))
+  claim result.map(bar => bar.bucket) == facet.buckets()
+  claim every bar in result { is_bar_of(bar, @charted(facet, cases, off), off, measure) }
+  claim every bar in result {
+    bar.with_all_on == length_of(bar.bucket, @charted(facet, cases, []), [], measure)
+  }
+
+  shown = @charted(facet, cases, off)
 
   // Switching rules off moves cases into and out of a picked hour, so these may be other cases.
-  shown_with_all_on = cases.filter(case => case.is_fraud() and wider.shows(case, []))
-  facet.buckets().map(bucket => Bar {
-    bucket,
-    split: ledger.split(shown, off, case => if bucket.holds(case, off) {
-      measure.amount(case)
-    } else {
-      0
-    }),
-    with_all_on: shown_with_all_on.sum(case => if bucket.holds(case, []) {
-      measure.amount(case)
-    } else {
-      0
-    }),
+  shown_with_all_on = @charted(facet, cases, [])
+  facet.buckets().map(bucket => bar_for(bucket, shown, shown_with_all_on, off, measure))
+}
+
+// Only confirmed fraud is charted, and each case no more often than it's listed.
+fn Lens.charted(self, facet: Facet, cases: [Case], off: [Rule]) -> List<Case> {
+  claim result == cases.filter(case => {
+    case.is_fraud()
+      and (every rule in @rules { case.has_fired(rule) })
+      and every bucket in @buckets { bucket.facet() == facet or bucket.holds(case, off) }
   })
+
+  wider = Lens { ..self, buckets: @buckets.filter(bucket => bucket.facet() != facet) }
+  cases.filter(case => case.is_fraud() and wider.shows(case, off))
+}
+
+fn bar_for(
+  bucket: Bucket,
+  shown: [Case],
+  shown_with_all_on: [Case],
+  off: [Rule],
+  measure: Measure,
+) -> Bar {
+  claim result.bucket == bucket and is_bar_of(result, shown, off, measure)
+  claim result.with_all_on == length_of(bucket, shown_with_all_on, [], measure)
+
+  Bar {
+    bucket,
+    split: ledger.split(shown, off, case => measure.amount_in(bucket, case, off)),
+    with_all_on: shown_with_all_on.sum(case => measure.amount_in(bucket, case, [])),
+  }
+}
+
+// What a case adds to a bar: 1 or its loss if it's in that bar, and otherwise nothing.
+spec fn part_of(bucket: Bucket, case: Case, off: [Rule], measure: Measure) -> Int {
+  if not bucket.holds(case, off) { 0 } else if measure == :cases { 1 } else { case.loss() }
+}
+
+spec fn length_of(bucket: Bucket, shown: [Case], off: [Rule], measure: Measure) -> Int {
+  shown.sum(case => part_of(bucket, case, off, measure))
+}
+
+spec fn is_bar_of(bar: Bar, shown: [Case], off: [Rule], measure: Measure) -> Bool {
+  bar.split.unchanged + bar.split.later + bar.split.dropped
+      == length_of(bar.bucket, shown, off, measure)
+    and bar.split.later == shown.sum(case => if case.delay(off) > 0 {
+      part_of(bar.bucket, case, off, measure)
+    } else {
+      0
+    })
+    and bar.split.dropped == shown.sum(case => if is_silenced(case, off) {
+      part_of(bar.bucket, case, off, measure)
+    } else {
+      0
+    })
+}
+
+// However many rules caught it, a fraud is in just one bar of each chart. No other case is in any.
+pub proof fn a_fraud_is_in_one_bar(facet: Facet, case: Case, off: [Rule]) {
+  claim facet.buckets().count(bucket => bucket.holds(case, off)) == Int(case.is_fraud())
 }
