@@ -75,12 +75,21 @@ pub spec fn is_silenced(case: Case, off: [Rule]) -> Bool {
 
 // Returns the longest that any confirmed fraud now waits beyond its first alert.
 pub fn longest_delay(cases: [Case], off: [Rule]) -> Int {
+  claim every case in cases { not case.is_fraud() or case.delay(off) <= result }
+  claim result == 0 or any case in cases { case.is_fraud() and case.delay(off) == result }
+
   cases.filter_map(case => if case.is_fraud() { case.delay(off) } else { none }).max() else 0
 }
 
 // Counts the suspect cases that are dropped, though each would have survived the loss of any one
 // rule. This is what's overlooked by judging the rules one by one.
 pub fn lost_only_together(cases: [Case], off: [Rule]) -> Int {
+  claim result == cases.count(case => {
+    case.is_suspect()
+      and is_silenced(case, off)
+      and every rule: Rule { not is_silenced(case, [rule]) }
+  })
+
   cases.count(case => {
     has_several_rules = case.alerts.any(alert => alert.rule != case.alerts[0].rule)
     case.is_suspect() and has_several_rules and case.outcome(off) == :dropped

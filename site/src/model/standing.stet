@@ -19,6 +19,15 @@ pub table Standing | label: Str {
 pub fn standing_of(rule: Rule, cases: [Case], choices: Choices, planned: [Rule]) -> Standing {
   claim if result == :safe { planned.has(rule) }
   claim if planned.has(rule) and choices.is_undecided(rule) { result == :safe }
+  claim (result == :off) == choices.off.has(rule) and (result == :kept) == choices.kept.has(rule)
+
+  // A rule that an unreviewed case needs is never passed off as mere cover.
+  claim if choices.is_undecided(rule) and not planned.has(rule) {
+    (result == :cover) == safety.is_safe(cases, choices.off, [rule], choices.allowance)
+      and (result == :needed) == any case in cases {
+        case.is_fraud() and safety.is_harmed(case, choices.off, [rule], choices.allowance)
+      }
+  }
 
   if choices.off.has(rule) { return :off }
   if choices.kept.has(rule) { return :kept }
@@ -31,6 +40,9 @@ pub fn standing_of(rule: Rule, cases: [Case], choices: Choices, planned: [Rule])
 
 // Returns the suspect cases that would be lost, or caught too late, if `extra` were retired too.
 pub fn harmed_by(cases: [Case], choices: Choices, extra: [Rule]) -> List<Case> {
+  claim result
+    == cases.filter(case => safety.is_harmed(case, choices.off, extra, choices.allowance))
+
   cases.filter(case => {
     case.has_fired_any(extra) and safety.is_harmed(case, choices.off, extra, choices.allowance)
   })
@@ -38,6 +50,12 @@ pub fn harmed_by(cases: [Case], choices: Choices, extra: [Rule]) -> List<Case> {
 
 // Returns those of `others` that can't be retired along with `rule`.
 pub fn conflicts_of(rule: Rule, others: [Rule], cases: [Case], choices: Choices) -> List<Rule> {
+  claim every other: Rule {
+    result.has(other)
+      == (others.has(other)
+        and not safety.is_safe(cases, choices.off, [rule, other], choices.allowance))
+  }
+
   others.filter(other => not safety.is_safe(cases, choices.off, [rule, other], choices.allowance))
 }
 
