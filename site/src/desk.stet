@@ -2,6 +2,7 @@
 import json { Json }
 import storage
 import extra/undo
+import ./model/caseload { Caseload }
 import ./model/choices { Choices }
 import ./model/ledger
 import ./model/plan
@@ -24,12 +25,12 @@ pub live off = @choices.off
 live reviewed = @store.value.reviewed
 
 live sample = months.sample_for(@month)
-pub live cases = @sample.cases_after(@reviewed)
-pub live totals = ledger.ledger_of(@cases, @off)
-pub live is_safe = safety.is_safe(@cases, [], @off, @choices.allowance)
+pub live cases = Caseload(@sample.cases_after(@reviewed))
+pub live totals = ledger.ledger_of(@cases.list, @off)
+pub live is_safe = safety.is_safe(@cases.list, [], @off, @choices.allowance)
 
-pub live planned = plan.plan_for(@cases, @choices)
-live standings = Rule.all.map(rule => standing.standing_of(rule, @cases, @choices, @planned))
+pub live planned = plan.plan_for(@cases.list, @choices)
+live standings = Rule.all.map(rule => standing.standing_of(rule, @cases.list, @choices, @planned))
 
 pub fn standing_of(rule: Rule) -> Standing { @standings[Int(rule)] }
 

@@ -10,10 +10,9 @@ pub var picked = Lens {}
 // The switchboard keeps its other rules in view while one is picked, so it follows only the charts.
 live buckets = @picked.buckets
 
-pub live board_cases =
-  desk.cases.filter(case => @buckets.all(bucket => bucket.holds(case, desk.off)))
+pub live board_cases = Lens { buckets: @buckets }.narrow(desk.cases, desk.off)
 
-live credits = Rule.all.map(rule => credit.credit_for(@board_cases, rule, desk.off))
+live credits = Rule.all.map(rule => credit.credit_for(@board_cases.list, rule, desk.off))
 
 pub fn credit_of(rule: Rule) -> Credit { @credits[Int(rule)] }
 

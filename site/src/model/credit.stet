@@ -1,4 +1,5 @@
 // What each rule adds to the others.
+import ./caseload { has_no_repeat }
 import ./cases { Case }
 import ./rules { Rule }
 
@@ -45,6 +46,7 @@ pub data Credit {
 pub fn Credit.total(self) -> Int { @alone + @first + @backed_up + @unreviewed + @false_alarms }
 
 pub fn credit_for(cases: [Case], rule: Rule, off: [Rule]) -> Credit {
+  proved require has_no_repeat(cases)
   claim result.total() == cases.count(case => case.has_fired(rule))
   claim result.alone == cases.count(case => case.is_fraud() and role_in(case, rule, off) == :alone)
   claim result.first == cases.count(case => case.is_fraud() and role_in(case, rule, off) == :first)

@@ -1,7 +1,7 @@
-import ./examples { a, b, c, false_alarm, fraud, unreviewed }
+import ./examples { a, b, c, false_alarm, fraud, numbered, unreviewed }
 
 fn example_cases() -> List<Case> {
-  [
+  numbered([
     fraud(100, [(a, 1), (a, 2)]),
     fraud(20, [(a, 1), (b, 6)]),
     fraud(3, [(a, 2), (c, 2)]),
@@ -9,7 +9,7 @@ fn example_cases() -> List<Case> {
     unreviewed([(a, 0)]),
     false_alarm(10, [(a, 0), (b, 0)]),
     false_alarm(10, [(b, 0)]),
-  ]
+  ])
 }
 
 test "a tie is not a first" {

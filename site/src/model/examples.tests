@@ -22,6 +22,11 @@ pub fn false_alarm(minutes: Minutes, alerts: [(Rule, Hours)]) -> Case {
 
 pub fn unreviewed(alerts: [(Rule, Hours)]) -> Case { case_with(:unreviewed, alerts) }
 
+// Gives each case an id of its own, as the functions that count cases require.
+pub fn numbered(cases: [Case]) -> List<Case> {
+  List.filled_by(cases.size, id => Case { ..cases[id], id })
+}
+
 // With only four rules and a few hours, generated cases often overlap and tie.
 pub type Few = Int where 0 <= it <= 3
 pub type SmallAmount = Size where it <= 20
@@ -31,7 +36,7 @@ pub data Sketch { finding: Finding, amount: SmallAmount, alert: (Few, Few), more
 pub fn rules_from(numbers: [Few]) -> List<Rule> { numbers.map(number => Rule.all[number]) }
 
 pub fn cases_from(sketches: [Sketch]) -> List<Case> {
-  sketches.map(sketch => {
+  numbered(sketches.map(sketch => {
     numbers = [sketch.alert] + sketch.more.first_items(2)
     alerts = numbers.map(((rule, hour)) => (Rule.all[rule], Hours(hour)))
     match sketch.finding {
@@ -39,5 +44,5 @@ pub fn cases_from(sketches: [Sketch]) -> List<Case> {
       :false_alarm => false_alarm(sketch.amount, alerts)
       :unreviewed => unreviewed(alerts)
     }
-  })
+  }))
 }

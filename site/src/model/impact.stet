@@ -1,4 +1,5 @@
 // What would change if more rules were switched off.
+import ./caseload { has_no_repeat }
 import ./cases { Case, Hours, Verdict }
 import ./ledger { is_silenced }
 import ./rules { Rule }
@@ -18,6 +19,8 @@ pub data Impact {
 
 // A case that `off` has already dropped isn't counted again.
 pub fn impact_of(cases: [Case], off: [Rule], extra: [Rule]) -> Impact {
+  proved require has_no_repeat(cases)
+
   // Each figure counts cases, however many of the rules fired on them.
   claim result.suspects == cases.count(case => case.is_suspect() and is_at_stake(case, off, extra))
   claim result.missed == cases.count(case => case.is_fraud() and is_ended(case, off, extra))
@@ -100,6 +103,7 @@ proof fn outcomes_agree(case: Case, off: [Rule], extra: [Rule], after: [Rule]) {
 
 // Once the rules are switched off, the month's totals move by just what was foretold.
 pub proof fn what_if_comes_true(cases: [Case], off: [Rule], extra: [Rule], off_after: [Rule]) {
+  require has_no_repeat(cases)
   require every rule: Rule { off_after.has(rule) == (off.has(rule) or extra.has(rule)) }
 
   spec foretold = impact_of(cases, off, extra)
@@ -118,6 +122,8 @@ pub proof fn what_if_comes_true(cases: [Case], off: [Rule], extra: [Rule], off_a
 
 // A what-if finds nothing missed or delayed exactly when it's safe with no delay allowed.
 pub proof fn harmless_means_safe(cases: [Case], off: [Rule], extra: [Rule]) {
+  require has_no_repeat(cases)
+
   spec foretold = impact_of(cases, off, extra)
   claim (foretold.missed == 0 and foretold.unreviewed_dropped == 0 and foretold.delayed == 0)
     == safety.is_safe(cases, off, extra, 0)
@@ -132,6 +138,7 @@ pub data Proposal { key rule: Rule, impact: Impact }
 
 // Each step is measured with those before it already taken, so no saving is counted twice.
 pub fn proposals_for(cases: [Case], off: [Rule], planned: [Rule]) -> List<Proposal> {
+  proved require has_no_repeat(cases)
   claim result.map(proposal => proposal.rule) == planned
   claim every step, proposal in result {
     if off.size + step <= Size.max_items() {
@@ -147,6 +154,7 @@ pub fn proposals_for(cases: [Case], off: [Rule], planned: [Rule]) -> List<Propos
 
 // However many of the proposals are taken, their savings add up to that of taking them all at once.
 pub proof fn savings_add_up(cases: [Case], off: [Rule], planned: [Rule], taken: Int) {
+  require has_no_repeat(cases)
   require 0 <= taken <= planned.size, off.size + planned.size <= Size.max_items()
 
   spec proposals = proposals_for(cases, off, planned)
@@ -179,7 +187,7 @@ pub proof fn proposals_lose_nothing(
   allowance: Hours,
   step: Int,
 ) {
-  require safety.is_safe(cases, off, planned, allowance)
+  require has_no_repeat(cases), safety.is_safe(cases, off, planned, allowance)
   require 0 <= step < planned.size, off.size + planned.size <= Size.max_items()
 
   spec foretold = proposals_for(cases, off, planned)[step].impact

@@ -1,4 +1,5 @@
 // What a set of switched-off rules loses and saves. Every figure counts cases, and never alerts.
+import ./caseload { has_no_repeat }
 import ./cases { Case, Outcome }
 import ./rules { Rule }
 
@@ -37,6 +38,8 @@ pub fn split(cases: [Case], off: [Rule], amount: pure fn(Case) -> Int) -> Split 
 }
 
 pub fn ledger_of(cases: [Case], off: [Rule]) -> Ledger {
+  proved require has_no_repeat(cases)
+
   // Each case is counted once, under its own verdict.
   claim result.fraud.total() == cases.count(case => case.is_fraud())
   claim result.unreviewed.total() == cases.count(case => case.is_unreviewed())
@@ -84,6 +87,7 @@ pub fn longest_delay(cases: [Case], off: [Rule]) -> Int {
 // Counts the suspect cases that are dropped, though each would have survived the loss of any one
 // rule. This is what's overlooked by judging the rules one by one.
 pub fn lost_only_together(cases: [Case], off: [Rule]) -> Int {
+  proved require has_no_repeat(cases)
   claim result == cases.count(case => {
     case.is_suspect()
       and is_silenced(case, off)

@@ -1,7 +1,7 @@
-import ./examples { a, b, c, false_alarm, fraud, unreviewed }
+import ./examples { a, b, c, false_alarm, fraud, numbered, unreviewed }
 
 fn example_cases() -> List<Case> {
-  [
+  numbered([
     fraud(100, [(a, 1), (b, 1)]),
     fraud(20, [(a, 1), (c, 6)]),
     fraud(3, [(c, 2), (a, 4)]),
@@ -10,7 +10,7 @@ fn example_cases() -> List<Case> {
     unreviewed([(b, 0), (c, 8)]),
     false_alarm(10, [(a, 0), (b, 0)]),
     false_alarm(25, [(a, 0), (c, 50)]),
-  ]
+  ])
 }
 
 test "a case that two retired rules caught is lost once" {

@@ -1,8 +1,10 @@
 // The part of the month that someone is looking at. It narrows the charts and the tables, and is
 // never given to the ledger or the plan, so no filter can make a rule look safe.
 import ./buckets { Bucket, Facet }
+import ./caseload { Caseload, has_no_repeat }
 import ./cases { Case }
 import ./ledger { Split, is_silenced }
+import ./list_facts
 import ./rules { Rule }
 
 // A case is in view if all of the rules fired on it, and it's in all of the buckets.
@@ -10,6 +12,16 @@ pub data Lens { rules: List<Rule> = [], buckets: List<Bucket> = [] }
 
 pub fn Lens.shows(self, case: Case, off: [Rule]) -> Bool {
   @rules.all(rule => case.has_fired(rule)) and @buckets.all(bucket => bucket.holds(case, off))
+}
+
+pub fn Lens.narrow(self, cases: Caseload, off: [Rule]) -> Caseload {
+  claim result.list == cases.list.filter(case => {
+    (every rule in @rules { case.has_fired(rule) })
+      and every bucket in @buckets { bucket.holds(case, off) }
+  })
+
+  proof list_facts.filter_keeps_distinct(cases.list, case => @shows(case, off), case => case.id)
+  Caseload(cases.list.filter(case => @shows(case, off)))
 }
 
 // Picks a bucket in place of any other of its facet, or lets go of it if it's already picked.
@@ -37,6 +49,7 @@ pub data Bar { bucket: Bucket, split: Split, with_all_on: Int }
 // A chart follows every part of the lens except its own, so that its other bars can still be
 // picked.
 pub fn Lens.chart(self, facet: Facet, cases: [Case], off: [Rule], measure: Measure) -> List<Bar> {
+  proved require has_no_repeat(cases)
   claim result.map(bar => bar.bucket) == facet.buckets()
   claim every bar in result { is_bar_of(bar, @charted(facet, cases, off), off, measure) }
   claim every bar in result {

@@ -1,7 +1,12 @@
-import ./examples { Few, Sketch, a, b, fraud, unreviewed }
+import ./examples { Few, Sketch, a, b, fraud, numbered, unreviewed }
 
 fn example_cases() -> List<Case> {
-  [fraud(100, [(a, 1), (b, 7)]), fraud(700, [(a, 1)]), fraud(800, [(b, 8)]), unreviewed([(a, 0)])]
+  numbered([
+    fraud(100, [(a, 1), (b, 7)]),
+    fraud(700, [(a, 1)]),
+    fraud(800, [(b, 8)]),
+    unreviewed([(a, 0)]),
+  ])
 }
 
 test "a case moves to a later bar, or to the last, when its first rule is off" {

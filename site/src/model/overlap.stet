@@ -1,4 +1,5 @@
 // Which rules fire on the same cases.
+import ./caseload { has_no_repeat }
 import ./cases { Case }
 import ./ledger { is_silenced }
 import ./list_facts
@@ -15,6 +16,7 @@ pub fn Overlap.partner_of(self, rule: Rule) -> Rule {
 
 // Returns each pair of rules that share a case, with those that share the most first.
 pub fn overlaps_in(cases: [Case], off: [Rule]) -> List<Overlap> {
+  proved require has_no_repeat(cases)
   claim every overlap in result { is_counted_right(overlap, cases, off) }
   claim every i in 1..result.size { result[i - 1].shared >= result[i].shared }
 
@@ -122,6 +124,7 @@ pub data Sharing { only_one: Int, both: Int, only_other: Int }
 pub fn Sharing.total(self) -> Int { @only_one + @both + @only_other }
 
 pub fn sharing_between(cases: [Case], one: Rule, other: Rule) -> Sharing {
+  proved require has_no_repeat(cases)
   claim result.total() == cases.count(case => case.has_fired(one) or case.has_fired(other))
   claim result.only_one == cases.count(case => case.has_fired(one) and not case.has_fired(other))
   claim result.only_other == cases.count(case => case.has_fired(other) and not case.has_fired(one))

@@ -1,14 +1,14 @@
-import ./examples { a, b, c, false_alarm, fraud, unreviewed }
+import ./examples { a, b, c, false_alarm, fraud, numbered, unreviewed }
 
 test "a case counts once for each pair of its rules" {
-  cases = [
+  cases = numbered([
     fraud(100, [(b, 1), (a, 1), (b, 4)]),
     fraud(100, [(a, 1), (b, 2), (c, 3)]),
     unreviewed([(a, 0), (b, 0)]),
     false_alarm(10, [(a, 0), (b, 0)]),
     false_alarm(10, [(c, 0), (b, 0)]),
     false_alarm(10, [(c, 0)]),
-  ]
+  ])
   expect overlaps_in(cases, [a, b]) == [
     Overlap { one: a, other: b, shared: 4, fraud: 2, lost: 2 },
     Overlap { one: b, other: c, shared: 2, fraud: 1, lost: 0 },

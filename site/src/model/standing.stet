@@ -1,4 +1,5 @@
 // The word that the page puts beside each rule.
+import ./caseload { has_no_repeat }
 import ./cases { Case }
 import ./choices { Choices }
 import ./plan
@@ -17,6 +18,7 @@ pub table Standing | label: Str {
 // A rule that could go by itself, but not along with the plan, is needed as cover. That's how the
 // second of two duplicates is shown, so that the two are never marked safe side by side.
 pub fn standing_of(rule: Rule, cases: [Case], choices: Choices, planned: [Rule]) -> Standing {
+  proved require has_no_repeat(cases)
   claim if result == :safe { planned.has(rule) }
   claim if planned.has(rule) and choices.is_undecided(rule) { result == :safe }
   claim (result == :off) == choices.off.has(rule) and (result == :kept) == choices.kept.has(rule)
@@ -40,6 +42,7 @@ pub fn standing_of(rule: Rule, cases: [Case], choices: Choices, planned: [Rule])
 
 // Returns the suspect cases that would be lost, or caught too late, if `extra` were retired too.
 pub fn harmed_by(cases: [Case], choices: Choices, extra: [Rule]) -> List<Case> {
+  proved require has_no_repeat(cases)
   claim result
     == cases.filter(case => safety.is_harmed(case, choices.off, extra, choices.allowance))
 
@@ -61,6 +64,8 @@ pub fn conflicts_of(rule: Rule, others: [Rule], cases: [Case], choices: Choices)
 
 // Whichever of the rules that are marked safe someone picks, those are safe to retire together.
 pub proof fn marked_safe_is_safe_together(cases: [Case], choices: Choices, picked: [Rule]) {
+  require has_no_repeat(cases)
+
   spec planned = plan.plan_for(cases, choices)
 
   require every rule in picked { standing_of(rule, cases, choices, planned) == :safe }

@@ -11,7 +11,7 @@ import ./warning { Warning }
 
 const allowances: List<Size> = [0, 2, 6, 24]
 
-live proposals = impact.proposals_for(desk.cases, desk.off, desk.planned)
+live proposals = impact.proposals_for(desk.cases.list, desk.off, desk.planned)
 
 // The next proposal appears under the same buttons, so the pause stops a double click from
 // deciding on a rule that nobody has seen.
@@ -75,7 +75,7 @@ view Allowance() {
 
 view NextProposal(next: Proposal) {
   live must_stay =
-    standing.conflicts_of(next.rule, desk.rules_that_are(:cover), desk.cases, desk.choices)
+    standing.conflicts_of(next.rule, desk.rules_that_are(:cover), desk.cases.list, desk.choices)
 
   <div class="proposal">
     <div role="status">

@@ -65,7 +65,7 @@ pub view CaseTable() {
     column("hour", "Detected now", numeric: true),
     column("fate", "Outcome", filter: true, options: @fates),
   ]
-  live rows = desk.cases.filter(case => focus.picked.shows(case, desk.off)).map(row_for)
+  live rows = focus.picked.narrow(desk.cases, desk.off).list.map(row_for)
   live table = data_table.table(
     @rows,
     row => "{row.id}",
@@ -87,7 +87,7 @@ pub view CaseTable() {
       }
     }
   </DataTable>
-  if desk.cases.first_where(case => case.id == @opened) is some(case) {
+  if desk.cases.list.first_where(case => case.id == @opened) is some(case) {
     <CaseDialog case={case} on.close={@opened = none}/>
   }
 }

@@ -39,7 +39,7 @@ pub view Charts() {
 }
 
 view Chart(facet: Facet) {
-  live bars = focus.picked.chart(facet, desk.cases, desk.off, @measure)
+  live bars = focus.picked.chart(facet, desk.cases.list, desk.off, @measure)
   live longest = @bars.map(bar => max(bar.split.total(), bar.with_all_on)).max() else 0
 
   <div class="chart" role="group" aria-label={facet.title} data-facet={facet.name}>

@@ -7,7 +7,7 @@ import ../words
 import ./marks { Breakdown, Piece }
 
 pub view PairDetails(one: Rule, other: Rule) {
-  live sharing = overlap.sharing_between(desk.cases, one, other)
+  live sharing = overlap.sharing_between(desk.cases.list, one, other)
   live others_off = desk.off.filter(rule => rule != one and rule != other)
 
   <div>
@@ -35,7 +35,7 @@ pub view PairDetails(one: Rule, other: Rule) {
 }
 
 view WhatIf(title: Str, off: [Rule], extra: [Rule]) {
-  live change = impact.impact_of(desk.cases, off, extra)
+  live change = impact.impact_of(desk.cases.list, off, extra)
 
   <div
     class="what-if"

@@ -8,7 +8,7 @@ import ./rule_link { RuleLink }
 
 // Returns the ids of the unreviewed cases that stop a rule from joining the plan.
 pub fn holding_up(rule: Rule) -> List<Int> {
-  harmed = standing.harmed_by(desk.cases, desk.choices, desk.planned + [rule])
+  harmed = standing.harmed_by(desk.cases.list, desk.choices, desk.planned + [rule])
   harmed.filter(case => case.is_unreviewed()).map(case => case.id)
 }
 
@@ -17,7 +17,7 @@ pub action review(ids: List<Int>) {
   skip if running
 
   desk.review(ids)
-  frauds = desk.cases.filter(case => ids.has(case.id) and case.is_fraud())
+  frauds = desk.cases.list.filter(case => ids.has(case.id) and case.is_fraud())
   if frauds.is_empty() {
     toasts.show("Reviewed {words.cases(ids.size)}, and found no fraud.", kind: :success)
   } else {

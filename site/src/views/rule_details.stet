@@ -1,6 +1,7 @@
 import ../desk
 import ../model/credit
 import ../model/impact
+import ../model/lens { Lens }
 import ../model/overlap
 import ../model/rules { Rule }
 import ../model/standing
@@ -13,8 +14,8 @@ const partners_listed = 6
 
 pub view RuleDetails(rule: Rule) {
   live is_off = desk.off.has(rule)
-  live caught = credit.credit_for(desk.cases, rule, desk.off)
-  live change = impact.impact_of(desk.cases, desk.off.filter(other => other != rule), [rule])
+  live caught = credit.credit_for(desk.cases.list, rule, desk.off)
+  live change = impact.impact_of(desk.cases.list, desk.off.filter(other => other != rule), [rule])
 
   <p class="hint">"{rule.trigger}."</p>
   <p class="reason"><StandingBadge standing={desk.standing_of(rule)}/> " {reason_for(rule)}"</p>
@@ -47,11 +48,11 @@ fn reason_for(rule: Rule) -> Text {
       "No confirmed fraud needs it, but {waiting} that nobody has reviewed might."
     }
     :needed => {
-      harmed = standing.harmed_by(desk.cases, desk.choices, [rule])
+      harmed = standing.harmed_by(desk.cases.list, desk.choices, [rule])
       "It's needed to catch {words.cases(harmed.count(case => case.is_fraud()))} of fraud in time."
     }
     :cover => {
-      covered = standing.conflicts_of(rule, desk.planned, desk.cases, desk.choices)
+      covered = standing.conflicts_of(rule, desk.planned, desk.cases.list, desk.choices)
       others = if covered.is_empty() { "those marked safe" } else { words.names(covered) }
       "It could go by itself, but not along with {others}."
     }
@@ -59,8 +60,8 @@ fn reason_for(rule: Rule) -> Text {
 }
 
 view Partners(rule: Rule) {
-  live partners = overlap.overlaps_in(desk.cases.filter(case => case.has_fired(rule)), desk.off)
-    .filter(pair => pair.involves(rule))
+  live caught = Lens { rules: [rule] }.narrow(desk.cases, desk.off)
+  live partners = overlap.overlaps_in(@caught.list, desk.off).filter(pair => pair.involves(rule))
 
   <div class="partners">
     <h3>"Fires most often with"</h3>

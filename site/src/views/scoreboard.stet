@@ -8,7 +8,7 @@ import ./marks { Swatch }
 pub view Scoreboard() {
   live (fraud, unreviewed) = (desk.totals.fraud, desk.totals.unreviewed)
   live (false_alarms, minutes) = (desk.totals.false_alarms, desk.totals.wasted_minutes)
-  live longest_delay = ledger.longest_delay(desk.cases, desk.off)
+  live longest_delay = ledger.longest_delay(desk.cases.list, desk.off)
 
   <dl class="scoreboard" aria-label="Totals for the month">
     <Score id="rules-on" label="Rules on" count={desk.choices.count_on()} out_of={Rule.all.size}>

@@ -22,7 +22,7 @@ live lit: List<Rule> = if @hovered is some(rule) and not focus.picked.rules.has(
   focus.picked.rules
 }
 
-live overlaps = overlap.overlaps_in(focus.board_cases, desk.off)
+live overlaps = overlap.overlaps_in(focus.board_cases.list, desk.off)
 live busiest = Rule.all.map(rule => focus.credit_of(rule).total()).max() else 0
 
 pub view Switchboard() {
@@ -42,7 +42,9 @@ pub view Switchboard() {
       <Bank families={Family.all[..4]} class="left"/>
       <div class="gap">
         <Cords overlaps={@overlaps} layout={@layout} lit={@lit}/>
-        if focus.board_cases.is_empty() { <p class="hint">"No fraud matches these filters."</p> }
+        if focus.board_cases.list.is_empty() {
+          <p class="hint">"No fraud matches these filters."</p>
+        }
       </div>
       <Bank families={Family.all[4..]} class="right"/>
     </div>

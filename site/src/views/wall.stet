@@ -30,7 +30,7 @@ fn Block.tone_for(self, outcome: Outcome) -> Literal {
 data Run { outcome: Outcome, is_picked: Bool, start: Int, count: Int }
 
 fn runs_in(block: Block) -> List<Run> {
-  looks = desk.cases.filter_map(case => {
+  looks = desk.cases.list.filter_map(case => {
     if not block.holds(case) { return none }
     (case.outcome(desk.off), focus.picked.shows(case, desk.off))
   })

@@ -6,9 +6,9 @@ import ../words
 import ./records
 
 pub view Warning() {
-  live needed = plan.rules_to_bring_back(desk.cases, desk.choices)
+  live needed = plan.rules_to_bring_back(desk.cases.list, desk.choices)
   live to_bring_back = if @needed.size > 3 { "{@needed.size} rules" } else { words.names(@needed) }
-  live lost_together = ledger.lost_only_together(desk.cases, desk.off)
+  live lost_together = ledger.lost_only_together(desk.cases.list, desk.off)
 
   <div class="unsafe" role="alert">
     <h3>"Too much is switched off"</h3>
