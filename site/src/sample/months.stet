@@ -1,31 +1,13 @@
 // Makes up a month of cases. A month has the same cases on every visit.
 import random
-import ../model/caseload { has_no_repeat }
-import ../model/cases { Alert, Case, Dollars, Hours, Minutes, Verdict }
+import ../model/cases { Alert, Dollars, Hours, Minutes, Verdict }
+import ./sample { Sample }
 import ./stories { Story, Truth }
 
 pub table Month | label: Str | first_id: Int {
   october       | "October"  | 10_001
   november      | "November" | 20_001
   december      | "December" | 30_001
-}
-
-// `findings` has what a reviewer would find in each unreviewed case. It's private, so that the
-// only way to learn one is to review the case.
-pub type Sample { first_id: Int, cases: List<Case> = [], findings: Map<Int, Verdict> = Map() }
-  claim every position, case in @cases { case.id == @first_id + position }
-
-// Returns the month's cases as they stand once those with the given ids have been reviewed.
-pub fn Sample.cases_after(self, reviewed: [Int]) -> List<Case> {
-  claim has_no_repeat(result)
-
-  @cases.map(case => {
-    if @findings.get(case.id) is some(verdict) and reviewed.has(case.id) {
-      Case { ..case, verdict }
-    } else {
-      case
-    }
-  })
 }
 
 pub fn sample_for(month: Month) -> Sample {
@@ -37,22 +19,15 @@ pub fn sample_for(month: Month) -> Sample {
 
   rng.shuffle(edit episodes)
 
-  var sample = Sample { first_id: month.first_id }
-  for position in episodes { sample.add(stories.stories[position], edit rng) }
+  var sample = Sample(month.first_id)
+  for position in episodes {
+    story = stories.stories[position]
+    alerts = draw_alerts(story, edit rng)
+    verdict = draw_verdict(story.truth, edit rng)
+    sample.add(alerts, verdict, is_reviewed: rng.below(100) >= story.unreviewed_percent)
+  }
 
   sample
-}
-
-fn Sample.add(edit self, story: Story, edit rng: random.Rng) {
-  id = @first_id + @cases.size
-  alerts = draw_alerts(story, edit rng)
-  verdict = draw_verdict(story.truth, edit rng)
-  if rng.below(100) < story.unreviewed_percent {
-    @findings[id] = verdict
-    @cases.push(Case { id, verdict: :unreviewed, alerts })
-  } else {
-    @cases.push(Case { id, verdict, alerts })
-  }
 }
 
 fn draw_alerts(story: Story, edit rng: random.Rng) -> List<Alert> {

@@ -31,3 +31,9 @@ test "a review changes the verdict of that case alone" {
     }
   }
 }
+
+// The page keeps one list of the ids that have been reviewed, for all of the months.
+test "no two months share an id, so a review in one reveals nothing in another" {
+  ids = Month.all.flat_map(month => sample_for(month).cases_after([]).map(case => case.id))
+  expect Set.of(ids).size == ids.size
+}
