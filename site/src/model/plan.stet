@@ -52,7 +52,8 @@ pub fn plan_for(cases: [Case], choices: Choices) -> List<Rule> {
   planned
 }
 
-// If some suspect case is caught by two rules and no others, the plan never has both of them.
+// If some suspect case is caught by two rules and no others, the plan never has both of them, and
+// it's never called safe to have both off.
 pub proof fn duplicates_never_go_together(
   cases: [Case],
   choices: Choices,
@@ -66,6 +67,9 @@ pub proof fn duplicates_never_go_together(
   spec plan = plan_for(cases, choices)
   claim not (plan.has(one) and plan.has(other))
   claim if case.has_fired(other) and choices.off.has(one) { not plan.has(other) }
+  claim if choices.off.has(one) and choices.off.has(other) {
+    not is_safe(cases, [], choices.off, choices.allowance)
+  }
 }
 
 // Returns the rules that "Make it safe" switches back on.

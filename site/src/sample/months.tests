@@ -1,7 +1,9 @@
+import ../model/cases { Case }
 import ../model/choices { Choices }
 import ../model/plan
 import ../model/rules { Rule }
 import ../model/safety
+import ../reckoning { backlog, fired, frauds, is_gone }
 
 test "no case is listed twice, and every rule fires" (month: Month) {
   cases = sample_for(month).cases_after([])
@@ -16,6 +18,50 @@ test "each month has duplicates that are safe apart and not together" (month: Mo
     twin = stories.duplicate_of(rule) else continue
     expect safety.is_safe(cases, [], [rule], 0) and safety.is_safe(cases, [], [twin], 0)
     expect planned.has(rule) != planned.has(twin)
+  }
+}
+
+// Finds the duplicates from the cases, so that a pair that came about by accident is found too.
+fn duplicates_in(cases: [Case]) -> List<(Rule, Rule)> {
+  fired_on = Rule.all.map(rule => cases.filter(case => fired(case, rule)).map(case => case.id))
+  var pairs = List<(Rule, Rule)>()
+  for position, one in Rule.all {
+    for other in Rule.all[position + 1..] {
+      if fired_on[Int(one)] == fired_on[Int(other)] { pairs.push((one, other)) }
+    }
+  }
+
+  pairs
+}
+
+// This is all that sample.confirmed_fraud_stays and plan.duplicates_never_go_together ask for. They
+// then cover every review, allowance and choice of rules.
+test "each pair of duplicates has a confirmed fraud that no third rule catches" {
+  cases = sample_for(each(Month.all)).cases_after([])
+  pairs = duplicates_in(cases)
+  expect pairs == [
+    (:risky_prefix, :old_hotlist), (:text_burst, :bulk_sender), (:swap_then_code, :vendor_score),
+  ]
+  for (one, other) in pairs {
+    expect frauds(cases).any(case => is_gone(case, [one, other]))
+  }
+}
+
+test "whatever is reviewed, kept or off, no plan retires the second of two duplicates" (
+  month: Month,
+  off: List<Rule>,
+  kept: List<Rule>,
+  allowance: u8,
+  is_backlog_reviewed: Bool,
+) {
+  sample = sample_for(month)
+  waiting = backlog(sample.cases_after([])).map(case => case.id)
+  cases = sample.cases_after(if is_backlog_reviewed { waiting } else { [] })
+  planned = plan.plan_for(cases, Choices(off: off, kept: kept, allowance: allowance))
+  for rule in Rule.all {
+    twin = stories.duplicate_of(rule) else continue
+    if planned.has(rule) { expect not planned.has(twin) and not off.has(twin) }
+    if planned.has(twin) { expect not off.has(rule) }
   }
 }
 

@@ -81,3 +81,10 @@ pub proof fn no_review_makes_it_unsafe(
   require safety.is_safe(sample.cases_after(reviewed), off, extra, allowance)
   claim safety.is_safe(sample.cases_after(reviewed_later), off, extra, allowance)
 }
+
+// A confirmed fraud stays as it is through any reviews. So one that two rules alone catch is enough
+// for plan.duplicates_never_go_together to hold of them, whatever is reviewed, kept or off.
+pub proof fn confirmed_fraud_stays(sample: Sample, case: Case, reviewed: [Int]) {
+  require sample.cases_after([]).has(case), case.is_fraud()
+  claim sample.cases_after(reviewed).has(case)
+}
