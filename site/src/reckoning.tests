@@ -16,11 +16,33 @@ pub fn hours_late(case: Case, off: [Rule]) -> Int {
   now - before
 }
 
+// Returns the fraud and unreviewed cases that retiring `extra` would drop, or make too late.
+pub fn hurt_by(cases: [Case], off: [Rule], extra: [Rule], allowance: Int) -> List<Case> {
+  after = off + extra
+  suspects(cases).filter(case => {
+    hour_of(case, after) != hour_of(case, off)
+      and (is_gone(case, after) or hours_late(case, after) > allowance)
+  })
+}
+
+// Returns the cases that are raised now, and wouldn't be without `extra`.
+pub fn ended_by(cases: [Case], off: [Rule], extra: [Rule]) -> List<Case> {
+  after = off + extra
+  cases.filter(case => is_gone(case, after) and not is_gone(case, off))
+}
+
+pub fn delayed_by(cases: [Case], off: [Rule], extra: [Rule]) -> List<Case> {
+  after = off + extra
+  suspects(cases).filter(case => hours_late(case, after) > hours_late(case, off))
+}
+
 pub fn fired(case: Case, rule: Rule) -> Bool { case.alerts.map(alert => alert.rule).has(rule) }
 
 pub fn frauds(cases: [Case]) -> List<Case> { cases.filter(case => case.verdict is :fraud(_, _)) }
 
 pub fn backlog(cases: [Case]) -> List<Case> { cases.filter(case => case.verdict == :unreviewed) }
+
+pub fn suspects(cases: [Case]) -> List<Case> { frauds(cases) + backlog(cases) }
 
 pub fn cleared(cases: [Case]) -> List<Case> {
   cases.filter(case => case.verdict is :false_alarm(_))

@@ -1,0 +1,149 @@
+// The page partway through the work, with rules off and kept, a delay allowed and cases reviewed.
+// A view that gave the proved functions the wrong cases or rules could look right on a fresh page.
+import json
+import test_tabs { BrowserTab, css, open_blank_tab }
+import ./model/cases { Case }
+import ./model/rules { Rule }
+import ./reckoning {
+  backlog, cleared, cost, delayed_by, ended_by, fired, frauds, hurt_by, is_gone, suspects,
+}
+import ./sample/months { Month }
+import ./words
+
+with test_tabs
+
+data Desk { month: Month, off: List<Rule>, kept: List<Rule>, allowance: Int }
+
+fn Desk.reviewed(self) -> List<Int> {
+  waiting = backlog(months.sample_for(@month).cases_after([]))
+  waiting.map(case => case.id).filter(id => id % 3 == 0)
+}
+
+fn Desk.cases(self) -> List<Case> { months.sample_for(@month).cases_after(@reviewed()) }
+
+fn Desk.open(self) -> BrowserTab {
+  tab = open_blank_tab()
+  tab.store(
+    :local,
+    "desk",
+    json.fill(
+      `{"month": ?, "choices": {"off": ?, "kept": ?, "allowance": ?}, "reviewed": ?}`,
+      @month.name,
+      @off.map(rule => rule.name),
+      @kept.map(rule => rule.name),
+      @allowance,
+      @reviewed(),
+    ),
+  )
+  tab.visit("/")
+  tab
+}
+
+const safe_so_far = Desk {
+  month: :october,
+  off: [:first_overseas, :new_handset, :bulk_sender],
+  kept: [:thin_credit],
+  allowance: 6,
+}
+
+const gone_too_far = Desk {
+  month: :november,
+  off: [
+    :night_calls, :many_sims, :risky_prefix, :old_hotlist, :data_surge, :id_mismatch, :port_out,
+  ],
+  kept: [:first_overseas, :swap_then_code],
+  allowance: 2,
+}
+
+fn rules_named(labels: [Text]) -> List<Rule> {
+  labels.map(label => Rule.all.first_where(rule => rule.label == label) else panic("no such rule"))
+}
+
+fn plan_on(tab: BrowserTab) -> List<Rule> {
+  rules_named(tab.texts(css(".proposal:not(.finished) h3, .queue .rule-link")))
+}
+
+fn mark_for(rule: Rule, desk: Desk, cases: [Case], planned: [Rule]) -> Text {
+  if desk.off.has(rule) { return "Off" }
+  if desk.kept.has(rule) { return "Kept by you" }
+  if planned.has(rule) { return "Safe to retire" }
+  hurt = hurt_by(cases, desk.off, [rule], desk.allowance)
+  if hurt.is_empty() { return "Needed as cover" }
+  if frauds(hurt).is_empty() { "Awaits review" } else { "Needed" }
+}
+
+test "whatever has been decided, the plan is safe and complete, and each mark is right" (
+  month: Month,
+  off: List<Rule>,
+  kept: List<Rule>,
+  allowance: u8,
+) {
+  set_time_limit(120s)
+  desk = Desk { month, off, kept, allowance }
+  (tab, cases) = (desk.open(), desk.cases())
+  count_off = Set.of(off).size
+  is_safe = hurt_by(cases, [], off, allowance).is_empty()
+  expect tab.texts(css("#rules-on .figure")) == ["{40 - count_off} of 40"]
+  expect tab.has_text(css("#rules-on"), "{count_off} off, and not safe") == not is_safe
+
+  planned = plan_on(tab)
+  expect hurt_by(cases, off, planned, allowance).is_empty()
+  for rule in Rule.all {
+    expect tab.attribute(css("[data-rule={rule.name}] .socket"), "data-tip")
+      == mark_for(rule, desk, cases, planned)
+    if not (off + kept + planned).has(rule) {
+      expect not hurt_by(cases, off, planned + [rule], allowance).is_empty()
+    }
+  }
+}
+
+test "each proposal's figures count on the rules that are off, and on the proposals before it" {
+  desk = each(safe_so_far, gone_too_far)
+  (tab, cases) = (desk.open(), desk.cases())
+  planned = plan_on(tab)
+  gone = List.filled_by(planned.size, step => {
+    cleared(ended_by(cases, desk.off + planned[..step], [planned[step]]))
+  })
+
+  expect tab.texts(css(".queue .muted")) == gone[1..].map(ended => words.work(cost(ended)))
+  caught = suspects(cases).count(case => fired(case, planned[0]))
+  expect delayed_by(cases, desk.off, [planned[0]]).is_empty()
+  expect tab.texts(css(".evidence li"))[..2] == [
+    "Ends {gone[0].size} false alarms, and saves {words.work(cost(gone[0]))} of review.",
+    "Other rules catch all {caught} of its fraud and unreviewed cases, just as soon.",
+  ]
+}
+
+test "a rule that awaits review offers every unreviewed case that keeps it out of the plan" {
+  desk = Desk { ..safe_so_far, allowance: each(6, 24) }
+  (tab, cases) = (desk.open(), desk.cases())
+  (planned, waiting) = (plan_on(tab), rules_named(tab.texts(css(".backlog .rule-link"))))
+  counts =
+    waiting.map(rule => backlog(hurt_by(cases, desk.off, planned + [rule], desk.allowance)).size)
+  expect tab.texts(css(".backlog .link")) == counts.map(count => "Review {count}")
+  tab.click("Inspect {waiting[0].label}")
+  expect tab.has_text(css(".reason"), "but {counts[0]} cases that nobody has reviewed might.")
+}
+
+test "with nothing left to propose, the work saved is set against all of the month's" {
+  desk = Desk { ..gone_too_far, kept: Rule.all }
+  (tab, false_alarms) = (desk.open(), cleared(desk.cases()))
+  saved = cost(false_alarms.filter(case => is_gone(case, desk.off)))
+  expect tab.texts(css(".finished p"))[0]
+    == "With 7 rules off, reviewers spend {words.work(saved)} less on false alarms, "
+      + "out of {words.work(cost(false_alarms))}."
+}
+
+test "making it safe brings back as many rules as it says, and none for nothing" {
+  desk = gone_too_far
+  (tab, cases) = (desk.open(), desk.cases())
+  warning = tab.texts(css(".unsafe p"))[0]
+  tab.click("Make it safe")
+  still_off = rules_named(tab.texts(css(".jack.retired .name")))
+  brought_back = desk.off.filter(rule => not still_off.has(rule))
+  expect warning.ends_with("Bring back {brought_back.size} rules, and it's safe again.")
+  expect hurt_by(cases, [], still_off, desk.allowance).is_empty()
+  for rule in brought_back {
+    expect not hurt_by(cases, [], still_off + [rule], desk.allowance).is_empty()
+  }
+}
