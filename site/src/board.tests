@@ -34,6 +34,14 @@ test "a cord fades when one duplicate is off, and turns red when both are" {
   expect tab.count(css("{cord}.lost")) == 1
 }
 
+test "a cord with no confirmed fraud turns red when its unreviewed cases are dropped" {
+  tab = open_tab("/")
+  cord = "[data-pair='address_change strange_login']"
+  expect (tab.attribute(css(cord), "data-tip") else "").ends_with(", 0 confirmed fraud")
+  for label in ["Address change", "Unfamiliar login"] { tab.click(role(:switch, label)) }
+  expect tab.count(css("{cord}.lost")) == 1
+}
+
 test "a cord's ends are at its rules' sockets" {
   tab = open_tab("/")
   tab.resize(each(1280, 390), 800)

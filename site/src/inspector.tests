@@ -50,6 +50,7 @@ test "a pair shows what's lost without either rule, and without both" {
   expect tab.texts(css(".partners button"))[0] == "Bulk sender {cases_of(:text_burst).size} cases"
   tab.click(css(".partners button:first-of-type"))
   expect tab.texts(css(".breakdown dd")) == ["0", "{cases_of(:text_burst).size}", "0"]
+  expect tab.is_visible("They fire on exactly the same cases.")
 
   pair = [Rule.text_burst, :bulk_sender]
   gone = december().filter(case => is_gone(case, pair))
@@ -74,6 +75,7 @@ test "a cord opens its pair, and dims the others" {
   both = cases_of(:thin_credit).count(case => fired(case, :throwaway_email))
   counts = [cases_of(:thin_credit).size - both, both, cases_of(:throwaway_email).size - both]
   expect tab.texts(css(".breakdown dd")) == counts.map(count => "{count}")
+  expect not tab.is_visible("They fire on exactly the same cases.")
   expect tab.is_visible("Between them, {counts.sum()} cases")
   expect tab.count(css(".cord:not(.dim)")) == 1
 }

@@ -1,8 +1,9 @@
 // The page partway through the work, with rules off and kept, a delay allowed and cases reviewed.
 // A view that gave the proved functions the wrong cases or rules could look right on a fresh page.
 import json
-import test_tabs { BrowserTab, css, open_blank_tab }
+import test_tabs { BrowserTab, css, open_blank_tab, wait }
 import ./model/cases { Case }
+import ./model/impact { Impact }
 import ./model/rules { Rule }
 import ./reckoning {
   backlog, cleared, cost, delayed_by, ended_by, fired, frauds, hurt_by, is_gone, suspects,
@@ -146,4 +147,72 @@ test "making it safe brings back as many rules as it says, and none for nothing"
   for rule in brought_back {
     expect not hurt_by(cases, [], still_off + [rule], desk.allowance).is_empty()
   }
+}
+
+fn what_if(cases: [Case], off: [Rule], extra: [Rule]) -> Text {
+  ended = ended_by(cases, off, extra)
+  expected = Impact {
+    missed: frauds(ended).size,
+    loss: cost(frauds(ended)),
+    unreviewed_dropped: backlog(ended).size,
+    delayed: delayed_by(cases, off, extra).size,
+    false_alarms_gone: cleared(ended).size,
+    minutes_saved: cost(cleared(ended)),
+  }
+
+  "{words.harm(expected)} {words.saving(expected)}"
+}
+
+test "what's lost without a rule or a pair counts on the other rules that are off" {
+  (one, other) = each(
+    (Rule.no_replies, Rule.never_moves),
+    (:over_limit, :spend_jump),
+    (:many_numbers, :many_sims),
+  )
+  (tab, cases) = (gone_too_far.open(), gone_too_far.cases())
+  tab.click("Inspect {one.label}")
+  expect tab.texts(css(".without p"))
+    == [what_if(cases, gone_too_far.off.filter(rule => rule != one), [one])]
+
+  tab.fire_event(css("[data-pair='{one.name} {other.name}']"), "click")
+  off = gone_too_far.off.filter(rule => rule != one and rule != other)
+  extras: List<List<Rule>> = [[one], [other], [one, other]]
+  expect tab.texts(css(".what-if p")) == extras.map(extra => what_if(cases, off, extra))
+  expect tab.count(css(".what-if.loses"))
+    == extras.count(extra => not suspects(ended_by(cases, off, extra)).is_empty())
+}
+
+test "every cord says what its rules share, and is red if a suspect case on it is lost" {
+  (tab, cases) = (gone_too_far.open(), gone_too_far.cases())
+  for position, one in Rule.all {
+    caught = cases.filter(case => fired(case, one))
+    for other in Rule.all[position + 1..] {
+      shared = caught.filter(case => fired(case, other))
+      if shared.is_empty() { continue }
+      cord = "[data-pair='{one.name} {other.name}']"
+      expect tab.attribute(css(cord), "data-tip")
+        == "{one.label} + {other.label}: {words.cases(shared.size)}, {frauds(shared).size} confirmed fraud"
+      expect tab.count(css("{cord}.lost"))
+        == Int(suspects(shared).any(case => is_gone(case, gone_too_far.off)))
+    }
+  }
+}
+
+test "a rule's row follows the switches and the picked bar" {
+  tab = gone_too_far.open()
+  tab.click(css(".chart-row .label", text: "$500–999"))
+  tab.type(css("#records-panel input[type=search]"), "one mast")
+  wait(1s)
+  caught = frauds(gone_too_far.cases())
+    .filter(case => fired(case, :never_moves) and 500 <= cost([case]) < 1000)
+  alone = ended_by(caught, gone_too_far.off, [:never_moves])
+  first = delayed_by(caught, gone_too_far.off, [:never_moves])
+  expect tab.texts(css("tbody td"))[2..] == [
+    "{alone.size}",
+    words.dollars(cost(alone)),
+    "{first.size}",
+    "{caught.size - alone.size - first.size}",
+    "0",
+    "0",
+  ]
 }

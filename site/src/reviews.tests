@@ -52,3 +52,23 @@ test "making it safe brings back one duplicate, and leaves the harmless rule off
   expect tab.texts(css("#rules-on dd")) == ["38 of 40", "2 off, and safe together"]
   expect tab.count(css(".unsafe")) == 0
 }
+
+test "clearing the cases that a retired rule dropped makes it safe" {
+  tab = open_tab("/")
+  tab.click("Inspect Address change")
+  tab.click("Review those cases")
+  tab.click(role(:switch, "Address change"))
+  expect tab.texts(css("#rules-on .detail")) == ["1 off, and safe together"]
+}
+
+test "reviews add up and outlast a change of month, and reveal nothing in another month" {
+  tab = open_tab("/")
+  tab.click("Review 9 for Address change")
+  wait(1s)
+  tab.click("Review 8 for Over credit limit")
+  tab.type("Month of cases", "October's cases")
+  waiting = backlog(months.sample_for(:october).cases_after([]))
+  expect tab.texts(css("#unreviewed .figure")) == ["0 of {waiting.size}"]
+  tab.type("Month of cases", "December's cases")
+  expect tab.texts(css("#unreviewed .figure")) == ["0 of {220 - 9 - 8}"]
+}

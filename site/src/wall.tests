@@ -33,6 +33,8 @@ test "the wall has one square for each case, colored by what happens to it" {
     == frauds(cases).count(case => hours_late(case, off) > 0)
   expect squares(tab, "unreviewed", ".tone-missed").size
     == backlog(cases).count(case => is_gone(case, off))
+  expect squares(tab, "unreviewed", ".tone-later").size
+    == backlog(cases).count(case => hours_late(case, off) > 0)
   expect squares(tab, "false_alarms", ".tone-saved").size
     == cleared(cases).count(case => is_gone(case, off))
 }

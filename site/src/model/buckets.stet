@@ -91,5 +91,8 @@ pub fn Bucket.holds(self, case: Case, off: [Rule]) -> Bool {
   @facet().bucket_for(case, off) == self
 }
 
-expect loss_band(499) == :small and loss_band(500) == :medium and loss_band(5000) == :largest
-expect speed_at(2) == :at_once and speed_at(3) == :soon and speed_at(24) == :days
+expect [0, 499, 500, 999, 1000, 2499, 2500, 4999, 5000].map(loss_band)
+  == [:small, :small, :medium, :medium, :large, :large, :larger, :larger, :largest]
+
+expect [0, 2, 3, 5, 6, 11, 12, 23, 24].map(speed_at)
+  == [:at_once, :at_once, :soon, :soon, :half_day, :half_day, :day, :day, :days]
