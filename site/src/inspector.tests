@@ -80,6 +80,13 @@ test "a cord opens its pair, and dims the others" {
   expect tab.count(css(".cord:not(.dim)")) == 1
 }
 
+test "a what-if that drops only unreviewed cases is still marked as a loss" {
+  tab = open_tab("/")
+  tab.fire_event(css("[data-pair='address_change strange_login']"), "click")
+  expect not tab.has_text(css("#inspector"), "Misses")
+  expect tab.texts(css(".what-if.loses h3")) == ["Without just Address change", "Without both"]
+}
+
 test "what's lost without a rule or a pair reads the same once it's off" {
   tab = open_tab("/")
   tab.click("Inspect Chargeback")

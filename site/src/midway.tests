@@ -116,7 +116,7 @@ test "each proposal's figures count on the rules that are off, and on the propos
 }
 
 test "a rule that awaits review offers every unreviewed case that keeps it out of the plan" {
-  desk = Desk { ..safe_so_far, allowance: each(6, 24) }
+  desk = Desk { ..safe_so_far, month: each(Month.all) }
   (tab, cases) = (desk.open(), desk.cases())
   (planned, waiting) = (plan_on(tab), rules_named(tab.texts(css(".backlog .rule-link"))))
   counts =
