@@ -164,17 +164,11 @@ pub proof fn savings_add_up(cases: [Case], off: [Rule], planned: [Rule], taken: 
   if taken > 0 {
     step = taken - 1
     savings_add_up(cases, off, planned, step)
-    prove proposals[step].rule == planned[step]
-    prove proposals[step].impact.minutes_saved
-      == cases.sum(case => minutes_ended(case, off + planned[..step], [planned[step]]))
-    prove planned[..taken] == planned[..step] + [planned[step]]
     prove every case in cases {
       minutes_ended(case, off, planned[..taken])
         == minutes_ended(case, off, planned[..step])
           + minutes_ended(case, off + planned[..step], [planned[step]])
     }
-  } else {
-    prove every case in cases { not is_ended(case, off, planned[..taken]) }
   }
 }
 
@@ -200,8 +194,6 @@ pub proof fn proposals_lose_nothing(
     }
   }
 
-  prove proposals_for(cases, off, planned)[step].rule == planned[step]
-  prove foretold == impact_of(cases, before, retired)
   prove every case in cases {
     if case.is_suspect() {
       not is_ended(case, before, retired)

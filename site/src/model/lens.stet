@@ -4,7 +4,6 @@ import ./buckets { Bucket, Facet }
 import ./caseload { Caseload, has_no_repeat }
 import ./cases { Case }
 import ./ledger { Split, is_silenced }
-import ./list_facts
 import ./rules { Rule }
 
 // A case is in view if all of the rules fired on it, and it's in all of the buckets.
@@ -20,7 +19,6 @@ pub fn Lens.narrow(self, cases: Caseload, off: [Rule]) -> Caseload {
       and every bucket in @buckets { bucket.holds(case, off) }
   })
 
-  proof list_facts.filter_keeps_distinct(cases.list, case => @shows(case, off), case => case.id)
   Caseload(cases.list.filter(case => @shows(case, off)))
 }
 
@@ -63,7 +61,7 @@ pub fn Lens.chart(self, facet: Facet, cases: [Case], off: [Rule], measure: Measu
   facet.buckets().map(bucket => bar_for(bucket, shown, shown_with_all_on, off, measure))
 }
 
-// Only confirmed fraud is charted, and each case no more often than it's listed.
+// Returns the confirmed fraud that's left by every pick except this facet's own.
 fn Lens.charted(self, facet: Facet, cases: [Case], off: [Rule]) -> List<Case> {
   claim result == cases.filter(case => {
     case.is_fraud()

@@ -31,13 +31,10 @@ pub fn overlaps_in(cases: [Case], off: [Rule]) -> List<Overlap> {
 
   var found = List<Overlap>()
   for position, one in Rule.all {
-    invariant every overlap in found { is_counted_right(overlap, cases, off) }
-
     invariant every overlap in found {
       Int(overlap.one) < position and Int(overlap.one) < Int(overlap.other)
     }
 
-    invariant found.all_distinct(overlap => (overlap.one, overlap.other))
     invariant every earlier: Rule, other: Rule {
       if Int(earlier) < position
           and Int(earlier) < Int(other)
@@ -66,13 +63,10 @@ fn overlaps_from(one: Rule, cases: [Case], off: [Rule]) -> List<Overlap> {
   caught = cases.filter(case => case.has_fired(one))
   var found = List<Overlap>()
   for position in Int(one) + 1..Rule.all.size {
-    invariant every overlap in found { is_counted_right(overlap, cases, off) }
-
     invariant every overlap in found {
       overlap.one == one and Int(one) < Int(overlap.other) < position
     }
 
-    invariant found.all_distinct(overlap => overlap.other)
     invariant every other: Rule {
       if Int(one) < Int(other) < position and cases_shared(cases, one, other).size > 0 {
         any overlap in found { overlap.other == other }

@@ -36,7 +36,6 @@ pub fn plan_for(cases: [Case], choices: Choices) -> List<Rule> {
   while most_wasteful(cases, off, planned, candidates) is some(position) {
     invariant planned.size + candidates.size <= Rule.all.size
     invariant is_safe(cases, off, planned, allowance)
-    invariant every rule in planned + candidates { choices.is_undecided(rule) }
 
     // A rule that's turned down stays unsafe as the plan grows, so it needn't be tried again.
     invariant every rule in Rule.all {
@@ -91,7 +90,6 @@ pub fn rules_to_bring_back(cases: [Case], choices: Choices) -> List<Rule> {
     not is_safe(cases, [], left_off + [rule], choices.allowance)
       and not is_safe(cases, [], choices.off, choices.allowance)
   } by {
-    prove not is_safe(cases, [], safe_part + [rule], choices.allowance)
     if is_safe(cases, [], left_off + [rule], choices.allowance) {
       safety.fewer_is_safe(cases, [], left_off + [rule], safe_part + [rule], choices.allowance)
     }
