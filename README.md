@@ -18,7 +18,8 @@ this one has only been tried in Chromium.
   detection to see which rules catch it. The tables list every rule and every case.
 
 There are three months of cases to try the same switches on. Your choices are saved in the browser,
-and can be undone.
+and can be undone. If what's saved lists a rule twice, it counts once, and one that's listed as both
+off and kept is off.
 
 ## What the words mean
 
@@ -33,30 +34,62 @@ and can be undone.
 
 ## The rules that it keeps
 
-These are proved for any list of cases, in site/src/model, for calls that return.
+These are proved for any cases and choices, for calls that return. The files are in site/src/model,
+apart from sample.stet.
 
-1. **A case counts once, however many rules caught it.** The month's totals put each case under one
-   verdict and one outcome. A rule's own figures count each of its cases once, and no two rules that
-   are on both get the credit for catching a case alone or first. (ledger.stet, credit.stet)
-2. **An unreviewed case is never assumed innocent.** The totals count work as saved only on cases
-   that a reviewer cleared. The rules that are off are called safe exactly when no fraud or
-   unreviewed case is dropped, or delayed by more than you accept. (ledger.stet, safety.stet)
+1. **A case counts once, however many rules caught it.** That holds for the month's totals, a rule's
+   own figures, a proposal, a what-if, a cord and the cases between a pair. A fraud is in just one
+   bar of each chart. No two rules that are on both get the credit for catching a case alone or
+   first. No list that these figures are counted from has an id twice. (ledger, credit, impact,
+   overlap, lens, caseload)
+2. **An unreviewed case is never assumed innocent.** The totals, proposals and what-ifs count work
+   as saved only on cases that a reviewer cleared. They and the cords count an unreviewed case
+   that's dropped as lost, and the charts of fraud leave it out. The rules that are off are called
+   safe exactly when no fraud or unreviewed case is dropped, or delayed by more than you accept.
+   What's safe stays safe whatever later reviews find. (ledger, impact, overlap, safety, sample)
 3. **Two rules that only duplicate each other are never both called safe.** If a suspect case is
-   caught by two rules and no others, the plan never has both, nor one once the other is off. Any
-   choice of the rules that are marked safe is safe together, so the second twin gets another mark,
-   "Needed as cover". (plan.stet, standing.stet)
+   caught by two rules and no others, the plan never has both, nor one once the other is off, and
+   having both off is never called safe. Any choice of the rules that are marked safe is safe
+   together, so the second twin gets another mark, "Needed as cover". (plan, standing)
 4. **The plan is safe as a whole, and doesn't stop early.** It never has a rule that you kept, and no
-   other undecided rule could safely join it. (plan.stet)
+   other undecided rule could safely join it. No proposal in it drops a suspect case, or delays one
+   by more than you accept. (plan, impact)
+5. **A what-if comes true.** Switch the rules off, and the fraud missed, its loss, the unreviewed
+   cases dropped, the false alarms gone and the work saved move by just what it said. The proposals'
+   savings add up to that of taking them all at once. (impact)
+6. **"Make it safe" does, and brings back no rule for nothing.** With any one of those rules left
+   off, it wouldn't be safe. Another, smaller set might do as well. (plan)
+7. **A verdict stays hidden until its case is reviewed.** The cases that the page is given are the
+   same whatever the unreviewed ones would turn out to be. A review changes only the verdict of the
+   case that it names. package.stet lets no view make a sample or read one. (sample)
+8. **A rule is off, kept or undecided, and is listed once,** so the counts of rules on and off add
+   up to forty. (choices)
+
+The marks beside the rules, the longest delay, the count of cases lost only together, and the
+charts' lengths and ticks are proved too.
 
 The brief doesn't say what to do with duplicates that catch nothing but false alarms, or whose cases
-a third rule catches in time. Nothing is lost with both gone, so both could be proposed. None of the
-three pairs of duplicates in the made-up cases is like that, and a test checks it.
+a third rule catches in time. Nothing is lost with both gone, so both could be proposed. That can't
+happen with the made-up cases. A test finds each month's three pairs of duplicates, and for each a
+confirmed fraud that no third rule catches. Rule 3 then covers them whatever is reviewed, kept or off.
 
-**Only tested:** that the proposal which saves the most comes first; the figures in a proposal and
-in the inspector's what-ifs; which mark a rule gets when it isn't safe; the longest delay, and the
-count of cases lost only together; the cords, the charts and their filters; the made-up cases; saving
-and undo; and all that's drawn. Page tests read the figures back, and compare them with answers that
-are worked out separately in site/src/reckoning.tests.
+### Where the proofs stop
+
+- **At the views.** That desk.stet and each view pass the right cases and rules to the proved
+  functions, and draw and word the answers rightly, is only tested. So are the counts that a view
+  makes itself: the wall's squares, and the cases that a review covers or finds. Page tests read the
+  figures back, on a fresh page and partway through the work, and compare them with answers that are
+  worked out separately in site/src/reckoning.tests.
+- **At the making up of cases.** A case's alerts and its hidden verdict come from one story, so the
+  alerts hint at the verdict, as real ones would. And the verdicts are made in the browser, so rule 7
+  doesn't hide them from someone who reads the page's code.
+- **At a few short definitions** that the claims share with the code, such as `Case.is_fraud`,
+  `Case.loss` and `Case.has_fired`. Which bar a fraud's type, loss or hour puts it in is only tested.
+
+**Also only tested:** that the proposal which saves the most comes first; that no two months share an
+id; picking and letting go of filters; and saving and undo.
+
+**Checked at run time:** that a case has at least one alert.
 
 The plan is greedy, so another safe set of rules might save more work.
 
@@ -64,8 +97,9 @@ The plan is greedy, so another safe set of rules might save more work.
 
 ## The code
 
-In site/src, model/ has the rules and their proofs, and sample/ makes up the cases. desk.stet holds
-what's been decided, focus.stet holds what's being looked at, and views/ draws them.
+In site/src, model/ has the rules and their proofs, and sample/ makes up the cases and hides their
+verdicts. desk.stet holds what's been decided, focus.stet holds what's being looked at, and views/
+draws them.
 
 It uses Stet's look, data table, tabs, dialog, toasts, tooltips, icons and undo. The charts are
 drawn by hand, since this kit has no part for them. Three parts that might have fit were left out:
