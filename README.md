@@ -61,7 +61,7 @@ apart from sample.stet.
    off, it wouldn't be safe. Another, smaller set might do as well. (plan)
 7. **A verdict stays hidden until its case is reviewed.** The cases that the page is given are the
    same whatever the unreviewed ones would turn out to be. A review changes only the verdict of the
-   case that it names. package.stet lets no view make a sample or read one. (sample)
+   case that it names. By package.stet, only desk.stet may ask a sample for its cases. (sample)
 8. **A rule is off, kept or undecided, and is listed once,** so the counts of rules on and off add
    up to forty. (choices)
 
