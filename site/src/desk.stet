@@ -42,21 +42,19 @@ pub live can_undo = @history.can_undo()
 pub live can_redo = @history.can_redo()
 pub live is_untouched = @store.value == Saved { month: @month }
 
-fn change(make_change: fn(edit Saved)) {
+// A tab that was frozen may not have heard of another's save, and would write over it.
+fn save(update: fn(edit Saved)) {
+  @store.read_again()
   var saved = copy @store.value
-  @history.change(edit saved, make_change)
-  @store.set(saved)
+  update(edit saved)
+  if saved != @store.value { @store.set(saved) }
 }
 
-pub fn undo_change() {
-  var saved = copy @store.value
-  if @history.undo(edit saved) { @store.set(saved) }
-}
+fn change(make_change: fn(edit Saved)) { save(saved => @history.change(edit saved, make_change)) }
 
-pub fn redo_change() {
-  var saved = copy @store.value
-  if @history.redo(edit saved) { @store.set(saved) }
-}
+pub fn undo_change() { save(saved => @history.undo(edit saved)) }
+
+pub fn redo_change() { save(saved => @history.redo(edit saved)) }
 
 pub fn start_over() { change(saved => saved = Saved { month: saved.month }) }
 
