@@ -105,3 +105,12 @@ test "what's lost without a rule or a pair reads the same once it's off" {
   tab.click("Switch both off")
   expect tab.texts(css(".what-if p")) == what_ifs and tab.is_disabled("Switch both off")
 }
+
+test "with one duplicate off, the pair doesn't call it harmless to go without the other" {
+  tab = open_tab("/")
+  tab.click(role(:switch, "Text burst"))
+  tab.fire_event(css("[data-pair='text_burst bulk_sender']"), "click")
+  missed = frauds(december()).count(case => is_gone(case, [:text_burst, :bulk_sender]))
+  row = tab.texts(css(".what-if")).first_where(text => text.contains("Bulk sender")) else ""
+  expect row.contains("Misses {missed} cases of fraud")
+}
