@@ -6,7 +6,7 @@ import ./model/cases { Case }
 import ./model/impact { Impact }
 import ./model/rules { Rule }
 import ./reckoning {
-  backlog, cleared, cost, delayed_by, ended_by, fired, frauds, hurt_by, is_gone, suspects,
+  backlog, cleared, cords_in, cost, delayed_by, ended_by, fired, frauds, hurt_by, is_gone, suspects,
 }
 import ./sample/months { Month }
 import ./words
@@ -180,6 +180,39 @@ test "what's lost without a rule or a pair counts on the other rules that are of
   expect tab.texts(css(".what-if p")) == extras.map(extra => what_if(cases, off, extra))
   expect tab.count(css(".what-if.loses"))
     == extras.count(extra => not suspects(ended_by(cases, off, extra)).is_empty())
+}
+
+test "a what-if for a rule that's on says what switching off would do now" (
+  others_off: List<Rule>,
+  cord: u8,
+  is_one_off: Bool,
+  is_other_off: Bool,
+) {
+  set_time_limit(120s)
+  cases = gone_too_far.cases()
+  cords = cords_in(cases)
+  (one, other) = cords[Int(cord) % cords.size]
+  var off = others_off.filter(rule => rule != one and rule != other)
+  if is_one_off { off.push(one) }
+  if is_other_off { off.push(other) }
+
+  tab = Desk { ..gone_too_far, off }.open()
+  tab.fire_event(css("[data-pair='{one.name} {other.name}']"), "click")
+  (titles, forecasts) = (tab.texts(css(".what-if h3")), tab.texts(css(".what-if p")))
+  still_on = [one, other].filter(rule => not off.has(rule))
+  var foretold = List<List<Rule>>()
+  for position, title in titles {
+    named = still_on.filter(rule => title == "Without both" or title.contains(rule.label))
+    if named.is_empty() { continue }
+    expect forecasts[position] == what_if(cases, off, named)
+    foretold.push(named)
+  }
+
+  for rule in still_on {
+    expect foretold.has([rule]) and foretold.has(still_on)
+    tab.click("Inspect {rule.label}")
+    expect tab.texts(css(".without p")) == [what_if(cases, off, [rule])]
+  }
 }
 
 test "every cord says what its rules share, and is red if a suspect case on it is lost" {

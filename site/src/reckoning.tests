@@ -38,6 +38,20 @@ pub fn delayed_by(cases: [Case], off: [Rule], extra: [Rule]) -> List<Case> {
 
 pub fn fired(case: Case, rule: Rule) -> Bool { case.alerts.map(alert => alert.rule).has(rule) }
 
+// Returns each pair of rules that fire on a case together, with the earlier rule first.
+pub fn cords_in(cases: [Case]) -> List<(Rule, Rule)> {
+  var cords = List<(Rule, Rule)>()
+  for case in cases {
+    for one in case.alerts {
+      for other in case.alerts {
+        if Int(one.rule) < Int(other.rule) { cords.push_unique((one.rule, other.rule)) }
+      }
+    }
+  }
+
+  cords
+}
+
 pub fn frauds(cases: [Case]) -> List<Case> { cases.filter(case => case.verdict is :fraud(_, _)) }
 
 pub fn backlog(cases: [Case]) -> List<Case> { cases.filter(case => case.verdict == :unreviewed) }
