@@ -113,4 +113,5 @@ test "with one duplicate off, the pair doesn't call it harmless to go without th
   missed = frauds(december()).count(case => is_gone(case, [:text_burst, :bulk_sender]))
   row = tab.texts(css(".what-if")).first_where(text => text.contains("Bulk sender")) else ""
   expect row.contains("Misses {missed} cases of fraud")
+  expect tab.is_visible("You've switched off “Text burst”.")
 }

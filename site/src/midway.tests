@@ -167,7 +167,7 @@ test "what's lost without a rule or a pair counts on the other rules that are of
   (one, other) = each(
     (Rule.no_replies, Rule.never_moves),
     (:over_limit, :spend_jump),
-    (:many_numbers, :many_sims),
+    (:risky_prefix, :old_hotlist),
   )
   (tab, cases) = (gone_too_far.open(), gone_too_far.cases())
   tab.click("Inspect {one.label}")
@@ -180,6 +180,13 @@ test "what's lost without a rule or a pair counts on the other rules that are of
   expect tab.texts(css(".what-if p")) == extras.map(extra => what_if(cases, off, extra))
   expect tab.count(css(".what-if.loses"))
     == extras.count(extra => not suspects(ended_by(cases, off, extra)).is_empty())
+}
+
+test "with one of a pair off, its only what-if is for the other" {
+  (tab, cases) = (gone_too_far.open(), gone_too_far.cases())
+  tab.fire_event(css("[data-pair='many_numbers many_sims']"), "click")
+  expect tab.texts(css(".what-if h3")) == ["Without Many new numbers too"]
+  expect tab.texts(css(".what-if p")) == [what_if(cases, gone_too_far.off, [:many_numbers])]
 }
 
 test "a what-if for a rule that's on says what switching off would do now" (

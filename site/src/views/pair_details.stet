@@ -8,6 +8,7 @@ import ./marks { Breakdown, Piece }
 
 pub view PairDetails(one: Rule, other: Rule) {
   live sharing = overlap.sharing_between(desk.cases.list, one, other)
+  live already_off = [one, other].filter(rule => desk.off.has(rule))
   live others_off = desk.off.filter(rule => rule != one and rule != other)
 
   <div>
@@ -23,13 +24,19 @@ pub view PairDetails(one: Rule, other: Rule) {
   if @sharing.only_one == 0 and @sharing.only_other == 0 {
     <p>"They fire on exactly the same cases."</p>
   }
-  <WhatIf title="Without just {one.label}" off={@others_off} extra={[one]}/>
-  <WhatIf title="Without just {other.label}" off={@others_off} extra={[other]}/>
-  <WhatIf title="Without both" off={@others_off} extra={[one, other]}/>
-  <button
-    disabled={desk.off.has(one) and desk.off.has(other)}
-    on.click={desk.switch_off([one, other])}
-  >
+  if not @already_off.is_empty() {
+    <p>"You've switched off {words.names(@already_off)}."</p>
+  }
+  // Counting the one that's off as on would make its duplicate look harmless to lose.
+  if @already_off is [gone] {
+    last = if gone == one { other } else { one }
+    <WhatIf title="Without {last.label} too" off={desk.off} extra={[last]}/>
+  } else {
+    <WhatIf title="Without just {one.label}" off={@others_off} extra={[one]}/>
+    <WhatIf title="Without just {other.label}" off={@others_off} extra={[other]}/>
+    <WhatIf title="Without both" off={@others_off} extra={[one, other]}/>
+  }
+  <button disabled={@already_off.size == 2} on.click={desk.switch_off([one, other])}>
     "Switch both off"
   </button>
 }
