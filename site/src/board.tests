@@ -61,3 +61,11 @@ test "the rules' bars share one scale" {
   expect tab.attribute(css("[data-rule=long_calls] .tone-false-alarm"), "style")
     == "width: {width}%;"
 }
+
+test "a keyboard can open a thin cord between two busy rules" {
+  tab = open_tab("/")
+  both = december().count(case => fired(case, :overseas_spike) and fired(case, :spend_jump))
+  tab.press_in("Inspect Overseas spike", "enter")
+  tab.press_in("Spend tripled {both} cases", "enter")
+  expect tab.texts(css("#inspector-title")) == ["Overseas spike + Spend tripled"]
+}
