@@ -1,6 +1,8 @@
 import test_tabs { css, open_tab, role }
 import ./model/rules { Rule }
 import ./reckoning { cleared, december, fired, frauds }
+import ./sample/months { Month }
+import ./words
 
 with test_tabs
 
@@ -68,4 +70,26 @@ test "a keyboard can open a thin cord between two busy rules" {
   tab.press_in("Inspect Overseas spike", "enter")
   tab.press_in("Spend tripled {both} cases", "enter")
   expect tab.texts(css("#inspector-title")) == ["Overseas spike + Spend tripled"]
+}
+
+test "every cord is in both of its rules' lists of partners, with the most shared first" {
+  set_time_limit(120s)
+  month = each(Month.all)
+  tab = open_tab("/")
+  tab.type("Month of cases", "{month.label}'s cases")
+  cases = months.sample_for(month).cases_after([])
+  var ends = 0
+  for rule in Rule.all {
+    caught = cases.filter(case => fired(case, rule))
+    partners = Rule.all
+      .map(other => (other, caught.count(case => fired(case, other))))
+      .filter(((other, shared)) => other != rule and shared > 0)
+      .sorted_by(((_, shared)) => -shared)
+    tab.press_in("Inspect {rule.label}", "enter")
+    expect tab.texts(css(".partners button"))
+      == partners.map(((other, shared)) => "{other.label} {words.cases(shared)}")
+    ends += partners.size
+  }
+
+  expect ends == 2 * tab.count(css(".cord"))
 }
