@@ -10,8 +10,6 @@ import ./inspector
 import ./marks { Breakdown, StandingBadge }
 import ./reviews
 
-const partners_listed = 6
-
 pub view RuleDetails(rule: Rule) {
   live is_off = desk.off.has(rule)
   live caught = credit.credit_for(desk.cases.list, rule, desk.off)
@@ -59,13 +57,14 @@ fn reason_for(rule: Rule) -> Text {
   }
 }
 
+// This is the keyboard's way to a cord, so it lists them all.
 view Partners(rule: Rule) {
   live caught = Lens { rules: [rule] }.narrow(desk.cases, desk.off)
   live partners = overlap.overlaps_in(@caught.list, desk.off).filter(pair => pair.involves(rule))
 
   <div class="partners">
     <h3>"Fires most often with"</h3>
-    for pair in @partners.first_items(partners_listed) key pair.partner_of(rule) {
+    for pair in @partners key pair.partner_of(rule) {
       <button class="plain" on.click={inspector.open([rule, pair.partner_of(rule)])}>
         <span>{pair.partner_of(rule).label}</span>
         " "
