@@ -93,3 +93,10 @@ test "every cord is in both of its rules' lists of partners, with the most share
 
   expect ends == 2 * tab.count(css(".cord"))
 }
+
+test "the key tells a rule that you kept from one that's needed" {
+  tab = open_tab("/")
+  tab.click("Keep it")
+  expect tab.count(css("[data-rule=first_overseas] .socket.kept")) == 1
+  expect tab.texts(css(".sockets > :has(.kept)")) == ["Kept by you"]
+}
