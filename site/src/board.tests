@@ -1,5 +1,6 @@
 import test_tabs { css, open_tab, role }
 import ./model/rules { Rule }
+import ./model/standing { Standing }
 import ./reckoning { cleared, december, fired, frauds }
 import ./sample/months { Month }
 import ./words
@@ -99,4 +100,19 @@ test "the key tells a rule that you kept from one that's needed" {
   tab.click("Keep it")
   expect tab.count(css("[data-rule=first_overseas] .socket.kept")) == 1
   expect tab.texts(css(".sockets > :has(.kept)")) == ["Kept by you"]
+}
+
+// A test can't read a color from the page, so this goes by the style sheet.
+const board_styles: Str = embed "views/switchboard.css"
+
+test "every mark that a rule can have is in the key, with a look of its own" {
+  tab = open_tab("/")
+  var looks = Set<Text>()
+  for mark in Standing.all {
+    expect tab.texts(css(".sockets > :has(.socket.{mark.name})")) == [mark.label]
+    (_, rest) = board_styles.cut_text(".socket.{mark.name} \{")
+    looks.add((rest else "").cut('}').0)
+  }
+
+  expect looks.size == Standing.all.size and not looks.has("")
 }
