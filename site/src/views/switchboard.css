@@ -67,9 +67,10 @@ h3 {
   margin-right: -6px;
   border: 2px solid var(--foreground);
   border-radius: 50%;
-  background: var(--foreground);
 }
 
+.socket.needed { background: var(--foreground) }
+.socket.kept { border-radius: 2px; background: var(--false-alarm) }
 .socket.cover { background: var(--card) }
 .socket.off { border: 2px dotted var(--input); background: var(--card) }
 .socket.safe { border-color: var(--saved); background: var(--saved) }

@@ -50,7 +50,7 @@ pub view Switchboard() {
     </div>
     <Key pieces={marks.credit_pieces(Credit {})}/>
     <p class="hint sockets">
-      for kind in [Standing.safe, :unproven, :cover, :needed] key kind {
+      for kind in Standing.all {
         <span><span class="socket {kind.name}"></span>{kind.label}</span>
       }
     </p>
