@@ -104,3 +104,11 @@ test "a proposal that delays cases says how many" {
     == "Other rules catch all {suspects.size} of its fraud and "
       + "unreviewed cases, {delayed} of them up to 2 h later."
 }
+
+test "a saved delay that isn't one of the usual four still shows" {
+  tab = open_tab("/")
+  tab.store(:local, "desk", `{"choices":{"off":["link_texts"],"allowance":500}}`)
+  expect tab.texts(css("#rules-on .detail")) == ["1 off, and safe together"]
+  expect tab.texts(css(".allowance button")) == ["None", "2 h", "6 h", "24 h", "500 h"]
+  expect tab.texts(css(".allowance [aria-pressed=true]")) == ["500 h"]
+}
