@@ -86,6 +86,8 @@ test "whatever has been decided, the plan is safe and complete, and each mark is
   is_safe = hurt_by(cases, [], off, allowance).is_empty()
   expect tab.texts(css("#rules-on .figure")) == ["{40 - count_off} of 40"]
   expect tab.has_text(css("#rules-on"), "{count_off} off, and not safe") == not is_safe
+  expect tab.texts(css(".allowance [aria-pressed=true]"))
+    == [if allowance == 0 { "None" } else { "{allowance} h" }]
 
   planned = plan_on(tab)
   expect hurt_by(cases, off, planned, allowance).is_empty()
