@@ -109,3 +109,12 @@ test "an unreviewed case that's dropped isn't listed with the false alarms that 
   search(tab, "{cleared(december()).filter(case => is_gone(case, [:over_limit]))[0].id}")
   expect first_row(tab)[1] == "False alarm" and first_row(tab)[6] == "Gone"
 }
+
+test "an unreviewed case that's dropped isn't said to be protected" {
+  tab = open_tab("/")
+  tab.click(role(:switch, "Over credit limit"))
+  tab.click("See the cases")
+  tab.click(first_row(tab)[0])
+  expect tab.has_text(css("dialog"), "No rule that's on raises it.")
+  expect not tab.has_text(css("dialog"), "protected")
+}
