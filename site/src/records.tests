@@ -118,3 +118,37 @@ test "an unreviewed case that's dropped isn't said to be protected" {
   expect tab.has_text(css("dialog"), "No rule that's on raises it.")
   expect not tab.has_text(css("dialog"), "protected")
 }
+
+test "a case's dialog is right for every verdict, whether it's on time, late or dropped" {
+  set_time_limit(120s)
+  off = [Rule.risky_prefix, :old_hotlist]
+  tab = open_tab("/")
+  for rule in off { tab.click(role(:switch, rule.label)) }
+  tab.click("Case by case")
+  for cases in [frauds(december()), backlog(december()), cleared(december())] {
+    examples = [
+      cases.first_where(case => not is_gone(case, off) and hours_late(case, off) == 0),
+      cases.first_where(case => hours_late(case, off) > 0),
+      cases.first_where(case => is_gone(case, off)),
+    ]
+    for example in examples {
+      case = example else panic("December has a case of each kind")
+      stakes = match case.verdict {
+        :fraud(_, loss) => "It costs ${loss.with_commas()} if nobody stops it."
+        :false_alarm(minutes) => "A reviewer spent {minutes} minutes clearing it."
+        :unreviewed => "It could be fraud, so it's never safe to drop."
+      }
+
+      detection = match (hour_of(case, off), hours_late(case, off)) {
+        (none, _) => "No rule that's on raises it."
+        (some(hour), 0) => "It's raised after {hour} h."
+        (some(hour), late) => "It's raised after {hour} h, which is {late} h late."
+      }
+
+      search(tab, "{case.id}")
+      tab.click("Case {case.id}")
+      expect tab.texts(css("dialog hgroup p")) == ["{stakes} {detection}"]
+      tab.click("Close")
+    }
+  }
+}
