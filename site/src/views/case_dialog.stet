@@ -54,7 +54,7 @@ fn stakes(case: Case) -> Text {
   match case.verdict {
     :fraud(_, loss) => "It costs {words.dollars(loss)} if nobody stops it."
     :false_alarm(minutes) => "A reviewer spent {minutes} minutes clearing it."
-    :unreviewed => "It could be fraud, so it's protected as if it were."
+    :unreviewed => "It could be fraud, so it's never safe to drop."
   }
 }
 
