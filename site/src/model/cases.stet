@@ -56,6 +56,9 @@ pub fn Case.has_fired_any(self, rules: [Rule]) -> Bool { rules.any(rule => @has_
 
 // Returns the rules that fired and are still on. One that fired twice is listed once.
 pub fn Case.rules_on(self, off: [Rule]) -> List<Rule> {
+  claim result.all_distinct(rule => rule)
+  claim every rule: Rule { result.has(rule) == (@has_fired(rule) and not off.has(rule)) }
+
   var found = List<Rule>()
   for alert in @alerts {
     if not off.has(alert.rule) { found.push_unique(alert.rule) }

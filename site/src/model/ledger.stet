@@ -46,6 +46,8 @@ pub fn ledger_of(cases: [Case], off: [Rule]) -> Ledger {
   claim result.false_alarms.total() == cases.count(case => case.is_false_alarm())
   claim result.fraud.total() + result.unreviewed.total() + result.false_alarms.total() == cases.size
   claim result.loss.total() == cases.sum(case => case.loss())
+  claim result.wasted_minutes.total()
+    == cases.sum(case => if case.verdict is :false_alarm(minutes) { minutes } else { 0 })
 
   // What's lost is the suspect cases that no rule catches any more, or that are caught later.
   claim result.fraud.dropped == cases.count(case => case.is_fraud() and is_silenced(case, off))

@@ -117,8 +117,12 @@ pub data Sharing { only_one: Int, both: Int, only_other: Int }
 
 pub fn Sharing.total(self) -> Int { @only_one + @both + @only_other }
 
+pub fn Sharing.are_duplicates(self) -> Bool { @only_one == 0 and @only_other == 0 }
+
 pub fn sharing_between(cases: [Case], one: Rule, other: Rule) -> Sharing {
   proved require has_no_repeat(cases)
+  claim result.are_duplicates()
+    == every case in cases { case.has_fired(one) == case.has_fired(other) }
   claim result.total() == cases.count(case => case.has_fired(one) or case.has_fired(other))
   claim result.only_one == cases.count(case => case.has_fired(one) and not case.has_fired(other))
   claim result.only_other == cases.count(case => case.has_fired(other) and not case.has_fired(one))

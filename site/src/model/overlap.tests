@@ -18,3 +18,10 @@ test "a case counts once for each pair of its rules" {
 }
 
 expect overlaps_in([], []).is_empty()
+
+test "a rule whose cases lie within another's isn't its duplicate" {
+  cases = numbered([fraud(1, [(a, 0), (b, 0), (c, 4)]), fraud(1, [(b, 0)])])
+  expect not sharing_between(cases, a, b).are_duplicates()
+  expect not sharing_between(cases, b, a).are_duplicates()
+  expect sharing_between(cases, a, c).are_duplicates()
+}

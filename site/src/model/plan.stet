@@ -1,6 +1,7 @@
 // Chooses which rules to retire, one at a time.
 import ./cases { Case }
 import ./choices { Choices }
+import ./list_facts
 import ./rules { Rule }
 import ./safety { is_safe }
 
@@ -9,7 +10,7 @@ import ./safety { is_safe }
 pub fn plan_for(cases: [Case], choices: Choices) -> List<Rule> {
   claim is_safe(cases, choices.off, result, choices.allowance)
   claim every rule in result { choices.is_undecided(rule) }
-  claim result.size <= Rule.all.size
+  claim result.all_distinct(rule => rule) and result.size <= Rule.all.size
 
   // A suspect case that's caught now is still caught once the whole plan is carried out, either
   // just as soon or within the allowance.
@@ -33,7 +34,11 @@ pub fn plan_for(cases: [Case], choices: Choices) -> List<Rule> {
   (off, allowance) = (choices.off, choices.allowance)
   var planned = List<Rule>()
   var candidates = Rule.all.filter(rule => choices.is_undecided(rule))
+  prove every i, rule in Rule.all { Int(rule) == i }
+  proof list_facts.filter_keeps_distinct(Rule.all, rule => choices.is_undecided(rule), rule => rule)
   while most_wasteful(cases, off, planned, candidates) is some(position) {
+    invariant planned.all_distinct(rule => rule) and candidates.all_distinct(rule => rule)
+    invariant every rule in planned { not candidates.has(rule) }
     invariant planned.size + candidates.size <= Rule.all.size
     invariant is_safe(cases, off, planned, allowance)
 

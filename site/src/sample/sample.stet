@@ -16,6 +16,18 @@ pub fn Sample.new(first_id: Int) -> Sample { Sample { first_id } }
 pub fn Sample.add(edit self, take alerts: List<Alert>, verdict: Verdict, is_reviewed: Bool) {
   proved require verdict != :unreviewed
 
+  // A case that nobody has looked at is shown as unreviewed, and a review finds its own verdict.
+  claim @cases.size == (old @cases).size + 1 and @cases[..@cases.size - 1] == old @cases
+  claim @cases.last() is some(added)
+    and added.alerts == old alerts
+    and if is_reviewed {
+      added.verdict == verdict
+    } else {
+      added.is_unreviewed() and @findings.get(added.id) == verdict
+    }
+
+  claim every earlier, finding in old @findings { @findings.get(earlier) == finding }
+
   id = @first_id + @cases.size
   @cases.push(Case { id, verdict: if is_reviewed { verdict } else { :unreviewed }, alerts })
   if not is_reviewed { @findings[id] = verdict }

@@ -60,17 +60,17 @@ view Allowance() {
   live chosen = desk.choices.allowance
 
   // What's saved may have some other delay, and every "safe" rests on it.
-  live offered = if allowances.has(@chosen) { allowances } else { (allowances + [@chosen]).sorted() }
+  live offered = if allowances.has(@chosen) {
+    allowances
+  } else {
+    (allowances + [@chosen]).sorted()
+  }
 
   <div class="allowance">
     <h3 id="allowance-label">"Delay you'd accept"</h3>
     <div class="segmented" role="group" aria-labelledby="allowance-label">
       for hours in @offered {
-        <button
-          class="small"
-          aria-pressed={@chosen == hours}
-          on.click={desk.allow_delay(hours)}
-        >
+        <button class="small" aria-pressed={@chosen == hours} on.click={desk.allow_delay(hours)}>
           if hours == 0 { "None" } else { "{hours} h" }
         </button>
       }

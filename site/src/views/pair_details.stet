@@ -21,12 +21,13 @@ pub view PairDetails(one: Rule, other: Rule) {
       ]}
     />
   </div>
-  if @sharing.only_one == 0 and @sharing.only_other == 0 {
+  if @sharing.are_duplicates() {
     <p>"They fire on exactly the same cases."</p>
   }
   if not @already_off.is_empty() {
     <p>"You've switched off {words.names(@already_off)}."</p>
   }
+
   // Counting the one that's off as on would make its duplicate look harmless to lose.
   if @already_off is [gone] {
     last = if gone == one { other } else { one }

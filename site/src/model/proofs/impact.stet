@@ -26,6 +26,8 @@ pub proof fn what_if_comes_true(cases: [Case], off: [Rule], extra: [Rule], off_a
   prove every case in cases {
     is_silenced(case, off_after) == (is_silenced(case, off) or is_ended(case, off, extra))
   }
+
+  prove every case in cases { not (is_silenced(case, off) and is_ended(case, off, extra)) }
 }
 
 // This pins down the test that every "safe" rests on, whatever is off already. It can be neither
