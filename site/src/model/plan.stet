@@ -34,7 +34,6 @@ pub fn plan_for(cases: [Case], choices: Choices) -> List<Rule> {
   (off, allowance) = (choices.off, choices.allowance)
   var planned = List<Rule>()
   var candidates = Rule.all.filter(rule => choices.is_undecided(rule))
-  prove every i, rule in Rule.all { Int(rule) == i }
   proof list_facts.filter_keeps_distinct(Rule.all, rule => choices.is_undecided(rule), rule => rule)
   while most_wasteful(cases, off, planned, candidates) is some(position) {
     invariant planned.all_distinct(rule => rule) and candidates.all_distinct(rule => rule)
@@ -99,6 +98,7 @@ pub fn rules_to_bring_back(cases: [Case], choices: Choices) -> List<Rule> {
       safety.fewer_is_safe(cases, [], left_off + [rule], safe_part + [rule], choices.allowance)
     }
 
+    // If all that's off were safe, the safe part could have taken this rule too.
     if is_safe(cases, [], choices.off, choices.allowance) {
       safety.fewer_is_safe(cases, [], choices.off, safe_part + [rule], choices.allowance)
     }

@@ -107,24 +107,5 @@ pub proof fn proposals_lose_nothing(
       not is_ended(case, before, retired)
         and if is_put_off(case, before, retired) { 0 < case.delay(before + retired) <= allowance }
     }
-  } by {
-    step_is_harmless(case, off, planned, before, retired, before + retired, allowance)
   }
-}
-
-proof fn step_is_harmless(
-  case: Case,
-  off: [Rule],
-  planned: [Rule],
-  before: [Rule],
-  retired: [Rule],
-  after: [Rule],
-  allowance: Hours,
-) {
-  require case.is_suspect(), not safety.is_harmed(case, off, planned, allowance)
-  require every rule: Rule { after.has(rule) == (before.has(rule) or retired.has(rule)) }
-  require every rule in off { before.has(rule) }
-  require every rule in after { off.has(rule) or planned.has(rule) }
-  claim not is_ended(case, before, retired)
-  claim if is_put_off(case, before, retired) { 0 < case.delay(after) <= allowance }
 }
