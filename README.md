@@ -7,6 +7,24 @@ this one has only been tried in Chromium.
 
     stet run --watch    # serves it at http://127.0.0.1:8080, and needs Node 22.15 or later
 
+## Questions for the owner
+
+1. **May two duplicates both be called safe if nothing is lost without them?** The brief says never.
+   The page takes that to mean two rules that are each other's only cover. So it would propose both
+   of a pair that raises only false alarms, or whose cases a third rule catches in time. No made-up
+   month has such a pair, but real cases could. The alternative is always to keep one of the two.
+2. **Should "Keep it" outlast trying the rule's switch?** Now a kept rule that's switched off and on
+   again is undecided, and can be proposed again. It could be remembered as kept.
+3. **Should "Make it safe" bring back the fewest rules, or the least wasteful?** It leaves the most
+   wasteful off first, so it sometimes brings back a rule more than it must. The plan is greedy in
+   the same way. Either could search every set instead.
+4. **Should unreviewed cases stay in view when a bar is picked?** A bar holds only confirmed fraud,
+   so the cords and tables then show no unreviewed cases, even under "Never". The totals and the
+   marks still count them. The bars of hours could include them.
+5. **Should the page warn before saved work is lost?** "Start over" clears the reviews of all three
+   months without asking, and can't be undone after a reload or another tab's save. Saved text that
+   can't be read is set aside under "desk.unread", and the page starts afresh without saying so.
+
 ## Using it
 
 - **Switch rules off** on the switchboard, where a cord joins each two rules that fire on the same
@@ -18,8 +36,9 @@ this one has only been tried in Chromium.
   detection to see which rules catch it. The tables list every rule and every case.
 
 There are three months of cases to try the same switches on. Your choices are saved in the browser,
-and can be undone. If what's saved lists a rule twice, it counts once, and one that's listed as both
-off and kept is off.
+and can be undone. Tabs share them, and each change is made to the latest that any tab has saved. If
+what's saved lists a rule twice, it counts once, and one that's listed as both off and kept is off. A
+saved delay that isn't one of the usual four is honored, and gets a button of its own.
 
 ## What the words mean
 
@@ -29,6 +48,8 @@ off and kept is off.
 - A retirement is **safe** if every suspect case that's caught now is still caught, either just as
   soon or within the delay you accept. That delay counts from the case's first alert with all forty
   on, so small delays can't add up. It's a statement about the month's cases, and not a forecast.
+- A **what-if** for a rule that's on starts from the switches as they are. If the rule, or both of a
+  pair, are off already, it's measured from having them back on.
 - **Work saved** is the time spent on false alarms that no rule raises any more.
 - A fraud's **loss** is what it costs if it's never caught. A delay is shown in hours, and isn't priced.
 
@@ -51,27 +72,28 @@ apart from sample.stet.
    caught by two rules and no others, the plan never has both, nor one once the other is off, and
    having both off is never called safe. Any choice of the rules that are marked safe is safe
    together, so the second twin gets another mark, "Needed as cover". (plan, standing)
-4. **The plan is safe as a whole, and doesn't stop early.** It never has a rule that you kept, and no
-   other undecided rule could safely join it. No proposal in it drops a suspect case, or delays one
-   by more than you accept. (plan, impact)
+4. **The plan is safe as a whole, and doesn't stop early.** It never has a rule that's kept, or
+   the same rule twice, and no other undecided rule could safely join it. No proposal in it drops a
+   suspect case, or delays one by more than you accept. (plan, impact)
 5. **A what-if comes true.** Switch the rules off, and the fraud missed, its loss, the unreviewed
    cases dropped, the false alarms gone and the work saved move by just what it said. The proposals'
-   savings add up to that of taking them all at once. (impact)
+   savings add up to that of taking them all at once. That the page starts a what-if from the right
+   switches is only tested. (impact)
 6. **"Make it safe" does, and brings back no rule for nothing.** With any one of those rules left
    off, it wouldn't be safe. Another, smaller set might do as well. (plan)
 7. **A verdict stays hidden until its case is reviewed.** The cases that the page is given are the
    same whatever the unreviewed ones would turn out to be. A review changes only the verdict of the
-   case that it names. By package.stet, only desk.stet may ask a sample for its cases. (sample)
+   case that it names, to the one that the case was made with. By package.stet, only desk.stet may
+   ask a sample for its cases. (sample)
 8. **A rule is off, kept or undecided, and is listed once,** so the counts of rules on and off add
    up to forty. (choices)
 
-The marks beside the rules, the longest delay, the count of cases lost only together, and the
-charts' lengths and ticks are proved too.
+The marks beside the rules, the longest delay, the count of cases lost only together, whether two
+rules fire on exactly the same cases, and the charts' lengths and ticks are proved too.
 
-The brief doesn't say what to do with duplicates that catch nothing but false alarms, or whose cases
-a third rule catches in time. Nothing is lost with both gone, so both could be proposed. That can't
-happen with the made-up cases. A test finds each month's three pairs of duplicates, and for each a
-confirmed fraud that no third rule catches. Rule 3 then covers them whatever is reviewed, kept or off.
+Rule 3 leaves out the duplicates of the first question above. A test finds each month's three pairs
+of duplicates, and for each a confirmed fraud that no third rule catches. Rule 3 then covers them
+whatever is reviewed, kept or off.
 
 ### Where the proofs stop
 
@@ -87,11 +109,13 @@ confirmed fraud that no third rule catches. Rule 3 then covers them whatever is 
   `Case.loss` and `Case.has_fired`. Which bar a fraud's type, loss or hour puts it in is only tested.
 
 **Also only tested:** that the proposal which saves the most comes first; that no two months share an
-id; picking and letting go of filters; and saving and undo.
+id; picking and letting go of filters; that a keyboard can reach every cord; and saving and undo,
+including in a tab that missed another's save.
 
 **Checked at run time:** that a case has at least one alert.
 
-The plan is greedy, so another safe set of rules might save more work.
+The plan is greedy, so on other cases another safe set of rules might save more work. The browser's
+storage has no lock, so of two tabs that save within a few milliseconds, one may lose its change.
 
     stet prove --thorough && stet test --thorough --scripts
 
