@@ -7,24 +7,6 @@ this one has only been tried in Chromium.
 
     stet run --watch    # serves it at http://127.0.0.1:8080, and needs Node 22.15 or later
 
-## Questions for the owner
-
-1. **May two duplicates both be called safe if nothing is lost without them?** The brief says never.
-   The page takes that to mean two rules that are each other's only cover. So it would propose both
-   of a pair that raises only false alarms, or whose cases a third rule catches in time. No made-up
-   month has such a pair, but real cases could. The alternative is always to keep one of the two.
-2. **Should "Keep it" outlast trying the rule's switch?** Now a kept rule that's switched off and on
-   again is undecided, and can be proposed again. It could be remembered as kept.
-3. **Should "Make it safe" bring back the fewest rules, or the least wasteful?** It leaves the most
-   wasteful off first, so it sometimes brings back a rule more than it must. The plan is greedy in
-   the same way. Either could search every set instead.
-4. **Should unreviewed cases stay in view when a bar is picked?** A bar holds only confirmed fraud,
-   so the cords and tables then show no unreviewed cases, even under "Never". The totals and the
-   marks still count them. The bars of hours could include them.
-5. **Should the page warn before saved work is lost?** "Start over" clears the reviews of all three
-   months without asking, and can't be undone after a reload or another tab's save. Saved text that
-   can't be read is set aside under "desk.unread", and the page starts afresh without saying so.
-
 ## Using it
 
 - **Switch rules off** on the switchboard, where a cord joins each two rules that fire on the same
@@ -37,8 +19,34 @@ this one has only been tried in Chromium.
 
 There are three months of cases to try the same switches on. Your choices are saved in the browser,
 and can be undone. Tabs share them, and each change is made to the latest that any tab has saved. If
-what's saved lists a rule twice, it counts once, and one that's listed as both off and kept is off. A
-saved delay that isn't one of the usual four is honored, and gets a button of its own.
+what's saved lists a rule twice, it counts once. A saved delay that isn't one of the usual four is
+honored, and gets a button of its own.
+
+## What the owner has decided
+
+- **Two rules "only duplicate each other"** if each is the other's only cover for some fraud or
+  unreviewed case. A pair that raises only false alarms, or that a third rule covers in time, may
+  both be proposed, since neither is called safe on the strength of the other.
+- **"Keep it" outlasts the switch.** A kept rule is never proposed or marked safe. While it's off,
+  it's marked "Off" and counts as off in every figure. However it comes back on, it's "Kept by you"
+  again, also after a reload. Only "Reconsider", "Start over" or undoing the keeping ends that. A
+  saved rule that's listed as both off and kept means just this.
+- **"Make it safe" and the plan are greedy,** and take the most wasteful rule first. They don't
+  search for the best set.
+- **A picked bar never makes unreviewed cases look absent,** and never changes the totals, the marks
+  or the proposals. The three charts count confirmed fraud alone.
+  - If the only bar that's picked is one of hours, the wall, the switchboard and both tables also
+    show the unreviewed cases that are now detected in those hours, or never.
+  - An unreviewed case has no type or loss, so a bar of either keeps it out of view. The page says
+    so above the cords and above the tables, with the month's count.
+  - The rule table shows "–" for a kind of case that's out of view: false alarms under any bar, and
+    unreviewed cases under a type or a loss.
+- **The page warns before saved work is lost.**
+  - "Start over" asks first, and says how many rules are off, how many are kept and how many cases
+    have been reviewed in all three months. Cancel or Escape changes nothing, and it can be undone.
+  - If what's saved can't be read, the page says that it has started afresh, and that the browser
+    still has the old text. The notice stays until it's dismissed or a change is saved. That save
+    sets the old text aside under "desk.unread".
 
 ## What the words mean
 
@@ -91,9 +99,8 @@ apart from sample.stet.
 The marks beside the rules, the longest delay, the count of cases lost only together, whether two
 rules fire on exactly the same cases, and the charts' lengths and ticks are proved too.
 
-Rule 3 leaves out the duplicates of the first question above. A test finds each month's three pairs
-of duplicates, and for each a confirmed fraud that no third rule catches. Rule 3 then covers them
-whatever is reviewed, kept or off.
+A test finds each month's three pairs of rules that fire on exactly the same cases, and for each a
+confirmed fraud that no third rule catches. Rule 3 then covers them whatever is reviewed, kept or off.
 
 ### Where the proofs stop
 
