@@ -152,3 +152,28 @@ test "a case's dialog is right for every verdict, whether it's on time, late or 
     }
   }
 }
+
+test "a sum of money and a case's name are found just as they're shown" {
+  tab = open_tab("/")
+  search(tab, "$9,224")
+  expect tab.texts(css("tbody .rule-link")) == ["First charge fails"]
+  tab.click("Case by case")
+  search(tab, "Case 30001")
+  expect tab.count(css("tbody .link")) == 1 and first_row(tab)[..2] == ["Case 30001", "False alarm"]
+  search(tab, "$13,194")
+  expect tab.texts(css("tbody .link")) == ["Case 30745"]
+}
+
+test "a sum of money and a case are found by their bare numbers too" {
+  tab = open_tab("/")
+  for typed in ["9,224", "9224"] {
+    search(tab, typed)
+    expect tab.texts(css("tbody .rule-link")) == ["First charge fails"]
+  }
+
+  tab.click("Case by case")
+  for typed in ["30745", "30,745", "13,194", "13194"] {
+    search(tab, typed)
+    expect tab.texts(css("tbody .link")) == ["Case 30745"]
+  }
+}
