@@ -18,6 +18,16 @@ fn costliest(cases: [Case]) -> Case {
   cases.max_by(case => cost([case])) else panic("there are none")
 }
 
+// Returns a case of each verdict that's on time, one that's late and one that's dropped.
+fn one_of_each_kind(off: [Rule]) -> List<Case> {
+  examples = [frauds(december()), backlog(december()), cleared(december())].flat_map(cases => [
+    cases.first_where(case => not is_gone(case, off) and hours_late(case, off) == 0),
+    cases.first_where(case => hours_late(case, off) > 0),
+    cases.first_where(case => is_gone(case, off)),
+  ])
+  examples.map(example => example else panic("December has a case of each kind"))
+}
+
 test "a rule's row has what it catches alone and first" {
   tab = open_tab("/")
   search(tab, "birth date")
@@ -125,31 +135,23 @@ test "a case's dialog is right for every verdict, whether it's on time, late or 
   tab = open_tab("/")
   for rule in off { tab.click(role(:switch, rule.label)) }
   tab.click("Case by case")
-  for cases in [frauds(december()), backlog(december()), cleared(december())] {
-    examples = [
-      cases.first_where(case => not is_gone(case, off) and hours_late(case, off) == 0),
-      cases.first_where(case => hours_late(case, off) > 0),
-      cases.first_where(case => is_gone(case, off)),
-    ]
-    for example in examples {
-      case = example else panic("December has a case of each kind")
-      stakes = match case.verdict {
-        :fraud(_, loss) => "It costs ${loss.with_commas()} if nobody stops it."
-        :false_alarm(minutes) => "A reviewer spent {minutes} minutes clearing it."
-        :unreviewed => "It could be fraud, so it's never safe to drop."
-      }
-
-      detection = match (hour_of(case, off), hours_late(case, off)) {
-        (none, _) => "No rule that's on raises it."
-        (some(hour), 0) => "It's raised after {hour} h."
-        (some(hour), late) => "It's raised after {hour} h, which is {late} h late."
-      }
-
-      search(tab, "{case.id}")
-      tab.click("Case {case.id}")
-      expect tab.texts(css("dialog hgroup p")) == ["{stakes} {detection}"]
-      tab.click("Close")
+  for case in one_of_each_kind(off) {
+    stakes = match case.verdict {
+      :fraud(_, loss) => "It costs ${loss.with_commas()} if nobody stops it."
+      :false_alarm(minutes) => "A reviewer spent {minutes} minutes clearing it."
+      :unreviewed => "It could be fraud, so it's never safe to drop."
     }
+
+    detection = match (hour_of(case, off), hours_late(case, off)) {
+      (none, _) => "No rule that's on raises it."
+      (some(hour), 0) => "It's raised after {hour} h."
+      (some(hour), late) => "It's raised after {hour} h, which is {late} h late."
+    }
+
+    search(tab, "{case.id}")
+    tab.click("Case {case.id}")
+    expect tab.texts(css("dialog hgroup p")) == ["{stakes} {detection}"]
+    tab.click("Close")
   }
 }
 
@@ -176,4 +178,34 @@ test "a sum of money and a case are found by their bare numbers too" {
     search(tab, typed)
     expect tab.texts(css("tbody .link")) == ["Case 30745"]
   }
+}
+
+// A row has to have every word of a search, so this tries all of its cells at once.
+fn is_found_as_shown(tab: BrowserTab, row: [Text]) -> Bool {
+  search(tab, row.join(" "))
+  tab.texts(css("tbody td")).chunks(row.size).any(found => found == row)
+}
+
+test "whatever a case's row shows finds it, for every verdict and every outcome" {
+  set_time_limit(120s)
+  off = [Rule.risky_prefix, :old_hotlist]
+  tab = open_tab("/")
+  for rule in off { tab.click(role(:switch, rule.label)) }
+  tab.click("Case by case")
+  for case in one_of_each_kind(off) {
+    search(tab, "{case.id}")
+    row = first_row(tab)
+    expect row[0] == "Case {case.id}" and is_found_as_shown(tab, row)
+  }
+}
+
+test "whatever a rule's row shows finds it, with or without a bar picked" {
+  set_time_limit(120s)
+  tab = open_tab("/")
+  tab.click(role(:switch, "Chargeback"))
+  bar = each("", "0–2 h", "SIM swap")
+  if not bar.is_empty() { tab.click(css(".chart-row .label", text: bar)) }
+  cells = tab.texts(css("tbody td"))
+  expect cells.size == 80
+  for row in cells.chunks(8) { expect is_found_as_shown(tab, row) }
 }
