@@ -28,26 +28,36 @@ fn fate_of(case: Case) -> Fate {
   }
 }
 
+// The search reads only a row's fields, so what a cell draws for a number is a field too.
 data CaseRow {
   id: Int,
+  name: Text,
   verdict: Text,
   loss: Int?,
+  loss_text: Text,
   rules: Text,
   first_hour: Int,
+  first_hour_text: Text,
   hour: Int?,
+  hour_text: Text,
   fate: Fate,
 }
 
 CaseRow is fields.Fields
 
 fn row_for(case: Case) -> CaseRow {
+  detected = case.detected_at(desk.off)
   CaseRow {
     id: case.id,
+    name: "Case {case.id}",
     verdict: words.verdict(case.verdict),
     loss: if case.is_fraud() { case.loss() } else { none },
+    loss_text: if case.is_fraud() { words.dollars(case.loss()) } else { "–" },
     rules: case.rules_on([]).map(rule => rule.label).join(" · "),
     first_hour: case.first_hour(),
-    hour: case.detected_at(desk.off).map(hour => Int(hour)),
+    first_hour_text: "{case.first_hour()} h",
+    hour: detected.map(hour => Int(hour)),
+    hour_text: if detected is some(hour) { "{hour} h" } else { "Never" },
     fate: fate_of(case),
   }
 }
@@ -57,12 +67,12 @@ pub view CaseTable() {
   var opened: Int? = none
   live fates = Fate.all.map(each => FilterOption { value: each.name, label: each.label })
   live columns = [
-    column("id", "Case"),
+    column("id", "Case", also_shows: ["name"]),
     column("verdict", "Verdict", filter: true),
-    column("loss", "Loss", numeric: true),
+    column("loss", "Loss", numeric: true, also_shows: ["loss_text"]),
     column("rules", "Rules that fired", sortable: false),
-    column("first_hour", "First alert", numeric: true),
-    column("hour", "Detected now", numeric: true),
+    column("first_hour", "First alert", numeric: true, also_shows: ["first_hour_text"]),
+    column("hour", "Detected now", numeric: true, also_shows: ["hour_text"]),
     column("fate", "Outcome", filter: true, options: @fates),
   ]
   live rows = focus.picked.narrow(desk.cases, desk.off).list.map(row_for)
@@ -78,10 +88,10 @@ pub view CaseTable() {
   <DataTable table={@table} label="Cases" empty="No case matches what you've picked.">
     view cell(row, field) {
       match field {
-        "id" => <button class="link" on.click={@opened = row.id}>"Case {row.id}"</button>
-        "loss" => if row.loss is some(loss) { "{words.dollars(loss)}" } else { "–" }
-        "first_hour" => "{row.first_hour} h"
-        "hour" => if row.hour is some(hour) { "{hour} h" } else { "Never" }
+        "id" => <button class="link" on.click={@opened = row.id}>{row.name}</button>
+        "loss" => "{row.loss_text}"
+        "first_hour" => "{row.first_hour_text}"
+        "hour" => "{row.hour_text}"
         "fate" => <FateBadge fate={row.fate}/>
         else => "{@table.cell_text(row, field)}"
       }

@@ -9,6 +9,7 @@ import ../words
 import ./marks { StandingBadge }
 import ./rule_link { RuleLink }
 
+// The search reads only a row's fields, so what a cell draws for a number is a field too.
 data RuleRow {
   rule: Rule,
   name: Text,
@@ -16,6 +17,7 @@ data RuleRow {
   standing: Standing,
   alone: Int,
   loss_alone: Int,
+  loss_alone_text: Text,
   first: Int,
   backed_up: Int,
   unreviewed: Int,
@@ -33,6 +35,7 @@ fn row_for(rule: Rule) -> RuleRow {
     standing: desk.standing_of(rule),
     alone: caught.alone,
     loss_alone: caught.loss_alone,
+    loss_alone_text: words.dollars(caught.loss_alone),
     first: caught.first,
     backed_up: caught.backed_up,
     unreviewed: caught.unreviewed,
@@ -47,7 +50,7 @@ pub view RuleTable() {
     column("name", "Rule", also_shows: ["trigger"]),
     column("standing", "Standing", filter: true, options: @standings),
     column("alone", "Fraud alone", numeric: true),
-    column("loss_alone", "Loss alone", numeric: true),
+    column("loss_alone", "Loss alone", numeric: true, also_shows: ["loss_alone_text"]),
     column("first", "Fraud first", numeric: true),
     column("backed_up", "Caught anyway", numeric: true),
     column("unreviewed", "Unreviewed", numeric: true),
@@ -73,7 +76,7 @@ pub view RuleTable() {
           <b><RuleLink rule={row.rule}/></b> <p class="hint">{row.trigger}</p>
         </div>
         "standing" => <StandingBadge standing={row.standing}/>
-        "loss_alone" => "{words.dollars(row.loss_alone)}"
+        "loss_alone" => "{row.loss_alone_text}"
         else => "{@table.cell_text(row, field)}"
       }
     }
