@@ -1,6 +1,8 @@
-import test_tabs { BrowserTab, css, open_tab, role }
+import json
+import test_tabs { BrowserTab, css, open_blank_tab, open_tab, role }
 import ./model/rules { Rule }
 import ./reckoning { backlog, cleared, december, fired, frauds, hours_late, is_gone }
+import ./sample/months { Month }
 
 with test_tabs
 
@@ -44,4 +46,27 @@ test "a picked rule's cases stand out" {
   tab.click("Inspect New handset")
   expect squares(tab, "false_alarms", ":not(.dim)").size
     == cleared(december()).count(case => fired(case, :new_handset))
+}
+
+fn open_with_unreviewed(month: Month, left: Int) -> BrowserTab {
+  waiting = backlog(months.sample_for(month).cases_after([])).map(case => case.id)
+  tab = open_blank_tab()
+  tab.store(:local, "desk", json.fill(`{"month": ?, "reviewed": ?}`, month.name, waiting[left..]))
+  tab.visit("/")
+  tab
+}
+
+const captions = "figcaption > span:first-child"
+
+test "with three cases left unreviewed, or none, the captions are three separate phrases" {
+  set_time_limit(120s)
+  left = each(3, 0)
+  tab = open_with_unreviewed(:december, left)
+  expect tab.texts(css(captions))[1] == "{left} unreviewed"
+  for width in [1440, 390] {
+    tab.resize(width, 800)
+    boxes = tab.bounding_boxes(css(captions))
+    expect boxes[0].x + boxes[0].width < boxes[1].x and boxes[1].x + boxes[1].width < boxes[2].x
+    expect boxes[1].height == boxes[2].height
+  }
 }
