@@ -70,3 +70,29 @@ test "with three cases left unreviewed, or none, the captions are three separate
     expect boxes[1].height == boxes[2].height
   }
 }
+
+test "at any width and any backlog, a caption is one line under its own block, clear of the rest" {
+  set_time_limit(120s)
+  (month, left) =
+    each((Month.december, 220), (:december, 1), (:november, 60), (:november, 0), (:october, 12))
+  tab = open_with_unreviewed(month, left)
+  for width in [320, 390, 619, 660, 720, 1000, 1440, 1920] {
+    tab.resize(width, 800)
+    expect not tab.overflows_horizontally(css(".wall"))
+    (boxes, counts) = (tab.bounding_boxes(css(captions)), tab.bounding_boxes(css("{captions} b")))
+    for position, block in tab.bounding_boxes(css(".wall figure")) {
+      caption = boxes[position]
+      expect caption.height < 1.5 * counts[position].height and caption.y == boxes[0].y
+      expect caption.x == block.x and caption.width <= block.width
+      if position > 0 {
+        expect caption.x - boxes[position - 1].x - boxes[position - 1].width >= 10.0
+      }
+    }
+
+    // Making room for a caption mustn't make one block's cases look larger than another's.
+    if left >= 20 {
+      drawn = tab.bounding_boxes(css(".wall path:nth-of-type(5)"))
+      expect drawn.size == 3 and drawn.all(path => (path.height - drawn[0].height).abs() < 0.5)
+    }
+  }
+}
