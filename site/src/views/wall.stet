@@ -68,7 +68,7 @@ view Squares(block: Block, rows: Int) {
   live columns = @total.ceil_div(rows)
 
   <figure data-block={block.name} style.flex-grow={@columns}>
-    <svg viewBox="0 0 {@columns} {rows}" aria-hidden="true">
+    <svg viewBox="0 0 {@columns} {rows}" preserveAspectRatio="xMinYMin" aria-hidden="true">
       for position, run in @runs key position {
         <path
           class={block.tone_for(run.outcome)}
