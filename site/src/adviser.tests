@@ -1,6 +1,7 @@
+import json
 import test_tabs { BrowserTab, css, open_tab, role, wait }
 import ./model/rules { Rule }
-import ./reckoning { backlog, cleared, cost, december, fired, frauds, hours_late, is_gone }
+import ./reckoning { backlog, cleared, cost, december, fired, frauds, hours_late, hurt_by, is_gone }
 import ./words
 
 with test_tabs
@@ -111,4 +112,29 @@ test "a saved delay that isn't one of the usual four still shows" {
   expect tab.texts(css("#rules-on .detail")) == ["1 off, and safe together"]
   expect tab.texts(css(".allowance button")) == ["None", "2 h", "6 h", "24 h", "500 h"]
   expect tab.texts(css(".allowance [aria-pressed=true]")) == ["500 h"]
+}
+
+const account_rules = [Rule.password_reset, :failed_pins, :strange_login]
+
+// Opens December with a delay of 6 h, with these cases reviewed and all but these rules kept.
+fn open_with_undecided(undecided: [Rule], reviewed: [Int]) -> BrowserTab {
+  kept = Rule.all.filter(rule => not undecided.has(rule)).map(rule => rule.name)
+  tab = open_tab("/")
+  tab.store(
+    :local,
+    "desk",
+    json.fill(`{"choices": {"kept": ?, "allowance": 6}, "reviewed": ?}`, kept, reviewed),
+  )
+  tab
+}
+
+fn holding_up(rules: [Rule]) -> List<Int> {
+  rules.flat_map(rule => backlog(hurt_by(december(), [], [rule], 6))).map(case => case.id)
+}
+
+test "two rules that cover a proposal have to stay" {
+  tab = open_with_undecided(account_rules, holding_up(account_rules))
+  expect proposed(tab) == "Password reset"
+  expect tab.texts(css(".evidence li"))[2]
+    == "“Failed PINs” and “Unfamiliar login” then have to stay, as its cover."
 }
