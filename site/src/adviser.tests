@@ -2,6 +2,7 @@ import json
 import test_tabs { BrowserTab, css, open_tab, role, wait }
 import ./model/rules { Rule }
 import ./reckoning { backlog, cleared, cost, december, fired, frauds, hours_late, hurt_by, is_gone }
+import ./sample/months
 import ./words
 
 with test_tabs
@@ -114,7 +115,7 @@ test "a saved delay that isn't one of the usual four still shows" {
   expect tab.texts(css(".allowance [aria-pressed=true]")) == ["500 h"]
 }
 
-const account_rules = [Rule.password_reset, :failed_pins, :strange_login]
+const account_rules: List<Rule> = [:password_reset, :failed_pins, :strange_login]
 
 // Opens December with a delay of 6 h, with these cases reviewed and all but these rules kept.
 fn open_with_undecided(undecided: [Rule], reviewed: [Int]) -> BrowserTab {
@@ -137,4 +138,36 @@ test "two rules that cover a proposal have to stay" {
   expect proposed(tab) == "Password reset"
   expect tab.texts(css(".evidence li"))[2]
     == "“Failed PINs” and “Unfamiliar login” then have to stay, as its cover."
+}
+
+test "each proposal names the rules that then have to stay, in words that agree with their number" {
+  set_time_limit(120s)
+  undecided = account_rules + [:address_change, :text_burst, :bulk_sender]
+  reviewed = holding_up(undecided[..each(0, 3, 4)])
+  tab = open_with_undecided(undecided, reviewed)
+  cases = months.sample_for(:december).cases_after(reviewed)
+  while tab.is_visible("Keep it") {
+    next = undecided.first_where(rule => rule.label == proposed(tab)) else panic("it's undecided")
+    covers = Rule.all.filter(rule => {
+      tab.attribute(css("[data-rule={rule.name}] .socket"), "data-tip") == "Needed as cover"
+        and not hurt_by(cases, [], [next, rule], 6).is_empty()
+    })
+
+    expect tab.texts(css(".evidence li"))[2..] == match covers.size {
+      0 => []
+      1 => ["{words.names(covers)} then has to stay, as its cover."]
+      else => ["{words.names(covers)} then have to stay, as its cover."]
+    }
+
+    answer(tab, "Keep it")
+  }
+}
+
+test "the offer to review a rule's cases agrees with their number" {
+  (left, counted, button) =
+    each((1, "1 case", "Review that case"), (2, "2 cases", "Review those cases"))
+  tab = open_with_undecided([:address_change], holding_up([:address_change])[left..])
+  tab.click("Inspect Address change")
+  expect tab.has_text(css(".reason"), "but {counted} that nobody has reviewed might.")
+  expect tab.texts(css("#inspector .primary")) == [button]
 }
