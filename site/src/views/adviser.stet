@@ -95,8 +95,9 @@ view NextProposal(next: Proposal) {
       <li><Icon name={icons.bell_off}/>{words.saving(next.impact)}</li>
       <li><Icon name={icons.shield_check}/>{coverage(next.impact)}</li>
       if not @must_stay.is_empty() {
+        verb = if @must_stay.size == 1 { "has" } else { "have" }
         <li>
-          <Icon name={icons.link}/>"{words.names(@must_stay)} then has to stay, as its cover."
+          <Icon name={icons.link}/>"{words.names(@must_stay)} then {verb} to stay, as its cover."
         </li>
       }
     </ul>

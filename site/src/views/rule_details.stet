@@ -18,8 +18,9 @@ pub view RuleDetails(rule: Rule) {
   <p class="hint">"{rule.trigger}."</p>
   <p class="reason"><StandingBadge standing={desk.standing_of(rule)}/> " {reason_for(rule)}"</p>
   if desk.standing_of(rule) == :unproven {
-    <button class="primary" on.click={reviews.review(reviews.holding_up(rule))}>
-      "Review those cases"
+    ids = reviews.holding_up(rule)
+    <button class="primary" on.click={reviews.review(ids)}>
+      if ids.size == 1 { "Review that case" } else { "Review those cases" }
     </button>
   }
   <div>
