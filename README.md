@@ -93,8 +93,10 @@ apart from sample.stet.
    same whatever the unreviewed ones would turn out to be. A review changes only the verdict of the
    case that it names, to the one that the case was made with. By package.stet, only desk.stet may
    ask a sample for its cases. (sample)
-8. **A rule is off, kept or undecided, and is listed once,** so the counts of rules on and off add
-   up to forty. (choices)
+8. **A rule that's off is listed once,** so the counts of rules on and off add up to forty. (choices)
+9. **A kept rule stays kept, whatever is switched off or on.** It's never in the plan, and its mark
+   is "Off" while it's off and "Kept by you" otherwise. That it outlasts a reload, and that no other
+   control ends it, is only tested. (choices, standing)
 
 The marks beside the rules, the longest delay, the count of cases lost only together, whether two
 rules fire on exactly the same cases, and the charts' lengths and ticks are proved too.

@@ -84,7 +84,7 @@ test "saved choices that can't be read are set aside" {
   expect tab.texts(css("#rules-on .figure")) == ["40 of 40"]
 }
 
-test "a rule that's saved twice counts once, and one that's saved as off and kept is off" {
+test "a rule that's saved twice counts once, and one that's saved as off and kept is both" {
   tab = open_tab("/")
   saved = `{"month":"october","choices":{"off":["chargeback","chargeback"],`
     + `"kept":["chargeback","port_out","port_out"]}}`
@@ -94,7 +94,7 @@ test "a rule that's saved twice counts once, and one that's saved as off and kep
   expect tab.texts(css("#rules-on dd")) == ["39 of 40", "1 off, and not safe"]
   expect tab.has_text(css(".unsafe"), "Bring back “Chargeback”, and it's safe again.")
   tab.click(role(:switch, "Chargeback"))
-  expect tab.texts(css(".kept .rule-link")) == ["Quick port-out"]
+  expect tab.texts(css(".kept .rule-link")) == ["Quick port-out", "Chargeback"]
 }
 
 test "choices are saved in the form that the first release reads and writes" {

@@ -3,23 +3,18 @@ import ./cases { Hours }
 import ./list_facts
 import ./rules { Rule }
 
-// A rule in `kept` is never proposed.
+// A rule in `kept` is never proposed. It may be off as well, and is still kept when it comes back.
 pub type Choices {
   pub readonly off: List<Rule> = [],
   pub readonly kept: List<Rule> = [],
   pub allowance: Hours = 0,
 }
-  // No rule is listed twice, and none is both off and kept.
+  // No rule is in a list twice.
   claim @off.all_distinct(rule => rule) and @kept.all_distinct(rule => rule)
-  claim every rule in @kept { not @off.has(rule) }
 
-// A rule that's given as both off and kept is off, so that what it loses is still counted.
 pub fn Choices.new(off: [Rule] = [], kept: [Rule] = [], allowance: Hours = 0) -> Choices {
   claim every rule: Rule { result.off.has(rule) == off.has(rule) }
-  claim every rule: Rule {
-    result.kept.has(rule) == (kept.has(rule) and not off.has(rule))
-  }
-
+  claim every rule: Rule { result.kept.has(rule) == kept.has(rule) }
   claim result.allowance == allowance
 
   var choices = Choices { allowance }
@@ -44,11 +39,9 @@ pub fn Choices.count_on(self) -> Int {
 
 pub fn Choices.switch_off(edit self, rules: [Rule]) {
   claim every rule: Rule { @off.has(rule) == ((old @off).has(rule) or rules.has(rule)) }
-  claim @kept == (old @kept).filter(rule => not rules.has(rule))
-  claim @allowance == old @allowance
+  claim @kept == old @kept and @allowance == old @allowance
 
   for rule in rules { @off.push_unique(rule) }
-  @kept.retain(rule => not rules.has(rule))
 }
 
 pub fn Choices.switch_on(edit self, rules: [Rule]) {
@@ -60,10 +53,10 @@ pub fn Choices.switch_on(edit self, rules: [Rule]) {
 
 // A rule that's off stays off, since only its switch brings it back.
 pub fn Choices.keep(edit self, rule: Rule) {
-  claim @kept == if (old self).is_undecided(rule) { old @kept + [rule] } else { old @kept }
+  claim @kept == if (old @kept).has(rule) { old @kept } else { old @kept + [rule] }
   claim @off == old @off and @allowance == old @allowance
 
-  if @is_undecided(rule) { @kept.push(rule) }
+  @kept.push_unique(rule)
 }
 
 pub fn Choices.reconsider(edit self, rule: Rule) {

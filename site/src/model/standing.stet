@@ -1,5 +1,5 @@
 // The word that the page puts beside each rule.
-import ./caseload { has_no_repeat }
+import ./caseload { Caseload, has_no_repeat }
 import ./cases { Case }
 import ./choices { Choices }
 import ./plan
@@ -21,7 +21,8 @@ pub fn standing_of(rule: Rule, cases: [Case], choices: Choices, planned: [Rule])
   proved require has_no_repeat(cases)
   claim if result == :safe { planned.has(rule) }
   claim if planned.has(rule) and choices.is_undecided(rule) { result == :safe }
-  claim (result == :off) == choices.off.has(rule) and (result == :kept) == choices.kept.has(rule)
+  claim (result == :off) == choices.off.has(rule)
+  claim (result == :kept) == (choices.kept.has(rule) and not choices.off.has(rule))
 
   // A rule that an unreviewed case needs is never passed off as mere cover.
   claim if choices.is_undecided(rule) and not planned.has(rule) {
@@ -71,4 +72,26 @@ pub proof fn marked_safe_is_safe_together(cases: [Case], choices: Choices, picke
   require every rule in picked { standing_of(rule, cases, choices, planned) == :safe }
 
   claim safety.is_safe(cases, choices.off, picked, choices.allowance)
+}
+
+// Trying the switches never puts a kept rule up for retirement. Each step leaves it kept, so the
+// same holds after any number of them.
+pub fn a_kept_rule_stays_kept(
+  rule: Rule,
+  cases: Caseload,
+  choices: Choices,
+  switched_off: [Rule],
+  switched_on: [Rule],
+) -> Bool {
+  claim result
+
+  if not choices.kept.has(rule) { return true }
+  var after = copy choices
+  after.switch_off(switched_off)
+  after.switch_on(switched_on)
+  planned = plan.plan_for(cases.list, after)
+  mark = standing_of(rule, cases.list, after, planned)
+  after.kept.has(rule)
+    and not planned.has(rule)
+    and mark == if after.off.has(rule) { Standing.off } else { :kept }
 }

@@ -35,7 +35,7 @@ pub view Adviser() {
     }
     if @proposals.size > 1 { <Queue later={@proposals[1..]}/> }
     <Backlog/>
-    if not desk.choices.kept.is_empty() { <KeptRules/> }
+    if not desk.rules_that_are(:kept).is_empty() { <KeptRules/> }
   </section>
 }
 
