@@ -70,3 +70,16 @@ pub fn cost(cases: [Case]) -> Int {
     :unreviewed => 0
   })
 }
+
+// Whether a case is now detected in the hours that a bar is labeled with.
+pub fn is_detected_in(label: Str, case: Case, off: [Rule]) -> Bool {
+  hour = hour_of(case, off) else return label == "Never"
+  match label {
+    "0–2 h" => hour <= 2
+    "3–5 h" => 3 <= hour <= 5
+    "6–11 h" => 6 <= hour <= 11
+    "12–23 h" => 12 <= hour <= 23
+    "24 h or more" => hour >= 24
+    else => false
+  }
+}

@@ -1,7 +1,9 @@
 import json
 import test_tabs { BrowserTab, css, open_blank_tab, open_tab, role }
 import ./model/rules { Rule }
-import ./reckoning { backlog, cleared, december, fired, frauds, hours_late, is_gone }
+import ./reckoning {
+  backlog, cleared, december, fired, frauds, hours_late, is_detected_in, is_gone,
+}
 import ./sample/months { Month }
 
 with test_tabs
@@ -46,6 +48,18 @@ test "a picked rule's cases stand out" {
   tab.click("Inspect New handset")
   expect squares(tab, "false_alarms", ":not(.dim)").size
     == cleared(december()).count(case => fired(case, :new_handset))
+}
+
+test "a picked bar of hours lights its fraud and its unreviewed cases, and a type only its fraud" {
+  tab = open_tab("/")
+  tab.click(role(:switch, "Many SIMs, one box"))
+  tab.click(css(".chart-row .label", text: "6–11 h"))
+  shown = december().filter(case => is_detected_in("6–11 h", case, [:many_sims]))
+  expect ["fraud", "unreviewed", "false_alarms"].map(
+    block => squares(tab, block, ":not(.dim)").size
+  ) == [frauds(shown).size, backlog(shown).size, 0]
+  tab.click(css(".chart-row .label", text: "SIM box"))
+  expect squares(tab, "unreviewed", ":not(.dim)").is_empty()
 }
 
 fn open_with_unreviewed(month: Month, left: Int) -> BrowserTab {

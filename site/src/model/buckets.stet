@@ -36,6 +36,10 @@ table speed_at(hour: Int) -> Speed {
   else    => :days
 }
 
+fn speed_of(case: Case, off: [Rule]) -> Speed {
+  case.detected_at(off).map(hour => speed_at(hour)) else :missed
+}
+
 pub table Facet | title: Str {
   kind          | "Fraud type"
   loss          | "Loss per case"
@@ -67,7 +71,7 @@ pub fn Facet.bucket_for(self, case: Case, off: [Rule]) -> Bucket? {
   match self {
     :kind => Bucket.kind(kind)
     :loss => Bucket.loss(loss_band(loss))
-    :speed => Bucket.speed(case.detected_at(off).map(hour => speed_at(hour)) else :missed)
+    :speed => Bucket.speed(speed_of(case, off))
   }
 }
 
@@ -89,6 +93,18 @@ pub fn Bucket.label(self) -> Text {
 
 pub fn Bucket.holds(self, case: Case, off: [Rule]) -> Bool {
   @facet().bucket_for(case, off) == self
+}
+
+// Whether picking this bar leaves a case in view. No bar counts an unreviewed case, but it has an
+// hour of detection, so it's shown along with the fraud of those hours.
+pub fn Bucket.shows(self, case: Case, off: [Rule]) -> Bool {
+  claim if not case.is_unreviewed() { result == @holds(case, off) }
+  claim if case.is_unreviewed() and @facet() != :speed { not result }
+  claim if case.is_unreviewed() and self == :speed(:missed) {
+    result == ledger.is_silenced(case, off)
+  }
+
+  if case.is_unreviewed() { self == :speed(speed_of(case, off)) } else { @holds(case, off) }
 }
 
 expect [0, 499, 500, 999, 1000, 2499, 2500, 4999, 5000].map(loss_band)

@@ -6,17 +6,17 @@ import ./cases { Case }
 import ./ledger { Split, is_silenced }
 import ./rules { Rule }
 
-// A case is in view if all of the rules fired on it, and it's in all of the buckets.
+// A case is in view if all of the rules fired on it, and all of the buckets show it.
 pub data Lens { rules: List<Rule> = [], buckets: List<Bucket> = [] }
 
 pub fn Lens.shows(self, case: Case, off: [Rule]) -> Bool {
-  @rules.all(rule => case.has_fired(rule)) and @buckets.all(bucket => bucket.holds(case, off))
+  @rules.all(rule => case.has_fired(rule)) and @buckets.all(bucket => bucket.shows(case, off))
 }
 
 pub fn Lens.narrow(self, cases: Caseload, off: [Rule]) -> Caseload {
   claim result.list == cases.list.filter(case => {
     (every rule in @rules { case.has_fired(rule) })
-      and every bucket in @buckets { bucket.holds(case, off) }
+      and every bucket in @buckets { bucket.shows(case, off) }
   })
 
   Caseload(cases.list.filter(case => @shows(case, off)))
@@ -117,4 +117,13 @@ spec fn is_bar_of(bar: Bar, shown: [Case], off: [Rule], measure: Measure) -> Boo
 // However many rules caught it, a fraud is in just one bar of each chart. No other case is in any.
 pub proof fn a_fraud_is_in_one_bar(facet: Facet, case: Case, off: [Rule]) {
   claim facet.buckets().count(bucket => bucket.holds(case, off)) == Int(case.is_fraud())
+}
+
+// Just one bar of hours shows an unreviewed case: the one that would count it if it were fraud.
+pub proof fn an_unreviewed_case_shows_under_its_hours(case: Case, as_fraud: Case, off: [Rule]) {
+  require case.is_unreviewed(), as_fraud.is_fraud(), identical(as_fraud.alerts, case.alerts)
+  claim Facet.speed.buckets().count(bucket => bucket.shows(case, off)) == 1
+  claim every bucket in Facet.speed.buckets() {
+    bucket.shows(case, off) == bucket.holds(as_fraud, off)
+  }
 }

@@ -1,0 +1,107 @@
+// What becomes of the unreviewed cases when a bar is picked.
+import test_tabs { BrowserTab, css, open_tab, role, wait }
+import ./model/rules { Rule }
+import ./reckoning { backlog, cords_in, december, fired, frauds, is_detected_in, suspects }
+import ./words
+
+with test_tabs
+
+fn pick(tab: BrowserTab, label: Str) { tab.click(css(".chart-row .label", text: label)) }
+
+fn bar_reads(tab: BrowserTab) -> List<Text> {
+  tab.texts(css(".chart-row[aria-pressed=true] .amount"))
+}
+
+fn search(tab: BrowserTab, text: Str) {
+  tab.type(css("#records-panel input[type=search]"), text)
+  wait(1s)
+}
+
+// Returns what a rule's row has under each of the headings.
+fn figures(tab: BrowserTab, rule: Rule, headings: [Str]) -> List<Text> {
+  tab.click("Rule by rule")
+  search(tab, "{rule.label} {rule.trigger}")
+  (columns, cells) = (tab.texts(css("thead th")), tab.texts(css("tbody td")))
+  headings.map(heading => {
+    cells[columns.find_where(column => column.starts_with(heading)) else panic("no such column")]
+  })
+}
+
+// Returns how many rows the table of cases has for a search, on all of its pages.
+fn case_rows(tab: BrowserTab, text: Str = "") -> Int {
+  tab.click("Case by case")
+  search(tab, text)
+  (_, some(rest)) = tab.texts(css("#records-panel"))[0].cut_text(" of ") else return 0
+  rest.cut(' ').0.replace(",", "").to_int() else panic("the footer has a count")
+}
+
+fn tab_without_duplicates() -> BrowserTab {
+  tab = open_tab("/")
+  for label in ["Text burst", "Bulk sender"] { tab.click(role(:switch, label)) }
+  tab
+}
+
+test "\"Never\" counts the fraud that's missed, and shows the unreviewed cases that are dropped too" {
+  tab = tab_without_duplicates()
+  pick(tab, "Never")
+  expect bar_reads(tab) == ["7"]
+  expect tab.attribute(css("[data-pair='text_burst bulk_sender']"), "data-tip")
+    == "Text burst + Bulk sender: 16 cases, 7 confirmed fraud"
+  for rule in [Rule.text_burst, :bulk_sender] {
+    expect figures(tab, rule, ["Fraud alone", "Unreviewed"]) == ["7", "9"]
+  }
+
+  expect ["", "Missed", "Dropped unreviewed"].map(text => case_rows(tab, text)) == [16, 7, 9]
+  pick(tab, "Scam texts")
+  expect case_rows(tab) == 7
+}
+
+test "with hours picked, the tables have unreviewed cases and the charts don't" {
+  tab = open_tab("/")
+  pick(tab, "0–2 h")
+  expect bar_reads(tab) == ["146"]
+  expect tab.texts(css("[data-facet=kind] .amount")).sum(amount => amount.to_int() else -1) == 146
+  expect case_rows(tab) == 209 and case_rows(tab, "Unreviewed") == 63
+  expect figures(tab, :password_reset, ["Caught anyway", "Unreviewed"]) == ["17", "4"]
+}
+
+test "each bar of hours shows the fraud and unreviewed cases that are detected in them now" {
+  set_time_limit(120s)
+  hours = each("0–2 h", "3–5 h", "6–11 h", "12–23 h", "24 h or more", "Never")
+  tab = tab_without_duplicates()
+  pick(tab, hours)
+  shown =
+    suspects(december()).filter(case => is_detected_in(hours, case, [:text_burst, :bulk_sender]))
+  expect bar_reads(tab) == ["{frauds(shown).size}"]
+  expect case_rows(tab) == shown.size and case_rows(tab, "Unreviewed") == backlog(shown).size
+  expect figures(tab, :link_texts, ["Unreviewed"])
+    == ["{backlog(shown).count(case => fired(case, :link_texts))}"]
+
+  expect tab.count(css(".cord")) == cords_in(shown).size
+  for (one, other) in cords_in(shown) {
+    shared = shown.filter(case => fired(case, one) and fired(case, other))
+    expect tab.attribute(css("[data-pair='{one.name} {other.name}']"), "data-tip")
+      == "{one.label} + {other.label}: {words.cases(shared.size)}, {frauds(shared).size} confirmed fraud"
+  }
+}
+
+fn verdicts(tab: BrowserTab) -> List<Text> {
+  marks = Rule.all.map(rule => tab.attribute(css("[data-rule={rule.name}] .socket"), "data-tip"))
+  tab.texts(css(".scoreboard, #adviser, figcaption")) + marks.map(mark => mark else "")
+}
+
+test "no bar changes the totals, the marks or the proposals" {
+  set_time_limit(120s)
+  tab = tab_without_duplicates()
+  before = verdicts(tab)
+  for label in tab.texts(css(".chart-row .label")) {
+    pick(tab, label)
+    expect verdicts(tab) == before
+    pick(tab, label)
+  }
+
+  for label in ["Never", "Scam texts", "Under $500"] {
+    pick(tab, label)
+    expect verdicts(tab) == before
+  }
+}
