@@ -254,7 +254,7 @@ test "a rule's row follows the switches and the picked bar" {
     words.dollars(cost(alone)),
     "{first.size}",
     "{caught.size - alone.size - first.size}",
-    "0",
-    "0",
+    "–",
+    "–",
   ]
 }

@@ -1,7 +1,9 @@
 // What becomes of the unreviewed cases when a bar is picked.
+import json
 import test_tabs { BrowserTab, css, open_tab, role, wait }
 import ./model/rules { Rule }
 import ./reckoning { backlog, cords_in, december, fired, frauds, is_detected_in, suspects }
+import ./sample/months
 import ./words
 
 with test_tabs
@@ -35,6 +37,10 @@ fn case_rows(tab: BrowserTab, text: Str = "") -> Int {
   rest.cut(' ').0.replace(",", "").to_int() else panic("the footer has a count")
 }
 
+fn notices(tab: BrowserTab) -> List<Text> {
+  tab.texts(css("#switchboard header .out-of-view, #records-panel .picks .out-of-view"))
+}
+
 fn tab_without_duplicates() -> BrowserTab {
   tab = open_tab("/")
   for label in ["Text burst", "Bulk sender"] { tab.click(role(:switch, label)) }
@@ -48,12 +54,16 @@ test "\"Never\" counts the fraud that's missed, and shows the unreviewed cases t
   expect tab.attribute(css("[data-pair='text_burst bulk_sender']"), "data-tip")
     == "Text burst + Bulk sender: 16 cases, 7 confirmed fraud"
   for rule in [Rule.text_burst, :bulk_sender] {
-    expect figures(tab, rule, ["Fraud alone", "Unreviewed"]) == ["7", "9"]
+    expect figures(tab, rule, ["Fraud alone", "Unreviewed", "False alarms"]) == ["7", "9", "–"]
   }
 
   expect ["", "Missed", "Dropped unreviewed"].map(text => case_rows(tab, text)) == [16, 7, 9]
+  expect tab.count(css(".out-of-view")) == 0
+
   pick(tab, "Scam texts")
-  expect case_rows(tab) == 7
+  expect case_rows(tab) == 7 and figures(tab, :text_burst, ["Unreviewed"]) == ["–"]
+  expect notices(tab)
+    == ["Confirmed fraud only. 220 unreviewed cases aren't shown, and any could be fraud."; 2]
 }
 
 test "with hours picked, the tables have unreviewed cases and the charts don't" {
@@ -83,6 +93,36 @@ test "each bar of hours shows the fraud and unreviewed cases that are detected i
     expect tab.attribute(css("[data-pair='{one.name} {other.name}']"), "data-tip")
       == "{one.label} + {other.label}: {words.cases(shared.size)}, {frauds(shared).size} confirmed fraud"
   }
+}
+
+test "under every bar, a kind of case that's out of view has a dash in each row, and a notice" {
+  set_time_limit(120s)
+  tab = open_tab("/")
+  for facet in ["kind", "loss", "speed"] {
+    for label in tab.texts(css("[data-facet={facet}] .label")) {
+      pick(tab, label)
+      rows = tab.texts(css("tbody td")).chunks(8).map(row => (row[6] == "–", row[7] == "–"))
+      expect rows == [(facet != "speed", true); 10]
+      expect notices(tab).size == if facet == "speed" { 0 } else { 2 }
+      pick(tab, label)
+    }
+  }
+
+  tab.click("Inspect Chargeback")
+  expect not tab.texts(css("tbody td")).has("–") and notices(tab).is_empty()
+}
+
+test "the notice counts the cases that are still unreviewed in the month that's shown" {
+  (left, expected) = each(
+    (0, "Confirmed fraud only."),
+    (1, "Confirmed fraud only. 1 unreviewed case isn't shown, and it could be fraud."),
+    (2, "Confirmed fraud only. 2 unreviewed cases aren't shown, and any could be fraud."),
+  )
+  waiting = backlog(months.sample_for(:october).cases_after([])).map(case => case.id)
+  tab = open_tab("/")
+  tab.store(:local, "desk", json.fill(`{"month": "october", "reviewed": ?}`, waiting[left..]))
+  pick(tab, "Under $500")
+  expect notices(tab) == [expected, expected]
 }
 
 fn verdicts(tab: BrowserTab) -> List<Text> {

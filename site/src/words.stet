@@ -49,6 +49,14 @@ pub fn harm(impact: Impact) -> Text {
   if sentences.is_empty() { "Nothing is missed or delayed." } else { sentences.join(" ") }
 }
 
+pub fn fraud_only(unreviewed: Int) -> Text {
+  match unreviewed {
+    0 => "Confirmed fraud only."
+    1 => "Confirmed fraud only. 1 unreviewed case isn't shown, and it could be fraud."
+    else => "Confirmed fraud only. {unreviewed} unreviewed cases aren't shown, and any could be fraud."
+  }
+}
+
 expect harm(Impact { unreviewed_dropped: 2 }) == "Drops 2 unreviewed."
 expect cases(1) == "1 case" and cases(1200) == "1,200 cases"
 expect names([:chargeback]) == "“Chargeback”"

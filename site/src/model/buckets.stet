@@ -36,7 +36,7 @@ table speed_at(hour: Int) -> Speed {
   else    => :days
 }
 
-fn speed_of(case: Case, off: [Rule]) -> Speed {
+pub fn speed_of(case: Case, off: [Rule]) -> Speed {
   case.detected_at(off).map(hour => speed_at(hour)) else :missed
 }
 

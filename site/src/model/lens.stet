@@ -22,6 +22,11 @@ pub fn Lens.narrow(self, cases: Caseload, off: [Rule]) -> Caseload {
   Caseload(cases.list.filter(case => @shows(case, off)))
 }
 
+// Whether a bar keeps that whole kind of case out of view, so that a count of 0 would mislead.
+pub fn Lens.hides_unreviewed(self) -> Bool { @buckets.any(bucket => bucket.facet() != :speed) }
+
+pub fn Lens.hides_false_alarms(self) -> Bool { not @buckets.is_empty() }
+
 // Picks a bucket in place of any other of its facet, or lets go of it if it's already picked.
 pub fn Lens.toggle(edit self, bucket: Bucket) {
   was_picked = @buckets.has(bucket)
@@ -125,5 +130,24 @@ pub proof fn an_unreviewed_case_shows_under_its_hours(case: Case, as_fraud: Case
   claim Facet.speed.buckets().count(bucket => bucket.shows(case, off)) == 1
   claim every bucket in Facet.speed.buckets() {
     bucket.shows(case, off) == bucket.holds(as_fraud, off)
+  }
+}
+
+// A kind of case that's said to be hidden is all out of view. Otherwise a case of that kind is only
+// left out for its own rules or its own hour, so the count of those in view is a true one.
+pub proof fn no_kind_is_hidden_unsaid(lens: Lens, case: Case, off: [Rule]) {
+  spec has_its_rules = every rule in lens.rules { case.has_fired(rule) }
+  spec has_its_hour = every bucket in lens.buckets { bucket == :speed(buckets.speed_of(case, off)) }
+  claim if case.is_unreviewed() {
+    if lens.hides_unreviewed() {
+      not lens.shows(case, off)
+    } else {
+      (every bucket in lens.buckets { bucket is :speed(_) })
+        and lens.shows(case, off) == (has_its_rules and has_its_hour)
+    }
+  }
+
+  claim if case.is_false_alarm() {
+    lens.shows(case, off) == (has_its_rules and not lens.hides_false_alarms())
   }
 }

@@ -10,3 +10,6 @@
   color: var(--primary-text);
   font-size: 0.78rem;
 }
+
+/* It follows all of the chips, including one that's drawn after these. */
+.out-of-view { order: 1; color: var(--foreground) }

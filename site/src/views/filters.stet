@@ -1,11 +1,16 @@
-// Says which bars are narrowing a view, and lets go of them.
+// Says which bars are narrowing a view and what they hide, and lets go of them.
 import icons { Icon }
+import ../desk
 import ../focus
 import ../model/buckets { Bucket }
+import ../words
 
 pub view Filters() {
   for bucket in focus.picked.buckets key bucket {
     <Chip label={describe(bucket)} on.remove={focus.toggle_bucket(bucket)}/>
+  }
+  if focus.picked.hides_unreviewed() {
+    <p class="hint out-of-view">{words.fraud_only(desk.totals.unreviewed.total())}</p>
   }
 }
 

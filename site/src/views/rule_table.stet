@@ -20,14 +20,21 @@ data RuleRow {
   loss_alone_text: Text,
   first: Int,
   backed_up: Int,
-  unreviewed: Int,
-  false_alarms: Int,
+  unreviewed: Int?,
+  unreviewed_text: Text,
+  false_alarms: Int?,
+  false_alarms_text: Text,
 }
 
 RuleRow is fields.Fields
 
+// A kind of case that's out of view has no count, since 0 would say that there are none.
+fn written(count: Int?) -> Text { count?.with_commas() else "–" }
+
 fn row_for(rule: Rule) -> RuleRow {
   caught = focus.credit_of(rule)
+  unreviewed = if focus.picked.hides_unreviewed() { none } else { caught.unreviewed }
+  false_alarms = if focus.picked.hides_false_alarms() { none } else { caught.false_alarms }
   RuleRow {
     rule,
     name: rule.label,
@@ -38,8 +45,10 @@ fn row_for(rule: Rule) -> RuleRow {
     loss_alone_text: words.dollars(caught.loss_alone),
     first: caught.first,
     backed_up: caught.backed_up,
-    unreviewed: caught.unreviewed,
-    false_alarms: caught.false_alarms,
+    unreviewed,
+    unreviewed_text: written(unreviewed),
+    false_alarms,
+    false_alarms_text: written(false_alarms),
   }
 }
 
@@ -53,8 +62,8 @@ pub view RuleTable() {
     column("loss_alone", "Loss alone", numeric: true, also_shows: ["loss_alone_text"]),
     column("first", "Fraud first", numeric: true),
     column("backed_up", "Caught anyway", numeric: true),
-    column("unreviewed", "Unreviewed", numeric: true),
-    column("false_alarms", "False alarms", numeric: true),
+    column("unreviewed", "Unreviewed", numeric: true, also_shows: ["unreviewed_text"]),
+    column("false_alarms", "False alarms", numeric: true, also_shows: ["false_alarms_text"]),
   ]
   live table = data_table.table(
     Rule.all.map(row_for),
@@ -77,6 +86,8 @@ pub view RuleTable() {
         </div>
         "standing" => <StandingBadge standing={row.standing}/>
         "loss_alone" => "{row.loss_alone_text}"
+        "unreviewed" => "{row.unreviewed_text}"
+        "false_alarms" => "{row.false_alarms_text}"
         else => "{@table.cell_text(row, field)}"
       }
     }
