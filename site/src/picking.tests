@@ -125,6 +125,44 @@ test "the notice counts the cases that are still unreviewed in the month that's 
   expect notices(tab) == [expected, expected]
 }
 
+// Returns the choices in one of the table's filters, each with its count.
+fn choices_in(tab: BrowserTab, filter: Str) -> List<Text> {
+  tab.click(css("#records-panel [aria-label^='Filter by {filter}']"))
+  listed = tab.texts(css("#records-panel label:has(input[type=checkbox])"))
+  tab.press("escape")
+  listed
+}
+
+test "the filters of the table of cases never list 0 for unreviewed cases that are only hidden" {
+  (filter, choice, count) =
+    each(("Verdict", "Unreviewed", 220), ("Outcome", "Dropped unreviewed", 9))
+  tab = tab_without_duplicates()
+  tab.click("Case by case")
+  if each(false, true) {
+    tab.click("Filter by {filter}")
+    tab.click(css("#records-panel label", text: "{choice} {count}"))
+    tab.press("escape")
+    expect case_rows(tab) == count
+  }
+
+  pick(tab, "Scam texts")
+  listed = choices_in(tab, filter)
+  expect not listed.is_empty() and not listed.any(line => line.lower_ascii().contains("unreviewed"))
+  expect not listed.any(line => line.starts_with("dropped"))
+  pick(tab, "Scam texts")
+  expect choices_in(tab, filter).has("{choice} {count}")
+}
+
+test "both tables can still be paged and sorted while unreviewed cases are hidden" {
+  tab = open_tab("/")
+  pick(tab, "Scam texts")
+  tab.click(css("thead button", text: "Unreviewed"))
+  expect tab.count(css("tbody .rule-link")) == 10
+  tab.click("Case by case")
+  tab.click("Page 2")
+  expect tab.has_text(css("#records-panel"), "11–20 of 49")
+}
+
 fn verdicts(tab: BrowserTab) -> List<Text> {
   marks = Rule.all.map(rule => tab.attribute(css("[data-rule={rule.name}] .socket"), "data-tip"))
   tab.texts(css(".scoreboard, #adviser, figcaption")) + marks.map(mark => mark else "")

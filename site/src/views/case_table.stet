@@ -1,6 +1,6 @@
 // The cases that are in view, with those that are lost first.
 import fields
-import extra/data_table { DataTable, FilterOption, column }
+import extra/data_table { DataTable, FilterOption, Query, column }
 import ../desk
 import ../focus
 import ../model/cases { Case }
@@ -62,10 +62,22 @@ fn row_for(case: Case) -> CaseRow {
   }
 }
 
+// A filter lists a count beside each of its choices, and beside anything that's checked. So while
+// unreviewed cases are hidden, it mustn't offer them or have them checked, or it would list 0.
+fn is_offered(fate: Fate) -> Bool { fate != :dropped or not focus.picked.hides_unreviewed() }
+
+fn without_hidden(query: Query) -> Query {
+  if not focus.picked.hides_unreviewed() { return query }
+  unchecked = query
+    .with_filter("verdict", words.verdict(:unreviewed), false)
+    .with_filter("fate", Fate.dropped.name, false)
+  Query { ..query, filter: unchecked.filter }
+}
+
 pub view CaseTable() {
-  var query = data_table.Query { page_size: 10 }
+  var query = Query { page_size: 10 }
   var opened: Int? = none
-  live fates = Fate.all.map(each => FilterOption { value: each.name, label: each.label })
+  live fates = Fate.all.filter(each => is_offered(each)).map(each => FilterOption { value: each.name, label: each.label })
   live columns = [
     column("id", "Case", also_shows: ["name"]),
     column("verdict", "Verdict", filter: true),
@@ -80,7 +92,7 @@ pub view CaseTable() {
     @rows,
     row => "{row.id}",
     @columns,
-    query: @query,
+    query: without_hidden(@query),
     default_sort: "fate,-loss",
     on.query: @query = value,
   )
