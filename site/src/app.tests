@@ -52,6 +52,7 @@ test "changes can be undone and redone, and outlast a reload" {
   tab = open_tab("/")
   tab.click(role(:switch, "Chargeback"))
   tab.click("Start over")
+  tab.click("Yes, start over")
   expect tab.is_checked(role(:switch, "Chargeback"))
   tab.click("Undo")
   expect not tab.is_checked(role(:switch, "Chargeback"))

@@ -38,13 +38,20 @@ pub fn rules_that_are(wanted: Standing) -> List<Rule> {
   Rule.all.filter(rule => standing_of(rule) == wanted)
 }
 
+// This makes up all three months, so only ask when it's to be shown.
+pub fn count_reviewed() -> Int {
+  Month.all.sum(each => months.sample_for(each).count_settled_by(@reviewed))
+}
+
 pub live can_undo = @history.can_undo()
 pub live can_redo = @history.can_redo()
 pub live is_untouched = @store.value == Saved { month: @month }
 
 // A tab that was frozen may not have heard of another's save, and would write over it.
+pub fn catch_up() { @store.read_again() }
+
 fn save(update: fn(edit Saved)) {
-  @store.read_again()
+  catch_up()
   var saved = copy @store.value
   update(edit saved)
   if saved != @store.value { @store.set(saved) }

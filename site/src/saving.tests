@@ -48,6 +48,7 @@ test "each control saves the same, and undoes the same, whether or not a save wa
   for pressed in [control, "Undo", "Undo"] {
     for tab in [awake, asleep] {
       if tab.is_enabled(pressed) { tab.click(pressed) }
+      if pressed == "Start over" { tab.click("Yes, start over") }
     }
 
     wait(1s)

@@ -55,6 +55,13 @@ pub fn Sample.cases_after(self, reviewed: [Int]) -> List<Case> {
   })
 }
 
+// Returns how many of the month's cases these reviews settle. An id may be listed more than once.
+pub fn Sample.count_settled_by(self, reviewed: [Int]) -> Int {
+  claim result == @cases.count(case => case.is_unreviewed() and reviewed.has(case.id))
+
+  @cases.count(case => @findings.has(case.id) and reviewed.has(case.id))
+}
+
 // Two samples that differ only in what unreviewed cases would turn out to be give the same cases.
 pub proof fn findings_stay_hidden(one: Sample, other: Sample, reviewed: [Int]) {
   require one.cases == other.cases

@@ -1,6 +1,7 @@
 import icons { Icon }
 import ../desk
 import ../sample/months { Month }
+import ./start_over { StartOver }
 
 pub view Masthead() {
   <header>
@@ -35,9 +36,7 @@ pub view Masthead() {
       >
         <Icon name={icons.redo_2}/>
       </button>
-      <button class="ghost" disabled={desk.is_untouched} on.click={desk.start_over()}>
-        "Start over"
-      </button>
+      <StartOver/>
     </div>
   </header>
 }

@@ -1,0 +1,71 @@
+import json
+import test_tabs { BrowserTab, css, open_tab, role, wait }
+import ./reckoning { backlog, december, frauds }
+import ./sample/months { Month }
+
+with test_tabs
+
+fn losses(tab: BrowserTab) -> List<Text> { tab.texts(css("#start-over-losses")) }
+
+fn tab_in_use() -> BrowserTab {
+  tab = open_tab("/")
+  tab.click("Keep it")
+  tab.click(role(:switch, "Chargeback"))
+  tab.click("Review 9 for Address change")
+  wait(1s)
+  tab.type("Month of cases", "October's cases")
+  tab
+}
+
+test "starting over asks first, keeps the month, and can be undone" {
+  tab = tab_in_use()
+  saved = tab.stored(:local, "desk")
+  tab.click("Start over")
+  expect losses(tab) == ["You have 1 rule off, 1 kept and 9 cases reviewed in all three months."]
+  tab.click("Cancel")
+  expect losses(tab).is_empty() and tab.stored(:local, "desk") == saved
+
+  tab.click("Start over")
+  tab.click("Yes, start over")
+  expect tab.texts(css("#rules-on .figure")) == ["40 of 40"]
+    and tab.value("Month of cases") == "october"
+  expect losses(tab).is_empty() and tab.is_disabled("Start over")
+  tab.click("Undo")
+  expect tab.stored(:local, "desk") == saved and tab.texts(css("#rules-on .figure")) == ["39 of 40"]
+}
+
+test "Escape changes nothing, and leaves the inspector open" {
+  tab = tab_in_use()
+  tab.click("Inspect Chargeback")
+  saved = tab.stored(:local, "desk")
+  tab.click("Start over")
+  expect tab.is_focused("Cancel")
+  tab.press("escape")
+  expect losses(tab).is_empty() and tab.stored(:local, "desk") == saved
+  expect tab.texts(css("#inspector-title")) == ["Chargeback"] and tab.is_focused("Start over")
+}
+
+test "the question counts a reviewed case once, and a kept rule that's off under both" {
+  waiting = Month.all.map(month => backlog(months.sample_for(month).cases_after([]))[0].id)
+  tab = open_tab("/")
+  tab.store(
+    :local,
+    "desk",
+    json.fill(
+      `{"choices": {"off": ["port_out", "chargeback"], "kept": ["port_out"]}, "reviewed": ?}`,
+      waiting + waiting + [frauds(december())[0].id, 7],
+    ),
+  )
+  tab.click("Start over")
+  expect losses(tab) == ["You have 2 rules off, 1 kept and 3 cases reviewed in all three months."]
+}
+
+test "the question counts another tab's work, whether it was missed or is done while it's open" {
+  tab = open_tab("/")
+  tab.click("2 h")
+  tab.store(:local, "desk", `{"choices":{"kept":["port_out"]},"reviewed":[30033]}`, is_heard: false)
+  tab.click("Start over")
+  expect losses(tab) == ["You have 0 rules off, 1 kept and 1 case reviewed in all three months."]
+  open_tab("/").click(role(:switch, "Chargeback"))
+  expect losses(tab) == ["You have 1 rule off, 1 kept and 1 case reviewed in all three months."]
+}

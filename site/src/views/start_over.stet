@@ -1,0 +1,46 @@
+// "Start over", which first says what would be lost.
+import widgets/dialog
+import ../desk
+import ../words
+
+pub view StartOver() {
+  var is_asking = false
+
+  fn ask() {
+    desk.catch_up()
+    @is_asking = true
+  }
+
+  fn answer(is_yes: Bool) {
+    @is_asking = false
+    if is_yes { desk.start_over() }
+  }
+
+  <button class="ghost" disabled={desk.is_untouched} on.click={ask()}>"Start over"</button>
+  if @is_asking { <Question on.answer={answer(value)}/> }
+}
+
+// This isn't dialog.confirm, so that the counts follow another tab's saves while it's open.
+view Question(on.answer: Bool) {
+  <dialog.AlertDialog
+    aria-labelledby="start-over-title"
+    aria-describedby="start-over-losses"
+    on.close={on.answer(false)}
+  >
+    <div class="stack">
+      <h2 id="start-over-title">"Start over?"</h2>
+      <p id="start-over-losses">
+        "You have {desk.off.size.with_noun("rule", "rules")} off, {desk.choices.kept.size} kept "
+        "and {words.cases(desk.count_reviewed())} reviewed in all three months."
+      </p>
+      <p class="muted">
+        "This clears all of that, and any delay that you accept. You can undo it until the page is "
+        "reloaded or another tab saves."
+      </p>
+      <div class="row">
+        <button class="end" autofocus on.click={on.answer(false)}>"Cancel"</button>
+        <button class="danger" on.click={on.answer(true)}>"Yes, start over"</button>
+      </div>
+    </div>
+  </dialog.AlertDialog>
+}
