@@ -1,6 +1,7 @@
 // A dashboard that shows what each fraud rule catches, and what retiring some of them would lose.
 import widgets/toasts
 import widgets/tooltips
+import ./desk
 import ./focus
 import ./views/adviser { Adviser }
 import ./views/charts { Charts }
@@ -9,11 +10,13 @@ import ./views/masthead { Masthead }
 import ./views/records { Records }
 import ./views/scoreboard { Scoreboard }
 import ./views/switchboard { Switchboard }
+import ./views/unreadable { UnreadableNotice }
 import ./views/wall { Wall }
 
 view Page() {
   <main on.keydown.escape={if not event.in_text_field { inspector.close() }}>
     <Masthead/>
+    if desk.is_unreadable { <UnreadableNotice/> }
     <Scoreboard/>
     <Wall/>
     <div class="workbench">

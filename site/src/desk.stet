@@ -19,6 +19,11 @@ var history = undo.History<Saved>.new()
 // Undo would erase another tab's work, so the history starts again when one saves.
 live store = storage.slot("desk", Saved {}, on.outside_change: @history.clear())
 
+pub live is_unreadable = @store.is_unreadable
+
+// A tab that already has choices goes on with them if what's saved turns unreadable.
+pub live has_started_afresh = @is_unreadable and @store.found is none
+
 pub live month = @store.value.month
 pub live choices = @store.value.choices
 pub live off = @choices.off

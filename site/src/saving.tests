@@ -1,5 +1,6 @@
-// A tab that's frozen, or in the back/forward cache, doesn't hear what another tab saves.
-import test_tabs { BrowserTab, css, open_tab, role, wait }
+// Saving when things go wrong. A tab that's frozen, or in the back/forward cache, doesn't hear what
+// another tab saves. The storage may be full, or hold text that can't be read.
+import test_tabs { BrowserTab, css, open_blank_tab, open_tab, role, wait }
 
 with test_tabs
 
@@ -66,4 +67,81 @@ test "when nothing can be saved, changes still add up on the page and can be und
   tab.click("Undo")
   expect tab.texts(css(".jack.retired .name")) == ["Text burst", "Failed PINs", "Chargeback"]
   expect tab.has_text(css("body"), "Your changes couldn't be saved on this device.")
+}
+
+const notice = css("#unreadable")
+
+fn open_with(saved: Str) -> BrowserTab {
+  tab = open_blank_tab()
+  tab.store(:local, "desk", saved)
+  tab.visit("/")
+  tab
+}
+
+test "text that can't be read gets a notice, until a change is saved and it's set aside" {
+  saved = each("oops", "", `{"choices":{"off":["no_such_rule"]}}`)
+  tab = open_with(saved)
+  expect tab.texts(css("#rules-on .figure")) == ["40 of 40"]
+  expect tab.texts(css("#unreadable p")) == [
+    "What was saved here couldn't be read, so the page has started afresh. "
+      + "This browser still has the old text.",
+  ]
+
+  // Neither of these saves anything.
+  tab.click("None")
+  tab.click("Inspect Chargeback")
+  wait(1h)
+  expect tab.is_visible(notice) and tab.stored(:local, "desk") == saved
+
+  tab.click(role(:switch, "Text burst"))
+  expect not tab.is_visible(notice)
+  tab.reload()
+  expect not tab.is_visible(notice) and tab.texts(css("#rules-on .figure")) == ["39 of 40"]
+  expect tab.stored(:local, "desk.unread") == saved
+}
+
+test "a first visit shows no notice, and nor does one whose choices can be read" {
+  tab = open_tab("/")
+  expect not tab.is_visible(notice)
+  tab.click("2 h")
+  tab.reload()
+  expect not tab.is_visible(notice)
+}
+
+test "dismissing the notice saves nothing, so the next visit starts afresh and says so again" {
+  tab = open_with("oops")
+  tab.click("Dismiss")
+  tab.click("None")
+  expect not tab.is_visible(notice) and tab.stored(:local, "desk") == "oops"
+  tab.reload()
+  expect tab.is_visible(notice)
+}
+
+test "the notice goes in every tab when one of them saves a change" {
+  (first, second) = (open_with("oops"), open_tab("/"))
+  expect first.is_visible(notice) and second.is_visible(notice)
+  second.click("2 h")
+  expect not first.is_visible(notice) and not second.is_visible(notice)
+}
+
+test "the notice stays while changes can't be saved" {
+  tab = open_with("oops")
+  tab.set_storage_full(true)
+  tab.click("2 h")
+  expect tab.has_text(notice, "started afresh") and tab.stored(:local, "desk") == "oops"
+  tab.set_storage_full(false)
+  tab.click("6 h")
+  expect not tab.is_visible(notice) and tab.stored(:local, "desk.unread") == "oops"
+}
+
+test "a tab that already has choices goes on with them, and doesn't say that it started afresh" {
+  tab = open_with("oops")
+  tab.click("Dismiss")
+  tab.click(role(:switch, "Chargeback"))
+  tab.store(:local, "desk", "oops again")
+  expect tab.texts(css("#rules-on .figure")) == ["39 of 40"]
+  expect tab.texts(css("#unreadable p")) == [
+    "What was saved here couldn't be read, so this tab has gone on with its own choices. "
+      + "This browser still has the old text.",
+  ]
 }
