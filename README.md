@@ -15,7 +15,8 @@ this one has only been tried in Chromium.
   Accepting a few hours' delay lets more rules go.
 - **Review the cases** that hold up a rule. Some turn out to be fraud.
 - **Pick a rule or a cord** for a closer look, or **a bar** of fraud type, loss or hours until
-  detection to see which rules catch it. The tables list every rule and every case.
+  detection to see which rules catch it. The tables list every rule and every case, and their
+  search finds whatever a row shows, such as "Case 30001" or "$9,224".
 
 There are three months of cases to try the same switches on. Your choices are saved in the browser,
 and can be undone. Tabs share them, and each change is made to the latest that any tab has saved. If
@@ -40,13 +41,16 @@ honored, and gets a button of its own.
   - An unreviewed case has no type or loss, so a bar of either keeps it out of view. The page says
     so above the cords and above the tables, with the month's count.
   - The rule table shows "–" for a kind of case that's out of view: false alarms under any bar, and
-    unreviewed cases under a type or a loss.
+    unreviewed cases under a type or a loss. The case table's filters then leave out their choices
+    for unreviewed cases, and set aside any that's checked, since they would list a count of 0.
 - **The page warns before saved work is lost.**
   - "Start over" asks first, and says how many rules are off, how many are kept and how many cases
     have been reviewed in all three months. Cancel or Escape changes nothing, and it can be undone.
+    A kept rule that's off counts under both, since both would be lost.
   - If what's saved can't be read, the page says that it has started afresh, and that the browser
     still has the old text. The notice stays until it's dismissed or a change is saved. That save
-    sets the old text aside under "desk.unread".
+    sets the old text aside under "desk.unread". Dismissing saves nothing, so the next visit starts
+    afresh and says so again. A tab that already has choices goes on with them, and says that instead.
 
 ## What the words mean
 
@@ -97,9 +101,15 @@ apart from sample.stet.
 9. **A kept rule stays kept, whatever is switched off or on.** It's never in the plan, and its mark
    is "Off" while it's off and "Kept by you" otherwise. That it outlasts a reload, and that no other
    control ends it, is only tested. (choices, standing)
+10. **A picked bar doesn't hide unreviewed cases unsaid.** Each is shown by just one bar of hours,
+    the one that would count it if it were fraud, which is "Never" if it's dropped. The function that
+    says they're hidden does so exactly under a type or a loss, where none is in view. That the page
+    then draws its notice and its dashes, and that no bar changes the totals, the marks or the
+    proposals, is only tested. (buckets, lens)
 
 The marks beside the rules, the longest delay, the count of cases lost only together, whether two
-rules fire on exactly the same cases, and the charts' lengths and ticks are proved too.
+rules fire on exactly the same cases, the charts' lengths and ticks, and a month's count of cases
+reviewed are proved too.
 
 A test finds each month's three pairs of rules that fire on exactly the same cases, and for each a
 confirmed fraud that no third rule catches. Rule 3 then covers them whatever is reviewed, kept or off.
@@ -118,8 +128,9 @@ confirmed fraud that no third rule catches. Rule 3 then covers them whatever is 
   `Case.loss` and `Case.has_fired`. Which bar a fraud's type, loss or hour puts it in is only tested.
 
 **Also only tested:** that the proposal which saves the most comes first; that no two months share an
-id; picking and letting go of filters; that a keyboard can reach every cord; and saving and undo,
-including in a tab that missed another's save.
+id; picking and letting go of filters; that a keyboard can reach every cord; the tables' search; that
+the wall's captions stay apart; the question before "Start over" and the notice of unreadable text;
+and saving and undo, including in a tab that missed another's save.
 
 **Checked at run time:** that a case has at least one alert.
 
