@@ -53,7 +53,8 @@ pub fn fraud_only(unreviewed: Int) -> Text {
   match unreviewed {
     0 => "Confirmed fraud only."
     1 => "Confirmed fraud only. 1 unreviewed case isn't shown, and it could be fraud."
-    else => "Confirmed fraud only. {unreviewed} unreviewed cases aren't shown, and any could be fraud."
+    else =>
+      "Confirmed fraud only. {unreviewed} unreviewed cases aren't shown, and any could be fraud."
   }
 }
 

@@ -77,7 +77,9 @@ fn without_hidden(query: Query) -> Query {
 pub view CaseTable() {
   var query = Query { page_size: 10 }
   var opened: Int? = none
-  live fates = Fate.all.filter(each => is_offered(each)).map(each => FilterOption { value: each.name, label: each.label })
+  live fates = Fate.all
+    .filter(each => is_offered(each))
+    .map(each => FilterOption { value: each.name, label: each.label })
   live columns = [
     column("id", "Case", also_shows: ["name"]),
     column("verdict", "Verdict", filter: true),
