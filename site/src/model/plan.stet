@@ -118,6 +118,7 @@ fn safe_part_of(cases: [Case], choices: Choices) -> List<Rule> {
 
   kept = Rule.all.filter(rule => not choices.off.has(rule))
   afresh = Choices(kept: kept, allowance: choices.allowance)
+  prove if afresh.off.first() is some(rule) { afresh.off.has(rule) }
   prove afresh.off.is_empty()
   prove every rule in choices.off { Rule.all.has(rule) and afresh.is_undecided(rule) }
   plan_for(cases, afresh)
