@@ -23,6 +23,64 @@ and can be undone. Tabs share them, and each change is made to the latest that a
 what's saved lists a rule twice, it counts once. A saved delay that isn't one of the usual four is
 honored, and gets a button of its own.
 
+## Loading your own alerts
+
+"Load your file" reads an export of your alerts, and the whole dashboard then works on that. Nothing
+leaves the browser. On a made-up month, "Download these cases" saves a pattern to follow. This file
+loads as 12 alerts, 7 cases and 5 rules:
+
+```csv
+case,rule,hour,verdict,type,loss,minutes
+A1,Velocity,5,fraud,Wangiri,900,
+A1,Legacy list,1,fraud,Wangiri,900,
+A1,Hotlist,1,fraud,Wangiri,900,
+A2,Legacy list,3,Fraud,PBX hack,4999.50,
+A2,Hotlist,3,Fraud,PBX hack,4999.50,
+A3,Velocity,9,fraud,PBX hack,1200,
+A3,"Spend, daily",6,fraud,PBX hack,1200,
+B1,Velocity,0,false alarm,,,30
+B2,"Spend, daily",4,false alarm,,,48
+B3,Geo,0,false alarm,,,18
+C1,Geo,7,,,,
+A3,Velocity,2,fraud,PBX hack,1200,
+```
+
+It's UTF-8 CSV, with the quoting, line ends and byte-order mark that spreadsheets write. The header
+names those seven columns, in any order and letter case. Other columns, empty rows and spaces around
+a value are ignored.
+
+1. A row is one alert. Rows that name the same case are one case, wherever they stand. A rule that
+   fires twice on a case counts once, at its earliest hour.
+2. The verdict is "fraud", "false alarm" or "unreviewed", in any letter case, and blank means
+   unreviewed. A fraud needs a type and a loss, and a false alarm needs minutes. A value that the
+   verdict doesn't need is ignored.
+3. Hours and minutes are whole numbers. A loss may have cents, and is rounded half up to dollars.
+   All run from 0 to 10,000,000.
+4. A row must agree with its case's first good row on the verdict and the values that it needs.
+5. Names of cases, rules and types have 1 to 60 characters, and match exactly. Rules and types are
+   listed alphabetically, which also settles the plan's last tie.
+6. A file has 1 to 20,000 alerts, and at most 60 rules, 12 types and 10 MB.
+
+A bad file changes nothing. The page names the missing or repeated column, or the broken limit.
+Otherwise it counts the bad rows, and gives the first ten with their line numbers and reasons.
+
+- A good file joins the month menu under its name. It has its own switches, kept rules and accepted
+  delay. "Start over" clears only those of the side that's shown, and keeps the file.
+- A newer file replaces it, and the choices carry over by rule name. Those for a rule that it lacks
+  are remembered, but not shown or counted.
+- Its cases can't be reviewed here. "List 9" shows those that hold up a rule in the case table.
+- The file and its choices outlast a reload, and tabs share them. If the browser won't store the
+  file, the page says so, and works until it's reloaded.
+- "Remove file" asks first, erases the file and its choices, and shows December. Loading or removing
+  a file clears the undo history.
+
+These must always hold:
+
+- The page uses all of a file or none of it, and never gives a case a verdict that the file didn't.
+- The order of a good file's rows changes no figure, mark or proposal.
+- What the page promises about counting, unreviewed cases, duplicates, safety and kept rules holds
+  for any file.
+
 ## What the owner has decided
 
 - **Two rules "only duplicate each other"** if each is the other's only cover for some fraud or
