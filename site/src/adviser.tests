@@ -1,6 +1,6 @@
 import json
 import test_tabs { BrowserTab, css, open_tab, role, wait }
-import ./model/rules { Rule }
+import ./sample/carrier { CarrierRule }
 import ./reckoning { backlog, cleared, cost, december, fired, frauds, hours_late, hurt_by, is_gone }
 import ./sample/months
 import ./words
@@ -14,10 +14,12 @@ fn answer(tab: BrowserTab, button: Str) {
   wait(1s)
 }
 
-fn retire_all(tab: BrowserTab) -> List<Rule> {
-  var off = List<Rule>()
+fn retire_all(tab: BrowserTab) -> List<CarrierRule> {
+  var off = List<CarrierRule>()
   while tab.is_visible("Retire it") {
-    off.push(Rule.all.first_where(rule => rule.label == proposed(tab)) else panic("no such rule"))
+    off.push(
+      CarrierRule.all.first_where(rule => rule.label == proposed(tab)) else panic("no such rule")
+    )
     answer(tab, "Retire it")
   }
 
@@ -115,11 +117,11 @@ test "a saved delay that isn't one of the usual four still shows" {
   expect tab.texts(css(".allowance [aria-pressed=true]")) == ["500 h"]
 }
 
-const account_rules: List<Rule> = [:password_reset, :failed_pins, :strange_login]
+const account_rules: List<CarrierRule> = [:password_reset, :failed_pins, :strange_login]
 
 // Opens December with a delay of 6 h, with these cases reviewed and all but these rules kept.
-fn open_with_undecided(undecided: [Rule], reviewed: [Int]) -> BrowserTab {
-  kept = Rule.all.filter(rule => not undecided.has(rule)).map(rule => rule.name)
+fn open_with_undecided(undecided: [CarrierRule], reviewed: [Int]) -> BrowserTab {
+  kept = CarrierRule.all.filter(rule => not undecided.has(rule)).map(rule => rule.name)
   tab = open_tab("/")
   tab.store(
     :local,
@@ -129,7 +131,7 @@ fn open_with_undecided(undecided: [Rule], reviewed: [Int]) -> BrowserTab {
   tab
 }
 
-fn holding_up(rules: [Rule]) -> List<Int> {
+fn holding_up(rules: [CarrierRule]) -> List<Int> {
   rules.flat_map(rule => backlog(hurt_by(december(), [], [rule], 6))).map(case => case.id)
 }
 
@@ -148,15 +150,15 @@ test "each proposal names the rules that then have to stay, in words that agree 
   cases = months.sample_for(:december).cases_after(reviewed)
   while tab.is_visible("Keep it") {
     next = undecided.first_where(rule => rule.label == proposed(tab)) else panic("it's undecided")
-    covers = Rule.all.filter(rule => {
+    covers = CarrierRule.all.filter(rule => {
       tab.attribute(css("[data-rule={rule.name}] .socket"), "data-tip") == "Needed as cover"
         and not hurt_by(cases, [], [next, rule], 6).is_empty()
     })
 
     expect tab.texts(css(".evidence li"))[2..] == match covers.size {
       0 => []
-      1 => ["{words.names(covers)} then has to stay, as its cover."]
-      else => ["{words.names(covers)} then have to stay, as its cover."]
+      1 => ["{words.names(covers.map(rule => rule.label))} then has to stay, as its cover."]
+      else => ["{words.names(covers.map(rule => rule.label))} then have to stay, as its cover."]
     }
 
     answer(tab, "Keep it")

@@ -1,5 +1,5 @@
 import test_tabs { css, open_tab, role }
-import ./model/rules { Rule }
+import ./sample/carrier { CarrierRule }
 import ./reckoning { backlog, cleared, cost, december, frauds, hours_late, is_gone }
 import ./words
 
@@ -15,7 +15,7 @@ test "the page opens with every rule on and nothing lost" {
 
 test "the totals follow the switches" {
   tab = open_tab("/")
-  off = [Rule.risky_prefix, :old_hotlist, :night_calls, :many_sims]
+  off = [CarrierRule.risky_prefix, :old_hotlist, :night_calls, :many_sims]
   for rule in off { tab.click(role(:switch, rule.label)) }
 
   cases = december()

@@ -1,5 +1,5 @@
 import test_tabs { css, open_tab, role }
-import ./model/rules { Rule }
+import ./sample/carrier { CarrierRule }
 import ./model/standing { Standing }
 import ./reckoning { cleared, december, fired, frauds }
 import ./sample/months { Month }
@@ -11,8 +11,8 @@ test "a cord is as thick as the cases that its rules share" {
   tab = open_tab("/")
   cases = december()
   var shares = List<Int>()
-  for position, one in Rule.all {
-    for other in Rule.all[position + 1..] {
+  for position, one in CarrierRule.all {
+    for other in CarrierRule.all[position + 1..] {
       shares.push(cases.count(case => fired(case, one) and fired(case, other)))
     }
   }
@@ -58,7 +58,7 @@ test "a cord's ends are at its rules' sockets" {
 test "the rules' bars share one scale" {
   tab = open_tab("/")
   cases = december()
-  busiest = Rule.all.map(rule => cases.count(case => fired(case, rule))).max() else 0
+  busiest = CarrierRule.all.map(rule => cases.count(case => fired(case, rule))).max() else 0
   false_alarms = cleared(cases).count(case => fired(case, :long_calls))
   width = F64(false_alarms * 1000 / busiest) / 10.0
   expect tab.attribute(css("[data-rule=long_calls] .tone-false-alarm"), "style")
@@ -80,9 +80,9 @@ test "every cord is in both of its rules' lists of partners, with the most share
   tab.type("Month of cases", "{month.label}'s cases")
   cases = months.sample_for(month).cases_after([])
   var ends = 0
-  for rule in Rule.all {
+  for rule in CarrierRule.all {
     caught = cases.filter(case => fired(case, rule))
-    partners = Rule.all
+    partners = CarrierRule.all
       .map(other => (other, caught.count(case => fired(case, other))))
       .filter(((other, shared)) => other != rule and shared > 0)
       .sorted_by(((_, shared)) => -shared)

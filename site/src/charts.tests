@@ -1,12 +1,12 @@
 import test_tabs { BrowserTab, css, open_tab, role }
-import ./model/cases { Case, FraudType }
-import ./model/rules { Rule }
+import ./model/cases { Case }
+import ./sample/carrier { CarrierFraud, CarrierRule }
 import ./reckoning { cost, december, fired, frauds, hour_of, hours_late, is_gone }
 
 with test_tabs
 
-fn of_kind(wanted: FraudType) -> List<Case> {
-  december().filter(case => case.verdict is :fraud(kind, _) and kind == wanted)
+fn of_kind(wanted: CarrierFraud) -> List<Case> {
+  december().filter(case => case.verdict is :fraud(kind, _) and kind == wanted.in_book())
 }
 
 fn amounts(tab: BrowserTab, facet: Str) -> List<Text> {
@@ -17,9 +17,10 @@ fn pick(tab: BrowserTab, label: Str) { tab.click(css(".chart-row .label", text: 
 
 test "fraud is charted by type, in cases or in dollars" {
   tab = open_tab("/")
-  expect amounts(tab, "kind") == FraudType.all.map(kind => "{of_kind(kind).size}")
+  expect amounts(tab, "kind") == CarrierFraud.all.map(kind => "{of_kind(kind).size}")
   tab.click(css("#charts button", text: "Dollars"))
-  expect amounts(tab, "kind") == FraudType.all.map(kind => "${cost(of_kind(kind)).with_commas()}")
+  expect amounts(tab, "kind")
+    == CarrierFraud.all.map(kind => "${cost(of_kind(kind)).with_commas()}")
 }
 
 test "picking a type narrows the other charts and the cords, but not the totals or the plan" {
@@ -43,7 +44,7 @@ test "picking a type narrows the other charts and the cords, but not the totals 
 
 test "switching rules off moves fraud to later bars, and splits each bar" {
   tab = open_tab("/")
-  off = [Rule.many_sims, :many_numbers, :never_moves]
+  off = [CarrierRule.many_sims, :many_numbers, :never_moves]
   for rule in off { tab.click(role(:switch, rule.label)) }
 
   hours = frauds(december()).map(case => hour_of(case, off) else -1)
@@ -57,7 +58,7 @@ test "switching rules off moves fraud to later bars, and splits each bar" {
   row = "[data-facet=kind] .chart-row:nth-of-type(4)"
   expect tab.attribute(css(row), "data-tip")
     == "On time: {boxes.size - missed - later} · Later: {later} · Missed: {missed}"
-  longest = FraudType.all.map(kind => of_kind(kind).size).max() else 0
+  longest = CarrierFraud.all.map(kind => of_kind(kind).size).max() else 0
   expect tab.attribute(css("{row} .tone-missed"), "style")
     == "width: {F64(missed * 1000 / longest) / 10.0}%;"
 }
@@ -91,7 +92,7 @@ test "with an hour picked, a tick still marks where a bar ended with every rule 
   tab = open_tab("/")
   pick(tab, "6–11 h")
   before =
-    FraudType.all.map(kind => of_kind(kind).count(case => 6 <= (hour_of(case, []) else -1) < 12))
+    CarrierFraud.all.map(kind => of_kind(kind).count(case => 6 <= (hour_of(case, []) else -1) < 12))
   tab.click(role(:switch, "Many SIMs, one box"))
   expect tab.attribute(css("[data-facet=kind] .chart-row:nth-of-type(4) .tick"), "style")
     == "left: {F64(before[3] * 1000 / (before.max() else 0)) / 10.0}%;"

@@ -3,15 +3,21 @@ import json { Json }
 import storage
 import extra/undo
 import ./model/caseload { Caseload }
-import ./model/choices { Choices }
+import ./model/choices { Choices, SavedChoices }
 import ./model/ledger
 import ./model/plan
 import ./model/rules { Rule }
 import ./model/safety
 import ./model/standing { Standing }
+import ./sample/carrier { CarrierRule }
 import ./sample/months { Month }
 
-data Saved { month: Month = :december, choices: Choices = Choices(), reviewed: List<Int> = [] }
+data Saved {
+  month: Month = :december,
+  choices: SavedChoices<CarrierRule> = SavedChoices {},
+  reviewed: List<Int> = [],
+}
+
 Saved is Json
 
 var history = undo.History<Saved>.new()
@@ -25,7 +31,8 @@ pub live is_unreadable = @store.is_unreadable
 pub live has_started_afresh = @is_unreadable and @store.found is none
 
 pub live month = @store.value.month
-pub live choices = @store.value.choices
+pub live book = carrier.rulebook()
+pub live choices = @store.value.choices.among(CarrierRule.all)
 pub live off = @choices.off
 live reviewed = @store.value.reviewed
 
@@ -35,12 +42,14 @@ pub live totals = ledger.ledger_of(@cases.list, @off)
 pub live is_safe = safety.is_safe(@cases.list, [], @off, @choices.allowance)
 
 pub live planned = plan.plan_for(@cases.list, @choices)
-live standings = Rule.all.map(rule => standing.standing_of(rule, @cases.list, @choices, @planned))
+
+live standings =
+  @book.rules().map(rule => standing.standing_of(rule, @cases.list, @choices, @planned))
 
 pub fn standing_of(rule: Rule) -> Standing { @standings[Int(rule)] }
 
 pub fn rules_that_are(wanted: Standing) -> List<Rule> {
-  Rule.all.filter(rule => standing_of(rule) == wanted)
+  @book.rules().filter(rule => standing_of(rule) == wanted)
 }
 
 // This makes up all three months, so only ask when it's to be shown.
@@ -64,6 +73,14 @@ fn save(update: fn(edit Saved)) {
 
 fn change(make_change: fn(edit Saved)) { save(saved => @history.change(edit saved, make_change)) }
 
+fn decide(make_change: fn(edit Choices)) {
+  change(saved => {
+    var decided = saved.choices.among(CarrierRule.all)
+    make_change(edit decided)
+    saved.choices.record(decided, CarrierRule.all)
+  })
+}
+
 pub fn undo_change() { save(saved => @history.undo(edit saved)) }
 
 pub fn redo_change() { save(saved => @history.redo(edit saved)) }
@@ -72,18 +89,18 @@ pub fn start_over() { change(saved => saved = Saved { month: saved.month }) }
 
 pub fn show_month(chosen: Month) { change(saved => saved.month = chosen) }
 
-pub fn switch_off(rules: [Rule]) { change(saved => saved.choices.switch_off(rules)) }
+pub fn switch_off(rules: [Rule]) { decide(it => it.switch_off(rules)) }
 
-pub fn switch_on(rules: [Rule]) { change(saved => saved.choices.switch_on(rules)) }
+pub fn switch_on(rules: [Rule]) { decide(it => it.switch_on(rules)) }
 
 pub fn set_switch(rule: Rule, is_on: Bool) {
   if is_on { switch_on([rule]) } else { switch_off([rule]) }
 }
 
-pub fn keep(rule: Rule) { change(saved => saved.choices.keep(rule)) }
+pub fn keep(rule: Rule) { decide(it => it.keep(rule)) }
 
-pub fn reconsider(rule: Rule) { change(saved => saved.choices.reconsider(rule)) }
+pub fn reconsider(rule: Rule) { decide(it => it.reconsider(rule)) }
 
-pub fn allow_delay(hours: Size) { change(saved => saved.choices.allowance = hours) }
+pub fn allow_delay(hours: Size) { decide(it => it.allowance = hours) }
 
 pub fn review(ids: [Int]) { change(saved => saved.reviewed.extend(ids)) }

@@ -12,7 +12,7 @@ live buckets = @picked.buckets
 
 pub live board_cases = Lens { buckets: @buckets }.narrow(desk.cases, desk.off)
 
-live credits = Rule.all.map(rule => credit.credit_for(@board_cases.list, rule, desk.off))
+live credits = desk.book.rules().map(rule => credit.credit_for(@board_cases.list, rule, desk.off))
 
 pub fn credit_of(rule: Rule) -> Credit { @credits[Int(rule)] }
 

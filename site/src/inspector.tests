@@ -1,12 +1,12 @@
 import test_tabs { css, open_tab, role }
 import ./model/cases { Case }
-import ./model/rules { Rule }
+import ./sample/carrier { CarrierRule }
 import ./reckoning { backlog, cleared, cost, december, fired, frauds, hours_late, is_gone }
 import ./words
 
 with test_tabs
 
-fn cases_of(rule: Rule) -> List<Case> { december().filter(case => fired(case, rule)) }
+fn cases_of(rule: CarrierRule) -> List<Case> { december().filter(case => fired(case, rule)) }
 
 test "a rule shows what it catches alone or first, and narrows the charts" {
   tab = open_tab("/")
@@ -52,7 +52,7 @@ test "a pair shows what's lost without either rule, and without both" {
   expect tab.texts(css(".breakdown dd")) == ["0", "{cases_of(:text_burst).size}", "0"]
   expect tab.is_visible("They fire on exactly the same cases.")
 
-  pair = [Rule.text_burst, :bulk_sender]
+  pair = [CarrierRule.text_burst, :bulk_sender]
   gone = december().filter(case => is_gone(case, pair))
   delayed = (frauds(december()) + backlog(december())).count(case => hours_late(case, pair) > 0)
   expect tab.texts(css(".what-if p")) == [

@@ -1,10 +1,10 @@
 // "Keep it" outlasts the rule's switch.
 import test_tabs { BrowserTab, css, open_tab, role, wait }
-import ./model/rules { Rule }
+import ./sample/carrier { CarrierRule }
 
 with test_tabs
 
-fn mark(tab: BrowserTab, rule: Rule) -> Text? {
+fn mark(tab: BrowserTab, rule: CarrierRule) -> Text? {
   tab.attribute(css("[data-rule={rule.name}] .socket"), "data-tip")
 }
 

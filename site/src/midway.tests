@@ -4,7 +4,7 @@ import json
 import test_tabs { BrowserTab, css, open_blank_tab, wait }
 import ./model/cases { Case }
 import ./model/impact { Impact }
-import ./model/rules { Rule }
+import ./sample/carrier { CarrierRule }
 import ./reckoning {
   backlog, cleared, cords_in, cost, delayed_by, ended_by, fired, frauds, hurt_by, is_gone, suspects,
 }
@@ -13,7 +13,7 @@ import ./words
 
 with test_tabs
 
-data Desk { month: Month, off: List<Rule>, kept: List<Rule>, allowance: Int }
+data Desk { month: Month, off: List<CarrierRule>, kept: List<CarrierRule>, allowance: Int }
 
 fn Desk.reviewed(self) -> List<Int> {
   waiting = backlog(months.sample_for(@month).cases_after([]))
@@ -56,15 +56,17 @@ const gone_too_far = Desk {
   allowance: 2,
 }
 
-fn rules_named(labels: [Text]) -> List<Rule> {
-  labels.map(label => Rule.all.first_where(rule => rule.label == label) else panic("no such rule"))
+fn rules_named(labels: [Text]) -> List<CarrierRule> {
+  labels.map(
+    label => CarrierRule.all.first_where(rule => rule.label == label) else panic("no such rule")
+  )
 }
 
-fn plan_on(tab: BrowserTab) -> List<Rule> {
+fn plan_on(tab: BrowserTab) -> List<CarrierRule> {
   rules_named(tab.texts(css(".proposal:not(.finished) h3, .queue .rule-link")))
 }
 
-fn mark_for(rule: Rule, desk: Desk, cases: [Case], planned: [Rule]) -> Text {
+fn mark_for(rule: CarrierRule, desk: Desk, cases: [Case], planned: [CarrierRule]) -> Text {
   if desk.off.has(rule) { return "Off" }
   if desk.kept.has(rule) { return "Kept by you" }
   if planned.has(rule) { return "Safe to retire" }
@@ -75,8 +77,8 @@ fn mark_for(rule: Rule, desk: Desk, cases: [Case], planned: [Rule]) -> Text {
 
 test "whatever has been decided, the plan is safe and complete, and each mark is right" (
   month: Month,
-  off: List<Rule>,
-  kept: List<Rule>,
+  off: List<CarrierRule>,
+  kept: List<CarrierRule>,
   allowance: u8,
 ) {
   set_time_limit(120s)
@@ -91,7 +93,7 @@ test "whatever has been decided, the plan is safe and complete, and each mark is
 
   planned = plan_on(tab)
   expect hurt_by(cases, off, planned, allowance).is_empty()
-  for rule in Rule.all {
+  for rule in CarrierRule.all {
     expect tab.attribute(css("[data-rule={rule.name}] .socket"), "data-tip")
       == mark_for(rule, desk, cases, planned)
     if not (off + kept + planned).has(rule) {
@@ -129,7 +131,7 @@ test "a rule that awaits review offers every unreviewed case that keeps it out o
 }
 
 test "with nothing left to propose, the work saved is set against all of the month's" {
-  desk = Desk { ..gone_too_far, kept: Rule.all }
+  desk = Desk { ..gone_too_far, kept: CarrierRule.all }
   (tab, false_alarms) = (desk.open(), cleared(desk.cases()))
   saved = cost(false_alarms.filter(case => is_gone(case, desk.off)))
   expect tab.texts(css(".finished p"))[0]
@@ -151,7 +153,7 @@ test "making it safe brings back as many rules as it says, and none for nothing"
   }
 }
 
-fn what_if(cases: [Case], off: [Rule], extra: [Rule]) -> Text {
+fn what_if(cases: [Case], off: [CarrierRule], extra: [CarrierRule]) -> Text {
   ended = ended_by(cases, off, extra)
   expected = Impact {
     missed: frauds(ended).size,
@@ -167,7 +169,7 @@ fn what_if(cases: [Case], off: [Rule], extra: [Rule]) -> Text {
 
 test "what's lost without a rule or a pair counts on the other rules that are off" {
   (one, other) = each(
-    (Rule.no_replies, Rule.never_moves),
+    (CarrierRule.no_replies, CarrierRule.never_moves),
     (:over_limit, :spend_jump),
     (:risky_prefix, :old_hotlist),
   )
@@ -178,7 +180,7 @@ test "what's lost without a rule or a pair counts on the other rules that are of
 
   tab.fire_event(css("[data-pair='{one.name} {other.name}']"), "click")
   off = gone_too_far.off.filter(rule => rule != one and rule != other)
-  extras: List<List<Rule>> = [[one], [other], [one, other]]
+  extras: List<List<CarrierRule>> = [[one], [other], [one, other]]
   expect tab.texts(css(".what-if p")) == extras.map(extra => what_if(cases, off, extra))
   expect tab.count(css(".what-if.loses"))
     == extras.count(extra => not suspects(ended_by(cases, off, extra)).is_empty())
@@ -192,7 +194,7 @@ test "with one of a pair off, its only what-if is for the other" {
 }
 
 test "a what-if for a rule that's on says what switching off would do now" (
-  others_off: List<Rule>,
+  others_off: List<CarrierRule>,
   cord: u8,
   is_one_off: Bool,
   is_other_off: Bool,
@@ -209,7 +211,7 @@ test "a what-if for a rule that's on says what switching off would do now" (
   tab.fire_event(css("[data-pair='{one.name} {other.name}']"), "click")
   (titles, forecasts) = (tab.texts(css(".what-if h3")), tab.texts(css(".what-if p")))
   still_on = [one, other].filter(rule => not off.has(rule))
-  var foretold = List<List<Rule>>()
+  var foretold = List<List<CarrierRule>>()
   for position, title in titles {
     named = still_on.filter(rule => title == "Without both" or title.contains(rule.label))
     if named.is_empty() { continue }
@@ -226,9 +228,9 @@ test "a what-if for a rule that's on says what switching off would do now" (
 
 test "every cord says what its rules share, and is red if a suspect case on it is lost" {
   (tab, cases) = (gone_too_far.open(), gone_too_far.cases())
-  for position, one in Rule.all {
+  for position, one in CarrierRule.all {
     caught = cases.filter(case => fired(case, one))
-    for other in Rule.all[position + 1..] {
+    for other in CarrierRule.all[position + 1..] {
       shared = caught.filter(case => fired(case, other))
       if shared.is_empty() { continue }
       cord = "[data-pair='{one.name} {other.name}']"

@@ -1,7 +1,7 @@
 // What becomes of the unreviewed cases when a bar is picked.
 import json
 import test_tabs { BrowserTab, css, open_tab, role, wait }
-import ./model/rules { Rule }
+import ./sample/carrier { CarrierRule }
 import ./reckoning { backlog, cords_in, december, fired, frauds, is_detected_in, suspects }
 import ./sample/months
 import ./words
@@ -20,7 +20,7 @@ fn search(tab: BrowserTab, text: Str) {
 }
 
 // Returns what a rule's row has under each of the headings.
-fn figures(tab: BrowserTab, rule: Rule, headings: [Str]) -> List<Text> {
+fn figures(tab: BrowserTab, rule: CarrierRule, headings: [Str]) -> List<Text> {
   tab.click("Rule by rule")
   search(tab, "{rule.label} {rule.trigger}")
   (columns, cells) = (tab.texts(css("thead th")), tab.texts(css("tbody td")))
@@ -53,7 +53,7 @@ test "\"Never\" counts the fraud that's missed, and shows the unreviewed cases t
   expect bar_reads(tab) == ["7"]
   expect tab.attribute(css("[data-pair='text_burst bulk_sender']"), "data-tip")
     == "Text burst + Bulk sender: 16 cases, 7 confirmed fraud"
-  for rule in [Rule.text_burst, :bulk_sender] {
+  for rule in [CarrierRule.text_burst, :bulk_sender] {
     expect figures(tab, rule, ["Fraud alone", "Unreviewed", "False alarms"]) == ["7", "9", "–"]
   }
 
@@ -164,7 +164,8 @@ test "both tables can still be paged and sorted while unreviewed cases are hidde
 }
 
 fn verdicts(tab: BrowserTab) -> List<Text> {
-  marks = Rule.all.map(rule => tab.attribute(css("[data-rule={rule.name}] .socket"), "data-tip"))
+  marks =
+    CarrierRule.all.map(rule => tab.attribute(css("[data-rule={rule.name}] .socket"), "data-tip"))
   tab.texts(css(".scoreboard, #adviser, figcaption")) + marks.map(mark => mark else "")
 }
 

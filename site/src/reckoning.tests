@@ -1,23 +1,30 @@
 // Slow and plain answers for the page tests, which share no code with the model that they check.
-import ./model/cases { Case }
-import ./model/rules { Rule }
+import ./model/cases { Alert, Case }
+import ./sample/carrier { CarrierRule }
 import ./sample/months
 
 pub fn december() -> List<Case> { months.sample_for(:december).cases_after([]) }
 
-pub fn hour_of(case: Case, off: [Rule]) -> Int? {
-  case.alerts.filter(alert => not off.has(alert.rule)).map(alert => Int(alert.hour)).min()
+fn rule_of(alert: Alert) -> CarrierRule { CarrierRule.all[Int(alert.rule)] }
+
+pub fn hour_of(case: Case, off: [CarrierRule]) -> Int? {
+  case.alerts.filter(alert => not off.has(rule_of(alert))).map(alert => Int(alert.hour)).min()
 }
 
-pub fn is_gone(case: Case, off: [Rule]) -> Bool { hour_of(case, off) is none }
+pub fn is_gone(case: Case, off: [CarrierRule]) -> Bool { hour_of(case, off) is none }
 
-pub fn hours_late(case: Case, off: [Rule]) -> Int {
+pub fn hours_late(case: Case, off: [CarrierRule]) -> Int {
   (some(now), some(before)) = (hour_of(case, off), hour_of(case, [])) else return 0
   now - before
 }
 
 // Returns the fraud and unreviewed cases that retiring `extra` would drop, or make too late.
-pub fn hurt_by(cases: [Case], off: [Rule], extra: [Rule], allowance: Int) -> List<Case> {
+pub fn hurt_by(
+  cases: [Case],
+  off: [CarrierRule],
+  extra: [CarrierRule],
+  allowance: Int,
+) -> List<Case> {
   after = off + extra
   suspects(cases).filter(case => {
     hour_of(case, after) != hour_of(case, off)
@@ -26,25 +33,25 @@ pub fn hurt_by(cases: [Case], off: [Rule], extra: [Rule], allowance: Int) -> Lis
 }
 
 // Returns the cases that are raised now, and wouldn't be without `extra`.
-pub fn ended_by(cases: [Case], off: [Rule], extra: [Rule]) -> List<Case> {
+pub fn ended_by(cases: [Case], off: [CarrierRule], extra: [CarrierRule]) -> List<Case> {
   after = off + extra
   cases.filter(case => is_gone(case, after) and not is_gone(case, off))
 }
 
-pub fn delayed_by(cases: [Case], off: [Rule], extra: [Rule]) -> List<Case> {
+pub fn delayed_by(cases: [Case], off: [CarrierRule], extra: [CarrierRule]) -> List<Case> {
   after = off + extra
   suspects(cases).filter(case => hours_late(case, after) > hours_late(case, off))
 }
 
-pub fn fired(case: Case, rule: Rule) -> Bool { case.alerts.map(alert => alert.rule).has(rule) }
+pub fn fired(case: Case, rule: CarrierRule) -> Bool { case.alerts.map(rule_of).has(rule) }
 
 // Returns each pair of rules that fire on a case together, with the earlier rule first.
-pub fn cords_in(cases: [Case]) -> List<(Rule, Rule)> {
-  var cords = List<(Rule, Rule)>()
+pub fn cords_in(cases: [Case]) -> List<(CarrierRule, CarrierRule)> {
+  var cords = List<(CarrierRule, CarrierRule)>()
   for case in cases {
     for one in case.alerts {
       for other in case.alerts {
-        if Int(one.rule) < Int(other.rule) { cords.push_unique((one.rule, other.rule)) }
+        if Int(one.rule) < Int(other.rule) { cords.push_unique((rule_of(one), rule_of(other))) }
       }
     }
   }
@@ -72,7 +79,7 @@ pub fn cost(cases: [Case]) -> Int {
 }
 
 // Whether a case is now detected in the hours that a bar is labeled with.
-pub fn is_detected_in(label: Str, case: Case, off: [Rule]) -> Bool {
+pub fn is_detected_in(label: Str, case: Case, off: [CarrierRule]) -> Bool {
   hour = hour_of(case, off) else return label == "Never"
   match label {
     "0–2 h" => hour <= 2

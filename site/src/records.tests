@@ -1,6 +1,6 @@
 import test_tabs { BrowserTab, css, open_tab, role, wait }
 import ./model/cases { Case }
-import ./model/rules { Rule }
+import ./sample/carrier { CarrierRule }
 import ./reckoning { backlog, cleared, cost, december, fired, frauds, hour_of, hours_late, is_gone }
 
 with test_tabs
@@ -19,7 +19,7 @@ fn costliest(cases: [Case]) -> Case {
 }
 
 // Returns a case of each verdict that's on time, one that's late and one that's dropped.
-fn one_of_each_kind(off: [Rule]) -> List<Case> {
+fn one_of_each_kind(off: [CarrierRule]) -> List<Case> {
   examples = [frauds(december()), backlog(december()), cleared(december())].flat_map(cases => [
     cases.first_where(case => not is_gone(case, off) and hours_late(case, off) == 0),
     cases.first_where(case => hours_late(case, off) > 0),
@@ -47,7 +47,7 @@ test "a rule's row has what it catches alone and first" {
 
 test "the warning leads to the costliest fraud that's missed, whose dialog can catch it again" {
   tab = open_tab("/")
-  off = [Rule.risky_prefix, :old_hotlist]
+  off = [CarrierRule.risky_prefix, :old_hotlist]
   for rule in off { tab.click(role(:switch, rule.label)) }
   tab.click("Case by case")
   search(tab, "Chargeback")
@@ -131,7 +131,7 @@ test "an unreviewed case that's dropped isn't said to be protected" {
 
 test "a case's dialog is right for every verdict, whether it's on time, late or dropped" {
   set_time_limit(120s)
-  off = [Rule.risky_prefix, :old_hotlist]
+  off = [CarrierRule.risky_prefix, :old_hotlist]
   tab = open_tab("/")
   for rule in off { tab.click(role(:switch, rule.label)) }
   tab.click("Case by case")
@@ -188,7 +188,7 @@ fn is_found_as_shown(tab: BrowserTab, row: [Text]) -> Bool {
 
 test "whatever a case's row shows finds it, for every verdict and every outcome" {
   set_time_limit(120s)
-  off = [Rule.risky_prefix, :old_hotlist]
+  off = [CarrierRule.risky_prefix, :old_hotlist]
   tab = open_tab("/")
   for rule in off { tab.click(role(:switch, rule.label)) }
   tab.click("Case by case")

@@ -1,5 +1,5 @@
 import test_tabs { css, open_tab, role, wait }
-import ./model/rules { Rule }
+import ./sample/carrier { CarrierRule }
 import ./reckoning { backlog, cost, december, frauds, is_gone }
 import ./sample/months
 
@@ -40,7 +40,7 @@ test "dropping unreviewed cases is unsafe, though no confirmed fraud is missed" 
 
 test "making it safe brings back one duplicate, and leaves the harmless rule off" {
   tab = open_tab("/")
-  off = [Rule.text_burst, :bulk_sender, :thin_credit]
+  off = [CarrierRule.text_burst, :bulk_sender, :thin_credit]
   for rule in off { tab.click(role(:switch, rule.label)) }
   lost = (frauds(december()) + backlog(december())).count(case => is_gone(case, off))
   expect tab.texts(css(".unsafe p")) == [

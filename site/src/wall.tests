@@ -1,6 +1,6 @@
 import json
 import test_tabs { BrowserTab, css, open_blank_tab, open_tab, role }
-import ./model/rules { Rule }
+import ./sample/carrier { CarrierRule }
 import ./reckoning {
   backlog, cleared, december, fired, frauds, hours_late, is_detected_in, is_gone,
 }
@@ -24,7 +24,7 @@ fn squares(tab: BrowserTab, block: Str, matching: Str = "") -> Set<Text> {
 
 test "the wall has one square for each case, colored by what happens to it" {
   tab = open_tab("/")
-  off = [Rule.risky_prefix, :old_hotlist, :night_calls]
+  off = [CarrierRule.risky_prefix, :old_hotlist, :night_calls]
   for rule in off { tab.click(role(:switch, rule.label)) }
 
   cases = december()

@@ -1,7 +1,7 @@
 // How figures and lists are written on the page.
 import ./model/cases { Verdict }
 import ./model/impact { Impact }
-import ./model/rules { Rule }
+import ./model/rules { Rulebook }
 
 pub fn dollars(amount: Int) -> Text { "${amount.with_commas()}" }
 
@@ -15,15 +15,15 @@ pub fn cases(count: Int) -> Text {
   "{count.with_commas()} {if count == 1 { "case" } else { "cases" }}"
 }
 
-pub fn names(rules: [Rule]) -> Text {
-  quoted = rules.map(rule => "“{rule.label}”")
+pub fn names(labels: [Text]) -> Text {
+  quoted = labels.map(label => "“{label}”")
   if quoted.size < 2 { return quoted.join("") }
   "{quoted[..quoted.size - 1].join(", ")} and {quoted[quoted.size - 1]}"
 }
 
-pub fn verdict(found: Verdict) -> Text {
+pub fn verdict(found: Verdict, book: Rulebook) -> Text {
   match found {
-    :fraud(kind, _) => kind.label
+    :fraud(kind, _) => book.type_label(kind)
     :false_alarm(_) => "False alarm"
     :unreviewed => "Unreviewed"
   }
@@ -60,9 +60,9 @@ pub fn fraud_only(unreviewed: Int) -> Text {
 
 expect harm(Impact { unreviewed_dropped: 2 }) == "Drops 2 unreviewed."
 expect cases(1) == "1 case" and cases(1200) == "1,200 cases"
-expect names([:chargeback]) == "“Chargeback”"
+expect names(["Chargeback"]) == "“Chargeback”"
 
-expect names([:chargeback, :no_replies, :text_burst])
+expect names(["Chargeback", "No replies", "Text burst"])
   == "“Chargeback”, “No replies” and “Text burst”"
 
 expect dollars(1_234_567) == "$1,234,567"

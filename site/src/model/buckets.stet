@@ -1,7 +1,7 @@
 // The three ways to sort confirmed fraud: by its type, its loss and the hours until it's detected.
-import ./cases { Case, FraudType }
+import ./cases { Case }
 import ./ledger
-import ./rules { Rule }
+import ./rules { FraudType, Rule, Rulebook, TypeCount }
 
 pub table LossBand | label: Str {
   small            | "Under $500"
@@ -49,12 +49,16 @@ pub table Facet | title: Str {
 // A bucket is one bar of one facet's chart.
 pub type Bucket = kind(FraudType) | loss(LossBand) | speed(Speed)
 
-pub fn Facet.buckets(self) -> List<Bucket> {
-  claim every bucket: Bucket { result.has(bucket) == (bucket.facet() == self) }
+pub fn Facet.buckets(self, type_count: TypeCount) -> List<Bucket> {
+  claim every bucket: Bucket {
+    result.has(bucket)
+      == (bucket.facet() == self and if bucket is :kind(kind) { Int(kind) < type_count })
+  }
+
   claim result.all_distinct(bucket => bucket)
 
   match self {
-    :kind => FraudType.all.map(kind => Bucket.kind(kind))
+    :kind => List.filled_by(type_count, position => Bucket.kind(FraudType(position)))
     :loss => LossBand.all.map(band => Bucket.loss(band))
     :speed => Speed.all.map(speed => Bucket.speed(speed))
   }
@@ -83,9 +87,9 @@ pub fn Bucket.facet(self) -> Facet {
   }
 }
 
-pub fn Bucket.label(self) -> Text {
+pub fn Bucket.label(self, book: Rulebook) -> Text {
   match self {
-    :kind(kind) => kind.label
+    :kind(kind) => book.type_label(kind)
     :loss(band) => band.label
     :speed(speed) => speed.label
   }

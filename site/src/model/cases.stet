@@ -1,15 +1,5 @@
 // A case is one suspicious episode on one line, with every alert that it raised.
-import ./rules { Rule }
-
-pub table FraudType | label: Str {
-  premium_calls     | "Premium calls"
-  sim_swap          | "SIM swap"
-  false_identity    | "False identity"
-  sim_box           | "SIM box"
-  roaming           | "Roaming abuse"
-  scam_texts        | "Scam texts"
-  one_ring          | "One-ring scam"
-}
+import ./rules { FraudType, Rule }
 
 // Time is counted in whole hours from the start of the episode.
 pub type Hours = Size

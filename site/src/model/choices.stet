@@ -1,52 +1,65 @@
 // What the team has decided so far.
 import ./cases { Hours }
 import ./list_facts
-import ./rules { Rule }
+import ./rules { Rule, RuleCount, first_rules, max_rules }
 
 // A rule in `kept` is never proposed. It may be off as well, and is still kept when it comes back.
 pub type Choices {
+  pub readonly rule_count: RuleCount,
   pub readonly off: List<Rule> = [],
   pub readonly kept: List<Rule> = [],
   pub allowance: Hours = 0,
 }
   // No rule is in a list twice.
   claim @off.all_distinct(rule => rule) and @kept.all_distinct(rule => rule)
+  // Nor is one off that the book lacks.
+  claim every rule in @off { Int(rule) < @rule_count }
 
-pub fn Choices.new(off: [Rule] = [], kept: [Rule] = [], allowance: Hours = 0) -> Choices {
+pub fn Choices.new(
+  rule_count: RuleCount,
+  off: [Rule] = [],
+  kept: [Rule] = [],
+  allowance: Hours = 0,
+) -> Choices {
+  require off.all(rule => Int(rule) < rule_count)
   claim every rule: Rule { result.off.has(rule) == off.has(rule) }
   claim every rule: Rule { result.kept.has(rule) == kept.has(rule) }
-  claim result.allowance == allowance
+  claim result.rule_count == rule_count and result.allowance == allowance
 
-  var choices = Choices { allowance }
+  var choices = Choices { rule_count, allowance }
   choices.switch_off(off)
   for rule in kept { choices.keep(rule) }
   choices
 }
 
-pub fn Choices.is_undecided(self, rule: Rule) -> Bool { not @off.has(rule) and not @kept.has(rule) }
+pub fn Choices.is_undecided(self, rule: Rule) -> Bool {
+  Int(rule) < @rule_count and not @off.has(rule) and not @kept.has(rule)
+}
 
 pub fn Choices.count_on(self) -> Int {
-  claim result + @off.size == Rule.all.size
+  claim result + @off.size == @rule_count
+
+  rules = first_rules(@rule_count)
 
   // Neither list has a repeat, and each has all of the other's rules, so they're the same size.
-  spec listed = Rule.all.filter(rule => @off.has(rule))
-  prove every i, rule in Rule.all { Int(rule) == i }
-  proof list_facts.filter_keeps_distinct(Rule.all, rule => @off.has(rule), rule => rule)
+  spec listed = rules.filter(rule => @off.has(rule))
+  proof list_facts.filter_keeps_distinct(rules, rule => @off.has(rule), rule => rule)
   proof pigeonhole(@off, rule => rule, listed)
   proof pigeonhole(listed, rule => rule, @off)
-  Rule.all.count(rule => not @off.has(rule))
+  rules.count(rule => not @off.has(rule))
 }
 
 pub fn Choices.switch_off(edit self, rules: [Rule]) {
+  require rules.all(rule => Int(rule) < @rule_count)
   claim every rule: Rule { @off.has(rule) == ((old @off).has(rule) or rules.has(rule)) }
-  claim @kept == old @kept and @allowance == old @allowance
+  claim @kept == old @kept and @allowance == old @allowance and @rule_count == old @rule_count
 
   for rule in rules { @off.push_unique(rule) }
 }
 
 pub fn Choices.switch_on(edit self, rules: [Rule]) {
   claim @off == (old @off).filter(rule => not rules.has(rule))
-  claim @kept == old @kept and @allowance == old @allowance
+  claim @kept == old @kept and @allowance == old @allowance and @rule_count == old @rule_count
 
   @off.retain(rule => not rules.has(rule))
 }
@@ -54,27 +67,42 @@ pub fn Choices.switch_on(edit self, rules: [Rule]) {
 // A rule that's off stays off, since only its switch brings it back.
 pub fn Choices.keep(edit self, rule: Rule) {
   claim @kept == if (old @kept).has(rule) { old @kept } else { old @kept + [rule] }
-  claim @off == old @off and @allowance == old @allowance
+  claim @off == old @off and @allowance == old @allowance and @rule_count == old @rule_count
 
   @kept.push_unique(rule)
 }
 
 pub fn Choices.reconsider(edit self, rule: Rule) {
   claim @kept == (old @kept).filter(other => other != rule)
-  claim @off == old @off and @allowance == old @allowance
+  claim @off == old @off and @allowance == old @allowance and @rule_count == old @rule_count
 
   @kept.retain(other => other != rule)
 }
 
-// What's saved may list a rule more than once. It's tidied as it's read, and not thrown away.
-pub data SavedChoices { off: List<Rule> = [], kept: List<Rule> = [], allowance: Hours = 0 }
+// What's saved goes by name, so that it outlasts a change of rulebook. It may list a rule more than
+// once, or one that the book lacks. `names` are those of the book's rules, in order.
+pub data SavedChoices<Name> { off: List<Name> = [], kept: List<Name> = [], allowance: Hours = 0 }
 
-pub Choices is StandIn {
-  fn stand_in(self) -> SavedChoices {
-    SavedChoices { off: @off, kept: @kept, allowance: @allowance }
-  }
+pub fn SavedChoices.among<Name: Equal + Copy + Owned>(self, names: [Name]) -> Choices {
+  require names.size <= max_rules
+  claim result.rule_count == names.size and result.allowance == @allowance
 
-  fn from_stand_in(take saved: SavedChoices) -> Choices? {
-    Choices(off: saved.off, kept: saved.kept, allowance: saved.allowance)
-  }
+  Choices(
+    names.size,
+    off: rules_named(@off, names),
+    kept: rules_named(@kept, names),
+    allowance: @allowance,
+  )
+}
+
+fn rules_named<Name: Equal + Copy + Owned>(wanted: [Name], names: [Name]) -> List<Rule> {
+  wanted.filter_map(name => names.find(name).map(position => Rule(position)))
+}
+
+// Takes in these choices for the book's rules, and goes on remembering those for any others.
+pub fn SavedChoices.record<Name: Equal + Copy + Owned>(edit self, choices: Choices, names: [Name]) {
+  if choices == @among(names) { return }
+  @off = @off.filter(name => not names.has(name)) + choices.off.map(rule => names[Int(rule)])
+  @kept = @kept.filter(name => not names.has(name)) + choices.kept.map(rule => names[Int(rule)])
+  @allowance = choices.allowance
 }

@@ -1,19 +1,19 @@
 // Short ways to write cases by hand, and to build overlapping ones from generated values.
 import ./cases { Alert, Case, Dollars, Hours, Minutes, Verdict }
-import ./rules { Rule }
+import ./rules { FraudType, Rule }
 
 // Most tests need only a few rules, and don't care which.
-pub const a = Rule.overseas_spike
-pub const b = Rule.risky_prefix
-pub const c = Rule.night_calls
-pub const d = Rule.first_overseas
+pub const a = Rule(0)
+pub const b = Rule(1)
+pub const c = Rule(2)
+pub const d = Rule(3)
 
 fn case_with(verdict: Verdict, alerts: [(Rule, Hours)]) -> Case {
   Case { id: 0, verdict, alerts: alerts.map(((rule, hour)) => Alert { rule, hour }) }
 }
 
 pub fn fraud(loss: Dollars, alerts: [(Rule, Hours)]) -> Case {
-  case_with(:fraud(:sim_swap, loss), alerts)
+  case_with(:fraud(FraudType(1), loss), alerts)
 }
 
 pub fn false_alarm(minutes: Minutes, alerts: [(Rule, Hours)]) -> Case {
@@ -33,12 +33,12 @@ pub type SmallAmount = Size where it <= 20
 pub type Finding = fraud | false_alarm | unreviewed
 pub data Sketch { finding: Finding, amount: SmallAmount, alert: (Few, Few), more: List<(Few, Few)> }
 
-pub fn rules_from(numbers: [Few]) -> List<Rule> { numbers.map(number => Rule.all[number]) }
+pub fn rules_from(numbers: [Few]) -> List<Rule> { numbers.map(number => Rule(number)) }
 
 pub fn cases_from(sketches: [Sketch]) -> List<Case> {
   numbered(sketches.map(sketch => {
     numbers = [sketch.alert] + sketch.more.first_items(2)
-    alerts = numbers.map(((rule, hour)) => (Rule.all[rule], Hours(hour)))
+    alerts = numbers.map(((rule, hour)) => (Rule(rule), Hours(hour)))
     match sketch.finding {
       :fraud => fraud(sketch.amount, alerts)
       :false_alarm => false_alarm(sketch.amount, alerts)

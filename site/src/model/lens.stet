@@ -1,10 +1,10 @@
-// The part of the month that someone is looking at. It narrows the charts and the tables, and is
+// The part of the cases that someone is looking at. It narrows the charts and the tables, and is
 // never given to the ledger or the plan, so no filter can make a rule look safe.
 import ./buckets { Bucket, Facet }
 import ./caseload { Caseload, has_no_repeat }
 import ./cases { Case }
 import ./ledger { Split, is_silenced }
-import ./rules { Rule }
+import ./rules { Rule, TypeCount }
 
 // A case is in view if all of the rules fired on it, and all of the buckets show it.
 pub data Lens { rules: List<Rule> = [], buckets: List<Bucket> = [] }
@@ -51,9 +51,16 @@ pub data Bar { bucket: Bucket, split: Split, with_all_on: Int }
 
 // A chart follows every part of the lens except its own, so that its other bars can still be
 // picked.
-pub fn Lens.chart(self, facet: Facet, cases: [Case], off: [Rule], measure: Measure) -> List<Bar> {
+pub fn Lens.chart(
+  self,
+  facet: Facet,
+  type_count: TypeCount,
+  cases: [Case],
+  off: [Rule],
+  measure: Measure,
+) -> List<Bar> {
   proved require has_no_repeat(cases)
-  claim result.map(bar => bar.bucket) == facet.buckets()
+  claim result.map(bar => bar.bucket) == facet.buckets(type_count)
   claim every bar in result { is_bar_of(bar, @charted(facet, cases, off), off, measure) }
   claim every bar in result {
     bar.with_all_on == length_of(bar.bucket, @charted(facet, cases, []), [], measure)
@@ -63,7 +70,7 @@ pub fn Lens.chart(self, facet: Facet, cases: [Case], off: [Rule], measure: Measu
 
   // Switching rules off moves cases into and out of a picked hour, so these may be other cases.
   shown_with_all_on = @charted(facet, cases, [])
-  facet.buckets().map(bucket => bar_for(bucket, shown, shown_with_all_on, off, measure))
+  facet.buckets(type_count).map(bucket => bar_for(bucket, shown, shown_with_all_on, off, measure))
 }
 
 // Returns the confirmed fraud that's left by every pick except this facet's own.
@@ -120,15 +127,21 @@ spec fn is_bar_of(bar: Bar, shown: [Case], off: [Rule], measure: Measure) -> Boo
 }
 
 // However many rules caught it, a fraud is in just one bar of each chart. No other case is in any.
-pub proof fn a_fraud_is_in_one_bar(facet: Facet, case: Case, off: [Rule]) {
-  claim facet.buckets().count(bucket => bucket.holds(case, off)) == Int(case.is_fraud())
+pub proof fn a_fraud_is_in_one_bar(facet: Facet, type_count: TypeCount, case: Case, off: [Rule]) {
+  require if case.verdict is :fraud(kind, _) { Int(kind) < type_count }
+  claim facet.buckets(type_count).count(bucket => bucket.holds(case, off)) == Int(case.is_fraud())
 }
 
 // Just one bar of hours shows an unreviewed case: the one that would count it if it were fraud.
-pub proof fn an_unreviewed_case_shows_under_its_hours(case: Case, as_fraud: Case, off: [Rule]) {
+pub proof fn an_unreviewed_case_shows_under_its_hours(
+  type_count: TypeCount,
+  case: Case,
+  as_fraud: Case,
+  off: [Rule],
+) {
   require case.is_unreviewed(), as_fraud.is_fraud(), identical(as_fraud.alerts, case.alerts)
-  claim Facet.speed.buckets().count(bucket => bucket.shows(case, off)) == 1
-  claim every bucket in Facet.speed.buckets() {
+  claim Facet.speed.buckets(type_count).count(bucket => bucket.shows(case, off)) == 1
+  claim every bucket in Facet.speed.buckets(type_count) {
     bucket.shows(case, off) == bucket.holds(as_fraud, off)
   }
 }

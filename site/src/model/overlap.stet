@@ -3,7 +3,7 @@ import ./caseload { has_no_repeat }
 import ./cases { Case }
 import ./ledger { is_silenced }
 import ./list_facts
-import ./rules { Rule }
+import ./rules { Rule, first_rules, max_rules }
 
 // `lost` counts the suspect cases that the two share, and that no rule catches any more.
 pub data Overlap { one: Rule, other: Rule, shared: Int, fraud: Int, lost: Int }
@@ -30,7 +30,7 @@ pub fn overlaps_in(cases: [Case], off: [Rule]) -> List<Overlap> {
   }
 
   var found = List<Overlap>()
-  for position, one in Rule.all {
+  for position, one in first_rules(max_rules) {
     invariant every overlap in found {
       Int(overlap.one) < position and Int(overlap.one) < Int(overlap.other)
     }
@@ -62,7 +62,7 @@ fn overlaps_from(one: Rule, cases: [Case], off: [Rule]) -> List<Overlap> {
 
   caught = cases.filter(case => case.has_fired(one))
   var found = List<Overlap>()
-  for position in Int(one) + 1..Rule.all.size {
+  for position in Int(one) + 1..max_rules {
     invariant every overlap in found {
       overlap.one == one and Int(one) < Int(overlap.other) < position
     }
@@ -73,7 +73,7 @@ fn overlaps_from(one: Rule, cases: [Case], off: [Rule]) -> List<Overlap> {
       }
     }
 
-    other = Rule.all[position]
+    other = Rule(position)
     shared = caught.filter(case => case.has_fired(other))
     proof list_facts.filter_twice(
       cases,

@@ -2,7 +2,7 @@
 import ./cases { Case }
 import ./choices { Choices }
 import ./list_facts
-import ./rules { Rule }
+import ./rules { Rule, first_rules, max_rules }
 import ./safety { is_safe }
 
 // Returns the rules to retire, in order. Each is checked together with all those before it, and
@@ -10,7 +10,7 @@ import ./safety { is_safe }
 pub fn plan_for(cases: [Case], choices: Choices) -> List<Rule> {
   claim is_safe(cases, choices.off, result, choices.allowance)
   claim every rule in result { choices.is_undecided(rule) }
-  claim result.all_distinct(rule => rule) and result.size <= Rule.all.size
+  claim result.all_distinct(rule => rule) and result.size <= choices.rule_count
 
   // A suspect case that's caught now is still caught once the whole plan is carried out, either
   // just as soon or within the allowance.
@@ -25,24 +25,25 @@ pub fn plan_for(cases: [Case], choices: Choices) -> List<Rule> {
   }
 
   // The plan only stops when no other rule could safely join it.
-  claim every rule in Rule.all {
+  claim every rule: Rule {
     if choices.is_undecided(rule) and not result.has(rule) {
       not is_safe(cases, choices.off, result + [rule], choices.allowance)
     }
   }
 
   (off, allowance) = (choices.off, choices.allowance)
+  rules = first_rules(choices.rule_count)
   var planned = List<Rule>()
-  var candidates = Rule.all.filter(rule => choices.is_undecided(rule))
-  proof list_facts.filter_keeps_distinct(Rule.all, rule => choices.is_undecided(rule), rule => rule)
+  var candidates = rules.filter(rule => choices.is_undecided(rule))
+  proof list_facts.filter_keeps_distinct(rules, rule => choices.is_undecided(rule), rule => rule)
   while most_wasteful(cases, off, planned, candidates) is some(position) {
     invariant planned.all_distinct(rule => rule) and candidates.all_distinct(rule => rule)
     invariant every rule in planned { not candidates.has(rule) }
-    invariant planned.size + candidates.size <= Rule.all.size
+    invariant planned.size + candidates.size <= choices.rule_count
     invariant is_safe(cases, off, planned, allowance)
 
     // A rule that's turned down stays unsafe as the plan grows, so it needn't be tried again.
-    invariant every rule in Rule.all {
+    invariant every rule: Rule {
       if choices.is_undecided(rule) and not planned.has(rule) and not candidates.has(rule) {
         not is_safe(cases, off, planned + [rule], allowance)
       }
@@ -111,16 +112,16 @@ pub fn rules_to_bring_back(cases: [Case], choices: Choices) -> List<Rule> {
 fn safe_part_of(cases: [Case], choices: Choices) -> List<Rule> {
   claim is_safe(cases, [], result, choices.allowance)
   claim every rule in result { choices.off.has(rule) }
-  claim result.size <= Rule.all.size
+  claim result.size <= choices.rule_count
   claim every rule in choices.off {
     result.has(rule) or not is_safe(cases, [], result + [rule], choices.allowance)
   }
 
-  kept = Rule.all.filter(rule => not choices.off.has(rule))
-  afresh = Choices(kept: kept, allowance: choices.allowance)
+  kept = first_rules(choices.rule_count).filter(rule => not choices.off.has(rule))
+  afresh = Choices(choices.rule_count, kept: kept, allowance: choices.allowance)
   prove if afresh.off.first() is some(rule) { afresh.off.has(rule) }
   prove afresh.off.is_empty()
-  prove every rule in choices.off { Rule.all.has(rule) and afresh.is_undecided(rule) }
+  prove every rule in choices.off { afresh.is_undecided(rule) }
   plan_for(cases, afresh)
 }
 
@@ -137,7 +138,7 @@ fn most_wasteful(cases: [Case], off: [Rule], planned: [Rule], candidates: [Rule]
 }
 
 fn waste_by_rule(cases: [Case], off: [Rule]) -> List<Waste> {
-  var waste = List.filled(Rule.all.size, Waste {})
+  var waste = List.filled(max_rules, Waste {})
   for case in cases {
     :false_alarm(minutes) = case.verdict else continue
     raised_by = case.rules_on(off)

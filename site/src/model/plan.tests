@@ -2,9 +2,8 @@ import ./cases { Hours }
 import ./examples { Few, Sketch, a, b, c, d, false_alarm, fraud, unreviewed }
 import ./ledger
 
-// The rules that never fire in these examples are kept, so that they stay out of the way.
 fn choices_with(off: [Rule] = [], kept: [Rule] = [], allowance: Hours = 0) -> Choices {
-  Choices(off: off, kept: kept + Rule.all[4..], allowance: allowance)
+  Choices(4, off: off, kept: kept, allowance: allowance)
 }
 
 test "only one of two duplicates is proposed, and keeping it proposes the other" {
@@ -31,14 +30,14 @@ test "savings are ranked again after each retirement" {
 
 test "of two duplicates that are both off, the safe part has one" {
   cases = [fraud(100, [(a, 1), (b, 1)])]
-  expect safe_part_of(cases, Choices(off: [b, c, a])) == [a, c]
+  expect safe_part_of(cases, Choices(4, off: [b, c, a])) == [a, c]
 }
 
 test "making it safe brings back only what a suspect case needs, within the allowance" {
   cases = [fraud(100, [(a, 1), (b, 1)]), unreviewed([(c, 0), (d, 2)]), false_alarm(5, [(a, 0)])]
-  expect rules_to_bring_back(cases, Choices(off: [c, b, a])) == [c, b]
-  expect rules_to_bring_back(cases, Choices(off: [c, b, a], allowance: 2)) == [b]
-  expect rules_to_bring_back(cases, Choices(off: [a, d])).is_empty()
+  expect rules_to_bring_back(cases, Choices(4, off: [c, b, a])) == [c, b]
+  expect rules_to_bring_back(cases, Choices(4, off: [c, b, a], allowance: 2)) == [b]
+  expect rules_to_bring_back(cases, Choices(4, off: [a, d])).is_empty()
 }
 
 test "with no cases, nothing is needed" {

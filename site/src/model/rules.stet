@@ -1,60 +1,35 @@
-// The carrier's forty fraud rules, all of which are made up.
+// The model knows a rule or a type of fraud by its position in a rulebook, which has the names.
 
-pub table Family | label: Str {
-  overseas       | "Overseas calls"
-  patterns       | "Calling patterns"
-  roaming        | "Roaming"
-  texts          | "Texts"
-  device         | "SIM and device"
-  account        | "Account"
-  sign_up        | "Sign-up"
-  billing        | "Billing"
+pub const max_rules = 60
+pub const max_types = 12
+
+pub type Rule = distinct Int where 0 <= it < max_rules
+pub type FraudType = distinct Int where 0 <= it < max_types
+pub type RuleCount = Int where 0 <= it <= max_rules
+pub type TypeCount = Int where 0 <= it <= max_types
+
+// Returns all the rules of a book that has this many, in order.
+pub fn first_rules(count: RuleCount) -> List<Rule> {
+  claim result.size == count and result.all_distinct(rule => rule)
+  claim every position, rule in result { Int(rule) == position }
+  claim every rule: Rule { result.has(rule) == (Int(rule) < count) }
+
+  List.filled_by(count, position => Rule(position))
 }
 
-pub table Rule      | family: Family | label: Str           | trigger: Str {
-  overseas_spike    | :overseas      | "Overseas spike"     | "Calls abroad reach five times the line's usual"
-  risky_prefix      | :overseas      | "High-risk prefix"   | "A call goes to a premium range on the watch list"
-  night_calls       | :overseas      | "Night calls abroad" | "Three calls go abroad between 1 and 5 am"
-  first_overseas    | :overseas      | "First call abroad"  | "A line calls abroad for the first time"
-  old_hotlist       | :overseas      | "Old number hotlist" | "A call goes to a range on the old switch's list"
-  parallel_calls    | :patterns      | "Parallel calls"     | "One line carries four calls at once"
-  long_calls        | :patterns      | "Very long calls"    | "A call lasts more than two hours"
-  one_ring          | :patterns      | "One-ring bursts"    | "A hundred calls hang up after one ring"
-  callback_surge    | :patterns      | "Callback surge"     | "Many customers call back one unknown number"
-  many_numbers      | :patterns      | "Many new numbers"   | "A line dials fifty new numbers in a day"
-  impossible_travel | :roaming       | "Impossible travel"  | "A SIM is in two countries within an hour"
-  roaming_spend     | :roaming       | "Roaming spend"      | "Roaming charges pass $100 in a day"
-  partner_report    | :roaming       | "Partner report"     | "A foreign network reports heavy use"
-  instant_roaming   | :roaming       | "Roams on day one"   | "A new SIM is first used abroad"
-  data_surge        | :roaming       | "Roaming data surge" | "A line uses 5 GB abroad in a day"
-  text_burst        | :texts         | "Text burst"         | "A line sends 200 texts in an hour"
-  link_texts        | :texts         | "Links in texts"     | "The same link goes to twenty people"
-  spam_reports      | :texts         | "Spam reports"       | "Five customers report one sender"
-  no_replies        | :texts         | "No replies"         | "A busy line gets no calls or texts back"
-  bulk_sender       | :texts         | "Bulk sender"        | "The text gateway sees 200 sends in an hour"
-  swap_then_code    | :device        | "Swap, then code"    | "A bank's code arrives just after a SIM swap"
-  new_handset       | :device        | "New handset"        | "A SIM moves to a phone it has never used"
-  many_sims         | :device        | "Many SIMs, one box" | "One device uses ten SIMs in a week"
-  never_moves       | :device        | "SIM never moves"    | "A busy SIM stays on one mast for a day"
-  vendor_score      | :device        | "Vendor swap score"  | "A bought-in score marks a SIM swap as risky"
-  password_reset    | :account       | "Password reset"     | "The account's password is reset by phone"
-  port_out          | :account       | "Quick port-out"     | "The number is moved just after a change of details"
-  address_change    | :account       | "Address change"     | "The delivery address changes before an order"
-  failed_pins       | :account       | "Failed PINs"        | "A caller gets the account's PIN wrong three times"
-  strange_login     | :account       | "Unfamiliar login"   | "Someone signs in from a new place"
-  id_mismatch       | :sign_up       | "ID mismatch"        | "The name and birth date don't match the ID"
-  thin_credit       | :sign_up       | "Thin credit file"   | "The applicant has almost no credit history"
-  shared_address    | :sign_up       | "Shared address"     | "Four new accounts give the same address"
-  costly_order      | :sign_up       | "Costly first order" | "A new account orders two top phones on credit"
-  throwaway_email   | :sign_up       | "Throwaway email"    | "The email address is less than a week old"
-  unpaid_bill       | :billing       | "First charge fails" | "A new account's first payment bounces"
-  chargeback        | :billing       | "Chargeback"         | "A cardholder disputes a payment"
-  over_limit        | :billing       | "Over credit limit"  | "Unbilled use passes the account's limit"
-  many_cards        | :billing       | "Many cards tried"   | "Three cards are tried for one payment"
-  spend_jump        | :billing       | "Spend tripled"      | "The week's spend is three times the usual"
-}
+// Choices are saved under a rule's `name`, and people read its `label`.
+pub data RuleEntry { name: Text, label: Text, family: Text? = none, trigger: Text? = none }
 
-pub fn Family.rules(self) -> List<Rule> { Rule.all.filter(rule => rule.family == self) }
+// The page lists rules and types in this order, which also settles the plan's last tie.
+pub data Rulebook { entries: List<RuleEntry>, types: List<Text> }
+  where entries.size <= max_rules and types.size <= max_types
 
-expect Rule.all.size == 40
-expect Family.all.all(family => family.rules().size == 5)
+pub fn Rulebook.rules(self) -> List<Rule> { first_rules(@entries.size) }
+
+pub fn Rulebook.entry(self, rule: Rule) -> read RuleEntry { @entries[Int(rule)] }
+
+pub fn Rulebook.label(self, rule: Rule) -> Text { @entry(rule).label }
+
+pub fn Rulebook.labels(self, rules: [Rule]) -> List<Text> { rules.map(rule => @label(rule)) }
+
+pub fn Rulebook.type_label(self, kind: FraudType) -> Text { @types[Int(kind)] }

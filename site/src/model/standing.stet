@@ -83,6 +83,7 @@ pub fn a_kept_rule_stays_kept(
   switched_off: [Rule],
   switched_on: [Rule],
 ) -> Bool {
+  require switched_off.all(each => Int(each) < choices.rule_count)
   claim result
 
   if not choices.kept.has(rule) { return true }

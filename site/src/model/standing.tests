@@ -16,12 +16,12 @@ fn example_cases() -> List<Case> {
 }
 
 test "the second of two duplicates is cover, and becomes needed when the first goes" {
-  expect standings(example_cases(), Choices()) == [:safe, :cover, :needed, :unproven]
-  expect standings(example_cases(), Choices(off: [a])) == [:off, :needed, :needed, :unproven]
-  expect standings(example_cases(), Choices(kept: [a])) == [:kept, :safe, :needed, :unproven]
+  expect standings(example_cases(), Choices(40)) == [:safe, :cover, :needed, :unproven]
+  expect standings(example_cases(), Choices(40, off: [a])) == [:off, :needed, :needed, :unproven]
+  expect standings(example_cases(), Choices(40, kept: [a])) == [:kept, :safe, :needed, :unproven]
 }
 
 test "a rule that's cover names the planned rules that rely on it" {
   cases = [fraud(100, [(a, 1), (b, 1)]), fraud(20, [(c, 0), (d, 0)])]
-  expect conflicts_of(b, [a, c], cases, Choices()) == [a]
+  expect conflicts_of(b, [a, c], cases, Choices(40)) == [a]
 }

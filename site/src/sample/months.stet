@@ -36,8 +36,10 @@ fn draw_alerts(story: Story, edit rng: random.Rng) -> List<Alert> {
   for signal in story.signals {
     if rng.below(100) >= signal.percent { continue }
     hour = Hours(start + rng.between(signal.from_hour, signal.to_hour))
-    alerts.push(Alert { rule: signal.rule, hour })
-    if stories.duplicate_of(signal.rule) is some(rule) { alerts.push(Alert { rule, hour }) }
+    alerts.push(Alert { rule: signal.rule.in_book(), hour })
+    if stories.duplicate_of(signal.rule) is some(twin) {
+      alerts.push(Alert { rule: twin.in_book(), hour })
+    }
   }
 
   alerts.sorted_by(alert => alert.hour)
@@ -49,7 +51,7 @@ fn draw_verdict(truth: Truth, edit rng: random.Rng) -> Verdict {
     :fraud(kind, usual_loss) => {
       // A product of two draws gives many modest losses and a few large ones.
       loss = usual_loss * rng.between(30, 170) * rng.between(30, 170) / 10_000
-      :fraud(kind, Dollars(loss))
+      :fraud(kind.in_book(), Dollars(loss))
     }
   }
 }

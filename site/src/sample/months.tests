@@ -1,32 +1,37 @@
 import ../model/cases { Case }
-import ../model/choices { Choices }
-import ../model/plan
+import ../model/choices { Choices, SavedChoices }
 import ../model/rules { Rule }
+import ../model/plan
+import ./carrier { CarrierRule }
 import ../model/safety
 import ../reckoning { backlog, fired, frauds, is_gone }
 
 test "no case is listed twice, and every rule fires" (month: Month) {
   cases = sample_for(month).cases_after([])
   expect Set.of(cases.map(case => case.id)).size == cases.size
-  expect Rule.all.all(rule => cases.any(case => case.has_fired(rule)))
+  expect CarrierRule.all.all(rule => cases.any(case => case.has_fired(rule.in_book())))
+}
+
+fn twins() -> List<(Rule, Rule)> {
+  CarrierRule.all.filter_map(rule => (rule.in_book(), (try stories.duplicate_of(rule)).in_book()))
 }
 
 test "each month has duplicates that are safe apart and not together" (month: Month) {
   cases = sample_for(month).cases_after([])
-  planned = plan.plan_for(cases, Choices(allowance: 24))
-  for rule in Rule.all {
-    twin = stories.duplicate_of(rule) else continue
+  planned = plan.plan_for(cases, Choices(40, allowance: 24))
+  for (rule, twin) in twins() {
     expect safety.is_safe(cases, [], [rule], 0) and safety.is_safe(cases, [], [twin], 0)
     expect planned.has(rule) != planned.has(twin)
   }
 }
 
 // Finds the duplicates from the cases, so that a pair that came about by accident is found too.
-fn duplicates_in(cases: [Case]) -> List<(Rule, Rule)> {
-  fired_on = Rule.all.map(rule => cases.filter(case => fired(case, rule)).map(case => case.id))
-  var pairs = List<(Rule, Rule)>()
-  for position, one in Rule.all {
-    for other in Rule.all[position + 1..] {
+fn duplicates_in(cases: [Case]) -> List<(CarrierRule, CarrierRule)> {
+  fired_on =
+    CarrierRule.all.map(rule => cases.filter(case => fired(case, rule)).map(case => case.id))
+  var pairs = List<(CarrierRule, CarrierRule)>()
+  for position, one in CarrierRule.all {
+    for other in CarrierRule.all[position + 1..] {
       if fired_on[Int(one)] == fired_on[Int(other)] { pairs.push((one, other)) }
     }
   }
@@ -49,19 +54,19 @@ test "each pair of duplicates has a confirmed fraud that no third rule catches" 
 
 test "whatever is reviewed, kept or off, no plan retires the second of two duplicates" (
   month: Month,
-  off: List<Rule>,
-  kept: List<Rule>,
+  off: List<CarrierRule>,
+  kept: List<CarrierRule>,
   allowance: u8,
   is_backlog_reviewed: Bool,
 ) {
   sample = sample_for(month)
   waiting = backlog(sample.cases_after([])).map(case => case.id)
   cases = sample.cases_after(if is_backlog_reviewed { waiting } else { [] })
-  planned = plan.plan_for(cases, Choices(off: off, kept: kept, allowance: allowance))
-  for rule in Rule.all {
-    twin = stories.duplicate_of(rule) else continue
-    if planned.has(rule) { expect not planned.has(twin) and not off.has(twin) }
-    if planned.has(twin) { expect not off.has(rule) }
+  choices = SavedChoices { off, kept, allowance }.among(CarrierRule.all)
+  planned = plan.plan_for(cases, choices)
+  for (rule, twin) in twins() {
+    if planned.has(rule) { expect not planned.has(twin) and not choices.off.has(twin) }
+    if planned.has(twin) { expect not choices.off.has(rule) }
   }
 }
 

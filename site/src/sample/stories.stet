@@ -1,12 +1,11 @@
 // The kinds of episode that the made-up cases are drawn from.
-import ../model/cases { FraudType }
-import ../model/rules { Rule }
+import ./carrier { CarrierFraud, CarrierRule }
 
 // A rule fires in `percent` of a story's cases, between two numbers of hours after it gets going.
-pub data Signal { rule: Rule, percent: Int, from_hour: Int, to_hour: Int }
+pub data Signal { rule: CarrierRule, percent: Int, from_hour: Int, to_hour: Int }
 
 // A fraud's loss is spread around its usual one.
-pub type Truth = fraud(kind: FraudType, usual_loss: Int) | innocent
+pub type Truth = fraud(kind: CarrierFraud, usual_loss: Int) | innocent
 
 // `count` is for a typical month, and `slowness` is the most hours that a case takes to get going.
 pub data Story {
@@ -18,7 +17,7 @@ pub data Story {
 }
 
 // Returns the rule that was bought or inherited twice over, and fires whenever this one does.
-pub table duplicate_of(rule: Rule) -> Rule? {
+pub table duplicate_of(rule: CarrierRule) -> CarrierRule? {
   :risky_prefix   => :old_hotlist
   :swap_then_code => :vendor_score
   :text_burst     => :bulk_sender
@@ -26,11 +25,11 @@ pub table duplicate_of(rule: Rule) -> Rule? {
 }
 
 fn fraud(
-  kind: FraudType,
+  kind: CarrierFraud,
   count: Int,
   loss: Int,
   slowness: Int,
-  signals: [(Rule, Int, Int, Int)],
+  signals: [(CarrierRule, Int, Int, Int)],
   unreviewed_percent: Int = 18,
 ) -> Story {
   Story {
@@ -42,7 +41,7 @@ fn fraud(
   }
 }
 
-fn innocent(count: Int, unreviewed_percent: Int, signals: [(Rule, Int, Int, Int)]) -> Story {
+fn innocent(count: Int, unreviewed_percent: Int, signals: [(CarrierRule, Int, Int, Int)]) -> Story {
   Story {
     truth: :innocent,
     count,
@@ -52,7 +51,7 @@ fn innocent(count: Int, unreviewed_percent: Int, signals: [(Rule, Int, Int, Int)
   }
 }
 
-fn signal_from(row: (Rule, Int, Int, Int)) -> Signal {
+fn signal_from(row: (CarrierRule, Int, Int, Int)) -> Signal {
   Signal { rule: row.0, percent: row.1, from_hour: row.2, to_hour: row.3 }
 }
 

@@ -84,8 +84,8 @@ view NextProposal(next: Proposal) {
 
   <div class="proposal">
     <div role="status">
-      <h3>{next.rule.label}</h3>
-      <p class="hint">"{next.rule.trigger}."</p>
+      <h3>{desk.book.label(next.rule)}</h3>
+      if desk.book.entry(next.rule).trigger is some(trigger) { <p class="hint">"{trigger}."</p> }
     </div>
     <div class="row">
       <button class="primary" on.click={decide(next.rule, retires: true)}>"Retire it"</button>
@@ -97,7 +97,8 @@ view NextProposal(next: Proposal) {
       if not @must_stay.is_empty() {
         verb = if @must_stay.size == 1 { "has" } else { "have" }
         <li>
-          <Icon name={icons.link}/>"{words.names(@must_stay)} then {verb} to stay, as its cover."
+          <Icon name={icons.link}/>
+          "{words.names(desk.book.labels(@must_stay))} then {verb} to stay, as its cover."
         </li>
       }
     </ul>
@@ -138,7 +139,7 @@ view KeptRules() {
           <RuleLink rule={rule}/>
           <button
             class="link"
-            aria-label="Reconsider {rule.label}"
+            aria-label="Reconsider {desk.book.label(rule)}"
             on.click={desk.reconsider(rule)}
           >
             "Reconsider"

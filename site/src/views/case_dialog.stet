@@ -12,7 +12,7 @@ pub view CaseDialog(case: Case, on.close) {
   <dialog.Dialog aria-labelledby="case-title" on.close={on.close()}>
     <div class="stack">
       <hgroup>
-        <h2 id="case-title">"Case {case.id}: {words.verdict(case.verdict)}"</h2>
+        <h2 id="case-title">"Case {case.id}: {words.verdict(case.verdict, desk.book)}"</h2>
         <p>"{stakes(case)} {detection(case)}"</p>
       </hgroup>
       <ol class="timeline">
@@ -41,7 +41,7 @@ view AlertLine(alert: Alert, last_hour: Int) {
         checked={@is_on}
         on.change={desk.set_switch(alert.rule, checked)}
       />
-      {alert.rule.label}
+      {desk.book.label(alert.rule)}
     </label>
     <span class="track">
       <span class="moment" style.left="{marks.share(alert.hour, last_hour)}%"></span>

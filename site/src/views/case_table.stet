@@ -50,10 +50,10 @@ fn row_for(case: Case) -> CaseRow {
   CaseRow {
     id: case.id,
     name: "Case {case.id}",
-    verdict: words.verdict(case.verdict),
+    verdict: words.verdict(case.verdict, desk.book),
     loss: if case.is_fraud() { case.loss() } else { none },
     loss_text: if case.is_fraud() { words.dollars(case.loss()) } else { "–" },
-    rules: case.rules_on([]).map(rule => rule.label).join(" · "),
+    rules: desk.book.labels(case.rules_on([])).join(" · "),
     first_hour: case.first_hour(),
     first_hour_text: "{case.first_hour()} h",
     hour: detected.map(hour => Int(hour)),
@@ -69,7 +69,7 @@ fn is_offered(fate: Fate) -> Bool { fate != :dropped or not focus.picked.hides_u
 fn without_hidden(query: Query) -> Query {
   if not focus.picked.hides_unreviewed() { return query }
   unchecked = query
-    .with_filter("verdict", words.verdict(:unreviewed), false)
+    .with_filter("verdict", words.verdict(:unreviewed, desk.book), false)
     .with_filter("fate", Fate.dropped.name, false)
   Query { ..query, filter: unchecked.filter }
 }

@@ -25,7 +25,7 @@ pub view Charts() {
       if focus.picked.rules.is_empty() {
         "Pick a bar to see which rules catch it."
       } else {
-        "Only where {words.names(focus.picked.rules)} fired."
+        "Only where {words.names(desk.book.labels(focus.picked.rules))} fired."
       }
     </p>
     <div class="facets">
@@ -39,7 +39,7 @@ pub view Charts() {
 }
 
 view Chart(facet: Facet) {
-  live bars = focus.picked.chart(facet, desk.cases.list, desk.off, @measure)
+  live bars = focus.picked.chart(facet, desk.book.types.size, desk.cases.list, desk.off, @measure)
   live longest = @bars.map(bar => max(bar.split.total(), bar.with_all_on)).max() else 0
 
   <div class="chart" role="group" aria-label={facet.title} data-facet={facet.name}>
@@ -55,7 +55,7 @@ view ChartRow(bar: Bar, longest: Int) {
     data-tip={describe(bar.split, @measure)}
     on.click={focus.toggle_bucket(bar.bucket)}
   >
-    <span class="label">{bar.bucket.label()}</span>
+    <span class="label">{bar.bucket.label(desk.book)}</span>
     <span class="track">
       <StackedBar pieces={pieces_of(bar.split)} full={longest}/>
       if bar.with_all_on != bar.split.total() {

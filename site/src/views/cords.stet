@@ -1,5 +1,5 @@
 // The cords of the switchboard, one for each pair of rules that fire on the same case.
-import ../board_layout { Layout }
+import ../board_layout { Board }
 import ../desk
 import ../model/overlap { Overlap }
 import ../model/rules { Rule }
@@ -8,11 +8,11 @@ import ./inspector
 const thickest_pixels = 13.0
 
 // The cords that touch all of the `lit` rules stand out from the rest.
-pub view Cords(overlaps: [Overlap], layout: Layout, lit: [Rule]) {
+pub view Cords(overlaps: [Overlap], board: Board, lit: [Rule]) {
   live most_shared = overlaps.map(overlap => overlap.shared).max() else 1
 
   <svg
-    viewBox="0 0 100 {layout.height()}"
+    viewBox="0 0 100 {board.height()}"
     preserveAspectRatio="none"
     role="img"
     aria-label="Cords that join the rules that fire together. Choose a rule to list its partners."
@@ -20,7 +20,7 @@ pub view Cords(overlaps: [Overlap], layout: Layout, lit: [Rule]) {
     for overlap in overlaps key (overlap.one, overlap.other) {
       <Cord
         overlap={overlap}
-        path={layout.cord(overlap.one, overlap.other)}
+        path={board.cord(overlap.one, overlap.other)}
         pixels_per_case={thickest_pixels / F64(@most_shared)}
         is_dim={not lit.all(rule => overlap.involves(rule))}
       />
@@ -36,7 +36,7 @@ view Cord(overlap: Overlap, path: Str, pixels_per_case: F64, is_dim: Bool) {
     class.dim={is_dim}
     class.unplugged={desk.off.has(overlap.one) or desk.off.has(overlap.other)}
     class.lost={overlap.lost > 0}
-    data-pair="{overlap.one.name} {overlap.other.name}"
+    data-pair="{desk.book.entry(overlap.one).name} {desk.book.entry(overlap.other).name}"
     data-tip={describe(overlap)}
     on.click={inspector.toggle([overlap.one, overlap.other])}
   >
@@ -53,5 +53,5 @@ fn thickness(cases: Int, pixels_per_case: F64) -> Text {
 
 fn describe(overlap: Overlap) -> Text {
   shared = overlap.shared.with_noun("case", "cases")
-  "{overlap.one.label} + {overlap.other.label}: {shared}, {overlap.fraud} confirmed fraud"
+  "{desk.book.label(overlap.one)} + {desk.book.label(overlap.other)}: {shared}, {overlap.fraud} confirmed fraud"
 }

@@ -23,7 +23,7 @@ pub view Chip(label: Str, on.remove) {
 
 fn describe(bucket: Bucket) -> Text {
   match bucket {
-    :kind(kind) => kind.label
+    :kind(kind) => desk.book.type_label(kind)
     :loss(band) => "Loss: {band.label}"
     :speed(speed) => "Detected: {speed.label}"
   }

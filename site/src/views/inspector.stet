@@ -1,5 +1,6 @@
 // A closer look at one rule or a pair, over the whole month. It takes the adviser's place.
 import icons { Icon }
+import ../desk
 import ../focus
 import ../model/rules { Rule }
 import ./pair_details { PairDetails }
@@ -19,13 +20,13 @@ pub fn toggle(rules: [Rule]) {
 pub fn close() {
   rule = copy focus.picked.rules.first() else return
   focus.inspect([])
-  Window.focus("inspect-{rule.name}")
+  Window.focus("inspect-{Int(rule)}")
 }
 
 pub view Inspector(rules: [Rule]) {
   <section class="panel" id="inspector" aria-labelledby="inspector-title">
     <header>
-      <h2 id="inspector-title" tabindex="-1">{rules.map(rule => rule.label).join(" + ")}</h2>
+      <h2 id="inspector-title" tabindex="-1">{desk.book.labels(rules).join(" + ")}</h2>
       <button
         class="ghost icon small"
         aria-label="Back to proposals"

@@ -15,9 +15,17 @@ pub view PairDetails(one: Rule, other: Rule) {
     <h3>"Between them, {words.cases(@sharing.total())}"</h3>
     <Breakdown
       pieces={[
-        Piece { label: "Only {one.label}", tone: "tone-one-rule", amount: @sharing.only_one },
+        Piece {
+          label: "Only {desk.book.label(one)}",
+          tone: "tone-one-rule",
+          amount: @sharing.only_one,
+        },
         Piece { label: "Both", tone: "tone-both-rules", amount: @sharing.both },
-        Piece { label: "Only {other.label}", tone: "tone-other-rule", amount: @sharing.only_other },
+        Piece {
+          label: "Only {desk.book.label(other)}",
+          tone: "tone-other-rule",
+          amount: @sharing.only_other,
+        },
       ]}
     />
   </div>
@@ -25,16 +33,16 @@ pub view PairDetails(one: Rule, other: Rule) {
     <p>"They fire on exactly the same cases."</p>
   }
   if not @already_off.is_empty() {
-    <p>"You've switched off {words.names(@already_off)}."</p>
+    <p>"You've switched off {words.names(desk.book.labels(@already_off))}."</p>
   }
 
   // Counting the one that's off as on would make its duplicate look harmless to lose.
   if @already_off is [gone] {
     last = if gone == one { other } else { one }
-    <WhatIf title="Without {last.label} too" off={desk.off} extra={[last]}/>
+    <WhatIf title="Without {desk.book.label(last)} too" off={desk.off} extra={[last]}/>
   } else {
-    <WhatIf title="Without just {one.label}" off={@others_off} extra={[one]}/>
-    <WhatIf title="Without just {other.label}" off={@others_off} extra={[other]}/>
+    <WhatIf title="Without just {desk.book.label(one)}" off={@others_off} extra={[one]}/>
+    <WhatIf title="Without just {desk.book.label(other)}" off={@others_off} extra={[other]}/>
     <WhatIf title="Without both" off={@others_off} extra={[one, other]}/>
   }
   <button disabled={@already_off.size == 2} on.click={desk.switch_off([one, other])}>

@@ -1,5 +1,6 @@
 // The tables of rules and of cases, below the charts.
 import widgets/tabs
+import ../desk
 import ../focus
 import ./case_table { CaseTable }
 import ./filters { Chip, Filters }
@@ -38,7 +39,7 @@ pub view Records() {
         <Filters/>
         if @listing == :cases and not focus.picked.rules.is_empty() {
           <Chip
-            label={focus.picked.rules.map(rule => rule.label).join(" + ")}
+            label={desk.book.labels(focus.picked.rules).join(" + ")}
             on.remove={focus.inspect([])}
           />
         }

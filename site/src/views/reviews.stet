@@ -44,7 +44,7 @@ pub view Backlog() {
             <RuleLink rule={rule}/>
             <button
               class="link"
-              aria-label="Review {ids.size} for {rule.label}"
+              aria-label="Review {ids.size} for {desk.book.label(rule)}"
               on.click={review(ids)}
             >
               "Review {ids.size}"

@@ -15,7 +15,7 @@ pub view RuleDetails(rule: Rule) {
   live caught = credit.credit_for(desk.cases.list, rule, desk.off)
   live change = impact.impact_of(desk.cases.list, desk.off.filter(other => other != rule), [rule])
 
-  <p class="hint">"{rule.trigger}."</p>
+  if desk.book.entry(rule).trigger is some(trigger) { <p class="hint">"{trigger}."</p> }
   <p class="reason"><StandingBadge standing={desk.standing_of(rule)}/> " {reason_for(rule)}"</p>
   if desk.standing_of(rule) == :unproven {
     ids = reviews.holding_up(rule)
@@ -52,7 +52,12 @@ fn reason_for(rule: Rule) -> Text {
     }
     :cover => {
       covered = standing.conflicts_of(rule, desk.planned, desk.cases.list, desk.choices)
-      others = if covered.is_empty() { "those marked safe" } else { words.names(covered) }
+      others = if covered.is_empty() {
+        "those marked safe"
+      } else {
+        words.names(desk.book.labels(covered))
+      }
+
       "It could go by itself, but not along with {others}."
     }
   }
@@ -67,7 +72,7 @@ view Partners(rule: Rule) {
     <h3>"Fires most often with"</h3>
     for pair in @partners key pair.partner_of(rule) {
       <button class="plain" on.click={inspector.open([rule, pair.partner_of(rule)])}>
-        <span>{pair.partner_of(rule).label}</span>
+        <span>{desk.book.label(pair.partner_of(rule))}</span>
         " "
         <span class="muted">{words.cases(pair.shared)}</span>
       </button>

@@ -13,7 +13,7 @@ import ./rule_link { RuleLink }
 data RuleRow {
   rule: Rule,
   name: Text,
-  trigger: Text,
+  trigger: Text?,
   standing: Standing,
   alone: Int,
   loss_alone: Int,
@@ -37,8 +37,8 @@ fn row_for(rule: Rule) -> RuleRow {
   false_alarms = if focus.picked.hides_false_alarms() { none } else { caught.false_alarms }
   RuleRow {
     rule,
-    name: rule.label,
-    trigger: rule.trigger,
+    name: desk.book.label(rule),
+    trigger: desk.book.entry(rule).trigger,
     standing: desk.standing_of(rule),
     alone: caught.alone,
     loss_alone: caught.loss_alone,
@@ -66,8 +66,8 @@ pub view RuleTable() {
     column("false_alarms", "False alarms", numeric: true, also_shows: ["false_alarms_text"]),
   ]
   live table = data_table.table(
-    Rule.all.map(row_for),
-    row => row.rule.name,
+    desk.book.rules().map(row_for),
+    row => row.name,
     @columns,
     query: @query,
     default_sort: "-loss_alone",
@@ -82,7 +82,8 @@ pub view RuleTable() {
     view cell(row, field) {
       match field {
         "name" => <div class="rule">
-          <b><RuleLink rule={row.rule}/></b> <p class="hint">{row.trigger}</p>
+          <b><RuleLink rule={row.rule}/></b>
+          if row.trigger is some(trigger) { <p class="hint">{trigger}</p> }
         </div>
         "standing" => <StandingBadge standing={row.standing}/>
         "loss_alone" => "{row.loss_alone_text}"

@@ -1,7 +1,6 @@
 // The totals for the whole month, which stay in view while the page scrolls.
 import ../desk
 import ../model/ledger
-import ../model/rules { Rule }
 import ../words
 import ./marks { Swatch }
 
@@ -11,7 +10,12 @@ pub view Scoreboard() {
   live longest_delay = ledger.longest_delay(desk.cases.list, desk.off)
 
   <dl class="scoreboard" aria-label="Totals for the month">
-    <Score id="rules-on" label="Rules on" count={desk.choices.count_on()} out_of={Rule.all.size}>
+    <Score
+      id="rules-on"
+      label="Rules on"
+      count={desk.choices.count_on()}
+      out_of={desk.choices.rule_count}
+    >
       if desk.off.is_empty() {
         "Nothing retired yet"
       } else if desk.is_safe {

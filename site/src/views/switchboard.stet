@@ -1,10 +1,10 @@
-// The forty rules as a telephone switchboard, with a switch for each.
-import ../board_layout { Layout }
+// The rules as a telephone switchboard, with a switch for each.
+import ../board_layout { Board, Slot }
 import ../desk
 import ../focus
 import ../model/credit { Credit }
 import ../model/overlap
-import ../model/rules { Family, Rule }
+import ../model/rules { Rule }
 import ../model/standing { Standing }
 import ../screen
 import ./cords { Cords }
@@ -14,7 +14,7 @@ import ./marks { Key, StackedBar }
 
 var hovered: Rule? = none
 
-live layout: Layout = if screen.is_narrow { :stacked } else { :facing }
+live board = Board(desk.book, if screen.is_narrow { :stacked } else { :facing })
 
 live lit: List<Rule> = if @hovered is some(rule) and not focus.picked.rules.has(rule) {
   [rule]
@@ -23,7 +23,7 @@ live lit: List<Rule> = if @hovered is some(rule) and not focus.picked.rules.has(
 }
 
 live overlaps = overlap.overlaps_in(focus.board_cases.list, desk.off)
-live busiest = Rule.all.map(rule => focus.credit_of(rule).total()).max() else 0
+live busiest = desk.book.rules().map(rule => focus.credit_of(rule).total()).max() else 0
 
 pub view Switchboard() {
   <section class="panel" id="switchboard" aria-labelledby="board-title">
@@ -38,15 +38,15 @@ pub view Switchboard() {
       "A thicker cord means more shared cases. Its blue core is confirmed fraud, and it turns red "
       "when suspect cases on it are lost. Pick a rule or a cord for a closer look."
     </p>
-    <div class="board {@layout.name}">
-      <Bank families={Family.all[..4]} class="left"/>
+    <div class="board {@board.layout.name}">
+      <Bank slots={@board.left} class="left"/>
       <div class="gap">
-        <Cords overlaps={@overlaps} layout={@layout} lit={@lit}/>
+        <Cords overlaps={@overlaps} board={@board} lit={@lit}/>
         if focus.board_cases.list.is_empty() {
           <p class="hint">"No fraud matches these filters."</p>
         }
       </div>
-      <Bank families={Family.all[4..]} class="right"/>
+      <Bank slots={@board.right} class="right"/>
     </div>
     <Key pieces={marks.credit_pieces(Credit {})}/>
     <p class="hint sockets">
@@ -57,11 +57,13 @@ pub view Switchboard() {
   </section>
 }
 
-view Bank(families: [Family], ...div) {
+view Bank(slots: [Slot], ...div) {
   <div ...>
-    for family in families {
-      <h3>{family.label}</h3>
-      for rule in family.rules() { <Jack rule={rule}/> }
+    for slot in slots key slot {
+      match slot {
+        :heading(family) => <h3>{family}</h3>
+        :jack(rule) => <Jack rule={rule}/>
+      }
     }
   </div>
 }
@@ -73,25 +75,25 @@ view Jack(rule: Rule) {
   <div
     class="jack"
     class.retired={not @is_on}
-    data-rule={rule.name}
+    data-rule={desk.book.entry(rule).name}
     on.pointerenter={if not event.touch { @hovered = rule }}
     on.pointerleave={@hovered = none}
   >
     <input
       type="checkbox"
       role="switch"
-      aria-label={rule.label}
+      aria-label={desk.book.label(rule)}
       checked={@is_on}
       on.change={desk.set_switch(rule, checked)}
     />
     <button
       class="plain name"
-      id="inspect-{rule.name}"
-      aria-label="Inspect {rule.label}"
+      id="inspect-{Int(rule)}"
+      aria-label="Inspect {desk.book.label(rule)}"
       aria-pressed={focus.picked.rules.has(rule)}
       on.click={inspector.toggle([rule])}
     >
-      <span>{rule.label}</span>
+      <span>{desk.book.label(rule)}</span>
       <StackedBar pieces={marks.credit_pieces(focus.credit_of(rule))} full={@busiest}/>
     </button>
     <span

@@ -7,7 +7,12 @@ import ./records
 
 pub view Warning() {
   live needed = plan.rules_to_bring_back(desk.cases.list, desk.choices)
-  live to_bring_back = if @needed.size > 3 { "{@needed.size} rules" } else { words.names(@needed) }
+  live to_bring_back = if @needed.size > 3 {
+    "{@needed.size} rules"
+  } else {
+    words.names(desk.book.labels(@needed))
+  }
+
   live lost_together = ledger.lost_only_together(desk.cases.list, desk.off)
 
   <div class="unsafe" role="alert">
