@@ -1,0 +1,49 @@
+// Files for the tests. The small and the largest are the ticket's.
+
+pub const header = "case,rule,hour,verdict,type,loss,minutes"
+
+pub const small_rows: List<Text> = [
+  "A1,Velocity,5,fraud,Wangiri,900,",
+  "A1,Legacy list,1,fraud,Wangiri,900,",
+  "A1,Hotlist,1,fraud,Wangiri,900,",
+  "A2,Legacy list,3,Fraud,PBX hack,4999.50,",
+  "A2,Hotlist,3,Fraud,PBX hack,4999.50,",
+  "A3,Velocity,9,fraud,PBX hack,1200,",
+  `A3,"Spend, daily",6,fraud,PBX hack,1200,`,
+  "B1,Velocity,0,false alarm,,,30",
+  `B2,"Spend, daily",4,false alarm,,,48`,
+  "B3,Geo,0,false alarm,,,18",
+  "C1,Geo,7,,,,",
+  "A3,Velocity,2,fraud,PBX hack,1200,",
+]
+
+pub fn file_of(rows: [Text]) -> Text { "{header}\n{rows.join("\n")}\n" }
+
+pub fn small() -> Text { file_of(small_rows) }
+
+// Replaces lines, where the header is line 1. An empty one is as good as gone.
+pub fn small_with(lines: [(Int, Text)]) -> Text {
+  var rows = copy small_rows
+  for (line, row) in lines { rows[line - 2] = row }
+  file_of(rows)
+}
+
+// The small file's rows reversed, with the columns in another order, one more, CR LF and a mark.
+pub fn small_rearranged() -> Text {
+  rows = small_rows.reversed().map(row => {
+    (case, rest) = row.cut(',')
+    "{rest else ""},\"a \"\"note\"\"\",{case}\r\n"
+  })
+
+  "\u{feff}RULE,Hour,verdict,Type,loss,minutes,notes,Case\r\n{rows.join("")}"
+}
+
+pub fn largest() -> Text {
+  var rows = List<Text>()
+  for n in 1..=10_000 {
+    finding = if n <= 1200 { "fraud,T{n % 12},100," } else { "false alarm,,,6" }
+    for hour in 0..2 { rows.push("{n},R{(n + hour) % 60},{hour},{finding}") }
+  }
+
+  file_of(rows)
+}
