@@ -1,0 +1,74 @@
+// A team's own cases, gathered from the rows of its file. Everything is put in order by name, so
+// that the order of the rows leaves no trace.
+import json { Json }
+import ../model/caseload { Caseload }
+import ../model/cases { Alert, Case, Verdict }
+import ../model/rules { FraudType, Rule, RuleEntry, Rulebook, max_rules, max_types }
+import ./rows { Finding, Row }
+import ./sheet
+
+// A case's id is its position in `case_names`, and likewise for a rule and a type.
+pub type TeamFile {
+  pub readonly alert_count: Size,
+  pub readonly rule_names: List<Text>,
+  pub readonly type_names: List<Text>,
+  pub readonly case_names: List<Text>,
+  cases: List<Case>,
+}
+  claim @rule_names.size <= max_rules and @type_names.size <= max_types
+  claim @cases.size == @case_names.size
+  claim every position, case in @cases { case.id == position }
+  claim every case in @cases { is_named(case, @rule_names.size, @type_names.size) }
+
+pub TeamFile is Json
+
+fn is_named(case: Case, rule_count: Int, type_count: Int) -> Bool {
+  if case.verdict is :fraud(kind, _) and Int(kind) >= type_count { return false }
+  case.alerts.all(alert => Int(alert.rule) < rule_count)
+}
+
+pub fn TeamFile.read(text: Str) -> TeamFile { gather(sheet.read_rows(text)) }
+
+fn gather(all: [Row]) -> TeamFile {
+  (rule_names, type_names) = (sheet.rule_names(all), sheet.type_names(all))
+  by_case = all.group_by(row => row.case)
+  case_names = sheet.alphabetical(by_case.keys())
+  cases = List.filled_by(
+    case_names.size,
+    id => case_from(id, by_case[case_names[id]], rule_names, type_names),
+  )
+  TeamFile { alert_count: all.size, rule_names, type_names, case_names, cases }
+}
+
+fn case_from(id: Int, own: [Row], rule_names: [Text], type_names: [Text]) -> Case {
+  Case {
+    id,
+    verdict: verdict_from(own[0].finding, type_names),
+    alerts: alerts_from(own, rule_names),
+  }
+}
+
+fn verdict_from(finding: Finding, type_names: [Text]) -> Verdict {
+  match finding {
+    :fraud(kind, loss) => :fraud(FraudType(type_names.find(kind) else panic("it's listed")), loss)
+    :false_alarm(minutes) => :false_alarm(minutes)
+    :unreviewed => :unreviewed
+  }
+}
+
+// Returns each rule's earliest alert, with the soonest first.
+fn alerts_from(own: [Row], rule_names: [Text]) -> List<Alert> {
+  var alerts = List<Alert>()
+  for position, name in rule_names {
+    hour = own.filter_map(row => if row.rule == name { row.hour } else { none }).min() else continue
+    alerts.push(Alert { rule: Rule(position), hour })
+  }
+
+  alerts.sorted_by(alert => alert.hour)
+}
+
+pub fn TeamFile.caseload(self) -> Caseload { Caseload(@cases) }
+
+pub fn TeamFile.rulebook(self) -> Rulebook {
+  Rulebook { entries: @rule_names.map(name => RuleEntry { name, label: name }), types: @type_names }
+}
