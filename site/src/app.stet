@@ -6,6 +6,7 @@ import ./focus
 import ./views/adviser { Adviser }
 import ./views/charts { Charts }
 import ./views/inspector { Inspector }
+import ./views/loading { FileNotices }
 import ./views/masthead { Masthead }
 import ./views/records { Records }
 import ./views/scoreboard { Scoreboard }
@@ -17,19 +18,24 @@ view Page() {
   <main on.keydown.escape={if not event.in_text_field { inspector.close() }}>
     <Masthead/>
     if desk.is_unreadable { <UnreadableNotice/> }
-    <Scoreboard/>
-    <Wall/>
-    <div class="workbench">
-      if focus.picked.rules.is_empty() {
-        <Adviser/>
-      } else {
-        <Inspector rules={focus.picked.rules}/>
-      }
-      <Switchboard/>
-      <Charts/>
-    </div>
-    <Records/>
+    <FileNotices/>
+    <Dashboard key={desk.source}/>
     <toasts.ToastList/>
     <tooltips.Tooltips/>
   </main>
+}
+
+view Dashboard() {
+  <Scoreboard/>
+  <Wall/>
+  <div class="workbench">
+    if focus.picked.rules.is_empty() {
+      <Adviser/>
+    } else {
+      <Inspector rules={focus.picked.rules}/>
+    }
+    <Switchboard/>
+    <Charts/>
+  </div>
+  <Records/>
 }

@@ -1,7 +1,9 @@
 // What the team has decided, which is saved in the browser, and the figures that follow from it.
 import json { Json }
+import page
 import storage
 import extra/undo
+import ./file/team_file { TeamFile }
 import ./model/caseload { Caseload }
 import ./model/choices { Choices, SavedChoices }
 import ./model/ledger
@@ -12,6 +14,7 @@ import ./model/standing { Standing }
 import ./sample/carrier { CarrierRule }
 import ./sample/months { Month }
 
+// What's been decided about the made-up months.
 data Saved {
   month: Month = :december,
   choices: SavedChoices<CarrierRule> = SavedChoices {},
@@ -20,10 +23,24 @@ data Saved {
 
 Saved is Json
 
-var history = undo.History<Saved>.new()
+// What's been decided about the team's file. The file is saved apart, so a switch doesn't write it.
+data FileSide { is_shown: Bool = false, choices: SavedChoices<Text> = SavedChoices {} }
+FileSide is Json
+
+// Each loading has an id of its own, since a newer file may have the same name.
+pub data LoadedFile { id: Text, name: Text, content: TeamFile }
+LoadedFile is Json
+
+data Sides { months: Saved, file: FileSide }
+
+var history = undo.History<Sides>.new()
 
 // Undo would erase another tab's work, so the history starts again when one saves.
 live store = storage.slot("desk", Saved {}, on.outside_change: @history.clear())
+live side_store = storage.slot("file.choices", FileSide {}, on.outside_change: @history.clear())
+
+live file_store =
+  storage.slot<LoadedFile?>("file.alerts", none, on.outside_change: @history.clear())
 
 pub live is_unreadable = @store.is_unreadable
 
@@ -31,13 +48,26 @@ pub live is_unreadable = @store.is_unreadable
 pub live has_started_afresh = @is_unreadable and @store.found is none
 
 pub live month = @store.value.month
-pub live book = carrier.rulebook()
-pub live choices = @store.value.choices.among(CarrierRule.all)
+pub live loaded = @file_store.value
+pub live shows_file = @side_store.value.is_shown and @loaded is not none
+pub live shown_file = if @shows_file { @loaded } else { none }
+
+// A rule, a type or a case's id means the same for as long as this does.
+pub live source = @shown_file?.id else "made-up"
+
+pub live book = @shown_file?.content.rulebook() else carrier.rulebook()
+
+pub live choices = if @shown_file is some(file) {
+  @side_store.value.choices.among(file.content.rule_names)
+} else {
+  @store.value.choices.among(CarrierRule.all)
+}
+
 pub live off = @choices.off
 live reviewed = @store.value.reviewed
 
 live sample = months.sample_for(@month)
-pub live cases = Caseload(@sample.cases_after(@reviewed))
+pub live cases = @shown_file?.content.caseload() else Caseload(@sample.cases_after(@reviewed))
 pub live totals = ledger.ledger_of(@cases.list, @off)
 pub live is_safe = safety.is_safe(@cases.list, [], @off, @choices.allowance)
 
@@ -45,6 +75,10 @@ pub live planned = plan.plan_for(@cases.list, @choices)
 
 live standings =
   @book.rules().map(rule => standing.standing_of(rule, @cases.list, @choices, @planned))
+
+pub fn name_of_case(id: Int) -> Text {
+  if @shown_file is some(file) { "Case {file.content.case_names[id]}" } else { "Case {id}" }
+}
 
 pub fn standing_of(rule: Rule) -> Standing { @standings[Int(rule)] }
 
@@ -59,25 +93,43 @@ pub fn count_reviewed() -> Int {
 
 pub live can_undo = @history.can_undo()
 pub live can_redo = @history.can_redo()
-pub live is_untouched = @store.value == Saved { month: @month }
 
-// A tab that was frozen may not have heard of another's save, and would write over it.
-pub fn catch_up() { @store.read_again() }
-
-fn save(update: fn(edit Saved)) {
-  catch_up()
-  var saved = copy @store.value
-  update(edit saved)
-  if saved != @store.value { @store.set(saved) }
+pub live is_untouched = if @shows_file {
+  @choices == Choices(@choices.rule_count)
+} else {
+  @store.value == Saved { month: @month }
 }
 
-fn change(make_change: fn(edit Saved)) { save(saved => @history.change(edit saved, make_change)) }
+// A tab that was frozen may not have heard of another's save, and would write over it.
+pub fn catch_up() {
+  @store.read_again()
+  @side_store.read_again()
+  @file_store.read_again()
+}
 
+fn save(update: fn(edit Sides)) {
+  catch_up()
+  before = Sides { months: @store.value, file: @side_store.value }
+  var saved = copy before
+  update(edit saved)
+  if saved == before { return }
+
+  // This is written at every change, since that's what ends the notice of unreadable text.
+  @store.set(saved.months)
+
+  // If another tab has removed the file, none of its names may be saved again.
+  if saved.file != before.file and @loaded is not none { @side_store.set(saved.file) }
+}
+
+fn change(make_change: fn(edit Sides)) { save(saved => @history.change(edit saved, make_change)) }
+
+// A decision is about the rules that were on the screen, even if catching up then shows others.
 fn decide(make_change: fn(edit Choices)) {
-  change(saved => {
-    var decided = saved.choices.among(CarrierRule.all)
-    make_change(edit decided)
-    saved.choices.record(decided, CarrierRule.all)
+  file_rules = copy @shown_file?.content.rule_names
+  change(saved => if file_rules is some(names) {
+    saved.file.choices.change(names, make_change)
+  } else {
+    saved.months.choices.change(CarrierRule.all, make_change)
   })
 }
 
@@ -85,9 +137,25 @@ pub fn undo_change() { save(saved => @history.undo(edit saved)) }
 
 pub fn redo_change() { save(saved => @history.redo(edit saved)) }
 
-pub fn start_over() { change(saved => saved = Saved { month: saved.month }) }
+pub fn start_over() {
+  if @shows_file {
+    change(saved => saved.file.choices = SavedChoices {})
+  } else {
+    change(saved => saved.months = Saved { month: saved.months.month })
+  }
+}
 
-pub fn show_month(chosen: Month) { change(saved => saved.month = chosen) }
+pub fn show_month(chosen: Month) {
+  change(saved => (saved.months.month, saved.file.is_shown) = (chosen, false))
+}
+
+pub fn show_file() { change(saved => saved.file.is_shown = true) }
+
+pub fn load_file(name: Str, take content: TeamFile) {
+  @file_store.set(LoadedFile { id: page.uuid(), name, content })
+  show_file()
+  @history.clear()
+}
 
 pub fn switch_off(rules: [Rule]) { decide(it => it.switch_off(rules)) }
 
@@ -103,4 +171,4 @@ pub fn reconsider(rule: Rule) { decide(it => it.reconsider(rule)) }
 
 pub fn allow_delay(hours: Size) { decide(it => it.allowance = hours) }
 
-pub fn review(ids: [Int]) { change(saved => saved.reviewed.extend(ids)) }
+pub fn review(ids: [Int]) { change(saved => saved.months.reviewed.extend(ids)) }

@@ -5,7 +5,20 @@ import ./model/credit { Credit }
 import ./model/lens { Lens }
 import ./model/rules { Rule }
 
-pub var picked = Lens {}
+data Picks { source: Text = "", lens: Lens = Lens {} }
+
+var latest = Picks {}
+
+// What was picked among other rules and cases would mean something else among these.
+live picks = if @latest.source == desk.source { @latest } else { Picks { source: desk.source } }
+
+task forget_other_picks {
+  restart on desk.source
+
+  @latest = @picks
+}
+
+pub live picked = @picks.lens
 
 // The switchboard keeps its other rules in view while one is picked, so it follows only the charts.
 live buckets = @picked.buckets
@@ -16,9 +29,9 @@ live credits = desk.book.rules().map(rule => credit.credit_for(@board_cases.list
 
 pub fn credit_of(rule: Rule) -> Credit { @credits[Int(rule)] }
 
-pub fn clear() { @picked = Lens {} }
+pub fn clear() { @latest = Picks { source: desk.source } }
 
-pub fn toggle_bucket(bucket: Bucket) { @picked.toggle(bucket) }
+pub fn toggle_bucket(bucket: Bucket) { @latest.lens.toggle(bucket) }
 
 // Picks one rule or a pair, or with an empty list, lets go of them.
-pub fn inspect(rules: [Rule]) { @picked.rules = rules }
+pub fn inspect(rules: [Rule]) { @latest.lens.rules = rules }

@@ -1,4 +1,5 @@
 // How figures and lists are written on the page.
+import ./file/team_file { TeamFile }
 import ./model/cases { Verdict }
 import ./model/impact { Impact }
 import ./model/rules { Rulebook }
@@ -11,8 +12,15 @@ pub fn work(minutes: Int) -> Text {
   "{tenths / 10}.{tenths % 10} h"
 }
 
-pub fn cases(count: Int) -> Text {
-  "{count.with_commas()} {if count == 1 { "case" } else { "cases" }}"
+pub fn counted(count: Int, noun: Str) -> Text {
+  "{count.with_commas()} {noun}{if count == 1 { "" } else { "s" }}"
+}
+
+pub fn cases(count: Int) -> Text { counted(count, "case") }
+
+pub fn contents(file: TeamFile) -> Text {
+  (alerts, rules) = (counted(file.alert_count, "alert"), counted(file.rule_names.size, "rule"))
+  "{alerts}, {cases(file.case_names.size)} and {rules}"
 }
 
 pub fn names(labels: [Text]) -> Text {

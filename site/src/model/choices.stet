@@ -100,9 +100,19 @@ fn rules_named<Name: Equal + Copy + Owned>(wanted: [Name], names: [Name]) -> Lis
 }
 
 // Takes in these choices for the book's rules, and goes on remembering those for any others.
-pub fn SavedChoices.record<Name: Equal + Copy + Owned>(edit self, choices: Choices, names: [Name]) {
+fn SavedChoices.record<Name: Equal + Copy + Owned>(edit self, choices: Choices, names: [Name]) {
   if choices == @among(names) { return }
   @off = @off.filter(name => not names.has(name)) + choices.off.map(rule => names[Int(rule)])
   @kept = @kept.filter(name => not names.has(name)) + choices.kept.map(rule => names[Int(rule)])
   @allowance = choices.allowance
+}
+
+pub fn SavedChoices.change<Name: Equal + Copy + Owned>(
+  edit self,
+  names: [Name],
+  make_change: fn(edit Choices),
+) {
+  var choices = @among(names)
+  make_change(edit choices)
+  @record(choices, names)
 }

@@ -12,7 +12,9 @@ pub view CaseDialog(case: Case, on.close) {
   <dialog.Dialog aria-labelledby="case-title" on.close={on.close()}>
     <div class="stack">
       <hgroup>
-        <h2 id="case-title">"Case {case.id}: {words.verdict(case.verdict, desk.book)}"</h2>
+        <h2 id="case-title">
+          "{desk.name_of_case(case.id)}: {words.verdict(case.verdict, desk.book)}"
+        </h2>
         <p>"{stakes(case)} {detection(case)}"</p>
       </hgroup>
       <ol class="timeline">

@@ -49,7 +49,7 @@ fn row_for(case: Case) -> CaseRow {
   detected = case.detected_at(desk.off)
   CaseRow {
     id: case.id,
-    name: "Case {case.id}",
+    name: desk.name_of_case(case.id),
     verdict: words.verdict(case.verdict, desk.book),
     loss: if case.is_fraud() { case.loss() } else { none },
     loss_text: if case.is_fraud() { words.dollars(case.loss()) } else { "–" },
@@ -81,7 +81,12 @@ pub view CaseTable() {
     .filter(each => is_offered(each))
     .map(each => FilterOption { value: each.name, label: each.label })
   live columns = [
-    column("id", "Case", also_shows: ["name"]),
+    // The id of a file's case is shown nowhere, so the search mustn't find it.
+    if desk.shows_file {
+      column("name", "Case")
+    } else {
+      column("id", "Case", also_shows: ["name"])
+    },
     column("verdict", "Verdict", filter: true),
     column("loss", "Loss", numeric: true, also_shows: ["loss_text"]),
     column("rules", "Rules that fired", sortable: false),
@@ -102,7 +107,7 @@ pub view CaseTable() {
   <DataTable table={@table} label="Cases" empty="No case matches what you've picked.">
     view cell(row, field) {
       match field {
-        "id" => <button class="link" on.click={@opened = row.id}>{row.name}</button>
+        "id" | "name" => <button class="link" on.click={@opened = row.id}>{row.name}</button>
         "loss" => "{row.loss_text}"
         "first_hour" => "{row.first_hour_text}"
         "hour" => "{row.hour_text}"

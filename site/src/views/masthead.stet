@@ -1,6 +1,8 @@
 import icons { Icon }
 import ../desk
 import ../sample/months { Month }
+import ../words
+import ./loading { LoadButton }
 import ./start_over { StartOver }
 
 pub view Masthead() {
@@ -8,16 +10,17 @@ pub view Masthead() {
     <hgroup>
       <h1>"Which fraud rules matter?"</h1>
       <p>
-        "A made-up phone carrier has forty rules, and too many false alarms. "
+        if desk.shown_file is some(file) {
+          <b>{file.name}</b> " has {words.contents(file.content)}. "
+        } else {
+          "A made-up phone carrier has forty rules, and too many false alarms. "
+        }
         "Switch some off and see what you lose."
       </p>
     </hgroup>
     <div class="row">
-      <select aria-label="Month of cases" value={desk.month} on.change={desk.show_month(value)}>
-        for month in Month.all {
-          <option value={month.name}>"{month.label}'s cases"</option>
-        }
-      </select>
+      <SourceMenu/>
+      <LoadButton/>
       <button
         class="ghost icon"
         aria-label="Undo"
@@ -39,4 +42,21 @@ pub view Masthead() {
       <StartOver/>
     </div>
   </header>
+}
+
+view SourceMenu() {
+  live chosen: Text = if desk.shows_file { "file" } else { desk.month.name }
+
+  <select
+    aria-label={if desk.shows_file { "Source of cases" } else { "Month of cases" }}
+    value={@chosen}
+    on.change={
+      if Month.from_name(value) is some(month) { desk.show_month(month) } else { desk.show_file() }
+    }
+  >
+    for month in Month.all {
+      <option value={month.name}>"{month.label}'s cases"</option>
+    }
+    if desk.loaded is some(file) { <option value="file">{file.name}</option> }
+  </select>
 }

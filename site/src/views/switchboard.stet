@@ -25,6 +25,13 @@ live lit: List<Rule> = if @hovered is some(rule) and not focus.picked.rules.has(
 live overlaps = overlap.overlaps_in(focus.board_cases.list, desk.off)
 live busiest = desk.book.rules().map(rule => focus.credit_of(rule).total()).max() else 0
 
+// A rule that's taken from under the pointer doesn't hear it leave.
+task forget_hovered {
+  restart on desk.source
+
+  @hovered = none
+}
+
 pub view Switchboard() {
   <section class="panel" id="switchboard" aria-labelledby="board-title">
     <header>

@@ -1,0 +1,32 @@
+// What the tests of a team's file do to the page, and read from it.
+import test_tabs { BrowserTab, css, open_tab, role }
+import ./file/fixtures
+
+pub fn load(tab: BrowserTab, contents: [u8], name: Str = "small.csv") {
+  tab.add_file(name, "text/csv", contents)
+  tab.type(css("input[type=file]"), name)
+}
+
+pub fn open_with(contents: Str) -> BrowserTab {
+  tab = open_tab("/")
+  load(tab, contents)
+  tab
+}
+
+pub fn open_small() -> BrowserTab { open_with(fixtures.small()) }
+
+pub fn flip(tab: BrowserTab, rule: Str) { tab.click(role(:switch, rule)) }
+
+pub const menu = css("main > header select")
+
+pub fn rules_on(tab: BrowserTab) -> Text { tab.texts(css("#rules-on .figure"))[0] }
+
+pub fn totals(tab: BrowserTab) -> List<Text> {
+  tab.texts(css(".scoreboard dd")).chunks(2).map(pair => pair.join(": "))
+}
+
+pub fn proposed(tab: BrowserTab) -> Text { tab.texts(css(".proposal h3"))[0] }
+
+pub fn mark(tab: BrowserTab, rule: Str) -> Text? {
+  tab.attribute(css("[data-rule='{rule}'] .socket"), "data-tip")
+}
