@@ -11,13 +11,13 @@ import ./views/masthead { Masthead }
 import ./views/records { Records }
 import ./views/scoreboard { Scoreboard }
 import ./views/switchboard { Switchboard }
-import ./views/unreadable { UnreadableNotice }
+import ./views/unreadable { UnreadableNotices }
 import ./views/wall { Wall }
 
 view Page() {
   <main on.keydown.escape={if not event.in_text_field { inspector.close() }}>
     <Masthead/>
-    if desk.is_unreadable { <UnreadableNotice/> }
+    <UnreadableNotices/>
     <FileNotices/>
     <Dashboard key={desk.source}/>
     <toasts.ToastList/>

@@ -39,13 +39,21 @@ var history = undo.History<Sides>.new()
 live store = storage.slot("desk", Saved {}, on.outside_change: @history.clear())
 live side_store = storage.slot("file.choices", FileSide {}, on.outside_change: @history.clear())
 
-live file_store =
-  storage.slot<LoadedFile?>("file.alerts", none, on.outside_change: @history.clear())
+live file_store = storage.slot<LoadedFile?>(
+  "file.alerts",
+  none,
+  shows_notice: false,
+  on.outside_change: @history.clear(),
+)
 
 pub live is_unreadable = @store.is_unreadable
 
 // A tab that already has choices goes on with them if what's saved turns unreadable.
 pub live has_started_afresh = @is_unreadable and @store.found is none
+
+pub live is_file_unreadable = @file_store.is_unreadable
+pub live are_file_choices_unreadable = @side_store.is_unreadable
+pub live is_file_unsaved = @file_store.has_failed and @loaded is not none
 
 pub live month = @store.value.month
 pub live loaded = @file_store.value
@@ -116,9 +124,7 @@ fn save(update: fn(edit Sides)) {
 
   // This is written at every change, since that's what ends the notice of unreadable text.
   @store.set(saved.months)
-
-  // If another tab has removed the file, none of its names may be saved again.
-  if saved.file != before.file and @loaded is not none { @side_store.set(saved.file) }
+  if saved.file != before.file { @side_store.set(saved.file) }
 }
 
 fn change(make_change: fn(edit Sides)) { save(saved => @history.change(edit saved, make_change)) }
@@ -126,6 +132,10 @@ fn change(make_change: fn(edit Sides)) { save(saved => @history.change(edit save
 // A decision is about the rules that were on the screen, even if catching up then shows others.
 fn decide(make_change: fn(edit Choices)) {
   file_rules = copy @shown_file?.content.rule_names
+  catch_up()
+
+  // If another tab has removed the file, none of its names may be saved again.
+  if file_rules is not none and @loaded is none { return }
   change(saved => if file_rules is some(names) {
     saved.file.choices.change(names, make_change)
   } else {
@@ -154,6 +164,20 @@ pub fn show_file() { change(saved => saved.file.is_shown = true) }
 pub fn load_file(name: Str, take content: TeamFile) {
   @file_store.set(LoadedFile { id: page.uuid(), name, content })
   show_file()
+  @history.clear()
+}
+
+pub fn remove_file() {
+  show_month(:december)
+
+  // A slot holds on to what it couldn't save, and may have set old text aside under a longer key.
+  @file_store.set(none)
+  @side_store.set(FileSide {})
+  for key in Storage.keys(:local) {
+    if key.starts_with("file.") { _ = Storage.set(:local, key, none) }
+  }
+
+  catch_up()
   @history.clear()
 }
 

@@ -1,4 +1,4 @@
-// "Load your file", and what the page says when a file is refused.
+// "Load your file", and what the page says when a file is refused or can't be stored.
 import icons { Icon }
 import uploads
 import ../desk
@@ -42,6 +42,11 @@ pub view LoadButton() {
 }
 
 pub view FileNotices() {
+  if desk.is_file_unsaved {
+    <p class="alert warning" id="unsaved" role="alert">
+      "This browser wouldn't store your file. It works in this tab until the page is reloaded."
+    </p>
+  }
   if @refused is some(file) {
     <div class="alert danger" id="refused" role="alert">
       <div>

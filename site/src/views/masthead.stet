@@ -3,6 +3,7 @@ import ../desk
 import ../sample/months { Month }
 import ../words
 import ./loading { LoadButton }
+import ./remove_file { RemoveFile }
 import ./start_over { StartOver }
 
 pub view Masthead() {
@@ -21,6 +22,7 @@ pub view Masthead() {
     <div class="row">
       <SourceMenu/>
       <LoadButton/>
+      if desk.loaded is not none or desk.is_file_unreadable { <RemoveFile/> }
       <button
         class="ghost icon"
         aria-label="Undo"

@@ -30,12 +30,20 @@ view Question(on.answer: Bool) {
     <div class="stack">
       <h2 id="start-over-title">"Start over?"</h2>
       <p id="start-over-losses">
-        "You have {desk.off.size.with_noun("rule", "rules")} off, {desk.choices.kept.size} kept "
-        "and {words.cases(desk.count_reviewed())} reviewed in all three months."
+        "You have {desk.off.size.with_noun("rule", "rules")} off"
+        if desk.shown_file is some(file) {
+          " and {desk.choices.kept.size} kept in {file.name}."
+        } else {
+          ", {desk.choices.kept.size} kept "
+          "and {words.cases(desk.count_reviewed())} reviewed in all three months."
+        }
       </p>
       <p class="muted">
-        "This clears all of that, and any delay that you accept. You can undo it until the page is "
-        "reloaded or another tab saves."
+        "This clears all of that, and any delay that you accept. "
+        if desk.shows_file {
+          "Any choices for rules that the file lacks go too, but the file stays. "
+        }
+        "You can undo it until the page is reloaded or another tab saves."
       </p>
       <div class="row">
         <button class="end" autofocus on.click={on.answer(false)}>"Cancel"</button>

@@ -1,2 +1,2 @@
-#unreadable { display: flex; align-items: center; justify-content: space-between; gap: 12px }
+.alert { display: flex; align-items: center; justify-content: space-between; gap: 12px }
 button { flex: none }

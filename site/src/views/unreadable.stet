@@ -1,9 +1,20 @@
 // Says that what's saved can't be read. Dismissing it writes nothing, so the old text stays put.
 import ../desk
 
-pub view UnreadableNotice() {
-  var is_dismissed = false
+pub view UnreadableNotices() {
+  if desk.is_unreadable { <ChoicesNotice/> }
+  if desk.is_file_unreadable {
+    <Notice id="unreadable-file">
+      "The file that was saved here couldn't be read, so load it again."
+    </Notice>
+  } else if desk.are_file_choices_unreadable {
+    <Notice id="unreadable-file">
+      "The choices that were saved for your file couldn't be read."
+    </Notice>
+  }
+}
 
+view ChoicesNotice() {
   // This is what happened as the notice came up, even if a change that fails to save follows it.
   var outcome = if desk.has_started_afresh {
     "the page has started afresh"
@@ -11,10 +22,17 @@ pub view UnreadableNotice() {
     "this tab has gone on with its own choices"
   }
 
+  <Notice id="unreadable">"What was saved here couldn't be read, so {@outcome}."</Notice>
+}
+
+view Notice(id: HtmlName, children: view()) {
+  var is_dismissed = false
+
   if not @is_dismissed {
-    <div class="alert warning" id="unreadable" role="alert">
+    <div class="alert warning" id={id} role="alert">
       <p>
-        "What was saved here couldn't be read, so {@outcome}. This browser still has the old text."
+        children()
+        " This browser still has the old text."
       </p>
       <button class="small" on.click={@is_dismissed = true}>"Dismiss"</button>
     </div>
