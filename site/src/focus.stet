@@ -5,7 +5,10 @@ import ./model/credit { Credit }
 import ./model/lens { Lens }
 import ./model/rules { Rule }
 
-data Picks { source: Text = "", lens: Lens = Lens {} }
+// The cases that held up a rule when they were listed. They narrow only the table of cases.
+pub data Listed { rule: Rule, ids: Set<Int> }
+
+data Picks { source: Text = "", lens: Lens = Lens {}, listed: Listed? = none }
 
 var latest = Picks {}
 
@@ -19,6 +22,7 @@ task forget_other_picks {
 }
 
 pub live picked = @picks.lens
+pub live listed = @picks.listed
 
 // The switchboard keeps its other rules in view while one is picked, so it follows only the charts.
 live buckets = @picked.buckets
@@ -35,3 +39,5 @@ pub fn toggle_bucket(bucket: Bucket) { @latest.lens.toggle(bucket) }
 
 // Picks one rule or a pair, or with an empty list, lets go of them.
 pub fn inspect(rules: [Rule]) { @latest.lens.rules = rules }
+
+pub fn list_only(take cases: Listed?) { @latest.listed = cases }

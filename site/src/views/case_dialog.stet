@@ -23,7 +23,7 @@ pub view CaseDialog(case: Case, on.close) {
         }
       </ol>
       <div class="row">
-        if case.is_unreviewed() {
+        if case.is_unreviewed() and not desk.shows_file {
           <button on.click={reviews.review([case.id])}>"Review this case"</button>
         }
         <button class="primary end" autofocus on.click={on.close()}>"Close"</button>

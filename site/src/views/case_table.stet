@@ -74,6 +74,8 @@ fn without_hidden(query: Query) -> Query {
   Query { ..query, filter: unchecked.filter }
 }
 
+fn is_listed(case: Case) -> Bool { focus.listed?.ids.has(case.id) else true }
+
 pub view CaseTable() {
   var query = Query { page_size: 10 }
   var opened: Int? = none
@@ -94,7 +96,8 @@ pub view CaseTable() {
     column("hour", "Detected now", numeric: true, also_shows: ["hour_text"]),
     column("fate", "Outcome", filter: true, options: @fates),
   ]
-  live rows = focus.picked.narrow(desk.cases, desk.off).list.map(row_for)
+  live rows =
+    focus.picked.narrow(desk.cases, desk.off).list.filter(case => is_listed(case)).map(row_for)
   live table = data_table.table(
     @rows,
     row => "{row.id}",

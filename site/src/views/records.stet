@@ -1,7 +1,7 @@
 // The tables of rules and of cases, below the charts.
 import widgets/tabs
 import ../desk
-import ../focus
+import ../focus { Listed }
 import ./case_table { CaseTable }
 import ./filters { Chip, Filters }
 import ./rule_table { RuleTable }
@@ -16,10 +16,11 @@ var listing = Listing.rules
 // A new count starts the table of cases afresh, so that no old search can hide those that are lost.
 var times_shown = 0
 
-pub fn show_cases() {
+pub fn show_cases(only: Listed? = none) {
   @listing = :cases
   @times_shown += 1
   focus.clear()
+  focus.list_only(only)
   Window.scroll_to("records-panel")
 }
 
@@ -41,6 +42,12 @@ pub view Records() {
           <Chip
             label={desk.book.labels(focus.picked.rules).join(" + ")}
             on.remove={focus.inspect([])}
+          />
+        }
+        if @listing == :cases and focus.listed is some(listed) {
+          <Chip
+            label="Holding up {desk.book.label(listed.rule)}"
+            on.remove={focus.list_only(none)}
           />
         }
       </div>

@@ -1,9 +1,12 @@
-// Reviewing the cases that hold up a retirement, which reveals their made-up verdicts.
+// Reviewing the cases that hold up a retirement, which reveals their made-up verdicts. A team's own
+// cases have none to reveal, so they're listed instead.
 import widgets/toasts
 import ../desk
+import ../focus { Listed }
 import ../model/rules { Rule }
 import ../model/standing
 import ../words
+import ./records
 import ./rule_link { RuleLink }
 
 // Returns the ids of the unreviewed cases that stop a rule from joining the plan.
@@ -31,7 +34,17 @@ pub action review(ids: List<Int>) {
   await sleep(350ms)
 }
 
+pub fn review_or_list(rule: Rule) {
+  ids = holding_up(rule)
+  if desk.shows_file {
+    records.show_cases(only: Listed { rule, ids: Set.of(ids) })
+  } else {
+    review(ids)
+  }
+}
+
 pub view Backlog() {
+  live verb = if desk.shows_file { "List" } else { "Review" }
   live waiting = desk.rules_that_are(:unproven)
 
   if not @waiting.is_empty() {
@@ -39,15 +52,15 @@ pub view Backlog() {
       <h3>"Held up by unreviewed cases"</h3>
       <ul class="backlog">
         for rule in @waiting {
-          ids = holding_up(rule)
+          count = holding_up(rule).size.with_commas()
           <li>
             <RuleLink rule={rule}/>
             <button
               class="link"
-              aria-label="Review {ids.size} for {desk.book.label(rule)}"
-              on.click={review(ids)}
+              aria-label="{@verb} {count} for {desk.book.label(rule)}"
+              on.click={review_or_list(rule)}
             >
-              "Review {ids.size}"
+              "{@verb} {count}"
             </button>
           </li>
         }

@@ -19,8 +19,14 @@ pub view RuleDetails(rule: Rule) {
   <p class="reason"><StandingBadge standing={desk.standing_of(rule)}/> " {reason_for(rule)}"</p>
   if desk.standing_of(rule) == :unproven {
     ids = reviews.holding_up(rule)
-    <button class="primary" on.click={reviews.review(ids)}>
-      if ids.size == 1 { "Review that case" } else { "Review those cases" }
+    <button class="primary" on.click={reviews.review_or_list(rule)}>
+      if desk.shows_file {
+        "List {ids.size.with_commas()}"
+      } else if ids.size == 1 {
+        "Review that case"
+      } else {
+        "Review those cases"
+      }
     </button>
   }
   <div>
