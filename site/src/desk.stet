@@ -63,6 +63,9 @@ pub live shown_file = if @shows_file { @loaded } else { none }
 // A rule, a type or a case's id means the same for as long as this does.
 pub live source = @shown_file?.id else "made-up"
 
+// What the page calls all of the cases that it's showing.
+pub live whole: Text = if @shows_file { "the file" } else { "the month" }
+
 pub live book = @shown_file?.content.rulebook() else carrier.rulebook()
 
 pub live choices = if @shown_file is some(file) {

@@ -31,7 +31,11 @@ pub fn names(labels: [Text]) -> Text {
 
 pub fn verdict(found: Verdict, book: Rulebook) -> Text {
   match found {
-    :fraud(kind, _) => book.type_label(kind)
+    :fraud(kind, _) => {
+      // A team may call a type anything, and it mustn't pass for another verdict.
+      label = book.type_label(kind)
+      if label.lower_ascii() is "false alarm" | "unreviewed" { "Fraud ({label})" } else { label }
+    }
     :false_alarm(_) => "False alarm"
     :unreviewed => "Unreviewed"
   }

@@ -51,7 +51,11 @@ view Finished() {
     </p>
     <p>
       "Each rule that's left is one that you kept, or that a fraud or an unreviewed case needs. "
-      "That holds for {desk.month.label}, so try the same switches on another month."
+      if desk.shown_file is some(file) {
+        "That holds for {file.name}, so try the same switches on a newer file."
+      } else {
+        "That holds for {desk.month.label}, so try the same switches on another month."
+      }
     </p>
   </div>
 }

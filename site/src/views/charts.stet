@@ -44,6 +44,7 @@ view Chart(facet: Facet) {
 
   <div class="chart" role="group" aria-label={facet.title} data-facet={facet.name}>
     <h3>{facet.title}</h3>
+    if @bars.is_empty() { <p class="hint">"There's no confirmed fraud."</p> }
     for bar in @bars key bar.bucket { <ChartRow bar={bar} longest={@longest}/> }
   </div>
 }

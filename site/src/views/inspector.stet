@@ -1,4 +1,4 @@
-// A closer look at one rule or a pair, over the whole month. It takes the adviser's place.
+// A closer look at one rule or a pair, over all of the cases. It takes the adviser's place.
 import icons { Icon }
 import ../desk
 import ../focus

@@ -76,6 +76,7 @@ view Partners(rule: Rule) {
 
   <div class="partners">
     <h3>"Fires most often with"</h3>
+    if @partners.is_empty() { <p class="muted">"No other rule fires on its cases."</p> }
     for pair in @partners key pair.partner_of(rule) {
       <button class="plain" on.click={inspector.open([rule, pair.partner_of(rule)])}>
         <span>{desk.book.label(pair.partner_of(rule))}</span>

@@ -76,7 +76,7 @@ pub view RuleTable() {
 
   <p class="hint">
     "Each rule is compared with the others that are on. A case is in the row of every rule that "
-    "fired on it, so the columns don't add up to the month's totals."
+    "fired on it, so the columns don't add up to {desk.whole}'s totals."
   </p>
   <DataTable table={@table} label="Rules">
     view cell(row, field) {

@@ -1,4 +1,4 @@
-// The totals for the whole month, which stay in view while the page scrolls.
+// The totals for all of the cases, which stay in view while the page scrolls.
 import ../desk
 import ../model/ledger
 import ../words
@@ -9,7 +9,7 @@ pub view Scoreboard() {
   live (false_alarms, minutes) = (desk.totals.false_alarms, desk.totals.wasted_minutes)
   live longest_delay = ledger.longest_delay(desk.cases.list, desk.off)
 
-  <dl class="scoreboard" aria-label="Totals for the month">
+  <dl class="scoreboard" aria-label="Totals for {desk.whole}">
     <Score
       id="rules-on"
       label="Rules on"

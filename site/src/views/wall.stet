@@ -1,4 +1,4 @@
-// The whole month as a wall with one square for each case, however many alerts it raised.
+// All of the cases as a wall with one square for each case, however many alerts it raised.
 import ../desk
 import ../focus
 import ../model/cases { Case, Outcome }
@@ -8,6 +8,10 @@ table Block    | label: Str        | tone: Literal      | later_tone: Literal | 
   fraud        | "confirmed fraud" | "tone-fraud"       | "tone-later"        | "tone-missed"
   unreviewed   | "unreviewed"      | "tone-unreviewed"  | "tone-later"        | "tone-missed"
   false_alarms | "false alarms"    | "tone-false-alarm" | "tone-false-alarm"  | "tone-saved"
+}
+
+fn Block.label_for(self, count: Int) -> Text {
+  if self == :false_alarms and count == 1 { "false alarm" } else { @label }
 }
 
 fn Block.holds(self, case: Case) -> Bool {
@@ -55,7 +59,7 @@ fn squares(run: Run, rows: Int) -> Text {
 }
 
 pub view Wall() {
-  <section class="wall" aria-label="Every case in the month">
+  <section class="wall" aria-label="Every case in {desk.whole}">
     for block in Block.all {
       <Squares block={block} rows={if screen.is_narrow { 20 } else { 8 }}/>
     }
@@ -78,7 +82,7 @@ view Squares(block: Block, rows: Int) {
       }
     </svg>
     <figcaption class="hint">
-      <span><b>{@total.with_commas()}</b> " {block.label}"</span>
+      <span><b>{@total.with_commas()}</b> " {block.label_for(@total)}"</span>
       if block == :false_alarms {
         <span class="wide-only">"One square is one case, however many rules fired on it."</span>
       }
