@@ -1,5 +1,6 @@
 import icons { Icon }
 import ../desk
+import ../file/pattern
 import ../sample/months { Month }
 import ../words
 import ./loading { LoadButton }
@@ -21,6 +22,7 @@ pub view Masthead() {
     </hgroup>
     <div class="row">
       <SourceMenu/>
+      if not desk.shows_file { <DownloadButton/> }
       <LoadButton/>
       if desk.loaded is not none or desk.is_file_unreadable { <RemoveFile/> }
       <button
@@ -61,4 +63,15 @@ view SourceMenu() {
     }
     if desk.loaded is some(file) { <option value="file">{file.name}</option> }
   </select>
+}
+
+view DownloadButton() {
+  fn download() {
+    text = pattern.file_for(desk.cases.list, desk.book)
+    Files.download(Files.from_bytes("{desk.month.name}-cases.csv", "text/csv", text))
+  }
+
+  <button class="ghost" on.click={download()}>
+    <Icon name={icons.download}/>"Download these cases"
+  </button>
 }
