@@ -32,7 +32,9 @@ main {
 h1 { font-size: 1.6rem; letter-spacing: -0.02em }
 h2 { font-size: 1.05rem }
 h3 { font-size: 0.9rem }
-h1, h2, h3, p { margin: 0 }
+
+/* A team's names can be long, and needn't have spaces. */
+h1, h2, h3, p { margin: 0; overflow-wrap: anywhere }
 
 .panel {
   display: grid;

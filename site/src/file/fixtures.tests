@@ -47,3 +47,18 @@ pub fn largest() -> Text {
 
   file_of(rows)
 }
+
+// Each name is as long as it may be, with nowhere to break it, and each amount as large.
+pub fn longest_names() -> Text {
+  var rows = List<Text>()
+  for n in 0..40 {
+    findings: List<Text> = ["fraud,{long("T{n % 4}")},10000000,", "false alarm,,,10000000", ",,,"]
+    for rule in [n % 7, (n + 1) % 7] {
+      rows.push("{long("C{n}")},{long("R{rule}")},10000000,{findings[n % 3]}")
+    }
+  }
+
+  file_of(rows + ["{long("Waiting")},{long("R7")},0"])
+}
+
+pub fn long(start: Str) -> Text { start.pad_end(60, fill: 'W') }

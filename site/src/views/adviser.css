@@ -27,10 +27,11 @@ h2 + .hint { margin-top: -8px }
 ul, ol { display: grid; margin: 0; padding: 0; font-size: 0.85rem; list-style: none }
 li { display: flex; margin: 0 }
 
-.evidence { gap: 6px; line-height: 1.35 }
+.evidence { gap: 6px; line-height: 1.35; overflow-wrap: anywhere }
 .evidence li { gap: 8px }
 .evidence :global(svg) { flex: none; margin-top: 2px; color: var(--success) }
 
 .queue-title { display: flex; align-items: baseline; justify-content: space-between }
 .queue, .kept { gap: 1px; margin-top: 4px }
 .queue li, .kept li { justify-content: space-between; gap: 8px; font-variant-numeric: tabular-nums }
+.queue .muted, .kept .link { flex: none }

@@ -1,16 +1,24 @@
 /* The dialog keeps its height as the sentence changes, so the switches stay under the pointer. */
 hgroup p { min-height: 3em }
 
-.timeline { display: grid; gap: 8px; margin: 0; padding: 0; list-style: none }
+.timeline {
+  display: grid;
+  grid-template-columns: 12.5em minmax(0, 1fr) minmax(3.2em, auto);
+  gap: 8px 10px;
+  margin: 0;
+  padding: 0;
+  list-style: none;
+}
 
 li {
   display: grid;
-  grid-template-columns: 12.5em minmax(0, 1fr) 3.2em;
+  grid-column: 1 / -1;
+  grid-template-columns: subgrid;
   align-items: center;
-  gap: 10px;
   margin: 0;
 }
 
+label { overflow-wrap: anywhere }
 .track { position: relative; border-top: 2px solid var(--border) }
 
 .moment {

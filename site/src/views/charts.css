@@ -13,7 +13,10 @@ header { display: flex; align-items: center; justify-content: space-between; gap
   font-size: 12.5px;
 }
 
-h3 { grid-column: 1 / -1; margin-bottom: 3px }
+h3 { margin-bottom: 3px }
+h3, .chart .hint, .long-labels .label { grid-column: 1 / -1 }
+.long-labels .chart-row { row-gap: 0; padding-block: 3px }
+.long-labels .track { grid-column: span 2 }
 
 .chart-row {
   display: grid;
@@ -34,6 +37,7 @@ h3 { grid-column: 1 / -1; margin-bottom: 3px }
 .chart-row[aria-pressed="true"] { background: var(--selected); font-weight: 600 }
 .chart:has([aria-pressed="true"]) [aria-pressed="false"] .track { opacity: 0.3 }
 
+.label { line-height: 1.2; white-space: normal; overflow-wrap: anywhere }
 .track { --bar-height: 12px; position: relative }
 .tick { position: absolute; top: -3px; bottom: -3px; border-left: 2px solid var(--foreground) }
 .amount { text-align: right; font-variant-numeric: tabular-nums }

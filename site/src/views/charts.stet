@@ -40,9 +40,16 @@ pub view Charts() {
 
 view Chart(facet: Facet) {
   live bars = focus.picked.chart(facet, desk.book.types.size, desk.cases.list, desk.off, @measure)
+  live has_long_labels = @bars.any(bar => bar.bucket.label(desk.book).char_count() > 24)
   live longest = @bars.map(bar => max(bar.split.total(), bar.with_all_on)).max() else 0
 
-  <div class="chart" role="group" aria-label={facet.title} data-facet={facet.name}>
+  <div
+    class="chart"
+    class.long-labels={@has_long_labels}
+    role="group"
+    aria-label={facet.title}
+    data-facet={facet.name}
+  >
     <h3>{facet.title}</h3>
     if @bars.is_empty() { <p class="hint">"There's no confirmed fraud."</p> }
     for bar in @bars key bar.bucket { <ChartRow bar={bar} longest={@longest}/> }

@@ -5,6 +5,7 @@
   gap: 12px;
   border-color: var(--ring);
   font-size: 0.85rem;
+  overflow-wrap: anywhere;
 }
 
 header { display: flex; align-items: start; justify-content: space-between; gap: 8px }

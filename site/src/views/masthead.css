@@ -8,4 +8,4 @@ header {
 
 hgroup p { margin: 0; color: var(--muted-foreground) }
 .row { --gap: 4px }
-select { width: auto }
+select { width: auto; max-width: 14em; text-overflow: ellipsis }

@@ -9,6 +9,9 @@ h3 { margin-bottom: 4px }
   margin: 0 -6px;
   padding: 0 6px;
   border-radius: 5px;
+  text-align: left;
+  white-space: normal;
 }
 
+.partners .muted { flex: none }
 .partners button:hover { background: var(--secondary) }

@@ -17,6 +17,7 @@
 
 dt, dd { margin: 0; color: var(--muted-foreground); font-size: 0.8rem }
 dt { color: var(--foreground); font-weight: 600 }
+.detail { overflow-wrap: anywhere }
 .detail .status { font-size: inherit; vertical-align: top }
 
 strong {

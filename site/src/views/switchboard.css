@@ -19,11 +19,15 @@ header .end { margin-left: auto }
   grid-template-areas: "left cords" "right cords";
 }
 
+.long-names { --slot: 42px; grid-template-columns: min(290px, 40%) minmax(0, 1fr) min(290px, 40%) }
+.long-names.stacked { grid-template-columns: min(290px, 80%) minmax(0, 1fr) }
+.long-names > div { width: auto }
+
 .gap { position: relative; grid-area: cords }
 .gap p { padding: 120px 16px; text-align: center }
 .left { grid-area: left }
 .right { grid-area: right }
-.left, .right { display: grid; grid-auto-rows: var(--slot); width: 184px }
+.left, .right { display: grid; grid-auto-rows: var(--slot); align-content: start; width: 184px }
 
 h3 {
   align-self: end;
@@ -51,6 +55,17 @@ h3 {
   padding: 1px 4px 2px;
   border-radius: 4px;
   text-align: inherit;
+}
+
+/* A name that's too long for its slot is cut short, and its tip has the whole of it. */
+.name > span:first-child { overflow: hidden; text-overflow: ellipsis }
+
+.long-names .name > span:first-child {
+  display: -webkit-box;
+  -webkit-box-orient: vertical;
+  -webkit-line-clamp: 2;
+  white-space: normal;
+  overflow-wrap: anywhere;
 }
 
 .name:hover { background: var(--secondary) }

@@ -22,6 +22,7 @@ live lit: List<Rule> = if @hovered is some(rule) and not focus.picked.rules.has(
   focus.picked.rules
 }
 
+live has_long_names = desk.book.entries.any(entry => entry.label.char_count() > 18)
 live overlaps = overlap.overlaps_in(focus.board_cases.list, desk.off)
 live busiest = desk.book.rules().map(rule => focus.credit_of(rule).total()).max() else 0
 
@@ -45,7 +46,7 @@ pub view Switchboard() {
       "A thicker cord means more shared cases. Its blue core is confirmed fraud, and it turns red "
       "when suspect cases on it are lost. Pick a rule or a cord for a closer look."
     </p>
-    <div class="board {@board.layout.name}">
+    <div class="board {@board.layout.name}" class.long-names={@has_long_names}>
       <Bank slots={@board.left} class="left"/>
       <div class="gap">
         <Cords overlaps={@overlaps} board={@board} lit={@lit}/>
@@ -97,6 +98,7 @@ view Jack(rule: Rule) {
       class="plain name"
       id="inspect-{Int(rule)}"
       aria-label="Inspect {desk.book.label(rule)}"
+      data-tip={if desk.shows_file { desk.book.label(rule) } else { none }}
       aria-pressed={focus.picked.rules.has(rule)}
       on.click={inspector.toggle([rule])}
     >

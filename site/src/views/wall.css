@@ -5,12 +5,13 @@ figure { display: flex; flex-basis: 0; flex-direction: column; min-width: min-co
 svg { display: block; width: 100% }
 
 /* The longest block sets the height, so one that's widened for its caption keeps its scale. */
-figure:not([data-block="false_alarms"]) svg { flex: 1; contain: size }
+figure:not(.longest) svg { flex: 1; contain: size }
 
 path { fill: var(--tone) }
 .dim { opacity: 0.2 }
 
 figcaption { display: flex; justify-content: space-between; gap: 12px; margin-top: 2px }
+figure:not(:last-child) figcaption { justify-content: start }
 figcaption > :first-child { white-space: nowrap }
 b { color: var(--foreground) }
 

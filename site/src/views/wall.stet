@@ -58,21 +58,40 @@ fn squares(run: Run, rows: Int) -> Text {
   path
 }
 
+const columns_per_row = 32
+const largest_square_pixels = 16
+
+// The rows grow with the root of the count, so the wall keeps about the same height.
+fn rows_for(count: Int) -> Int {
+  var rows = 1
+  while rows * rows * columns_per_row < count { rows += 1 }
+  rows
+}
+
 pub view Wall() {
+  live wide_rows = rows_for(desk.cases.list.size)
+  live rows = if screen.is_narrow { @wide_rows * 5 / 2 } else { @wide_rows }
+  live longest = Block.all.max_by(block => desk.cases.list.count(case => block.holds(case)))
+
   <section class="wall" aria-label="Every case in {desk.whole}">
     for block in Block.all {
-      <Squares block={block} rows={if screen.is_narrow { 20 } else { 8 }}/>
+      <Squares block={block} rows={@rows} is_longest={block == @longest}/>
     }
   </section>
 }
 
-view Squares(block: Block, rows: Int) {
+view Squares(block: Block, rows: Int, is_longest: Bool) {
   live runs = runs_in(block)
   live total = @runs.sum(run => run.count)
   live columns = @total.ceil_div(rows)
 
-  <figure data-block={block.name} style.flex-grow={@columns}>
-    <svg viewBox="0 0 {@columns} {rows}" preserveAspectRatio="xMinYMin" aria-hidden="true">
+  <figure data-block={block.name} class.longest={is_longest} style.flex-grow={@columns}>
+    <svg
+      viewBox="0 0 {@columns} {rows}"
+      preserveAspectRatio="xMinYMin"
+      style.max-height="{rows * largest_square_pixels}px"
+      aria-hidden="true"
+    >
       for position, run in @runs key position {
         <path
           class={block.tone_for(run.outcome)}
@@ -83,7 +102,7 @@ view Squares(block: Block, rows: Int) {
     </svg>
     <figcaption class="hint">
       <span><b>{@total.with_commas()}</b> " {block.label_for(@total)}"</span>
-      if block == :false_alarms {
+      if is_longest {
         <span class="wide-only">"One square is one case, however many rules fired on it."</span>
       }
     </figcaption>
