@@ -70,10 +70,7 @@ test "one alert, from a rule with the longest name, looks in order" {
 
 test "the largest file looks in order" {
   set_time_limit(240s)
-  tab = open_tab("/")
-
-  // Asking about layout moves the test to Chromium, where so large a file loads far sooner.
-  expect not tab.overflows_horizontally(css("html"))
+  tab = file_steps.open_in_chromium()
   load(tab, fixtures.largest())
   expect tab.count(css(".cord")) == 60
   for width in [1440, 390] {

@@ -15,6 +15,13 @@ pub fn open_with(contents: Str) -> BrowserTab {
 
 pub fn open_small() -> BrowserTab { open_with(fixtures.small()) }
 
+// Asking about layout moves a test to Chromium, whose speed and room for storage are the real ones.
+pub fn open_in_chromium() -> BrowserTab {
+  tab = open_tab("/")
+  expect not tab.overflows_horizontally(css("html"))
+  tab
+}
+
 pub fn flip(tab: BrowserTab, rule: Str) { tab.click(role(:switch, rule)) }
 
 pub const menu = css("main > header select")

@@ -15,7 +15,7 @@ pub fn file_for(cases: [Case], book: Rulebook) -> Text {
     }
 
     for alert in case.alerts {
-      out.write_row(["{case.id}", book.label(alert.rule), "{alert.hour}"] + finding)
+      out.write_row(["{case.id}", book.label(alert.rule), "{alert.hour}"] + copy finding)
     }
   }
 

@@ -61,6 +61,9 @@ fn overlaps_from(one: Rule, cases: [Case], off: [Rule]) -> List<Overlap> {
   }
 
   caught = cases.filter(case => case.has_fired(one))
+
+  // A case may be on over a thousand cords, so its outcome isn't worked out for each of them.
+  lost = caught.filter(case => case.is_suspect() and case.outcome(off) == :dropped)
   var found = List<Overlap>()
   for position in Int(one) + 1..max_rules {
     invariant every overlap in found {
@@ -82,18 +85,17 @@ fn overlaps_from(one: Rule, cases: [Case], off: [Rule]) -> List<Overlap> {
       case => case.has_fired(one) and case.has_fired(other),
     )
     prove identical(shared, cases_shared(cases, one, other))
-    if not shared.is_empty() { found.push(overlap_on(shared, one, other, off)) }
+    if shared.is_empty() { continue }
+    found.push(Overlap {
+      one,
+      other,
+      shared: shared.size,
+      fraud: shared.count(case => case.is_fraud()),
+      lost: lost.count(case => case.has_fired(other)),
+    })
   }
 
   found
-}
-
-fn overlap_on(shared: [Case], one: Rule, other: Rule, off: [Rule]) -> Overlap {
-  claim result.one == one and result.other == other and counts(result, shared, off)
-
-  fraud = shared.count(case => case.is_fraud())
-  lost = shared.count(case => case.is_suspect() and case.outcome(off) == :dropped)
-  Overlap { one, other, shared: shared.size, fraud, lost }
 }
 
 pub spec fn cases_shared(cases: [Case], one: Rule, other: Rule) -> [Case] {

@@ -2,7 +2,8 @@ svg { position: absolute; inset: 0; width: 100%; height: 100%; overflow: visible
 
 path { fill: none; vector-effect: non-scaling-stroke }
 
-.cord { cursor: pointer; transition: opacity 0.2s }
+.cord { cursor: pointer }
+.fades .cord { transition: opacity 0.2s }
 .sheath { stroke: var(--false-alarm); stroke-opacity: 0.6 }
 .core { stroke: var(--fraud); stroke-opacity: 0.85 }
 

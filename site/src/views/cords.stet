@@ -7,12 +7,16 @@ import ./inspector
 
 const thickest_pixels = 13.0
 
+// A browser takes most of a second over fading the 1,770 cords that a file may have.
+const most_cords_to_fade = 200
+
 // The cords that touch all of the `lit` rules stand out from the rest.
 pub view Cords(overlaps: [Overlap], board: Board, lit: [Rule]) {
   live most_shared = overlaps.map(overlap => overlap.shared).max() else 1
 
   <svg
     viewBox="0 0 100 {board.height()}"
+    class.fades={overlaps.size <= most_cords_to_fade}
     preserveAspectRatio="none"
     role="img"
     aria-label="Cords that join the rules that fire together. Choose a rule to list its partners."

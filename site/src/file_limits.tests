@@ -1,0 +1,48 @@
+// Files that are as large as they may be.
+import test_tabs { css }
+import ./file/fixtures { file_of, largest }
+import ./file_steps { flip, load, open_in_chromium, proposed, totals }
+
+with test_tabs
+
+test "20,000 alerts load and outlast a reload, and one more is refused" {
+  set_time_limit(240s)
+  tab = open_in_chromium()
+  load(tab, largest())
+  tab.reload()
+  expect proposed(tab) == "No more can safely go"
+  for rule in ["R0", "R1"] { flip(tab, rule) }
+  expect totals(tab) == [
+    "58 of 60: 2 off, and not safe",
+    "20 of 1,200: $2,000 in losses",
+    "20 of 1,200: Up to 1 h later",
+    "0 of 0: Any could be fraud",
+    "146 of 8,800: 14.6 h of work saved",
+  ]
+
+  load(tab, largest() + "10001,R1,0,,,,")
+  expect tab.has_text(css("#refused"), "It has over 20,000 alerts.")
+}
+
+test "10 MB with the longest names for 20,000 cases is stored, and one more byte is refused" {
+  set_time_limit(240s)
+  tab = open_in_chromium()
+  rows = file_of(List.filled_by(20_000, n => {
+    "{"📞".repeat(55)}{n.zero_pad(5)},R{n % 60},10000000,fraud,T{n % 12},10000000,"
+  }))
+
+  text = rows + " ".repeat(10_000_000 - rows.size)
+  load(tab, text)
+  tab.reload()
+  expect tab.has_text(css("hgroup"), "has 20,000 alerts, 20,000 cases and 60 rules.")
+  load(tab, text + " ")
+  expect tab.has_text(css("#refused"), "It's over 10 MB.")
+}
+
+test "when all 60 rules fire on every case, each pair has a cord and one rule has to stay" {
+  set_time_limit(240s)
+  tab = open_in_chromium()
+  load(tab, file_of(List.filled_by(333 * 60, n => "{n / 60},R{n % 60},0,,,,")))
+  expect tab.count(css(".cord")) == 1770
+  expect tab.count(css(".jack .socket.safe")) == 59 and tab.count(css(".jack .socket.cover")) == 1
+}
