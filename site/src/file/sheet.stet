@@ -21,7 +21,19 @@ pub type Refusal =
   | too_many_types
   | bad_rows(count: Int, first: List<BadRow>)
 
+// The rows are within the limits, and those of one case all say the same about it.
+pub spec fn is_good(all: [Row]) -> Bool {
+  1 <= all.size <= max_alerts and every one in all {
+    every other in all { one.case != other.case or one.finding == other.finding }
+  }
+}
+
 pub fn read_rows(text: Str) -> List<Row> {
+  claim if succeeds { is_good(result) }
+  claim if succeeds {
+    rule_names(result).size <= max_rules and type_names(result).size <= max_types
+  }
+
   var header: Header? = none, tally = Tally {}
   for_each_row(text, (line, found) => match found {
     :broken(reason) => {
@@ -88,9 +100,12 @@ fn Header.new(cells: [Text]) -> Header {
 type Tally {
   good: List<Row> = [],
   firsts: Map<Text, (Int, Finding)> = Map(),
-  bad_count: Int = 0,
+  bad_count: Size = 0,
   bad: List<BadRow> = [],
 }
+  claim every row in @good {
+    @firsts.get(row.case) is some((_, finding)) and finding == row.finding
+  }
 
 fn Tally.read(edit self, line: Int, cells: [Text], header: Header) {
   if @good.size + @bad_count > max_alerts { fail Refusal.too_many_alerts }
@@ -126,7 +141,10 @@ fn Tally.refuse(edit self, line: Int, reason: Str) {
   if @bad.size < bad_rows_listed { @bad.push(BadRow { line, reason }) }
 }
 
-fn Tally.finish(take self) -> List<Row> {
+fn Tally.finish(self) -> List<Row> {
+  // One bad row is enough for none to be used.
+  claim if succeeds { @bad_count == 0 and result == @good and is_good(result) }
+
   if @good.size + @bad_count > max_alerts { fail Refusal.too_many_alerts }
   if rule_names(@good).size > max_rules { fail Refusal.too_many_rules }
   if type_names(@good).size > max_types { fail Refusal.too_many_types }
@@ -144,5 +162,9 @@ pub fn type_names(all: [Row]) -> List<Text> {
 // Returns each name once. Names that differ only in case or accents are put in order by their
 // bytes, so that the order of the rows never shows through.
 pub fn alphabetical(names: [Text]) -> List<Text> {
+  claim result.all_distinct(name => name)
+  claim every name in names { result.has(name) }
+  claim every name in result { names.has(name) }
+
   Set.of(names).keys().map(name => (text_order.sort_key(name), name)).sorted().map(keyed => keyed.1)
 }

@@ -30,6 +30,23 @@ fn is_named(case: Case, rule_count: Int, type_count: Int) -> Bool {
 pub fn TeamFile.read(text: Str) -> TeamFile { gather(sheet.read_rows(text)) }
 
 fn gather(all: [Row]) -> TeamFile {
+  proved require sheet.is_good(all)
+  proved require sheet.rule_names(all).size <= max_rules and sheet.type_names(all).size <= max_types
+
+  // Each name in the rows is just one case, and there are no other cases.
+  claim result.alert_count == all.size and result.case_names.all_distinct(name => name)
+  claim every row in all { result.case_names.has(row.case) }
+  claim every name in result.case_names {
+    any row in all { row.case == name }
+  }
+
+  // A case has the verdict that each of its rows gives it.
+  claim every id, name in result.case_names {
+    every row in all {
+      row.case != name or says(row.finding, result.cases[id].verdict, result.type_names)
+    }
+  }
+
   (rule_names, type_names) = (sheet.rule_names(all), sheet.type_names(all))
   by_case = all.group_by(row => row.case)
   case_names = sheet.alphabetical(by_case.keys())
@@ -40,7 +57,20 @@ fn gather(all: [Row]) -> TeamFile {
   TeamFile { alert_count: all.size, rule_names, type_names, case_names, cases }
 }
 
+spec fn says(finding: Finding, verdict: Verdict, type_names: [Text]) -> Bool {
+  match (finding, verdict) {
+    (:fraud(name, written), :fraud(kind, loss)) =>
+      type_names.get(Int(kind)) == name and loss == written
+    (:false_alarm(written), :false_alarm(minutes)) => minutes == written
+    (:unreviewed, :unreviewed) => true
+    else => false
+  }
+}
+
 fn case_from(id: Int, own: [Row], rule_names: [Text], type_names: [Text]) -> Case {
+  claim result.id == id and is_named(result, rule_names.size, type_names.size)
+  claim own.size > 0 and says(own[0].finding, result.verdict, type_names)
+
   Case {
     id,
     verdict: verdict_from(own[0].finding, type_names),
@@ -58,6 +88,8 @@ fn verdict_from(finding: Finding, type_names: [Text]) -> Verdict {
 
 // Returns each rule's earliest alert, with the soonest first.
 fn alerts_from(own: [Row], rule_names: [Text]) -> List<Alert> {
+  claim every alert in result { Int(alert.rule) < rule_names.size }
+
   var alerts = List<Alert>()
   for position, name in rule_names {
     hour = own.filter_map(row => if row.rule == name { row.hour } else { none }).min() else continue

@@ -87,6 +87,15 @@ pub fn SavedChoices.among<Name: Equal + Copy + Owned>(self, names: [Name]) -> Ch
   require names.size <= max_rules
   claim result.rule_count == names.size and result.allowance == @allowance
 
+  // A choice goes to the rule that has its name, and one for any other name counts for nothing.
+  claim every rule: Rule {
+    result.off.has(rule) == any name in @off { names.find(name) == Int(rule) }
+  }
+
+  claim every rule: Rule {
+    result.kept.has(rule) == any name in @kept { names.find(name) == Int(rule) }
+  }
+
   Choices(
     names.size,
     off: rules_named(@off, names),
@@ -101,6 +110,9 @@ fn rules_named<Name: Equal + Copy + Owned>(wanted: [Name], names: [Name]) -> Lis
 
 // Takes in these choices for the book's rules, and goes on remembering those for any others.
 fn SavedChoices.record<Name: Equal + Copy + Owned>(edit self, choices: Choices, names: [Name]) {
+  claim every name in old @off { names.has(name) or @off.has(name) }
+  claim every name in old @kept { names.has(name) or @kept.has(name) }
+
   if choices == @among(names) { return }
   @off = @off.filter(name => not names.has(name)) + choices.off.map(rule => names[Int(rule)])
   @kept = @kept.filter(name => not names.has(name)) + choices.kept.map(rule => names[Int(rule)])

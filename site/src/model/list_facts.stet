@@ -24,3 +24,9 @@ pub proof fn filter_twice<T: Exact>(
 
   if items.size > 0 { filter_twice(items[..items.size - 1], first, second, both) }
 }
+
+pub proof fn filters_swap<T: Exact>(items: [T], first: fn(T) -> Bool, second: fn(T) -> Bool) {
+  claim items.filter(first).count(second) == items.filter(second).count(first)
+
+  if items.size > 0 { filters_swap(items[..items.size - 1], first, second) }
+}

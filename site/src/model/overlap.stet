@@ -86,13 +86,22 @@ fn overlaps_from(one: Rule, cases: [Case], off: [Rule]) -> List<Overlap> {
     )
     prove identical(shared, cases_shared(cases, one, other))
     if shared.is_empty() { continue }
-    found.push(Overlap {
+    proof list_facts.filters_swap(
+      caught,
+      case => case.is_suspect() and case.outcome(off) == :dropped,
+      case => case.has_fired(other),
+    )
+    overlap = Overlap {
       one,
       other,
       shared: shared.size,
       fraud: shared.count(case => case.is_fraud()),
       lost: lost.count(case => case.has_fired(other)),
-    })
+    }
+
+    prove counts(overlap, shared, off)
+    prove is_counted_right(overlap, cases, off)
+    found.push(overlap)
   }
 
   found
