@@ -2,10 +2,28 @@
 
 A dashboard for a made-up phone carrier that has forty fraud rules and too many false alarms. It
 shows what each rule catches alone or first, and what would be lost by retiring several together.
-It's written in Stet and runs in the browser, with no server. Stet's pages are experimental, and
-this one has only been tried in Chromium.
+A team can also load its own alerts. It's written in Stet and runs in the browser, with no server.
+Stet's pages are experimental, and this one has only been tried in Chromium.
 
     stet run --watch    # serves it at http://127.0.0.1:8080, and needs Node 22.15 or later
+
+## Open questions
+
+The ticket on loading a file left these open. The page does what each answer says.
+
+- **Is "R2" before "R10"?** Yes. The alphabet ignores letter case and accents, and takes a run of
+  digits as a number. Names that still tie go by their bytes.
+- **Is a loss judged before or after it's rounded?** After, so 899.50 agrees with 900, and
+  10000000.49 is in range. A third decimal, a "$" or a comma makes it a bad row.
+- **May a row be shorter or longer than the header?** Cells that are missing at its end are blank.
+  A longer row is bad, since that may be the only sign of a comma without quotes. A row with values
+  only in ignored columns is empty.
+- **What counts toward the limits?** Every row that isn't empty is an alert, even a repeated one.
+  Rules and types are counted in the good rows. 10 MB is 10,000,000 bytes.
+- **Does "Start over" clear the choices for rules that the file lacks?** Yes, and its question says
+  so. They aren't counted, so they don't enable the button by themselves.
+- **What's left after a reload, if the browser wouldn't store a file?** Any earlier file that it did
+  store, and any choices that it had room for, which the next file takes up by name.
 
 ## Using it
 
@@ -97,7 +115,7 @@ These must always hold:
   - If the only bar that's picked is one of hours, the wall, the switchboard and both tables also
     show the unreviewed cases that are now detected in those hours, or never.
   - An unreviewed case has no type or loss, so a bar of either keeps it out of view. The page says
-    so above the cords and above the tables, with the month's count.
+    so above the cords and above the tables, with their count.
   - The rule table shows "–" for a kind of case that's out of view: false alarms under any bar, and
     unreviewed cases under a type or a loss. The case table's filters then leave out their choices
     for unreviewed cases, and set aside any that's checked, since they would list a count of 0.
@@ -116,8 +134,8 @@ These must always hold:
 - A rule catches a case **alone** if no other rule that's on fires, and **first** if it's strictly
   earlier than all that do. A tie is neither.
 - A retirement is **safe** if every suspect case that's caught now is still caught, either just as
-  soon or within the delay you accept. That delay counts from the case's first alert with all forty
-  on, so small delays can't add up. It's a statement about the month's cases, and not a forecast.
+  soon or within the delay you accept. That delay counts from the case's first alert with every rule
+  on, so small delays can't add up. It's a statement about the cases shown, and not a forecast.
 - A **what-if** for a rule that's on starts from the switches as they are. If the rule, or both of a
   pair, are off already, it's measured from having them back on.
 - **Work saved** is the time spent on false alarms that no rule raises any more.
@@ -125,10 +143,10 @@ These must always hold:
 
 ## The rules that it keeps
 
-These are proved for any cases and choices, for calls that return. The files are in site/src/model,
-apart from sample.stet.
+These are proved for any cases, rules and choices, made up or a team's own, for calls that return.
+The files are in site/src/model, apart from sample.stet and those under rule 11.
 
-1. **A case counts once, however many rules caught it.** That holds for the month's totals, a rule's
+1. **A case counts once, however many rules caught it.** That holds for the totals, a rule's
    own figures, a proposal, a what-if, a cord and the cases between a pair. A fraud is in just one
    bar of each chart. No two rules that are on both get the credit for catching a case alone or
    first. No list that these figures are counted from has an id twice. (ledger, credit, impact,
@@ -155,7 +173,8 @@ apart from sample.stet.
    same whatever the unreviewed ones would turn out to be. A review changes only the verdict of the
    case that it names, to the one that the case was made with. By package.stet, only desk.stet may
    ask a sample for its cases. (sample)
-8. **A rule that's off is listed once,** so the counts of rules on and off add up to forty. (choices)
+8. **A rule that's off is listed once,** so the counts of rules on and off add up to all there
+   are. (choices)
 9. **A kept rule stays kept, whatever is switched off or on.** It's never in the plan, and its mark
    is "Off" while it's off and "Kept by you" otherwise. That it outlasts a reload, and that no other
    control ends it, is only tested. (choices, standing)
@@ -164,6 +183,14 @@ apart from sample.stet.
     says they're hidden does so exactly under a type or a loss, where none is in view. That the page
     then draws its notice and its dashes, and that no bar changes the totals, the marks or the
     proposals, is only tested. (buckets, lens)
+11. **A file's case has the verdict that its rows give it.** Rows are only used if none was found
+    bad, if they're within the limits on alerts, rules and types, and if those of each case agree.
+    Each name in them is then just one case, with their verdict, type, loss or minutes, and there are
+    no other cases. Getting those rows from the text, with none skipped or wrongly refused, is only
+    tested. (file/sheet, file/team_file)
+12. **Choices go by a rule's name.** A rule is off or kept exactly when its name is saved as such,
+    and saving a change forgets no name that the file lacks. That the change itself is saved, and to
+    the right side, is only tested. (choices)
 
 The marks beside the rules, the longest delay, the count of cases lost only together, whether two
 rules fire on exactly the same cases, the charts' lengths and ticks, and a month's count of cases
@@ -190,7 +217,16 @@ id; picking and letting go of filters; that a keyboard can reach every cord; the
 the wall's captions stay apart; the question before "Start over" and the notice of unreadable text;
 and saving and undo, including in a tab that missed another's save.
 
-**Checked at run time:** that a case has at least one alert.
+**For a team's file, also only tested:** that the order of its rows changes nothing, and that a case
+has each of its rules' earliest alert, both on generated files; the 10 MB limit; the reasons and line
+numbers of a refusal; storing, sharing and removing it; "List"; the download; the wording; and the
+layout.
+
+**Measured by hand:** with 20,000 alerts in Chromium, a switch redraws in about 0.1 s if each case
+has two, and in under 0.6 s in the worst shape tried, where all 60 rules fire on every case.
+
+**Checked at run time:** that a case has at least one alert, that a rule which is switched off is in
+the rulebook, and that a saved file's cases fit its names.
 
 The plan is greedy, so on other cases another safe set of rules might save more work. The browser's
 storage has no lock, so of two tabs that save within a few milliseconds, one may lose its change.
@@ -200,11 +236,17 @@ storage has no lock, so of two tabs that save within a few milliseconds, one may
 ## The code
 
 In site/src, model/ has the rules and their proofs, and sample/ makes up the cases and hides their
-verdicts. desk.stet holds what's been decided, focus.stet holds what's being looked at, and views/
-draws them.
+verdicts. file/ reads a team's file, and writes the pattern. The model knows a rule by its position
+in a rulebook, which is the carrier's or the file's. desk.stet holds what's been decided, focus.stet
+holds what's being looked at, and views/ draws them.
 
-It uses Stet's look, data table, tabs, dialog, toasts, tooltips, icons and undo. The charts are
-drawn by hand, since this kit has no part for them. Three parts that might have fit were left out:
+The browser keeps the months' choices under "desk", the file's under "file.choices", and its cases
+under "file.alerts", without the columns that are ignored. If either of those two can't be read, the
+page says so. What's picked or listed is let go when the page turns to another file or side.
+
+It uses Stet's look, data table, tabs, dialog, toasts, tooltips, icons, undo and the file button from
+uploads. The charts are drawn by hand, since this kit has no part for them. Three parts that might
+have fit were left out:
 
 - The dialog's `Sheet` is modal, and on a phone the switches have to work while the inspector is open.
 - extra/panes fills a parent of fixed size, and these columns stack and scroll with the page.
