@@ -43,7 +43,6 @@ pub fn Choices.count_on(self) -> Int {
 
   // Neither list has a repeat, and each has all of the other's rules, so they're the same size.
   spec listed = rules.filter(rule => @off.has(rule))
-  proof list_facts.filter_keeps_distinct(rules, rule => @off.has(rule), rule => rule)
   proof pigeonhole(@off, rule => rule, listed)
   proof pigeonhole(listed, rule => rule, @off)
   rules.count(rule => not @off.has(rule))

@@ -1,18 +1,5 @@
 // Facts about lists that the proofs need, and that std doesn't have.
 
-pub proof fn filter_keeps_distinct<T: Exact, K: Exact>(
-  items: [T],
-  is_wanted: fn(T) -> Bool,
-  key: fn(T) -> K,
-) {
-  require items.all_distinct(key)
-  claim items.filter(is_wanted).all_distinct(key)
-
-  if items.size > 0 {
-    filter_keeps_distinct(items[..items.size - 1], is_wanted, key)
-  }
-}
-
 pub proof fn filter_twice<T: Exact>(
   items: [T],
   first: fn(T) -> Bool,

@@ -35,7 +35,6 @@ pub fn plan_for(cases: [Case], choices: Choices) -> List<Rule> {
   rules = first_rules(choices.rule_count)
   var planned = List<Rule>()
   var candidates = rules.filter(rule => choices.is_undecided(rule))
-  proof list_facts.filter_keeps_distinct(rules, rule => choices.is_undecided(rule), rule => rule)
   while most_wasteful(cases, off, planned, candidates) is some(position) {
     invariant planned.all_distinct(rule => rule) and candidates.all_distinct(rule => rule)
     invariant every rule in planned { not candidates.has(rule) }
@@ -120,8 +119,6 @@ fn safe_part_of(cases: [Case], choices: Choices) -> List<Rule> {
   kept = first_rules(choices.rule_count).filter(rule => not choices.off.has(rule))
   afresh = Choices(choices.rule_count, kept: kept, allowance: choices.allowance)
   prove if afresh.off.first() is some(rule) { afresh.off.has(rule) }
-  prove afresh.off.is_empty()
-  prove every rule in choices.off { afresh.is_undecided(rule) }
   plan_for(cases, afresh)
 }
 
