@@ -9,28 +9,20 @@ Stet's pages are experimental, and this one has only been tried in Chromium.
 
 ## Open questions
 
-The ticket on loading a file left these open. The page does what each answer says.
+The ticket on fraud that can't wait left these open. The page does what each answer says.
 
-- **Is "R2" before "R10"?** Yes. The alphabet ignores letter case and accents, and takes a run of
-  digits as a number. Names that still tie go by their bytes.
-- **Is a loss judged before or after it's rounded?** After, so 899.50 agrees with 900, and
-  10000000.49 is in range. A third decimal, a "$" or a comma makes it a bad row.
-- **May a row be shorter or longer than the header?** Cells that are missing at its end are blank.
-  A longer row is bad, since that may be the only sign of a comma without quotes. A row with values
-  only in ignored columns is empty.
-- **What counts toward the limits?** Every row that isn't empty is an alert, even a repeated one.
-  Rules and types are counted in the good rows. 10 MB is 10,000,000 bytes.
-- **Does "Start over" clear the choices for rules that the file lacks?** Yes, and its question says
-  so. They aren't counted, so they don't enable the button by themselves.
-- **What's left after a reload, if the browser wouldn't store a file?** Any earlier file that it did
-  store, and any choices that it had room for, which the next file takes up by name.
+- **May an unreviewed case be delayed while a type is ticked?** No. It has no type yet, so it could
+  be fraud that can't wait. Otherwise a review could show that something called safe had delayed such
+  a fraud. So any tick may hold up more rules until their cases are reviewed, and the page says so.
+- **Does "always in sight" hold while a rule or a cord is inspected?** Yes. The inspector takes the
+  place of the ticks, so it names the types that are ticked.
 
 ## Using it
 
 - **Switch rules off** on the switchboard, where a cord joins each two rules that fire on the same
   cases. The totals, the wall of cases and the charts redraw. Try "Text burst", then "Bulk sender".
 - **Take the proposals** one at a time, or keep a rule and see what's proposed in its place.
-  Accepting a few hours' delay lets more rules go.
+  Accepting a few hours' delay lets more rules go, and "Can't wait" refuses it for a type of fraud.
 - **Review the cases** that hold up a rule. Some turn out to be fraud.
 - **Pick a rule or a cord** for a closer look, or **a bar** of fraud type, loss or hours until
   detection to see which rules catch it. The tables list every rule and every case, and their
@@ -40,6 +32,26 @@ There are three months of cases to try the same switches on. Your choices are sa
 and can be undone. Tabs share them, and each change is made to the latest that any tab has saved. If
 what's saved lists a rule twice, it counts once. A saved delay that isn't one of the usual four is
 honored, and gets a button of its own.
+
+## Fraud that can't wait
+
+Any of the types of fraud can be ticked under "Can't wait". None is at first.
+
+- No delay is accepted for fraud of a ticked type, nor for an unreviewed case while any is ticked.
+  Fraud of the other types keeps the delay that's chosen.
+- Whether the switches are safe, the proposals, the marks and "Make it safe" all follow at once. A
+  tick moves no switch, and changes no count of cases missed or caught later.
+- When a delay is accepted, "Too much is switched off" counts the frauds that can't wait and are
+  caught later. It counts apart the unreviewed cases that are seen later, and could be such frauds.
+- The ticked types are always in sight, even with "None" chosen.
+- Ticks are saved, undone and shared between tabs as the accepted delay is. The three months share
+  theirs, and a file has its own. "Start over" clears them, and its question says so.
+- Choices and files that were saved before there were ticks load with nothing ticked.
+
+These must always hold:
+
+- Nothing that's called safe makes a fraud that can't wait any later.
+- With no type ticked, every figure, mark and proposal is what the accepted delay alone gives.
 
 ## Loading your own alerts
 
@@ -65,7 +77,9 @@ A3,Velocity,2,fraud,PBX hack,1200,
 
 It's UTF-8 CSV, with the quoting, line ends and byte-order mark that spreadsheets write. The header
 names those seven columns, in any order and letter case. Other columns, empty rows and spaces around
-a value are ignored.
+a value are ignored. A row with values only in ignored columns is empty. Cells that are missing at a
+row's end are blank. A row that's longer than the header is bad, since that may be the only sign of
+a comma without quotes.
 
 1. A row is one alert. Rows that name the same case are one case, wherever they stand. A rule that
    fires twice on a case counts once, at its earliest hour.
@@ -73,22 +87,29 @@ a value are ignored.
    unreviewed. A fraud needs a type and a loss, and a false alarm needs minutes. A value that the
    verdict doesn't need is ignored.
 3. Hours and minutes are whole numbers. A loss may have cents, and is rounded half up to dollars.
-   All run from 0 to 10,000,000.
+   All run from 0 to 10,000,000. A loss is judged after it's rounded, so 899.50 agrees with 900, and
+   10000000.49 is in range. A third decimal, a "$" or a comma makes it a bad row.
 4. A row must agree with its case's first good row on the verdict and the values that it needs.
 5. Names of cases, rules and types have 1 to 60 characters, and match exactly. Rules and types are
-   listed alphabetically, which also settles the plan's last tie.
-6. A file has 1 to 20,000 alerts, and at most 60 rules, 12 types and 10 MB.
+   listed alphabetically, which also settles the plan's last tie. The alphabet ignores letter case
+   and accents, and takes a run of digits as a number, so "R2" is before "R10". Names that still tie
+   go by their bytes.
+6. A file has 1 to 20,000 alerts, and at most 60 rules, 12 types and 10 MB, which is 10,000,000
+   bytes. Every row that isn't empty is an alert, even a repeated one. Rules and types are counted in
+   the good rows.
 
 A bad file changes nothing. The page names the missing or repeated column, or the broken limit.
 Otherwise it counts the bad rows, and gives the first ten with their line numbers and reasons.
 
-- A good file joins the month menu under its name. It has its own switches, kept rules and accepted
-  delay. "Start over" clears only those of the side that's shown, and keeps the file.
-- A newer file replaces it, and the choices carry over by rule name. Those for a rule that it lacks
-  are remembered, but not shown or counted.
+- A good file joins the month menu under its name. It has its own switches, kept rules, accepted
+  delay and ticks. "Start over" clears only those of the side that's shown, and keeps the file.
+- A newer file replaces it, and the choices carry over by the name of the rule or type. Those for
+  one that it lacks are remembered, but not shown or counted. "Start over" clears them too, and its
+  question says so, but they don't enable the button by themselves.
 - Its cases can't be reviewed here. "List 9" shows those that hold up a rule in the case table.
 - The file and its choices outlast a reload, and tabs share them. If the browser won't store the
-  file, the page says so, and works until it's reloaded.
+  file, the page says so, and works until it's reloaded. What's left then is any earlier file that
+  it did store, and any choices that it had room for, which the next file takes up by name.
 - "Remove file" asks first, erases the file and its choices, and shows December. Loading or removing
   a file clears the undo history.
 
@@ -134,8 +155,9 @@ These must always hold:
 - A rule catches a case **alone** if no other rule that's on fires, and **first** if it's strictly
   earlier than all that do. A tie is neither.
 - A retirement is **safe** if every suspect case that's caught now is still caught, either just as
-  soon or within the delay you accept. That delay counts from the case's first alert with every rule
-  on, so small delays can't add up. It's a statement about the cases shown, and not a forecast.
+  soon or within the delay you accept for it, which is none if it can't wait. That delay counts from
+  the case's first alert with every rule on, so small delays can't add up. It's a statement about the
+  cases shown, and not a forecast.
 - A **what-if** for a rule that's on starts from the switches as they are. If the rule, or both of a
   pair, are off already, it's measured from having them back on.
 - **Work saved** is the time spent on false alarms that no rule raises any more.
