@@ -196,6 +196,6 @@ pub fn keep(rule: Rule) { decide(it => it.keep(rule)) }
 
 pub fn reconsider(rule: Rule) { decide(it => it.reconsider(rule)) }
 
-pub fn allow_delay(hours: Size) { decide(it => it.allowance = hours) }
+pub fn allow_delay(hours: Size) { decide(it => it.allowance.hours = hours) }
 
 pub fn review(ids: [Int]) { change(saved => saved.months.reviewed.extend(ids)) }

@@ -1,4 +1,5 @@
 // What the team has decided so far.
+import ./allowance { Allowance }
 import ./cases { Hours }
 import ./list_facts
 import ./rules { Rule, RuleCount, first_rules, max_rules }
@@ -8,7 +9,7 @@ pub type Choices {
   pub readonly rule_count: RuleCount,
   pub readonly off: List<Rule> = [],
   pub readonly kept: List<Rule> = [],
-  pub allowance: Hours = 0,
+  pub allowance: Allowance = Allowance {},
 }
   // No rule is in a list twice.
   claim @off.all_distinct(rule => rule) and @kept.all_distinct(rule => rule)
@@ -19,7 +20,7 @@ pub fn Choices.new(
   rule_count: RuleCount,
   off: [Rule] = [],
   kept: [Rule] = [],
-  allowance: Hours = 0,
+  allowance: Allowance = Allowance {},
 ) -> Choices {
   require off.all(rule => Int(rule) < rule_count)
   claim every rule: Rule { result.off.has(rule) == off.has(rule) }
@@ -84,7 +85,7 @@ pub data SavedChoices<Name> { off: List<Name> = [], kept: List<Name> = [], allow
 
 pub fn SavedChoices.among<Name: Equal + Copy + Owned>(self, names: [Name]) -> Choices {
   require names.size <= max_rules
-  claim result.rule_count == names.size and result.allowance == @allowance
+  claim result.rule_count == names.size and result.allowance.hours == @allowance
 
   // A choice goes to the rule that has its name, and one for any other name counts for nothing.
   claim every rule: Rule {
@@ -99,7 +100,7 @@ pub fn SavedChoices.among<Name: Equal + Copy + Owned>(self, names: [Name]) -> Ch
     names.size,
     off: rules_named(@off, names),
     kept: rules_named(@kept, names),
-    allowance: @allowance,
+    allowance: Allowance { hours: @allowance },
   )
 }
 
@@ -115,7 +116,7 @@ fn SavedChoices.record<Name: Equal + Copy + Owned>(edit self, choices: Choices, 
   if choices == @among(names) { return }
   @off = @off.filter(name => not names.has(name)) + choices.off.map(rule => names[Int(rule)])
   @kept = @kept.filter(name => not names.has(name)) + choices.kept.map(rule => names[Int(rule)])
-  @allowance = choices.allowance
+  @allowance = choices.allowance.hours
 }
 
 pub fn SavedChoices.change<Name: Equal + Copy + Owned>(

@@ -1,4 +1,5 @@
 // Short ways to write cases by hand, and to build overlapping ones from generated values.
+import ./allowance { Allowance }
 import ./cases { Alert, Case, Dollars, Hours, Minutes, Verdict }
 import ./rules { FraudType, Rule }
 
@@ -12,8 +13,12 @@ fn case_with(verdict: Verdict, alerts: [(Rule, Hours)]) -> Case {
   Case { id: 0, verdict, alerts: alerts.map(((rule, hour)) => Alert { rule, hour }) }
 }
 
-pub fn fraud(loss: Dollars, alerts: [(Rule, Hours)]) -> Case {
-  case_with(:fraud(FraudType(1), loss), alerts)
+// Nor do they need more than two types of fraud.
+pub const usual_type = FraudType(1)
+pub const other_type = FraudType(0)
+
+pub fn fraud(loss: Dollars, alerts: [(Rule, Hours)], kind: FraudType = usual_type) -> Case {
+  case_with(:fraud(kind, loss), alerts)
 }
 
 pub fn false_alarm(minutes: Minutes, alerts: [(Rule, Hours)]) -> Case {
@@ -21,6 +26,8 @@ pub fn false_alarm(minutes: Minutes, alerts: [(Rule, Hours)]) -> Case {
 }
 
 pub fn unreviewed(alerts: [(Rule, Hours)]) -> Case { case_with(:unreviewed, alerts) }
+
+pub fn within(hours: Hours, urgent: [FraudType] = []) -> Allowance { Allowance { hours, urgent } }
 
 // Gives each case an id of its own, as the functions that count cases require.
 pub fn numbered(cases: [Case]) -> List<Case> {
@@ -30,10 +37,12 @@ pub fn numbered(cases: [Case]) -> List<Case> {
 // With only four rules and a few hours, generated cases often overlap and tie.
 pub type Few = Int where 0 <= it <= 3
 pub type SmallAmount = Size where it <= 20
-pub type Finding = fraud | false_alarm | unreviewed
+pub type Finding = fraud | other_fraud | false_alarm | unreviewed
 pub data Sketch { finding: Finding, amount: SmallAmount, alert: (Few, Few), more: List<(Few, Few)> }
 
 pub fn rules_from(numbers: [Few]) -> List<Rule> { numbers.map(number => Rule(number)) }
+
+pub fn types_from(numbers: [Few]) -> List<FraudType> { numbers.map(number => FraudType(number)) }
 
 pub fn cases_from(sketches: [Sketch]) -> List<Case> {
   numbered(sketches.map(sketch => {
@@ -41,6 +50,7 @@ pub fn cases_from(sketches: [Sketch]) -> List<Case> {
     alerts = numbers.map(((rule, hour)) => (Rule(rule), Hours(hour)))
     match sketch.finding {
       :fraud => fraud(sketch.amount, alerts)
+      :other_fraud => fraud(sketch.amount, alerts, kind: other_type)
       :false_alarm => false_alarm(sketch.amount, alerts)
       :unreviewed => unreviewed(alerts)
     }

@@ -1,6 +1,7 @@
 // What would change if more rules were switched off.
+import ./allowance { Allowance }
 import ./caseload { has_no_repeat }
-import ./cases { Case, Hours, Verdict }
+import ./cases { Case, Verdict }
 import ./ledger { is_silenced }
 import ./rules { Rule }
 import ./safety

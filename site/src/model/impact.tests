@@ -35,7 +35,7 @@ test "the steps' savings add up to the ledger's" (
 ) {
   cases = examples.cases_from(sketches)
   off = examples.rules_from(numbers.first_items(1))
-  planned = plan.plan_for(cases, Choices(40, off: off, allowance: allowance))
+  planned = plan.plan_for(cases, Choices(40, off: off, allowance: examples.within(allowance)))
   saved = proposals_for(cases, off, planned).sum(proposal => proposal.impact.minutes_saved)
   before = ledger.ledger_of(cases, off).wasted_minutes.dropped
   expect before + saved == ledger.ledger_of(cases, off + planned).wasted_minutes.dropped

@@ -13,13 +13,14 @@ pub fn plan_for(cases: [Case], choices: Choices) -> List<Rule> {
   claim result.all_distinct(rule => rule) and result.size <= choices.rule_count
 
   // A suspect case that's caught now is still caught once the whole plan is carried out, either
-  // just as soon or within the allowance.
+  // just as soon or within what's allowed for it.
   claim every case in cases {
     if not case.is_false_alarm() and case.detected_at(choices.off) is some(hour) {
       any alert in case.alerts {
         not choices.off.has(alert.rule)
           and not result.has(alert.rule)
-          and (alert.hour <= hour or alert.hour - case.first_hour() <= choices.allowance)
+          and (alert.hour <= hour
+            or alert.hour - case.first_hour() <= choices.allowance.hours_for(case))
       }
     }
   }

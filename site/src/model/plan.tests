@@ -1,8 +1,8 @@
-import ./cases { Hours }
-import ./examples { Few, Sketch, a, b, c, d, false_alarm, fraud, unreviewed }
+import ./allowance { Allowance }
+import ./examples { Few, Sketch, a, b, c, d, false_alarm, fraud, unreviewed, usual_type, within }
 import ./ledger
 
-fn choices_with(off: [Rule] = [], kept: [Rule] = [], allowance: Hours = 0) -> Choices {
+fn choices_with(off: [Rule] = [], kept: [Rule] = [], allowance: Allowance = within(0)) -> Choices {
   Choices(4, off: off, kept: kept, allowance: allowance)
 }
 
@@ -36,8 +36,14 @@ test "of two duplicates that are both off, the safe part has one" {
 test "making it safe brings back only what a suspect case needs, within the allowance" {
   cases = [fraud(100, [(a, 1), (b, 1)]), unreviewed([(c, 0), (d, 2)]), false_alarm(5, [(a, 0)])]
   expect rules_to_bring_back(cases, Choices(4, off: [c, b, a])) == [c, b]
-  expect rules_to_bring_back(cases, Choices(4, off: [c, b, a], allowance: 2)) == [b]
+  expect rules_to_bring_back(cases, Choices(4, off: [c, b, a], allowance: within(2))) == [b]
   expect rules_to_bring_back(cases, Choices(4, off: [a, d])).is_empty()
+}
+
+test "making it safe brings back a rule that only fraud which can't wait needs" {
+  cases = [fraud(1, [(a, 0), (d, 2)]), fraud(1, [(b, 0), (d, 2)], kind: examples.other_type)]
+  choices = choices_with(off: [a, b], allowance: within(2, urgent: [usual_type]))
+  expect rules_to_bring_back(cases, choices) == [a]
 }
 
 test "with no cases, nothing is needed" {
@@ -47,8 +53,10 @@ test "with no cases, nothing is needed" {
 test "accepting a proposal leaves the rest of the plan" (
   sketches: List<Sketch>,
   off: List<Few>,
-  allowance: Few,
+  hours: Few,
+  urgent: List<Few>,
 ) {
+  allowance = within(hours, urgent: examples.types_from(urgent))
   cases = examples.cases_from(sketches)
   choices = choices_with(off: examples.rules_from(off.first_items(1)), allowance: allowance)
   plan = plan_for(cases, choices)
@@ -57,7 +65,12 @@ test "accepting a proposal leaves the rest of the plan" (
     == plan[1..]
 }
 
-test "no safe rule saves more than the one proposed" (sketches: List<Sketch>, allowance: Few) {
+test "no safe rule saves more than the one proposed" (
+  sketches: List<Sketch>,
+  hours: Few,
+  urgent: List<Few>,
+) {
+  allowance = within(hours, urgent: examples.types_from(urgent))
   cases = examples.cases_from(sketches)
   proposed = plan_for(cases, choices_with(allowance: allowance)).first() else return
   best = ledger.ledger_of(cases, [proposed]).wasted_minutes.dropped

@@ -1,5 +1,6 @@
 // What it means for a retirement to be safe.
-import ./cases { Case, Hours }
+import ./allowance { Allowance }
+import ./cases { Case }
 import ./ledger
 import ./rules { Rule }
 
@@ -7,16 +8,16 @@ import ./rules { Rule }
 //
 // The allowance counts from the case's first alert with every rule on, so that small delays can't
 // add up over several retirements. Harm that `off` has already done isn't blamed on `extra`.
-pub fn is_harmed(case: Case, off: [Rule], extra: [Rule], allowance: Hours) -> Bool {
+pub fn is_harmed(case: Case, off: [Rule], extra: [Rule], allowance: Allowance) -> Bool {
   if not case.is_suspect() { return false }
   detected = case.detected_at(off) else return false
-  deadline = max(detected, case.first_hour() + allowance)
+  deadline = max(detected, case.first_hour() + allowance.hours_for(case))
   not case.alerts.any(alert => {
     alert.hour <= deadline and not off.has(alert.rule) and not extra.has(alert.rule)
   })
 }
 
-pub fn is_safe(cases: [Case], off: [Rule], extra: [Rule], allowance: Hours) -> Bool {
+pub fn is_safe(cases: [Case], off: [Rule], extra: [Rule], allowance: Allowance) -> Bool {
   not cases.any(case => is_harmed(case, off, extra, allowance))
 }
 
@@ -26,7 +27,7 @@ pub proof fn fewer_is_safe(
   off: [Rule],
   more: [Rule],
   fewer: [Rule],
-  allowance: Hours,
+  allowance: Allowance,
 ) {
   require every rule in fewer { more.has(rule) }
   require is_safe(cases, off, more, allowance)
@@ -34,16 +35,17 @@ pub proof fn fewer_is_safe(
 }
 
 // Safe retirements that are made one after another are safe as a whole.
-pub proof fn safe_steps_add_up(cases: [Case], off: [Rule], extra: [Rule], allowance: Hours) {
+pub proof fn safe_steps_add_up(cases: [Case], off: [Rule], extra: [Rule], allowance: Allowance) {
   require is_safe(cases, [], off, allowance), is_safe(cases, off, extra, allowance)
   require off.size + extra.size <= Size.max_items()
   claim is_safe(cases, [], off + extra, allowance)
 }
 
 // When the rules that are off are called safe, no fraud or unreviewed case is dropped, and none is
-// delayed by more than the allowance.
-pub proof fn safe_loses_nothing(cases: [Case], off: [Rule], allowance: Hours) {
+// delayed by more than is allowed for it.
+pub proof fn safe_loses_nothing(cases: [Case], off: [Rule], allowance: Allowance) {
   claim is_safe(cases, [], off, allowance) == every case in cases {
-    case.is_false_alarm() or (not ledger.is_silenced(case, off) and case.delay(off) <= allowance)
+    case.is_false_alarm()
+      or (not ledger.is_silenced(case, off) and case.delay(off) <= allowance.hours_for(case))
   }
 }

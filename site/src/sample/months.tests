@@ -1,5 +1,6 @@
 import ../model/cases { Case }
 import ../model/choices { Choices, SavedChoices }
+import ../model/examples { within }
 import ../model/rules { Rule }
 import ../model/plan
 import ./carrier { CarrierRule }
@@ -18,9 +19,10 @@ fn twins() -> List<(Rule, Rule)> {
 
 test "each month has duplicates that are safe apart and not together" (month: Month) {
   cases = sample_for(month).cases_after([])
-  planned = plan.plan_for(cases, Choices(40, allowance: 24))
+  planned = plan.plan_for(cases, Choices(40, allowance: within(24)))
   for (rule, twin) in twins() {
-    expect safety.is_safe(cases, [], [rule], 0) and safety.is_safe(cases, [], [twin], 0)
+    expect safety.is_safe(cases, [], [rule], within(0))
+      and safety.is_safe(cases, [], [twin], within(0))
     expect planned.has(rule) != planned.has(twin)
   }
 }

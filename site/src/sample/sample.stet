@@ -1,6 +1,7 @@
 // A month's cases, with the verdicts that nobody has seen yet kept out of sight.
+import ../model/allowance { Allowance }
 import ../model/caseload { has_no_repeat }
-import ../model/cases { Alert, Case, Hours, Verdict }
+import ../model/cases { Alert, Case, Verdict }
 import ../model/rules { Rule }
 import ../model/safety
 
@@ -94,7 +95,7 @@ pub proof fn no_review_makes_it_unsafe(
   reviewed_later: [Int],
   off: [Rule],
   extra: [Rule],
-  allowance: Hours,
+  allowance: Allowance,
 ) {
   require every id in reviewed { reviewed_later.has(id) }
   require safety.is_safe(sample.cases_after(reviewed), off, extra, allowance)

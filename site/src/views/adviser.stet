@@ -61,7 +61,7 @@ view Finished() {
 }
 
 view Allowance() {
-  live chosen = desk.choices.allowance
+  live chosen = desk.choices.allowance.hours
 
   // What's saved may have some other delay, and every "safe" rests on it.
   live offered = if allowances.has(@chosen) {
@@ -114,7 +114,7 @@ fn coverage(next: Impact) -> Text {
   timing = if next.delayed == 0 {
     "just as soon"
   } else {
-    "{next.delayed} of them up to {desk.choices.allowance} h later"
+    "{next.delayed} of them up to {desk.choices.allowance.hours} h later"
   }
 
   "Other rules catch all {next.suspects} of its fraud and unreviewed cases, {timing}."

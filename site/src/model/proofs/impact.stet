@@ -37,11 +37,12 @@ pub proof fn harm_is_a_loss_or_too_long_a_delay(
   off: [Rule],
   extra: [Rule],
   off_after: [Rule],
-  allowance: Hours,
+  allowance: Allowance,
 ) {
   require every rule: Rule { off_after.has(rule) == (off.has(rule) or extra.has(rule)) }
 
-  spec is_too_late = is_put_off(case, off, extra) and case.delay(off_after) > allowance
+  spec is_too_late =
+    is_put_off(case, off, extra) and case.delay(off_after) > allowance.hours_for(case)
   claim safety.is_harmed(case, off, extra, allowance)
     == (not case.is_false_alarm() and (is_ended(case, off, extra) or is_too_late))
 }
@@ -52,10 +53,10 @@ pub proof fn harmless_means_safe(cases: [Case], off: [Rule], extra: [Rule]) {
 
   spec foretold = impact_of(cases, off, extra)
   claim (foretold.missed == 0 and foretold.unreviewed_dropped == 0 and foretold.delayed == 0)
-    == safety.is_safe(cases, off, extra, 0)
+    == safety.is_safe(cases, off, extra, Allowance {})
 
   prove every case in cases {
-    safety.is_harmed(case, off, extra, 0)
+    safety.is_harmed(case, off, extra, Allowance {})
       == (case.is_suspect() and (is_ended(case, off, extra) or is_put_off(case, off, extra)))
   }
 }
@@ -86,7 +87,7 @@ pub proof fn proposals_lose_nothing(
   cases: [Case],
   off: [Rule],
   planned: [Rule],
-  allowance: Hours,
+  allowance: Allowance,
   step: Int,
 ) {
   require has_no_repeat(cases), safety.is_safe(cases, off, planned, allowance)
@@ -95,17 +96,19 @@ pub proof fn proposals_lose_nothing(
   spec foretold = proposals_for(cases, off, planned)[step].impact
   spec (before, retired) = (off + planned[..step], [planned[step]])
   claim foretold.missed == 0 and foretold.unreviewed_dropped == 0
-  claim if allowance == 0 { foretold.delayed == 0 }
+  claim if allowance.hours == 0 { foretold.delayed == 0 }
   claim every case in cases {
     if case.is_suspect() and is_put_off(case, before, retired) {
-      case.delay(before + retired) <= allowance
+      case.delay(before + retired) <= allowance.hours_for(case)
     }
   }
 
   prove every case in cases {
     if case.is_suspect() {
       not is_ended(case, before, retired)
-        and if is_put_off(case, before, retired) { 0 < case.delay(before + retired) <= allowance }
+        and if is_put_off(case, before, retired) {
+          0 < case.delay(before + retired) <= allowance.hours_for(case)
+        }
     }
   }
 }
