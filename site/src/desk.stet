@@ -8,23 +8,23 @@ import ./model/caseload { Caseload }
 import ./model/choices { Choices, SavedChoices }
 import ./model/ledger
 import ./model/plan
-import ./model/rules { Rule }
+import ./model/rules { FraudType, Rule }
 import ./model/safety
 import ./model/standing { Standing }
-import ./sample/carrier { CarrierRule }
+import ./sample/carrier { CarrierFraud, CarrierRule }
 import ./sample/months { Month }
 
 // What's been decided about the made-up months.
 data Saved {
   month: Month = :december,
-  choices: SavedChoices<CarrierRule> = SavedChoices {},
+  choices: SavedChoices<CarrierRule, CarrierFraud> = SavedChoices {},
   reviewed: List<Int> = [],
 }
 
 Saved is Json
 
 // What's been decided about the team's file. The file is saved apart, so a switch doesn't write it.
-data FileSide { is_shown: Bool = false, choices: SavedChoices<Text> = SavedChoices {} }
+data FileSide { is_shown: Bool = false, choices: SavedChoices<Text, Text> = SavedChoices {} }
 FileSide is Json
 
 // Each loading has an id of its own, since a newer file may have the same name.
@@ -69,9 +69,9 @@ pub live whole: Text = if @shows_file { "the file" } else { "the month" }
 pub live book = @shown_file?.content.rulebook() else carrier.rulebook()
 
 pub live choices = if @shown_file is some(file) {
-  @side_store.value.choices.among(file.content.rule_names)
+  @side_store.value.choices.among(file.content.rule_names, file.content.type_names)
 } else {
-  @store.value.choices.among(CarrierRule.all)
+  @store.value.choices.among(CarrierRule.all, CarrierFraud.all)
 }
 
 pub live off = @choices.off
@@ -132,17 +132,17 @@ fn save(update: fn(edit Sides)) {
 
 fn change(make_change: fn(edit Sides)) { save(saved => @history.change(edit saved, make_change)) }
 
-// A decision is about the rules that were on the screen, even if catching up then shows others.
+// A decision is about the rules and types that were on screen, even if catching up shows others.
 fn decide(make_change: fn(edit Choices)) {
-  file_rules = copy @shown_file?.content.rule_names
+  file_names = @shown_file.map(file => (file.content.rule_names, file.content.type_names))
   catch_up()
 
   // If another tab has removed the file, none of its names may be saved again.
-  if file_rules is not none and @loaded is none { return }
-  change(saved => if file_rules is some(names) {
-    saved.file.choices.change(names, make_change)
+  if file_names is not none and @loaded is none { return }
+  change(saved => if file_names is some((rule_names, type_names)) {
+    saved.file.choices.change(rule_names, type_names, make_change)
   } else {
-    saved.months.choices.change(CarrierRule.all, make_change)
+    saved.months.choices.change(CarrierRule.all, CarrierFraud.all, make_change)
   })
 }
 
@@ -197,5 +197,7 @@ pub fn keep(rule: Rule) { decide(it => it.keep(rule)) }
 pub fn reconsider(rule: Rule) { decide(it => it.reconsider(rule)) }
 
 pub fn allow_delay(hours: Size) { decide(it => it.allowance.hours = hours) }
+
+pub fn set_urgent(kind: FraudType, is_urgent: Bool) { decide(it => it.set_urgent(kind, is_urgent)) }
 
 pub fn review(ids: [Int]) { change(saved => saved.months.reviewed.extend(ids)) }

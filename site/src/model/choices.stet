@@ -2,7 +2,7 @@
 import ./allowance { Allowance }
 import ./cases { Hours }
 import ./list_facts
-import ./rules { Rule, RuleCount, first_rules, max_rules }
+import ./rules { FraudType, Rule, RuleCount, first_rules, max_rules, max_types }
 
 // A rule in `kept` is never proposed. It may be off as well, and is still kept when it comes back.
 pub type Choices {
@@ -79,12 +79,44 @@ pub fn Choices.reconsider(edit self, rule: Rule) {
   @kept.retain(other => other != rule)
 }
 
-// What's saved goes by name, so that it outlasts a change of rulebook. It may list a rule more than
-// once, or one that the book lacks. `names` are those of the book's rules, in order.
-pub data SavedChoices<Name> { off: List<Name> = [], kept: List<Name> = [], allowance: Hours = 0 }
+pub fn Choices.set_urgent(edit self, kind: FraudType, is_urgent: Bool) {
+  claim every other: FraudType {
+    @allowance.urgent.has(other)
+      == if other == kind { is_urgent } else { (old @allowance).urgent.has(other) }
+  }
 
-pub fn SavedChoices.among<Name: Equal + Copy + Owned>(self, names: [Name]) -> Choices {
-  require names.size <= max_rules
+  // A tick moves no switch.
+  claim @off == old @off and @kept == old @kept and @rule_count == old @rule_count
+  claim @allowance.hours == (old @allowance).hours
+
+  if is_urgent {
+    @allowance.urgent.push_unique(kind)
+  } else {
+    @allowance.urgent.retain(other => other != kind)
+  }
+}
+
+// What's saved goes by name, so that it outlasts a change of rulebook. It may list a rule more than
+// once, or one that the book lacks, and likewise a type. `names` are those of the book's rules, in
+// order, and `type_names` those of its types.
+pub data SavedChoices<Name, TypeName> {
+  off: List<Name> = [],
+  kept: List<Name> = [],
+  allowance: Hours = 0,
+  // This is none while nothing is ticked, so that the text is then what earlier releases wrote.
+  urgent: List<TypeName>? = none,
+}
+
+fn SavedChoices.is_urgent<Name, TypeName: Equal + Copy + Owned>(self, name: TypeName) -> Bool {
+  @urgent?.has(name) else false
+}
+
+pub fn SavedChoices.among<Name: Equal + Copy + Owned, TypeName: Equal + Copy + Owned>(
+  self,
+  names: [Name],
+  type_names: [TypeName],
+) -> Choices {
+  require names.size <= max_rules, type_names.size <= max_types
   claim result.rule_count == names.size and result.allowance.hours == @allowance
 
   // A choice goes to the rule that has its name, and one for any other name counts for nothing.
@@ -96,11 +128,18 @@ pub fn SavedChoices.among<Name: Equal + Copy + Owned>(self, names: [Name]) -> Ch
     result.kept.has(rule) == any name in @kept { names.find(name) == Int(rule) }
   }
 
+  claim every kind: FraudType {
+    result.allowance.urgent.has(kind)
+      == (type_names.get(Int(kind)) is some(name) and @urgent is some(ticked) and ticked.has(name))
+  }
+
+  kinds = List.filled_by(type_names.size, position => FraudType(position))
+  urgent = kinds.filter(kind => @is_urgent(type_names[Int(kind)]))
   Choices(
     names.size,
     off: rules_named(@off, names),
     kept: rules_named(@kept, names),
-    allowance: Allowance { hours: @allowance },
+    allowance: Allowance { hours: @allowance, urgent },
   )
 }
 
@@ -108,23 +147,33 @@ fn rules_named<Name: Equal + Copy + Owned>(wanted: [Name], names: [Name]) -> Lis
   wanted.filter_map(name => names.find(name).map(position => Rule(position)))
 }
 
-// Takes in these choices for the book's rules, and goes on remembering those for any others.
-fn SavedChoices.record<Name: Equal + Copy + Owned>(edit self, choices: Choices, names: [Name]) {
+// Takes in these choices for the book's rules and types, and goes on remembering those for others.
+fn SavedChoices.record<Name: Equal + Copy + Owned, TypeName: Equal + Copy + Owned>(
+  edit self,
+  choices: Choices,
+  names: [Name],
+  type_names: [TypeName],
+) {
   claim every name in old @off { names.has(name) or @off.has(name) }
   claim every name in old @kept { names.has(name) or @kept.has(name) }
+  claim every name in (old @urgent) else [] { type_names.has(name) or @is_urgent(name) }
 
-  if choices == @among(names) { return }
+  if choices == @among(names, type_names) { return }
   @off = @off.filter(name => not names.has(name)) + choices.off.map(rule => names[Int(rule)])
   @kept = @kept.filter(name => not names.has(name)) + choices.kept.map(rule => names[Int(rule)])
   @allowance = choices.allowance.hours
+  urgent = (@urgent else []).filter(name => not type_names.has(name))
+    + choices.allowance.urgent.map(kind => type_names[Int(kind)])
+  @urgent = if urgent.is_empty() { none } else { urgent }
 }
 
-pub fn SavedChoices.change<Name: Equal + Copy + Owned>(
+pub fn SavedChoices.change<Name: Equal + Copy + Owned, TypeName: Equal + Copy + Owned>(
   edit self,
   names: [Name],
+  type_names: [TypeName],
   make_change: fn(edit Choices),
 ) {
-  var choices = @among(names)
+  var choices = @among(names, type_names)
   make_change(edit choices)
-  @record(choices, names)
+  @record(choices, names, type_names)
 }

@@ -18,3 +18,23 @@ test "a rule that's kept while it's off stays off, and is kept when it comes bac
   choices.switch_on([a])
   expect choices == Choices(40, kept: [a])
 }
+
+test "a tick goes by its type's name, and one for a type that the book lacks is only remembered" {
+  types: List<Text> = ["IRSF", "Wangiri"]
+  var saved = SavedChoices<Text, Text> { urgent: ["Wangiri", "Gone", "Wangiri"] }
+  expect saved.among([], types).allowance.urgent == [FraudType(1)]
+  expect saved.among([], []) == Choices(0)
+  saved.change([], types, it => it.set_urgent(FraudType(1), false))
+  saved.change([], types, it => it.set_urgent(FraudType(0), true))
+  expect saved.urgent == some(["Gone", "IRSF"])
+}
+
+test "taking back the only tick leaves no trace of it" {
+  types: List<Text> = ["IRSF"]
+  var saved = SavedChoices<Text, Text> {}
+  for is_urgent in [true, true, false] {
+    saved.change([], types, it => it.set_urgent(FraudType(0), is_urgent))
+  }
+
+  expect saved == SavedChoices {}
+}

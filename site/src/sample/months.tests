@@ -3,7 +3,7 @@ import ../model/choices { Choices, SavedChoices }
 import ../model/examples { within }
 import ../model/rules { Rule }
 import ../model/plan
-import ./carrier { CarrierRule }
+import ./carrier { CarrierFraud, CarrierRule }
 import ../model/safety
 import ../reckoning { backlog, fired, frauds, is_gone }
 
@@ -59,12 +59,13 @@ test "whatever is reviewed, kept or off, no plan retires the second of two dupli
   off: List<CarrierRule>,
   kept: List<CarrierRule>,
   allowance: u8,
+  urgent: List<CarrierFraud>,
   is_backlog_reviewed: Bool,
 ) {
   sample = sample_for(month)
   waiting = backlog(sample.cases_after([])).map(case => case.id)
   cases = sample.cases_after(if is_backlog_reviewed { waiting } else { [] })
-  choices = SavedChoices { off, kept, allowance }.among(CarrierRule.all)
+  choices = SavedChoices { off, kept, allowance, urgent }.among(CarrierRule.all, CarrierFraud.all)
   planned = plan.plan_for(cases, choices)
   for (rule, twin) in twins() {
     if planned.has(rule) { expect not planned.has(twin) and not choices.off.has(twin) }
