@@ -24,6 +24,12 @@ pub fn open_in_chromium() -> BrowserTab {
 
 pub fn flip(tab: BrowserTab, rule: Str) { tab.click(role(:switch, rule)) }
 
+pub fn tick(tab: BrowserTab, kind: Str) { tab.click(role(:checkbox, kind)) }
+
+pub fn ticked(tab: BrowserTab) -> List<Text> {
+  tab.texts(css("#cant-wait label")).filter(kind => tab.is_checked(role(:checkbox, kind)))
+}
+
 pub const menu = css("main > header select")
 
 pub fn rules_on(tab: BrowserTab) -> Text { tab.texts(css("#rules-on .figure"))[0] }
@@ -33,6 +39,10 @@ pub fn totals(tab: BrowserTab) -> List<Text> {
 }
 
 pub fn proposed(tab: BrowserTab) -> Text { tab.texts(css(".proposal h3"))[0] }
+
+pub fn plan(tab: BrowserTab) -> List<Text> {
+  tab.texts(css(".proposal:not(.finished) h3, .queue .rule-link"))
+}
 
 pub fn mark(tab: BrowserTab, rule: Str) -> Text? {
   tab.attribute(css("[data-rule='{rule}'] .socket"), "data-tip")

@@ -1,4 +1,4 @@
-// Files for the tests. The small and the largest are the ticket's.
+// Files for the tests. The small, the largest and wait.csv are from tickets.
 
 pub const header = "case,rule,hour,verdict,type,loss,minutes"
 
@@ -37,6 +37,23 @@ pub fn small_rearranged() -> Text {
 
   "\u{feff}RULE,Hour,verdict,Type,loss,minutes,notes,Case\r\n{rows.join("")}"
 }
+
+pub const wait_rows: List<Text> = [
+  "P1,Velocity,1,fraud,IRSF,8000,",
+  "P1,Spend,4,fraud,IRSF,8000,",
+  "P2,Spend,2,fraud,IRSF,3000,",
+  "S1,Credit,2,fraud,Subscription,700,",
+  "S1,Spend,7,fraud,Subscription,700,",
+  "W1,Burst,0,fraud,Wangiri,400,",
+  "W1,Callback,0,fraud,Wangiri,400,",
+  "W1,Spend,2,fraud,Wangiri,400,",
+  "F1,Velocity,0,false alarm,,,120",
+  "F2,Credit,0,false alarm,,,90",
+  "F3,Burst,0,false alarm,,,60",
+  "F4,Callback,0,false alarm,,,30",
+]
+
+pub fn wait_csv() -> Text { file_of(wait_rows) }
 
 pub fn largest() -> Text {
   var rows = List<Text>()

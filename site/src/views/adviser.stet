@@ -5,6 +5,7 @@ import ../model/impact { Impact, Proposal }
 import ../model/rules { Rule }
 import ../model/standing
 import ../words
+import ./cant_wait { CantWait }
 import ./reviews { Backlog }
 import ./rule_link { RuleLink }
 import ./warning { Warning }
@@ -27,6 +28,7 @@ pub view Adviser() {
     <h2 id="adviser-title">"What to retire next"</h2>
     <p class="hint">"One rule at a time, with the rest rechecked after each."</p>
     <Allowance/>
+    <CantWait/>
     if not desk.is_safe { <Warning/> }
     if @proposals.first() is some(next) {
       <NextProposal next={next}/>

@@ -1,0 +1,20 @@
+fieldset { display: grid; gap: 4px; min-width: 0; margin: 0; padding: 0; border: 0 }
+legend { margin: 0 0 2px; padding: 0 }
+
+/* Short names line up in two columns, and a long one takes a row to itself. */
+.types { display: flex; flex-wrap: wrap; gap: 0 4px }
+
+label {
+  display: flex;
+  align-items: center;
+  gap: 6px;
+  min-width: calc(50% - 2px);
+  min-height: 24px;
+  padding: 2px 0;
+  font-size: 0.85rem;
+  font-weight: normal;
+  line-height: 1.25;
+  overflow-wrap: anywhere;
+}
+
+input { flex: none }
