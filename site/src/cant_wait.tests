@@ -1,7 +1,7 @@
 // Ticking the types of fraud that can't wait. The numbered cases are the ticket's.
 import test_tabs { BrowserTab, css, open_tab }
 import ./file/fixtures { file_of, wait_csv }
-import ./file_steps { mark, open_with, plan, tick, ticked }
+import ./file_steps { flip, mark, open_with, plan, tick, ticked, totals }
 
 with test_tabs
 
@@ -22,6 +22,46 @@ test "case 1: each tick shortens the plan, and can be undone" {
   expect ticked(tab) == ["IRSF", "Wangiri"]
   for _ in 0..2 { tab.click("Undo") }
   expect plan(tab) == ["Velocity", "Credit", "Burst", "Callback"] and ticked(tab).is_empty()
+}
+
+test "case 2: a tick makes the switches unsafe, but moves none and changes no figure" {
+  tab = open_with(wait_csv())
+  tab.click("6 h")
+  for rule in ["Velocity", "Credit"] { flip(tab, rule) }
+  figures: List<Text> = [
+    "0 of 4: $0 in losses",
+    "2 of 4: Up to 5 h later",
+    "0 of 0: Any could be fraud",
+    "2 of 4: 3.5 h of work saved",
+  ]
+  expect totals(tab) == ["3 of 5: 2 off, and safe together"] + figures
+  tick(tab, "IRSF")
+  expect totals(tab) == ["3 of 5: 2 off, and not safe"] + figures
+  expect tab.texts(css(".unsafe p"))
+    == ["1 fraud that can't wait is caught later. Bring back “Velocity”, and it's safe again."]
+  tab.click("Make it safe")
+  expect tab.texts(css(".jack.retired .name")) == ["Credit"] and tab.count(css(".unsafe")) == 0
+}
+
+test "the warning counts late frauds of ticked types, and unreviewed cases apart, if a delay is accepted" {
+  tab = open_with(wait_csv() + "P3,Credit,0,fraud,IRSF,5\nU1,Velocity,0\nU1,Spend,1\nU2,Credit,0\n")
+  for rule in ["Velocity", "Credit"] { flip(tab, rule) }
+  tick(tab, "IRSF")
+  way_back = "Bring back “Velocity” and “Credit”, and it's safe again."
+  expect tab.texts(css(".unsafe p")) == [way_back]
+
+  // P3 and U2 are dropped, which isn't being late.
+  tab.click("2 h")
+  unreviewed = "1 unreviewed case is seen later, and could be of a ticked type."
+  expect tab.texts(css(".unsafe p"))
+    == ["1 fraud that can't wait is caught later. {unreviewed} {way_back}"]
+  tick(tab, "Subscription")
+  expect tab.texts(css(".unsafe p"))
+    == ["2 frauds that can't wait are caught later. {unreviewed} {way_back}"]
+  for name in ["Wangiri", "IRSF", "Subscription"] { tick(tab, name) }
+  expect tab.texts(css(".unsafe p")) == ["{unreviewed} {way_back}"]
+  tick(tab, "Wangiri")
+  expect tab.texts(css(".unsafe p")) == [way_back]
 }
 
 test "case 3: ticking every type is the same as accepting no delay, whatever is ticked then" {

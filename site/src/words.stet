@@ -2,6 +2,7 @@
 import ./file/team_file { TeamFile }
 import ./model/cases { Verdict }
 import ./model/impact { Impact }
+import ./model/ledger { LateUrgent }
 import ./model/rules { Rulebook }
 
 pub fn dollars(amount: Int) -> Text { "${amount.with_commas()}" }
@@ -61,6 +62,23 @@ pub fn harm(impact: Impact) -> Text {
   if sentences.is_empty() { "Nothing is missed or delayed." } else { sentences.join(" ") }
 }
 
+// Each sentence ends with a space, since the warning goes on.
+pub fn late_urgent(late: LateUrgent) -> Text {
+  frauds = match late.frauds {
+    0 => ""
+    1 => "1 fraud that can't wait is caught later. "
+    else => "{late.frauds.with_commas()} frauds that can't wait are caught later. "
+  }
+
+  unreviewed = match late.unreviewed {
+    0 => ""
+    1 => "1 unreviewed case is seen later, and could be of a ticked type. "
+    else => "{late.unreviewed.with_commas()} unreviewed cases are seen later, and could be of a ticked type. "
+  }
+
+  frauds + unreviewed
+}
+
 pub fn fraud_only(unreviewed: Int) -> Text {
   match unreviewed {
     0 => "Confirmed fraud only."
@@ -71,6 +89,10 @@ pub fn fraud_only(unreviewed: Int) -> Text {
 }
 
 expect harm(Impact { unreviewed_dropped: 2 }) == "Drops 2 unreviewed."
+
+expect late_urgent(LateUrgent { frauds: 0, unreviewed: 1200 })
+  == "1,200 unreviewed cases are seen later, and could be of a ticked type. "
+
 expect cases(1) == "1 case" and cases(1200) == "1,200 cases"
 expect names(["Chargeback"]) == "“Chargeback”"
 

@@ -1,4 +1,5 @@
 // What a set of switched-off rules loses and saves. Every figure counts cases, and never alerts.
+import ./allowance { Allowance }
 import ./caseload { has_no_repeat }
 import ./cases { Case, Outcome }
 import ./rules { Rule }
@@ -84,6 +85,27 @@ pub fn longest_delay(cases: [Case], off: [Rule]) -> Int {
   claim result == 0 or any case in cases { case.is_fraud() and case.delay(off) == result }
 
   cases.filter_map(case => if case.is_fraud() { case.delay(off) } else { none }).max() else 0
+}
+
+pub data LateUrgent { frauds: Int, unreviewed: Int }
+
+// Counts the frauds that can't wait and are caught later, and the unreviewed cases that could be
+// such frauds. One that's dropped is missed, and isn't counted here.
+pub fn late_urgent(cases: [Case], off: [Rule], allowance: Allowance) -> LateUrgent {
+  proved require has_no_repeat(cases)
+  claim result.frauds == cases.count(case => {
+    case.verdict is :fraud(kind, _) and allowance.urgent.has(kind) and case.delay(off) > 0
+  })
+
+  claim result.unreviewed == cases.count(case => {
+    case.verdict == :unreviewed and allowance.urgent.size > 0 and case.delay(off) > 0
+  })
+
+  late = cases.filter(case => allowance.cannot_wait(case) and case.outcome(off) == :later)
+  LateUrgent {
+    frauds: late.count(case => case.is_fraud()),
+    unreviewed: late.count(case => case.is_unreviewed()),
+  }
 }
 
 // Counts the suspect cases that are dropped, though each would have survived the loss of any one

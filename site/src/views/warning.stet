@@ -14,6 +14,7 @@ pub view Warning() {
   }
 
   live lost_together = ledger.lost_only_together(desk.cases.list, desk.off)
+  live late = ledger.late_urgent(desk.cases.list, desk.off, desk.choices.allowance)
 
   <div class="unsafe" role="alert">
     <h3>"Too much is switched off"</h3>
@@ -21,6 +22,7 @@ pub view Warning() {
       if @lost_together > 0 {
         "You lose {words.cases(@lost_together)} that no single retirement would have lost. "
       }
+      if desk.choices.allowance.hours > 0 { {words.late_urgent(@late)} }
       "Bring back {@to_bring_back}, and it's safe again."
     </p>
     <div class="row">
