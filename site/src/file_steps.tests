@@ -47,3 +47,7 @@ pub fn plan(tab: BrowserTab) -> List<Text> {
 pub fn mark(tab: BrowserTab, rule: Str) -> Text? {
   tab.attribute(css("[data-rule='{rule}'] .socket"), "data-tip")
 }
+
+pub fn has_saved(tab: BrowserTab, word: Str) -> Bool {
+  tab.stored_keys(:local).any(key => (tab.stored(:local, key) else "").contains(word))
+}

@@ -27,8 +27,8 @@ pub view RemoveFile() {
       <div class="stack">
         <h2 id="remove-title">"Remove {desk.loaded?.name else "the file"}?"</h2>
         <p id="remove-losses">
-          "This erases it from this browser, with its switches, kept rules and accepted delay. "
-          "It can't be undone."
+          "This erases it from this browser, with its switches, kept rules, accepted delay "
+          "and ticks. It can't be undone."
         </p>
         <div class="row">
           <button class="end" autofocus on.click={answer(false)}>"Cancel"</button>

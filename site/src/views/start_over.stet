@@ -39,9 +39,9 @@ view Question(on.answer: Bool) {
         }
       </p>
       <p class="muted">
-        "This clears all of that, and any delay that you accept. "
+        "This clears all of that, any delay that you accept, and the ticks under “Can't wait”. "
         if desk.shows_file {
-          "Any choices for rules that the file lacks go too, but the file stays. "
+          "Any choices for rules or types that the file lacks go too, but the file stays. "
         }
         "You can undo it until the page is reloaded or another tab saves."
       </p>
