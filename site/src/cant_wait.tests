@@ -91,6 +91,18 @@ test "while a type is ticked, an unreviewed case holds up the rule that sees it 
   expect mark(tab, "Credit") == "Safe to retire"
 }
 
+test "the ticked types stay in sight while a rule is inspected" {
+  tab = open_with(wait_csv())
+  tab.click("Inspect Velocity")
+  expect not tab.is_visible(css("#ticked-types"))
+  tab.click("Back to proposals")
+  for name in ["Wangiri", "IRSF"] { tick(tab, name) }
+  tab.click("6 h")
+  tab.click("Inspect Velocity")
+  expect tab.texts(css("#ticked-types")) == ["Can't wait: “IRSF” and “Wangiri”"]
+  expect tab.has_text(css(".reason"), "It's needed to catch 1 case of fraud in time.")
+}
+
 test "a file with no confirmed fraud has nothing to tick, and says so" {
   tab = open_with(file_of(["C1,Geo,7"]))
   expect tab.count(css("#cant-wait input")) == 0 and tab.has_text(css("#cant-wait"), "none to tick")

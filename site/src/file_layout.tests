@@ -1,7 +1,7 @@
 // The page has to look in order for any file, from one alert to the most, and for any names.
-import test_tabs { BoundingBox, BrowserTab, css, open_tab, wait }
+import test_tabs { BoundingBox, BrowserTab, css, open_tab, role, wait }
 import ./file/fixtures { file_of, long }
-import ./file_steps { flip, load, mark, open_with }
+import ./file_steps { flip, load, mark, open_with, ticked }
 
 with test_tabs
 
@@ -101,4 +101,29 @@ test "the longest names and largest amounts fit in every panel and dialog" {
     tab.click(opener)
     expect_in_order(tab)
   }
+}
+
+test "twelve types with the longest names can be ticked by keyboard, and none covers another" {
+  set_time_limit(120s)
+  names = List.filled_by(12, n => long("T{n}"))
+  tab = open_tab("/")
+  tab.resize(each(1440, 390), 900)
+  load(tab, file_of(List.filled_by(12, n => "C{n},Geo,0,fraud,{names[n]},1,")))
+  tab.focus("24 h")
+  for name in names {
+    tab.press("tab")
+    expect tab.is_focused(role(:checkbox, name))
+    tab.press("space")
+  }
+
+  expect ticked(tab) == names
+  rows = tab.bounding_boxes(css("#cant-wait label"))
+  for position, name in tab.bounding_boxes(css("#cant-wait label span")) {
+    expect is_within(name, rows[position]) and rows[..position].all(row => are_apart(row, name))
+  }
+
+  expect_in_order(tab)
+  tab.click("Inspect Geo")
+  expect names.all(name => tab.has_text(css("#ticked-types"), name))
+  expect_in_order(tab)
 }

@@ -6,15 +6,14 @@ legend { margin: 0 0 2px; padding: 0 }
 
 label {
   display: flex;
-  align-items: center;
+  align-items: start;
   gap: 6px;
   min-width: calc(50% - 2px);
-  min-height: 24px;
-  padding: 2px 0;
+  padding: 4px 0;
   font-size: 0.85rem;
   font-weight: normal;
-  line-height: 1.25;
+  line-height: 16px;
   overflow-wrap: anywhere;
 }
 
-input { flex: none }
+input { flex: none; margin: 0 }

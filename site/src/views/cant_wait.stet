@@ -1,6 +1,7 @@
 // The types of fraud for which no delay is accepted.
 import ../desk
 import ../model/rules { FraudType }
+import ../words
 
 pub view CantWait() {
   <fieldset id="cant-wait" aria-describedby="cant-wait-hint">
@@ -26,4 +27,13 @@ pub view CantWait() {
       }
     </div>
   </fieldset>
+}
+
+// For a panel that takes the place of the ticks, since the marks that it shows rest on them.
+pub view TickedTypes() {
+  live names = desk.choices.allowance.urgent.map(kind => desk.book.type_label(kind))
+
+  if not @names.is_empty() {
+    <p class="hint" id="ticked-types"><b>"Can't wait:"</b> " {words.names(@names)}"</p>
+  }
 }

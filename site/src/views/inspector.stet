@@ -3,6 +3,7 @@ import icons { Icon }
 import ../desk
 import ../focus
 import ../model/rules { Rule }
+import ./cant_wait { TickedTypes }
 import ./pair_details { PairDetails }
 import ./rule_details { RuleDetails }
 
@@ -37,6 +38,7 @@ pub view Inspector(rules: [Rule]) {
         <Icon name={icons.x}/>
       </button>
     </header>
+    <TickedTypes/>
     match rules {
       [rule] => <RuleDetails rule={rule}/>
       [one, other] => <PairDetails one={one} other={other}/>
