@@ -1,7 +1,7 @@
 // Files that are as large as they may be.
 import test_tabs { css }
 import ./file/fixtures { file_of, largest }
-import ./file_steps { flip, load, open_in_chromium, proposed, totals }
+import ./file_steps { flip, load, open_in_chromium, proposed, tick, totals }
 
 with test_tabs
 
@@ -45,4 +45,17 @@ test "when all 60 rules fire on every case, each pair has a cord and one rule ha
   load(tab, file_of(List.filled_by(333 * 60, n => "{n / 60},R{n % 60},0,,,,")))
   expect tab.count(css(".cord")) == 1770
   expect tab.count(css(".jack .socket.safe")) == 59 and tab.count(css(".jack .socket.cover")) == 1
+}
+
+test "with 20,000 alerts, the warning counts every late fraud of the ticked types" {
+  set_time_limit(240s)
+  tab = open_in_chromium()
+  load(tab, largest())
+  tab.click("2 h")
+  for rule in ["R0", "R13", "R26"] { flip(tab, rule) }
+  expect totals(tab)[0] == "57 of 60: 3 off, and safe together"
+  for kind in ["T0", "T1", "T11"] { tick(tab, kind) }
+  expect tab.texts(css(".unsafe p")) == [
+    "40 frauds that can't wait are caught later. Bring back “R0” and “R13”, and it's safe again.",
+  ]
 }

@@ -1,19 +1,26 @@
 // The page partway through the work, with rules off and kept, a delay allowed and cases reviewed.
 // A view that gave the proved functions the wrong cases or rules could look right on a fresh page.
 import json
-import test_tabs { BrowserTab, css, open_blank_tab, wait }
+import test_tabs { BrowserTab, css, open_blank_tab, open_tab, role, wait }
 import ./model/cases { Case }
 import ./model/impact { Impact }
-import ./sample/carrier { CarrierRule }
+import ./sample/carrier { CarrierFraud, CarrierRule }
 import ./reckoning {
-  backlog, cleared, cords_in, cost, delayed_by, ended_by, fired, frauds, hurt_by, is_gone, suspects,
+  backlog, cleared, cords_in, cost, delayed_by, ended_by, fired, frauds, hours_late, hurt_by,
+  is_gone, may_be, suspects,
 }
 import ./sample/months { Month }
 import ./words
 
 with test_tabs
 
-data Desk { month: Month, off: List<CarrierRule>, kept: List<CarrierRule>, allowance: Int }
+data Desk {
+  month: Month,
+  off: List<CarrierRule>,
+  kept: List<CarrierRule>,
+  allowance: Int,
+  urgent: List<CarrierFraud> = [],
+}
 
 fn Desk.reviewed(self) -> List<Int> {
   waiting = backlog(months.sample_for(@month).cases_after([]))
@@ -28,11 +35,12 @@ fn Desk.open(self) -> BrowserTab {
     :local,
     "desk",
     json.fill(
-      `{"month": ?, "choices": {"off": ?, "kept": ?, "allowance": ?}, "reviewed": ?}`,
+      `{"month": ?, "choices": {"off": ?, "kept": ?, "allowance": ?, "urgent": ?}, "reviewed": ?}`,
       @month.name,
       @off.map(rule => rule.name),
       @kept.map(rule => rule.name),
       @allowance,
+      @urgent.map(kind => kind.name),
       @reviewed(),
     ),
   )
@@ -70,7 +78,7 @@ fn mark_for(rule: CarrierRule, desk: Desk, cases: [Case], planned: [CarrierRule]
   if desk.off.has(rule) { return "Off" }
   if desk.kept.has(rule) { return "Kept by you" }
   if planned.has(rule) { return "Safe to retire" }
-  hurt = hurt_by(cases, desk.off, [rule], desk.allowance)
+  hurt = hurt_by(cases, desk.off, [rule], desk.allowance, urgent: desk.urgent)
   if hurt.is_empty() { return "Needed as cover" }
   if frauds(hurt).is_empty() { "Awaits review" } else { "Needed" }
 }
@@ -82,24 +90,59 @@ test "whatever has been decided, the plan is safe and complete, and each mark is
   allowance: u8,
 ) {
   set_time_limit(120s)
-  desk = Desk { month, off, kept, allowance }
+  expect_plan_and_marks(Desk { month, off, kept, allowance })
+}
+
+test "so they are with types ticked" {
+  set_time_limit(120s)
+  ticks: List<List<CarrierFraud>> = [
+    [:premium_calls],
+    [:one_ring],
+    [:sim_swap, :false_identity],
+    CarrierFraud.all,
+  ]
+  expect_plan_and_marks(Desk {
+    ..each(safe_so_far, gone_too_far),
+    allowance: 24,
+    urgent: each(ticks),
+  })
+}
+
+fn expect_plan_and_marks(desk: Desk) {
+  (off, kept, allowance, urgent) = (desk.off, desk.kept, desk.allowance, desk.urgent)
   (tab, cases) = (desk.open(), desk.cases())
   count_off = Set.of(off).size
-  is_safe = hurt_by(cases, [], off, allowance).is_empty()
+  is_safe = hurt_by(cases, [], off, allowance, urgent: urgent).is_empty()
   expect tab.texts(css("#rules-on .figure")) == ["{40 - count_off} of 40"]
   expect tab.has_text(css("#rules-on"), "{count_off} off, and not safe") == not is_safe
   expect tab.texts(css(".allowance [aria-pressed=true]"))
     == [if allowance == 0 { "None" } else { "{allowance} h" }]
 
   planned = plan_on(tab)
-  expect hurt_by(cases, off, planned, allowance).is_empty()
+  expect hurt_by(cases, off, planned, allowance, urgent: urgent).is_empty()
   for rule in CarrierRule.all {
     expect tab.attribute(css("[data-rule={rule.name}] .socket"), "data-tip")
       == mark_for(rule, desk, cases, planned)
     if not (off + kept + planned).has(rule) {
-      expect not hurt_by(cases, off, planned + [rule], allowance).is_empty()
+      expect not hurt_by(cases, off, planned + [rule], allowance, urgent: urgent).is_empty()
     }
   }
+}
+
+test "December's plan at 6 h delays 4 premium-call frauds, and none once they can't wait" {
+  premium = frauds(reckoning.december()).filter(case => may_be(case, [:premium_calls]))
+  tab = open_tab("/")
+  tab.click("6 h")
+  planned = plan_on(tab)
+  late = premium.filter(case => hours_late(case, planned) > 0)
+  expect late.size == 4 and cost(late) == 23_645
+
+  // That goes for those that nobody has reviewed yet, too.
+  tab.click(role(:checkbox, "Premium calls"))
+  sample = months.sample_for(:december)
+  revealed = sample.cases_after(backlog(reckoning.december()).map(case => case.id))
+  delayed = delayed_by(revealed, [], plan_on(tab))
+  expect not delayed.is_empty() and not delayed.any(case => may_be(case, [:premium_calls]))
 }
 
 test "each proposal's figures count on the rules that are off, and on the proposals before it" {

@@ -1,6 +1,6 @@
 // Slow and plain answers for the page tests, which share no code with the model that they check.
 import ./model/cases { Alert, Case }
-import ./sample/carrier { CarrierRule }
+import ./sample/carrier { CarrierFraud, CarrierRule }
 import ./sample/months
 
 pub fn december() -> List<Case> { months.sample_for(:december).cases_after([]) }
@@ -18,17 +18,23 @@ pub fn hours_late(case: Case, off: [CarrierRule]) -> Int {
   now - before
 }
 
+// Whether a case is fraud of one of these types, or a review might find that it is.
+pub fn may_be(case: Case, kinds: [CarrierFraud]) -> Bool {
+  kinds.any(kind => case.verdict == :unreviewed or (case.verdict is :fraud(found, _) and CarrierFraud.all[Int(found)] == kind))
+}
+
 // Returns the fraud and unreviewed cases that retiring `extra` would drop, or make too late.
 pub fn hurt_by(
   cases: [Case],
   off: [CarrierRule],
   extra: [CarrierRule],
   allowance: Int,
+  urgent: [CarrierFraud] = [],
 ) -> List<Case> {
   after = off + extra
   suspects(cases).filter(case => {
     hour_of(case, after) != hour_of(case, off)
-      and (is_gone(case, after) or hours_late(case, after) > allowance)
+      and (is_gone(case, after) or hours_late(case, after) > allowance or may_be(case, urgent))
   })
 }
 

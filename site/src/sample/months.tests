@@ -5,7 +5,7 @@ import ../model/rules { Rule }
 import ../model/plan
 import ./carrier { CarrierFraud, CarrierRule }
 import ../model/safety
-import ../reckoning { backlog, fired, frauds, is_gone }
+import ../reckoning { backlog, fired, frauds, hurt_by, is_gone }
 
 test "no case is listed twice, and every rule fires" (month: Month) {
   cases = sample_for(month).cases_after([])
@@ -70,6 +70,22 @@ test "whatever is reviewed, kept or off, no plan retires the second of two dupli
   for (rule, twin) in twins() {
     if planned.has(rule) { expect not planned.has(twin) and not choices.off.has(twin) }
     if planned.has(twin) { expect not choices.off.has(rule) }
+  }
+}
+
+test "whatever is ticked, what's safe agrees with the slow answer" (
+  month: Month,
+  off: List<CarrierRule>,
+  allowance: u8,
+  urgent: List<CarrierFraud>,
+) {
+  cases = sample_for(month).cases_after([])
+  choices = SavedChoices { off, allowance, urgent }.among(CarrierRule.all, CarrierFraud.all)
+  planned = plan.plan_for(cases, choices).map(rule => CarrierRule.all[Int(rule)])
+  expect hurt_by(cases, off, planned, allowance, urgent: urgent).is_empty()
+  for rule in CarrierRule.all {
+    expect safety.is_safe(cases, choices.off, [rule.in_book()], choices.allowance)
+      == hurt_by(cases, off, [rule], allowance, urgent: urgent).is_empty()
   }
 }
 
