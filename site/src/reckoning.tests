@@ -20,7 +20,10 @@ pub fn hours_late(case: Case, off: [CarrierRule]) -> Int {
 
 // Whether a case is fraud of one of these types, or a review might find that it is.
 pub fn may_be(case: Case, kinds: [CarrierFraud]) -> Bool {
-  kinds.any(kind => case.verdict == :unreviewed or (case.verdict is :fraud(found, _) and CarrierFraud.all[Int(found)] == kind))
+  kinds.any(
+    kind => case.verdict == :unreviewed
+      or (case.verdict is :fraud(found, _) and CarrierFraud.all[Int(found)] == kind)
+  )
 }
 
 // Returns the fraud and unreviewed cases that retiring `extra` would drop, or make too late.

@@ -2,7 +2,7 @@
 import ./allowance { Allowance }
 import ./cases { Case }
 import ./ledger
-import ./rules { Rule }
+import ./rules { FraudType, Rule }
 
 // Whether switching off `extra`, on top of `off`, loses a suspect case or makes it too late.
 //
@@ -48,4 +48,36 @@ pub proof fn safe_loses_nothing(cases: [Case], off: [Rule], allowance: Allowance
     case.is_false_alarm()
       or (not ledger.is_silenced(case, off) and case.delay(off) <= allowance.hours_for(case))
   }
+}
+
+// Nothing that's called safe makes a fraud that can't wait any later. That goes for an unreviewed
+// case too, which could be of the ticked type.
+pub proof fn urgent_fraud_is_never_later(
+  cases: [Case],
+  off: [Rule],
+  extra: [Rule],
+  off_after: [Rule],
+  allowance: Allowance,
+  kind: FraudType,
+) {
+  require every rule: Rule { off_after.has(rule) == (off.has(rule) or extra.has(rule)) }
+  require is_safe(cases, off, extra, allowance), allowance.urgent.has(kind)
+  claim every case in cases {
+    if case.verdict == :unreviewed or (case.verdict is :fraud(own, _) and own == kind) {
+      case.detected_at(off_after) == case.detected_at(off)
+    }
+  }
+}
+
+// A tick never makes anything safe, and changes nothing while no delay is accepted.
+pub proof fn ticks_only_take_away_a_delay(
+  case: Case,
+  off: [Rule],
+  extra: [Rule],
+  allowance: Allowance,
+) {
+  spec harmed = is_harmed(case, off, extra, allowance)
+  spec harmed_without_ticks = is_harmed(case, off, extra, Allowance { hours: allowance.hours })
+  claim if harmed_without_ticks { harmed }
+  claim if allowance.hours == 0 { harmed == harmed_without_ticks }
 }
