@@ -13,7 +13,7 @@ The ticket on fraud that can't wait left these open. The page does what each ans
 
 - **May an unreviewed case be delayed while a type is ticked?** No. It has no type yet, so it could
   be fraud that can't wait. Otherwise a review could show that something called safe had delayed such
-  a fraud. So any tick may hold up more rules until their cases are reviewed, and the page says so.
+  a fraud. The page says so beside the ticks. Any tick may then hold up more rules for review.
 - **Does "always in sight" hold while a rule or a cord is inspected?** Yes. The inspector takes the
   place of the ticks, so it names the types that are ticked.
 
@@ -176,15 +176,15 @@ The files are in site/src/model, apart from sample.stet and those under rule 11.
 2. **An unreviewed case is never assumed innocent.** The totals, proposals and what-ifs count work
    as saved only on cases that a reviewer cleared. They and the cords count an unreviewed case
    that's dropped as lost, and the charts of fraud leave it out. The rules that are off are called
-   safe exactly when no fraud or unreviewed case is dropped, or delayed by more than you accept.
-   What's safe stays safe whatever later reviews find. (ledger, impact, overlap, safety, sample)
+   safe exactly when no fraud or unreviewed case is dropped, or delayed by more than you accept
+   for it. What's safe stays safe whatever later reviews find, with any types ticked. (ledger, impact, overlap, safety, sample)
 3. **Two rules that only duplicate each other are never both called safe.** If a suspect case is
    caught by two rules and no others, the plan never has both, nor one once the other is off, and
    having both off is never called safe. Any choice of the rules that are marked safe is safe
    together, so the second twin gets another mark, "Needed as cover". (plan, standing)
 4. **The plan is safe as a whole, and doesn't stop early.** It never has a rule that's kept, or
    the same rule twice, and no other undecided rule could safely join it. No proposal in it drops a
-   suspect case, or delays one by more than you accept. (plan, impact)
+   suspect case, or delays one by more than you accept for it. (plan, impact)
 5. **A what-if comes true.** Switch the rules off, and the fraud missed, its loss, the unreviewed
    cases dropped, the false alarms gone and the work saved move by just what it said. The proposals'
    savings add up to that of taking them all at once. That the page starts a what-if from the right
@@ -210,9 +210,16 @@ The files are in site/src/model, apart from sample.stet and those under rule 11.
     Each name in them is then just one case, with their verdict, type, loss or minutes, and there are
     no other cases. Getting those rows from the text, with none skipped or wrongly refused, is only
     tested. (file/sheet, file/team_file)
-12. **Choices go by a rule's name.** A rule is off or kept exactly when its name is saved as such,
-    and saving a change forgets no name that the file lacks. That the change itself is saved, and to
-    the right side, is only tested. (choices)
+12. **Choices go by name.** A rule is off or kept, and a type is ticked, exactly when its name is
+    saved as such, and saving a change forgets no name that the file lacks. That the change itself is
+    saved, and to the right side, is only tested. (choices)
+13. **Nothing that's called safe makes a fraud that can't wait any later.** It's detected at the same
+    hour as before, and so is every unreviewed case while a type is ticked. Other fraud gets the
+    accepted delay, as do all suspect cases when nothing is ticked. A tick moves no switch, never
+    makes anything safe, and makes nothing unsafe while "None" is chosen. The warning's two counts are
+    of just the ticked types' frauds, and the unreviewed cases, that are caught later. When the
+    warning gives them, and that a tick changes no total, is only tested. (allowance, safety, choices,
+    ledger)
 
 The marks beside the rules, the longest delay, the count of cases lost only together, whether two
 rules fire on exactly the same cases, the charts' lengths and ticks, and a month's count of cases
@@ -236,8 +243,8 @@ confirmed fraud that no third rule catches. Rule 3 then covers them whatever is 
 
 **Also only tested:** that the proposal which saves the most comes first; that no two months share an
 id; picking and letting go of filters; that a keyboard can reach every cord; the tables' search; that
-the wall's captions stay apart; the question before "Start over" and the notice of unreadable text;
-and saving and undo, including in a tab that missed another's save.
+the wall's captions stay apart; that the ticked types are in sight; the question before "Start over"
+and the notice of unreadable text; and saving and undo, including in a tab that missed another's save.
 
 **For a team's file, also only tested:** that the order of its rows changes nothing, and that a case
 has each of its rules' earliest alert, both on generated files; the 10 MB limit; the reasons and line
@@ -264,12 +271,15 @@ holds what's being looked at, and views/ draws them.
 
 The browser keeps the months' choices under "desk", the file's under "file.choices", and its cases
 under "file.alerts", without the columns that are ignored. If either of those two can't be read, the
-page says so. What's picked or listed is let go when the page turns to another file or side.
+page says so. Ticks are in the choices' field "urgent", which is left out while there are none.
+What's picked or listed is let go when the page turns to another file or side.
 
 It uses Stet's look, data table, tabs, dialog, toasts, tooltips, icons, undo and the file button from
-uploads. The charts are drawn by hand, since this kit has no part for them. Three parts that might
+uploads. The charts are drawn by hand, since this kit has no part for them. Four parts that might
 have fit were left out:
 
+- The combobox's `MultiSelect` has no ticks: it moves what's chosen out of its list, which opens over
+  the proposal that a tick changes. "Can't wait" has at most 12 types, so it uses the look's checkboxes.
 - The dialog's `Sheet` is modal, and on a phone the switches have to work while the inspector is open.
 - extra/panes fills a parent of fixed size, and these columns stack and scroll with the page.
 - widgets/shortcuts would have only Escape to handle.
