@@ -165,65 +165,70 @@ These must always hold:
 
 ## The rules that it keeps
 
-These are proved for any cases, rules and choices, made up or a team's own, for calls that return.
-The files are in site/src/model, apart from sample.stet and those under rule 11.
+These are proved for any cases, rules and choices, made up or a team's own, unless a rule says
+otherwise. The proofs don't rule out a crash or a hang, and their other limits follow the list. The
+files in brackets are in site/src/model, apart from sample.stet and those under rule 11.
 
 1. **A case counts once, however many rules caught it.** That holds for the totals, a rule's
    own figures, a proposal, a what-if, a cord and the cases between a pair. A fraud is in just one
    bar of each chart. No two rules that are on both get the credit for catching a case alone or
-   first. No list that these figures are counted from has an id twice. (ledger, credit, impact,
-   overlap, lens, caseload)
+   first. (ledger, credit, impact, overlap, lens, caseload)
 2. **An unreviewed case is never assumed innocent.** The totals, proposals and what-ifs count work
    as saved only on cases that a reviewer cleared. They and the cords count an unreviewed case
    that's dropped as lost, and the charts of fraud leave it out. The rules that are off are called
    safe exactly when no fraud or unreviewed case is dropped, or delayed by more than you accept
-   for it. What's safe stays safe whatever later reviews find, with any types ticked. (ledger, impact, overlap, safety, sample)
+   for it. In a made-up month, what's safe stays safe whatever later reviews find, with any types
+   ticked. That isn't proved of a newer file, which is judged afresh. (ledger, impact, overlap,
+   safety, sample)
 3. **Two rules that only duplicate each other are never both called safe.** If a suspect case is
    caught by two rules and no others, the plan never has both, nor one once the other is off, and
    having both off is never called safe. Any choice of the rules that are marked safe is safe
    together, so the second twin gets another mark, "Needed as cover". (plan, standing)
 4. **The plan is safe as a whole, and doesn't stop early.** It never has a rule that's kept, or
-   the same rule twice, and no other undecided rule could safely join it. No proposal in it drops a
-   suspect case, or delays one by more than you accept for it. (plan, impact)
+   the same rule twice, and no other rule that's on and isn't kept could safely join it. No proposal
+   in it drops a suspect case, or delays one by more than you accept for it. Another safe set of
+   rules might save more work. (plan, impact)
 5. **A what-if comes true.** Switch the rules off, and the fraud missed, its loss, the unreviewed
    cases dropped, the false alarms gone and the work saved move by just what it said. The proposals'
    savings add up to that of taking them all at once. That the page starts a what-if from the right
    switches is only tested. (impact)
 6. **"Make it safe" does, and brings back no rule for nothing.** With any one of those rules left
    off, it wouldn't be safe. Another, smaller set might do as well. (plan)
-7. **A verdict stays hidden until its case is reviewed.** The cases that the page is given are the
-   same whatever the unreviewed ones would turn out to be. A review changes only the verdict of the
-   case that it names, to the one that the case was made with. By package.stet, only desk.stet may
-   ask a sample for its cases. (sample)
+7. **A made-up verdict stays hidden until its case is reviewed.** The cases that the page is given
+   are the same whatever the unreviewed ones would turn out to be. A review changes only the verdict
+   of the case that it names, to the one that the case was made with. By package.stet, only desk.stet
+   may ask a sample for its cases. (sample)
 8. **A rule that's off is listed once,** so the counts of rules on and off add up to all there
    are. (choices)
 9. **A kept rule stays kept, whatever is switched off or on.** It's never in the plan, and its mark
    is "Off" while it's off and "Kept by you" otherwise. That it outlasts a reload, and that no other
    control ends it, is only tested. (choices, standing)
 10. **A picked bar doesn't hide unreviewed cases unsaid.** Each is shown by just one bar of hours,
-    the one that would count it if it were fraud, which is "Never" if it's dropped. The function that
-    says they're hidden does so exactly under a type or a loss, where none is in view. That the page
-    then draws its notice and its dashes, and that no bar changes the totals, the marks or the
-    proposals, is only tested. (buckets, lens)
+    the one that would count it if it were fraud, which is "Never" if it's dropped. A bar of type or
+    loss hides them all, and only then are they said to be hidden. That no bar changes the totals, the
+    marks or the proposals is only tested. (buckets, lens)
 11. **A file's case has the verdict that its rows give it.** Rows are only used if none was found
     bad, if they're within the limits on alerts, rules and types, and if those of each case agree.
     Each name in them is then just one case, with their verdict, type, loss or minutes, and there are
-    no other cases. Getting those rows from the text, with none skipped or wrongly refused, is only
-    tested. (file/sheet, file/team_file)
+    no other cases. Two things that every "safe" rests on are only tested: getting the rows from the
+    text, with none skipped, misread or wrongly refused, and giving a case the right rules and hours.
+    (file/sheet, file/team_file)
 12. **Choices go by name.** A rule is off or kept, and a type is ticked, exactly when its name is
     saved as such, and saving a change forgets no name that the file lacks. That the change itself is
     saved, and to the right side, is only tested. (choices)
-13. **Nothing that's called safe makes a fraud that can't wait any later.** It's detected at the same
-    hour as before, and so is every unreviewed case while a type is ticked. Other fraud gets the
-    accepted delay, as do all suspect cases when nothing is ticked. A tick moves no switch, never
-    makes anything safe, and makes nothing unsafe while "None" is chosen. The warning's two counts are
-    of just the ticked types' frauds, and the unreviewed cases, that are caught later. When the
-    warning gives them, and that a tick changes no total, is only tested. (allowance, safety, choices,
-    ledger)
+13. **Nothing that's called safe makes a fraud that can't wait any later.** Nor does it delay an
+    unreviewed case while a type is ticked. Other fraud gets the accepted delay, as do all suspect
+    cases when nothing is ticked. A remembered tick, for a type that the file has no confirmed fraud
+    of, protects nothing. (allowance, safety, choices)
+14. **A tick moves no switch, and never makes unsafe switches safe.** While "None" is chosen, it
+    doesn't make safe ones unsafe either. It can change the plan, so a rule that was "Needed as cover"
+    may become "Safe to retire". The warning counts just the ticked types' frauds, and the unreviewed
+    cases, that are caught later. When it gives those counts, and that a tick changes no total, is
+    only tested. (safety, choices, ledger)
 
-The marks beside the rules, the longest delay, the count of cases lost only together, whether two
-rules fire on exactly the same cases, the charts' lengths and ticks, and a month's count of cases
-reviewed are proved too.
+Also proved are the marks beside the rules, the longest delay, the count of cases lost only together,
+whether two rules fire on exactly the same cases, each bar's length now and with every rule on, and a
+month's count of cases reviewed.
 
 A test finds each month's three pairs of rules that fire on exactly the same cases, and for each a
 confirmed fraud that no third rule catches. Rule 3 then covers them whatever is reviewed, kept or off.
@@ -239,17 +244,17 @@ confirmed fraud that no third rule catches. Rule 3 then covers them whatever is 
   alerts hint at the verdict, as real ones would. And the verdicts are made in the browser, so rule 7
   doesn't hide them from someone who reads the page's code.
 - **At a few short definitions** that the claims share with the code, such as `Case.is_fraud`,
-  `Case.loss` and `Case.has_fired`. Which bar a fraud's type, loss or hour puts it in is only tested.
+  `Case.loss`, `Case.has_fired` and `Choices.is_undecided`, which says what the plan may take. Which
+  bar a fraud's type, loss or hour puts it in is only tested.
 
 **Also only tested:** that the proposal which saves the most comes first; that no two months share an
 id; picking and letting go of filters; that a keyboard can reach every cord; the tables' search; that
 the wall's captions stay apart; that the ticked types are in sight; the question before "Start over"
 and the notice of unreadable text; and saving and undo, including in a tab that missed another's save.
 
-**For a team's file, also only tested:** that the order of its rows changes nothing, and that a case
-has each of its rules' earliest alert, both on generated files; the 10 MB limit; the reasons and line
-numbers of a refusal; storing, sharing and removing it; "List"; the download; the wording; and the
-layout.
+**For a team's file, also only tested:** that the order of its rows changes nothing; the 10 MB limit;
+the reasons and line numbers of a refusal; storing, sharing and removing it; "List"; the download; the
+wording; and the layout.
 
 **Measured by hand:** with 20,000 alerts in Chromium, a switch redraws in about 0.1 s if each case
 has two, and in under 0.6 s in the worst shape tried, where all 60 rules fire on every case.
@@ -257,8 +262,8 @@ has two, and in under 0.6 s in the worst shape tried, where all 60 rules fire on
 **Checked at run time:** that a case has at least one alert, that a rule which is switched off is in
 the rulebook, and that a saved file's cases fit its names.
 
-The plan is greedy, so on other cases another safe set of rules might save more work. The browser's
-storage has no lock, so of two tabs that save within a few milliseconds, one may lose its change.
+The browser's storage has no lock, so of two tabs that save within a few milliseconds, one may lose
+its change.
 
     stet prove --thorough && stet test --thorough --scripts
 
