@@ -1,4 +1,4 @@
-// Files for the tests. The small, the largest and wait.csv are from tickets.
+// Files for the tests. The small, the largest and those named like wait.csv are from tickets.
 
 pub const header = "case,rule,hour,verdict,type,loss,minutes"
 
@@ -54,6 +54,11 @@ pub const wait_rows: List<Text> = [
 ]
 
 pub fn wait_csv() -> Text { file_of(wait_rows) }
+
+// This is wait.csv before anyone has reviewed P1 and P2.
+pub fn fresh_csv() -> Text {
+  file_of(["P1,Velocity,1,,,,", "P1,Spend,4,,,,", "P2,Spend,2,,,,"] + wait_rows[3..])
+}
 
 pub fn largest() -> Text {
   var rows = List<Text>()

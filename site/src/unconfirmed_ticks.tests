@@ -1,0 +1,74 @@
+// Ticks for types that the file has no confirmed fraud of.
+import test_tabs { BrowserTab, css }
+import ./file/fixtures { file_of, fresh_csv, wait_csv }
+import ./file_steps { flip, load, mark, menu, open_with, plan, proposed, tick, ticked, totals }
+
+with test_tabs
+
+fn listed(tab: BrowserTab) -> List<Text> { tab.texts(css("#cant-wait label")) }
+
+fn said_to_lack_fraud(tab: BrowserTab) -> List<Text> {
+  tab.texts(css("#cant-wait .type", showing: "No confirmed fraud in this file"))
+    .map(row => row.replace(" No confirmed fraud in this file", ""))
+}
+
+fn charted(tab: BrowserTab) -> List<Text> { tab.texts(css("[data-facet=kind] .label")) }
+
+fn tick_irsf_and_load(newer: Str) -> BrowserTab {
+  tab = open_with(wait_csv())
+  tab.click("6 h")
+  tick(tab, "IRSF")
+  load(tab, newer)
+  tab
+}
+
+test "a tick still protects unreviewed cases in a newer file, until it's taken back" {
+  tab = tick_irsf_and_load(fresh_csv())
+  tab.reload()
+  expect plan(tab) == ["Credit", "Burst", "Callback"]
+  expect mark(tab, "Velocity") == "Awaits review" and mark(tab, "Spend") == "Awaits review"
+  expect ticked(tab) == ["IRSF"] and said_to_lack_fraud(tab) == ["IRSF"]
+  expect charted(tab) == ["Subscription", "Wangiri"]
+
+  flip(tab, "Velocity")
+  expect totals(tab)[0] == "4 of 5: 1 off, and not safe"
+  expect tab.texts(css(".unsafe p")) == [
+    "1 unreviewed case is seen later, and could be of a ticked type. "
+      + "Bring back “Velocity”, and it's safe again.",
+  ]
+
+  flip(tab, "Velocity")
+  tick(tab, "IRSF")
+  expect listed(tab) == ["Subscription", "Wangiri"] and ticked(tab).is_empty()
+  expect proposed(tab) == "Velocity"
+  tab.click("Undo")
+  expect ticked(tab) == ["IRSF"] and proposed(tab) == "Credit"
+}
+
+test "a type that's spelled another way is listed beside the tick, and isn't ticked" {
+  tab = tick_irsf_and_load(wait_csv().replace("IRSF", "Irsf"))
+  expect listed(tab) == ["IRSF", "Irsf", "Subscription", "Wangiri"]
+  expect ticked(tab) == ["IRSF"] and said_to_lack_fraud(tab) == ["IRSF"]
+  expect proposed(tab) == "Velocity"
+  tick(tab, "Irsf")
+  expect proposed(tab) == "Credit" and mark(tab, "Velocity") == "Needed"
+}
+
+fn file_with(types: [Text]) -> Text { file_of(types.map(name => "{name},Geo,0,fraud,{name},1,")) }
+
+test "such ticks aren't among a file's 12 types, and starting over clears them" {
+  (earlier, later) = (List.filled_by(12, n => "Early {n}"), List.filled_by(12, n => "Late {n}"))
+  tab = open_with(file_with(earlier))
+  for name in earlier { tick(tab, name) }
+  load(tab, file_with(later))
+  expect listed(tab) == earlier + later and ticked(tab) == earlier and charted(tab) == later
+
+  tab.type(menu, "December's cases")
+  expect not (earlier + later).any(name => tab.screen().contains(name)) and ticked(tab).is_empty()
+  expect tab.is_disabled("Start over")
+
+  tab.type(menu, "small.csv")
+  tab.click("Start over")
+  tab.click("Yes, start over")
+  expect listed(tab) == later and ticked(tab).is_empty() and tab.is_disabled("Start over")
+}
