@@ -2,6 +2,7 @@
 import test_tabs { BrowserTab, css }
 import ./file/fixtures { file_of, fresh_csv, wait_csv }
 import ./file_steps { flip, load, mark, menu, open_with, plan, proposed, tick, ticked, totals }
+import ./words
 
 with test_tabs
 
@@ -71,4 +72,61 @@ test "such ticks aren't among a file's 12 types, and starting over clears them" 
   tab.click("Start over")
   tab.click("Yes, start over")
   expect listed(tab) == later and ticked(tab).is_empty() and tab.is_disabled("Start over")
+}
+
+type Kind = a | b | c
+
+// With so few types, a newer file often lacks one that's ticked, and a later one brings it back.
+type Step = click(Kind) | load(has_a: Bool, has_b: Bool, has_c: Bool) | reload | start_over
+type Steps = List<Step> where it.size <= 10
+
+// "Early" sees an unreviewed case an hour before "Late" does, and has nothing else to its credit.
+fn file_confirming(types: [Text]) -> Text {
+  file_of(["U,Early,0", "U,Late,1"] + types.map(name => "{name},Late,0,fraud,{name},1,"))
+}
+
+test "whatever is loaded and clicked, each tick is in sight and counts until it's cleared" (
+  first: Kind,
+  steps: Steps,
+) {
+  set_time_limit(120s)
+  all: List<Text> = ["a", "b", "c"]
+  var confirmed = copy all, saved = List<Text>()
+  tab = open_with(file_confirming(confirmed))
+  for step in [Step.click(first)] + steps {
+    match step {
+      :click(kind) => if saved.has(kind.name) {
+        tick(tab, kind.name)
+        saved.retain(name => name != kind.name)
+      } else if confirmed.has(kind.name) {
+        tick(tab, kind.name)
+        saved = (saved + [kind.name]).sorted()
+      }
+      :load(has_a, has_b, has_c) => {
+        confirmed = Kind.all.filter(kind => [has_a, has_b, has_c][Int(kind)]).map(kind => kind.name)
+        load(tab, file_confirming(confirmed))
+      }
+      :reload => tab.reload()
+      :start_over => if not saved.is_empty() {
+        tab.click("Start over")
+        tab.click("Yes, start over")
+        saved.clear()
+      }
+    }
+
+    expect ticked(tab) == saved and tab.is_enabled("Start over") == not saved.is_empty()
+    expect listed(tab) == all.filter(name => confirmed.has(name) or saved.has(name))
+    expect said_to_lack_fraud(tab) == saved.filter(name => not confirmed.has(name))
+    expect tab.has_text(css("#cant-wait"), "none to tick") == listed(tab).is_empty()
+    expect charted(tab) == confirmed
+
+    tab.click("6 h")
+    expect plan(tab).has("Early") == saved.is_empty()
+    tab.click("None")
+
+    tab.click("Inspect Early")
+    expect tab.texts(css("#ticked-types"))
+      == if saved.is_empty() { [] } else { ["Can't wait: {words.names(saved)}"] }
+    tab.click("Back to proposals")
+  }
 }

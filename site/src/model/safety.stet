@@ -1,8 +1,9 @@
 // What it means for a retirement to be safe.
 import ./allowance { Allowance }
 import ./cases { Case }
+import ./choices { SavedChoices }
 import ./ledger
-import ./rules { FraudType, Rule }
+import ./rules { FraudType, Rule, max_rules, max_types }
 
 // Whether switching off `extra`, on top of `off`, loses a suspect case or makes it too late.
 //
@@ -66,6 +67,26 @@ pub proof fn urgent_fraud_is_never_later(
     if case.verdict == :unreviewed or (case.verdict is :fraud(own, _) and own == kind) {
       case.detected_at(off_after) == case.detected_at(off)
     }
+  }
+}
+
+// While any tick is saved, nothing that's called safe delays an unreviewed case, whichever types the
+// file has confirmed.
+pub proof fn a_saved_tick_protects_unreviewed_cases(
+  saved: SavedChoices<Text, Text>,
+  rule_names: [Text],
+  type_names: [Text],
+  cases: [Case],
+  off: [Rule],
+  extra: [Rule],
+  off_after: [Rule],
+) {
+  require rule_names.size <= max_rules, type_names.size <= max_types
+  require saved.urgent is some(ticked) and not ticked.is_empty()
+  require every rule: Rule { off_after.has(rule) == (off.has(rule) or extra.has(rule)) }
+  require is_safe(cases, off, extra, saved.among(rule_names, type_names).allowance)
+  claim every case in cases {
+    if case.verdict == :unreviewed { case.detected_at(off_after) == case.detected_at(off) }
   }
 }
 
