@@ -44,6 +44,11 @@ Any of the types of fraud can be ticked under "Can't wait". None is at first.
 - When a delay is accepted, "Too much is switched off" counts the frauds that can't wait and are
   caught later. It counts apart the unreviewed cases that are seen later, and could be such frauds.
 - The ticked types are always in sight, even with "None" chosen.
+- A tick counts until it's cleared, even on a newer file that has no confirmed fraud of its type. It
+  stays in the list, in its alphabetical place, and the list says that the file has none. It still
+  refuses unreviewed cases any delay, and enables "Start over". Unticking takes it off the list. It
+  gets no bar, and isn't among the file's 12 types. Names match exactly, so it doesn't tick "Irsf"
+  for "IRSF".
 - Ticks are saved, undone and shared between tabs as the accepted delay is. The three months share
   theirs, and a file has its own. "Start over" clears them, and its question says so.
 - Choices and files that were saved before there were ticks load with nothing ticked.
@@ -51,6 +56,8 @@ Any of the types of fraud can be ticked under "Can't wait". None is at first.
 These must always hold:
 
 - Nothing that's called safe makes a fraud that can't wait any later.
+- While any tick is saved for the file that's shown, it's in sight, and nothing that's called safe
+  delays an unreviewed case.
 - With no type ticked, every figure, mark and proposal is what the accepted delay alone gives.
 
 ## Loading your own alerts
@@ -104,8 +111,8 @@ Otherwise it counts the bad rows, and gives the first ten with their line number
 - A good file joins the month menu under its name. It has its own switches, kept rules, accepted
   delay and ticks. "Start over" clears only those of the side that's shown, and keeps the file.
 - A newer file replaces it, and the choices carry over by the name of the rule or type. Those for
-  one that it lacks are remembered, but not shown or counted. "Start over" clears them too, and its
-  question says so, but they don't enable the button by themselves.
+  a rule that it lacks are remembered, but not shown or counted. "Start over" clears them too, and its
+  question says so, but they don't enable the button by themselves. A tick always shows and counts.
 - Its cases can't be reviewed here. "List 9" shows those that hold up a rule in the case table.
 - The file and its choices outlast a reload, and tabs share them. If the browser won't store the
   file, the page says so, and works until it's reloaded. What's left then is any earlier file that
@@ -218,8 +225,8 @@ files in brackets are in site/src/model, apart from sample.stet and those under 
     saved, and to the right side, is only tested. (choices)
 13. **Nothing that's called safe makes a fraud that can't wait any later.** Nor does it delay an
     unreviewed case while a type is ticked. Other fraud gets the accepted delay, as do all suspect
-    cases when nothing is ticked. A remembered tick, for a type that the file has no confirmed fraud
-    of, protects nothing. (allowance, safety, choices)
+    cases when nothing is ticked. Any saved tick protects the unreviewed cases, even one for a type
+    that the file has no confirmed fraud of. (allowance, safety, choices)
 14. **A tick moves no switch, and never makes unsafe switches safe.** While "None" is chosen, it
     doesn't make safe ones unsafe either. It can change the plan, so a rule that was "Needed as cover"
     may become "Safe to retire". The warning counts just the ticked types' frauds, and the unreviewed
@@ -284,7 +291,7 @@ uploads. The charts are drawn by hand, since this kit has no part for them. Four
 have fit were left out:
 
 - The combobox's `MultiSelect` has no ticks: it moves what's chosen out of its list, which opens over
-  the proposal that a tick changes. "Can't wait" has at most 12 types, so it uses the look's checkboxes.
+  the proposal that a tick changes. "Can't wait" has few types, so it uses the look's checkboxes.
 - The dialog's `Sheet` is modal, and on a phone the switches have to work while the inspector is open.
 - extra/panes fills a parent of fixed size, and these columns stack and scroll with the page.
 - widgets/shortcuts would have only Escape to handle.

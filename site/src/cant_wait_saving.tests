@@ -19,8 +19,7 @@ test "case 4: a file's tick outlasts a reload and a file that lacks its type, bu
   tab.reload()
   expect proposed(tab) == "Credit" and tab.screen().contains("IRSF")
   load(tab, without_irsf())
-  expect proposed(tab) == "Velocity" and not tab.screen().contains("IRSF")
-  expect ticked(tab).is_empty()
+  expect proposed(tab) == "Velocity" and ticked(tab) == ["IRSF"]
   load(tab, wait_csv())
   expect proposed(tab) == "Credit" and ticked(tab) == ["IRSF"] and has_saved(tab, "IRSF")
   tab.click("Remove file")
@@ -29,12 +28,12 @@ test "case 4: a file's tick outlasts a reload and a file that lacks its type, bu
   expect not has_saved(tab, "IRSF")
 }
 
-test "a remembered tick holds up no unreviewed case, and outlasts other changes but not starting over" {
+test "a tick for a type that the file lacks outlasts other changes, but not starting over" {
   tab = open_with_irsf_ticked()
   load(tab, without_irsf() + "U1,Credit,0\nU1,Spend,1\n")
-  expect plan(tab) == ["Velocity", "Credit", "Burst", "Callback"]
+  expect plan(tab) == ["Velocity", "Burst", "Callback"]
   tab.click("None")
-  expect tab.is_disabled("Start over")
+  expect tab.is_enabled("Start over")
   tick(tab, "Wangiri")
   tab.click("Start over")
   expect tab.has_text(css("dialog"), "Any choices for rules or types that the file lacks go too")
@@ -114,9 +113,23 @@ test "in a tab that missed a newer file, a tick still means the type that it's l
   expect ticked(tab) == ["Subscription"]
 }
 
+test "taking back a tick that the file lacks keeps one that another tab has saved unheard" {
+  tab = open_with_irsf_ticked()
+  load(tab, without_irsf())
+  saved = `{"is_shown":true,"choices":{"urgent":["IRSF","Roaming","Roaming","Wangiri"]}}`
+  tab.store(:local, "file.choices", saved, is_heard: false)
+  tick(tab, "IRSF")
+  expect ticked(tab) == ["Roaming", "Wangiri"] and not has_saved(tab, `"IRSF"`)
+}
+
 test "a tab that missed the removal doesn't save a type's name again" {
   tab = open_with(wait_csv())
+  if each(false, true) {
+    for name in ["IRSF", "Wangiri"] { tick(tab, name) }
+    load(tab, without_irsf())
+  }
+
   for key in ["file.alerts", "file.choices"] { tab.store(:local, key, none, is_heard: false) }
   tick(tab, "IRSF")
-  expect not has_saved(tab, "IRSF") and ticked(tab).is_empty()
+  expect not has_saved(tab, "IRSF") and not has_saved(tab, "Wangiri") and ticked(tab).is_empty()
 }

@@ -74,6 +74,10 @@ pub live choices = if @shown_file is some(file) {
   @store.value.choices.among(CarrierRule.all, CarrierFraud.all)
 }
 
+// The ticked types that the file has no confirmed fraud of. The months have all of theirs.
+pub live unconfirmed_ticks: List<Text> =
+  if @shows_file { @side_store.value.choices.unconfirmed_ticks(@book.types) } else { [] }
+
 pub live off = @choices.off
 live reviewed = @store.value.reviewed
 
@@ -199,5 +203,7 @@ pub fn reconsider(rule: Rule) { decide(it => it.reconsider(rule)) }
 pub fn allow_delay(hours: Size) { decide(it => it.allowance.hours = hours) }
 
 pub fn set_urgent(kind: FraudType, is_urgent: Bool) { decide(it => it.set_urgent(kind, is_urgent)) }
+
+pub fn untick_unconfirmed(name: Text) { change(saved => saved.file.choices.untick(name)) }
 
 pub fn review(ids: [Int]) { change(saved => saved.months.reviewed.extend(ids)) }

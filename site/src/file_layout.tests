@@ -126,4 +126,8 @@ test "twelve types with the longest names can be ticked by keyboard, and none co
   tab.click("Inspect Geo")
   expect names.all(name => tab.has_text(css("#ticked-types"), name))
   expect_in_order(tab)
+
+  load(tab, fixtures.wait_csv())
+  expect ticked(tab) == names and tab.count(css("#cant-wait .type .hint")) == 12
+  expect_in_order(tab)
 }

@@ -1,6 +1,9 @@
 // What the tests of a team's file do to the page, and read from it.
-import test_tabs { BrowserTab, css, open_tab, role }
+import json
+import test_tabs { BrowserTab, css, open_blank_tab, open_tab, role }
+import ./desk { LoadedFile }
 import ./file/fixtures
+import ./file/team_file { TeamFile }
 
 pub fn load(tab: BrowserTab, contents: [u8], name: Str = "small.csv") {
   tab.add_file(name, "text/csv", contents)
@@ -10,6 +13,16 @@ pub fn load(tab: BrowserTab, contents: [u8], name: Str = "small.csv") {
 pub fn open_with(contents: Str) -> BrowserTab {
   tab = open_tab("/")
   load(tab, contents)
+  tab
+}
+
+// This skips drawing December, which is most of the time of a test that's run on many small files.
+pub fn reopen_with(contents: Str) -> BrowserTab {
+  file = LoadedFile { id: "saved", name: "small.csv", content: TeamFile.read(contents) }
+  tab = open_blank_tab()
+  tab.store(:local, "file.alerts", json.encode(file))
+  tab.store(:local, "file.choices", `{"is_shown":true}`)
+  tab.visit("/")
   tab
 }
 

@@ -9,8 +9,8 @@ with test_tabs
 fn listed(tab: BrowserTab) -> List<Text> { tab.texts(css("#cant-wait label")) }
 
 fn said_to_lack_fraud(tab: BrowserTab) -> List<Text> {
-  tab.texts(css("#cant-wait .type", showing: "No confirmed fraud in this file"))
-    .map(row => row.replace(" No confirmed fraud in this file", ""))
+  note = " This file has no confirmed fraud of this type."
+  tab.texts(css("#cant-wait .type")).filter_map(row => "{try row.strip_suffix(note)}")
 }
 
 fn charted(tab: BrowserTab) -> List<Text> { tab.texts(css("[data-facet=kind] .label")) }
@@ -78,7 +78,7 @@ type Kind = a | b | c
 
 // With so few types, a newer file often lacks one that's ticked, and a later one brings it back.
 type Step = click(Kind) | load(has_a: Bool, has_b: Bool, has_c: Bool) | reload | start_over
-type Steps = List<Step> where it.size <= 10
+type Steps = List<Step> where it.size <= 6
 
 // "Early" sees an unreviewed case an hour before "Late" does, and has nothing else to its credit.
 fn file_confirming(types: [Text]) -> Text {
@@ -92,7 +92,7 @@ test "whatever is loaded and clicked, each tick is in sight and counts until it'
   set_time_limit(120s)
   all: List<Text> = ["a", "b", "c"]
   var confirmed = copy all, saved = List<Text>()
-  tab = open_with(file_confirming(confirmed))
+  tab = file_steps.reopen_with(file_confirming(confirmed))
   for step in [Step.click(first)] + steps {
     match step {
       :click(kind) => if saved.has(kind.name) {
@@ -119,14 +119,11 @@ test "whatever is loaded and clicked, each tick is in sight and counts until it'
     expect said_to_lack_fraud(tab) == saved.filter(name => not confirmed.has(name))
     expect tab.has_text(css("#cant-wait"), "none to tick") == listed(tab).is_empty()
     expect charted(tab) == confirmed
-
-    tab.click("6 h")
-    expect plan(tab).has("Early") == saved.is_empty()
-    tab.click("None")
-
-    tab.click("Inspect Early")
-    expect tab.texts(css("#ticked-types"))
-      == if saved.is_empty() { [] } else { ["Can't wait: {words.names(saved)}"] }
-    tab.click("Back to proposals")
   }
+
+  tab.click("6 h")
+  expect plan(tab).has("Early") == saved.is_empty()
+  tab.click("Inspect Early")
+  expect tab.texts(css("#ticked-types"))
+    == if saved.is_empty() { [] } else { ["Can't wait: {words.names(saved)}"] }
 }

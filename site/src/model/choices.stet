@@ -87,7 +87,7 @@ pub fn Choices.set_urgent(edit self, kind: FraudType, is_urgent: Bool) {
 
   // A tick moves no switch.
   claim @off == old @off and @kept == old @kept and @rule_count == old @rule_count
-  claim @allowance.hours == (old @allowance).hours
+  claim @allowance == Allowance { ..old @allowance, urgent: @allowance.urgent }
 
   if is_urgent {
     @allowance.urgent.push_unique(kind)
@@ -109,6 +109,32 @@ pub data SavedChoices<Name, TypeName> {
 
 fn SavedChoices.is_urgent<Name, TypeName: Equal + Copy + Owned>(self, name: TypeName) -> Bool {
   @urgent?.has(name) else false
+}
+
+// Returns the ticked names that aren't among the book's types.
+pub fn SavedChoices.unconfirmed_ticks<Name, TypeName: Equal + Copy + Owned>(
+  self,
+  type_names: [TypeName],
+) -> List<TypeName> {
+  (@urgent else []).filter(name => not type_names.has(name))
+}
+
+// This goes by name, since the type of an unconfirmed tick has no position in the book.
+pub fn SavedChoices.untick<Name: Equal + Copy + Owned, TypeName: Equal + Copy + Owned>(
+  edit self,
+  name: TypeName,
+) {
+  claim every other: TypeName {
+    @is_urgent(other) == (other != name and (old self).is_urgent(other))
+  }
+
+  claim @off == old @off and @kept == old @kept and @allowance == old @allowance
+
+  @set_ticks((@urgent else []).filter(other => other != name))
+}
+
+fn SavedChoices.set_ticks<Name, TypeName>(edit self, take names: List<TypeName>) {
+  @urgent = if names.is_empty() { none } else { names }
 }
 
 pub fn SavedChoices.among<Name: Equal + Copy + Owned, TypeName: Equal + Copy + Owned>(
@@ -133,13 +159,18 @@ pub fn SavedChoices.among<Name: Equal + Copy + Owned, TypeName: Equal + Copy + O
       == (type_names.get(Int(kind)) is some(name) and @urgent is some(ticked) and ticked.has(name))
   }
 
+  // A tick for any other type counts too, since an unreviewed case could be of that type.
+  claim result.allowance.has_unconfirmed_tick
+    == any name in @urgent else [] { not type_names.has(name) }
+
+  has_unconfirmed_tick = not @unconfirmed_ticks(type_names).is_empty()
   kinds = List.filled_by(type_names.size, position => FraudType(position))
   urgent = kinds.filter(kind => @is_urgent(type_names[Int(kind)]))
   Choices(
     names.size,
     off: rules_named(@off, names),
     kept: rules_named(@kept, names),
-    allowance: Allowance { hours: @allowance, urgent },
+    allowance: Allowance { hours: @allowance, urgent, has_unconfirmed_tick },
   )
 }
 
@@ -162,9 +193,8 @@ fn SavedChoices.record<Name: Equal + Copy + Owned, TypeName: Equal + Copy + Owne
   @off = @off.filter(name => not names.has(name)) + choices.off.map(rule => names[Int(rule)])
   @kept = @kept.filter(name => not names.has(name)) + choices.kept.map(rule => names[Int(rule)])
   @allowance = choices.allowance.hours
-  urgent = (@urgent else []).filter(name => not type_names.has(name))
-    + choices.allowance.urgent.map(kind => type_names[Int(kind)])
-  @urgent = if urgent.is_empty() { none } else { urgent }
+  confirmed_ticks = choices.allowance.urgent.map(kind => type_names[Int(kind)])
+  @set_ticks(@unconfirmed_ticks(type_names) + confirmed_ticks)
 }
 
 pub fn SavedChoices.change<Name: Equal + Copy + Owned, TypeName: Equal + Copy + Owned>(

@@ -19,11 +19,11 @@ test "a rule that's kept while it's off stays off, and is kept when it comes bac
   expect choices == Choices(40, kept: [a])
 }
 
-test "a tick goes by its type's name, and one for a type that the book lacks is only remembered" {
+test "a tick goes by its type's name, and one for a type that the book lacks still counts" {
   types: List<Text> = ["IRSF", "Wangiri"]
   var saved = SavedChoices<Text, Text> { urgent: ["Wangiri", "Gone", "Wangiri"] }
   expect saved.among([], types).allowance.urgent == [FraudType(1)]
-  expect saved.among([], []) == Choices(0)
+  expect saved.among([], []) == Choices(0, allowance: Allowance { has_unconfirmed_tick: true })
   saved.change([], types, it => it.set_urgent(FraudType(1), false))
   saved.change([], types, it => it.set_urgent(FraudType(0), true))
   expect saved.urgent == some(["Gone", "IRSF"])
@@ -36,5 +36,8 @@ test "taking back the only tick leaves no trace of it" {
     saved.change([], types, it => it.set_urgent(FraudType(0), is_urgent))
   }
 
+  expect saved == SavedChoices {}
+  saved.urgent = ["Gone", "Gone"]
+  saved.untick("Gone")
   expect saved == SavedChoices {}
 }
