@@ -1,18 +1,13 @@
 // Keeping, sharing and removing a team's file and its choices.
 import test_tabs { BrowserTab, css, open_tab }
 import ./file/fixtures { file_of, small }
-import ./file_steps { flip, has_saved, load, mark, menu, open_small, rules_on }
+import ./file_steps { flip, has_saved, load, mark, menu, open_small, remove, rules_on }
 
 with test_tabs
 
 fn accepted(tab: BrowserTab) -> Text { tab.texts(css(".allowance [aria-pressed=true]"))[0] }
 
 fn retired(tab: BrowserTab) -> List<Text> { tab.texts(css(".jack.retired .name")) }
-
-fn remove(tab: BrowserTab) {
-  tab.click("Remove file")
-  tab.click("Yes, remove it")
-}
 
 fn start_over(tab: BrowserTab) {
   tab.click("Start over")

@@ -35,6 +35,11 @@ pub fn open_in_chromium() -> BrowserTab {
   tab
 }
 
+pub fn remove(tab: BrowserTab) {
+  tab.click("Remove file")
+  tab.click("Yes, remove it")
+}
+
 pub fn flip(tab: BrowserTab, rule: Str) { tab.click(role(:switch, rule)) }
 
 pub fn tick(tab: BrowserTab, kind: Str) { tab.click(role(:checkbox, kind)) }

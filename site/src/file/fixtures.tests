@@ -60,6 +60,16 @@ pub fn fresh_csv() -> Text {
   file_of(["P1,Velocity,1,,,,", "P1,Spend,4,,,,", "P2,Spend,2,,,,"] + wait_rows[3..])
 }
 
+pub fn quotes_csv() -> Text {
+  rows: List<Text> = [
+    "{header},note",
+    `F1,Geo,0,false alarm,,,30,"call back`,
+    "P1,Geo,1,fraud,IRSF,9000,,",
+    `F2,Geo,0,false alarm,,,20,tablet 10"`,
+  ]
+  "{rows.join("\n")}\n"
+}
+
 pub fn largest() -> Text {
   var rows = List<Text>()
   for n in 1..=10_000 {
