@@ -54,3 +54,56 @@ test "the warning stays until it's dismissed, the file is replaced or removed, o
   load(tab, quotes_csv())
   expect warning(tab) == about_quotes
 }
+
+// What may stand before a row's note. A row with only a note is empty.
+type Start = alert | nothing
+
+// A quote that opens a note may be closed on its own line, or only after it has taken in more.
+type Note = plain | quoted | bare_quote | taking_in(Start, List<Start>)
+type Rows = List<(Start, Note)> where it.size <= 5
+
+// A file that's being written, with the lines that should be warned of.
+data Draft { lines: List<Text> = [], warned: List<Text> = [] }
+
+fn Draft.cells(self, start: Start) -> Text {
+  if start == :alert { "C{@lines.size},Geo,0,,,,," } else { ",,,,,,," }
+}
+
+fn Draft.add(edit self, cells: Str, note: Note) {
+  match note {
+    :plain => @lines.push("{cells}note")
+    :quoted => @lines.push("{cells} \"a, \"\"b\"\"\" ")
+    :bare_quote => @lines.push("{cells}tablet 10\"")
+    :taking_in(last, between) => {
+      @lines.push("{cells}\"call back")
+      first_line = @lines.size
+      for start in between.first_items(3) {
+        @lines.push(if start == :alert { @cells(start) } else { "" })
+      }
+
+      @lines.push("{@cells(last)}tablet 10\"")
+      @warned.push("Lines {first_line} to {@lines.size}")
+    }
+  }
+}
+
+type LineEnd = unix | windows | old_mac
+
+test "each alert that's written is either loaded, or on lines that the page warns of" (
+  heading: Note,
+  rows: Rows,
+  ending: LineEnd,
+) {
+  set_time_limit(120s)
+  var draft = Draft {}
+  draft.add("{header},", heading)
+  draft.add("Sure,Geo,0,,,,,", :plain)
+  for (start, note) in rows { draft.add(draft.cells(start), note) }
+
+  tab = file_steps.reopen_with(quotes_csv())
+  load(tab, draft.lines.join(["\n", "\r\n", "\r"][Int(ending)]))
+  expect tab.has_text(css("hgroup"), "has {1 + rows.count(row => row.0 == :alert)} alert")
+  expect tab.texts(css("#long-rows li")) == draft.warned
+  expect tab.count(css("#long-rows", showing: "It has {draft.warned.size} row"))
+    == Int(not draft.warned.is_empty())
+}
