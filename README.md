@@ -108,6 +108,12 @@ a comma without quotes.
 A bad file changes nothing. The page names the missing or repeated column, or the broken limit.
 Otherwise it counts the bad rows, and gives the first ten with their line numbers and reasons.
 
+Two stray quotes make one row of all the lines between them, and only the team can tell that from a
+long note. So such a file loads, but if any row runs over several lines, even the header or an empty
+one, the page warns that a stray quote may have hidden alerts. It counts those rows, and gives the
+first and last line of each of the first ten. The warning is in the tab that loaded the file, and
+stays until it's dismissed, the file is replaced or removed, or the page is reloaded.
+
 - A good file joins the month menu under its name. It has its own switches, kept rules, accepted
   delay and ticks. "Start over" clears only those of the side that's shown, and keeps the file.
 - A newer file replaces it, and the choices carry over by the name of the rule or type. Those for
@@ -260,8 +266,8 @@ the wall's captions stay apart; that the ticked types are in sight; the question
 and the notice of unreadable text; and saving and undo, including in a tab that missed another's save.
 
 **For a team's file, also only tested:** that the order of its rows changes nothing; the 10 MB limit;
-the reasons and line numbers of a refusal; storing, sharing and removing it; "List"; the download; the
-wording; and the layout.
+the reasons and line numbers of a refusal; the warning of rows that run over several lines; storing,
+sharing and removing it; "List"; the download; the wording; and the layout.
 
 **Measured by hand:** with 20,000 alerts in Chromium, a switch redraws in about 0.1 s if each case
 has two, and in under 0.6 s in the worst shape tried, where all 60 rules fire on every case.

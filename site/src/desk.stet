@@ -168,10 +168,13 @@ pub fn show_month(chosen: Month) {
 
 pub fn show_file() { change(saved => saved.file.is_shown = true) }
 
-pub fn load_file(name: Str, take content: TeamFile) {
-  @file_store.set(LoadedFile { id: page.uuid(), name, content })
+// Returns the id of this loading.
+pub fn load_file(name: Str, take content: TeamFile) -> Text {
+  id = page.uuid()
+  @file_store.set(LoadedFile { id, name, content })
   show_file()
   @history.clear()
+  id
 }
 
 pub fn remove_file() {

@@ -3,7 +3,7 @@ import json
 import test_tabs { BrowserTab, css, open_blank_tab, open_tab, role }
 import ./desk { LoadedFile }
 import ./file/fixtures
-import ./file/team_file { TeamFile }
+import ./file/team_file
 
 pub fn load(tab: BrowserTab, contents: [u8], name: Str = "small.csv") {
   tab.add_file(name, "text/csv", contents)
@@ -18,7 +18,7 @@ pub fn open_with(contents: Str) -> BrowserTab {
 
 // This skips drawing December, which is most of the time of a test that's run on many small files.
 pub fn reopen_with(contents: Str) -> BrowserTab {
-  file = LoadedFile { id: "saved", name: "small.csv", content: TeamFile.read(contents) }
+  file = LoadedFile { id: "saved", name: "small.csv", content: team_file.read_file(contents).content }
   tab = open_blank_tab()
   tab.store(:local, "file.alerts", json.encode(file))
   tab.store(:local, "file.choices", `{"is_shown":true}`)

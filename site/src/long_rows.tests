@@ -20,6 +20,11 @@ test "two stray quotes load as one row, and the page says where" {
   expect warning(tab).is_empty()
 }
 
+test "a quote in the header hides alerts too" {
+  tab = open_with("{header},\"note\nA,Geo,0,,,,,10\"\nB,Geo,0")
+  expect tab.has_text(css("hgroup"), "has 1 alert,") and warning(tab)[1..] == ["Lines 1 to 2"]
+}
+
 test "all such rows are counted, and the first ten are given, however the lines end" {
   rows = List.filled_by(12, n => "C{n},Geo,0,,,,,\"two\nlines\"\n")
   tab = open_with("{header},note\n{rows.join("")}".replace("\n", each("\n", "\r\n", "\r")))

@@ -7,7 +7,7 @@ import ./rows { BadValue, Column, Finding, Row }
 
 pub const max_alerts = 20_000
 pub const max_bytes = 10_000_000
-const bad_rows_listed = 10
+const rows_listed = 10
 
 pub data BadRow { key line: Int, reason: Text }
 
@@ -21,6 +21,12 @@ pub type Refusal =
   | too_many_types
   | bad_rows(count: Int, first: List<BadRow>)
 
+// A row that runs over several lines may have a long note, or stray quotes that hide other rows.
+pub data LongRow { key first_line: Int, last_line: Int }
+pub data LongRows { count: Size = 0, first: List<LongRow> = [] }
+
+pub data Sheet { rows: List<Row>, long_rows: LongRows }
+
 // The rows are within the limits, and those of one case all say the same about it.
 pub spec fn is_good(all: [Row]) -> Bool {
   1 <= all.size <= max_alerts and every one in all {
@@ -28,26 +34,38 @@ pub spec fn is_good(all: [Row]) -> Bool {
   }
 }
 
-pub fn read_rows(text: Str) -> List<Row> {
-  claim if succeeds { is_good(result) }
+pub fn read_rows(text: Str) -> Sheet {
+  claim if succeeds { is_good(result.rows) }
   claim if succeeds {
-    rule_names(result).size <= max_rules and type_names(result).size <= max_types
+    rule_names(result.rows).size <= max_rules and type_names(result.rows).size <= max_types
   }
 
-  var header: Header? = none, tally = Tally {}
+  var header: Header? = none, tally = Tally {}, long_rows = LongRows {}
   for_each_row(text, (line, found) => match found {
     :broken(reason) => {
       if header is none { fail Refusal.bad_rows(1, [BadRow { line, reason }]) }
       tally.refuse(line, reason)
     }
-    :cells(cells) => if header is some(known) {
-      tally.read(line, cells, known) catch BadValue(bad) { tally.refuse(line, bad.reason) }
-    } else if not is_blank(cells) {
-      header = Header(cells)
+    :cells(cells) => {
+      long_rows.add_if_long(line, cells)
+      if header is some(known) {
+        tally.read(line, cells, known) catch BadValue(bad) { tally.refuse(line, bad.reason) }
+      } else if not is_blank(cells) {
+        header = Header(cells)
+      }
     }
   })
 
-  tally.finish()
+  Sheet { rows: tally.finish(), long_rows }
+}
+
+fn LongRows.add_if_long(edit self, first_line: Int, cells: [Text]) {
+  breaks = cells.sum(cell => cell.bytes.count(byte => byte == '\n'))
+  if breaks == 0 { return }
+  @count += 1
+  if @first.size < rows_listed {
+    @first.push(LongRow { first_line, last_line: first_line + breaks })
+  }
 }
 
 type Found = cells([Text]) | broken(reason: Text)
@@ -138,7 +156,7 @@ fn Tally.add(edit self, line: Int, take row: Row) {
 
 fn Tally.refuse(edit self, line: Int, reason: Str) {
   @bad_count += 1
-  if @bad.size < bad_rows_listed { @bad.push(BadRow { line, reason }) }
+  if @bad.size < rows_listed { @bad.push(BadRow { line, reason }) }
 }
 
 fn Tally.finish(self) -> List<Row> {

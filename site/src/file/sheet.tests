@@ -1,5 +1,7 @@
 import ./fixtures { file_of, header, small, small_with }
 
+fn rows_in(text: Str) -> List<Row> { read_rows(text).rows }
+
 fn bad_rows_in(text: Str) -> (Int, List<BadRow>) {
   _ = read_rows(text) catch :bad_rows(count, first) { return (count, first) }
   (0, [])
@@ -8,19 +10,19 @@ fn bad_rows_in(text: Str) -> (Int, List<BadRow>) {
 fn bad_lines(text: Str) -> List<Int> { bad_rows_in(text).1.map(bad => bad.line) }
 
 test "the order and case of the columns, other columns and a byte-order mark change nothing" {
-  expect read_rows(small()).size == 12
-  expect read_rows(fixtures.small_rearranged()) == read_rows(small()).reversed()
+  expect rows_in(small()).size == 12
+  expect rows_in(fixtures.small_rearranged()) == rows_in(small()).reversed()
 }
 
 test "lines may end as any spreadsheet ends them, and the last needn't" {
   text = small().replace("case", `"case"`).replace("\n", each("\n", "\r\n", "\r"))
-  expect read_rows("{each("", "\u{feff}")}{each(text, "{text.trim()}")}") == read_rows(small())
+  expect rows_in("{each("", "\u{feff}")}{each(text, "{text.trim()}")}") == rows_in(small())
 }
 
 test "empty rows and spaces around a value are ignored, and blank cells at the end may be left off" {
   text = "\n , \n {header.replace(",", " , ")},note,note\n\n,,,,,,,,,,,\n   \n,,,,,,,only a note\n"
     + " A1 , \" Spend, daily \" ,\t5\u{a0}, fraud , 5\" SIM , 9 \n"
-  expect read_rows(text)
+  expect rows_in(text)
     == [Row { case: "A1", rule: "Spend, daily", hour: 5, finding: :fraud("5\" SIM", 9) }]
 }
 
@@ -78,13 +80,19 @@ test "a misplaced quote or comma is a bad row, and hides no later one" {
 
 expect bad_lines("\"{small()}") == [1]
 
+test "a long row is found above the header too, and its breaks are counted in every cell" {
+  text = "\"\n\"\n\n{header},note\n\"A\n\",Geo,0,,,,,\"\n\n\"\nB,Geo,0"
+  expect read_rows(text).long_rows.first.map(row => (row.first_line, row.last_line))
+    == [(1, 2), (5, 8)]
+}
+
 test "a file with no alerts is refused" {
   expect read_rows(each("", "\u{feff}", "\n", "{header}\n,,,\n")) fails :no_alerts
 }
 
 test "a file may have 60 rules and 12 types, and one more is named ahead of any bad row" {
   full = file_of(List.filled_by(60, n => "{n},R{n},0,fraud,T{n % 12},1,"))
-  expect read_rows(full + "A,R0,0,false alarm,Ignored,,5").size == 61
+  expect rows_in(full + "A,R0,0,false alarm,Ignored,,5").size == 61
   expect read_rows(full + "A,r0,0,,,,\nbad") fails :too_many_rules
   expect read_rows(full + "A,R0,0,fraud,T12,1,\nbad") fails :too_many_types
 }
@@ -92,7 +100,7 @@ test "a file may have 60 rules and 12 types, and one more is named ahead of any 
 test "a file may have 20,000 alerts" {
   set_time_limit(120s)
   full = fixtures.largest()
-  expect read_rows(full + ",,,\n").size == 20_000
+  expect rows_in(full + ",,,\n").size == 20_000
   expect read_rows(full + each("1,R1,0,fraud,T1,100,", "bad")) fails :too_many_alerts
 }
 

@@ -5,7 +5,7 @@ import ../model/caseload { Caseload }
 import ../model/cases { Alert, Case, Verdict }
 import ../model/rules { FraudType, Rule, RuleEntry, Rulebook, max_rules, max_types }
 import ./rows { Finding, Row }
-import ./sheet
+import ./sheet { LongRows }
 
 // A case's id is its position in `case_names`, and likewise for a rule and a type.
 pub type TeamFile {
@@ -27,7 +27,13 @@ fn is_named(case: Case, rule_count: Int, type_count: Int) -> Bool {
   case.alerts.all(alert => Int(alert.rule) < rule_count)
 }
 
-pub fn TeamFile.read(text: Str) -> TeamFile { gather(sheet.read_rows(text)) }
+// The long rows are apart from the file, since they aren't saved with it.
+pub data Reading { content: TeamFile, long_rows: LongRows }
+
+pub fn read_file(text: Str) -> Reading {
+  found = sheet.read_rows(text)
+  Reading { content: gather(found.rows), long_rows: found.long_rows }
+}
 
 fn gather(all: [Row]) -> TeamFile {
   proved require sheet.is_good(all)

@@ -1,8 +1,10 @@
 import random
 import ./fixtures { file_of, small }
 
+fn content_of(text: Str) -> TeamFile { read_file(text).content }
+
 test "rows are gathered into cases, and a rule that fires twice counts at its earliest hour" {
-  file = TeamFile.read(small())
+  file = content_of(small())
   expect file.alert_count == 12 and file.case_names == ["A1", "A2", "A3", "B1", "B2", "B3", "C1"]
   expect file.rule_names == ["Geo", "Hotlist", "Legacy list", "Spend, daily", "Velocity"]
   expect file.type_names == ["PBX hack", "Wangiri"]
@@ -31,9 +33,9 @@ test "the order of the rows leaves no trace" (
   seed: u8,
 ) {
   var lines = rows_from([one] + more, verdicts), rng = random.new(seed)
-  before = TeamFile.read(file_of(lines))
+  before = content_of(file_of(lines))
   rng.shuffle(edit lines)
-  expect TeamFile.read(file_of(lines)) == before
+  expect content_of(file_of(lines)) == before
 }
 
 test "each case has the verdict that was written, and each of its rules' earliest alert" (
@@ -42,7 +44,7 @@ test "each case has the verdict that was written, and each of its rules' earlies
   verdicts: [Few; 4],
 ) {
   sketches = [one] + more
-  file = TeamFile.read(file_of(rows_from(sketches, verdicts)))
+  file = content_of(file_of(rows_from(sketches, verdicts)))
   expect file.cases.size == Set.of(sketches.map(it => it.case)).size
   for case in file.cases {
     own = sketches.filter(it => names[it.case] == file.case_names[case.id])
@@ -62,13 +64,13 @@ test "each case has the verdict that was written, and each of its rules' earlies
 test "a damaged file is read or refused, and never panics" (at: u16, cut: Few, put: Text) {
   start = Int(at) % (small().size - 3)
   text = "{small()[..start].utf8_lossy()}{put}{small()[start + cut..].utf8_lossy()}"
-  file = TeamFile.read(text) catch _ { return }
+  file = content_of(text) catch _ { return }
   expect json.try_decode<TeamFile>(json.encode(file)) == file
 }
 
 test "a saved file whose cases don't fit its names can't be read" {
-  saved = json.encode(TeamFile.read(small()))
-  expect json.try_decode<TeamFile>(saved) == TeamFile.read(small())
+  saved = json.encode(content_of(small()))
+  expect json.try_decode<TeamFile>(saved) == content_of(small())
   (from, to) = each((`,"Velocity"`, ""), (`,"Wangiri"`, ""), (`,"C1"`, ""), (`"id":1`, `"id":0`))
   expect json.try_decode<TeamFile>(saved.replace(from, to)) is none
 }

@@ -1,10 +1,10 @@
-// "Load your file", and what the page says when a file is refused or can't be stored.
+// "Load your file", and what the page says when a file is refused, is in doubt or can't be stored.
 import icons { Icon }
 import uploads
 import ../desk
 import ../file/rows { Column }
-import ../file/sheet { Refusal, max_alerts, max_bytes }
-import ../file/team_file { TeamFile }
+import ../file/sheet { LongRows, Refusal, max_alerts, max_bytes }
+import ../file/team_file { Reading }
 import ../model/rules { max_rules, max_types }
 import ../words
 
@@ -12,23 +12,29 @@ data Refused { name: Text, why: Refusal }
 
 var refused: Refused? = none
 
+// This goes by the file's id, so that it also ends when another tab replaces or removes the file.
+data Doubt { file_id: Text, long_rows: LongRows }
+
+var doubt: Doubt? = none
+
 action load(file: File) {
   queue if running
 
   @refused = none
   name = Files.name(file)
-  content = (await read(file)) catch why {
+  Reading { content, long_rows } = (await read(file)) catch why {
     @refused = Refused { name, why }
     return
   }
 
-  desk.load_file(name, content)
+  file_id = desk.load_file(name, content)
+  @doubt = if long_rows.count > 0 { Doubt { file_id, long_rows } } else { none }
 }
 
-fn read(file: File) -> TeamFile {
+fn read(file: File) -> Reading {
   if Files.size(file) > max_bytes { fail Refusal.too_large }
   text = await Files.read_text(file) else fail Refusal.not_text
-  TeamFile.read(text)
+  team_file.read_file(text)
 }
 
 pub view LoadButton() {
@@ -60,6 +66,30 @@ pub view FileNotices() {
       <button class="small" on.click={@refused = none}>"Dismiss"</button>
     </div>
   }
+  if @doubt is some(doubt) and desk.loaded is some(file) and file.id == doubt.file_id {
+    <LongRowsNotice name={file.name} long_rows={doubt.long_rows}/>
+  }
+}
+
+view LongRowsNotice(name: Str, long_rows: LongRows) {
+  <div class="alert warning" id="long-rows" role="alert">
+    <div>
+      <p>
+        <b>"A stray quote may have hidden alerts in {name}."</b>
+        " It has {words.counted(long_rows.count, "row")} that "
+        if long_rows.count == 1 { "runs" } else { "run" }
+        " over several lines.{only_the_first(long_rows.first.size, long_rows.count)}"
+      </p>
+      <ul>
+        for row in long_rows.first { <li>"Lines {row.first_line} to {row.last_line}"</li> }
+      </ul>
+    </div>
+    <button class="small" on.click={@doubt = none}>"Dismiss"</button>
+  </div>
+}
+
+fn only_the_first(listed: Int, count: Int) -> Text {
+  if count > listed { " These are the first {listed}." } else { "" }
 }
 
 fn explain(why: Refusal) -> Text {
@@ -75,10 +105,8 @@ fn explain(why: Refusal) -> Text {
         [fault_of("lacks", missing), fault_of("repeats", repeated)].filter_map(fault => fault)
       "Its header {faults.join(", and ")}."
     }
-    :bad_rows(count, first) => {
-      more = if count > first.size { " These are the first {first.size}." } else { "" }
-      "It has {words.counted(count, "bad row")}.{more}"
-    }
+    :bad_rows(count, first) =>
+      "It has {words.counted(count, "bad row")}.{only_the_first(first.size, count)}"
   }
 }
 
