@@ -27,6 +27,7 @@ test "a tick still protects unreviewed cases in a newer file, until it's taken b
   tab = tick_irsf_and_load(fresh_csv())
   tab.reload()
   expect plan(tab) == ["Credit", "Burst", "Callback"]
+  expect tab.is_visible("“Spend” then has to stay, as its cover.")
   expect mark(tab, "Velocity") == "Awaits review" and mark(tab, "Spend") == "Awaits review"
   expect ticked(tab) == ["IRSF"] and said_to_lack_fraud(tab) == ["IRSF"]
   expect charted(tab) == ["Subscription", "Wangiri"]

@@ -70,6 +70,10 @@ pub fn quotes_csv() -> Text {
   "{rows.join("\n")}\n"
 }
 
+pub fn twins_csv() -> Text {
+  file_of(["P1,Burst,0,fraud,IRSF,9000,", "P1,Callback,0,fraud,IRSF,9000,", "U1,Callback,0,,,,"])
+}
+
 pub fn largest() -> Text {
   var rows = List<Text>()
   for n in 1..=10_000 {
