@@ -1,7 +1,14 @@
 // A rule that awaits review may also be the cover for rules that are marked safe.
 import test_tabs { BrowserTab, css, open_tab }
 import ./file/fixtures { twins_csv }
-import ./file_steps { mark, open_with, plan }
+import ./file/pattern
+import ./file_steps { flip, mark, open_with, plan, tick }
+import ./model/cases { Case, Hours }
+import ./model/examples { Few }
+import ./model/rules { Rule }
+import ./reckoning { backlog, frauds, hurt_by }
+import ./sample/carrier { CarrierFraud, CarrierRule }
+import ./words
 
 with test_tabs
 
@@ -46,4 +53,72 @@ test "the inspector doesn't name just one rule, if keeping that one wouldn't fre
   tab = open_with(twins_csv() + rows.join(""))
   expect plan(tab) == ["Burst", "Geo", "Spend"]
   expect reason_for(tab, "Callback") == as_cover_for("“Burst” and others marked safe")
+}
+
+// Each fraud has several of the four rules, so that few are needed by themselves.
+type Rules = List<Few> where 2 <= it.size <= 3
+data Fraud { rules: Rules, hours: [Few; 3] }
+type Frauds = List<Fraud> where 1 <= it.size <= 3
+
+fn cases_with(confirmed: [Fraud], waiting: [Few], shared: (Few, Few)?) -> List<Case> {
+  var cases = confirmed.map(
+    it => examples.fraud(
+      1,
+      List.filled_by(it.rules.size, n => (Rule((it.rules[n] + n) % 4), Hours(it.hours[n]))),
+    )
+  )
+  for rule in waiting { cases.push(examples.unreviewed([(Rule(rule), 0)])) }
+  if shared is some((one, other)) {
+    cases.push(examples.unreviewed([(Rule(one), 0), (Rule(other), 1)]))
+  }
+
+  cases.push(examples.false_alarm(1, List.filled_by(4, n => (Rule(n), Hours(0)))))
+  examples.numbered(cases)
+}
+
+test "in any file, the page names a cover just when a case would need it" (
+  confirmed: Frauds,
+  waiting: (Few, Few),
+  shared: (Few, Few)?,
+  switched_off: Few?,
+  is_ticked: Bool,
+) {
+  set_time_limit(120s)
+  cases = cases_with(confirmed, [waiting.0, waiting.1], shared)
+  tab = file_steps.reopen_with(pattern.file_for(cases, carrier.rulebook()))
+  rules = CarrierRule.all[..4].sorted_by(rule => rule.label)
+  off = rules.filter(rule => Int(rule) == switched_off)
+  urgent: List<CarrierFraud> = if is_ticked { [:sim_swap] } else { [] }
+  tab.click("2 h")
+  for rule in off { flip(tab, rule.label) }
+  for kind in urgent { tick(tab, kind.label) }
+
+  planned = plan(tab).filter_map(label => rules.first_where(rule => rule.label == label))
+  if planned.first() is some(next) {
+    covers = rules.filter(rule => {
+      hurt = hurt_by(cases, off, [next, rule], 2, urgent: urgent)
+      match mark(tab, rule.label) else "" {
+        "Needed as cover" => not hurt.is_empty()
+        "Awaits review" => not frauds(hurt).is_empty()
+        else => false
+      }
+    })
+
+    expect cover_line(tab).map(line => "{line.cut_text(" then ").0}")
+      == if covers.is_empty() { [] } else { [words.names(covers.map(rule => rule.label))] }
+  }
+
+  for rule in rules {
+    if mark(tab, rule.label) != "Awaits review" { continue }
+    reason = reason_for(tab, rule.label)
+    hurt = hurt_by(cases, off + planned, [rule], 2, urgent: urgent)
+    expect reason.contains("No confirmed fraud needs it") == frauds(hurt).is_empty()
+    expect reason.contains("It's the cover for") == not frauds(hurt).is_empty()
+    expect reason.contains(" {words.cases(backlog(hurt).size)} that nobody has reviewed")
+    for other in rules {
+      together = hurt_by(cases, off, [other, rule], 2, urgent: urgent)
+      expect reason.contains("“{other.label}”")
+        == (planned.has(other) and not frauds(together).is_empty())
+    }
+  }
 }
