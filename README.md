@@ -60,6 +60,22 @@ These must always hold:
   delays an unreviewed case.
 - With no type ticked, every figure, mark and proposal is what the accepted delay alone gives.
 
+## A rule's cover
+
+A proposal names the rules that then have to stay, as its cover. Those are each rule marked "Needed
+as cover" that can't go along with it, and each marked "Awaits review" without which retiring it
+would lose a confirmed fraud, or catch one too late.
+
+If a confirmed fraud would need a rule that awaits review once all those marked safe are gone, its
+inspector says that it's their cover, and counts its unreviewed cases too. It names each that it's
+the only cover for. If it also covers several others together, it adds "and others marked safe", and
+if that's all that it covers, it says "those marked safe". None of this changes a mark or the plan.
+
+This must always hold:
+
+- The page never says that no confirmed fraud needs a rule, if one would once those marked safe are
+  gone.
+
 ## Loading your own alerts
 
 "Load your file" reads an export of your alerts, and the whole dashboard then works on that. Nothing
@@ -196,7 +212,7 @@ files in brackets are in site/src/model, apart from sample.stet and those under 
 3. **Two rules that only duplicate each other are never both called safe.** If a suspect case is
    caught by two rules and no others, the plan never has both, nor one once the other is off, and
    having both off is never called safe. Any choice of the rules that are marked safe is safe
-   together, so the second twin gets another mark, "Needed as cover". (plan, standing)
+   together, so the second twin gets another mark, such as "Needed as cover". (plan, standing)
 4. **The plan is safe as a whole, and doesn't stop early.** It never has a rule that's kept, or
    the same rule twice, and no other rule that's on and isn't kept could safely join it. No proposal
    in it drops a suspect case, or delays one by more than you accept for it. Another safe set of
@@ -238,6 +254,9 @@ files in brackets are in site/src/model, apart from sample.stet and those under 
     may become "Safe to retire". The warning counts just the ticked types' frauds, and the unreviewed
     cases, that are caught later. When it gives those counts, and that a tick changes no total, is
     only tested. (safety, choices, ledger)
+15. **A confirmed fraud is found to need a rule as cover** exactly when that rule would be marked
+    "Needed" once the proposal, or all those marked safe, had gone. That the proposal and the
+    inspector ask this of the right rules, and say so, is only tested. (standing)
 
 Also proved are the marks beside the rules, the longest delay, the count of cases lost only together,
 whether two rules fire on exactly the same cases, each bar's length now and with every rule on, and a

@@ -151,8 +151,11 @@ test "each proposal names the rules that then have to stay, in words that agree 
   while tab.is_visible("Keep it") {
     next = undecided.first_where(rule => rule.label == proposed(tab)) else panic("it's undecided")
     covers = CarrierRule.all.filter(rule => {
-      tab.attribute(css("[data-rule={rule.name}] .socket"), "data-tip") == "Needed as cover"
-        and not hurt_by(cases, [], [next, rule], 6).is_empty()
+      match tab.attribute(css("[data-rule={rule.name}] .socket"), "data-tip") else "" {
+        "Needed as cover" => not hurt_by(cases, [], [next, rule], 6).is_empty()
+        "Awaits review" => not frauds(hurt_by(cases, [], [next, rule], 6)).is_empty()
+        else => false
+      }
     })
 
     expect tab.texts(css(".evidence li"))[2..] == match covers.size {

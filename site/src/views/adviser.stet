@@ -85,8 +85,7 @@ view Allowance() {
 }
 
 view NextProposal(next: Proposal) {
-  live must_stay =
-    standing.conflicts_of(next.rule, desk.rules_that_are(:cover), desk.cases.list, desk.choices)
+  live must_stay = covers_of(next.rule)
 
   <div class="proposal">
     <div role="status">
@@ -109,6 +108,14 @@ view NextProposal(next: Proposal) {
       }
     </ul>
   </div>
+}
+
+// An unreviewed case may hold up a rule that's also the only cover for a confirmed fraud.
+fn covers_of(rule: Rule) -> List<Rule> {
+  marked = standing.conflicts_of(rule, desk.rules_that_are(:cover), desk.cases.list, desk.choices)
+  held_up =
+    standing.fraud_conflicts_of(rule, desk.rules_that_are(:unproven), desk.cases.list, desk.choices)
+  (marked + held_up).sorted_by(cover => Int(cover))
 }
 
 fn coverage(next: Impact) -> Text {

@@ -50,7 +50,12 @@ fn reason_for(rule: Rule) -> Text {
     :off => "These figures show what it would add to the rules that are on."
     :unproven => {
       waiting = words.cases(reviews.holding_up(rule).size)
-      "No confirmed fraud needs it, but {waiting} that nobody has reviewed might."
+      if covered_for_fraud(rule) is some(others) {
+        "It's the cover for {others} in catching confirmed fraud, "
+          + "and {waiting} that nobody has reviewed might need it too."
+      } else {
+        "No confirmed fraud needs it, but {waiting} that nobody has reviewed might."
+      }
     }
     :needed => {
       harmed = standing.harmed_by(desk.cases.list, desk.choices, [rule])
@@ -67,6 +72,18 @@ fn reason_for(rule: Rule) -> Text {
       "It could go by itself, but not along with {others}."
     }
   }
+}
+
+// Names the rules marked safe that a confirmed fraud would need this one to stand in for, if any.
+fn covered_for_fraud(rule: Rule) -> Text? {
+  if not standing.harms_fraud(desk.cases.list, desk.choices, desk.planned + [rule]) { return none }
+  covered = standing.fraud_conflicts_of(rule, desk.planned, desk.cases.list, desk.choices)
+  if covered.is_empty() { return "those marked safe" }
+
+  names = words.names(desk.book.labels(covered))
+  rest = desk.planned.filter(other => not covered.has(other))
+  covers_more = standing.harms_fraud(desk.cases.list, desk.choices, rest + [rule])
+  if covers_more { "{names} and others marked safe" } else { names }
 }
 
 // This is the keyboard's way to a cord, so it lists them all.
