@@ -1,0 +1,51 @@
+// With one column, the inspector lies over the bottom of the window.
+import test_tabs { BrowserTab, css, open_blank_tab, wait }
+
+with test_tabs
+
+const tables = css("section#records-panel")
+const page_margin = 40.0
+
+fn open_at(width: Int, height: Int) -> BrowserTab {
+  tab = open_blank_tab()
+  tab.add_touch_screen()
+  tab.resize(width, height)
+  tab.visit("/")
+  tab
+}
+
+fn bottom_of(tab: BrowserTab, target: Str) -> F64 {
+  box = tab.bounding_box(target)
+  box.y + box.height
+}
+
+// The totals stay at the top of the window, so the wheel can always be turned over them.
+fn scroll_to_end(tab: BrowserTab) {
+  tab.scroll_by(css("#rules-on"), 0.0, 100_000.0)
+  wait(1s)
+}
+
+test "a rule's or a pair's cases can be paged to the end, above the inspector" {
+  set_time_limit(120s)
+  (width, height) = each((390, 800), (820, 1180))
+  (partner, pages, last_page) = each((false, 15, "141–147 of 147"), (true, 4, "31–40 of 40"))
+  tab = open_at(width, height)
+  tab.tap("Inspect Spend tripled")
+  if partner {
+    tab.tap(css(".partners button", showing: "Over credit limit"))
+  }
+
+  tab.tap("Case by case")
+  scroll_to_end(tab)
+  for target in [css("tbody tr:nth-of-type(10)"), css("#records-panel select"), "Next page"] {
+    expect tab.bounding_box(target).y >= bottom_of(tab, css(".scoreboard"))
+    expect bottom_of(tab, target) <= tab.bounding_box(css("#inspector")).y
+  }
+
+  for _ in 1..pages { tab.tap("Next page") }
+  expect tab.is_visible(last_page) and tab.is_disabled("Next page")
+
+  tab.tap("Back to proposals")
+  scroll_to_end(tab)
+  expect F64(height) - bottom_of(tab, tables) <= page_margin + 1.0
+}
