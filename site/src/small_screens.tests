@@ -1,5 +1,7 @@
 // With one column, the inspector lies over the bottom of the window.
 import test_tabs { BrowserTab, css, open_blank_tab, wait }
+import ./file/fixtures
+import ./file_steps { load }
 
 with test_tabs
 
@@ -48,4 +50,30 @@ test "a rule's or a pair's cases can be paged to the end, above the inspector" {
   tab.tap("Back to proposals")
   scroll_to_end(tab)
   expect F64(height) - bottom_of(tab, tables) <= page_margin + 1.0
+}
+
+test "in any window, the page scrolls clear of the inspector, and has no gap without it" {
+  set_time_limit(240s)
+  tab = open_at(1280, 800)
+  if each(false, true) { load(tab, fixtures.twins_csv()) }
+  windows = [(320, 568), (390, 800), (800, 390), (820, 1180), (900, 700), (901, 700), (1440, 900)]
+  for (width, height) in windows {
+    tab.resize(width, height)
+    for opener in [css(".right .jack:last-child .name"), css(".partners button:first-of-type")] {
+      tab.fire_event(opener, "click")
+      for listing in ["Rule by rule", "Case by case"] {
+        tab.fire_event(listing, "click")
+        scroll_to_end(tab)
+        inspector = tab.bounding_box(css("#inspector"))
+        for part in tab.bounding_boxes(css(".panel:not(#inspector)")) {
+          expect (width, opener, part.overlaps(inspector)) == (width, opener, false)
+        }
+
+        expect bottom_of(tab, tables) > bottom_of(tab, css(".scoreboard")) + 44.0
+      }
+    }
+
+    tab.click("Back to proposals")
+    expect bottom_of(tab, css("main")) - bottom_of(tab, tables) <= page_margin + 1.0
+  }
 }
