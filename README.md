@@ -26,7 +26,8 @@ The ticket on fraud that can't wait left these open. The page does what each ans
 - **Review the cases** that hold up a rule. Some turn out to be fraud.
 - **Pick a rule or a cord** for a closer look, or **a bar** of fraud type, loss or hours until
   detection to see which rules catch it. The tables list every rule and every case, and their
-  search finds whatever a row shows, such as "Case 30001" or "$9,224".
+  search finds whatever a row shows, such as "Case 30001" or "$9,224". On a phone or an upright
+  tablet, the inspector lies over the bottom of the window, and all of the page scrolls clear of it.
 
 There are three months of cases to try the same switches on. Your choices are saved in the browser,
 and can be undone. Tabs share them, and each change is made to the latest that any tab has saved. If

@@ -32,7 +32,7 @@ view Dashboard() {
     if focus.picked.rules.is_empty() {
       <Adviser/>
     } else {
-      <Inspector rules={focus.picked.rules}/>
+      <div class="track"><Inspector rules={focus.picked.rules}/></div>
     }
     <Switchboard/>
     <Charts/>

@@ -1,5 +1,5 @@
-// With one column, the inspector lies over the bottom of the window.
-import test_tabs { BrowserTab, css, open_blank_tab, wait }
+// The inspector stays in sight as the page scrolls, and mustn't keep anything else out of reach.
+import test_tabs { BrowserTab, css, open_blank_tab, role, wait }
 import ./file/fixtures
 import ./file_steps { load }
 
@@ -22,10 +22,12 @@ fn bottom_of(tab: BrowserTab, target: Str) -> F64 {
 }
 
 // The totals stay at the top of the window, so the wheel can always be turned over them.
-fn scroll_to_end(tab: BrowserTab) {
-  tab.scroll_by(css("#rules-on"), 0.0, 100_000.0)
+fn scroll(tab: BrowserTab, pixels: F64) {
+  tab.scroll_by(css("#rules-on"), 0.0, pixels)
   wait(1s)
 }
+
+fn scroll_to_end(tab: BrowserTab) { scroll(tab, 100_000.0) }
 
 test "a rule's or a pair's cases can be paged to the end, above the inspector" {
   set_time_limit(120s)
@@ -38,8 +40,10 @@ test "a rule's or a pair's cases can be paged to the end, above the inspector" {
   }
 
   tab.tap("Case by case")
-  scroll_to_end(tab)
-  for target in [css("tbody tr:nth-of-type(10)"), css("#records-panel select"), "Next page"] {
+  for target in [css("tbody tr:nth-of-type(10)"), role(:field, "Rows per page"), "Next page"] {
+    scroll_to_end(tab)
+    under_totals = bottom_of(tab, css(".scoreboard")) - tab.bounding_box(target).y
+    if under_totals > 0.0 { scroll(tab, -under_totals - 1.0) }
     expect tab.bounding_box(target).y >= bottom_of(tab, css(".scoreboard"))
     expect bottom_of(tab, target) <= tab.bounding_box(css("#inspector")).y
   }
