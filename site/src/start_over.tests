@@ -1,5 +1,7 @@
 import json
 import test_tabs { BrowserTab, css, open_tab, role, wait }
+import ./file/fixtures { wait_csv }
+import ./file_steps { load, open_with, rules_on }
 import ./reckoning { backlog, december, frauds }
 import ./sample/months { Month }
 
@@ -68,4 +70,21 @@ test "the question counts another tab's work, whether it was missed or is done w
   expect losses(tab) == ["You have 0 rules off, 1 kept and 1 case reviewed in all three months."]
   open_tab("/").click(role(:switch, "Chargeback"))
   expect losses(tab) == ["You have 1 rule off, 1 kept and 1 case reviewed in all three months."]
+}
+
+test "the question says that loading or removing a file ends the undo, and a bad file doesn't" {
+  tab = if each(false, true) { open_with(wait_csv()) } else { open_tab("/") }
+  tab.click("Retire it")
+  before = rules_on(tab)
+  tab.click("Start over")
+  expect tab.has_text(
+    css("dialog"),
+    "You can undo it until the page is reloaded or closed, another tab saves, "
+      + "or a file is loaded or removed.",
+  )
+  tab.click("Yes, start over")
+  load(tab, "no,header")
+  expect tab.is_visible(css("#refused")) and rules_on(tab) != before
+  tab.click("Undo")
+  expect rules_on(tab) == before
 }
