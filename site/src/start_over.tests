@@ -1,7 +1,7 @@
 import json
 import test_tabs { BrowserTab, css, open_tab, role, wait }
-import ./file/fixtures { wait_csv }
-import ./file_steps { load, open_with, rules_on }
+import ./file/fixtures { twins_csv, wait_csv }
+import ./file_steps { load, menu, open_with, remove, rules_on }
 import ./reckoning { backlog, december, frauds }
 import ./sample/months { Month }
 
@@ -87,4 +87,74 @@ test "the question says that loading or removing a file ends the undo, and a bad
   expect tab.is_visible(css("#refused")) and rules_on(tab) != before
   tab.click("Undo")
   expect rules_on(tab) == before
+}
+
+// What someone might do after starting over, with the words that would name it in the question.
+table Sequel       | words: Str {
+  reload           | "reloaded"
+  close            | "closed"
+  save_elsewhere   | "another tab saves"
+  load_elsewhere   | "another tab saves"
+  load             | "file is loaded"
+  remove           | "or removed"
+  open_elsewhere   | "another tab is opened"
+  load_bad         | "refused"
+  cancel_removal   | "cancel"
+  change_month     | "month"
+  look_around      | "picked"
+  wait_a_day       | "later"
+  fill_storage     | "full"
+  start_over_again | "again"
+  work_on          | "more changes"
+}
+
+// Returns the tab that they're left with.
+fn Sequel.follow(self, tab: BrowserTab) -> BrowserTab {
+  match self {
+    :reload => tab.reload()
+    :close => {
+      tab.close()
+      return open_tab("/")
+    }
+    :save_elsewhere => open_tab("/").click("2 h")
+    :load_elsewhere => load(open_tab("/"), twins_csv())
+    :load => load(tab, twins_csv())
+    :remove => remove(tab)
+    :open_elsewhere => open_tab("/").click("Inspect Burst")
+    :load_bad => load(tab, "no,header")
+    :cancel_removal => for button in ["Remove file", "Cancel"] { tab.click(button) }
+    :change_month => tab.type(menu, "October's cases")
+    :look_around => for button in ["Case by case", "Inspect Burst", "Case P1", "Close"] {
+      tab.click(button)
+    }
+    :wait_a_day => wait(24h)
+    :fill_storage => {
+      tab.set_storage_full(true)
+      tab.click("2 h")
+    }
+    :start_over_again => for button in ["2 h", "Start over", "Yes, start over"] {
+      tab.click(button)
+    }
+    // That's more steps than a history keeps by default.
+    :work_on => for n in 0..1001 {
+      tab.click(if n % 2 == 0 { "2 h" } else { "6 h" })
+    }
+  }
+
+  tab
+}
+
+test "the undo outlasts just what the question doesn't name" {
+  set_time_limit(480s)
+  sequel = each(Sequel.all)
+  first = file_steps.reopen_with(twins_csv())
+  first.click("Keep it")
+  first.click("Start over")
+  (_, some(promise)) = first.texts(css("dialog .muted"))[0].cut_text("You can undo it until")
+    else panic("it promises an undo")
+  first.click("Yes, start over")
+
+  tab = sequel.follow(first)
+  while tab.count(css(".jack .socket.kept")) == 0 and tab.is_enabled("Undo") { tab.click("Undo") }
+  expect (tab.count(css(".jack .socket.kept")) == 0) == promise.contains(sequel.words)
 }
