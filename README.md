@@ -173,7 +173,9 @@ These must always hold:
 - **The page warns before saved work is lost.**
   - "Start over" asks first, and says how many rules are off, how many are kept and how many cases
     have been reviewed in all three months. Cancel or Escape changes nothing, and it can be undone.
-    A kept rule that's off counts under both, since both would be lost.
+    A kept rule that's off counts under both, since both would be lost. The question names all that
+    ends the undo: reloading or closing the page, another tab's save, and loading or removing a
+    file. A file that's refused doesn't end it, and nor does any number of later changes.
   - If what's saved can't be read, the page says that it has started afresh, and that the browser
     still has the old text. The notice stays until it's dismissed or a change is saved. That save
     sets the old text aside under "desk.unread". Dismissing saves nothing, so the next visit starts

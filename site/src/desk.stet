@@ -33,7 +33,8 @@ LoadedFile is Json
 
 data Sides { months: Saved, file: FileSide }
 
-var history = undo.History<Sides>.new()
+// The question before "Start over" names all that ends an undo, so no step may be lost to its age.
+var history = undo.History<Sides>.new(max_steps: Size.max_items())
 
 // Undo would erase another tab's work, so the history starts again when one saves.
 live store = storage.slot("desk", Saved {}, on.outside_change: @history.clear())

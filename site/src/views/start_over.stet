@@ -43,7 +43,8 @@ view Question(on.answer: Bool) {
         if desk.shows_file {
           "Any choices for rules or types that the file lacks go too, but the file stays. "
         }
-        "You can undo it until the page is reloaded or another tab saves."
+        "You can undo it until the page is reloaded or closed, another tab saves, "
+        "or a file is loaded or removed."
       </p>
       <div class="row">
         <button class="end" autofocus on.click={on.answer(false)}>"Cancel"</button>
