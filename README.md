@@ -112,7 +112,8 @@ a comma without quotes.
    verdict doesn't need is ignored.
 3. Hours and minutes are whole numbers. A loss may have cents, and is rounded half up to dollars.
    All run from 0 to 10,000,000. A loss is judged after it's rounded, so 899.50 agrees with 900, and
-   10000000.49 is in range. A third decimal, a "$" or a comma makes it a bad row.
+   10000000.49 is in range. A third decimal, a "$" or a comma makes it a bad row, though a comma
+   without quotes can go unseen (see "Known limits").
 4. A row must agree with its case's first good row on the verdict and the values that it needs.
 5. Names of cases, rules and types have 1 to 60 characters, and match exactly. Rules and types are
    listed alphabetically, which also settles the plan's last tie. The alphabet ignores letter case
@@ -134,8 +135,8 @@ stays until it's dismissed, the file is replaced or removed, or the page is relo
 - A good file joins the month menu under its name. It has its own switches, kept rules, accepted
   delay and ticks. "Start over" clears only those of the side that's shown, and keeps the file.
 - A newer file replaces it, and the choices carry over by the name of the rule or type. Those for
-  a rule that it lacks are remembered, but not shown or counted. "Start over" clears them too, and its
-  question says so, but they don't enable the button by themselves. A tick always shows and counts.
+  a rule that it lacks are remembered, but not shown or counted. "Start over" clears them too, and
+  its question says so, but they don't enable the button by themselves. A tick always shows and counts.
 - Its cases can't be reviewed here. "List 9" shows those that hold up a rule in the case table.
 - The file and its choices outlast a reload, and tabs share them. If the browser won't store the
   file, the page says so, and works until it's reloaded. What's left then is any earlier file that
@@ -181,6 +182,18 @@ These must always hold:
     sets the old text aside under "desk.unread". Dismissing saves nothing, so the next visit starts
     afresh and says so again. A tab that already has choices goes on with them, and says that instead.
 
+## Known limits
+
+The owner has decided that these stand.
+
+- **Delay is measured within one file,** so it can add up once a retired rule has left the export. If
+  three rules catch a fraud at hours 0, 6 and 12, and 6 h is accepted, the first may go. In a newer
+  file that lacks it, so may the second.
+- **A short row can't be told from one that's cut off,** or from one whose unquoted loss of 1,200
+  spills into the minutes. `P1,Geo,1,fraud,IRSF,1,200` loads as a loss of $1, with no warning.
+- **"Make it safe" doesn't prefer a kept rule.** It may leave one off, and bring back its twin.
+- **"List" shows the cases as they were when it was pressed,** and doesn't follow later choices.
+
 ## What the words mean
 
 - A case is **suspect** if it's confirmed fraud or nobody has reviewed it.
@@ -188,8 +201,8 @@ These must always hold:
   earlier than all that do. A tie is neither.
 - A retirement is **safe** if every suspect case that's caught now is still caught, either just as
   soon or within the delay you accept for it, which is none if it can't wait. That delay counts from
-  the case's first alert with every rule on, so small delays can't add up. It's a statement about the
-  cases shown, and not a forecast.
+  the case's first alert with every rule on, so small delays can't add up within a month or a file.
+  It's a statement about the cases shown, and not a forecast.
 - A **what-if** for a rule that's on starts from the switches as they are. If the rule, or both of a
   pair, are off already, it's measured from having them back on.
 - **Work saved** is the time spent on false alarms that no rule raises any more.
@@ -284,8 +297,9 @@ confirmed fraud that no third rule catches. Rule 3 then covers them whatever is 
 
 **Also only tested:** that the proposal which saves the most comes first; that no two months share an
 id; picking and letting go of filters; that a keyboard can reach every cord; the tables' search; that
-the wall's captions stay apart; that the ticked types are in sight; the question before "Start over"
-and the notice of unreadable text; and saving and undo, including in a tab that missed another's save.
+the wall's captions stay apart; that the ticked types are in sight; that the page scrolls clear of the
+inspector; the question before "Start over" and the notice of unreadable text; and saving and undo,
+including in a tab that missed another's save.
 
 **For a team's file, also only tested:** that the order of its rows changes nothing; the 10 MB limit;
 the reasons and line numbers of a refusal; the warning of rows that run over several lines; storing,
