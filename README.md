@@ -259,8 +259,8 @@ files in brackets are in site/src/model, apart from sample.stet and those under 
     text, with none skipped, misread or wrongly refused, and giving a case the right rules and hours.
     (file/sheet, file/team_file)
 12. **Choices go by name.** A rule is off or kept, and a type is ticked, exactly when its name is
-    saved as such, and saving a change forgets no name that the file lacks. That the change itself is
-    saved, and to the right side, is only tested. (choices)
+    saved as such, and saving a change forgets no name that the file lacks, apart from a tick that's
+    taken back. That the change itself is saved, and to the right side, is only tested. (choices)
 13. **Nothing that's called safe makes a fraud that can't wait any later.** Nor does it delay an
     unreviewed case while a type is ticked. Other fraud gets the accepted delay, as do all suspect
     cases when nothing is ticked. Any saved tick protects the unreviewed cases, even one for a type

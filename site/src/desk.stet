@@ -76,8 +76,11 @@ pub live choices = if @shown_file is some(file) {
 }
 
 // The ticked types that the file has no confirmed fraud of. The months have all of theirs.
-pub live unconfirmed_ticks: List<Text> =
-  if @shows_file { @side_store.value.choices.unconfirmed_ticks(@book.types) } else { [] }
+pub live unconfirmed_ticks: List<Text> = if @shows_file {
+  @side_store.value.choices.unconfirmed_ticks(@book.types)
+} else {
+  []
+}
 
 pub live off = @choices.off
 live reviewed = @store.value.reviewed

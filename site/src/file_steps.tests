@@ -18,7 +18,8 @@ pub fn open_with(contents: Str) -> BrowserTab {
 
 // This skips drawing December, which is most of the time of a test that's run on many small files.
 pub fn reopen_with(contents: Str) -> BrowserTab {
-  file = LoadedFile { id: "saved", name: "small.csv", content: team_file.read_file(contents).content }
+  content = team_file.read_file(contents).content
+  file = LoadedFile { id: "saved", name: "small.csv", content }
   tab = open_blank_tab()
   tab.store(:local, "file.alerts", json.encode(file))
   tab.store(:local, "file.choices", `{"is_shown":true}`)

@@ -70,8 +70,8 @@ pub proof fn urgent_fraud_is_never_later(
   }
 }
 
-// While any tick is saved, nothing that's called safe delays an unreviewed case, whichever types the
-// file has confirmed.
+// While any tick is saved, nothing that's called safe delays an unreviewed case, whichever types
+// the file has confirmed.
 pub proof fn a_saved_tick_protects_unreviewed_cases(
   saved: SavedChoices<Text, Text>,
   rule_names: [Text],

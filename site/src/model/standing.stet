@@ -96,7 +96,10 @@ pub proof fn cover_is_needed_afterward(
 ) {
   require has_no_repeat(cases), safety.is_safe(cases, choices.off, gone, choices.allowance)
   require every each: Rule { together.has(each) == (gone.has(each) or each == rule) }
-  require every each: Rule { after.off.has(each) == (choices.off.has(each) or gone.has(each)) }
+  require every each: Rule {
+    after.off.has(each) == (choices.off.has(each) or gone.has(each))
+  }
+
   require after.allowance == choices.allowance, after.is_undecided(rule)
 
   spec mark = standing_of(rule, cases, after, plan.plan_for(cases, after))

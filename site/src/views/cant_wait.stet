@@ -39,18 +39,21 @@ pub view CantWait() {
     </p>
     <div class="types">
       for position, name in @listed key name {
+        is_unconfirmed = kind_named(name) is none
         <div class="type">
           <label>
             <input
               type="checkbox"
-              aria-describedby={if kind_named(name) is none { "unconfirmed-{position}" } else { none }}
+              aria-describedby={if is_unconfirmed { "unconfirmed-{position}" } else { none }}
               checked={is_ticked(name)}
               on.change={set_tick(name, checked)}
             />
             <span>{name}</span>
           </label>
-          if kind_named(name) is none {
-            <p class="hint" id="unconfirmed-{position}">"This file has no confirmed fraud of this type."</p>
+          if is_unconfirmed {
+            <p class="hint" id="unconfirmed-{position}">
+              "This file has no confirmed fraud of this type."
+            </p>
           }
         </div>
       }
