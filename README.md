@@ -9,13 +9,16 @@ Stet's pages are experimental, and this one has only been tried in Chromium.
 
 ## Open questions
 
-The ticket on fraud that can't wait left these open. The page does what each answer says.
+The tickets left these open. The page does what each answer says.
 
 - **May an unreviewed case be delayed while a type is ticked?** No. It has no type yet, so it could
   be fraud that can't wait. Otherwise a review could show that something called safe had delayed such
   a fraud. The page says so beside the ticks. Any tick may then hold up more rules for review.
 - **Does "always in sight" hold while a rule or a cord is inspected?** Yes. The inspector takes the
   place of the ticks, so it names the types that are ticked.
+- **Who sees the warning of a stray quote?** Only the tab that loaded the file, since a reload ends
+  the warning and so it isn't saved. It names the file, and stays while a month is shown. A file
+  that's refused gets just its refusal, and leaves an earlier file's warning as it was.
 
 ## Using it
 
@@ -129,8 +132,8 @@ Otherwise it counts the bad rows, and gives the first ten with their line number
 Two stray quotes make one row of all the lines between them, and only the team can tell that from a
 long note. So such a file loads, but if any row runs over several lines, even the header or an empty
 one, the page warns that a stray quote may have hidden alerts. It counts those rows, and gives the
-first and last line of each of the first ten. The warning is in the tab that loaded the file, and
-stays until it's dismissed, the file is replaced or removed, or the page is reloaded.
+first and last line of each of the first ten. The warning stays until it's dismissed, the file is
+replaced or removed, or the page is reloaded.
 
 - A good file joins the month menu under its name. It has its own switches, kept rules, accepted
   delay and ticks. "Start over" clears only those of the side that's shown, and keeps the file.
