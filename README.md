@@ -181,8 +181,9 @@ These must always hold:
     ends the undo: reloading or closing the page, another tab's save, and loading or removing a
     file. A file that's refused doesn't end it, and nor does any number of later changes.
   - If what's saved can't be read, the page says that it has started afresh, and that the browser
-    still has the old text. The notice stays until it's dismissed or a change is saved. That save
-    sets the old text aside under "desk.unread". Dismissing saves nothing, so the next visit starts
+    still has the old text. The notice stays until it's dismissed or a change to the months is saved,
+    which sets the old text aside under "desk.unread". A change to a file leaves both as they are.
+    Dismissing saves nothing, so the next visit starts
     afresh and says so again. A tab that already has choices goes on with them, and says that instead.
 
 ## Known limits

@@ -133,7 +133,8 @@ fn save(update: fn(edit Sides)) {
   update(edit saved)
   if saved == before { return }
 
-  // This is written at every change, since that's what ends the notice of unreadable text.
+  // Even a change to the file sets this, which tries again if the months' last save failed. Only a
+  // change to the months replaces text that can't be read, and so ends the notice of it.
   @store.set(saved.months)
   if saved.file != before.file { @side_store.set(saved.file) }
 }
