@@ -291,7 +291,7 @@ confirmed fraud that no third rule catches. Rule 3 then covers them whatever is 
   functions, and draw and word the answers rightly, is only tested. So are the counts that a view
   makes itself: the wall's squares, and the cases that a review covers or finds. Page tests read the
   figures back, on a fresh page and partway through the work, and compare them with answers that are
-  worked out separately in site/src/reckoning.tests.
+  worked out separately in site/src/tests/reckoning.tests.
 - **At the making up of cases.** A case's alerts and its hidden verdict come from one story, so the
   alerts hint at the verdict, as real ones would. And the verdicts are made in the browser, so rule 7
   doesn't hide them from someone who reads the page's code.

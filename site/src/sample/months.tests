@@ -5,7 +5,7 @@ import ../model/rules { Rule }
 import ../model/plan
 import ./carrier { CarrierFraud, CarrierRule }
 import ../model/safety
-import ../reckoning { backlog, fired, frauds, hurt_by, is_gone }
+import ../tests/reckoning { backlog, fired, frauds, hurt_by, is_gone }
 
 test "no case is listed twice, and every rule fires" (month: Month) {
   cases = sample_for(month).cases_after([])

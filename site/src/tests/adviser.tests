@@ -1,9 +1,9 @@
 import json
 import test_tabs { BrowserTab, css, open_tab, role, wait }
-import ./sample/carrier { CarrierRule }
+import ../sample/carrier { CarrierRule }
 import ./reckoning { backlog, cleared, cost, december, fired, frauds, hours_late, hurt_by, is_gone }
-import ./sample/months
-import ./words
+import ../sample/months
+import ../words
 
 with test_tabs
 

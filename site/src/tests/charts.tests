@@ -1,6 +1,6 @@
 import test_tabs { BrowserTab, css, open_tab, role }
-import ./model/cases { Case }
-import ./sample/carrier { CarrierFraud, CarrierRule }
+import ../model/cases { Case }
+import ../sample/carrier { CarrierFraud, CarrierRule }
 import ./reckoning { cost, december, fired, frauds, hour_of, hours_late, is_gone }
 
 with test_tabs

@@ -1,6 +1,6 @@
 import test_tabs { BrowserTab, css, open_tab, role, wait }
-import ./model/cases { Case }
-import ./sample/carrier { CarrierRule }
+import ../model/cases { Case }
+import ../sample/carrier { CarrierRule }
 import ./reckoning { backlog, cleared, cost, december, fired, frauds, hour_of, hours_late, is_gone }
 
 with test_tabs

@@ -1,8 +1,10 @@
 // Ticks for types that the file has no confirmed fraud of.
 import test_tabs { BrowserTab, css }
-import ./file/fixtures { file_of, fresh_csv, wait_csv }
-import ./file_steps { flip, load, mark, menu, open_with, plan, proposed, tick, ticked, totals }
-import ./words
+import ../file/fixtures { file_of, fresh_csv, wait_csv }
+import ./steps {
+  flip, load, mark, menu, open_with, plan, proposed, reopen_with, tick, ticked, totals,
+}
+import ../words
 
 with test_tabs
 
@@ -93,7 +95,7 @@ test "whatever is loaded and clicked, each tick is in sight and counts until it'
   set_time_limit(120s)
   all: List<Text> = ["a", "b", "c"]
   var confirmed = copy all, saved = List<Text>()
-  tab = file_steps.reopen_with(file_confirming(confirmed))
+  tab = reopen_with(file_confirming(confirmed))
   for step in [Step.click(first)] + steps {
     match step {
       :click(kind) => if saved.has(kind.name) {

@@ -1,7 +1,7 @@
 // The warning about rows that run over several lines.
 import test_tabs { BrowserTab, css, open_tab }
-import ./file/fixtures { header, quotes_csv }
-import ./file_steps { flip, load, mark, menu, open_with, remove }
+import ../../file/fixtures { header, quotes_csv }
+import ../steps { flip, load, mark, menu, open_with, remove }
 
 with test_tabs
 
@@ -105,7 +105,7 @@ test "each alert that's written is either loaded, or on lines that the page warn
   draft.add("Sure,Geo,0,,,,,", :plain)
   for (start, note) in rows { draft.add(draft.cells(start), note) }
 
-  tab = file_steps.reopen_with(quotes_csv())
+  tab = steps.reopen_with(quotes_csv())
   load(tab, draft.lines.join(["\n", "\r\n", "\r"][Int(ending)]))
   expect tab.has_text(css("hgroup"), "has {1 + rows.count(row => row.0 == :alert)} alert")
   expect tab.texts(css("#long-rows li")) == draft.warned

@@ -1,7 +1,7 @@
 // Keeping, sharing and clearing the ticks. The numbered cases are the ticket's.
 import test_tabs { BrowserTab, css, open_blank_tab, open_tab }
-import ./file/fixtures { file_of, wait_csv, wait_rows }
-import ./file_steps { has_saved, load, menu, open_with, plan, proposed, tick, ticked }
+import ../file/fixtures { file_of, wait_csv, wait_rows }
+import ./steps { has_saved, load, menu, open_with, plan, proposed, tick, ticked }
 
 with test_tabs
 
@@ -77,7 +77,7 @@ test "case 6: choices that were saved before there were ticks give the same plan
   expect tab.count(css(".alert")) == 0 and ticked(tab).is_empty() and plan(tab).size == 14
   button = tab.bounding_box("Retire it")
   expect button.y > 0.0 and button.y + button.height <= 900.0
-  for rule in plan(tab) { file_steps.flip(tab, rule) }
+  for rule in plan(tab) { steps.flip(tab, rule) }
   expect tab.texts(css("#saved .detail")) == ["244.6 h of work saved"]
 }
 

@@ -1,7 +1,7 @@
 // A file's unreviewed cases are listed, and never reviewed.
 import test_tabs { BrowserTab, css, wait }
-import ./file/fixtures { small }
-import ./file_steps { flip, load, menu, open_small, open_with }
+import ../file/fixtures { small }
+import ./steps { flip, load, menu, open_small, open_with }
 
 with test_tabs
 

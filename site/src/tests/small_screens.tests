@@ -1,7 +1,7 @@
 // The inspector stays in sight as the page scrolls, and mustn't keep anything else out of reach.
 import test_tabs { BrowserTab, css, open_blank_tab, role, wait }
-import ./file/fixtures
-import ./file_steps { load }
+import ../file/fixtures
+import ./steps { load }
 
 with test_tabs
 

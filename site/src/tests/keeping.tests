@@ -1,6 +1,6 @@
 // "Keep it" outlasts the rule's switch.
 import test_tabs { BrowserTab, css, open_tab, role, wait }
-import ./sample/carrier { CarrierRule }
+import ../sample/carrier { CarrierRule }
 
 with test_tabs
 

@@ -2,15 +2,15 @@
 // A view that gave the proved functions the wrong cases or rules could look right on a fresh page.
 import json
 import test_tabs { BrowserTab, css, open_blank_tab, open_tab, role, wait }
-import ./model/cases { Case }
-import ./model/impact { Impact }
-import ./sample/carrier { CarrierFraud, CarrierRule }
+import ../model/cases { Case }
+import ../model/impact { Impact }
+import ../sample/carrier { CarrierFraud, CarrierRule }
 import ./reckoning {
   backlog, cleared, cords_in, cost, delayed_by, ended_by, fired, frauds, hours_late, hurt_by,
   is_gone, may_be, suspects,
 }
-import ./sample/months { Month }
-import ./words
+import ../sample/months { Month }
+import ../words
 
 with test_tabs
 

@@ -1,7 +1,7 @@
 import test_tabs { css, open_tab, role }
-import ./sample/carrier { CarrierRule }
+import ../sample/carrier { CarrierRule }
 import ./reckoning { backlog, cleared, cost, december, frauds, hours_late, is_gone }
-import ./words
+import ../words
 
 with test_tabs
 

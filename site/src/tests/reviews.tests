@@ -1,7 +1,7 @@
 import test_tabs { css, open_tab, role, wait }
-import ./sample/carrier { CarrierRule }
+import ../sample/carrier { CarrierRule }
 import ./reckoning { backlog, cost, december, frauds, is_gone }
-import ./sample/months
+import ../sample/months
 
 with test_tabs
 

@@ -1,10 +1,10 @@
 import json
 import test_tabs { BrowserTab, css, open_blank_tab, open_tab, role }
-import ./sample/carrier { CarrierRule }
+import ../sample/carrier { CarrierRule }
 import ./reckoning {
   backlog, cleared, december, fired, frauds, hours_late, is_detected_in, is_gone,
 }
-import ./sample/months { Month }
+import ../sample/months { Month }
 
 with test_tabs
 

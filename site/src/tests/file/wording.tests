@@ -1,6 +1,6 @@
 import test_tabs { BrowserTab, css, wait }
-import ./file/fixtures { file_of }
-import ./file_steps { flip, menu, open_small, open_with }
+import ../../file/fixtures { file_of }
+import ../steps { flip, menu, open_small, open_with }
 
 with test_tabs
 

@@ -1,7 +1,7 @@
 // Ticking the types of fraud that can't wait. The numbered cases are the ticket's.
 import test_tabs { BrowserTab, css, open_tab }
-import ./file/fixtures { file_of, wait_csv }
-import ./file_steps { flip, mark, open_with, plan, tick, ticked, totals }
+import ../file/fixtures { file_of, wait_csv }
+import ./steps { flip, mark, open_with, plan, tick, ticked, totals }
 
 with test_tabs
 

@@ -1,7 +1,7 @@
 // Keeping, sharing and removing a team's file and its choices.
 import test_tabs { BrowserTab, css, open_tab }
-import ./file/fixtures { file_of, small }
-import ./file_steps { flip, has_saved, load, mark, menu, open_small, remove, rules_on }
+import ../../file/fixtures { file_of, small }
+import ../steps { flip, has_saved, load, mark, menu, open_small, remove, rules_on }
 
 with test_tabs
 

@@ -1,7 +1,7 @@
 // Slow and plain answers for the page tests, which share no code with the model that they check.
-import ./model/cases { Alert, Case }
-import ./sample/carrier { CarrierFraud, CarrierRule }
-import ./sample/months
+import ../model/cases { Alert, Case }
+import ../sample/carrier { CarrierFraud, CarrierRule }
+import ../sample/months
 
 pub fn december() -> List<Case> { months.sample_for(:december).cases_after([]) }
 

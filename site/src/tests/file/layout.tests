@@ -1,7 +1,7 @@
 // The page has to look in order for any file, from one alert to the most, and for any names.
 import test_tabs { BoundingBox, BrowserTab, css, open_tab, role, wait }
-import ./file/fixtures { file_of, long }
-import ./file_steps { flip, load, mark, open_with, ticked }
+import ../../file/fixtures { file_of, long }
+import ../steps { flip, load, mark, open_with, ticked }
 
 with test_tabs
 
@@ -70,7 +70,7 @@ test "one alert, from a rule with the longest name, looks in order" {
 
 test "the largest file looks in order" {
   set_time_limit(240s)
-  tab = file_steps.open_in_chromium()
+  tab = steps.open_in_chromium()
   load(tab, fixtures.largest())
   expect tab.count(css(".cord")) == 60
   for width in [1440, 390] {

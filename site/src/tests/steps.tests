@@ -1,9 +1,9 @@
 // What the tests of a team's file do to the page, and read from it.
 import json
 import test_tabs { BrowserTab, css, open_blank_tab, open_tab, role }
-import ./desk { LoadedFile }
-import ./file/fixtures
-import ./file/team_file
+import ../desk { LoadedFile }
+import ../file/fixtures
+import ../file/team_file
 
 pub fn load(tab: BrowserTab, contents: [u8], name: Str = "small.csv") {
   tab.add_file(name, "text/csv", contents)

@@ -1,6 +1,6 @@
 import test_tabs { css, open_tab, role, wait }
-import ./file/fixtures { file_of, small, small_with }
-import ./file_steps { flip, load, mark, menu, open_small, open_with, proposed, rules_on, totals }
+import ../../file/fixtures { file_of, small, small_with }
+import ../steps { flip, load, mark, menu, open_small, open_with, proposed, rules_on, totals }
 
 with test_tabs
 

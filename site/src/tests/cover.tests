@@ -1,14 +1,14 @@
 // A rule that awaits review may also be the cover for rules that are marked safe.
 import test_tabs { BrowserTab, css, open_tab }
-import ./file/fixtures { twins_csv }
-import ./file/pattern
-import ./file_steps { flip, mark, open_with, plan, tick }
-import ./model/cases { Case, Hours }
-import ./model/examples { Few }
-import ./model/rules { Rule }
+import ../file/fixtures { twins_csv }
+import ../file/pattern
+import ./steps { flip, mark, open_with, plan, tick }
+import ../model/cases { Case, Hours }
+import ../model/examples { Few }
+import ../model/rules { Rule }
 import ./reckoning { backlog, frauds, hurt_by }
-import ./sample/carrier { CarrierFraud, CarrierRule }
-import ./words
+import ../sample/carrier { CarrierFraud, CarrierRule }
+import ../words
 
 with test_tabs
 
@@ -85,7 +85,7 @@ test "in any file, the page names a cover just when a case would need it" (
 ) {
   set_time_limit(120s)
   cases = cases_with(confirmed, [waiting.0, waiting.1], shared)
-  tab = file_steps.reopen_with(pattern.file_for(cases, carrier.rulebook()))
+  tab = steps.reopen_with(pattern.file_for(cases, carrier.rulebook()))
   rules = CarrierRule.all[..4].sorted_by(rule => rule.label)
   off = rules.filter(rule => Int(rule) == switched_off)
   urgent: List<CarrierFraud> = if is_ticked { [:sim_swap] } else { [] }

@@ -1,7 +1,7 @@
 // Files that are as large as they may be.
 import test_tabs { css }
-import ./file/fixtures { file_of, largest }
-import ./file_steps { flip, load, open_in_chromium, proposed, tick, totals }
+import ../../file/fixtures { file_of, largest }
+import ../steps { flip, load, open_in_chromium, proposed, tick, totals }
 
 with test_tabs
 

@@ -1,9 +1,9 @@
 import json
 import test_tabs { BrowserTab, css, open_tab, role, wait }
-import ./file/fixtures { twins_csv, wait_csv }
-import ./file_steps { load, menu, open_with, remove, rules_on }
+import ../file/fixtures { twins_csv, wait_csv }
+import ./steps { load, menu, open_with, remove, rules_on }
 import ./reckoning { backlog, december, frauds }
-import ./sample/months { Month }
+import ../sample/months { Month }
 
 with test_tabs
 
@@ -147,7 +147,7 @@ fn Sequel.follow(self, tab: BrowserTab) -> BrowserTab {
 test "the undo outlasts just what the question doesn't name" {
   set_time_limit(480s)
   sequel = each(Sequel.all)
-  first = file_steps.reopen_with(twins_csv())
+  first = steps.reopen_with(twins_csv())
   first.click("Keep it")
   first.click("Start over")
   (_, some(promise)) = first.texts(css("dialog .muted"))[0].cut_text("You can undo it until")

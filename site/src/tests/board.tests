@@ -1,9 +1,9 @@
 import test_tabs { css, open_tab, role }
-import ./sample/carrier { CarrierRule }
-import ./model/standing { Standing }
+import ../sample/carrier { CarrierRule }
+import ../model/standing { Standing }
 import ./reckoning { cleared, december, fired, frauds }
-import ./sample/months { Month }
-import ./words
+import ../sample/months { Month }
+import ../words
 
 with test_tabs
 
@@ -103,7 +103,7 @@ test "the key tells a rule that you kept from one that's needed" {
 }
 
 // A test can't read a color from the page, so this goes by the style sheet.
-const board_styles: Str = embed "views/switchboard.css"
+const board_styles: Str = embed "../views/switchboard.css"
 
 test "every mark that a rule can have is in the key, with a look of its own" {
   tab = open_tab("/")

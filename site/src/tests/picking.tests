@@ -1,10 +1,10 @@
 // What becomes of the unreviewed cases when a bar is picked.
 import json
 import test_tabs { BrowserTab, css, open_tab, role, wait }
-import ./sample/carrier { CarrierRule }
+import ../sample/carrier { CarrierRule }
 import ./reckoning { backlog, cords_in, december, fired, frauds, is_detected_in, suspects }
-import ./sample/months
-import ./words
+import ../sample/months
+import ../words
 
 with test_tabs
 

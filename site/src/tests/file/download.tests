@@ -1,7 +1,7 @@
 import test_tabs { css, open_tab, wait }
-import ./file/fixtures
-import ./file_steps { load, mark, menu, open_with, proposed, totals }
-import ./reckoning { backlog, december }
+import ../../file/fixtures
+import ../steps { load, mark, menu, open_with, proposed, totals }
+import ../reckoning { backlog, december }
 
 with test_tabs
 
@@ -40,14 +40,14 @@ test "a download has the month's reviews, and all its cases, whatever is picked 
   tab.type(menu, "October's cases")
   tab.click(css(".backlog li:first-child .link"))
   before = totals(tab)
-  file_steps.flip(tab, "Chargeback")
+  steps.flip(tab, "Chargeback")
   tab.click(css(".chart-row .label", text: "SIM box"))
   tab.click("Download these cases")
   load(tab, tab.downloads()[0].body)
   expect totals(tab) == before
 }
 
-const readme: Str = embed "../../README.md"
+const readme: Str = embed "../../../../README.md"
 
 test "the example in README.md loads as it says" {
   (_, some(rest)) = readme.cut_text("```csv") else panic("it has an example")
