@@ -1,18 +1,11 @@
-import json
 import test_tabs { BrowserTab, css, open_tab, role, wait }
 import ../sample/carrier { CarrierRule }
-import ./reckoning { backlog, cleared, cost, december, fired, frauds, hours_late, hurt_by, is_gone }
 import ../sample/months
 import ../words
+import ./reckoning { backlog, cleared, cost, december, fired, frauds, hours_late, hurt_by, is_gone }
+import ./steps { Planted, answer, mark, open_with_choices, proposed }
 
 with test_tabs
-
-fn proposed(tab: BrowserTab) -> Text { tab.texts(css(".proposal h3"))[0] }
-
-fn answer(tab: BrowserTab, button: Str) {
-  tab.click(button)
-  wait(1s)
-}
 
 fn retire_all(tab: BrowserTab) -> List<CarrierRule> {
   var off = List<CarrierRule>()
@@ -61,11 +54,11 @@ test "taking every proposal loses nothing, and delays nothing beyond what was al
 
 test "only one of two duplicates is marked safe, and switching the other off withdraws it" {
   tab = open_tab("/")
-  expect tab.attribute(css("[data-rule=text_burst] .socket"), "data-tip") == "Safe to retire"
-  expect tab.attribute(css("[data-rule=bulk_sender] .socket"), "data-tip") == "Needed as cover"
+  expect mark(tab, "Text burst") == "Safe to retire"
+  expect mark(tab, "Bulk sender") == "Needed as cover"
   expect tab.has_text(css(".queue"), "Text burst")
   tab.click(role(:switch, "Bulk sender"))
-  expect tab.attribute(css("[data-rule=text_burst] .socket"), "data-tip") == "Needed"
+  expect mark(tab, "Text burst") == "Needed"
   expect not tab.has_text(css(".queue"), "Text burst")
 }
 
@@ -121,14 +114,8 @@ const account_rules: List<CarrierRule> = [:password_reset, :failed_pins, :strang
 
 // Opens December with a delay of 6 h, with these cases reviewed and all but these rules kept.
 fn open_with_undecided(undecided: [CarrierRule], reviewed: [Int]) -> BrowserTab {
-  kept = CarrierRule.all.filter(rule => not undecided.has(rule)).map(rule => rule.name)
-  tab = open_tab("/")
-  tab.store(
-    :local,
-    "desk",
-    json.fill(`{"choices": {"kept": ?, "allowance": 6}, "reviewed": ?}`, kept, reviewed),
-  )
-  tab
+  kept = CarrierRule.all.filter(rule => not undecided.has(rule))
+  open_with_choices(Planted { kept, allowance: 6, reviewed })
 }
 
 fn holding_up(rules: [CarrierRule]) -> List<Int> {
@@ -151,7 +138,7 @@ test "each proposal names the rules that then have to stay, in words that agree 
   while tab.is_visible("Keep it") {
     next = undecided.first_where(rule => rule.label == proposed(tab)) else panic("it's undecided")
     covers = CarrierRule.all.filter(rule => {
-      match tab.attribute(css("[data-rule={rule.name}] .socket"), "data-tip") else "" {
+      match mark(tab, rule.label) else "" {
         "Needed as cover" => not hurt_by(cases, [], [next, rule], 6).is_empty()
         "Awaits review" => not frauds(hurt_by(cases, [], [next, rule], 6)).is_empty()
         else => false

@@ -1,9 +1,9 @@
 import test_tabs { css, open_tab, role }
-import ../sample/carrier { CarrierRule }
 import ../model/standing { Standing }
-import ./reckoning { cleared, december, fired, frauds }
+import ../sample/carrier { CarrierRule }
 import ../sample/months { Month }
 import ../words
+import ./reckoning { cleared, december, fired, frauds }
 
 with test_tabs
 

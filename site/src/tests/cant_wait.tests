@@ -1,7 +1,7 @@
 // Ticking the types of fraud that can't wait. The numbered cases are the ticket's.
-import test_tabs { BrowserTab, css, open_tab }
+import test_tabs { BrowserTab, css }
 import ../file/fixtures { file_of, wait_csv }
-import ./steps { flip, mark, open_with, plan, tick, ticked, totals }
+import ./steps { flip, mark, open_with_file, plan, tick, ticked, totals }
 
 with test_tabs
 
@@ -10,7 +10,7 @@ fn marks(tab: BrowserTab) -> List<Text?> {
 }
 
 test "case 1: each tick shortens the plan, and can be undone" {
-  tab = open_with(wait_csv())
+  tab = open_with_file(wait_csv())
   tab.click("6 h")
   expect plan(tab) == ["Velocity", "Credit", "Burst", "Callback"]
   expect tab.has_text(css(".evidence"), "saves 2.0 h of review")
@@ -25,7 +25,7 @@ test "case 1: each tick shortens the plan, and can be undone" {
 }
 
 test "case 2: a tick makes the switches unsafe, but moves none and changes no figure" {
-  tab = open_with(wait_csv())
+  tab = open_with_file(wait_csv())
   tab.click("6 h")
   for rule in ["Velocity", "Credit"] { flip(tab, rule) }
   figures: List<Text> = [
@@ -44,7 +44,9 @@ test "case 2: a tick makes the switches unsafe, but moves none and changes no fi
 }
 
 test "the warning counts late frauds of ticked types, and unreviewed cases apart, if a delay is accepted" {
-  tab = open_with(wait_csv() + "P3,Credit,0,fraud,IRSF,5\nU1,Velocity,0\nU1,Spend,1\nU2,Credit,0\n")
+  tab = open_with_file(
+    wait_csv() + "P3,Credit,0,fraud,IRSF,5\nU1,Velocity,0\nU1,Spend,1\nU2,Credit,0\n"
+  )
   for rule in ["Velocity", "Credit"] { flip(tab, rule) }
   tick(tab, "IRSF")
   way_back = "Bring back “Velocity” and “Credit”, and it's safe again."
@@ -72,7 +74,7 @@ test "case 3: ticking every type is the same as accepting no delay, whatever is 
     ("None", []),
   ]
   (delay, types) = each(choices)
-  tab = open_with(wait_csv())
+  tab = open_with_file(wait_csv())
   tab.click(delay)
   for name in types { tick(tab, name) }
   expect plan(tab) == ["Burst"] and ticked(tab) == types
@@ -80,7 +82,7 @@ test "case 3: ticking every type is the same as accepting no delay, whatever is 
 }
 
 test "while a type is ticked, an unreviewed case holds up the rule that sees it first" {
-  tab = open_with(wait_csv() + "U1,Credit,0\nU1,Spend,1\n")
+  tab = open_with_file(wait_csv() + "U1,Credit,0\nU1,Spend,1\n")
   tab.click("6 h")
   expect mark(tab, "Credit") == "Safe to retire"
   tick(tab, "IRSF")
@@ -92,7 +94,7 @@ test "while a type is ticked, an unreviewed case holds up the rule that sees it 
 }
 
 test "the ticked types stay in sight while a rule is inspected" {
-  tab = open_with(wait_csv())
+  tab = open_with_file(wait_csv())
   tab.click("Inspect Velocity")
   expect not tab.is_visible(css("#ticked-types"))
   tab.click("Back to proposals")
@@ -104,6 +106,6 @@ test "the ticked types stay in sight while a rule is inspected" {
 }
 
 test "a file with no confirmed fraud has nothing to tick, and says so" {
-  tab = open_with(file_of(["C1,Geo,7"]))
+  tab = open_with_file(file_of(["C1,Geo,7"]))
   expect tab.count(css("#cant-wait input")) == 0 and tab.has_text(css("#cant-wait"), "none to tick")
 }

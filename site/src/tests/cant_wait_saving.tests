@@ -1,14 +1,16 @@
 // Keeping, sharing and clearing the ticks. The numbered cases are the ticket's.
-import test_tabs { BrowserTab, css, open_blank_tab, open_tab }
+import test_tabs { BrowserTab, css, open_tab }
 import ../file/fixtures { file_of, wait_csv, wait_rows }
-import ./steps { has_saved, load, menu, open_with, plan, proposed, tick, ticked }
+import ./steps {
+  flip, has_saved, load, menu, open_with_file, open_with_saved, plan, proposed, tick, ticked,
+}
 
 with test_tabs
 
 fn without_irsf() -> Text { file_of(wait_rows[3..]) }
 
 fn open_with_irsf_ticked() -> BrowserTab {
-  tab = open_with(wait_csv())
+  tab = open_with_file(wait_csv())
   tab.click("6 h")
   tick(tab, "IRSF")
   tab
@@ -66,23 +68,19 @@ test "case 5: the months and tabs share a tick, a file doesn't, and starting ove
 }
 
 test "case 6: choices that were saved before there were ticks give the same plan" {
-  tab = open_blank_tab()
-  tab.store(
-    :local,
-    "desk",
-    `{"month":"december","choices":{"off":[],"kept":[],"allowance":6},"reviewed":[]}`,
+  tab = open_with_saved(
+    `{"month":"december","choices":{"off":[],"kept":[],"allowance":6},"reviewed":[]}`
   )
-  tab.visit("/")
   tab.resize(1440, 900)
   expect tab.count(css(".alert")) == 0 and ticked(tab).is_empty() and plan(tab).size == 14
   button = tab.bounding_box("Retire it")
   expect button.y > 0.0 and button.y + button.height <= 900.0
-  for rule in plan(tab) { steps.flip(tab, rule) }
+  for rule in plan(tab) { flip(tab, rule) }
   expect tab.texts(css("#saved .detail")) == ["244.6 h of work saved"]
 }
 
 test "so do a file's" {
-  tab = open_with(wait_csv())
+  tab = open_with_file(wait_csv())
   tab.store(
     :local,
     "file.choices",
@@ -104,7 +102,7 @@ test "ticks from two tabs add up, even if one missed the other's save" {
 }
 
 test "in a tab that missed a newer file, a tick still means the type that it's labeled with" {
-  tab = open_with(without_irsf())
+  tab = open_with_file(without_irsf())
   newer = tab.stored(:local, "file.alerts")
   load(tab, wait_csv())
   tab.store(:local, "file.alerts", newer, is_heard: false)
@@ -123,7 +121,7 @@ test "taking back a tick that the file lacks keeps one that another tab has save
 }
 
 test "a tab that missed the removal doesn't save a type's name again" {
-  tab = open_with(wait_csv())
+  tab = open_with_file(wait_csv())
   if each(false, true) {
     for name in ["IRSF", "Wangiri"] { tick(tab, name) }
     load(tab, without_irsf())

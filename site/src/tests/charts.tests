@@ -2,6 +2,7 @@ import test_tabs { BrowserTab, css, open_tab, role }
 import ../model/cases { Case }
 import ../sample/carrier { CarrierFraud, CarrierRule }
 import ./reckoning { cost, december, fired, frauds, hour_of, hours_late, is_gone }
+import ./steps { pick }
 
 with test_tabs
 
@@ -12,8 +13,6 @@ fn of_kind(wanted: CarrierFraud) -> List<Case> {
 fn amounts(tab: BrowserTab, facet: Str) -> List<Text> {
   tab.texts(css("[data-facet={facet}] .amount"))
 }
-
-fn pick(tab: BrowserTab, label: Str) { tab.click(css(".chart-row .label", text: label)) }
 
 test "fraud is charted by type, in cases or in dollars" {
   tab = open_tab("/")

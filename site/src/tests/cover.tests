@@ -2,13 +2,13 @@
 import test_tabs { BrowserTab, css, open_tab }
 import ../file/fixtures { twins_csv }
 import ../file/pattern
-import ./steps { flip, mark, open_with, plan, tick }
 import ../model/cases { Case, Hours }
 import ../model/examples { Few }
 import ../model/rules { Rule }
-import ./reckoning { backlog, frauds, hurt_by }
 import ../sample/carrier { CarrierFraud, CarrierRule }
 import ../words
+import ./reckoning { backlog, frauds, hurt_by }
+import ./steps { flip, mark, open_with_file, plan, reopen_with_file, tick }
 
 with test_tabs
 
@@ -27,7 +27,7 @@ fn as_cover_for(others: Str, waiting: Str = "1 case") -> Text {
 }
 
 test "a twin that awaits review is named as the proposal's cover, and its inspector says so" {
-  tab = open_with(twins_csv())
+  tab = open_with_file(twins_csv())
   expect plan(tab) == ["Burst"] and mark(tab, "Callback") == "Awaits review"
   expect cover_line(tab) == ["“Callback” then has to stay, as its cover."]
   expect tab.texts(css(".backlog button")) == ["Callback", "List 1"]
@@ -40,7 +40,7 @@ test "a rule that's nobody's cover still says that no confirmed fraud needs it" 
 }
 
 test "the cover for two rules together is named by the proposal only once one of them has gone" {
-  tab = open_with(twins_csv() + "P1,Spend,0,fraud,IRSF,9000,")
+  tab = open_with_file(twins_csv() + "P1,Spend,0,fraud,IRSF,9000,")
   expect plan(tab) == ["Burst", "Spend"] and cover_line(tab).is_empty()
   expect reason_for(tab, "Callback") == as_cover_for("those marked safe")
   tab.click("Retire it")
@@ -50,7 +50,7 @@ test "the cover for two rules together is named by the proposal only once one of
 
 test "the inspector doesn't name just one rule, if keeping that one wouldn't free its cover" {
   rows = ["Callback", "Geo", "Spend"].map(rule => "P2,{rule},0,fraud,IRSF,5,\n")
-  tab = open_with(twins_csv() + rows.join(""))
+  tab = open_with_file(twins_csv() + rows.join(""))
   expect plan(tab) == ["Burst", "Geo", "Spend"]
   expect reason_for(tab, "Callback") == as_cover_for("“Burst” and others marked safe")
 }
@@ -85,7 +85,7 @@ test "in any file, the page names a cover just when a case would need it" (
 ) {
   set_time_limit(120s)
   cases = cases_with(confirmed, [waiting.0, waiting.1], shared)
-  tab = steps.reopen_with(pattern.file_for(cases, carrier.rulebook()))
+  tab = reopen_with_file(pattern.file_for(cases, carrier.rulebook()))
   rules = CarrierRule.all[..4].sorted_by(rule => rule.label)
   off = rules.filter(rule => Int(rule) == switched_off)
   urgent: List<CarrierFraud> = if is_ticked { [:sim_swap] } else { [] }

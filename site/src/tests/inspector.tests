@@ -1,8 +1,8 @@
 import test_tabs { css, open_tab, role }
 import ../model/cases { Case }
 import ../sample/carrier { CarrierRule }
-import ./reckoning { backlog, cleared, cost, december, fired, frauds, hours_late, is_gone }
 import ../words
+import ./reckoning { backlog, cleared, cost, december, fired, frauds, hours_late, is_gone }
 
 with test_tabs
 

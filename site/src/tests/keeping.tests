@@ -1,14 +1,8 @@
 // "Keep it" outlasts the rule's switch.
 import test_tabs { BrowserTab, css, open_tab, role, wait }
-import ../sample/carrier { CarrierRule }
+import ./steps { Planted, mark, open_with_choices, proposed }
 
 with test_tabs
-
-fn mark(tab: BrowserTab, rule: CarrierRule) -> Text? {
-  tab.attribute(css("[data-rule={rule.name}] .socket"), "data-tip")
-}
-
-fn proposed(tab: BrowserTab) -> Text { tab.texts(css(".proposal h3"))[0] }
 
 // Keeps "First call abroad", which is the first proposal, and switches it off.
 fn tab_with_kept_rule_off() -> BrowserTab {
@@ -21,14 +15,14 @@ fn tab_with_kept_rule_off() -> BrowserTab {
 
 test "a kept rule counts as off while it's off, and is still kept after a reload" {
   tab = tab_with_kept_rule_off()
-  expect mark(tab, :first_overseas) == "Off"
+  expect mark(tab, "First call abroad") == "Off"
   expect tab.texts(css("#rules-on .figure, #saved dd"))
     == ["39 of 40", "93 of 1,242", "31.5 h of work saved"]
   expect not tab.has_text(css("#adviser"), "Kept by you")
 
   tab.reload()
   tab.click(role(:switch, "First call abroad"))
-  expect mark(tab, :first_overseas) == "Kept by you"
+  expect mark(tab, "First call abroad") == "Kept by you"
     and tab.has_text(css("#adviser"), "Kept by you")
   expect proposed(tab) == "New handset" and tab.has_text(css(".evidence"), "saves 30.8 h of review")
   tab.click("Reconsider First call abroad")
@@ -36,16 +30,10 @@ test "a kept rule counts as off while it's off, and is still kept after a reload
 }
 
 test "making it safe brings back a rule that's saved as off and kept, and it's kept" {
-  tab = open_tab("/")
-  tab.store(
-    :local,
-    "desk",
-    `{"choices":{"off":["text_burst","bulk_sender"],"kept":["bulk_sender"]}}`,
-  )
-  tab.reload()
+  tab = open_with_choices(Planted { off: [:text_burst, :bulk_sender], kept: [:bulk_sender] })
   expect tab.texts(css("#rules-on .figure, #missed strong")) == ["38 of 40", "7"]
   tab.click("Make it safe")
-  expect mark(tab, :bulk_sender) == "Kept by you" and mark(tab, :text_burst) == "Off"
+  expect mark(tab, "Bulk sender") == "Kept by you" and mark(tab, "Text burst") == "Off"
 }
 
 test "a kept rule is kept again, whichever control brings it back" {
@@ -65,7 +53,7 @@ test "a kept rule is kept again, whichever control brings it back" {
     else => open_tab("/").click(role(:switch, "First call abroad"))
   }
 
-  expect mark(tab, :first_overseas) == "Kept by you"
+  expect mark(tab, "First call abroad") == "Kept by you"
 }
 
 test "undoing the keeping ends it" {
@@ -78,7 +66,7 @@ test "\"Keep it\" counts even if a save that this tab missed has switched the ru
   tab = open_tab("/")
   tab.store(:local, "desk", `{"choices":{"off":["first_overseas"]}}`, is_heard: false)
   tab.click("Keep it")
-  expect mark(tab, :first_overseas) == "Off"
+  expect mark(tab, "First call abroad") == "Off"
   tab.click(role(:switch, "First call abroad"))
-  expect mark(tab, :first_overseas) == "Kept by you"
+  expect mark(tab, "First call abroad") == "Kept by you"
 }

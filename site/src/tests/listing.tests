@@ -1,7 +1,7 @@
 // A file's unreviewed cases are listed, and never reviewed.
 import test_tabs { BrowserTab, css, wait }
 import ../file/fixtures { small }
-import ./steps { flip, load, menu, open_small, open_with }
+import ./steps { flip, load, menu, open_small, open_with_file }
 
 with test_tabs
 
@@ -18,7 +18,7 @@ test "the case that holds up a rule is listed, and nothing offers to review it" 
 }
 
 test "the inspector lists just those cases, whatever was picked, until the filter is removed" {
-  tab = open_with(small() + "C2,Geo,1\nC3,Geo,1\nC3,Velocity,1\n")
+  tab = open_with_file(small() + "C2,Geo,1\nC3,Geo,1\nC3,Velocity,1\n")
   tab.click("Case by case")
   tab.type(css("#records-panel input[type=search]"), "Wangiri")
   wait(1s)

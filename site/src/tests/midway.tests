@@ -1,61 +1,37 @@
 // The page partway through the work, with rules off and kept, a delay allowed and cases reviewed.
 // A view that gave the proved functions the wrong cases or rules could look right on a fresh page.
-import json
-import test_tabs { BrowserTab, css, open_blank_tab, open_tab, role, wait }
+import test_tabs { BrowserTab, css, open_tab, role, wait }
 import ../model/cases { Case }
 import ../model/impact { Impact }
 import ../sample/carrier { CarrierFraud, CarrierRule }
-import ./reckoning {
-  backlog, cleared, cords_in, cost, delayed_by, ended_by, fired, frauds, hours_late, hurt_by,
-  is_gone, may_be, suspects,
-}
 import ../sample/months { Month }
 import ../words
+import ./reckoning {
+  backlog, cleared, cords_in, cost, delayed_by, ended_by, fired, frauds, hours_late, hurt_by,
+  is_gone, may_be, suspects, waiting_in,
+}
+import ./steps { Planted, mark, open_with_choices }
 
 with test_tabs
 
-data Desk {
-  month: Month,
-  off: List<CarrierRule>,
-  kept: List<CarrierRule>,
-  allowance: Int,
-  urgent: List<CarrierFraud> = [],
+fn a_third_reviewed(planted: Planted) -> Planted {
+  Planted { ..planted, reviewed: waiting_in(planted.month).filter(id => id % 3 == 0) }
 }
 
-fn Desk.reviewed(self) -> List<Int> {
-  waiting = backlog(months.sample_for(@month).cases_after([]))
-  waiting.map(case => case.id).filter(id => id % 3 == 0)
+fn cases_midway(planted: Planted) -> List<Case> {
+  months.sample_for(planted.month).cases_after(a_third_reviewed(planted).reviewed)
 }
 
-fn Desk.cases(self) -> List<Case> { months.sample_for(@month).cases_after(@reviewed()) }
+fn open_midway(planted: Planted) -> BrowserTab { open_with_choices(a_third_reviewed(planted)) }
 
-fn Desk.open(self) -> BrowserTab {
-  tab = open_blank_tab()
-  tab.store(
-    :local,
-    "desk",
-    json.fill(
-      `{"month": ?, "choices": {"off": ?, "kept": ?, "allowance": ?, "urgent": ?}, "reviewed": ?}`,
-      @month.name,
-      @off.map(rule => rule.name),
-      @kept.map(rule => rule.name),
-      @allowance,
-      @urgent.map(kind => kind.name),
-      @reviewed(),
-    ),
-  )
-  tab.visit("/")
-  tab
-}
-
-const safe_so_far = Desk {
+const safe_so_far = Planted {
   month: :october,
   off: [:first_overseas, :new_handset, :bulk_sender],
   kept: [:thin_credit],
   allowance: 6,
 }
 
-const gone_too_far = Desk {
+const gone_too_far = Planted {
   month: :november,
   off: [
     :night_calls, :many_sims, :risky_prefix, :old_hotlist, :data_surge, :id_mismatch, :port_out,
@@ -74,7 +50,7 @@ fn plan_on(tab: BrowserTab) -> List<CarrierRule> {
   rules_named(tab.texts(css(".proposal:not(.finished) h3, .queue .rule-link")))
 }
 
-fn mark_for(rule: CarrierRule, desk: Desk, cases: [Case], planned: [CarrierRule]) -> Text {
+fn mark_for(rule: CarrierRule, desk: Planted, cases: [Case], planned: [CarrierRule]) -> Text {
   if desk.off.has(rule) { return "Off" }
   if desk.kept.has(rule) { return "Kept by you" }
   if planned.has(rule) { return "Safe to retire" }
@@ -90,7 +66,7 @@ test "whatever has been decided, the plan is safe and complete, and each mark is
   allowance: u8,
 ) {
   set_time_limit(120s)
-  expect_plan_and_marks(Desk { month, off, kept, allowance })
+  expect_plan_and_marks(Planted { month, off, kept, allowance })
 }
 
 test "so they are with types ticked" {
@@ -101,16 +77,16 @@ test "so they are with types ticked" {
     [:sim_swap, :false_identity],
     CarrierFraud.all,
   ]
-  expect_plan_and_marks(Desk {
+  expect_plan_and_marks(Planted {
     ..each(safe_so_far, gone_too_far),
     allowance: 24,
     urgent: each(ticks),
   })
 }
 
-fn expect_plan_and_marks(desk: Desk) {
+fn expect_plan_and_marks(desk: Planted) {
   (off, kept, allowance, urgent) = (desk.off, desk.kept, desk.allowance, desk.urgent)
-  (tab, cases) = (desk.open(), desk.cases())
+  (tab, cases) = (open_midway(desk), cases_midway(desk))
   count_off = Set.of(off).size
   is_safe = hurt_by(cases, [], off, allowance, urgent: urgent).is_empty()
   expect tab.texts(css("#rules-on .figure")) == ["{40 - count_off} of 40"]
@@ -121,8 +97,7 @@ fn expect_plan_and_marks(desk: Desk) {
   planned = plan_on(tab)
   expect hurt_by(cases, off, planned, allowance, urgent: urgent).is_empty()
   for rule in CarrierRule.all {
-    expect tab.attribute(css("[data-rule={rule.name}] .socket"), "data-tip")
-      == mark_for(rule, desk, cases, planned)
+    expect mark(tab, rule.label) == mark_for(rule, desk, cases, planned)
     if not (off + kept + planned).has(rule) {
       expect not hurt_by(cases, off, planned + [rule], allowance, urgent: urgent).is_empty()
     }
@@ -140,14 +115,14 @@ test "December's plan at 6 h delays 4 premium-call frauds, and none once they ca
   // That goes for those that nobody has reviewed yet, too.
   tab.click(role(:checkbox, "Premium calls"))
   sample = months.sample_for(:december)
-  revealed = sample.cases_after(backlog(reckoning.december()).map(case => case.id))
+  revealed = sample.cases_after(waiting_in(:december))
   delayed = delayed_by(revealed, [], plan_on(tab))
   expect not delayed.is_empty() and not delayed.any(case => may_be(case, [:premium_calls]))
 }
 
 test "each proposal's figures count on the rules that are off, and on the proposals before it" {
   desk = each(safe_so_far, gone_too_far)
-  (tab, cases) = (desk.open(), desk.cases())
+  (tab, cases) = (open_midway(desk), cases_midway(desk))
   planned = plan_on(tab)
   gone = List.filled_by(planned.size, step => {
     cleared(ended_by(cases, desk.off + planned[..step], [planned[step]]))
@@ -163,8 +138,8 @@ test "each proposal's figures count on the rules that are off, and on the propos
 }
 
 test "a rule that awaits review offers every unreviewed case that keeps it out of the plan" {
-  desk = Desk { ..safe_so_far, month: each(Month.all) }
-  (tab, cases) = (desk.open(), desk.cases())
+  desk = Planted { ..safe_so_far, month: each(Month.all) }
+  (tab, cases) = (open_midway(desk), cases_midway(desk))
   (planned, waiting) = (plan_on(tab), rules_named(tab.texts(css(".backlog .rule-link"))))
   counts =
     waiting.map(rule => backlog(hurt_by(cases, desk.off, planned + [rule], desk.allowance)).size)
@@ -174,8 +149,8 @@ test "a rule that awaits review offers every unreviewed case that keeps it out o
 }
 
 test "with nothing left to propose, the work saved is set against all of the month's" {
-  desk = Desk { ..gone_too_far, kept: CarrierRule.all }
-  (tab, false_alarms) = (desk.open(), cleared(desk.cases()))
+  desk = Planted { ..gone_too_far, kept: CarrierRule.all }
+  (tab, false_alarms) = (open_midway(desk), cleared(cases_midway(desk)))
   saved = cost(false_alarms.filter(case => is_gone(case, desk.off)))
   expect tab.texts(css(".finished p"))[0]
     == "With 7 rules off, reviewers spend {words.work(saved)} less on false alarms, "
@@ -184,7 +159,7 @@ test "with nothing left to propose, the work saved is set against all of the mon
 
 test "making it safe brings back as many rules as it says, and none for nothing" {
   desk = gone_too_far
-  (tab, cases) = (desk.open(), desk.cases())
+  (tab, cases) = (open_midway(desk), cases_midway(desk))
   warning = tab.texts(css(".unsafe p"))[0]
   tab.click("Make it safe")
   still_off = rules_named(tab.texts(css(".jack.retired .name")))
@@ -216,7 +191,7 @@ test "what's lost without a rule or a pair counts on the other rules that are of
     (:over_limit, :spend_jump),
     (:risky_prefix, :old_hotlist),
   )
-  (tab, cases) = (gone_too_far.open(), gone_too_far.cases())
+  (tab, cases) = (open_midway(gone_too_far), cases_midway(gone_too_far))
   tab.click("Inspect {one.label}")
   expect tab.texts(css(".without p"))
     == [what_if(cases, gone_too_far.off.filter(rule => rule != one), [one])]
@@ -230,7 +205,7 @@ test "what's lost without a rule or a pair counts on the other rules that are of
 }
 
 test "with one of a pair off, its only what-if is for the other" {
-  (tab, cases) = (gone_too_far.open(), gone_too_far.cases())
+  (tab, cases) = (open_midway(gone_too_far), cases_midway(gone_too_far))
   tab.fire_event(css("[data-pair='many_numbers many_sims']"), "click")
   expect tab.texts(css(".what-if h3")) == ["Without Many new numbers too"]
   expect tab.texts(css(".what-if p")) == [what_if(cases, gone_too_far.off, [:many_numbers])]
@@ -243,14 +218,14 @@ test "a what-if for a rule that's on says what switching off would do now" (
   is_other_off: Bool,
 ) {
   set_time_limit(120s)
-  cases = gone_too_far.cases()
+  cases = cases_midway(gone_too_far)
   cords = cords_in(cases)
   (one, other) = cords[Int(cord) % cords.size]
   var off = others_off.filter(rule => rule != one and rule != other)
   if is_one_off { off.push(one) }
   if is_other_off { off.push(other) }
 
-  tab = Desk { ..gone_too_far, off }.open()
+  tab = open_midway(Planted { ..gone_too_far, off })
   tab.fire_event(css("[data-pair='{one.name} {other.name}']"), "click")
   (titles, forecasts) = (tab.texts(css(".what-if h3")), tab.texts(css(".what-if p")))
   still_on = [one, other].filter(rule => not off.has(rule))
@@ -270,7 +245,7 @@ test "a what-if for a rule that's on says what switching off would do now" (
 }
 
 test "every cord says what its rules share, and is red if a suspect case on it is lost" {
-  (tab, cases) = (gone_too_far.open(), gone_too_far.cases())
+  (tab, cases) = (open_midway(gone_too_far), cases_midway(gone_too_far))
   for position, one in CarrierRule.all {
     caught = cases.filter(case => fired(case, one))
     for other in CarrierRule.all[position + 1..] {
@@ -286,11 +261,11 @@ test "every cord says what its rules share, and is red if a suspect case on it i
 }
 
 test "a rule's row follows the switches and the picked bar" {
-  tab = gone_too_far.open()
+  tab = open_midway(gone_too_far)
   tab.click(css(".chart-row .label", text: "$500–999"))
   tab.type(css("#records-panel input[type=search]"), "one mast")
   wait(1s)
-  caught = frauds(gone_too_far.cases())
+  caught = frauds(cases_midway(gone_too_far))
     .filter(case => fired(case, :never_moves) and 500 <= cost([case]) < 1000)
   alone = ended_by(caught, gone_too_far.off, [:never_moves])
   first = delayed_by(caught, gone_too_far.off, [:never_moves])

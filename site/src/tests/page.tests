@@ -1,7 +1,8 @@
 import test_tabs { css, open_tab, role }
 import ../sample/carrier { CarrierRule }
-import ./reckoning { backlog, cleared, cost, december, frauds, hours_late, is_gone }
 import ../words
+import ./reckoning { backlog, cleared, cost, december, frauds, hours_late, is_gone }
+import ./steps { open_with_saved }
 
 with test_tabs
 
@@ -79,18 +80,14 @@ test "two tabs share their switches, and one can't undo the other's work" {
 }
 
 test "saved choices that can't be read are set aside" {
-  tab = open_tab("/")
-  tab.store(:local, "desk", `{"choices":{"off":["no_such_rule"]}}`)
-  tab.reload()
+  tab = open_with_saved(`{"choices":{"off":["no_such_rule"]}}`)
   expect tab.texts(css("#rules-on .figure")) == ["40 of 40"]
 }
 
 test "a rule that's saved twice counts once, and one that's saved as off and kept is both" {
-  tab = open_tab("/")
   saved = `{"month":"october","choices":{"off":["chargeback","chargeback"],`
     + `"kept":["chargeback","port_out","port_out"]}}`
-  tab.store(:local, "desk", saved)
-  tab.reload()
+  tab = open_with_saved(saved)
   expect tab.value("Month of cases") == "october"
   expect tab.texts(css("#rules-on dd")) == ["39 of 40", "1 off, and not safe"]
   expect tab.has_text(css(".unsafe"), "Bring back “Chargeback”, and it's safe again.")
@@ -99,11 +96,9 @@ test "a rule that's saved twice counts once, and one that's saved as off and kep
 }
 
 test "choices are saved in the form that the first release reads and writes" {
-  tab = open_tab("/")
   saved = `{"month":"october","choices":{"off":["no_replies"],"kept":["port_out"],"allowance":6},`
     + `"reviewed":[10001]}`
-  tab.store(:local, "desk", saved)
-  tab.reload()
+  tab = open_with_saved(saved)
   tab.click("2 h")
   expect tab.stored(:local, "desk") == saved.replace(":6", ":2")
 }

@@ -1,22 +1,16 @@
 // What becomes of the unreviewed cases when a bar is picked.
-import json
-import test_tabs { BrowserTab, css, open_tab, role, wait }
+import test_tabs { BrowserTab, css, open_tab, role }
 import ../sample/carrier { CarrierRule }
-import ./reckoning { backlog, cords_in, december, fired, frauds, is_detected_in, suspects }
-import ../sample/months
 import ../words
+import ./reckoning {
+  backlog, cords_in, december, fired, frauds, is_detected_in, suspects, waiting_in,
+}
+import ./steps { Planted, mark, open_with_choices, pick, search }
 
 with test_tabs
 
-fn pick(tab: BrowserTab, label: Str) { tab.click(css(".chart-row .label", text: label)) }
-
 fn bar_reads(tab: BrowserTab) -> List<Text> {
   tab.texts(css(".chart-row[aria-pressed=true] .amount"))
-}
-
-fn search(tab: BrowserTab, text: Str) {
-  tab.type(css("#records-panel input[type=search]"), text)
-  wait(1s)
 }
 
 // Returns what a rule's row has under each of the headings.
@@ -118,9 +112,7 @@ test "the notice counts the cases that are still unreviewed in the month that's 
     (1, "Confirmed fraud only. 1 unreviewed case isn't shown, and it could be fraud."),
     (2, "Confirmed fraud only. 2 unreviewed cases aren't shown, and any could be fraud."),
   )
-  waiting = backlog(months.sample_for(:october).cases_after([])).map(case => case.id)
-  tab = open_tab("/")
-  tab.store(:local, "desk", json.fill(`{"month": "october", "reviewed": ?}`, waiting[left..]))
+  tab = open_with_choices(Planted { month: :october, reviewed: waiting_in(:october)[left..] })
   pick(tab, "Under $500")
   expect notices(tab) == [expected, expected]
 }
@@ -164,8 +156,7 @@ test "both tables can still be paged and sorted while unreviewed cases are hidde
 }
 
 fn verdicts(tab: BrowserTab) -> List<Text> {
-  marks =
-    CarrierRule.all.map(rule => tab.attribute(css("[data-rule={rule.name}] .socket"), "data-tip"))
+  marks = CarrierRule.all.map(rule => mark(tab, rule.label))
   tab.texts(css(".scoreboard, #adviser, figcaption")) + marks.map(mark => mark else "")
 }
 

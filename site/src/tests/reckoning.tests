@@ -1,7 +1,7 @@
 // Slow and plain answers for the page tests, which share no code with the model that they check.
 import ../model/cases { Alert, Case }
 import ../sample/carrier { CarrierFraud, CarrierRule }
-import ../sample/months
+import ../sample/months { Month }
 
 pub fn december() -> List<Case> { months.sample_for(:december).cases_after([]) }
 
@@ -98,4 +98,9 @@ pub fn is_detected_in(label: Str, case: Case, off: [CarrierRule]) -> Bool {
     "24 h or more" => hour >= 24
     else => false
   }
+}
+
+// Returns the ids of a month's cases that are unreviewed at first.
+pub fn waiting_in(month: Month) -> List<Int> {
+  backlog(months.sample_for(month).cases_after([])).map(case => case.id)
 }

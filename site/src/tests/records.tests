@@ -1,17 +1,14 @@
-import test_tabs { BrowserTab, css, open_tab, role, wait }
+import test_tabs { BrowserTab, css, open_tab, role }
 import ../model/cases { Case }
+import ../model/examples
 import ../sample/carrier { CarrierRule }
 import ./reckoning { backlog, cleared, cost, december, fired, frauds, hour_of, hours_late, is_gone }
+import ./steps { search }
 
 with test_tabs
 
 fn first_row(tab: BrowserTab) -> List<Text> {
   tab.texts(css("tbody td")).first_items(tab.count(css("thead th")))
-}
-
-fn search(tab: BrowserTab, text: Str) {
-  tab.type(css("#records-panel input[type=search]"), text)
-  wait(1s)
 }
 
 fn costliest(cases: [Case]) -> Case {

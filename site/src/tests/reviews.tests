@@ -1,7 +1,8 @@
 import test_tabs { css, open_tab, role, wait }
 import ../sample/carrier { CarrierRule }
-import ./reckoning { backlog, cost, december, frauds, is_gone }
 import ../sample/months
+import ./reckoning { backlog, cost, december, frauds, is_gone, waiting_in }
+import ./steps { mark }
 
 with test_tabs
 
@@ -16,7 +17,7 @@ test "a rule that only unreviewed cases need isn't proposed, and turns out to ca
   expect tab.is_visible(
     "Reviewed {ids.size} cases, and found fraud in {found.size}, worth {worth}."
   )
-  expect tab.attribute(css("[data-rule=over_limit] .socket"), "data-tip") == "Needed"
+  expect mark(tab, "Over credit limit") == "Needed"
   expect tab.texts(css("#missed .figure, #unreviewed .figure"))
     == ["0 of {386 + found.size}", "0 of {220 - ids.size}"]
 }
@@ -67,8 +68,7 @@ test "reviews add up and outlast a change of month, and reveal nothing in anothe
   wait(1s)
   tab.click("Review 8 for Over credit limit")
   tab.type("Month of cases", "October's cases")
-  waiting = backlog(months.sample_for(:october).cases_after([]))
-  expect tab.texts(css("#unreviewed .figure")) == ["0 of {waiting.size}"]
+  expect tab.texts(css("#unreviewed .figure")) == ["0 of {waiting_in(:october).size}"]
   tab.type("Month of cases", "December's cases")
   expect tab.texts(css("#unreviewed .figure")) == ["0 of {220 - 9 - 8}"]
 }

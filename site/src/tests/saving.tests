@@ -1,6 +1,7 @@
 // Saving when things go wrong. A tab that's frozen, or in the back/forward cache, doesn't hear what
 // another tab saves. The storage may be full, or hold text that can't be read.
-import test_tabs { BrowserTab, css, open_blank_tab, open_tab, role, wait }
+import test_tabs { BrowserTab, css, open_tab, role, wait }
+import ./steps { open_with_saved }
 
 with test_tabs
 
@@ -71,16 +72,9 @@ test "when nothing can be saved, changes still add up on the page and can be und
 
 const notice = css("#unreadable")
 
-fn open_with(saved: Str) -> BrowserTab {
-  tab = open_blank_tab()
-  tab.store(:local, "desk", saved)
-  tab.visit("/")
-  tab
-}
-
 test "text that can't be read gets a notice, until a change is saved and it's set aside" {
   saved = each("oops", "", `{"choices":{"off":["no_such_rule"]}}`)
-  tab = open_with(saved)
+  tab = open_with_saved(saved)
   expect tab.texts(css("#rules-on .figure")) == ["40 of 40"]
   expect tab.texts(css("#unreadable p")) == [
     "What was saved here couldn't be read, so the page has started afresh. "
@@ -109,7 +103,7 @@ test "a first visit shows no notice, and nor does one whose choices can be read"
 }
 
 test "dismissing the notice saves nothing, so the next visit starts afresh and says so again" {
-  tab = open_with("oops")
+  tab = open_with_saved("oops")
   tab.click("Dismiss")
   tab.click("None")
   expect not tab.is_visible(notice) and tab.stored(:local, "desk") == "oops"
@@ -118,14 +112,14 @@ test "dismissing the notice saves nothing, so the next visit starts afresh and s
 }
 
 test "the notice goes in every tab when one of them saves a change" {
-  (first, second) = (open_with("oops"), open_tab("/"))
+  (first, second) = (open_with_saved("oops"), open_tab("/"))
   expect first.is_visible(notice) and second.is_visible(notice)
   second.click("2 h")
   expect not first.is_visible(notice) and not second.is_visible(notice)
 }
 
 test "the notice stays while changes can't be saved" {
-  tab = open_with("oops")
+  tab = open_with_saved("oops")
   tab.set_storage_full(true)
   tab.click("2 h")
   expect tab.has_text(notice, "started afresh") and tab.stored(:local, "desk") == "oops"
@@ -135,7 +129,7 @@ test "the notice stays while changes can't be saved" {
 }
 
 test "a tab that already has choices goes on with them, and doesn't say that it started afresh" {
-  tab = open_with("oops")
+  tab = open_with_saved("oops")
   tab.click("Dismiss")
   tab.click(role(:switch, "Chargeback"))
   tab.store(:local, "desk", "oops again")

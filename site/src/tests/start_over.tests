@@ -1,9 +1,10 @@
-import json
 import test_tabs { BrowserTab, css, open_tab, role, wait }
 import ../file/fixtures { twins_csv, wait_csv }
-import ./steps { load, menu, open_with, remove, rules_on }
-import ./reckoning { backlog, december, frauds }
 import ../sample/months { Month }
+import ./reckoning { december, frauds, waiting_in }
+import ./steps {
+  Planted, load, menu, open_with_choices, open_with_file, remove_file, reopen_with_file, rules_on,
+}
 
 with test_tabs
 
@@ -48,16 +49,13 @@ test "Escape changes nothing, and leaves the inspector open" {
 }
 
 test "the question counts a reviewed case once, and a kept rule that's off under both" {
-  waiting = Month.all.map(month => backlog(months.sample_for(month).cases_after([]))[0].id)
-  tab = open_tab("/")
-  tab.store(
-    :local,
-    "desk",
-    json.fill(
-      `{"choices": {"off": ["port_out", "chargeback"], "kept": ["port_out"]}, "reviewed": ?}`,
-      waiting + waiting + [frauds(december())[0].id, 7],
-    ),
-  )
+  waiting = Month.all.map(month => waiting_in(month)[0])
+  tab = open_with_choices(Planted {
+    off: [:port_out, :chargeback],
+    kept: [:port_out],
+    reviewed: waiting + waiting + [frauds(december())[0].id, 7],
+  })
+
   tab.click("Start over")
   expect losses(tab) == ["You have 2 rules off, 1 kept and 3 cases reviewed in all three months."]
 }
@@ -73,7 +71,7 @@ test "the question counts another tab's work, whether it was missed or is done w
 }
 
 test "the question says that loading or removing a file ends the undo, and a bad file doesn't" {
-  tab = if each(false, true) { open_with(wait_csv()) } else { open_tab("/") }
+  tab = if each(false, true) { open_with_file(wait_csv()) } else { open_tab("/") }
   tab.click("Retire it")
   before = rules_on(tab)
   tab.click("Start over")
@@ -119,7 +117,7 @@ fn Sequel.follow(self, tab: BrowserTab) -> BrowserTab {
     :save_elsewhere => open_tab("/").click("2 h")
     :load_elsewhere => load(open_tab("/"), twins_csv())
     :load => load(tab, twins_csv())
-    :remove => remove(tab)
+    :remove => remove_file(tab)
     :open_elsewhere => open_tab("/").click("Inspect Burst")
     :load_bad => load(tab, "no,header")
     :cancel_removal => for button in ["Remove file", "Cancel"] { tab.click(button) }
@@ -147,7 +145,7 @@ fn Sequel.follow(self, tab: BrowserTab) -> BrowserTab {
 test "the undo outlasts just what the question doesn't name" {
   set_time_limit(480s)
   sequel = each(Sequel.all)
-  first = steps.reopen_with(twins_csv())
+  first = reopen_with_file(twins_csv())
   first.click("Keep it")
   first.click("Start over")
   (_, some(promise)) = first.texts(css("dialog .muted"))[0].cut_text("You can undo it until")

@@ -1,23 +1,54 @@
-// What the tests of a team's file do to the page, and read from it.
+// The steps that the page tests share: opening the page, working it and reading from it.
 import json
-import test_tabs { BrowserTab, css, open_blank_tab, open_tab, role }
+import test_tabs { BrowserTab, css, open_blank_tab, open_tab, role, wait }
 import ../desk { LoadedFile }
 import ../file/fixtures
 import ../file/team_file
+import ../sample/carrier { CarrierFraud, CarrierRule }
+import ../sample/months { Month }
 
-pub fn load(tab: BrowserTab, contents: [u8], name: Str = "small.csv") {
-  tab.add_file(name, "text/csv", contents)
-  tab.type(css("input[type=file]"), name)
+// Choices for the months, to plant in the browser's storage.
+pub data Planted {
+  month: Month = :december,
+  off: List<CarrierRule> = [],
+  kept: List<CarrierRule> = [],
+  allowance: Int = 0,
+  urgent: List<CarrierFraud> = [],
+  reviewed: List<Int> = [],
 }
 
-pub fn open_with(contents: Str) -> BrowserTab {
+// The text is written by hand, so that it can't follow a slip in what the page saves.
+pub fn open_with_choices(planted: Planted) -> BrowserTab {
+  open_with_saved(
+    json.fill(
+      `{"month": ?, "choices": {"off": ?, "kept": ?, "allowance": ?, "urgent": ?}, "reviewed": ?}`,
+      planted.month.name,
+      planted.off.map(rule => rule.name),
+      planted.kept.map(rule => rule.name),
+      planted.allowance,
+      planted.urgent.map(kind => kind.name),
+      planted.reviewed,
+    )
+  )
+}
+
+pub fn open_with_saved(text: Str, key: Str = "desk") -> BrowserTab {
+  tab = open_blank_tab()
+  tab.store(:local, key, text)
+  tab.visit("/")
+  tab
+}
+
+pub fn open_with_file(contents: Str) -> BrowserTab {
   tab = open_tab("/")
   load(tab, contents)
   tab
 }
 
+pub fn open_small() -> BrowserTab { open_with_file(fixtures.small()) }
+
 // This skips drawing December, which is most of the time of a test that's run on many small files.
-pub fn reopen_with(contents: Str) -> BrowserTab {
+pub fn reopen_with_file(contents: Str) -> BrowserTab {
   content = team_file.read_file(contents).content
   file = LoadedFile { id: "saved", name: "small.csv", content }
   tab = open_blank_tab()
@@ -27,8 +58,6 @@ pub fn reopen_with(contents: Str) -> BrowserTab {
   tab
 }
 
-pub fn open_small() -> BrowserTab { open_with(fixtures.small()) }
-
 // Asking about layout moves a test to Chromium, whose speed and room for storage are the real ones.
 pub fn open_in_chromium() -> BrowserTab {
   tab = open_tab("/")
@@ -36,36 +65,69 @@ pub fn open_in_chromium() -> BrowserTab {
   tab
 }
 
-pub fn remove(tab: BrowserTab) {
+pub const menu = css("main > header select")
+
+pub fn load(tab: BrowserTab, contents: [u8], name: Str = "small.csv") {
+  tab.add_file(name, "text/csv", contents)
+  tab.type(css("input[type=file]"), name)
+}
+
+pub fn remove_file(tab: BrowserTab) {
   tab.click("Remove file")
   tab.click("Yes, remove it")
+}
+
+pub fn start_over(tab: BrowserTab) {
+  tab.click("Start over")
+  tab.click("Yes, start over")
+}
+
+// For a button that ignores a second press for a moment.
+pub fn answer(tab: BrowserTab, button: Str) {
+  tab.click(button)
+  wait(1s)
 }
 
 pub fn flip(tab: BrowserTab, rule: Str) { tab.click(role(:switch, rule)) }
 
 pub fn tick(tab: BrowserTab, kind: Str) { tab.click(role(:checkbox, kind)) }
 
-pub fn ticked(tab: BrowserTab) -> List<Text> {
-  tab.texts(css("#cant-wait label")).filter(kind => tab.is_checked(role(:checkbox, kind)))
+pub fn pick(tab: BrowserTab, bar: Str) { tab.click(css(".chart-row .label", text: bar)) }
+
+pub fn search(tab: BrowserTab, text: Str) {
+  tab.type(css("#records-panel input[type=search]"), text)
+  wait(1s)
 }
 
-pub const menu = css("main > header select")
+fn only_text(tab: BrowserTab, selector: Str) -> Text {
+  texts = tab.texts(css(selector))
+  expect texts.size == 1
+  texts[0]
+}
 
-pub fn rules_on(tab: BrowserTab) -> Text { tab.texts(css("#rules-on .figure"))[0] }
+pub fn rules_on(tab: BrowserTab) -> Text { only_text(tab, "#rules-on .figure") }
 
 pub fn totals(tab: BrowserTab) -> List<Text> {
   tab.texts(css(".scoreboard dd")).chunks(2).map(pair => pair.join(": "))
 }
 
-pub fn proposed(tab: BrowserTab) -> Text { tab.texts(css(".proposal h3"))[0] }
+pub fn accepted(tab: BrowserTab) -> Text { only_text(tab, ".allowance [aria-pressed=true]") }
+
+pub fn ticked(tab: BrowserTab) -> List<Text> {
+  tab.texts(css("#cant-wait label")).filter(kind => tab.is_checked(role(:checkbox, kind)))
+}
+
+pub fn proposed(tab: BrowserTab) -> Text { only_text(tab, ".proposal h3") }
 
 pub fn plan(tab: BrowserTab) -> List<Text> {
   tab.texts(css(".proposal:not(.finished) h3, .queue .rule-link"))
 }
 
 pub fn mark(tab: BrowserTab, rule: Str) -> Text? {
-  tab.attribute(css("[data-rule='{rule}'] .socket"), "data-tip")
+  tab.attribute(css("[role=switch][aria-label='{rule}'] ~ .socket"), "data-tip")
 }
+
+pub fn retired(tab: BrowserTab) -> List<Text> { tab.texts(css(".jack.retired .name")) }
 
 pub fn has_saved(tab: BrowserTab, word: Str) -> Bool {
   tab.stored_keys(:local).any(key => (tab.stored(:local, key) else "").contains(word))

@@ -1,10 +1,10 @@
 // Ticks for types that the file has no confirmed fraud of.
 import test_tabs { BrowserTab, css }
 import ../file/fixtures { file_of, fresh_csv, wait_csv }
-import ./steps {
-  flip, load, mark, menu, open_with, plan, proposed, reopen_with, tick, ticked, totals,
-}
 import ../words
+import ./steps {
+  flip, load, mark, menu, open_with_file, plan, proposed, reopen_with_file, tick, ticked, totals,
+}
 
 with test_tabs
 
@@ -18,7 +18,7 @@ fn said_to_lack_fraud(tab: BrowserTab) -> List<Text> {
 fn charted(tab: BrowserTab) -> List<Text> { tab.texts(css("[data-facet=kind] .label")) }
 
 fn tick_irsf_and_load(newer: Str) -> BrowserTab {
-  tab = open_with(wait_csv())
+  tab = open_with_file(wait_csv())
   tab.click("6 h")
   tick(tab, "IRSF")
   load(tab, newer)
@@ -62,7 +62,7 @@ fn file_with(types: [Text]) -> Text { file_of(types.map(name => "{name},Geo,0,fr
 
 test "such ticks aren't among a file's 12 types, and starting over clears them" {
   (earlier, later) = (List.filled_by(12, n => "Early {n}"), List.filled_by(12, n => "Late {n}"))
-  tab = open_with(file_with(earlier))
+  tab = open_with_file(file_with(earlier))
   for name in earlier { tick(tab, name) }
   load(tab, file_with(later))
   expect listed(tab) == earlier + later and ticked(tab) == earlier and charted(tab) == later
@@ -95,7 +95,7 @@ test "whatever is loaded and clicked, each tick is in sight and counts until it'
   set_time_limit(120s)
   all: List<Text> = ["a", "b", "c"]
   var confirmed = copy all, saved = List<Text>()
-  tab = reopen_with(file_confirming(confirmed))
+  tab = reopen_with_file(file_confirming(confirmed))
   for step in [Step.click(first)] + steps {
     match step {
       :click(kind) => if saved.has(kind.name) {

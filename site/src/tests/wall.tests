@@ -1,10 +1,10 @@
-import json
-import test_tabs { BrowserTab, css, open_blank_tab, open_tab, role }
+import test_tabs { BrowserTab, css, open_tab, role }
 import ../sample/carrier { CarrierRule }
-import ./reckoning {
-  backlog, cleared, december, fired, frauds, hours_late, is_detected_in, is_gone,
-}
 import ../sample/months { Month }
+import ./reckoning {
+  backlog, cleared, december, fired, frauds, hours_late, is_detected_in, is_gone, waiting_in,
+}
+import ./steps { Planted, open_with_choices }
 
 with test_tabs
 
@@ -62,20 +62,12 @@ test "a picked bar of hours lights its fraud and its unreviewed cases, and a typ
   expect squares(tab, "unreviewed", ":not(.dim)").is_empty()
 }
 
-fn open_with_unreviewed(month: Month, left: Int) -> BrowserTab {
-  waiting = backlog(months.sample_for(month).cases_after([])).map(case => case.id)
-  tab = open_blank_tab()
-  tab.store(:local, "desk", json.fill(`{"month": ?, "reviewed": ?}`, month.name, waiting[left..]))
-  tab.visit("/")
-  tab
-}
-
 const captions = "figcaption > span:first-child"
 
 test "with three cases left unreviewed, or none, the captions are three separate phrases" {
   set_time_limit(120s)
   left = each(3, 0)
-  tab = open_with_unreviewed(:december, left)
+  tab = open_with_choices(Planted { reviewed: waiting_in(:december)[left..] })
   expect tab.texts(css(captions))[1] == "{left} unreviewed"
   for width in [1440, 390] {
     tab.resize(width, 800)
@@ -89,7 +81,7 @@ test "at any width and any backlog, a caption is one line under its own block, c
   set_time_limit(120s)
   (month, left) =
     each((Month.december, 220), (:december, 1), (:november, 60), (:november, 0), (:october, 12))
-  tab = open_with_unreviewed(month, left)
+  tab = open_with_choices(Planted { month, reviewed: waiting_in(month)[left..] })
   for width in [320, 390, 619, 660, 720, 1000, 1440, 1920] {
     tab.resize(width, 800)
     expect not tab.overflows_horizontally(css(".wall"))

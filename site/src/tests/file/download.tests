@@ -1,7 +1,7 @@
 import test_tabs { css, open_tab, wait }
 import ../../file/fixtures
-import ../steps { load, mark, menu, open_with, proposed, totals }
 import ../reckoning { backlog, december }
+import ../steps { flip, load, mark, menu, open_with_file, proposed, totals }
 
 with test_tabs
 
@@ -40,7 +40,7 @@ test "a download has the month's reviews, and all its cases, whatever is picked 
   tab.type(menu, "October's cases")
   tab.click(css(".backlog li:first-child .link"))
   before = totals(tab)
-  steps.flip(tab, "Chargeback")
+  flip(tab, "Chargeback")
   tab.click(css(".chart-row .label", text: "SIM box"))
   tab.click("Download these cases")
   load(tab, tab.downloads()[0].body)
@@ -51,6 +51,6 @@ const readme: Str = embed "../../../../README.md"
 
 test "the example in README.md loads as it says" {
   (_, some(rest)) = readme.cut_text("```csv") else panic("it has an example")
-  tab = open_with(rest.cut_text("```").0)
+  tab = open_with_file(rest.cut_text("```").0)
   expect tab.has_text(css("hgroup"), "has 12 alerts, 7 cases and 5 rules.")
 }

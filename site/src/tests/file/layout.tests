@@ -1,7 +1,7 @@
 // The page has to look in order for any file, from one alert to the most, and for any names.
-import test_tabs { BoundingBox, BrowserTab, css, open_tab, role, wait }
+import test_tabs { BoundingBox, BrowserTab, css, open_tab, role }
 import ../../file/fixtures { file_of, long }
-import ../steps { flip, load, mark, open_with, ticked }
+import ../steps { flip, load, mark, open_in_chromium, open_with_file, ticked }
 
 with test_tabs
 
@@ -59,7 +59,7 @@ fn expect_plugged_in(tab: BrowserTab, cord: Str) {
 
 test "one alert, from a rule with the longest name, looks in order" {
   set_time_limit(120s)
-  tab = open_with(file_of(["C1,{long("R")},0,,,,"]))
+  tab = open_with_file(file_of(["C1,{long("R")},0,,,,"]))
   expect tab.texts(css("#rules-on .figure, #missed .figure")) == ["1 of 1", "0 of 0"]
   expect mark(tab, long("R")) == "Awaits review"
   for width in [1440, 390] {
@@ -70,7 +70,7 @@ test "one alert, from a rule with the longest name, looks in order" {
 
 test "the largest file looks in order" {
   set_time_limit(240s)
-  tab = steps.open_in_chromium()
+  tab = open_in_chromium()
   load(tab, fixtures.largest())
   expect tab.count(css(".cord")) == 60
   for width in [1440, 390] {

@@ -1,11 +1,11 @@
-import test_tabs { css, open_tab, role, wait }
+import test_tabs { css, open_tab, wait }
 import ../../file/fixtures { file_of, small, small_with }
-import ../steps { flip, load, mark, menu, open_small, open_with, proposed, rules_on, totals }
+import ../steps { flip, load, mark, menu, open_small, open_with_file, proposed, rules_on, totals }
 
 with test_tabs
 
 test "a good file is shown at once, however it's arranged" {
-  tab = open_with(each(small(), fixtures.small_rearranged()))
+  tab = open_with_file(each(small(), fixtures.small_rearranged()))
   expect tab.has_text(css("hgroup"), "small.csv has 12 alerts, 7 cases and 5 rules.")
   expect tab.value(menu) == "file" and tab.count(css("option", text: "small.csv")) == 1
   expect tab.texts(css(".scoreboard .figure")) == ["5 of 5", "0 of 3", "0 of 3", "0 of 1", "0 of 3"]
@@ -111,7 +111,7 @@ test "choices carry over to a newer file by name, and those that it lacks are re
 }
 
 test "a file's cases go by their own names, in the table, its search and the dialog" {
-  tab = open_with(file_of(List.filled_by(9, n => "{Char('R' + u8(n))}x,Geo,0")))
+  tab = open_with_file(file_of(List.filled_by(9, n => "{Char('R' + u8(n))}x,Geo,0")))
   tab.click("Case by case")
   for (typed, found) in [("7", 0), ("Case Zx", 1)] {
     tab.type(css("#records-panel input[type=search]"), typed)

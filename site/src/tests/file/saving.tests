@@ -1,18 +1,12 @@
 // Keeping, sharing and removing a team's file and its choices.
-import test_tabs { BrowserTab, css, open_tab }
+import test_tabs { css, open_tab }
 import ../../file/fixtures { file_of, small }
-import ../steps { flip, has_saved, load, mark, menu, open_small, remove, rules_on }
+import ../steps {
+  accepted, flip, has_saved, load, mark, menu, open_small, remove_file, retired, rules_on,
+  start_over,
+}
 
 with test_tabs
-
-fn accepted(tab: BrowserTab) -> Text { tab.texts(css(".allowance [aria-pressed=true]"))[0] }
-
-fn retired(tab: BrowserTab) -> List<Text> { tab.texts(css(".jack.retired .name")) }
-
-fn start_over(tab: BrowserTab) {
-  tab.click("Start over")
-  tab.click("Yes, start over")
-}
 
 test "the file's choices are apart from the months', and go when it's removed" {
   tab = open_tab("/")
@@ -32,7 +26,7 @@ test "the file's choices are apart from the months', and go when it's removed" {
   flip(tab, "Velocity")
   expect has_saved(tab, "Velocity") and has_saved(tab, "Wangiri")
 
-  remove(tab)
+  remove_file(tab)
   expect tab.value(menu) == "december" and rules_on(tab) == "39 of 40" and tab.is_disabled("Undo")
   expect not has_saved(tab, "Velocity") and not has_saved(tab, "Wangiri")
   expect tab.stored_keys(:local) == ["desk"] and not tab.is_visible("Remove file")
@@ -97,7 +91,7 @@ test "tabs share the file, its choices, its replacement and its removal" {
   second.click("Case C1")
   load(first, file_of(["A,Velocity,0"]))
   expect rules_on(second) == "0 of 1" and second.count(css("dialog")) == 0
-  remove(second)
+  remove_file(second)
   expect rules_on(first) == "39 of 40" and not first.is_visible("Remove file")
 }
 
@@ -155,7 +149,7 @@ test "a file can be removed while the storage is full, whether or not it was sto
   load(tab, small())
   flip(tab, "Velocity")
   tab.set_storage_full(true)
-  remove(tab)
+  remove_file(tab)
   expect rules_on(tab) == "40 of 40" and not has_saved(tab, "Velocity")
   expect not tab.is_visible("Remove file") and not tab.is_visible(css("#unsaved"))
   load(tab, small())
@@ -169,6 +163,6 @@ test "a saved file or choices that can't be read get a notice, and removing eras
   tab.reload()
   expect rules_on(tab) == "40 of 40" and tab.has_text(css("#unreadable-file"), shown)
   if each(true, false) { load(tab, small()) }
-  remove(tab)
+  remove_file(tab)
   expect not has_saved(tab, "Velocity") and tab.count(css("#unreadable-file")) == 0
 }

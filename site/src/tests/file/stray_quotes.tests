@@ -1,7 +1,7 @@
 // The warning about rows that run over several lines.
 import test_tabs { BrowserTab, css, open_tab }
 import ../../file/fixtures { header, quotes_csv }
-import ../steps { flip, load, mark, menu, open_with, remove }
+import ../steps { flip, load, mark, menu, open_with_file, remove_file, reopen_with_file }
 
 with test_tabs
 
@@ -13,7 +13,7 @@ const about_quotes: List<Text> = [
 ]
 
 test "two stray quotes load as one row, and the page says where" {
-  tab = open_with(quotes_csv())
+  tab = open_with_file(quotes_csv())
   expect tab.has_text(css("hgroup"), "has 1 alert,") and warning(tab) == about_quotes
   load(tab, quotes_csv().replace(`"call`, "call"))
   expect tab.has_text(css("hgroup"), "has 3 alerts,") and mark(tab, "Geo") == "Needed"
@@ -21,13 +21,13 @@ test "two stray quotes load as one row, and the page says where" {
 }
 
 test "a quote in the header hides alerts too" {
-  tab = open_with("{header},\"note\nA,Geo,0,,,,,10\"\nB,Geo,0")
+  tab = open_with_file("{header},\"note\nA,Geo,0,,,,,10\"\nB,Geo,0")
   expect tab.has_text(css("hgroup"), "has 1 alert,") and warning(tab)[1..] == ["Lines 1 to 2"]
 }
 
 test "all such rows are counted, and the first ten are given, however the lines end" {
   rows = List.filled_by(12, n => "C{n},Geo,0,,,,,\"two\nlines\"\n")
-  tab = open_with("{header},note\n{rows.join("")}".replace("\n", each("\n", "\r\n", "\r")))
+  tab = open_with_file("{header},note\n{rows.join("")}".replace("\n", each("\n", "\r\n", "\r")))
   expect tab.has_text(css("hgroup"), "has 12 alerts,")
   expect warning(tab)
     == [
@@ -37,7 +37,7 @@ test "all such rows are counted, and the first ten are given, however the lines 
 }
 
 test "the warning stays until it's dismissed, the file is replaced or removed, or there's a reload" {
-  tab = open_with(quotes_csv())
+  tab = open_with_file(quotes_csv())
   flip(tab, "Geo")
   tab.click("Undo")
   load(tab, "{header},\"a\nb\"", name: "bad.csv")
@@ -51,8 +51,8 @@ test "the warning stays until it's dismissed, the file is replaced or removed, o
     "dismiss" => tab.click("Dismiss")
     "reload" => tab.reload()
     "replace elsewhere" => load(open_tab("/"), fixtures.small())
-    "remove" => remove(tab)
-    else => remove(open_tab("/"))
+    "remove" => remove_file(tab)
+    else => remove_file(open_tab("/"))
   }
 
   expect warning(tab).is_empty()
@@ -105,7 +105,7 @@ test "each alert that's written is either loaded, or on lines that the page warn
   draft.add("Sure,Geo,0,,,,,", :plain)
   for (start, note) in rows { draft.add(draft.cells(start), note) }
 
-  tab = steps.reopen_with(quotes_csv())
+  tab = reopen_with_file(quotes_csv())
   load(tab, draft.lines.join(["\n", "\r\n", "\r"][Int(ending)]))
   expect tab.has_text(css("hgroup"), "has {1 + rows.count(row => row.0 == :alert)} alert")
   expect tab.texts(css("#long-rows li")) == draft.warned

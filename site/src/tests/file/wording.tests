@@ -1,6 +1,6 @@
 import test_tabs { BrowserTab, css, wait }
 import ../../file/fixtures { file_of }
-import ../steps { flip, menu, open_small, open_with }
+import ../steps { flip, menu, open_small, open_with_file }
 
 with test_tabs
 
@@ -36,13 +36,13 @@ test "a file's rules have no trigger" {
 }
 
 test "a fraud whose type is named like another verdict is still shown as a fraud" {
-  tab = open_with(file_of(["A,Geo,0,fraud,False alarm,2,", "B,Geo,0,fraud,unreviewed,1,"]))
+  tab = open_with_file(file_of(["A,Geo,0,fraud,False alarm,2,", "B,Geo,0,fraud,unreviewed,1,"]))
   tab.click("Case by case")
   expect tab.texts(css("tbody td:nth-child(2)")) == ["Fraud (False alarm)", "Fraud (unreviewed)"]
 }
 
 test "a file with one false alarm has words for what it lacks, and for having just one" {
-  tab = open_with(file_of(["A,Geo,0,false alarm,,,1"]))
+  tab = open_with_file(file_of(["A,Geo,0,false alarm,,,1"]))
   expect tab.has_text(css("hgroup"), "has 1 alert, 1 case and 1 rule.")
   expect tab.is_visible("1 false alarm") and tab.is_visible("There's no confirmed fraud.")
   for control in ["Inspect Geo", "Case by case"] { tab.click(control) }
