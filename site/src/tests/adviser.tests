@@ -1,9 +1,12 @@
-import test_tabs { BrowserTab, css, open_tab, role, wait }
+import test_tabs { BrowserTab, css, open_tab, wait }
 import ../sample/carrier { CarrierRule }
 import ../sample/months
 import ../words
 import ./reckoning { backlog, cleared, cost, december, fired, frauds, hours_late, hurt_by, is_gone }
-import ./steps { Planted, answer, mark, open_with_choices, proposed }
+import ./steps {
+  Planted, accepted, answer, evidence, flip, mark, open_with_choices, proposed, reason, rules_on,
+  safety,
+}
 
 with test_tabs
 
@@ -26,7 +29,7 @@ test "the first proposal gives its evidence, and the next one counts on it being
   suspects =
     cases.count(case => fired(case, :first_overseas) and case.verdict is not :false_alarm(_))
   expect proposed(tab) == "First call abroad"
-  expect tab.texts(css(".evidence li")) == [
+  expect evidence(tab) == [
     "Ends {gone.size} false alarms, and saves {words.work(cost(gone))} of review.",
     "Other rules catch all {suspects} of its fraud and unreviewed cases, just as soon.",
   ]
@@ -43,7 +46,7 @@ test "taking every proposal loses nothing, and delays nothing beyond what was al
   tab.click(button)
   off = retire_all(tab)
   expect off.size == retirements and proposed(tab) == "No more can safely go"
-  expect tab.texts(css("#rules-on .detail")) == ["{retirements} off, and safe together"]
+  expect safety(tab) == "{retirements} off, and safe together"
   saved = cost(cleared(december()).filter(case => is_gone(case, off)))
   expect tab.texts(css(".finished b")) == ["{words.work(saved)} less"]
   for case in december() {
@@ -57,7 +60,7 @@ test "only one of two duplicates is marked safe, and switching the other off wit
   expect mark(tab, "Text burst") == "Safe to retire"
   expect mark(tab, "Bulk sender") == "Needed as cover"
   expect tab.has_text(css(".queue"), "Text burst")
-  tab.click(role(:switch, "Bulk sender"))
+  flip(tab, "Bulk sender")
   expect mark(tab, "Text burst") == "Needed"
   expect not tab.has_text(css(".queue"), "Text burst")
 }
@@ -78,16 +81,16 @@ test "a double click retires one rule" {
   tab = open_tab("/")
   tab.double_click("Retire it")
   wait(1s)
-  expect tab.texts(css("#rules-on .figure")) == ["39 of 40"]
+  expect rules_on(tab) == "39 of 40"
 }
 
 test "lowering the allowance makes an earlier retirement unsafe" {
   tab = open_tab("/")
   tab.click("2 h")
-  tab.click(role(:switch, "Unfamiliar login"))
-  expect tab.texts(css("#rules-on .detail")) == ["1 off, and safe together"]
+  flip(tab, "Unfamiliar login")
+  expect safety(tab) == "1 off, and safe together"
   tab.click("None")
-  expect tab.texts(css("#rules-on .detail")) == ["1 off, and not safe"]
+  expect safety(tab) == "1 off, and not safe"
 }
 
 test "a proposal that delays cases says how many" {
@@ -97,7 +100,7 @@ test "a proposal that delays cases says how many" {
   while proposed(tab) != "Unfamiliar login" { answer(tab, "Keep it") }
   suspects = (frauds(december()) + backlog(december())).filter(case => fired(case, :strange_login))
   delayed = suspects.count(case => hours_late(case, [:strange_login]) > 0)
-  expect tab.texts(css(".evidence li"))[1]
+  expect evidence(tab)[1]
     == "Other rules catch all {suspects.size} of its fraud and "
       + "unreviewed cases, {delayed} of them up to 2 h later."
 }
@@ -105,9 +108,9 @@ test "a proposal that delays cases says how many" {
 test "a saved delay that isn't one of the usual four still shows" {
   tab = open_tab("/")
   tab.store(:local, "desk", `{"choices":{"off":["link_texts"],"allowance":500}}`)
-  expect tab.texts(css("#rules-on .detail")) == ["1 off, and safe together"]
+  expect safety(tab) == "1 off, and safe together"
   expect tab.texts(css(".allowance button")) == ["None", "2 h", "6 h", "24 h", "500 h"]
-  expect tab.texts(css(".allowance [aria-pressed=true]")) == ["500 h"]
+  expect accepted(tab) == "500 h"
 }
 
 const account_rules: List<CarrierRule> = [:password_reset, :failed_pins, :strange_login]
@@ -125,8 +128,7 @@ fn holding_up(rules: [CarrierRule]) -> List<Int> {
 test "two rules that cover a proposal have to stay" {
   tab = open_with_undecided(account_rules, holding_up(account_rules))
   expect proposed(tab) == "Password reset"
-  expect tab.texts(css(".evidence li"))[2]
-    == "“Failed PINs” and “Unfamiliar login” then have to stay, as its cover."
+  expect evidence(tab)[2] == "“Failed PINs” and “Unfamiliar login” then have to stay, as its cover."
 }
 
 test "each proposal names the rules that then have to stay, in words that agree with their number" {
@@ -145,7 +147,7 @@ test "each proposal names the rules that then have to stay, in words that agree 
       }
     })
 
-    expect tab.texts(css(".evidence li"))[2..] == match covers.size {
+    expect evidence(tab)[2..] == match covers.size {
       0 => []
       1 => ["{words.names(covers.map(rule => rule.label))} then has to stay, as its cover."]
       else => ["{words.names(covers.map(rule => rule.label))} then have to stay, as its cover."]
@@ -160,6 +162,6 @@ test "the offer to review a rule's cases agrees with their number" {
     each((1, "1 case", "Review that case"), (2, "2 cases", "Review those cases"))
   tab = open_with_undecided([:address_change], holding_up([:address_change])[left..])
   tab.click("Inspect Address change")
-  expect tab.has_text(css(".reason"), "but {counted} that nobody has reviewed might.")
+  expect reason(tab).contains("but {counted} that nobody has reviewed might.")
   expect tab.texts(css("#inspector .primary")) == [button]
 }

@@ -1,9 +1,10 @@
-import test_tabs { css, open_tab, role }
+import test_tabs { css, open_tab }
 import ../model/standing { Standing }
 import ../sample/carrier { CarrierRule }
 import ../sample/months { Month }
 import ../words
 import ./reckoning { cleared, december, fired, frauds }
+import ./steps { cord, cord_tip, flip, show }
 
 with test_tabs
 
@@ -21,38 +22,38 @@ test "a cord is as thick as the cases that its rules share" {
 
   scale = 13.0 / F64(shares.max() else 0)
   both = cases.filter(case => fired(case, :risky_prefix) and fired(case, :night_calls))
-  cord = "[data-pair='risky_prefix night_calls']"
-  expect tab.attribute(css("{cord} .sheath"), "stroke-width")
+  pair = cord(:risky_prefix, :night_calls)
+  expect tab.attribute(css("{pair} .sheath"), "stroke-width")
     == (F64(both.size) * scale).to_fixed(1)
-  expect tab.attribute(css("{cord} .core"), "stroke-width")
+  expect tab.attribute(css("{pair} .core"), "stroke-width")
     == (F64(frauds(both).size) * scale).to_fixed(1)
 }
 
 test "a cord fades when one duplicate is off, and turns red when both are" {
   tab = open_tab("/")
-  cord = "[data-pair='text_burst bulk_sender']"
-  tab.click(role(:switch, "Text burst"))
-  expect tab.count(css("{cord}.unplugged")) == 1 and tab.count(css(".cord.lost")) == 0
-  tab.click(role(:switch, "Bulk sender"))
-  expect tab.count(css("{cord}.lost")) == 1
+  pair = cord(:text_burst, :bulk_sender)
+  flip(tab, "Text burst")
+  expect tab.count(css("{pair}.unplugged")) == 1 and tab.count(css(".cord.lost")) == 0
+  flip(tab, "Bulk sender")
+  expect tab.count(css("{pair}.lost")) == 1
 }
 
 test "a cord with no confirmed fraud turns red when its unreviewed cases are dropped" {
   tab = open_tab("/")
-  cord = "[data-pair='address_change strange_login']"
-  expect (tab.attribute(css(cord), "data-tip") else "").ends_with(", 0 confirmed fraud")
-  for label in ["Address change", "Unfamiliar login"] { tab.click(role(:switch, label)) }
-  expect tab.count(css("{cord}.lost")) == 1
+  pair = cord(:address_change, :strange_login)
+  expect (cord_tip(tab, :address_change, :strange_login) else "").ends_with(", 0 confirmed fraud")
+  for label in ["Address change", "Unfamiliar login"] { flip(tab, label) }
+  expect tab.count(css("{pair}.lost")) == 1
 }
 
 test "a cord's ends are at its rules' sockets" {
   tab = open_tab("/")
   tab.resize(each(1280, 390), 800)
-  cord = tab.bounding_box(css("[data-pair='night_calls spend_jump'] .core"))
+  core = tab.bounding_box(css("{cord(:night_calls, :spend_jump)} .core"))
   top = tab.bounding_box(css("[data-rule=night_calls] .socket"))
   bottom = tab.bounding_box(css("[data-rule=spend_jump] .socket"))
-  expect top.y <= cord.y <= top.y + top.height and top.x <= cord.x <= top.x + top.width
-  expect bottom.y <= cord.y + cord.height <= bottom.y + bottom.height
+  expect top.y <= core.y <= top.y + top.height and top.x <= core.x <= top.x + top.width
+  expect bottom.y <= core.y + core.height <= bottom.y + bottom.height
 }
 
 test "the rules' bars share one scale" {
@@ -77,7 +78,7 @@ test "every cord is in both of its rules' lists of partners, with the most share
   set_time_limit(120s)
   month = each(Month.all)
   tab = open_tab("/")
-  tab.type("Month of cases", "{month.label}'s cases")
+  show(tab, "{month.label}'s cases")
   cases = months.sample_for(month).cases_after([])
   var ends = 0
   for rule in CarrierRule.all {

@@ -1,7 +1,9 @@
 // Ticking the types of fraud that can't wait. The numbered cases are the ticket's.
 import test_tabs { BrowserTab, css }
 import ../file/fixtures { file_of, wait_csv }
-import ./steps { flip, mark, open_with_file, plan, tick, ticked, totals }
+import ./steps {
+  flip, listed_cases, mark, open_with_file, plan, reason, retired, tick, ticked, totals, warning,
+}
 
 with test_tabs
 
@@ -37,10 +39,10 @@ test "case 2: a tick makes the switches unsafe, but moves none and changes no fi
   expect totals(tab) == ["3 of 5: 2 off, and safe together"] + figures
   tick(tab, "IRSF")
   expect totals(tab) == ["3 of 5: 2 off, and not safe"] + figures
-  expect tab.texts(css(".unsafe p"))
-    == ["1 fraud that can't wait is caught later. Bring back “Velocity”, and it's safe again."]
+  expect warning(tab)
+    == "1 fraud that can't wait is caught later. Bring back “Velocity”, and it's safe again."
   tab.click("Make it safe")
-  expect tab.texts(css(".jack.retired .name")) == ["Credit"] and tab.count(css(".unsafe")) == 0
+  expect retired(tab) == ["Credit"] and tab.count(css(".unsafe")) == 0
 }
 
 test "the warning counts late frauds of ticked types, and unreviewed cases apart, if a delay is accepted" {
@@ -50,20 +52,18 @@ test "the warning counts late frauds of ticked types, and unreviewed cases apart
   for rule in ["Velocity", "Credit"] { flip(tab, rule) }
   tick(tab, "IRSF")
   way_back = "Bring back “Velocity” and “Credit”, and it's safe again."
-  expect tab.texts(css(".unsafe p")) == [way_back]
+  expect warning(tab) == way_back
 
   // P3 and U2 are dropped, which isn't being late.
   tab.click("2 h")
   unreviewed = "1 unreviewed case is seen later, and could be of a ticked type."
-  expect tab.texts(css(".unsafe p"))
-    == ["1 fraud that can't wait is caught later. {unreviewed} {way_back}"]
+  expect warning(tab) == "1 fraud that can't wait is caught later. {unreviewed} {way_back}"
   tick(tab, "Subscription")
-  expect tab.texts(css(".unsafe p"))
-    == ["2 frauds that can't wait are caught later. {unreviewed} {way_back}"]
+  expect warning(tab) == "2 frauds that can't wait are caught later. {unreviewed} {way_back}"
   for name in ["Wangiri", "IRSF", "Subscription"] { tick(tab, name) }
-  expect tab.texts(css(".unsafe p")) == ["{unreviewed} {way_back}"]
+  expect warning(tab) == "{unreviewed} {way_back}"
   tick(tab, "Wangiri")
-  expect tab.texts(css(".unsafe p")) == [way_back]
+  expect warning(tab) == way_back
 }
 
 test "case 3: ticking every type is the same as accepting no delay, whatever is ticked then" {
@@ -88,7 +88,7 @@ test "while a type is ticked, an unreviewed case holds up the rule that sees it 
   tick(tab, "IRSF")
   expect mark(tab, "Credit") == "Awaits review" and plan(tab) == ["Burst", "Callback"]
   tab.click("List 1 for Credit")
-  expect tab.texts(css("tbody .link")) == ["Case U1"]
+  expect listed_cases(tab) == ["Case U1"]
   tick(tab, "IRSF")
   expect mark(tab, "Credit") == "Safe to retire"
 }
@@ -102,7 +102,7 @@ test "the ticked types stay in sight while a rule is inspected" {
   tab.click("6 h")
   tab.click("Inspect Velocity")
   expect tab.texts(css("#ticked-types")) == ["Can't wait: “IRSF” and “Wangiri”"]
-  expect tab.has_text(css(".reason"), "It's needed to catch 1 case of fraud in time.")
+  expect reason(tab).contains("It's needed to catch 1 case of fraud in time.")
 }
 
 test "a file with no confirmed fraud has nothing to tick, and says so" {

@@ -2,7 +2,8 @@
 import test_tabs { BrowserTab, css, open_tab }
 import ../file/fixtures { file_of, wait_csv, wait_rows }
 import ./steps {
-  flip, has_saved, load, menu, open_with_file, open_with_saved, plan, proposed, tick, ticked,
+  flip, has_saved, load, open_with_file, open_with_saved, plan, proposed, show, tick, tickable,
+  ticked,
 }
 
 with test_tabs
@@ -51,12 +52,12 @@ test "case 5: the months and tabs share a tick, a file doesn't, and starting ove
   before = plan(tab)
   tick(tab, "SIM swap")
   expect before.size == 10 and plan(tab) == before and tab.is_enabled("Start over")
-  tab.type(menu, "October's cases")
+  show(tab, "October's cases")
   expect ticked(tab) == ["SIM swap"] and ticked(open_tab("/")) == ["SIM swap"]
   load(tab, wait_csv() + "X1,Spend,0,fraud,SIM swap,1\nX2,Spend,0,fraud,sim_swap,1\n")
   expect ticked(tab).is_empty()
 
-  tab.type(menu, "December's cases")
+  show(tab, "December's cases")
   tab.click("Start over")
   expect tab.has_text(css("dialog"), "the ticks under “Can't wait”")
   tab.click("Yes, start over")
@@ -107,7 +108,7 @@ test "in a tab that missed a newer file, a tick still means the type that it's l
   load(tab, wait_csv())
   tab.store(:local, "file.alerts", newer, is_heard: false)
   tick(tab, "Subscription")
-  expect tab.texts(css("#cant-wait label")) == ["Subscription", "Wangiri"]
+  expect tickable(tab) == ["Subscription", "Wangiri"]
   expect ticked(tab) == ["Subscription"]
 }
 

@@ -1,17 +1,13 @@
-import test_tabs { BrowserTab, css, open_tab, role }
+import test_tabs { css, open_tab }
 import ../model/cases { Case }
 import ../sample/carrier { CarrierFraud, CarrierRule }
 import ./reckoning { cost, december, fired, frauds, hour_of, hours_late, is_gone }
-import ./steps { pick }
+import ./steps { amounts, cord, cord_tip, flip, pick, switch_off, totals }
 
 with test_tabs
 
 fn of_kind(wanted: CarrierFraud) -> List<Case> {
   december().filter(case => case.verdict is :fraud(kind, _) and kind == wanted.in_book())
-}
-
-fn amounts(tab: BrowserTab, facet: Str) -> List<Text> {
-  tab.texts(css("[data-facet={facet}] .amount"))
 }
 
 test "fraud is charted by type, in cases or in dollars" {
@@ -24,7 +20,7 @@ test "fraud is charted by type, in cases or in dollars" {
 
 test "picking a type narrows the other charts and the cords, but not the totals or the plan" {
   tab = open_tab("/")
-  (totals, queue) = (tab.texts(css(".scoreboard dd")), tab.texts(css(".queue li")))
+  (before, queue) = (totals(tab), tab.texts(css(".queue li")))
   pick(tab, "SIM swap")
   bands = [(0, 500), (500, 1000), (1000, 2500), (2500, 5000), (5000, 1_000_000)]
   expect amounts(tab, "loss") == bands.map(((from, to)) => {
@@ -32,19 +28,19 @@ test "picking a type narrows the other charts and the cords, but not the totals 
   })
 
   shared = of_kind(:sim_swap).count(case => fired(case, :port_out) and fired(case, :failed_pins))
-  expect tab.attribute(css("[data-pair='port_out failed_pins']"), "data-tip")
+  expect cord_tip(tab, :port_out, :failed_pins)
     == "Quick port-out + Failed PINs: {shared} cases, {shared} confirmed fraud"
-  expect tab.count(css("[data-pair='text_burst bulk_sender']")) == 0
-  expect tab.texts(css(".scoreboard dd")) == totals and tab.texts(css(".queue li")) == queue
+  expect tab.count(css(cord(:text_burst, :bulk_sender))) == 0
+  expect totals(tab) == before and tab.texts(css(".queue li")) == queue
 
   tab.click(css(".workbench .filter"))
-  expect tab.count(css("[data-pair='text_burst bulk_sender']")) == 1
+  expect tab.count(css(cord(:text_burst, :bulk_sender))) == 1
 }
 
 test "switching rules off moves fraud to later bars, and splits each bar" {
   tab = open_tab("/")
   off = [CarrierRule.many_sims, :many_numbers, :never_moves]
-  for rule in off { tab.click(role(:switch, rule.label)) }
+  switch_off(tab, off)
 
   hours = frauds(december()).map(case => hour_of(case, off) else -1)
   bands = [(0, 3), (3, 6), (6, 12), (12, 24), (24, 1000), (-1, 0)]
@@ -72,7 +68,7 @@ test "a pick that matches nothing leaves an empty board" {
 test "a tick marks where a bar ended with every rule on" {
   tab = open_tab("/")
   expect tab.count(css(".tick")) == 0
-  tab.click(role(:switch, "Many SIMs, one box"))
+  flip(tab, "Many SIMs, one box")
   before = frauds(december()).map(case => hour_of(case, []) else -1)
   now = frauds(december()).map(case => hour_of(case, [:many_sims]) else -1)
   longest = before.count(hour => hour < 3)
@@ -92,7 +88,7 @@ test "with an hour picked, a tick still marks where a bar ended with every rule 
   pick(tab, "6–11 h")
   before =
     CarrierFraud.all.map(kind => of_kind(kind).count(case => 6 <= (hour_of(case, []) else -1) < 12))
-  tab.click(role(:switch, "Many SIMs, one box"))
+  flip(tab, "Many SIMs, one box")
   expect tab.attribute(css("[data-facet=kind] .chart-row:nth-of-type(4) .tick"), "style")
     == "left: {F64(before[3] * 1000 / (before.max() else 0)) / 10.0}%;"
 }

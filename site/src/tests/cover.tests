@@ -8,17 +8,17 @@ import ../model/rules { Rule }
 import ../sample/carrier { CarrierFraud, CarrierRule }
 import ../words
 import ./reckoning { backlog, frauds, hurt_by }
-import ./steps { flip, mark, open_with_file, plan, reopen_with_file, tick }
+import ./steps { evidence, mark, open_with_file, plan, reason, reopen_with_file, switch_off, tick }
 
 with test_tabs
 
-fn cover_line(tab: BrowserTab) -> List<Text> { tab.texts(css(".evidence li"))[2..] }
+fn cover_line(tab: BrowserTab) -> List<Text> { evidence(tab)[2..] }
 
 fn reason_for(tab: BrowserTab, rule: Str) -> Text {
   tab.click("Inspect {rule}")
-  reason = tab.texts(css(".reason"))[0]
+  said = reason(tab)
   tab.click("Back to proposals")
-  reason
+  said
 }
 
 fn as_cover_for(others: Str, waiting: Str = "1 case") -> Text {
@@ -90,7 +90,7 @@ test "in any file, the page names a cover just when a case would need it" (
   off = rules.filter(rule => Int(rule) == switched_off)
   urgent: List<CarrierFraud> = if is_ticked { [:sim_swap] } else { [] }
   tab.click("2 h")
-  for rule in off { flip(tab, rule.label) }
+  switch_off(tab, off)
   for kind in urgent { tick(tab, kind.label) }
 
   planned = plan(tab).filter_map(label => rules.first_where(rule => rule.label == label))
@@ -110,14 +110,14 @@ test "in any file, the page names a cover just when a case would need it" (
 
   for rule in rules {
     if mark(tab, rule.label) != "Awaits review" { continue }
-    reason = reason_for(tab, rule.label)
+    said = reason_for(tab, rule.label)
     hurt = hurt_by(cases, off + planned, [rule], 2, urgent: urgent)
-    expect reason.contains("No confirmed fraud needs it") == frauds(hurt).is_empty()
-    expect reason.contains("It's the cover for") == not frauds(hurt).is_empty()
-    expect reason.contains(" {words.cases(backlog(hurt).size)} that nobody has reviewed")
+    expect said.contains("No confirmed fraud needs it") == frauds(hurt).is_empty()
+    expect said.contains("It's the cover for") == not frauds(hurt).is_empty()
+    expect said.contains(" {words.cases(backlog(hurt).size)} that nobody has reviewed")
     for other in rules {
       together = hurt_by(cases, off, [other, rule], 2, urgent: urgent)
-      expect reason.contains("“{other.label}”")
+      expect said.contains("“{other.label}”")
         == (planned.has(other) and not frauds(together).is_empty())
     }
   }

@@ -1,15 +1,14 @@
 // "Keep it" outlasts the rule's switch.
-import test_tabs { BrowserTab, css, open_tab, role, wait }
-import ./steps { Planted, mark, open_with_choices, proposed }
+import test_tabs { BrowserTab, css, open_tab }
+import ./steps { Planted, answer, flip, mark, open_with_choices, proposed }
 
 with test_tabs
 
 // Keeps "First call abroad", which is the first proposal, and switches it off.
 fn tab_with_kept_rule_off() -> BrowserTab {
   tab = open_tab("/")
-  tab.click("Keep it")
-  wait(1s)
-  tab.click(role(:switch, "First call abroad"))
+  answer(tab, "Keep it")
+  flip(tab, "First call abroad")
   tab
 }
 
@@ -21,7 +20,7 @@ test "a kept rule counts as off while it's off, and is still kept after a reload
   expect not tab.has_text(css("#adviser"), "Kept by you")
 
   tab.reload()
-  tab.click(role(:switch, "First call abroad"))
+  flip(tab, "First call abroad")
   expect mark(tab, "First call abroad") == "Kept by you"
     and tab.has_text(css("#adviser"), "Kept by you")
   expect proposed(tab) == "New handset" and tab.has_text(css(".evidence"), "saves 30.8 h of review")
@@ -50,7 +49,7 @@ test "a kept rule is kept again, whichever control brings it back" {
       tab.click(css(".timeline .silent input"))
     }
     "undo" => tab.click("Undo")
-    else => open_tab("/").click(role(:switch, "First call abroad"))
+    else => flip(open_tab("/"), "First call abroad")
   }
 
   expect mark(tab, "First call abroad") == "Kept by you"
@@ -67,6 +66,6 @@ test "\"Keep it\" counts even if a save that this tab missed has switched the ru
   tab.store(:local, "desk", `{"choices":{"off":["first_overseas"]}}`, is_heard: false)
   tab.click("Keep it")
   expect mark(tab, "First call abroad") == "Off"
-  tab.click(role(:switch, "First call abroad"))
+  flip(tab, "First call abroad")
   expect mark(tab, "First call abroad") == "Kept by you"
 }

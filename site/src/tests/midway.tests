@@ -1,6 +1,6 @@
 // The page partway through the work, with rules off and kept, a delay allowed and cases reviewed.
 // A view that gave the proved functions the wrong cases or rules could look right on a fresh page.
-import test_tabs { BrowserTab, css, open_tab, role, wait }
+import test_tabs { BrowserTab, css, open_tab }
 import ../model/cases { Case }
 import ../model/impact { Impact }
 import ../sample/carrier { CarrierFraud, CarrierRule }
@@ -10,7 +10,10 @@ import ./reckoning {
   backlog, cleared, cords_in, cost, delayed_by, ended_by, fired, frauds, hours_late, hurt_by,
   is_gone, may_be, suspects, waiting_in,
 }
-import ./steps { Planted, mark, open_with_choices }
+import ./steps {
+  Planted, accepted, cells, cord, cord_tip, evidence, inspect_pair, mark, open_with_choices, pick,
+  plan, reason, retired, rules_on, search, tick, warning, what_ifs,
+}
 
 with test_tabs
 
@@ -46,9 +49,7 @@ fn rules_named(labels: [Text]) -> List<CarrierRule> {
   )
 }
 
-fn plan_on(tab: BrowserTab) -> List<CarrierRule> {
-  rules_named(tab.texts(css(".proposal:not(.finished) h3, .queue .rule-link")))
-}
+fn plan_on(tab: BrowserTab) -> List<CarrierRule> { rules_named(plan(tab)) }
 
 fn mark_for(rule: CarrierRule, desk: Planted, cases: [Case], planned: [CarrierRule]) -> Text {
   if desk.off.has(rule) { return "Off" }
@@ -89,10 +90,9 @@ fn expect_plan_and_marks(desk: Planted) {
   (tab, cases) = (open_midway(desk), cases_midway(desk))
   count_off = Set.of(off).size
   is_safe = hurt_by(cases, [], off, allowance, urgent: urgent).is_empty()
-  expect tab.texts(css("#rules-on .figure")) == ["{40 - count_off} of 40"]
+  expect rules_on(tab) == "{40 - count_off} of 40"
   expect tab.has_text(css("#rules-on"), "{count_off} off, and not safe") == not is_safe
-  expect tab.texts(css(".allowance [aria-pressed=true]"))
-    == [if allowance == 0 { "None" } else { "{allowance} h" }]
+  expect accepted(tab) == if allowance == 0 { "None" } else { "{allowance} h" }
 
   planned = plan_on(tab)
   expect hurt_by(cases, off, planned, allowance, urgent: urgent).is_empty()
@@ -113,7 +113,7 @@ test "December's plan at 6 h delays 4 premium-call frauds, and none once they ca
   expect late.size == 4 and cost(late) == 23_645
 
   // That goes for those that nobody has reviewed yet, too.
-  tab.click(role(:checkbox, "Premium calls"))
+  tick(tab, "Premium calls")
   sample = months.sample_for(:december)
   revealed = sample.cases_after(waiting_in(:december))
   delayed = delayed_by(revealed, [], plan_on(tab))
@@ -131,7 +131,7 @@ test "each proposal's figures count on the rules that are off, and on the propos
   expect tab.texts(css(".queue .muted")) == gone[1..].map(ended => words.work(cost(ended)))
   caught = suspects(cases).count(case => fired(case, planned[0]))
   expect delayed_by(cases, desk.off, [planned[0]]).is_empty()
-  expect tab.texts(css(".evidence li"))[..2] == [
+  expect evidence(tab)[..2] == [
     "Ends {gone[0].size} false alarms, and saves {words.work(cost(gone[0]))} of review.",
     "Other rules catch all {caught} of its fraud and unreviewed cases, just as soon.",
   ]
@@ -145,7 +145,7 @@ test "a rule that awaits review offers every unreviewed case that keeps it out o
     waiting.map(rule => backlog(hurt_by(cases, desk.off, planned + [rule], desk.allowance)).size)
   expect tab.texts(css(".backlog .link")) == counts.map(count => "Review {count}")
   tab.click("Inspect {waiting[0].label}")
-  expect tab.has_text(css(".reason"), "but {counts[0]} cases that nobody has reviewed might.")
+  expect reason(tab).contains("but {counts[0]} cases that nobody has reviewed might.")
 }
 
 test "with nothing left to propose, the work saved is set against all of the month's" {
@@ -160,11 +160,11 @@ test "with nothing left to propose, the work saved is set against all of the mon
 test "making it safe brings back as many rules as it says, and none for nothing" {
   desk = gone_too_far
   (tab, cases) = (open_midway(desk), cases_midway(desk))
-  warning = tab.texts(css(".unsafe p"))[0]
+  said = warning(tab)
   tab.click("Make it safe")
-  still_off = rules_named(tab.texts(css(".jack.retired .name")))
+  still_off = rules_named(retired(tab))
   brought_back = desk.off.filter(rule => not still_off.has(rule))
-  expect warning.ends_with("Bring back {brought_back.size} rules, and it's safe again.")
+  expect said.ends_with("Bring back {brought_back.size} rules, and it's safe again.")
   expect hurt_by(cases, [], still_off, desk.allowance).is_empty()
   for rule in brought_back {
     expect not hurt_by(cases, [], still_off + [rule], desk.allowance).is_empty()
@@ -193,22 +193,21 @@ test "what's lost without a rule or a pair counts on the other rules that are of
   )
   (tab, cases) = (open_midway(gone_too_far), cases_midway(gone_too_far))
   tab.click("Inspect {one.label}")
-  expect tab.texts(css(".without p"))
-    == [what_if(cases, gone_too_far.off.filter(rule => rule != one), [one])]
+  expect what_ifs(tab) == [what_if(cases, gone_too_far.off.filter(rule => rule != one), [one])]
 
-  tab.fire_event(css("[data-pair='{one.name} {other.name}']"), "click")
+  inspect_pair(tab, one, other)
   off = gone_too_far.off.filter(rule => rule != one and rule != other)
   extras: List<List<CarrierRule>> = [[one], [other], [one, other]]
-  expect tab.texts(css(".what-if p")) == extras.map(extra => what_if(cases, off, extra))
+  expect what_ifs(tab) == extras.map(extra => what_if(cases, off, extra))
   expect tab.count(css(".what-if.loses"))
     == extras.count(extra => not suspects(ended_by(cases, off, extra)).is_empty())
 }
 
 test "with one of a pair off, its only what-if is for the other" {
   (tab, cases) = (open_midway(gone_too_far), cases_midway(gone_too_far))
-  tab.fire_event(css("[data-pair='many_numbers many_sims']"), "click")
+  inspect_pair(tab, :many_numbers, :many_sims)
   expect tab.texts(css(".what-if h3")) == ["Without Many new numbers too"]
-  expect tab.texts(css(".what-if p")) == [what_if(cases, gone_too_far.off, [:many_numbers])]
+  expect what_ifs(tab) == [what_if(cases, gone_too_far.off, [:many_numbers])]
 }
 
 test "a what-if for a rule that's on says what switching off would do now" (
@@ -226,8 +225,8 @@ test "a what-if for a rule that's on says what switching off would do now" (
   if is_other_off { off.push(other) }
 
   tab = open_midway(Planted { ..gone_too_far, off })
-  tab.fire_event(css("[data-pair='{one.name} {other.name}']"), "click")
-  (titles, forecasts) = (tab.texts(css(".what-if h3")), tab.texts(css(".what-if p")))
+  inspect_pair(tab, one, other)
+  (titles, forecasts) = (tab.texts(css(".what-if h3")), what_ifs(tab))
   still_on = [one, other].filter(rule => not off.has(rule))
   var foretold = List<List<CarrierRule>>()
   for position, title in titles {
@@ -240,7 +239,7 @@ test "a what-if for a rule that's on says what switching off would do now" (
   for rule in still_on {
     expect foretold.has([rule]) and foretold.has(still_on)
     tab.click("Inspect {rule.label}")
-    expect tab.texts(css(".without p")) == [what_if(cases, off, [rule])]
+    expect what_ifs(tab) == [what_if(cases, off, [rule])]
   }
 }
 
@@ -251,10 +250,9 @@ test "every cord says what its rules share, and is red if a suspect case on it i
     for other in CarrierRule.all[position + 1..] {
       shared = caught.filter(case => fired(case, other))
       if shared.is_empty() { continue }
-      cord = "[data-pair='{one.name} {other.name}']"
-      expect tab.attribute(css(cord), "data-tip")
+      expect cord_tip(tab, one, other)
         == "{one.label} + {other.label}: {words.cases(shared.size)}, {frauds(shared).size} confirmed fraud"
-      expect tab.count(css("{cord}.lost"))
+      expect tab.count(css("{cord(one, other)}.lost"))
         == Int(suspects(shared).any(case => is_gone(case, gone_too_far.off)))
     }
   }
@@ -262,14 +260,13 @@ test "every cord says what its rules share, and is red if a suspect case on it i
 
 test "a rule's row follows the switches and the picked bar" {
   tab = open_midway(gone_too_far)
-  tab.click(css(".chart-row .label", text: "$500–999"))
-  tab.type(css("#records-panel input[type=search]"), "one mast")
-  wait(1s)
+  pick(tab, "$500–999")
+  search(tab, "one mast")
   caught = frauds(cases_midway(gone_too_far))
     .filter(case => fired(case, :never_moves) and 500 <= cost([case]) < 1000)
   alone = ended_by(caught, gone_too_far.off, [:never_moves])
   first = delayed_by(caught, gone_too_far.off, [:never_moves])
-  expect tab.texts(css("tbody td"))[2..] == [
+  expect cells(tab)[2..] == [
     "{alone.size}",
     words.dollars(cost(alone)),
     "{first.size}",

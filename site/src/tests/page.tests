@@ -2,28 +2,27 @@ import test_tabs { css, open_tab, role }
 import ../sample/carrier { CarrierRule }
 import ../words
 import ./reckoning { backlog, cleared, cost, december, frauds, hours_late, is_gone }
-import ./steps { open_with_saved }
+import ./steps { flip, open_with_saved, rules_on, safety, scores, show, start_over, switch_off }
 
 with test_tabs
 
 test "the page opens with every rule on and nothing lost" {
   tab = open_tab("/")
   expect tab.count(css("[role=switch]:checked")) == 40
-  expect tab.texts(css(".scoreboard .figure"))
-    == ["40 of 40", "0 of 386", "0 of 386", "0 of 220", "0 of 1,242"]
+  expect scores(tab) == ["40 of 40", "0 of 386", "0 of 386", "0 of 220", "0 of 1,242"]
   expect tab.is_disabled("Undo") and tab.is_disabled("Start over")
 }
 
 test "the totals follow the switches" {
   tab = open_tab("/")
   off = [CarrierRule.risky_prefix, :old_hotlist, :night_calls, :many_sims]
-  for rule in off { tab.click(role(:switch, rule.label)) }
+  switch_off(tab, off)
 
   cases = december()
   missed = frauds(cases).filter(case => is_gone(case, off))
   delays = frauds(cases).map(case => hours_late(case, off)).filter(hours => hours > 0)
   silenced = cleared(cases).filter(case => is_gone(case, off))
-  expect tab.texts(css(".scoreboard .figure")) == [
+  expect scores(tab) == [
     "36 of 40",
     "{missed.size} of 386",
     "{delays.size} of 386",
@@ -41,19 +40,18 @@ test "the totals follow the switches" {
 
 test "either duplicate is safe to switch off, but not both" {
   tab = open_tab("/")
-  tab.click(role(:switch, "Text burst"))
-  expect tab.texts(css("#rules-on .detail")) == ["1 off, and safe together"]
-  tab.click(role(:switch, "Bulk sender"))
-  expect tab.texts(css("#rules-on .detail")) == ["2 off, and not safe"]
-  tab.click(role(:switch, "Text burst"))
-  expect tab.texts(css("#rules-on .detail")) == ["1 off, and safe together"]
+  flip(tab, "Text burst")
+  expect safety(tab) == "1 off, and safe together"
+  flip(tab, "Bulk sender")
+  expect safety(tab) == "2 off, and not safe"
+  flip(tab, "Text burst")
+  expect safety(tab) == "1 off, and safe together"
 }
 
 test "changes can be undone and redone, and outlast a reload" {
   tab = open_tab("/")
-  tab.click(role(:switch, "Chargeback"))
-  tab.click("Start over")
-  tab.click("Yes, start over")
+  flip(tab, "Chargeback")
+  start_over(tab)
   expect tab.is_checked(role(:switch, "Chargeback"))
   tab.click("Undo")
   expect not tab.is_checked(role(:switch, "Chargeback"))
@@ -66,22 +64,22 @@ test "changes can be undone and redone, and outlast a reload" {
 
 test "the same switches can be tried on another month" {
   tab = open_tab("/")
-  tab.click(role(:switch, "Thin credit file"))
-  tab.type("Month of cases", "October's cases")
+  flip(tab, "Thin credit file")
+  show(tab, "October's cases")
   expect tab.texts(css("#rules-on .figure, #missed .figure")) == ["39 of 40", "0 of 358"]
 }
 
 test "two tabs share their switches, and one can't undo the other's work" {
   (first, second) = (open_tab("/"), open_tab("/"))
-  first.click(role(:switch, "Chargeback"))
-  second.click(role(:switch, "Failed PINs"))
-  expect first.texts(css("#rules-on .figure")) == ["38 of 40"]
+  flip(first, "Chargeback")
+  flip(second, "Failed PINs")
+  expect rules_on(first) == "38 of 40"
   expect first.is_disabled("Undo")
 }
 
 test "saved choices that can't be read are set aside" {
   tab = open_with_saved(`{"choices":{"off":["no_such_rule"]}}`)
-  expect tab.texts(css("#rules-on .figure")) == ["40 of 40"]
+  expect rules_on(tab) == "40 of 40"
 }
 
 test "a rule that's saved twice counts once, and one that's saved as off and kept is both" {
@@ -91,7 +89,7 @@ test "a rule that's saved twice counts once, and one that's saved as off and kep
   expect tab.value("Month of cases") == "october"
   expect tab.texts(css("#rules-on dd")) == ["39 of 40", "1 off, and not safe"]
   expect tab.has_text(css(".unsafe"), "Bring back “Chargeback”, and it's safe again.")
-  tab.click(role(:switch, "Chargeback"))
+  flip(tab, "Chargeback")
   expect tab.texts(css(".kept .rule-link")) == ["Quick port-out", "Chargeback"]
 }
 
@@ -108,7 +106,7 @@ test "the page fits a phone, with the inspector open too" {
   tab.resize(360, 740)
   tab.hover(role(:switch, "Chargeback"))
   before = tab.bounding_box(role(:switch, "Chargeback"))
-  tab.click(role(:switch, "Chargeback"))
+  flip(tab, "Chargeback")
   expect tab.bounding_box(role(:switch, "Chargeback")) == before
   expect not tab.overflows_horizontally(css("html"))
   tab.click("Inspect Spend tripled")

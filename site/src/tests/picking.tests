@@ -1,11 +1,11 @@
 // What becomes of the unreviewed cases when a bar is picked.
-import test_tabs { BrowserTab, css, open_tab, role }
+import test_tabs { BrowserTab, css, open_tab }
 import ../sample/carrier { CarrierRule }
 import ../words
 import ./reckoning {
   backlog, cords_in, december, fired, frauds, is_detected_in, suspects, waiting_in,
 }
-import ./steps { Planted, mark, open_with_choices, pick, search }
+import ./steps { Planted, amounts, cells, cord_tip, flip, mark, open_with_choices, pick, search }
 
 with test_tabs
 
@@ -17,9 +17,9 @@ fn bar_reads(tab: BrowserTab) -> List<Text> {
 fn figures(tab: BrowserTab, rule: CarrierRule, headings: [Str]) -> List<Text> {
   tab.click("Rule by rule")
   search(tab, "{rule.label} {rule.trigger}")
-  (columns, cells) = (tab.texts(css("thead th")), tab.texts(css("tbody td")))
+  (columns, row) = (tab.texts(css("thead th")), cells(tab))
   headings.map(heading => {
-    cells[columns.find_where(column => column.starts_with(heading)) else panic("no such column")]
+    row[columns.find_where(column => column.starts_with(heading)) else panic("no such column")]
   })
 }
 
@@ -37,7 +37,7 @@ fn notices(tab: BrowserTab) -> List<Text> {
 
 fn tab_without_duplicates() -> BrowserTab {
   tab = open_tab("/")
-  for label in ["Text burst", "Bulk sender"] { tab.click(role(:switch, label)) }
+  for label in ["Text burst", "Bulk sender"] { flip(tab, label) }
   tab
 }
 
@@ -45,7 +45,7 @@ test "\"Never\" counts the fraud that's missed, and shows the unreviewed cases t
   tab = tab_without_duplicates()
   pick(tab, "Never")
   expect bar_reads(tab) == ["7"]
-  expect tab.attribute(css("[data-pair='text_burst bulk_sender']"), "data-tip")
+  expect cord_tip(tab, :text_burst, :bulk_sender)
     == "Text burst + Bulk sender: 16 cases, 7 confirmed fraud"
   for rule in [CarrierRule.text_burst, :bulk_sender] {
     expect figures(tab, rule, ["Fraud alone", "Unreviewed", "False alarms"]) == ["7", "9", "–"]
@@ -64,7 +64,7 @@ test "with hours picked, the tables have unreviewed cases and the charts don't" 
   tab = open_tab("/")
   pick(tab, "0–2 h")
   expect bar_reads(tab) == ["146"]
-  expect tab.texts(css("[data-facet=kind] .amount")).sum(amount => amount.to_int() else -1) == 146
+  expect amounts(tab, "kind").sum(amount => amount.to_int() else -1) == 146
   expect case_rows(tab) == 209 and case_rows(tab, "Unreviewed") == 63
   expect figures(tab, :password_reset, ["Caught anyway", "Unreviewed"]) == ["17", "4"]
 }
@@ -84,7 +84,7 @@ test "each bar of hours shows the fraud and unreviewed cases that are detected i
   expect tab.count(css(".cord")) == cords_in(shown).size
   for (one, other) in cords_in(shown) {
     shared = shown.filter(case => fired(case, one) and fired(case, other))
-    expect tab.attribute(css("[data-pair='{one.name} {other.name}']"), "data-tip")
+    expect cord_tip(tab, one, other)
       == "{one.label} + {other.label}: {words.cases(shared.size)}, {frauds(shared).size} confirmed fraud"
   }
 }
@@ -95,7 +95,7 @@ test "under every bar, a kind of case that's out of view has a dash in each row,
   for facet in ["kind", "loss", "speed"] {
     for label in tab.texts(css("[data-facet={facet}] .label")) {
       pick(tab, label)
-      rows = tab.texts(css("tbody td")).chunks(8).map(row => (row[6] == "–", row[7] == "–"))
+      rows = cells(tab).chunks(8).map(row => (row[6] == "–", row[7] == "–"))
       expect rows == [(facet != "speed", true); 10]
       expect notices(tab).size == if facet == "speed" { 0 } else { 2 }
       pick(tab, label)
@@ -103,7 +103,7 @@ test "under every bar, a kind of case that's out of view has a dash in each row,
   }
 
   tab.click("Inspect Chargeback")
-  expect not tab.texts(css("tbody td")).has("–") and notices(tab).is_empty()
+  expect not cells(tab).has("–") and notices(tab).is_empty()
 }
 
 test "the notice counts the cases that are still unreviewed in the month that's shown" {

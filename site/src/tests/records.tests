@@ -1,15 +1,13 @@
-import test_tabs { BrowserTab, css, open_tab, role }
+import test_tabs { BrowserTab, css, open_tab }
 import ../model/cases { Case }
 import ../model/examples
 import ../sample/carrier { CarrierRule }
 import ./reckoning { backlog, cleared, cost, december, fired, frauds, hour_of, hours_late, is_gone }
-import ./steps { search }
+import ./steps { cells, flip, listed_cases, pick, search, switch_off }
 
 with test_tabs
 
-fn first_row(tab: BrowserTab) -> List<Text> {
-  tab.texts(css("tbody td")).first_items(tab.count(css("thead th")))
-}
+fn first_row(tab: BrowserTab) -> List<Text> { cells(tab).first_items(tab.count(css("thead th"))) }
 
 fn costliest(cases: [Case]) -> Case {
   cases.max_by(case => cost([case])) else panic("there are none")
@@ -45,7 +43,7 @@ test "a rule's row has what it catches alone and first" {
 test "the warning leads to the costliest fraud that's missed, whose dialog can catch it again" {
   tab = open_tab("/")
   off = [CarrierRule.risky_prefix, :old_hotlist]
-  for rule in off { tab.click(role(:switch, rule.label)) }
+  switch_off(tab, off)
   tab.click("Case by case")
   search(tab, "Chargeback")
   tab.click("See the cases")
@@ -78,7 +76,7 @@ test "the cases follow the picked rule and bar" {
   tab.click("Inspect Chargeback")
   worst = costliest(frauds(december()).filter(case => fired(case, :chargeback)))
   expect first_row(tab)[0] == "Case {worst.id}"
-  tab.click(css(".chart-row .label", text: "SIM box"))
+  pick(tab, "SIM box")
   expect tab.is_visible("No case matches what you've picked.")
   tab.click("Remove filter: Chargeback")
   expect first_row(tab)[1] == "SIM box"
@@ -98,7 +96,7 @@ test "an unreviewed case shows no loss until it's reviewed" {
 
 test "a late case shows both of its hours, and the delay between them" {
   tab = open_tab("/")
-  tab.click(role(:switch, "Many SIMs, one box"))
+  flip(tab, "Many SIMs, one box")
   tab.click("See the cases")
   late = costliest(frauds(december()).filter(case => hours_late(case, [:many_sims]) > 0))
   (before, now) = (hour_of(late, []) else -1, hour_of(late, [:many_sims]) else -1)
@@ -110,7 +108,7 @@ test "a late case shows both of its hours, and the delay between them" {
 
 test "an unreviewed case that's dropped isn't listed with the false alarms that are gone" {
   tab = open_tab("/")
-  tab.click(role(:switch, "Over credit limit"))
+  flip(tab, "Over credit limit")
   tab.click("See the cases")
   expect first_row(tab)[1] == "Unreviewed" and first_row(tab)[6] == "Dropped unreviewed"
   search(tab, "{cleared(december()).filter(case => is_gone(case, [:over_limit]))[0].id}")
@@ -119,7 +117,7 @@ test "an unreviewed case that's dropped isn't listed with the false alarms that 
 
 test "an unreviewed case that's dropped isn't said to be protected" {
   tab = open_tab("/")
-  tab.click(role(:switch, "Over credit limit"))
+  flip(tab, "Over credit limit")
   tab.click("See the cases")
   tab.click(first_row(tab)[0])
   expect tab.has_text(css("dialog"), "No rule that's on raises it.")
@@ -130,7 +128,7 @@ test "a case's dialog is right for every verdict, whether it's on time, late or 
   set_time_limit(120s)
   off = [CarrierRule.risky_prefix, :old_hotlist]
   tab = open_tab("/")
-  for rule in off { tab.click(role(:switch, rule.label)) }
+  switch_off(tab, off)
   tab.click("Case by case")
   for case in one_of_each_kind(off) {
     stakes = match case.verdict {
@@ -160,7 +158,7 @@ test "a sum of money and a case's name are found just as they're shown" {
   search(tab, "Case 30001")
   expect tab.count(css("tbody .link")) == 1 and first_row(tab)[..2] == ["Case 30001", "False alarm"]
   search(tab, "$13,194")
-  expect tab.texts(css("tbody .link")) == ["Case 30745"]
+  expect listed_cases(tab) == ["Case 30745"]
 }
 
 test "a sum of money and a case are found by their bare numbers too" {
@@ -173,21 +171,21 @@ test "a sum of money and a case are found by their bare numbers too" {
   tab.click("Case by case")
   for typed in ["30745", "30,745", "13,194", "13194"] {
     search(tab, typed)
-    expect tab.texts(css("tbody .link")) == ["Case 30745"]
+    expect listed_cases(tab) == ["Case 30745"]
   }
 }
 
 // A row has to have every word of a search, so this tries all of its cells at once.
 fn is_found_as_shown(tab: BrowserTab, row: [Text]) -> Bool {
   search(tab, row.join(" "))
-  tab.texts(css("tbody td")).chunks(row.size).any(found => found == row)
+  cells(tab).chunks(row.size).any(found => found == row)
 }
 
 test "whatever a case's row shows finds it, for every verdict and every outcome" {
   set_time_limit(120s)
   off = [CarrierRule.risky_prefix, :old_hotlist]
   tab = open_tab("/")
-  for rule in off { tab.click(role(:switch, rule.label)) }
+  switch_off(tab, off)
   tab.click("Case by case")
   for case in one_of_each_kind(off) {
     search(tab, "{case.id}")
@@ -199,10 +197,10 @@ test "whatever a case's row shows finds it, for every verdict and every outcome"
 test "whatever a rule's row shows finds it, with or without a bar picked" {
   set_time_limit(120s)
   tab = open_tab("/")
-  tab.click(role(:switch, "Chargeback"))
+  flip(tab, "Chargeback")
   bar = each("", "0–2 h", "SIM swap")
-  if not bar.is_empty() { tab.click(css(".chart-row .label", text: bar)) }
-  cells = tab.texts(css("tbody td"))
-  expect cells.size == 80
-  for row in cells.chunks(8) { expect is_found_as_shown(tab, row) }
+  if not bar.is_empty() { pick(tab, bar) }
+  shown = cells(tab)
+  expect shown.size == 80
+  for row in shown.chunks(8) { expect is_found_as_shown(tab, row) }
 }

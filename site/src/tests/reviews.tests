@@ -1,8 +1,8 @@
-import test_tabs { css, open_tab, role, wait }
+import test_tabs { css, open_tab }
 import ../sample/carrier { CarrierRule }
 import ../sample/months
 import ./reckoning { backlog, cost, december, frauds, is_gone, waiting_in }
-import ./steps { mark }
+import ./steps { answer, flip, mark, safety, show, switch_off, warning }
 
 with test_tabs
 
@@ -25,8 +25,7 @@ test "a rule that only unreviewed cases need isn't proposed, and turns out to ca
 test "a rule is proposed once its cases are cleared, until the review is undone" {
   tab = open_tab("/")
   tab.click("Inspect Address change")
-  tab.click("Review those cases")
-  wait(1s)
+  answer(tab, "Review those cases")
   expect tab.texts(css(".reason .badge")) == ["Safe to retire"]
   tab.click("Undo")
   expect tab.texts(css(".reason .badge")) == ["Awaits review"]
@@ -34,20 +33,19 @@ test "a rule is proposed once its cases are cleared, until the review is undone"
 
 test "dropping unreviewed cases is unsafe, though no confirmed fraud is missed" {
   tab = open_tab("/")
-  tab.click(role(:switch, "Over credit limit"))
+  flip(tab, "Over credit limit")
   expect tab.texts(css("#missed strong, #later strong")) == ["0", "0"]
-  expect tab.texts(css(".unsafe p")) == ["Bring back “Over credit limit”, and it's safe again."]
+  expect warning(tab) == "Bring back “Over credit limit”, and it's safe again."
 }
 
 test "making it safe brings back one duplicate, and leaves the harmless rule off" {
   tab = open_tab("/")
   off = [CarrierRule.text_burst, :bulk_sender, :thin_credit]
-  for rule in off { tab.click(role(:switch, rule.label)) }
+  switch_off(tab, off)
   lost = (frauds(december()) + backlog(december())).count(case => is_gone(case, off))
-  expect tab.texts(css(".unsafe p")) == [
-    "You lose {lost} cases that no single retirement would have lost. "
-      + "Bring back “Bulk sender”, and it's safe again.",
-  ]
+  expect warning(tab)
+    == "You lose {lost} cases that no single retirement would have lost. "
+      + "Bring back “Bulk sender”, and it's safe again."
 
   tab.click("Make it safe")
   expect tab.texts(css("#rules-on dd")) == ["38 of 40", "2 off, and safe together"]
@@ -58,17 +56,16 @@ test "clearing the cases that a retired rule dropped makes it safe" {
   tab = open_tab("/")
   tab.click("Inspect Address change")
   tab.click("Review those cases")
-  tab.click(role(:switch, "Address change"))
-  expect tab.texts(css("#rules-on .detail")) == ["1 off, and safe together"]
+  flip(tab, "Address change")
+  expect safety(tab) == "1 off, and safe together"
 }
 
 test "reviews add up and outlast a change of month, and reveal nothing in another month" {
   tab = open_tab("/")
-  tab.click("Review 9 for Address change")
-  wait(1s)
+  answer(tab, "Review 9 for Address change")
   tab.click("Review 8 for Over credit limit")
-  tab.type("Month of cases", "October's cases")
+  show(tab, "October's cases")
   expect tab.texts(css("#unreviewed .figure")) == ["0 of {waiting_in(:october).size}"]
-  tab.type("Month of cases", "December's cases")
+  show(tab, "December's cases")
   expect tab.texts(css("#unreviewed .figure")) == ["0 of {220 - 9 - 8}"]
 }

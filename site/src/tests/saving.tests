@@ -1,7 +1,7 @@
 // Saving when things go wrong. A tab that's frozen, or in the back/forward cache, doesn't hear what
 // another tab saves. The storage may be full, or hold text that can't be read.
 import test_tabs { BrowserTab, css, open_tab, role, wait }
-import ./steps { open_with_saved }
+import ./steps { answer, flip, open_with_saved, retired, rules_on }
 
 with test_tabs
 
@@ -18,9 +18,8 @@ test "a tab that missed another's save doesn't erase it" {
 // Leaves the tab with a rule kept, too much switched off, and a step to undo and one to redo.
 fn tab_in_use(browser: Str) -> BrowserTab {
   tab = open_tab("/", browser: browser)
-  tab.click("Keep it")
-  wait(1s)
-  tab.click(role(:switch, "Chargeback"))
+  answer(tab, "Keep it")
+  flip(tab, "Chargeback")
   tab.click("6 h")
   tab.click("Undo")
   tab
@@ -62,11 +61,11 @@ test "each control saves the same, and undoes the same, whether or not a save wa
 
 test "when nothing can be saved, changes still add up on the page and can be undone" {
   tab = open_tab("/")
-  tab.click(role(:switch, "Text burst"))
+  flip(tab, "Text burst")
   tab.set_storage_full(true)
-  for label in ["Chargeback", "Failed PINs", "No replies"] { tab.click(role(:switch, label)) }
+  for label in ["Chargeback", "Failed PINs", "No replies"] { flip(tab, label) }
   tab.click("Undo")
-  expect tab.texts(css(".jack.retired .name")) == ["Text burst", "Failed PINs", "Chargeback"]
+  expect retired(tab) == ["Text burst", "Failed PINs", "Chargeback"]
   expect tab.has_text(css("body"), "Your changes couldn't be saved on this device.")
 }
 
@@ -75,7 +74,7 @@ const notice = css("#unreadable")
 test "text that can't be read gets a notice, until a change is saved and it's set aside" {
   saved = each("oops", "", `{"choices":{"off":["no_such_rule"]}}`)
   tab = open_with_saved(saved)
-  expect tab.texts(css("#rules-on .figure")) == ["40 of 40"]
+  expect rules_on(tab) == "40 of 40"
   expect tab.texts(css("#unreadable p")) == [
     "What was saved here couldn't be read, so the page has started afresh. "
       + "This browser still has the old text.",
@@ -87,10 +86,10 @@ test "text that can't be read gets a notice, until a change is saved and it's se
   wait(1h)
   expect tab.is_visible(notice) and tab.stored(:local, "desk") == saved
 
-  tab.click(role(:switch, "Text burst"))
+  flip(tab, "Text burst")
   expect not tab.is_visible(notice)
   tab.reload()
-  expect not tab.is_visible(notice) and tab.texts(css("#rules-on .figure")) == ["39 of 40"]
+  expect not tab.is_visible(notice) and rules_on(tab) == "39 of 40"
   expect tab.stored(:local, "desk.unread") == saved
 }
 
@@ -131,9 +130,9 @@ test "the notice stays while changes can't be saved" {
 test "a tab that already has choices goes on with them, and doesn't say that it started afresh" {
   tab = open_with_saved("oops")
   tab.click("Dismiss")
-  tab.click(role(:switch, "Chargeback"))
+  flip(tab, "Chargeback")
   tab.store(:local, "desk", "oops again")
-  expect tab.texts(css("#rules-on .figure")) == ["39 of 40"]
+  expect rules_on(tab) == "39 of 40"
   expect tab.texts(css("#unreadable p")) == [
     "What was saved here couldn't be read, so this tab has gone on with its own choices. "
       + "This browser still has the old text.",

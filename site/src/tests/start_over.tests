@@ -1,9 +1,10 @@
-import test_tabs { BrowserTab, css, open_tab, role, wait }
+import test_tabs { BrowserTab, css, open_tab, wait }
 import ../file/fixtures { twins_csv, wait_csv }
 import ../sample/months { Month }
 import ./reckoning { december, frauds, waiting_in }
 import ./steps {
-  Planted, load, menu, open_with_choices, open_with_file, remove_file, reopen_with_file, rules_on,
+  Planted, answer, flip, load, open_with_choices, open_with_file, remove_file, reopen_with_file,
+  rules_on, show, start_over,
 }
 
 with test_tabs
@@ -13,10 +14,9 @@ fn losses(tab: BrowserTab) -> List<Text> { tab.texts(css("#start-over-losses")) 
 fn tab_in_use() -> BrowserTab {
   tab = open_tab("/")
   tab.click("Keep it")
-  tab.click(role(:switch, "Chargeback"))
-  tab.click("Review 9 for Address change")
-  wait(1s)
-  tab.type("Month of cases", "October's cases")
+  flip(tab, "Chargeback")
+  answer(tab, "Review 9 for Address change")
+  show(tab, "October's cases")
   tab
 }
 
@@ -28,13 +28,11 @@ test "starting over asks first, keeps the month, and can be undone" {
   tab.click("Cancel")
   expect losses(tab).is_empty() and tab.stored(:local, "desk") == saved
 
-  tab.click("Start over")
-  tab.click("Yes, start over")
-  expect tab.texts(css("#rules-on .figure")) == ["40 of 40"]
-    and tab.value("Month of cases") == "october"
+  start_over(tab)
+  expect rules_on(tab) == "40 of 40" and tab.value("Month of cases") == "october"
   expect losses(tab).is_empty() and tab.is_disabled("Start over")
   tab.click("Undo")
-  expect tab.stored(:local, "desk") == saved and tab.texts(css("#rules-on .figure")) == ["39 of 40"]
+  expect tab.stored(:local, "desk") == saved and rules_on(tab) == "39 of 40"
 }
 
 test "Escape changes nothing, and leaves the inspector open" {
@@ -66,7 +64,7 @@ test "the question counts another tab's work, whether it was missed or is done w
   tab.store(:local, "desk", `{"choices":{"kept":["port_out"]},"reviewed":[30033]}`, is_heard: false)
   tab.click("Start over")
   expect losses(tab) == ["You have 0 rules off, 1 kept and 1 case reviewed in all three months."]
-  open_tab("/").click(role(:switch, "Chargeback"))
+  flip(open_tab("/"), "Chargeback")
   expect losses(tab) == ["You have 1 rule off, 1 kept and 1 case reviewed in all three months."]
 }
 
@@ -121,7 +119,7 @@ fn Sequel.follow(self, tab: BrowserTab) -> BrowserTab {
     :open_elsewhere => open_tab("/").click("Inspect Burst")
     :load_bad => load(tab, "no,header")
     :cancel_removal => for button in ["Remove file", "Cancel"] { tab.click(button) }
-    :change_month => tab.type(menu, "October's cases")
+    :change_month => show(tab, "October's cases")
     :look_around => for button in ["Case by case", "Inspect Burst", "Case P1", "Close"] {
       tab.click(button)
     }

@@ -67,6 +67,13 @@ pub fn open_in_chromium() -> BrowserTab {
 
 pub const menu = css("main > header select")
 
+pub fn cord(one: CarrierRule, other: CarrierRule) -> Text {
+  "[data-pair='{one.name} {other.name}']"
+}
+
+// Picks a month's cases, or the file, from the menu.
+pub fn show(tab: BrowserTab, source: Str) { tab.type(menu, source) }
+
 pub fn load(tab: BrowserTab, contents: [u8], name: Str = "small.csv") {
   tab.add_file(name, "text/csv", contents)
   tab.type(css("input[type=file]"), name)
@@ -90,9 +97,17 @@ pub fn answer(tab: BrowserTab, button: Str) {
 
 pub fn flip(tab: BrowserTab, rule: Str) { tab.click(role(:switch, rule)) }
 
+pub fn switch_off(tab: BrowserTab, rules: [CarrierRule]) {
+  for rule in rules { flip(tab, rule.label) }
+}
+
 pub fn tick(tab: BrowserTab, kind: Str) { tab.click(role(:checkbox, kind)) }
 
 pub fn pick(tab: BrowserTab, bar: Str) { tab.click(css(".chart-row .label", text: bar)) }
+
+pub fn inspect_pair(tab: BrowserTab, one: CarrierRule, other: CarrierRule) {
+  tab.fire_event(css(cord(one, other)), "click")
+}
 
 pub fn search(tab: BrowserTab, text: Str) {
   tab.type(css("#records-panel input[type=search]"), text)
@@ -107,17 +122,27 @@ fn only_text(tab: BrowserTab, selector: Str) -> Text {
 
 pub fn rules_on(tab: BrowserTab) -> Text { only_text(tab, "#rules-on .figure") }
 
+pub fn safety(tab: BrowserTab) -> Text { only_text(tab, "#rules-on .detail") }
+
+pub fn scores(tab: BrowserTab) -> List<Text> { tab.texts(css(".scoreboard .figure")) }
+
 pub fn totals(tab: BrowserTab) -> List<Text> {
   tab.texts(css(".scoreboard dd")).chunks(2).map(pair => pair.join(": "))
 }
 
 pub fn accepted(tab: BrowserTab) -> Text { only_text(tab, ".allowance [aria-pressed=true]") }
 
+pub fn tickable(tab: BrowserTab) -> List<Text> { tab.texts(css("#cant-wait label")) }
+
 pub fn ticked(tab: BrowserTab) -> List<Text> {
-  tab.texts(css("#cant-wait label")).filter(kind => tab.is_checked(role(:checkbox, kind)))
+  tickable(tab).filter(kind => tab.is_checked(role(:checkbox, kind)))
 }
 
+pub fn warning(tab: BrowserTab) -> Text { only_text(tab, ".unsafe p") }
+
 pub fn proposed(tab: BrowserTab) -> Text { only_text(tab, ".proposal h3") }
+
+pub fn evidence(tab: BrowserTab) -> List<Text> { tab.texts(css(".evidence li")) }
 
 pub fn plan(tab: BrowserTab) -> List<Text> {
   tab.texts(css(".proposal:not(.finished) h3, .queue .rule-link"))
@@ -128,6 +153,25 @@ pub fn mark(tab: BrowserTab, rule: Str) -> Text? {
 }
 
 pub fn retired(tab: BrowserTab) -> List<Text> { tab.texts(css(".jack.retired .name")) }
+
+pub fn cord_tip(tab: BrowserTab, one: CarrierRule, other: CarrierRule) -> Text? {
+  tab.attribute(css(cord(one, other)), "data-tip")
+}
+
+pub fn amounts(tab: BrowserTab, facet: Str) -> List<Text> {
+  tab.texts(css("[data-facet={facet}] .amount"))
+}
+
+// The inspector's mark for a rule, and the sentence that explains it.
+pub fn reason(tab: BrowserTab) -> Text { only_text(tab, ".reason") }
+
+pub fn breakdown(tab: BrowserTab) -> List<Text> { tab.texts(css(".breakdown dd")) }
+
+pub fn what_ifs(tab: BrowserTab) -> List<Text> { tab.texts(css(".what-if p, .without p")) }
+
+pub fn cells(tab: BrowserTab) -> List<Text> { tab.texts(css("tbody td")) }
+
+pub fn listed_cases(tab: BrowserTab) -> List<Text> { tab.texts(css("tbody .link")) }
 
 pub fn has_saved(tab: BrowserTab, word: Str) -> Bool {
   tab.stored_keys(:local).any(key => (tab.stored(:local, key) else "").contains(word))

@@ -3,12 +3,11 @@ import test_tabs { BrowserTab, css }
 import ../file/fixtures { file_of, fresh_csv, wait_csv }
 import ../words
 import ./steps {
-  flip, load, mark, menu, open_with_file, plan, proposed, reopen_with_file, tick, ticked, totals,
+  flip, load, mark, open_with_file, plan, proposed, reopen_with_file, show, start_over, tick,
+  tickable, ticked, totals, warning,
 }
 
 with test_tabs
-
-fn listed(tab: BrowserTab) -> List<Text> { tab.texts(css("#cant-wait label")) }
 
 fn said_to_lack_fraud(tab: BrowserTab) -> List<Text> {
   note = " This file has no confirmed fraud of this type."
@@ -36,14 +35,13 @@ test "a tick still protects unreviewed cases in a newer file, until it's taken b
 
   flip(tab, "Velocity")
   expect totals(tab)[0] == "4 of 5: 1 off, and not safe"
-  expect tab.texts(css(".unsafe p")) == [
-    "1 unreviewed case is seen later, and could be of a ticked type. "
-      + "Bring back “Velocity”, and it's safe again.",
-  ]
+  expect warning(tab)
+    == "1 unreviewed case is seen later, and could be of a ticked type. "
+      + "Bring back “Velocity”, and it's safe again."
 
   flip(tab, "Velocity")
   tick(tab, "IRSF")
-  expect listed(tab) == ["Subscription", "Wangiri"] and ticked(tab).is_empty()
+  expect tickable(tab) == ["Subscription", "Wangiri"] and ticked(tab).is_empty()
   expect proposed(tab) == "Velocity"
   tab.click("Undo")
   expect ticked(tab) == ["IRSF"] and proposed(tab) == "Credit"
@@ -51,7 +49,7 @@ test "a tick still protects unreviewed cases in a newer file, until it's taken b
 
 test "a type that's spelled another way is listed beside the tick, and isn't ticked" {
   tab = tick_irsf_and_load(wait_csv().replace("IRSF", "Irsf"))
-  expect listed(tab) == ["IRSF", "Irsf", "Subscription", "Wangiri"]
+  expect tickable(tab) == ["IRSF", "Irsf", "Subscription", "Wangiri"]
   expect ticked(tab) == ["IRSF"] and said_to_lack_fraud(tab) == ["IRSF"]
   expect proposed(tab) == "Velocity"
   tick(tab, "Irsf")
@@ -65,16 +63,15 @@ test "such ticks aren't among a file's 12 types, and starting over clears them" 
   tab = open_with_file(file_with(earlier))
   for name in earlier { tick(tab, name) }
   load(tab, file_with(later))
-  expect listed(tab) == earlier + later and ticked(tab) == earlier and charted(tab) == later
+  expect tickable(tab) == earlier + later and ticked(tab) == earlier and charted(tab) == later
 
-  tab.type(menu, "December's cases")
+  show(tab, "December's cases")
   expect not (earlier + later).any(name => tab.screen().contains(name)) and ticked(tab).is_empty()
   expect tab.is_disabled("Start over")
 
-  tab.type(menu, "small.csv")
-  tab.click("Start over")
-  tab.click("Yes, start over")
-  expect listed(tab) == later and ticked(tab).is_empty() and tab.is_disabled("Start over")
+  show(tab, "small.csv")
+  start_over(tab)
+  expect tickable(tab) == later and ticked(tab).is_empty() and tab.is_disabled("Start over")
 }
 
 type Kind = a | b | c
@@ -111,16 +108,15 @@ test "whatever is loaded and clicked, each tick is in sight and counts until it'
       }
       :reload => tab.reload()
       :start_over => if not saved.is_empty() {
-        tab.click("Start over")
-        tab.click("Yes, start over")
+        start_over(tab)
         saved.clear()
       }
     }
 
     expect ticked(tab) == saved and tab.is_enabled("Start over") == not saved.is_empty()
-    expect listed(tab) == all.filter(name => confirmed.has(name) or saved.has(name))
+    expect tickable(tab) == all.filter(name => confirmed.has(name) or saved.has(name))
     expect said_to_lack_fraud(tab) == saved.filter(name => not confirmed.has(name))
-    expect tab.has_text(css("#cant-wait"), "none to tick") == listed(tab).is_empty()
+    expect tab.has_text(css("#cant-wait"), "none to tick") == tickable(tab).is_empty()
     expect charted(tab) == confirmed
   }
 

@@ -1,10 +1,10 @@
-import test_tabs { BrowserTab, css, open_tab, role }
+import test_tabs { BrowserTab, css, open_tab }
 import ../sample/carrier { CarrierRule }
 import ../sample/months { Month }
 import ./reckoning {
   backlog, cleared, december, fired, frauds, hours_late, is_detected_in, is_gone, waiting_in,
 }
-import ./steps { Planted, open_with_choices }
+import ./steps { Planted, flip, open_with_choices, pick, switch_off }
 
 with test_tabs
 
@@ -25,7 +25,7 @@ fn squares(tab: BrowserTab, block: Str, matching: Str = "") -> Set<Text> {
 test "the wall has one square for each case, colored by what happens to it" {
   tab = open_tab("/")
   off = [CarrierRule.risky_prefix, :old_hotlist, :night_calls]
-  for rule in off { tab.click(role(:switch, rule.label)) }
+  switch_off(tab, off)
 
   cases = december()
   expect squares(tab, "fraud").size == frauds(cases).size
@@ -52,13 +52,13 @@ test "a picked rule's cases stand out" {
 
 test "a picked bar of hours lights its fraud and its unreviewed cases, and a type only its fraud" {
   tab = open_tab("/")
-  tab.click(role(:switch, "Many SIMs, one box"))
-  tab.click(css(".chart-row .label", text: "6–11 h"))
+  flip(tab, "Many SIMs, one box")
+  pick(tab, "6–11 h")
   shown = december().filter(case => is_detected_in("6–11 h", case, [:many_sims]))
   expect ["fraud", "unreviewed", "false_alarms"].map(
     block => squares(tab, block, ":not(.dim)").size
   ) == [frauds(shown).size, backlog(shown).size, 0]
-  tab.click(css(".chart-row .label", text: "SIM box"))
+  pick(tab, "SIM box")
   expect squares(tab, "unreviewed", ":not(.dim)").is_empty()
 }
 

@@ -1,7 +1,7 @@
-import test_tabs { css, open_tab, wait }
+import test_tabs { css, open_tab }
 import ../../file/fixtures
 import ../reckoning { backlog, december }
-import ../steps { flip, load, mark, menu, open_with_file, proposed, totals }
+import ../steps { answer, flip, load, mark, open_with_file, pick, proposed, scores, show, totals }
 
 with test_tabs
 
@@ -20,16 +20,12 @@ test "December's cases load as a file, where a tie goes by the alphabet" {
     and lines.all(line => line.ends_with(",,,,") == waiting.has(line.cut(',').0))
 
   load(tab, text, name: file.name)
-  expect tab.texts(css(".scoreboard .figure"))
-    == ["40 of 40", "0 of 386", "0 of 386", "0 of 220", "0 of 1,242"]
+  expect scores(tab) == ["40 of 40", "0 of 386", "0 of 386", "0 of 220", "0 of 1,242"]
   expect proposed(tab) == "First call abroad" and tab.has_text(css(".evidence"), "saves 31.5 h")
   expect mark(tab, "Bulk sender") == "Safe to retire"
     and mark(tab, "Text burst") == "Needed as cover"
   expect not tab.is_visible("Download these cases")
-  for _ in 0..10 {
-    tab.click("Retire it")
-    wait(1s)
-  }
+  for _ in 0..10 { answer(tab, "Retire it") }
 
   expect tab.texts(css(".finished b")) == ["185.2 h less"]
 }
@@ -37,11 +33,11 @@ test "December's cases load as a file, where a tie goes by the alphabet" {
 test "a download has the month's reviews, and all its cases, whatever is picked or off" {
   set_time_limit(120s)
   tab = open_tab("/")
-  tab.type(menu, "October's cases")
+  show(tab, "October's cases")
   tab.click(css(".backlog li:first-child .link"))
   before = totals(tab)
   flip(tab, "Chargeback")
-  tab.click(css(".chart-row .label", text: "SIM box"))
+  pick(tab, "SIM box")
   tab.click("Download these cases")
   load(tab, tab.downloads()[0].body)
   expect totals(tab) == before

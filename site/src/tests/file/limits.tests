@@ -1,7 +1,7 @@
 // Files that are as large as they may be.
 import test_tabs { css }
 import ../../file/fixtures { file_of, largest }
-import ../steps { flip, load, open_in_chromium, proposed, tick, totals }
+import ../steps { flip, load, open_in_chromium, proposed, tick, totals, warning }
 
 with test_tabs
 
@@ -65,7 +65,6 @@ test "with 20,000 alerts, the warning counts every late fraud of the ticked type
   for rule in ["R0", "R13", "R26"] { flip(tab, rule) }
   expect totals(tab)[0] == "57 of 60: 3 off, and safe together"
   for kind in ["T0", "T1", "T11"] { tick(tab, kind) }
-  expect tab.texts(css(".unsafe p")) == [
-    "40 frauds that can't wait are caught later. Bring back “R0” and “R13”, and it's safe again.",
-  ]
+  expect warning(tab)
+    == "40 frauds that can't wait are caught later. Bring back “R0” and “R13”, and it's safe again."
 }

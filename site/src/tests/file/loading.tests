@@ -1,6 +1,9 @@
-import test_tabs { css, open_tab, wait }
+import test_tabs { css, open_tab }
 import ../../file/fixtures { file_of, small, small_with }
-import ../steps { flip, load, mark, menu, open_small, open_with_file, proposed, rules_on, totals }
+import ../steps {
+  breakdown, flip, load, mark, menu, open_small, open_with_file, proposed, retired, rules_on,
+  scores, search, show, totals,
+}
 
 with test_tabs
 
@@ -8,7 +11,7 @@ test "a good file is shown at once, however it's arranged" {
   tab = open_with_file(each(small(), fixtures.small_rearranged()))
   expect tab.has_text(css("hgroup"), "small.csv has 12 alerts, 7 cases and 5 rules.")
   expect tab.value(menu) == "file" and tab.count(css("option", text: "small.csv")) == 1
-  expect tab.texts(css(".scoreboard .figure")) == ["5 of 5", "0 of 3", "0 of 3", "0 of 1", "0 of 3"]
+  expect scores(tab) == ["5 of 5", "0 of 3", "0 of 3", "0 of 1", "0 of 3"]
   expect tab.texts(css("[data-facet=kind] .label, [data-facet=kind] .amount"))
     == ["PBX hack", "2", "Wangiri", "1"]
   expect proposed(tab) == "Spend, daily" and tab.has_text(css(".evidence"), "saves 0.8 h of review")
@@ -18,7 +21,7 @@ test "a good file is shown at once, however it's arranged" {
   expect ["Legacy list", "Geo", "Velocity"].map(rule => mark(tab, rule))
     == ["Needed as cover", "Awaits review", "Needed"]
   tab.click("Inspect Velocity")
-  expect tab.texts(css(".breakdown dd")) == ["0", "1", "1", "0", "1"]
+  expect breakdown(tab) == ["0", "1", "1", "0", "1"]
 }
 
 test "a file's two duplicates aren't safe together, and one of them makes it safe" {
@@ -27,7 +30,7 @@ test "a file's two duplicates aren't safe together, and one of them makes it saf
   expect totals(tab)[..3]
     == ["3 of 5: 2 off, and not safe", "1 of 3: $5,000 in losses", "1 of 3: Up to 4 h later"]
   tab.click("Make it safe")
-  expect tab.texts(css(".jack.retired .name")) == ["Hotlist"]
+  expect retired(tab) == ["Hotlist"]
 }
 
 test "a bad file changes nothing, and the page says why" {
@@ -114,8 +117,7 @@ test "a file's cases go by their own names, in the table, its search and the dia
   tab = open_with_file(file_of(List.filled_by(9, n => "{Char('R' + u8(n))}x,Geo,0")))
   tab.click("Case by case")
   for (typed, found) in [("7", 0), ("Case Zx", 1)] {
-    tab.type(css("#records-panel input[type=search]"), typed)
-    wait(1s)
+    search(tab, typed)
     expect tab.count(css("tbody .link", text: "Case Zx")) == found
     expect tab.count(css("tbody .badge")) == found
   }
@@ -134,7 +136,7 @@ test "what's picked is let go when other rules are shown, and kept from one mont
 
     stays = step == "month" and tab.value(menu) != "file"
     match step {
-      "month" => tab.type(menu, "October's cases")
+      "month" => show(tab, "October's cases")
       "load" => load(tab, small())
       "newer" => load(tab, file_of(["A,Geo,0,fraud,Wangiri,1,", "B,Hotlist,0"]))
       else => tab.click("Undo")

@@ -2,7 +2,7 @@
 import test_tabs { css, open_tab }
 import ../../file/fixtures { file_of, small }
 import ../steps {
-  accepted, flip, has_saved, load, mark, menu, open_small, remove_file, retired, rules_on,
+  accepted, flip, has_saved, load, mark, menu, open_small, remove_file, retired, rules_on, show,
   start_over,
 }
 
@@ -15,11 +15,11 @@ test "the file's choices are apart from the months', and go when it's removed" {
   expect tab.is_disabled("Undo") and tab.is_disabled("Start over")
   flip(tab, "Geo")
   tab.click("6 h")
-  tab.type(menu, "December's cases")
+  show(tab, "December's cases")
   expect rules_on(tab) == "39 of 40" and accepted(tab) == "None"
 
-  tab.type(menu, "October's cases")
-  tab.type(menu, "small.csv")
+  show(tab, "October's cases")
+  show(tab, "small.csv")
   expect rules_on(tab) == "4 of 5" and accepted(tab) == "6 h"
   start_over(tab)
   expect rules_on(tab) == "5 of 5" and accepted(tab) == "None"
@@ -35,13 +35,13 @@ test "the file's choices are apart from the months', and go when it's removed" {
 test "starting over on a month leaves the file and its choices" {
   tab = open_small()
   flip(tab, "Geo")
-  tab.type(menu, "December's cases")
+  show(tab, "December's cases")
   expect tab.is_disabled("Start over")
   flip(tab, "Chargeback")
   start_over(tab)
   tab.reload()
   expect rules_on(tab) == "40 of 40"
-  tab.type(menu, "small.csv")
+  show(tab, "small.csv")
   expect retired(tab) == ["Geo"]
 }
 
@@ -124,8 +124,8 @@ test "a file that the browser won't store works until a reload, and the page say
   for rule in ["Geo", "Hotlist", "Velocity"] { flip(tab, rule) }
   tab.click("Undo")
   tab.set_storage_full(each(true, false))
-  tab.type(menu, "December's cases")
-  tab.type(menu, "small.csv")
+  show(tab, "December's cases")
+  show(tab, "small.csv")
   expect retired(tab) == ["Geo", "Hotlist"] and tab.has_text(css("#unsaved"), "wouldn't store")
   tab.reload()
   expect rules_on(tab) == if had_one { "1 of 1" } else { "40 of 40" }

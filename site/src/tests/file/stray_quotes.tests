@@ -1,11 +1,11 @@
 // The warning about rows that run over several lines.
 import test_tabs { BrowserTab, css, open_tab }
 import ../../file/fixtures { header, quotes_csv }
-import ../steps { flip, load, mark, menu, open_with_file, remove_file, reopen_with_file }
+import ../steps { cells, flip, load, mark, open_with_file, remove_file, reopen_with_file, show }
 
 with test_tabs
 
-fn warning(tab: BrowserTab) -> List<Text> { tab.texts(css("#long-rows p, #long-rows li")) }
+fn quote_warning(tab: BrowserTab) -> List<Text> { tab.texts(css("#long-rows p, #long-rows li")) }
 
 const about_quotes: List<Text> = [
   "A stray quote may have hidden alerts in small.csv. It has 1 row that runs over several lines.",
@@ -14,22 +14,22 @@ const about_quotes: List<Text> = [
 
 test "two stray quotes load as one row, and the page says where" {
   tab = open_with_file(quotes_csv())
-  expect tab.has_text(css("hgroup"), "has 1 alert,") and warning(tab) == about_quotes
+  expect tab.has_text(css("hgroup"), "has 1 alert,") and quote_warning(tab) == about_quotes
   load(tab, quotes_csv().replace(`"call`, "call"))
   expect tab.has_text(css("hgroup"), "has 3 alerts,") and mark(tab, "Geo") == "Needed"
-  expect warning(tab).is_empty()
+  expect quote_warning(tab).is_empty()
 }
 
 test "a quote in the header hides alerts too" {
   tab = open_with_file("{header},\"note\nA,Geo,0,,,,,10\"\nB,Geo,0")
-  expect tab.has_text(css("hgroup"), "has 1 alert,") and warning(tab)[1..] == ["Lines 1 to 2"]
+  expect tab.has_text(css("hgroup"), "has 1 alert,") and quote_warning(tab)[1..] == ["Lines 1 to 2"]
 }
 
 test "all such rows are counted, and the first ten are given, however the lines end" {
   rows = List.filled_by(12, n => "C{n},Geo,0,,,,,\"two\nlines\"\n")
   tab = open_with_file("{header},note\n{rows.join("")}".replace("\n", each("\n", "\r\n", "\r")))
   expect tab.has_text(css("hgroup"), "has 12 alerts,")
-  expect warning(tab)
+  expect quote_warning(tab)
     == [
       "A stray quote may have hidden alerts in small.csv. "
         + "It has 12 rows that run over several lines. These are the first 10.",
@@ -42,10 +42,10 @@ test "the warning stays until it's dismissed, the file is replaced or removed, o
   tab.click("Undo")
   load(tab, "{header},\"a\nb\"", name: "bad.csv")
   tab.click(css("#refused button"))
-  tab.type(menu, "December's cases")
-  expect warning(tab) == about_quotes
-  tab.type(menu, "small.csv")
-  expect warning(tab) == about_quotes
+  show(tab, "December's cases")
+  expect quote_warning(tab) == about_quotes
+  show(tab, "small.csv")
+  expect quote_warning(tab) == about_quotes
 
   match each("dismiss", "reload", "replace elsewhere", "remove", "remove elsewhere") {
     "dismiss" => tab.click("Dismiss")
@@ -55,9 +55,9 @@ test "the warning stays until it's dismissed, the file is replaced or removed, o
     else => remove_file(open_tab("/"))
   }
 
-  expect warning(tab).is_empty()
+  expect quote_warning(tab).is_empty()
   load(tab, quotes_csv())
-  expect warning(tab) == about_quotes
+  expect quote_warning(tab) == about_quotes
 }
 
 // What may stand before a row's note. A row with only a note is empty.

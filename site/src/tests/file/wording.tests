@@ -1,6 +1,6 @@
 import test_tabs { BrowserTab, css, wait }
 import ../../file/fixtures { file_of }
-import ../steps { flip, menu, open_small, open_with_file }
+import ../steps { flip, open_small, open_with_file, show }
 
 with test_tabs
 
@@ -24,7 +24,7 @@ test "nothing calls a file made up or a month" {
 
   flip(tab, "Geo")
   expect not speaks_of_months(tab) and tab.has_text(css(".finished"), "That holds for small.csv")
-  tab.type(menu, "December's cases")
+  show(tab, "December's cases")
   expect speaks_of_months(tab)
 }
 
