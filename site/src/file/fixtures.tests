@@ -1,4 +1,4 @@
-// Files for the tests. The small, the largest and those named like wait.csv are from tickets.
+// Files for the tests.
 
 pub const header = "case,rule,hour,verdict,type,loss,minutes"
 

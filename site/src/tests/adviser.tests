@@ -3,10 +3,7 @@ import ../sample/carrier { CarrierRule }
 import ../sample/months
 import ../words
 import ./reckoning { backlog, cleared, cost, december, fired, frauds, hours_late, hurt_by, is_gone }
-import ./steps {
-  Planted, accepted, answer, evidence, flip, mark, open_with_choices, proposed, reason, rules_on,
-  safety,
-}
+import ./steps { Planted, accepted, answer, evidence, flip, mark, open_with_choices, proposed, reason, rules_on, safety }
 
 with test_tabs
 

@@ -1,9 +1,7 @@
 // A file's unreviewed cases are listed, and never reviewed.
 import test_tabs { css }
 import ../file/fixtures { small }
-import ./steps {
-  cells, flip, listed_cases, load, open_small, open_with_file, pick, search, show, totals,
-}
+import ./steps { cells, flip, listed_cases, load, open_small, open_with_file, pick, search, show, totals }
 
 with test_tabs
 

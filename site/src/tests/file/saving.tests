@@ -1,10 +1,7 @@
 // Keeping, sharing and removing a team's file and its choices.
 import test_tabs { css, open_tab }
 import ../../file/fixtures { file_of, small }
-import ../steps {
-  accepted, flip, has_saved, load, mark, menu, open_small, remove_file, retired, rules_on, show,
-  start_over,
-}
+import ../steps { accepted, flip, has_saved, load, mark, menu, open_small, remove_file, retired, rules_on, show, start_over }
 
 with test_tabs
 
