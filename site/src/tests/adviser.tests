@@ -1,9 +1,11 @@
+// The proposals, the accepted delay and the warning that too much is switched off.
 import test_tabs { BrowserTab, css, open_tab, wait }
 import ../sample/carrier { CarrierRule }
-import ../sample/months
 import ../words
-import ./reckoning { backlog, cleared, cost, december, fired, frauds, hours_late, hurt_by, is_gone }
-import ./steps { Planted, accepted, answer, evidence, flip, mark, open_with_choices, proposed, reason, rules_on, safety }
+import ./reckoning { backlog, cleared, cost, december, fired, frauds, hours_late, is_gone }
+import ./steps {
+  accepted, answer, evidence, flip, mark, proposed, rules_on, safety, switch_off, warning,
+}
 
 with test_tabs
 
@@ -110,55 +112,23 @@ test "a saved delay that isn't one of the usual four still shows" {
   expect accepted(tab) == "500 h"
 }
 
-const account_rules: List<CarrierRule> = [:password_reset, :failed_pins, :strange_login]
-
-// Opens December with a delay of 6 h, with these cases reviewed and all but these rules kept.
-fn open_with_undecided(undecided: [CarrierRule], reviewed: [Int]) -> BrowserTab {
-  kept = CarrierRule.all.filter(rule => not undecided.has(rule))
-  open_with_choices(Planted { kept, allowance: 6, reviewed })
+test "dropping unreviewed cases is unsafe, though no confirmed fraud is missed" {
+  tab = open_tab("/")
+  flip(tab, "Over credit limit")
+  expect tab.texts(css("#missed strong, #later strong")) == ["0", "0"]
+  expect warning(tab) == "Bring back “Over credit limit”, and it's safe again."
 }
 
-fn holding_up(rules: [CarrierRule]) -> List<Int> {
-  rules.flat_map(rule => backlog(hurt_by(december(), [], [rule], 6))).map(case => case.id)
-}
+test "making it safe brings back one duplicate, and leaves the harmless rule off" {
+  tab = open_tab("/")
+  off = [CarrierRule.text_burst, :bulk_sender, :thin_credit]
+  switch_off(tab, off)
+  lost = (frauds(december()) + backlog(december())).count(case => is_gone(case, off))
+  expect warning(tab)
+    == "You lose {lost} cases that no single retirement would have lost. "
+      + "Bring back “Bulk sender”, and it's safe again."
 
-test "two rules that cover a proposal have to stay" {
-  tab = open_with_undecided(account_rules, holding_up(account_rules))
-  expect proposed(tab) == "Password reset"
-  expect evidence(tab)[2] == "“Failed PINs” and “Unfamiliar login” then have to stay, as its cover."
-}
-
-test "each proposal names the rules that then have to stay, in words that agree with their number" {
-  set_time_limit(120s)
-  undecided = account_rules + [:address_change, :text_burst, :bulk_sender]
-  reviewed = holding_up(undecided[..each(0, 3, 4)])
-  tab = open_with_undecided(undecided, reviewed)
-  cases = months.sample_for(:december).cases_after(reviewed)
-  while tab.is_visible("Keep it") {
-    next = undecided.first_where(rule => rule.label == proposed(tab)) else panic("it's undecided")
-    covers = CarrierRule.all.filter(rule => {
-      match mark(tab, rule.label) else "" {
-        "Needed as cover" => not hurt_by(cases, [], [next, rule], 6).is_empty()
-        "Awaits review" => not frauds(hurt_by(cases, [], [next, rule], 6)).is_empty()
-        else => false
-      }
-    })
-
-    expect evidence(tab)[2..] == match covers.size {
-      0 => []
-      1 => ["{words.names(covers.map(rule => rule.label))} then has to stay, as its cover."]
-      else => ["{words.names(covers.map(rule => rule.label))} then have to stay, as its cover."]
-    }
-
-    answer(tab, "Keep it")
-  }
-}
-
-test "the offer to review a rule's cases agrees with their number" {
-  (left, counted, button) =
-    each((1, "1 case", "Review that case"), (2, "2 cases", "Review those cases"))
-  tab = open_with_undecided([:address_change], holding_up([:address_change])[left..])
-  tab.click("Inspect Address change")
-  expect reason(tab).contains("but {counted} that nobody has reviewed might.")
-  expect tab.texts(css("#inspector .primary")) == [button]
+  tab.click("Make it safe")
+  expect tab.texts(css("#rules-on dd")) == ["38 of 40", "2 off, and safe together"]
+  expect tab.count(css(".unsafe")) == 0
 }

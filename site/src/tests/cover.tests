@@ -1,4 +1,4 @@
-// A rule that awaits review may also be the cover for rules that are marked safe.
+// What the proposal and the inspector say about the rules that have to stay as cover.
 import test_tabs { BrowserTab, css, open_tab }
 import ../file/fixtures { twins_csv }
 import ../file/pattern
@@ -6,9 +6,13 @@ import ../model/cases { Case, Hours }
 import ../model/examples { Few }
 import ../model/rules { Rule }
 import ../sample/carrier { CarrierFraud, CarrierRule }
+import ../sample/months
 import ../words
-import ./reckoning { backlog, frauds, hurt_by }
-import ./steps { evidence, mark, open_with_file, plan, reason, reopen_with_file, switch_off, tick }
+import ./reckoning { backlog, frauds, holding_up, hurt_by }
+import ./steps {
+  answer, evidence, keeping_all_but, mark, open_with_choices, open_with_file, plan, proposed,
+  reason, reopen_with_file, switch_off, tick,
+}
 
 with test_tabs
 
@@ -24,6 +28,40 @@ fn reason_for(tab: BrowserTab, rule: Str) -> Text {
 fn as_cover_for(others: Str, waiting: Str = "1 case") -> Text {
   "Awaits review It's the cover for {others} in catching confirmed fraud, "
     + "and {waiting} that nobody has reviewed might need it too."
+}
+
+const account_rules: List<CarrierRule> = [:password_reset, :failed_pins, :strange_login]
+
+test "two rules that cover a proposal have to stay" {
+  tab = open_with_choices(keeping_all_but(account_rules, holding_up(account_rules, 6)))
+  expect proposed(tab) == "Password reset"
+  expect evidence(tab)[2] == "“Failed PINs” and “Unfamiliar login” then have to stay, as its cover."
+}
+
+test "each proposal names the rules that then have to stay, in words that agree with their number" {
+  set_time_limit(120s)
+  undecided = account_rules + [:address_change, :text_burst, :bulk_sender]
+  reviewed = holding_up(undecided[..each(0, 3, 4)], 6)
+  tab = open_with_choices(keeping_all_but(undecided, reviewed))
+  cases = months.sample_for(:december).cases_after(reviewed)
+  while tab.is_visible("Keep it") {
+    next = undecided.first_where(rule => rule.label == proposed(tab)) else panic("it's undecided")
+    covers = CarrierRule.all.filter(rule => {
+      match mark(tab, rule.label) else "" {
+        "Needed as cover" => not hurt_by(cases, [], [next, rule], 6).is_empty()
+        "Awaits review" => not frauds(hurt_by(cases, [], [next, rule], 6)).is_empty()
+        else => false
+      }
+    })
+
+    expect cover_line(tab) == match covers.size {
+      0 => []
+      1 => ["{words.names(covers.map(rule => rule.label))} then has to stay, as its cover."]
+      else => ["{words.names(covers.map(rule => rule.label))} then have to stay, as its cover."]
+    }
+
+    answer(tab, "Keep it")
+  }
 }
 
 test "a twin that awaits review is named as the proposal's cover, and its inspector says so" {

@@ -104,3 +104,8 @@ pub fn is_detected_in(label: Str, case: Case, off: [CarrierRule]) -> Bool {
 pub fn waiting_in(month: Month) -> List<Int> {
   backlog(months.sample_for(month).cases_after([])).map(case => case.id)
 }
+
+// Returns the ids of December's unreviewed cases that any one of these rules is needed for.
+pub fn holding_up(rules: [CarrierRule], allowance: Int) -> List<Int> {
+  rules.flat_map(rule => backlog(hurt_by(december(), [], [rule], allowance))).map(case => case.id)
+}

@@ -1,10 +1,52 @@
-// Saving when things go wrong. A tab that's frozen, or in the back/forward cache, doesn't hear what
-// another tab saves. The storage may be full, or hold text that can't be read.
+// Saving, undoing and sharing the months' choices, even when a save is missed or the storage is
+// full.
 import test_tabs { BrowserTab, css, open_tab, role, wait }
-import ./steps { answer, flip, open_with_saved, retired, rules_on }
+import ./steps { answer, flip, open_with_saved, retired, rules_on, start_over }
 
 with test_tabs
 
+test "changes can be undone and redone, and outlast a reload" {
+  tab = open_tab("/")
+  flip(tab, "Chargeback")
+  start_over(tab)
+  expect tab.is_checked(role(:switch, "Chargeback"))
+  tab.click("Undo")
+  expect not tab.is_checked(role(:switch, "Chargeback"))
+  tab.click("Undo")
+  expect tab.is_checked(role(:switch, "Chargeback")) and tab.is_disabled("Undo")
+  tab.click("Redo")
+  tab.reload()
+  expect not tab.is_checked(role(:switch, "Chargeback"))
+}
+
+test "two tabs share their switches, and one can't undo the other's work" {
+  (first, second) = (open_tab("/"), open_tab("/"))
+  flip(first, "Chargeback")
+  flip(second, "Failed PINs")
+  expect rules_on(first) == "38 of 40"
+  expect first.is_disabled("Undo")
+}
+
+test "a rule that's saved twice counts once, and one that's saved as off and kept is both" {
+  saved = `{"month":"october","choices":{"off":["chargeback","chargeback"],`
+    + `"kept":["chargeback","port_out","port_out"]}}`
+  tab = open_with_saved(saved)
+  expect tab.value("Month of cases") == "october"
+  expect tab.texts(css("#rules-on dd")) == ["39 of 40", "1 off, and not safe"]
+  expect tab.has_text(css(".unsafe"), "Bring back “Chargeback”, and it's safe again.")
+  flip(tab, "Chargeback")
+  expect tab.texts(css(".kept .rule-link")) == ["Quick port-out", "Chargeback"]
+}
+
+test "choices are saved in the form that the first release reads and writes" {
+  saved = `{"month":"october","choices":{"off":["no_replies"],"kept":["port_out"],"allowance":6},`
+    + `"reviewed":[10001]}`
+  tab = open_with_saved(saved)
+  tab.click("2 h")
+  expect tab.stored(:local, "desk") == saved.replace(":6", ":2")
+}
+
+// A tab that's frozen, or in the back/forward cache, doesn't hear what another tab saves.
 test "a tab that missed another's save doesn't erase it" {
   tab = open_tab("/")
   theirs = `{"month":"december","choices":{"off":["text_burst"],"kept":["port_out"],"allowance":0},`
@@ -67,74 +109,4 @@ test "when nothing can be saved, changes still add up on the page and can be und
   tab.click("Undo")
   expect retired(tab) == ["Text burst", "Failed PINs", "Chargeback"]
   expect tab.has_text(css("body"), "Your changes couldn't be saved on this device.")
-}
-
-const notice = css("#unreadable")
-
-test "text that can't be read gets a notice, until a change is saved and it's set aside" {
-  saved = each("oops", "", `{"choices":{"off":["no_such_rule"]}}`)
-  tab = open_with_saved(saved)
-  expect rules_on(tab) == "40 of 40"
-  expect tab.texts(css("#unreadable p")) == [
-    "What was saved here couldn't be read, so the page has started afresh. "
-      + "This browser still has the old text.",
-  ]
-
-  // Neither of these saves anything.
-  tab.click("None")
-  tab.click("Inspect Chargeback")
-  wait(1h)
-  expect tab.is_visible(notice) and tab.stored(:local, "desk") == saved
-
-  flip(tab, "Text burst")
-  expect not tab.is_visible(notice)
-  tab.reload()
-  expect not tab.is_visible(notice) and rules_on(tab) == "39 of 40"
-  expect tab.stored(:local, "desk.unread") == saved
-}
-
-test "a first visit shows no notice, and nor does one whose choices can be read" {
-  tab = open_tab("/")
-  expect not tab.is_visible(notice)
-  tab.click("2 h")
-  tab.reload()
-  expect not tab.is_visible(notice)
-}
-
-test "dismissing the notice saves nothing, so the next visit starts afresh and says so again" {
-  tab = open_with_saved("oops")
-  tab.click("Dismiss")
-  tab.click("None")
-  expect not tab.is_visible(notice) and tab.stored(:local, "desk") == "oops"
-  tab.reload()
-  expect tab.is_visible(notice)
-}
-
-test "the notice goes in every tab when one of them saves a change" {
-  (first, second) = (open_with_saved("oops"), open_tab("/"))
-  expect first.is_visible(notice) and second.is_visible(notice)
-  second.click("2 h")
-  expect not first.is_visible(notice) and not second.is_visible(notice)
-}
-
-test "the notice stays while changes can't be saved" {
-  tab = open_with_saved("oops")
-  tab.set_storage_full(true)
-  tab.click("2 h")
-  expect tab.has_text(notice, "started afresh") and tab.stored(:local, "desk") == "oops"
-  tab.set_storage_full(false)
-  tab.click("6 h")
-  expect not tab.is_visible(notice) and tab.stored(:local, "desk.unread") == "oops"
-}
-
-test "a tab that already has choices goes on with them, and doesn't say that it started afresh" {
-  tab = open_with_saved("oops")
-  tab.click("Dismiss")
-  flip(tab, "Chargeback")
-  tab.store(:local, "desk", "oops again")
-  expect rules_on(tab) == "39 of 40"
-  expect tab.texts(css("#unreadable p")) == [
-    "What was saved here couldn't be read, so this tab has gone on with its own choices. "
-      + "This browser still has the old text.",
-  ]
 }

@@ -1,7 +1,7 @@
 // The inspector stays in sight as the page scrolls, and mustn't keep anything else out of reach.
-import test_tabs { BrowserTab, css, open_blank_tab, role, wait }
+import test_tabs { BrowserTab, css, open_blank_tab, open_tab, role, wait }
 import ../file/fixtures
-import ./steps { load }
+import ./steps { flip, load }
 
 with test_tabs
 
@@ -28,6 +28,19 @@ fn scroll(tab: BrowserTab, pixels: F64) {
 }
 
 fn scroll_to_end(tab: BrowserTab) { scroll(tab, 100_000.0) }
+
+test "the page fits a phone, with the inspector open too" {
+  tab = open_tab("/")
+  tab.resize(360, 740)
+  tab.hover(role(:switch, "Chargeback"))
+  before = tab.bounding_box(role(:switch, "Chargeback"))
+  flip(tab, "Chargeback")
+  expect tab.bounding_box(role(:switch, "Chargeback")) == before
+  expect not tab.overflows_horizontally(css("html"))
+  tab.click("Inspect Spend tripled")
+  panel = tab.bounding_box(css("#inspector"))
+  expect panel.y >= 0.0 and panel.y + panel.height <= 741.0 and panel.width <= 360.0
+}
 
 test "a rule's or a pair's cases can be paged to the end, above the inspector" {
   set_time_limit(120s)

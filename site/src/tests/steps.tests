@@ -32,6 +32,11 @@ pub fn open_with_choices(planted: Planted) -> BrowserTab {
   )
 }
 
+// December with a delay of 6 h, where only these rules may be proposed.
+pub fn keeping_all_but(undecided: [CarrierRule], reviewed: [Int]) -> Planted {
+  Planted { kept: CarrierRule.all.filter(rule => not undecided.has(rule)), allowance: 6, reviewed }
+}
+
 pub fn open_with_saved(text: Str, key: Str = "desk") -> BrowserTab {
   tab = open_blank_tab()
   tab.store(:local, key, text)

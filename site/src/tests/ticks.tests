@@ -2,10 +2,7 @@
 import test_tabs { BrowserTab, css, open_tab }
 import ../file/fixtures { file_of, fresh_csv, wait_csv, wait_rows }
 import ../words
-import ./steps {
-  flip, has_saved, listed_cases, load, mark, open_with_file, open_with_saved, plan, proposed,
-  reason, reopen_with_file, retired, show, start_over, tick, tickable, ticked, totals, warning,
-}
+import ./steps { flip, has_saved, listed_cases, load, mark, open_with_file, open_with_saved, plan, proposed, reason, reopen_with_file, retired, show, start_over, tick, tickable, ticked, totals, warning }
 
 with test_tabs
 

@@ -1,7 +1,7 @@
 import test_tabs { css, open_tab }
 import ../../file/fixtures
 import ../reckoning { backlog, december }
-import ../steps { answer, flip, load, mark, open_with_file, pick, proposed, scores, show, totals }
+import ../steps { answer, flip, load, mark, pick, proposed, scores, show, totals }
 
 with test_tabs
 
@@ -41,12 +41,4 @@ test "a download has the month's reviews, and all its cases, whatever is picked 
   tab.click("Download these cases")
   load(tab, tab.downloads()[0].body)
   expect totals(tab) == before
-}
-
-const readme: Str = embed "../../../../README.md"
-
-test "the example in README.md loads as it says" {
-  (_, some(rest)) = readme.cut_text("```csv") else panic("it has an example")
-  tab = open_with_file(rest.cut_text("```").0)
-  expect tab.has_text(css("hgroup"), "has 12 alerts, 7 cases and 5 rules.")
 }

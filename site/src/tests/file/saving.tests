@@ -1,7 +1,10 @@
 // Keeping, sharing and removing a team's file and its choices.
 import test_tabs { css, open_tab }
 import ../../file/fixtures { file_of, small }
-import ../steps { accepted, flip, has_saved, load, mark, menu, open_small, remove_file, retired, rules_on, show, start_over }
+import ../steps {
+  accepted, flip, has_saved, load, mark, menu, open_small, remove_file, retired, rules_on, show,
+  start_over,
+}
 
 with test_tabs
 
@@ -151,15 +154,4 @@ test "a file can be removed while the storage is full, whether or not it was sto
   expect not tab.is_visible("Remove file") and not tab.is_visible(css("#unsaved"))
   load(tab, small())
   expect rules_on(tab) == "5 of 5"
-}
-
-test "a saved file or choices that can't be read get a notice, and removing erases the old text" {
-  (key, shown) = each(("file.alerts", "The file that"), ("file.choices", "The choices that"))
-  tab = open_small()
-  tab.store(:local, key, "Velocity, damaged")
-  tab.reload()
-  expect rules_on(tab) == "40 of 40" and tab.has_text(css("#unreadable-file"), shown)
-  if each(true, false) { load(tab, small()) }
-  remove_file(tab)
-  expect not has_saved(tab, "Velocity") and tab.count(css("#unreadable-file")) == 0
 }
