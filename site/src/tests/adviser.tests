@@ -83,6 +83,16 @@ test "a double click retires one rule" {
   expect rules_on(tab) == "39 of 40"
 }
 
+test "a double click keeps one rule or reviews one rule's cases, and neither holds up the other" {
+  tab = open_tab("/")
+  tab.double_click("Keep it")
+  tab.double_click("Review 9 for Address change")
+  wait(1s)
+  expect tab.texts(css(".kept .rule-link")) == ["First call abroad"]
+    and proposed(tab) == "New handset"
+  expect tab.texts(css("#unreviewed .figure")) == ["0 of 211"]
+}
+
 test "lowering the allowance makes an earlier retirement unsafe" {
   tab = open_tab("/")
   tab.click("2 h")

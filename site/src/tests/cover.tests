@@ -1,6 +1,6 @@
 // What the proposal and the inspector say about the rules that have to stay as cover.
 import test_tabs { BrowserTab, css, open_tab }
-import ../file/fixtures { twins_csv }
+import ../file/fixtures { file_of, twins_csv }
 import ../file/pattern
 import ../model/cases { Case, Hours }
 import ../model/examples { Few }
@@ -91,6 +91,37 @@ test "the inspector doesn't name just one rule, if keeping that one wouldn't fre
   tab = open_with_file(twins_csv() + rows.join(""))
   expect plan(tab) == ["Burst", "Geo", "Spend"]
   expect reason_for(tab, "Callback") == as_cover_for("“Burst” and others marked safe")
+}
+
+test "the third of three duplicates is cover for the other two together, and then for the last" {
+  tab = open_with_file(
+    file_of(["Burst", "Callback", "Spend"].map(rule => "P1,{rule},0,fraud,IRSF,5,"))
+  )
+  expect plan(tab) == ["Burst", "Callback"] and cover_line(tab).is_empty()
+  expect reason_for(tab, "Spend")
+    == "Needed as cover It could go by itself, but not along with those marked safe."
+  answer(tab, "Retire it")
+  expect proposed(tab) == "Callback"
+  expect cover_line(tab) == ["“Spend” then has to stay, as its cover."]
+  expect reason_for(tab, "Spend")
+    == "Needed as cover It could go by itself, but not along with “Callback”."
+}
+
+test "a rule that's needed as cover names one rule, even if it covers others together too" {
+  rows = ["P1,Burst", "P1,Zone", "P2,Callback", "P2,Spend", "P2,Zone"]
+  tab = open_with_file(file_of(rows.map(row => "{row},0,fraud,IRSF,5,")))
+  expect plan(tab) == ["Burst", "Callback", "Spend"]
+  expect reason_for(tab, "Zone")
+    == "Needed as cover It could go by itself, but not along with “Burst”."
+}
+
+test "a proposal names covers of both kinds, and keeping it frees the one that no review holds up" {
+  tab = open_with_file(twins_csv() + "P2,Burst,0,fraud,IRSF,500,\nP2,Spend,0,fraud,IRSF,500,\n")
+  expect proposed(tab) == "Burst"
+  expect cover_line(tab) == ["“Callback” and “Spend” then have to stay, as its cover."]
+  expect mark(tab, "Callback") == "Awaits review" and mark(tab, "Spend") == "Needed as cover"
+  answer(tab, "Keep it")
+  expect proposed(tab) == "Spend" and cover_line(tab).is_empty()
 }
 
 // Each fraud has several of the four rules, so that few are needed by themselves.

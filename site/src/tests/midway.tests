@@ -6,8 +6,14 @@ import ../model/impact { Impact }
 import ../sample/carrier { CarrierFraud, CarrierRule }
 import ../sample/months { Month }
 import ../words
-import ./reckoning { backlog, cleared, cords_in, cost, delayed_by, ended_by, fired, frauds, hours_late, hurt_by, is_gone, may_be, suspects, waiting_in }
-import ./steps { Planted, accepted, cells, cord, cord_tip, evidence, inspect_pair, mark, open_with_choices, pick, plan, reason, retired, rules_on, search, tick, warning, what_ifs }
+import ./reckoning {
+  backlog, cleared, cords_in, cost, delayed_by, ended_by, fired, frauds, hours_late, hurt_by,
+  is_gone, may_be, suspects, waiting_in,
+}
+import ./steps {
+  Planted, accepted, cells, cord, cord_tip, evidence, inspect_pair, mark, open_with_choices, pick,
+  plan, reason, retired, rules_on, search, tick, warning, what_ifs,
+}
 
 with test_tabs
 

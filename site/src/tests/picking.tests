@@ -2,7 +2,9 @@
 import test_tabs { BrowserTab, css, open_tab }
 import ../sample/carrier { CarrierRule }
 import ../words
-import ./reckoning { backlog, cords_in, december, fired, frauds, is_detected_in, suspects, waiting_in }
+import ./reckoning {
+  backlog, cords_in, december, fired, frauds, is_detected_in, suspects, waiting_in,
+}
 import ./steps { Planted, amounts, cells, cord_tip, flip, mark, open_with_choices, pick, search }
 
 with test_tabs

@@ -1,7 +1,10 @@
 // Saving, undoing and sharing the months' choices, even when a save is missed or the storage is
 // full.
 import test_tabs { BrowserTab, css, open_tab, role, wait }
-import ./steps { answer, flip, open_with_saved, retired, rules_on, start_over }
+import ../file/fixtures { wait_csv }
+import ./steps {
+  answer, flip, load, menu, open_with_file, open_with_saved, retired, rules_on, show, start_over,
+}
 
 with test_tabs
 
@@ -17,6 +20,21 @@ test "changes can be undone and redone, and outlast a reload" {
   tab.click("Redo")
   tab.reload()
   expect not tab.is_checked(role(:switch, "Chargeback"))
+}
+
+test "one history covers the file, the months and turning from one to the other" {
+  tab = open_with_file(wait_csv())
+  flip(tab, "Burst")
+  show(tab, "October's cases")
+  flip(tab, "Chargeback")
+  tab.click("Undo")
+  expect tab.value(menu) == "october" and rules_on(tab) == "40 of 40"
+  tab.click("Undo")
+  expect tab.value(menu) == "file" and retired(tab) == ["Burst"]
+  tab.click("Undo")
+  expect tab.value(menu) == "file" and rules_on(tab) == "5 of 5" and tab.is_disabled("Undo")
+  for _ in 0..3 { tab.click("Redo") }
+  expect tab.value(menu) == "october" and retired(tab) == ["Chargeback"]
 }
 
 test "two tabs share their switches, and one can't undo the other's work" {
@@ -109,4 +127,14 @@ test "when nothing can be saved, changes still add up on the page and can be und
   tab.click("Undo")
   expect retired(tab) == ["Text burst", "Failed PINs", "Chargeback"]
   expect tab.has_text(css("body"), "Your changes couldn't be saved on this device.")
+}
+
+test "a change to the months that couldn't be saved goes along with the next one to a file" {
+  tab = open_tab("/")
+  tab.set_storage_full(true)
+  tab.click("6 h")
+  load(tab, wait_csv())
+  tab.set_storage_full(false)
+  flip(tab, "Burst")
+  expect (tab.stored(:local, "desk") else "").contains(`"allowance":6`)
 }

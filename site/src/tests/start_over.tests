@@ -2,7 +2,10 @@ import test_tabs { BrowserTab, css, open_tab, wait }
 import ../file/fixtures { twins_csv, wait_csv }
 import ../sample/months { Month }
 import ./reckoning { december, frauds, waiting_in }
-import ./steps { Planted, answer, flip, load, open_with_choices, open_with_file, remove_file, reopen_with_file, rules_on, show, start_over }
+import ./steps {
+  Planted, answer, flip, load, open_with_choices, open_with_file, remove_file, reopen_with_file,
+  rules_on, show, start_over,
+}
 
 with test_tabs
 

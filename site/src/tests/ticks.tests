@@ -1,8 +1,11 @@
 // Ticking the types of fraud that can't wait.
-import test_tabs { BrowserTab, css, open_tab }
+import test_tabs { BrowserTab, css, open_tab, role }
 import ../file/fixtures { file_of, fresh_csv, wait_csv, wait_rows }
 import ../words
-import ./steps { flip, has_saved, listed_cases, load, mark, open_with_file, open_with_saved, plan, proposed, reason, reopen_with_file, retired, show, start_over, tick, tickable, ticked, totals, warning }
+import ./steps {
+  flip, has_saved, listed_cases, load, mark, open_with_file, open_with_saved, plan, proposed,
+  reason, reopen_with_file, retired, show, start_over, tick, tickable, ticked, totals, warning,
+}
 
 with test_tabs
 
@@ -321,6 +324,27 @@ test "ticks from two tabs add up, even if one missed the other's save" {
   first.store(:local, "desk", `{"choices":{"urgent":["sim_box","roaming"]}}`, is_heard: false)
   tick(first, "SIM box")
   expect ticked(first) == ["Roaming abuse"] and ticked(second) == ["Roaming abuse"]
+}
+
+test "a tick that the file lacks is taken back, undone and redone in every tab, as any other is" {
+  first = open_at_6_hours()
+  for name in ["Wangiri", "IRSF"] { tick(first, name) }
+  load(first, fresh_csv())
+  expect plan(first) == ["Credit", "Burst"]
+  first.click("Inspect Spend")
+  expect first.texts(css("#ticked-types")) == ["Can't wait: “IRSF” and “Wangiri”"]
+  first.click("Back to proposals")
+
+  second = open_tab("/")
+  for (control, is_listed) in [(role(:checkbox, "IRSF"), false), ("Undo", true), ("Redo", false)] {
+    first.click(control)
+    for tab in [first, second] {
+      expect tickable(tab).has("IRSF") == is_listed and plan(tab) == ["Credit", "Burst"]
+    }
+  }
+
+  tick(first, "Wangiri")
+  expect plan(first) == ["Velocity", "Credit", "Burst", "Callback"]
 }
 
 test "in a tab that missed a newer file, a tick still means the type that it's labeled with" {

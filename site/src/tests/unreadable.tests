@@ -1,7 +1,7 @@
 // The notices of saved text that can't be read.
-import test_tabs { css, open_tab, wait }
-import ../file/fixtures { small }
-import ./steps { flip, has_saved, load, open_small, open_with_saved, remove_file, rules_on }
+import test_tabs { BrowserTab, css, open_tab, wait }
+import ../file/fixtures { quotes_csv, small }
+import ./steps { flip, has_saved, load, open_small, open_with_saved, remove_file, rules_on, show }
 
 with test_tabs
 
@@ -89,4 +89,30 @@ test "a saved file or choices that can't be read get a notice, and removing eras
   if each(true, false) { load(tab, small()) }
   remove_file(tab)
   expect not has_saved(tab, "Velocity") and tab.count(css("#unreadable-file")) == 0
+}
+
+fn expect_notices(tab: BrowserTab, openings: [Str]) {
+  said = tab.texts(css(".alert"))
+  expect said.size == openings.size
+  for position, opening in openings { expect said[position].starts_with(opening) }
+}
+
+test "each notice ends by itself, and a change to a file doesn't end that of unreadable text" {
+  (unreadable, refusal, stray_quote) = ("What was saved here", "x.csv wasn't", "A stray quote")
+  tab = open_with_saved("oops")
+  load(tab, quotes_csv())
+  load(tab, "x", name: "x.csv")
+  expect_notices(tab, [unreadable, refusal, stray_quote])
+  tab.click(css("#long-rows button"))
+  expect_notices(tab, [unreadable, refusal])
+  load(tab, quotes_csv())
+  expect_notices(tab, [unreadable, stray_quote])
+
+  flip(tab, "Geo")
+  expect_notices(tab, [unreadable, stray_quote])
+  expect tab.stored(:local, "desk") == "oops"
+  show(tab, "December's cases")
+  flip(tab, "Chargeback")
+  expect_notices(tab, [stray_quote])
+  expect tab.stored(:local, "desk.unread") == "oops"
 }

@@ -1,7 +1,9 @@
 import test_tabs { BrowserTab, css, open_tab }
 import ../sample/carrier { CarrierRule }
 import ../sample/months { Month }
-import ./reckoning { backlog, cleared, december, fired, frauds, hours_late, is_detected_in, is_gone, waiting_in }
+import ./reckoning {
+  backlog, cleared, december, fired, frauds, hours_late, is_detected_in, is_gone, waiting_in,
+}
 import ./steps { Planted, flip, open_with_choices, pick, switch_off }
 
 with test_tabs

@@ -1,6 +1,9 @@
 import test_tabs { css, open_tab }
 import ../../file/fixtures { file_of, small, small_with }
-import ../steps { breakdown, flip, load, mark, menu, open_small, open_with_file, proposed, retired, rules_on, scores, search, show, totals }
+import ../steps {
+  breakdown, flip, load, mark, menu, open_small, open_with_file, proposed, retired, rules_on,
+  scores, search, show, totals,
+}
 
 with test_tabs
 

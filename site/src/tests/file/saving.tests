@@ -1,9 +1,9 @@
 // Keeping, sharing and removing a team's file and its choices.
 import test_tabs { css, open_tab }
-import ../../file/fixtures { file_of, small }
+import ../../file/fixtures { file_of, fresh_csv, small, twins_csv, wait_csv }
 import ../steps {
-  accepted, flip, has_saved, load, mark, menu, open_small, remove_file, retired, rules_on, show,
-  start_over,
+  accepted, flip, has_saved, load, mark, menu, open_small, open_with_saved, proposed, remove_file,
+  retired, rules_on, show, start_over, ticked,
 }
 
 with test_tabs
@@ -71,10 +71,32 @@ test "removing asks first, and Cancel or Escape changes nothing" {
   expect tab.count(css("dialog")) == 0 and rules_on(tab) == "4 of 5" and tab.is_enabled("Undo")
 }
 
+test "the question follows another tab's loading, and Escape hands the focus back" {
+  tab = open_tab("/")
+  load(tab, wait_csv(), name: "wait.csv")
+  tab.click("Remove file")
+  expect tab.texts(css("dialog h2")) == ["Remove wait.csv?"] and tab.is_focused("Cancel")
+  load(open_tab("/"), twins_csv(), name: "twins.csv")
+  expect tab.texts(css("dialog h2")) == ["Remove twins.csv?"]
+  tab.press("escape")
+  expect tab.is_focused("Remove file") and tab.texts(css("hgroup b")) == ["twins.csv"]
+}
+
 test "columns that are ignored aren't saved" {
   tab = open_tab("/")
   load(tab, "{fixtures.header},phone\nC1,Geo,7,,,,,555-0100")
   expect has_saved(tab, "Geo") and not has_saved(tab, "555-0100")
+}
+
+test "a file's choices are saved in the form that they were read in, with the names that it lacks" {
+  saved = `{"is_shown":true,"choices":{"off":["Gone","Burst"],"kept":["Credit"],"allowance":6,`
+    + `"urgent":["IRSF","Wangiri"]}}`
+  tab = open_with_saved(saved, key: "file.choices")
+  load(tab, fresh_csv())
+  expect rules_on(tab) == "4 of 5" and ticked(tab) == ["IRSF", "Wangiri"]
+  expect proposed(tab) == "No more can safely go"
+  tab.click("2 h")
+  expect tab.stored(:local, "file.choices") == saved.replace(":6", ":2")
 }
 
 test "tabs share the file, its choices, its replacement and its removal" {
