@@ -6,5 +6,8 @@ limits site
   // A view that made its own sample could look up a verdict that nobody has reviewed.
   only site/src/desk may use site/src/sample/months.sample_for
   only site/src/desk may use site/src/sample/sample.Sample.cases_after
+  // A view that saved for itself could skip the checks that an action makes.
+  only site/src/actions may use site/src/saving.save_step
+  only site/src/actions may use site/src/saving.replace_file, site/src/saving.erase_file
 
 ui site/

@@ -1,11 +1,11 @@
 // The steps that the page tests share: opening the page, working it and reading from it.
 import json
 import test_tabs { BrowserTab, css, open_blank_tab, open_tab, role, wait }
-import ../desk { LoadedFile }
 import ../file/fixtures
 import ../file/team_file
 import ../sample/carrier { CarrierFraud, CarrierRule }
 import ../sample/months { Month }
+import ../saving { LoadedFile }
 
 // Choices for the months, to plant in the browser's storage.
 pub data Planted {

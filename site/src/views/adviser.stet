@@ -1,5 +1,6 @@
 // Proposes one retirement at a time, with the evidence for it and the steps that would follow.
 import icons { Icon }
+import ../actions
 import ../desk
 import ../model/impact { Impact, Proposal }
 import ../model/rules { Rule }
@@ -19,7 +20,7 @@ live proposals = impact.proposals_for(desk.cases.list, desk.off, desk.planned)
 action decide(rule: Rule, retires: Bool) {
   skip if running
 
-  if retires { desk.switch_off([rule]) } else { desk.keep(rule) }
+  if retires { actions.switch_off([rule]) } else { actions.keep(rule) }
   await sleep(350ms)
 }
 
@@ -76,7 +77,7 @@ view Allowance() {
     <h3 id="allowance-label">"Delay you'd accept"</h3>
     <div class="segmented" role="group" aria-labelledby="allowance-label">
       for hours in @offered {
-        <button class="small" aria-pressed={@chosen == hours} on.click={desk.allow_delay(hours)}>
+        <button class="small" aria-pressed={@chosen == hours} on.click={actions.allow_delay(hours)}>
           if hours == 0 { "None" } else { "{hours} h" }
         </button>
       }
@@ -153,7 +154,7 @@ view KeptRules() {
           <button
             class="link"
             aria-label="Reconsider {desk.book.label(rule)}"
-            on.click={desk.reconsider(rule)}
+            on.click={actions.reconsider(rule)}
           >
             "Reconsider"
           </button>

@@ -1,4 +1,5 @@
 // The types of fraud for which no delay is accepted.
+import ../actions
 import ../desk
 import ../file/sheet
 import ../model/rules { FraudType }
@@ -21,9 +22,9 @@ fn is_ticked(name: Text) -> Bool {
 
 fn set_tick(name: Text, is_urgent: Bool) {
   if kind_named(name) is some(kind) {
-    desk.set_urgent(kind, is_urgent)
+    actions.set_urgent(kind, is_urgent)
   } else {
-    desk.untick_unconfirmed(name)
+    actions.untick_unconfirmed(name)
   }
 }
 

@@ -1,5 +1,6 @@
 // One case, with its alerts in the order that they came.
 import widgets/dialog
+import ../actions
 import ../desk
 import ../model/cases { Alert, Case }
 import ../words
@@ -41,7 +42,7 @@ view AlertLine(alert: Alert, last_hour: Int) {
         type="checkbox"
         role="switch"
         checked={@is_on}
-        on.change={desk.set_switch(alert.rule, checked)}
+        on.change={actions.set_switch(alert.rule, checked)}
       />
       {desk.book.label(alert.rule)}
     </label>

@@ -1,11 +1,12 @@
 // "Load your file", and what the page says when a file is refused, is in doubt or can't be stored.
 import icons { Icon }
 import uploads
-import ../desk
+import ../actions
 import ../file/rows { Column }
 import ../file/sheet { LongRows, Refusal, max_alerts, max_bytes }
 import ../file/team_file { Reading }
 import ../model/rules { max_rules, max_types }
+import ../saving
 import ../words
 
 data Refused { name: Text, why: Refusal }
@@ -27,7 +28,7 @@ action load(file: File) {
     return
   }
 
-  file_id = desk.load_file(name, content)
+  file_id = actions.load_file(name, content)
   @doubt = if long_rows.count > 0 { Doubt { file_id, long_rows } } else { none }
 }
 
@@ -48,7 +49,7 @@ pub view LoadButton() {
 }
 
 pub view FileNotices() {
-  if desk.is_file_unsaved {
+  if saving.is_file_unsaved {
     <p class="alert warning" id="unsaved" role="alert">
       "This browser wouldn't store your file. It works in this tab until the page is reloaded."
     </p>
@@ -66,7 +67,7 @@ pub view FileNotices() {
       <button class="small" on.click={@refused = none}>"Dismiss"</button>
     </div>
   }
-  if @doubt is some(doubt) and desk.loaded is some(file) and file.id == doubt.file_id {
+  if @doubt is some(doubt) and saving.loaded is some(file) and file.id == doubt.file_id {
     <LongRowsNotice name={file.name} long_rows={doubt.long_rows}/>
   }
 }

@@ -1,7 +1,9 @@
 import icons { Icon }
+import ../actions
 import ../desk
 import ../file/pattern
 import ../sample/months { Month }
+import ../saving
 import ../words
 import ./loading { LoadButton }
 import ./remove_file { RemoveFile }
@@ -24,13 +26,13 @@ pub view Masthead() {
       <SourceMenu/>
       if not desk.shows_file { <DownloadButton/> }
       <LoadButton/>
-      if desk.loaded is not none or desk.is_file_unreadable { <RemoveFile/> }
+      if saving.loaded is not none or saving.is_file_unreadable { <RemoveFile/> }
       <button
         class="ghost icon"
         aria-label="Undo"
         data-tip="Undo"
-        disabled={not desk.can_undo}
-        on.click={desk.undo_change()}
+        disabled={not saving.can_undo}
+        on.click={saving.undo_step()}
       >
         <Icon name={icons.undo_2}/>
       </button>
@@ -38,8 +40,8 @@ pub view Masthead() {
         class="ghost icon"
         aria-label="Redo"
         data-tip="Redo"
-        disabled={not desk.can_redo}
-        on.click={desk.redo_change()}
+        disabled={not saving.can_redo}
+        on.click={saving.redo_step()}
       >
         <Icon name={icons.redo_2}/>
       </button>
@@ -55,13 +57,17 @@ view SourceMenu() {
     aria-label={if desk.shows_file { "Source of cases" } else { "Month of cases" }}
     value={@chosen}
     on.change={
-      if Month.from_name(value) is some(month) { desk.show_month(month) } else { desk.show_file() }
+      if Month.from_name(value) is some(month) {
+        actions.show_month(month)
+      } else {
+        actions.show_file()
+      }
     }
   >
     for month in Month.all {
       <option value={month.name}>"{month.label}'s cases"</option>
     }
-    if desk.loaded is some(file) { <option value="file">{file.name}</option> }
+    if saving.loaded is some(file) { <option value="file">{file.name}</option> }
   </select>
 }
 

@@ -1,4 +1,5 @@
 // Compares retiring either of two rules with retiring both.
+import ../actions
 import ../desk
 import ../model/impact
 import ../model/overlap
@@ -45,7 +46,7 @@ pub view PairDetails(one: Rule, other: Rule) {
     <WhatIf title="Without just {desk.book.label(other)}" off={@others_off} extra={[other]}/>
     <WhatIf title="Without both" off={@others_off} extra={[one, other]}/>
   }
-  <button disabled={@already_off.size == 2} on.click={desk.switch_off([one, other])}>
+  <button disabled={@already_off.size == 2} on.click={actions.switch_off([one, other])}>
     "Switch both off"
   </button>
 }

@@ -1,18 +1,19 @@
 // "Remove file", which asks first.
 import widgets/dialog
-import ../desk
+import ../actions
+import ../saving
 
 pub view RemoveFile() {
   var is_asking = false
 
   fn ask() {
-    desk.catch_up()
+    saving.catch_up()
     @is_asking = true
   }
 
   fn answer(is_yes: Bool) {
     @is_asking = false
-    if is_yes { desk.remove_file() }
+    if is_yes { actions.remove_file() }
   }
 
   <button class="ghost" on.click={ask()}>"Remove file"</button>
@@ -25,7 +26,7 @@ pub view RemoveFile() {
       on.close={answer(false)}
     >
       <div class="stack">
-        <h2 id="remove-title">"Remove {desk.loaded?.name else "the file"}?"</h2>
+        <h2 id="remove-title">"Remove {saving.loaded?.name else "the file"}?"</h2>
         <p id="remove-losses">
           "This erases it from this browser, with its switches, kept rules, accepted delay "
           "and ticks. It can't be undone."

@@ -1,6 +1,7 @@
 // Reviewing the cases that hold up a retirement, which reveals their made-up verdicts. A team's own
 // cases have none to reveal, so they're listed instead.
 import widgets/toasts
+import ../actions
 import ../desk
 import ../focus { Listed }
 import ../model/rules { Rule }
@@ -19,7 +20,7 @@ pub fn holding_up(rule: Rule) -> List<Int> {
 pub action review(ids: List<Int>) {
   skip if running
 
-  desk.review(ids)
+  actions.review(ids)
   frauds = desk.cases.list.filter(case => ids.has(case.id) and case.is_fraud())
   if frauds.is_empty() {
     toasts.show("Reviewed {words.cases(ids.size)}, and found no fraud.", kind: :success)

@@ -1,3 +1,4 @@
+import ../actions
 import ../desk
 import ../model/credit
 import ../model/impact
@@ -37,7 +38,7 @@ pub view RuleDetails(rule: Rule) {
     <h3>"Without it"</h3>
     <p>"{words.harm(@change)} {words.saving(@change)}"</p>
   </div>
-  <button on.click={desk.set_switch(rule, is_on: @is_off)}>
+  <button on.click={actions.set_switch(rule, is_on: @is_off)}>
     if @is_off { "Switch it back on" } else { "Switch it off" }
   </button>
   <Partners rule={rule}/>

@@ -1,19 +1,21 @@
 // "Start over", which first says what would be lost.
 import widgets/dialog
+import ../actions
 import ../desk
+import ../saving
 import ../words
 
 pub view StartOver() {
   var is_asking = false
 
   fn ask() {
-    desk.catch_up()
+    saving.catch_up()
     @is_asking = true
   }
 
   fn answer(is_yes: Bool) {
     @is_asking = false
-    if is_yes { desk.start_over() }
+    if is_yes { actions.start_over() }
   }
 
   <button class="ghost" disabled={desk.is_untouched} on.click={ask()}>"Start over"</button>

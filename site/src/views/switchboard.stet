@@ -1,4 +1,5 @@
 // The rules as a telephone switchboard, with a switch for each.
+import ../actions
 import ../board_layout { Board, Slot }
 import ../desk
 import ../focus
@@ -92,7 +93,7 @@ view Jack(rule: Rule) {
       role="switch"
       aria-label={desk.book.label(rule)}
       checked={@is_on}
-      on.change={desk.set_switch(rule, checked)}
+      on.change={actions.set_switch(rule, checked)}
     />
     <button
       class="plain name"

@@ -1,13 +1,13 @@
 // Says that what's saved can't be read. Dismissing it writes nothing, so the old text stays put.
-import ../desk
+import ../saving
 
 pub view UnreadableNotices() {
-  if desk.is_unreadable { <ChoicesNotice/> }
-  if desk.is_file_unreadable {
+  if saving.are_month_choices_unreadable { <ChoicesNotice/> }
+  if saving.is_file_unreadable {
     <Notice id="unreadable-file">
       "The file that was saved here couldn't be read, so load it again."
     </Notice>
-  } else if desk.are_file_choices_unreadable {
+  } else if saving.are_file_choices_unreadable {
     <Notice id="unreadable-file">
       "The choices that were saved for your file couldn't be read."
     </Notice>
@@ -16,7 +16,7 @@ pub view UnreadableNotices() {
 
 view ChoicesNotice() {
   // This is what happened as the notice came up, even if a change that fails to save follows it.
-  var outcome = if desk.has_started_afresh {
+  var outcome = if saving.has_started_afresh {
     "the page has started afresh"
   } else {
     "this tab has gone on with its own choices"

@@ -1,4 +1,5 @@
 // Says so when the rules that are off aren't safe to retire, and offers a way back.
+import ../actions
 import ../desk
 import ../model/ledger
 import ../model/plan
@@ -26,7 +27,7 @@ pub view Warning() {
       "Bring back {@to_bring_back}, and it's safe again."
     </p>
     <div class="row">
-      <button class="small" on.click={desk.switch_on(@needed)}>"Make it safe"</button>
+      <button class="small" on.click={actions.switch_on(@needed)}>"Make it safe"</button>
       <button class="small" on.click={records.show_cases()}>"See the cases"</button>
     </div>
   </div>

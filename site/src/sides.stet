@@ -1,0 +1,65 @@
+// What the team has decided, on each of two sides: the made-up months, and its own file. This is
+// what's saved, and what Undo goes back through.
+import json { Json }
+import ./model/choices { Choices, SavedChoices }
+import ./sample/carrier { CarrierFraud, CarrierRule }
+import ./sample/months { Month }
+
+pub data MonthsSide {
+  month: Month = :december,
+  choices: SavedChoices<CarrierRule, CarrierFraud> = SavedChoices {},
+  reviewed: List<Int> = [],
+}
+
+pub MonthsSide is Json
+
+pub data FileSide { is_shown: Bool = false, choices: SavedChoices<Text, Text> = SavedChoices {} }
+pub FileSide is Json
+
+pub data Sides { months: MonthsSide, file: FileSide }
+
+// One of the two sides. A file's comes with the names that its choices go by.
+pub type Side = months | file(rule_names: List<Text>, type_names: List<Text>)
+
+// What's been decided on a side, in the same shape for either. An unconfirmed tick is for a type
+// that the file has no confirmed fraud of.
+pub data Decided { choices: Choices, unconfirmed_ticks: List<Text>, is_untouched: Bool }
+
+pub fn Sides.decided_on(self, side: Side) -> Decided {
+  match side {
+    :months => @months.decided()
+    :file(rule_names, type_names) => @file.decided(rule_names, type_names)
+  }
+}
+
+fn MonthsSide.decided(self) -> Decided {
+  Decided {
+    choices: @choices.among(CarrierRule.all, CarrierFraud.all),
+    unconfirmed_ticks: [],
+    is_untouched: self == MonthsSide { month: @month },
+  }
+}
+
+// Choices for rules that the file lacks are out of sight, so they leave it untouched.
+fn FileSide.decided(self, rule_names: [Text], type_names: [Text]) -> Decided {
+  shown = @choices.among(rule_names, type_names)
+  Decided {
+    choices: shown,
+    unconfirmed_ticks: @choices.unconfirmed_ticks(type_names),
+    is_untouched: shown == Choices(shown.rule_count),
+  }
+}
+
+pub fn Sides.change_choices(edit self, side: Side, make_change: fn(edit Choices)) {
+  match side {
+    :months => @months.choices.change(CarrierRule.all, CarrierFraud.all, make_change)
+    :file(rule_names, type_names) => @file.choices.change(rule_names, type_names, make_change)
+  }
+}
+
+pub fn Sides.start_over(edit self, side: Side) {
+  match side {
+    :months => @months = MonthsSide { month: @months.month }
+    :file(_, _) => @file.choices = SavedChoices {}
+  }
+}
