@@ -1,7 +1,7 @@
 // Reads all of a file's rows, or says why it's refused.
 import csv
 import unicode
-import extra/text_order
+import ../alphabet
 import ../model/rules { max_rules, max_types }
 import ./rows { BadValue, Column, Finding, Row }
 
@@ -171,18 +171,8 @@ fn Tally.finish(self) -> List<Row> {
   @good
 }
 
-pub fn rule_names(all: [Row]) -> List<Text> { alphabetical(all.map(row => row.rule)) }
+pub fn rule_names(all: [Row]) -> List<Text> { alphabet.in_order(all.map(row => row.rule)) }
 
 pub fn type_names(all: [Row]) -> List<Text> {
-  alphabetical(all.filter_map(row => if row.finding is :fraud(kind, _) { kind } else { none }))
-}
-
-// Returns each name once. Names that differ only in case or accents are put in order by their
-// bytes, so that the order of the rows never shows through.
-pub fn alphabetical(names: [Text]) -> List<Text> {
-  claim result.all_distinct(name => name)
-  claim every name in names { result.has(name) }
-  claim every name in result { names.has(name) }
-
-  Set.of(names).keys().map(name => (text_order.sort_key(name), name)).sorted().map(keyed => keyed.1)
+  alphabet.in_order(all.filter_map(row => if row.finding is :fraud(kind, _) { kind } else { none }))
 }

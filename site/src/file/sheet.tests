@@ -103,6 +103,3 @@ test "a file may have 20,000 alerts" {
   expect rows_in(full + ",,,\n").size == 20_000
   expect read_rows(full + each("1,R1,0,fraud,T1,100,", "bad")) fails :too_many_alerts
 }
-
-expect alphabetical(["geo", "R10", "Zone", "Écart", "R2", "Geo", "abroad", "geo"])
-  == ["abroad", "Écart", "Geo", "geo", "R2", "R10", "Zone"]

@@ -1,6 +1,7 @@
 // A team's own cases, gathered from the rows of its file. Everything is put in order by name, so
 // that the order of the rows leaves no trace.
 import json { Json }
+import ../alphabet
 import ../model/caseload { Caseload }
 import ../model/cases { Alert, Case, Verdict }
 import ../model/rules { FraudType, Rule, RuleEntry, Rulebook, max_rules, max_types }
@@ -55,7 +56,7 @@ fn gather(all: [Row]) -> TeamFile {
 
   (rule_names, type_names) = (sheet.rule_names(all), sheet.type_names(all))
   by_case = all.group_by(row => row.case)
-  case_names = sheet.alphabetical(by_case.keys())
+  case_names = alphabet.in_order(by_case.keys())
   cases = List.filled_by(
     case_names.size,
     id => case_from(id, by_case[case_names[id]], rule_names, type_names),

@@ -1,13 +1,13 @@
 // The types of fraud for which no delay is accepted.
 import ../actions
+import ../alphabet
 import ../desk
-import ../file/sheet
 import ../model/rules { FraudType }
 import ../words
 
 // The months' types have an order of their own.
 live listed = if desk.shows_file {
-  sheet.alphabetical(desk.book.types + desk.unconfirmed_ticks)
+  alphabet.in_order(desk.book.types + desk.unconfirmed_ticks)
 } else {
   desk.book.types
 }
