@@ -3,7 +3,7 @@ import page
 import ./desk
 import ./file/team_file { TeamFile }
 import ./model/choices { Choices }
-import ./model/rules { FraudType, Rule }
+import ./model/rules { Rule }
 import ./sample/months { Month }
 import ./saving { LoadedFile }
 import ./sides { Side, Sides }
@@ -34,13 +34,11 @@ pub fn keep(rule: Rule) { change_choices(it => it.keep(rule)) }
 
 pub fn reconsider(rule: Rule) { change_choices(it => it.reconsider(rule)) }
 
-pub fn allow_delay(hours: Size) { change_choices(it => it.allowance.hours = hours) }
+pub fn allow_delay(hours: Size) { change_choices(it => it.allow_delay(hours)) }
 
-pub fn set_urgent(kind: FraudType, is_urgent: Bool) {
-  change_choices(it => it.set_urgent(kind, is_urgent))
+pub fn set_tick(label: Text, is_ticked: Bool) {
+  decide_on_shown_side((it, side) => it.set_tick(side, label, is_ticked))
 }
-
-pub fn untick_unconfirmed(name: Text) { saving.save_step(it => it.file.choices.untick(name)) }
 
 pub fn review(ids: [Int]) { saving.save_step(it => it.months.reviewed.extend(ids)) }
 

@@ -51,7 +51,7 @@ pub live cases = @shown.cases
 live decided = saving.both_sides.decided_on(@side)
 
 pub live choices = @decided.choices
-pub live unconfirmed_ticks = @decided.unconfirmed_ticks
+pub live tickable = @decided.tickable
 pub live is_untouched = @decided.is_untouched
 pub live off = @choices.off
 

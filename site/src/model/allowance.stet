@@ -2,19 +2,15 @@
 import ./cases { Case, Hours }
 import ./rules { FraudType }
 
-// `urgent` has the book's types that are ticked under "Can't wait". An unconfirmed tick is for a
-// type that the book lacks, since no case has been confirmed as that type.
-pub data Allowance {
-  hours: Hours = 0,
-  urgent: List<FraudType> = [],
-  has_unconfirmed_tick: Bool = false,
-}
+// `urgent` has the types that are ticked under "Can't wait". A none stands for any that the book
+// lacks, because no case has been confirmed as one.
+pub data Allowance { hours: Hours = 0, urgent: List<FraudType?> = [] }
 
 // An unreviewed case has no type yet, so it could be of any that's ticked.
 pub fn Allowance.cannot_wait(self, case: Case) -> Bool {
   match case.verdict {
     :fraud(kind, _) => @urgent.has(kind)
-    :unreviewed => not @urgent.is_empty() or @has_unconfirmed_tick
+    :unreviewed => not @urgent.is_empty()
     :false_alarm(_) => false
   }
 }
@@ -25,7 +21,7 @@ pub fn Allowance.hours_for(self, case: Case) -> Hours {
   }
 
   claim if case.verdict == :unreviewed {
-    result == if @urgent.is_empty() and not @has_unconfirmed_tick { @hours } else { 0 }
+    result == if @urgent.is_empty() { @hours } else { 0 }
   }
 
   if @cannot_wait(case) { 0 } else { @hours }

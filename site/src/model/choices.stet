@@ -9,7 +9,7 @@ pub type Choices {
   pub readonly rule_count: RuleCount,
   pub readonly off: List<Rule> = [],
   pub readonly kept: List<Rule> = [],
-  pub allowance: Allowance = Allowance {},
+  pub readonly allowance: Allowance = Allowance {},
 }
   // No rule is in a list twice.
   claim @off.all_distinct(rule => rule) and @kept.all_distinct(rule => rule)
@@ -79,22 +79,7 @@ pub fn Choices.reconsider(edit self, rule: Rule) {
   @kept.retain(other => other != rule)
 }
 
-pub fn Choices.set_urgent(edit self, kind: FraudType, is_urgent: Bool) {
-  claim every other: FraudType {
-    @allowance.urgent.has(other)
-      == if other == kind { is_urgent } else { (old @allowance).urgent.has(other) }
-  }
-
-  // A tick moves no switch.
-  claim @off == old @off and @kept == old @kept and @rule_count == old @rule_count
-  claim @allowance == Allowance { ..old @allowance, urgent: @allowance.urgent }
-
-  if is_urgent {
-    @allowance.urgent.push_unique(kind)
-  } else {
-    @allowance.urgent.retain(other => other != kind)
-  }
-}
+pub fn Choices.allow_delay(edit self, hours: Hours) { @allowance.hours = hours }
 
 // What's saved goes by name, so that it outlasts a change of rulebook. It may list a rule more than
 // once, or one that the book lacks, and likewise a type. `names` are those of the book's rules, in
@@ -107,33 +92,17 @@ pub data SavedChoices<Name, TypeName> {
   urgent: List<TypeName>? = none,
 }
 
-fn SavedChoices.is_urgent<Name, TypeName: Equal + Copy + Owned>(self, name: TypeName) -> Bool {
-  @urgent?.has(name) else false
-}
+pub fn SavedChoices.ticks<Name, TypeName: Copy + Owned>(self) -> List<TypeName> { @urgent else [] }
 
 // Returns the ticked names that aren't among the book's types.
-pub fn SavedChoices.unconfirmed_ticks<Name, TypeName: Equal + Copy + Owned>(
+fn SavedChoices.unconfirmed_ticks<Name, TypeName: Equal + Copy + Owned>(
   self,
   type_names: [TypeName],
 ) -> List<TypeName> {
-  (@urgent else []).filter(name => not type_names.has(name))
+  @ticks().filter(name => not type_names.has(name))
 }
 
-// This goes by name, since the type of an unconfirmed tick has no position in the book.
-pub fn SavedChoices.untick<Name: Equal + Copy + Owned, TypeName: Equal + Copy + Owned>(
-  edit self,
-  name: TypeName,
-) {
-  claim every other: TypeName {
-    @is_urgent(other) == (other != name and (old self).is_urgent(other))
-  }
-
-  claim @off == old @off and @kept == old @kept and @allowance == old @allowance
-
-  @set_ticks((@urgent else []).filter(other => other != name))
-}
-
-fn SavedChoices.set_ticks<Name, TypeName>(edit self, take names: List<TypeName>) {
+fn SavedChoices.replace_ticks<Name, TypeName>(edit self, take names: List<TypeName>) {
   @urgent = if names.is_empty() { none } else { names }
 }
 
@@ -159,18 +128,23 @@ pub fn SavedChoices.among<Name: Equal + Copy + Owned, TypeName: Equal + Copy + O
       == (type_names.get(Int(kind)) is some(name) and @urgent is some(ticked) and ticked.has(name))
   }
 
+  claim result.allowance.urgent.is_empty() == @ticks().is_empty()
+
   // A tick for any other type counts too, since an unreviewed case could be of that type.
-  claim result.allowance.has_unconfirmed_tick
+  claim result.allowance.urgent.has(none)
     == any name in @urgent else [] { not type_names.has(name) }
 
-  has_unconfirmed_tick = not @unconfirmed_ticks(type_names).is_empty()
-  kinds = List.filled_by(type_names.size, position => FraudType(position))
-  urgent = kinds.filter(kind => @is_urgent(type_names[Int(kind)]))
+  var urgent = List<FraudType?>()
+  for position, name in type_names {
+    if @ticks().has(name) { urgent.push(FraudType(position)) }
+  }
+
+  if not @unconfirmed_ticks(type_names).is_empty() { urgent.push(none) }
   Choices(
     names.size,
     off: rules_named(@off, names),
     kept: rules_named(@kept, names),
-    allowance: Allowance { hours: @allowance, urgent, has_unconfirmed_tick },
+    allowance: Allowance { hours: @allowance, urgent },
   )
 }
 
@@ -178,7 +152,33 @@ fn rules_named<Name: Equal + Copy + Owned>(wanted: [Name], names: [Name]) -> Lis
   wanted.filter_map(name => names.find(name).map(position => Rule(position)))
 }
 
-// Takes in these choices for the book's rules and types, and goes on remembering those for others.
+spec fn are_named<Name: Equal + Copy + Owned>(rules: [Rule], saved: [Name], names: [Name]) -> Bool {
+  names.size <= max_rules and every rule: Rule {
+    rules.has(rule) == any name in saved { names.find(name) == Int(rule) }
+  }
+}
+
+fn names_to_save<Name: Equal + Copy + Owned>(
+  rules: [Rule],
+  names: [Name],
+  saved: [Name],
+) -> List<Name> {
+  // Rules that were read from these saved names, and haven't changed, give the same names back.
+  claim if are_named(rules, saved, names) {
+    every name: Name { result.has(name) == saved.has(name) }
+  }
+
+  prove if are_named(rules, saved, names) {
+    every name in saved {
+      if names.find(name) is some(position) { rules.has(Rule(position)) }
+    }
+  }
+
+  saved.filter(name => not names.has(name)) + rules.map(rule => names[Int(rule)])
+}
+
+// Takes in these choices for the book's rules, and goes on remembering those for others. In each
+// list, the names that the book lacks are put first.
 fn SavedChoices.record<Name: Equal + Copy + Owned, TypeName: Equal + Copy + Owned>(
   edit self,
   choices: Choices,
@@ -187,14 +187,12 @@ fn SavedChoices.record<Name: Equal + Copy + Owned, TypeName: Equal + Copy + Owne
 ) {
   claim every name in old @off { names.has(name) or @off.has(name) }
   claim every name in old @kept { names.has(name) or @kept.has(name) }
-  claim every name in (old @urgent) else [] { type_names.has(name) or @is_urgent(name) }
+  claim every name: TypeName { @ticks().has(name) == (old self).ticks().has(name) }
 
-  if choices == @among(names, type_names) { return }
-  @off = @off.filter(name => not names.has(name)) + choices.off.map(rule => names[Int(rule)])
-  @kept = @kept.filter(name => not names.has(name)) + choices.kept.map(rule => names[Int(rule)])
+  @off = names_to_save(choices.off, names, @off)
+  @kept = names_to_save(choices.kept, names, @kept)
   @allowance = choices.allowance.hours
-  confirmed_ticks = choices.allowance.urgent.map(kind => type_names[Int(kind)])
-  @set_ticks(@unconfirmed_ticks(type_names) + confirmed_ticks)
+  @replace_ticks(@unconfirmed_ticks(type_names) + type_names.filter(name => @ticks().has(name)))
 }
 
 pub fn SavedChoices.change<Name: Equal + Copy + Owned, TypeName: Equal + Copy + Owned>(
@@ -203,7 +201,33 @@ pub fn SavedChoices.change<Name: Equal + Copy + Owned, TypeName: Equal + Copy + 
   type_names: [TypeName],
   make_change: fn(edit Choices),
 ) {
-  var choices = @among(names, type_names)
+  before = @among(names, type_names)
+  var choices = copy before
   make_change(edit choices)
-  @record(choices, names, type_names)
+  if choices != before { @record(choices, names, type_names) }
+}
+
+// A tick is changed by its name, since its type may have no position in the book.
+pub fn SavedChoices.set_tick<Name: Equal + Copy + Owned, TypeName: Equal + Copy + Owned>(
+  edit self,
+  names: [Name],
+  type_names: [TypeName],
+  name: TypeName,
+  is_ticked: Bool,
+) {
+  claim every other: TypeName {
+    @ticks().has(other) == if other == name { is_ticked } else { (old self).ticks().has(other) }
+  }
+
+  // A tick moves no switch.
+  claim every rule: Name { @off.has(rule) == (old @off).has(rule) }
+  claim every rule: Name { @kept.has(rule) == (old @kept).has(rule) }
+  claim @allowance == old @allowance
+
+  if @ticks().has(name) == is_ticked { return }
+
+  // Any change to one of the book's own rules or types puts the saved lists in order.
+  if type_names.has(name) { @record(@among(names, type_names), names, type_names) }
+  others = @ticks().filter(other => other != name)
+  @replace_ticks(if is_ticked { others + [name] } else { others })
 }

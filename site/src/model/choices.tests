@@ -22,22 +22,19 @@ test "a rule that's kept while it's off stays off, and is kept when it comes bac
 test "a tick goes by its type's name, and one for a type that the book lacks still counts" {
   types: List<Text> = ["IRSF", "Wangiri"]
   var saved = SavedChoices<Text, Text> { urgent: ["Wangiri", "Gone", "Wangiri"] }
-  expect saved.among([], types).allowance.urgent == [FraudType(1)]
-  expect saved.among([], []) == Choices(0, allowance: Allowance { has_unconfirmed_tick: true })
-  saved.change([], types, it => it.set_urgent(FraudType(1), false))
-  saved.change([], types, it => it.set_urgent(FraudType(0), true))
+  expect saved.among([], types).allowance.urgent == [FraudType(1), none]
+  expect saved.among([], []) == Choices(0, allowance: Allowance { urgent: [none] })
+  saved.set_tick([], types, "Wangiri", false)
+  saved.set_tick([], types, "IRSF", true)
   expect saved.urgent == some(["Gone", "IRSF"])
 }
 
 test "taking back the only tick leaves no trace of it" {
   types: List<Text> = ["IRSF"]
   var saved = SavedChoices<Text, Text> {}
-  for is_urgent in [true, true, false] {
-    saved.change([], types, it => it.set_urgent(FraudType(0), is_urgent))
-  }
-
+  for is_ticked in [true, true, false] { saved.set_tick([], types, "IRSF", is_ticked) }
   expect saved == SavedChoices {}
   saved.urgent = ["Gone", "Gone"]
-  saved.untick("Gone")
+  saved.set_tick([], types, "Gone", false)
   expect saved == SavedChoices {}
 }

@@ -27,7 +27,9 @@ pub fn false_alarm(minutes: Minutes, alerts: [(Rule, Hours)]) -> Case {
 
 pub fn unreviewed(alerts: [(Rule, Hours)]) -> Case { case_with(:unreviewed, alerts) }
 
-pub fn within(hours: Hours, urgent: [FraudType] = []) -> Allowance { Allowance { hours, urgent } }
+pub fn within(hours: Hours, urgent: [FraudType] = []) -> Allowance {
+  Allowance { hours, urgent: urgent.map(kind => some(kind)) }
+}
 
 // Gives each case an id of its own, as the functions that count cases require.
 pub fn numbered(cases: [Case]) -> List<Case> {

@@ -98,9 +98,7 @@ pub fn late_urgent(cases: [Case], off: [Rule], allowance: Allowance) -> LateUrge
   })
 
   claim result.unreviewed == cases.count(case => {
-    case.verdict == :unreviewed
-      and (allowance.urgent.size > 0 or allowance.has_unconfirmed_tick)
-      and case.delay(off) > 0
+    case.verdict == :unreviewed and allowance.urgent.size > 0 and case.delay(off) > 0
   })
 
   late = cases.filter(case => allowance.cannot_wait(case) and case.outcome(off) == :later)
