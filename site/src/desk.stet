@@ -1,5 +1,6 @@
 // The cases that are shown, the choices that apply to them, and the figures that follow.
 import ./model/caseload { Caseload }
+import ./model/cover { Covered }
 import ./model/ledger
 import ./model/plan
 import ./model/rules { Rule, Rulebook }
@@ -66,6 +67,22 @@ pub fn standing_of(rule: Rule) -> Standing { @standings[Int(rule)] }
 
 pub fn rules_that_are(wanted: Standing) -> List<Rule> {
   @book.rules().filter(rule => standing_of(rule) == wanted)
+}
+
+pub fn covers_of(rule: Rule) -> List<Rule> {
+  cover.covers_of(rule, @standings, @cases.list, @choices)
+}
+
+pub fn covered_by(rule: Rule) -> Covered {
+  cover.covered_by(rule, standing_of(rule), @planned, @cases.list, @choices)
+}
+
+pub fn holding_up(rule: Rule) -> List<Int> {
+  cover.holding_up(rule, @planned, @cases.list, @choices)
+}
+
+pub fn count_frauds_needing(rule: Rule) -> Int {
+  cover.count_frauds_needing(rule, @cases.list, @choices)
 }
 
 pub fn name_of_case(id: Int) -> Text {

@@ -52,60 +52,6 @@ pub fn harmed_by(cases: [Case], choices: Choices, extra: [Rule]) -> List<Case> {
   })
 }
 
-// Returns those of `others` that can't be retired along with `rule`.
-pub fn conflicts_of(rule: Rule, others: [Rule], cases: [Case], choices: Choices) -> List<Rule> {
-  claim every other: Rule {
-    result.has(other)
-      == (others.has(other)
-        and not safety.is_safe(cases, choices.off, [rule, other], choices.allowance))
-  }
-
-  others.filter(other => not safety.is_safe(cases, choices.off, [rule, other], choices.allowance))
-}
-
-// Whether a confirmed fraud would be lost, or caught too late, if `extra` were retired too.
-pub fn harms_fraud(cases: [Case], choices: Choices, extra: [Rule]) -> Bool {
-  cases.any(case => {
-    case.is_fraud() and safety.is_harmed(case, choices.off, extra, choices.allowance)
-  })
-}
-
-// Returns those of `others` that a confirmed fraud keeps from being retired along with `rule`.
-pub fn fraud_conflicts_of(
-  rule: Rule,
-  others: [Rule],
-  cases: [Case],
-  choices: Choices,
-) -> List<Rule> {
-  claim every other: Rule {
-    result.has(other) == (others.has(other) and harms_fraud(cases, choices, [rule, other]))
-  }
-
-  others.filter(other => harms_fraud(cases, choices, [rule, other]))
-}
-
-// Fraud is found to need a rule as cover just when that rule would be marked "Needed" once the
-// safe ones had gone. They may be the whole plan, or one proposal.
-pub proof fn cover_is_needed_afterward(
-  cases: [Case],
-  choices: Choices,
-  gone: [Rule],
-  rule: Rule,
-  together: [Rule],
-  after: Choices,
-) {
-  require has_no_repeat(cases), safety.is_safe(cases, choices.off, gone, choices.allowance)
-  require every each: Rule { together.has(each) == (gone.has(each) or each == rule) }
-  require every each: Rule {
-    after.off.has(each) == (choices.off.has(each) or gone.has(each))
-  }
-
-  require after.allowance == choices.allowance, after.is_undecided(rule)
-
-  spec mark = standing_of(rule, cases, after, plan.plan_for(cases, after))
-  claim harms_fraud(cases, choices, together) == (mark == :needed)
-}
-
 // Whichever of the rules that are marked safe someone picks, those are safe to retire together.
 pub proof fn marked_safe_is_safe_together(cases: [Case], choices: Choices, picked: [Rule]) {
   require has_no_repeat(cases)

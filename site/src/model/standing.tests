@@ -20,8 +20,3 @@ test "the second of two duplicates is cover, and becomes needed when the first g
   expect standings(example_cases(), Choices(40, off: [a])) == [:off, :needed, :needed, :unproven]
   expect standings(example_cases(), Choices(40, kept: [a])) == [:kept, :safe, :needed, :unproven]
 }
-
-test "a rule that's cover names the planned rules that rely on it" {
-  cases = [fraud(100, [(a, 1), (b, 1)]), fraud(20, [(c, 0), (d, 0)])]
-  expect conflicts_of(b, [a, c], cases, Choices(40)) == [a]
-}

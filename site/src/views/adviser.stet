@@ -4,7 +4,6 @@ import ../actions
 import ../desk
 import ../model/impact { Impact, Proposal }
 import ../model/rules { Rule }
-import ../model/standing
 import ../words
 import ./cant_wait { CantWait }
 import ./reviews { Backlog }
@@ -86,7 +85,7 @@ view Allowance() {
 }
 
 view NextProposal(next: Proposal) {
-  live must_stay = covers_of(next.rule)
+  live must_stay = desk.covers_of(next.rule)
 
   <div class="proposal">
     <div role="status">
@@ -109,14 +108,6 @@ view NextProposal(next: Proposal) {
       }
     </ul>
   </div>
-}
-
-// An unreviewed case may hold up a rule that's also the only cover for a confirmed fraud.
-fn covers_of(rule: Rule) -> List<Rule> {
-  marked = standing.conflicts_of(rule, desk.rules_that_are(:cover), desk.cases.list, desk.choices)
-  held_up =
-    standing.fraud_conflicts_of(rule, desk.rules_that_are(:unproven), desk.cases.list, desk.choices)
-  (marked + held_up).sorted_by(cover => Int(cover))
 }
 
 fn coverage(next: Impact) -> Text {

@@ -5,16 +5,9 @@ import ../actions
 import ../desk
 import ../focus { Listed }
 import ../model/rules { Rule }
-import ../model/standing
 import ../words
 import ./records
 import ./rule_link { RuleLink }
-
-// Returns the ids of the unreviewed cases that stop a rule from joining the plan.
-pub fn holding_up(rule: Rule) -> List<Int> {
-  harmed = standing.harmed_by(desk.cases.list, desk.choices, desk.planned + [rule])
-  harmed.filter(case => case.is_unreviewed()).map(case => case.id)
-}
 
 // The pause stops a double click from reaching the button that moves into this one's place.
 pub action review(ids: List<Int>) {
@@ -36,7 +29,7 @@ pub action review(ids: List<Int>) {
 }
 
 pub fn review_or_list(rule: Rule) {
-  ids = holding_up(rule)
+  ids = desk.holding_up(rule)
   if desk.shows_file {
     records.show_cases(only: Listed { rule, ids: Set.of(ids) })
   } else {
@@ -53,7 +46,7 @@ pub view Backlog() {
       <h3>"Held up by unreviewed cases"</h3>
       <ul class="backlog">
         for rule in @waiting {
-          count = holding_up(rule).size.with_commas()
+          count = desk.holding_up(rule).size.with_commas()
           <li>
             <RuleLink rule={rule}/>
             <button

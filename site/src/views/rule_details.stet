@@ -1,11 +1,11 @@
 import ../actions
 import ../desk
+import ../model/cover { Covered }
 import ../model/credit
 import ../model/impact
 import ../model/lens { Lens }
 import ../model/overlap
 import ../model/rules { Rule }
-import ../model/standing
 import ../words
 import ./inspector
 import ./marks { Breakdown, StandingBadge }
@@ -19,7 +19,7 @@ pub view RuleDetails(rule: Rule) {
   if desk.book.entry(rule).trigger is some(trigger) { <p class="hint">"{trigger}."</p> }
   <p class="reason"><StandingBadge standing={desk.standing_of(rule)}/> " {reason_for(rule)}"</p>
   if desk.standing_of(rule) == :unproven {
-    ids = reviews.holding_up(rule)
+    ids = desk.holding_up(rule)
     <button class="primary" on.click={reviews.review_or_list(rule)}>
       if desk.shows_file {
         "List {ids.size.with_commas()}"
@@ -50,41 +50,25 @@ fn reason_for(rule: Rule) -> Text {
     :kept => "It won't be proposed."
     :off => "These figures show what it would add to the rules that are on."
     :unproven => {
-      waiting = words.cases(reviews.holding_up(rule).size)
-      if covered_for_fraud(rule) is some(others) {
-        "It's the cover for {others} in catching confirmed fraud, "
-          + "and {waiting} that nobody has reviewed might need it too."
-      } else {
+      waiting = words.cases(desk.holding_up(rule).size)
+      covered = desk.covered_by(rule)
+      if covered.is_empty() {
         "No confirmed fraud needs it, but {waiting} that nobody has reviewed might."
-      }
-    }
-    :needed => {
-      harmed = standing.harmed_by(desk.cases.list, desk.choices, [rule])
-      "It's needed to catch {words.cases(harmed.count(case => case.is_fraud()))} of fraud in time."
-    }
-    :cover => {
-      covered = standing.conflicts_of(rule, desk.planned, desk.cases.list, desk.choices)
-      others = if covered.is_empty() {
-        "those marked safe"
       } else {
-        words.names(desk.book.labels(covered))
+        "It's the cover for {describe(covered)} in catching confirmed fraud, "
+          + "and {waiting} that nobody has reviewed might need it too."
       }
-
-      "It could go by itself, but not along with {others}."
     }
+    :needed =>
+      "It's needed to catch {words.cases(desk.count_frauds_needing(rule))} of fraud in time."
+    :cover => "It could go by itself, but not along with {describe(desk.covered_by(rule))}."
   }
 }
 
-// Names the rules marked safe that a confirmed fraud would need this one to stand in for, if any.
-fn covered_for_fraud(rule: Rule) -> Text? {
-  if not standing.harms_fraud(desk.cases.list, desk.choices, desk.planned + [rule]) { return none }
-  covered = standing.fraud_conflicts_of(rule, desk.planned, desk.cases.list, desk.choices)
-  if covered.is_empty() { return "those marked safe" }
-
-  names = words.names(desk.book.labels(covered))
-  rest = desk.planned.filter(other => not covered.has(other))
-  covers_more = standing.harms_fraud(desk.cases.list, desk.choices, rest + [rule])
-  if covers_more { "{names} and others marked safe" } else { names }
+fn describe(covered: Covered) -> Text {
+  if covered.named.is_empty() { return "those marked safe" }
+  names = words.names(desk.book.labels(covered.named))
+  if covered.has_others { "{names} and others marked safe" } else { names }
 }
 
 // This is the keyboard's way to a cord, so it lists them all.
