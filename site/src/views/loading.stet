@@ -8,6 +8,7 @@ import ../file/team_file { Reading }
 import ../model/rules { max_rules, max_types }
 import ../saving
 import ../words
+import ./notice { Notice }
 
 data Refused { name: Text, why: Refusal }
 
@@ -54,39 +55,34 @@ pub view FileNotices() {
       "This browser wouldn't store your file. It works in this tab until the page is reloaded."
     </p>
   }
-  if @refused is some(file) {
-    <div class="alert danger" id="refused" role="alert">
-      <div>
-        <p><b>"{file.name} wasn't loaded, and nothing has changed."</b> " {explain(file.why)}"</p>
-        if file.why is :bad_rows(_, first) {
-          <ul>
-            for bad in first { <li>"Line {bad.line}: {bad.reason}"</li> }
-          </ul>
-        }
-      </div>
-      <button class="small" on.click={@refused = none}>"Dismiss"</button>
-    </div>
-  }
+  if @refused is some(file) { <RefusalNotice name={file.name} why={file.why}/> }
   if @doubt is some(doubt) and saving.loaded is some(file) and file.id == doubt.file_id {
     <LongRowsNotice name={file.name} long_rows={doubt.long_rows}/>
   }
 }
 
+view RefusalNotice(name: Str, why: Refusal) {
+  live lines: List<Text> = if why is :bad_rows(_, first) {
+    first.map(bad => "Line {bad.line}: {bad.reason}")
+  } else {
+    []
+  }
+
+  <Notice id="refused" tone="danger" lines={@lines} on.dismiss={@refused = none}>
+    <b>"{name} wasn't loaded, and nothing has changed."</b>
+    " {explain(why)}"
+  </Notice>
+}
+
 view LongRowsNotice(name: Str, long_rows: LongRows) {
-  <div class="alert warning" id="long-rows" role="alert">
-    <div>
-      <p>
-        <b>"A stray quote may have hidden alerts in {name}."</b>
-        " It has {words.counted(long_rows.count, "row")} that "
-        if long_rows.count == 1 { "runs" } else { "run" }
-        " over several lines.{only_the_first(long_rows.first.size, long_rows.count)}"
-      </p>
-      <ul>
-        for row in long_rows.first { <li>"Lines {row.first_line} to {row.last_line}"</li> }
-      </ul>
-    </div>
-    <button class="small" on.click={@doubt = none}>"Dismiss"</button>
-  </div>
+  live lines = long_rows.first.map(row => "Lines {row.first_line} to {row.last_line}")
+
+  <Notice id="long-rows" tone="warning" lines={@lines} on.dismiss={@doubt = none}>
+    <b>"A stray quote may have hidden alerts in {name}."</b>
+    " It has {words.counted(long_rows.count, "row")} that "
+    if long_rows.count == 1 { "runs" } else { "run" }
+    " over several lines.{only_the_first(long_rows.first.size, long_rows.count)}"
+  </Notice>
 }
 
 fn only_the_first(listed: Int, count: Int) -> Text {

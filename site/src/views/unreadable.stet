@@ -1,16 +1,17 @@
 // Says that what's saved can't be read. Dismissing it writes nothing, so the old text stays put.
 import ../saving
+import ./notice { Notice }
 
 pub view UnreadableNotices() {
   if saving.are_month_choices_unreadable { <ChoicesNotice/> }
   if saving.is_file_unreadable {
-    <Notice id="unreadable-file">
+    <OldTextNotice id="unreadable-file">
       "The file that was saved here couldn't be read, so load it again."
-    </Notice>
+    </OldTextNotice>
   } else if saving.are_file_choices_unreadable {
-    <Notice id="unreadable-file">
+    <OldTextNotice id="unreadable-file">
       "The choices that were saved for your file couldn't be read."
-    </Notice>
+    </OldTextNotice>
   }
 }
 
@@ -22,19 +23,18 @@ view ChoicesNotice() {
     "this tab has gone on with its own choices"
   }
 
-  <Notice id="unreadable">"What was saved here couldn't be read, so {@outcome}."</Notice>
+  <OldTextNotice id="unreadable">
+    "What was saved here couldn't be read, so {@outcome}."
+  </OldTextNotice>
 }
 
-view Notice(id: HtmlName, children: view()) {
+view OldTextNotice(id: HtmlName, children: view()) {
   var is_dismissed = false
 
   if not @is_dismissed {
-    <div class="alert warning" id={id} role="alert">
-      <p>
-        children()
-        " This browser still has the old text."
-      </p>
-      <button class="small" on.click={@is_dismissed = true}>"Dismiss"</button>
-    </div>
+    <Notice id={id} tone="warning" on.dismiss={@is_dismissed = true}>
+      children()
+      " This browser still has the old text."
+    </Notice>
   }
 }

@@ -1,2 +1,0 @@
-.alert { display: flex; align-items: center; justify-content: space-between; gap: 12px }
-button { flex: none }
