@@ -6,6 +6,7 @@ import ../model/impact { Impact, Proposal }
 import ../model/rules { Rule }
 import ../words
 import ./cant_wait { CantWait }
+import ./double_click
 import ./reviews { Backlog }
 import ./rule_link { RuleLink }
 import ./warning { Warning }
@@ -14,13 +15,11 @@ const allowances: List<Size> = [0, 2, 6, 24]
 
 live proposals = impact.proposals_for(desk.cases.list, desk.off, desk.planned)
 
-// The next proposal appears under the same buttons, so the pause stops a double click from
-// deciding on a rule that nobody has seen.
 action decide(rule: Rule, retires: Bool) {
   skip if running
 
   if retires { actions.switch_off([rule]) } else { actions.keep(rule) }
-  await sleep(350ms)
+  await double_click.wait_out()
 }
 
 pub view Adviser() {

@@ -6,10 +6,10 @@ import ../desk
 import ../focus { Listed }
 import ../model/rules { Rule }
 import ../words
+import ./double_click
 import ./records
 import ./rule_link { RuleLink }
 
-// The pause stops a double click from reaching the button that moves into this one's place.
 pub action review(ids: List<Int>) {
   skip if running
 
@@ -25,20 +25,51 @@ pub action review(ids: List<Int>) {
     )
   }
 
-  await sleep(350ms)
+  await double_click.wait_out()
 }
 
-pub fn review_or_list(rule: Rule) {
-  ids = desk.holding_up(rule)
+pub type Place = backlog | inspector
+
+// The button for the cases that hold up a rule.
+pub view Offer(rule: Rule, place: Place) {
+  live ids = desk.holding_up(rule)
+
   if desk.shows_file {
-    records.show_cases(only: Listed { rule, ids: Set.of(ids) })
+    <OfferButton
+      rule={rule}
+      place={place}
+      label="List {@ids.size.with_commas()}"
+      on.press={records.show_cases(only: Listed { rule, ids: Set.of(@ids) })}
+    />
   } else {
-    review(ids)
+    <OfferButton
+      rule={rule}
+      place={place}
+      label={review_label(place, @ids.size)}
+      on.press={review(@ids)}
+    />
+  }
+}
+
+fn review_label(place: Place, count: Int) -> Text {
+  if place == :backlog { return "Review {count.with_commas()}" }
+  if count == 1 { "Review that case" } else { "Review those cases" }
+}
+
+view OfferButton(rule: Rule, place: Place, label: Str, on.press) {
+  match place {
+    :inspector => <button class="primary" on.click={on.press()}>{label}</button>
+    :backlog => <button
+      class="link"
+      aria-label="{label} for {desk.book.label(rule)}"
+      on.click={on.press()}
+    >
+      {label}
+    </button>
   }
 }
 
 pub view Backlog() {
-  live verb = if desk.shows_file { "List" } else { "Review" }
   live waiting = desk.rules_that_are(:unproven)
 
   if not @waiting.is_empty() {
@@ -46,17 +77,7 @@ pub view Backlog() {
       <h3>"Held up by unreviewed cases"</h3>
       <ul class="backlog">
         for rule in @waiting {
-          count = desk.holding_up(rule).size.with_commas()
-          <li>
-            <RuleLink rule={rule}/>
-            <button
-              class="link"
-              aria-label="{@verb} {count} for {desk.book.label(rule)}"
-              on.click={review_or_list(rule)}
-            >
-              "{@verb} {count}"
-            </button>
-          </li>
+          <li><RuleLink rule={rule}/><Offer rule={rule} place={:backlog}/></li>
         }
       </ul>
     </div>

@@ -9,7 +9,7 @@ import ../model/rules { Rule }
 import ../words
 import ./inspector
 import ./marks { Breakdown, StandingBadge }
-import ./reviews
+import ./reviews { Offer }
 
 pub view RuleDetails(rule: Rule) {
   live is_off = desk.off.has(rule)
@@ -18,18 +18,7 @@ pub view RuleDetails(rule: Rule) {
 
   if desk.book.entry(rule).trigger is some(trigger) { <p class="hint">"{trigger}."</p> }
   <p class="reason"><StandingBadge standing={desk.standing_of(rule)}/> " {reason_for(rule)}"</p>
-  if desk.standing_of(rule) == :unproven {
-    ids = desk.holding_up(rule)
-    <button class="primary" on.click={reviews.review_or_list(rule)}>
-      if desk.shows_file {
-        "List {ids.size.with_commas()}"
-      } else if ids.size == 1 {
-        "Review that case"
-      } else {
-        "Review those cases"
-      }
-    </button>
-  }
+  if desk.standing_of(rule) == :unproven { <Offer rule={rule} place={:inspector}/> }
   <div>
     <h3>"{if @is_off { "Would fire" } else { "Fires" }} on {words.cases(@caught.total())}"</h3>
     <Breakdown pieces={marks.credit_pieces(@caught)}/>
