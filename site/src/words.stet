@@ -13,14 +13,10 @@ pub fn work(minutes: Int) -> Text {
   "{tenths / 10}.{tenths % 10} h"
 }
 
-pub fn counted(count: Int, noun: Str) -> Text {
-  "{count.with_commas()} {noun}{if count == 1 { "" } else { "s" }}"
-}
-
-pub fn cases(count: Int) -> Text { counted(count, "case") }
+pub fn cases(count: Int) -> Text { count.with_noun("case") }
 
 pub fn contents(file: TeamFile) -> Text {
-  (alerts, rules) = (counted(file.alert_count, "alert"), counted(file.rule_names.size, "rule"))
+  (alerts, rules) = (file.alert_count.with_noun("alert"), file.rule_names.size.with_noun("rule"))
   "{alerts}, {cases(file.case_names.size)} and {rules}"
 }
 
@@ -44,7 +40,7 @@ pub fn verdict(found: Verdict, book: Rulebook) -> Text {
 
 pub fn saving(impact: Impact) -> Text {
   if impact.false_alarms_gone == 0 { return "Saves no review work." }
-  gone = impact.false_alarms_gone.with_noun("false alarm", "false alarms")
+  gone = impact.false_alarms_gone.with_noun("false alarm")
   "Ends {gone}, and saves {work(impact.minutes_saved)} of review."
 }
 

@@ -23,6 +23,11 @@ fn one_of_each_kind(off: [CarrierRule]) -> List<Case> {
   examples.map(example => example else panic("December has a case of each kind"))
 }
 
+test "only the tables' section has the id that the page scrolls to" {
+  tab = open_tab("/")
+  expect tab.count(css("[id=records-panel]")) == 1 and tab.count(css("section#records-panel")) == 1
+}
+
 test "a rule's row has what it catches alone and first" {
   tab = open_tab("/")
   search(tab, "birth date")

@@ -5,7 +5,7 @@ import ./steps { flip, load }
 
 with test_tabs
 
-const tables = css("section#records-panel")
+const tables = css("#records-panel")
 const page_margin = 40.0
 
 fn open_at(width: Int, height: Int) -> BrowserTab {

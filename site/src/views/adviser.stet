@@ -46,7 +46,7 @@ view Finished() {
   <div class="proposal finished" role="status">
     <h3>"No more can safely go"</h3>
     <p>
-      "With {desk.off.size.with_noun("rule", "rules")} off, reviewers spend "
+      "With {desk.off.size.with_noun("rule")} off, reviewers spend "
       <b>"{words.work(@minutes.dropped)} less"</b>
       " on false alarms, out of {words.work(@minutes.total())}."
     </p>

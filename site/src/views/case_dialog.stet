@@ -56,7 +56,7 @@ view AlertLine(alert: Alert, last_hour: Int) {
 fn stakes(case: Case) -> Text {
   match case.verdict {
     :fraud(_, loss) => "It costs {words.dollars(loss)} if nobody stops it."
-    :false_alarm(minutes) => "A reviewer spent {words.counted(minutes, "minute")} clearing it."
+    :false_alarm(minutes) => "A reviewer spent {minutes.with_noun("minute")} clearing it."
     :unreviewed => "It could be fraud, so it's never safe to drop."
   }
 }

@@ -3,6 +3,7 @@ import ../board_layout { Board }
 import ../desk
 import ../model/overlap { Overlap }
 import ../model/rules { Rule }
+import ../words
 import ./inspector
 
 const thickest_pixels = 13.0
@@ -56,6 +57,6 @@ fn thickness(cases: Int, pixels_per_case: F64) -> Text {
 }
 
 fn describe(overlap: Overlap) -> Text {
-  shared = overlap.shared.with_noun("case", "cases")
+  shared = words.cases(overlap.shared)
   "{desk.book.label(overlap.one)} + {desk.book.label(overlap.other)}: {shared}, {overlap.fraud} confirmed fraud"
 }

@@ -79,7 +79,7 @@ view LongRowsNotice(name: Str, long_rows: LongRows) {
 
   <Notice id="long-rows" tone="warning" lines={@lines} on.dismiss={@doubt = none}>
     <b>"A stray quote may have hidden alerts in {name}."</b>
-    " It has {words.counted(long_rows.count, "row")} that "
+    " It has {long_rows.count.with_noun("row")} that "
     if long_rows.count == 1 { "runs" } else { "run" }
     " over several lines.{only_the_first(long_rows.first.size, long_rows.count)}"
   </Notice>
@@ -103,7 +103,7 @@ fn explain(why: Refusal) -> Text {
       "Its header {faults.join(", and ")}."
     }
     :bad_rows(count, first) =>
-      "It has {words.counted(count, "bad row")}.{only_the_first(first.size, count)}"
+      "It has {count.with_noun("bad row")}.{only_the_first(first.size, count)}"
   }
 }
 

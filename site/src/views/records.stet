@@ -27,7 +27,7 @@ pub fn show_cases(only: Listed? = none) {
 pub view Records() {
   <section class="panel" id="records-panel" aria-label="Tables">
     <tabs.Tabs
-      id="records"
+      id="listing"
       aria-label="Tables"
       items={Listing.all}
       selected={@listing}
@@ -35,7 +35,7 @@ pub view Records() {
     >
       view label(tab) { {tab.label} }
     </tabs.Tabs>
-    <tabs.Panel id="records" class="listing">
+    <tabs.Panel id="listing" class="listing">
       <div class="row picks">
         <Filters/>
         if @listing == :cases and not focus.picked.rules.is_empty() {
