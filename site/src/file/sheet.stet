@@ -3,13 +3,13 @@ import csv
 import unicode
 import ../alphabet
 import ../model/rules { max_rules, max_types }
+import ./excerpt { Excerpt }
 import ./rows { BadValue, Column, Finding, Row }
 
 pub const max_alerts = 20_000
 pub const max_bytes = 10_000_000
-const rows_listed = 10
 
-pub data BadRow { key line: Int, reason: Text }
+pub data BadRow { line: Int, reason: Text }
 
 pub type Refusal =
   | too_large
@@ -19,13 +19,12 @@ pub type Refusal =
   | too_many_alerts
   | too_many_rules
   | too_many_types
-  | bad_rows(count: Int, first: List<BadRow>)
+  | bad_rows(Excerpt<BadRow>)
 
 // A row that runs over several lines may have a long note, or stray quotes that hide other rows.
-pub data LongRow { key first_line: Int, last_line: Int }
-pub data LongRows { count: Size = 0, first: List<LongRow> = [] }
+pub data MultilineRow { first_line: Int, last_line: Int }
 
-pub data Sheet { rows: List<Row>, long_rows: LongRows }
+pub data Sheet { rows: List<Row>, multiline: Excerpt<MultilineRow> }
 
 // The rows are within the limits, and those of one case all say the same about it.
 pub spec fn is_good(all: [Row]) -> Bool {
@@ -40,33 +39,37 @@ pub fn read_rows(text: Str) -> Sheet {
     rule_names(result.rows).size <= max_rules and type_names(result.rows).size <= max_types
   }
 
-  var header: Header? = none, tally = Tally {}, long_rows = LongRows {}
-  for_each_row(text, (line, found) => match found {
-    :broken(reason) => {
-      if header is none { fail Refusal.bad_rows(1, [BadRow { line, reason }]) }
-      tally.refuse(line, reason)
-    }
-    :cells(cells) => {
-      long_rows.add_if_long(line, cells)
-      if header is some(known) {
-        tally.read(line, cells, known) catch BadValue(bad) { tally.refuse(line, bad.reason) }
-      } else if not is_blank(cells) {
-        header = Header(cells)
+  var header: Header? = none, tally = Tally {}, multiline = Excerpt<MultilineRow> {}
+  for_each_row(text, (line, found) => {
+    invariant tally.count_alerts() <= max_alerts
+
+    match found {
+      :broken(reason) => {
+        tally.refuse(line, reason)
+        if header is none { fail Refusal.bad_rows(tally.bad) }
+      }
+      :cells(cells) => {
+        breaks = count_breaks(cells)
+        if breaks > 0 {
+          multiline.add(MultilineRow { first_line: line, last_line: line + breaks })
+        }
+
+        if header is some(known) {
+          tally.read(line, cells, known) catch BadValue(bad) { tally.refuse(line, bad.reason) }
+        } else if not is_blank(cells) {
+          header = Header(cells)
+        }
       }
     }
+
+    // This limit is checked after each row, so that the rest of a huge file needn't be read.
+    if tally.count_alerts() > max_alerts { fail Refusal.too_many_alerts }
   })
 
-  Sheet { rows: tally.finish(), long_rows }
+  Sheet { rows: tally.finish(), multiline }
 }
 
-fn LongRows.add_if_long(edit self, first_line: Int, cells: [Text]) {
-  breaks = cells.sum(cell => cell.bytes.count(byte => byte == '\n'))
-  if breaks == 0 { return }
-  @count += 1
-  if @first.size < rows_listed {
-    @first.push(LongRow { first_line, last_line: first_line + breaks })
-  }
-}
+fn count_breaks(cells: [Text]) -> Int { cells.sum(cell => cell.bytes.count(byte => byte == '\n')) }
 
 type Found = cells([Text]) | broken(reason: Text)
 
@@ -118,16 +121,15 @@ fn Header.new(cells: [Text]) -> Header {
 type Tally {
   good: List<Row> = [],
   firsts: Map<Text, (Int, Finding)> = Map(),
-  bad_count: Size = 0,
-  bad: List<BadRow> = [],
+  bad: Excerpt<BadRow> = Excerpt {},
 }
   claim every row in @good {
     @firsts.get(row.case) is some((_, finding)) and finding == row.finding
   }
 
-fn Tally.read(edit self, line: Int, cells: [Text], header: Header) {
-  if @good.size + @bad_count > max_alerts { fail Refusal.too_many_alerts }
+fn Tally.count_alerts(self) -> Int { @good.size + @bad.count }
 
+fn Tally.read(edit self, line: Int, cells: [Text], header: Header) {
   // Even a blank cell too many may be the only sign that a loss of 1,200 was split in two.
   if cells.size > header.width and not is_blank(cells) {
     fail BadValue {
@@ -154,19 +156,17 @@ fn Tally.add(edit self, line: Int, take row: Row) {
   @good.push(row)
 }
 
-fn Tally.refuse(edit self, line: Int, reason: Str) {
-  @bad_count += 1
-  if @bad.size < rows_listed { @bad.push(BadRow { line, reason }) }
-}
+fn Tally.refuse(edit self, line: Int, reason: Str) { @bad.add(BadRow { line, reason }) }
 
 fn Tally.finish(self) -> List<Row> {
-  // One bad row is enough for none to be used.
-  claim if succeeds { @bad_count == 0 and result == @good and is_good(result) }
+  proved require @count_alerts() <= max_alerts
 
-  if @good.size + @bad_count > max_alerts { fail Refusal.too_many_alerts }
+  // One bad row is enough for none to be used.
+  claim if succeeds { @bad.count == 0 and result == @good and is_good(result) }
+
   if rule_names(@good).size > max_rules { fail Refusal.too_many_rules }
   if type_names(@good).size > max_types { fail Refusal.too_many_types }
-  if @bad_count > 0 { fail Refusal.bad_rows(@bad_count, @bad) }
+  if @bad.count > 0 { fail Refusal.bad_rows(@bad) }
   if @good.is_empty() { fail Refusal.no_alerts }
   @good
 }

@@ -3,7 +3,7 @@ import ./fixtures { file_of, header, small, small_with }
 fn rows_in(text: Str) -> List<Row> { read_rows(text).rows }
 
 fn bad_rows_in(text: Str) -> (Int, List<BadRow>) {
-  _ = read_rows(text) catch :bad_rows(count, first) { return (count, first) }
+  _ = read_rows(text) catch :bad_rows(bad) { return (bad.count, bad.first) }
   (0, [])
 }
 
@@ -80,9 +80,9 @@ test "a misplaced quote or comma is a bad row, and hides no later one" {
 
 expect bad_lines("\"{small()}") == [1]
 
-test "a long row is found above the header too, and its breaks are counted in every cell" {
+test "a row of several lines is found above the header too, and its breaks are counted in every cell" {
   text = "\"\n\"\n\n{header},note\n\"A\n\",Geo,0,,,,,\"\n\n\"\nB,Geo,0"
-  expect read_rows(text).long_rows.first.map(row => (row.first_line, row.last_line))
+  expect read_rows(text).multiline.first.map(row => (row.first_line, row.last_line))
     == [(1, 2), (5, 8)]
 }
 

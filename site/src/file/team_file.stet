@@ -5,8 +5,9 @@ import ../alphabet
 import ../model/caseload { Caseload }
 import ../model/cases { Alert, Case, Verdict }
 import ../model/rules { FraudType, Rule, RuleEntry, Rulebook, max_rules, max_types }
+import ./excerpt { Excerpt }
 import ./rows { Finding, Row }
-import ./sheet { LongRows }
+import ./sheet { MultilineRow }
 
 // A case's id is its position in `case_names`, and likewise for a rule and a type.
 pub type TeamFile {
@@ -28,12 +29,12 @@ fn is_named(case: Case, rule_count: Int, type_count: Int) -> Bool {
   case.alerts.all(alert => Int(alert.rule) < rule_count)
 }
 
-// The long rows are apart from the file, since they aren't saved with it.
-pub data Reading { content: TeamFile, long_rows: LongRows }
+// The rows that run over several lines are apart from the file, since they aren't saved with it.
+pub data Reading { content: TeamFile, multiline: Excerpt<MultilineRow> }
 
 pub fn read_file(text: Str) -> Reading {
   found = sheet.read_rows(text)
-  Reading { content: gather(found.rows), long_rows: found.long_rows }
+  Reading { content: gather(found.rows), multiline: found.multiline }
 }
 
 fn gather(all: [Row]) -> TeamFile {

@@ -103,7 +103,7 @@ test "each notice ends by itself, and a change to a file doesn't end that of unr
   load(tab, quotes_csv())
   load(tab, "x", name: "x.csv")
   expect_notices(tab, [unreadable, refusal, stray_quote])
-  tab.click(css("#long-rows button"))
+  tab.click(css("#stray-quote button"))
   expect_notices(tab, [unreadable, refusal])
   load(tab, quotes_csv())
   expect_notices(tab, [unreadable, stray_quote])

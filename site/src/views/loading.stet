@@ -2,8 +2,9 @@
 import icons { Icon }
 import uploads
 import ../actions
+import ../file/excerpt { Excerpt }
 import ../file/rows { Column }
-import ../file/sheet { LongRows, Refusal, max_alerts, max_bytes }
+import ../file/sheet { MultilineRow, Refusal, max_alerts, max_bytes }
 import ../file/team_file { Reading }
 import ../model/rules { max_rules, max_types }
 import ../saving
@@ -15,7 +16,7 @@ data Refused { name: Text, why: Refusal }
 var refused: Refused? = none
 
 // This goes by the file's id, so that it also ends when another tab replaces or removes the file.
-data Doubt { file_id: Text, long_rows: LongRows }
+data Doubt { file_id: Text, multiline: Excerpt<MultilineRow> }
 
 var doubt: Doubt? = none
 
@@ -24,13 +25,13 @@ action load(file: File) {
 
   @refused = none
   name = Files.name(file)
-  Reading { content, long_rows } = (await read(file)) catch why {
+  Reading { content, multiline } = (await read(file)) catch why {
     @refused = Refused { name, why }
     return
   }
 
   file_id = actions.load_file(name, content)
-  @doubt = if long_rows.count > 0 { Doubt { file_id, long_rows } } else { none }
+  @doubt = if multiline.count > 0 { Doubt { file_id, multiline } } else { none }
 }
 
 fn read(file: File) -> Reading {
@@ -57,13 +58,13 @@ pub view FileNotices() {
   }
   if @refused is some(file) { <RefusalNotice name={file.name} why={file.why}/> }
   if @doubt is some(doubt) and saving.loaded is some(file) and file.id == doubt.file_id {
-    <LongRowsNotice name={file.name} long_rows={doubt.long_rows}/>
+    <StrayQuoteNotice name={file.name} multiline={doubt.multiline}/>
   }
 }
 
 view RefusalNotice(name: Str, why: Refusal) {
-  live lines: List<Text> = if why is :bad_rows(_, first) {
-    first.map(bad => "Line {bad.line}: {bad.reason}")
+  live lines: List<Text> = if why is :bad_rows(bad) {
+    bad.first.map(row => "Line {row.line}: {row.reason}")
   } else {
     []
   }
@@ -74,19 +75,19 @@ view RefusalNotice(name: Str, why: Refusal) {
   </Notice>
 }
 
-view LongRowsNotice(name: Str, long_rows: LongRows) {
-  live lines = long_rows.first.map(row => "Lines {row.first_line} to {row.last_line}")
+view StrayQuoteNotice(name: Str, multiline: Excerpt<MultilineRow>) {
+  live lines = multiline.first.map(row => "Lines {row.first_line} to {row.last_line}")
 
-  <Notice id="long-rows" tone="warning" lines={@lines} on.dismiss={@doubt = none}>
+  <Notice id="stray-quote" tone="warning" lines={@lines} on.dismiss={@doubt = none}>
     <b>"A stray quote may have hidden alerts in {name}."</b>
-    " It has {long_rows.count.with_noun("row")} that "
-    if long_rows.count == 1 { "runs" } else { "run" }
-    " over several lines.{only_the_first(long_rows.first.size, long_rows.count)}"
+    " It has {multiline.count.with_noun("row")} that "
+    if multiline.count == 1 { "runs" } else { "run" }
+    " over several lines.{only_the_first(multiline)}"
   </Notice>
 }
 
-fn only_the_first(listed: Int, count: Int) -> Text {
-  if count > listed { " These are the first {listed}." } else { "" }
+fn only_the_first<T>(rows: Excerpt<T>) -> Text {
+  if rows.count > rows.first.size { " These are the first {rows.first.size}." } else { "" }
 }
 
 fn explain(why: Refusal) -> Text {
@@ -102,8 +103,7 @@ fn explain(why: Refusal) -> Text {
         [fault_of("lacks", missing), fault_of("repeats", repeated)].filter_map(fault => fault)
       "Its header {faults.join(", and ")}."
     }
-    :bad_rows(count, first) =>
-      "It has {count.with_noun("bad row")}.{only_the_first(first.size, count)}"
+    :bad_rows(bad) => "It has {bad.count.with_noun("bad row")}.{only_the_first(bad)}"
   }
 }
 

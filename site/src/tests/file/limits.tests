@@ -45,8 +45,8 @@ test "20,000 alerts with long notes, in nearly 10 MB, are all counted in the war
   rows = List.filled_by(20_000, n => "{n},R{n % 60},0,,,,,\"{"more text\n".repeat(47)}\"\n")
   load(tab, "{fixtures.header},note\n{rows.join("")}")
   expect tab.has_text(css("hgroup"), "has 20,000 alerts")
-  expect tab.has_text(css("#long-rows"), "It has 20,000 rows that run over several lines.")
-  expect tab.texts(css("#long-rows li")).last() == "Lines 434 to 481"
+  expect tab.has_text(css("#stray-quote"), "It has 20,000 rows that run over several lines.")
+  expect tab.texts(css("#stray-quote li")).last() == "Lines 434 to 481"
 }
 
 test "when all 60 rules fire on every case, each pair has a cord and one rule has to stay" {

@@ -5,7 +5,9 @@ import ../steps { cells, flip, load, mark, open_with_file, remove_file, reopen_w
 
 with test_tabs
 
-fn quote_warning(tab: BrowserTab) -> List<Text> { tab.texts(css("#long-rows p, #long-rows li")) }
+fn quote_warning(tab: BrowserTab) -> List<Text> {
+  tab.texts(css("#stray-quote p, #stray-quote li"))
+}
 
 const about_quotes: List<Text> = [
   "A stray quote may have hidden alerts in small.csv. It has 1 row that runs over several lines.",
@@ -108,7 +110,7 @@ test "each alert that's written is either loaded, or on lines that the page warn
   tab = reopen_with_file(quotes_csv())
   load(tab, draft.lines.join(["\n", "\r\n", "\r"][Int(ending)]))
   expect tab.has_text(css("hgroup"), "has {1 + rows.count(row => row.0 == :alert)} alert")
-  expect tab.texts(css("#long-rows li")) == draft.warned
-  expect tab.count(css("#long-rows", showing: "It has {draft.warned.size} row"))
+  expect tab.texts(css("#stray-quote li")) == draft.warned
+  expect tab.count(css("#stray-quote", showing: "It has {draft.warned.size} row"))
     == Int(not draft.warned.is_empty())
 }
