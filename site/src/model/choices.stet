@@ -128,9 +128,8 @@ pub fn SavedChoices.among<Name: Equal + Copy + Owned, TypeName: Equal + Copy + O
       == (type_names.get(Int(kind)) is some(name) and @urgent is some(ticked) and ticked.has(name))
   }
 
-  claim result.allowance.urgent.is_empty() == @ticks().is_empty()
-
   // A tick for any other type counts too, since an unreviewed case could be of that type.
+  claim result.allowance.urgent.is_empty() == @ticks().is_empty()
   claim result.allowance.urgent.has(none)
     == any name in @urgent else [] { not type_names.has(name) }
 
@@ -222,6 +221,7 @@ pub fn SavedChoices.set_tick<Name: Equal + Copy + Owned, TypeName: Equal + Copy 
   // A tick moves no switch.
   claim every rule: Name { @off.has(rule) == (old @off).has(rule) }
   claim every rule: Name { @kept.has(rule) == (old @kept).has(rule) }
+  claim type_names.has(name) or (@off == old @off and @kept == old @kept)
   claim @allowance == old @allowance
 
   if @ticks().has(name) == is_ticked { return }

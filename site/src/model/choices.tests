@@ -38,3 +38,12 @@ test "taking back the only tick leaves no trace of it" {
   saved.set_tick([], types, "Gone", false)
   expect saved == SavedChoices {}
 }
+
+test "only a tick for one of the book's types puts the names that the book lacks first" {
+  (names, types): (List<Text>, List<Text>) = (["Geo"], ["A", "B", "C"])
+  var saved = SavedChoices<Text, Text> { off: ["Geo", "Old"], urgent: ["C", "X", "B", "Y"] }
+  saved.set_tick(names, types, "X", false)
+  expect saved == SavedChoices { off: ["Geo", "Old"], urgent: ["C", "B", "Y"] }
+  saved.set_tick(names, types, "A", true)
+  expect saved == SavedChoices { off: ["Old", "Geo"], urgent: ["Y", "B", "C", "A"] }
+}
