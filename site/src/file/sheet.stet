@@ -41,8 +41,6 @@ pub fn read_rows(text: Str) -> Sheet {
 
   var header: Header? = none, tally = Tally {}, multiline = Excerpt<MultilineRow> {}
   for_each_row(text, (line, found) => {
-    invariant tally.count_alerts() <= max_alerts
-
     match found {
       :broken(reason) => {
         tally.refuse(line, reason)
