@@ -11,7 +11,7 @@ with test_tabs
 
 fn losses(tab: BrowserTab) -> List<Text> { tab.texts(css("#start-over-losses")) }
 
-fn tab_in_use() -> BrowserTab {
+fn tab_with_work_to_lose() -> BrowserTab {
   tab = open_tab("/")
   tab.click("Keep it")
   flip(tab, "Chargeback")
@@ -21,7 +21,7 @@ fn tab_in_use() -> BrowserTab {
 }
 
 test "starting over asks first, keeps the month, and can be undone" {
-  tab = tab_in_use()
+  tab = tab_with_work_to_lose()
   saved = tab.stored(:local, "desk")
   tab.click("Start over")
   expect losses(tab) == ["You have 1 rule off, 1 kept and 9 cases reviewed in all three months."]
@@ -36,7 +36,7 @@ test "starting over asks first, keeps the month, and can be undone" {
 }
 
 test "Escape changes nothing, and leaves the inspector open" {
-  tab = tab_in_use()
+  tab = tab_with_work_to_lose()
   tab.click("Inspect Chargeback")
   saved = tab.stored(:local, "desk")
   tab.click("Start over")
